@@ -1,0 +1,58 @@
+// What a person does on one day, and the sets of duties that rules are about.
+
+// A night belongs to the day on which it starts, and a double is a day shift and then a night.
+// A duty's position is also its bits: 1 for a day shift, 2 for a night and 4 for being offshore.
+pub table Duty      | symbol: Char {
+  rest              | '.'
+  day               | 'd'
+  night             | 'n'
+  double            | 'b'
+  offshore_no_shift | 'O'
+  offshore_day      | 'D'
+  offshore_night    | 'N'
+  offshore_double   | 'B'
+}
+
+pub fn Duty.from_symbol(symbol: Char) -> Duty? {
+  Duty.all.first_where(duty => duty.symbol == symbol)
+}
+
+internal fn Duty.has_day_shift(self) -> Bool { Int(self) & 1 != 0 }
+internal fn Duty.has_night(self) -> Bool { Int(self) & 2 != 0 }
+internal fn Duty.is_offshore(self) -> Bool { Int(self) & 4 != 0 }
+
+// Any set of duties. Its bits are a truth table over a person's three rows.
+pub type DutySet { bits: u8 }
+
+pub DutySet is Equal
+
+pub fn DutySet.of(duties: [Duty]) -> DutySet { DutySet.matching(duty => duties.has(duty)) }
+
+pub fn DutySet.matching(is_member: fn(Duty) -> Bool) -> DutySet {
+  var bits: u8 = 0
+  for duty in Duty.all {
+    if is_member(duty) { bits |= u8(1) << Int(duty) }
+  }
+
+  DutySet { bits }
+}
+
+pub fn DutySet.has(self, duty: Duty) -> Bool { (@bits >> Int(duty)) & 1 == 1 }
+
+pub fn DutySet.union(self, other: DutySet) -> DutySet {
+  claim every duty: Duty { result.has(duty) == (@has(duty) or other.has(duty)) }
+
+  DutySet { bits: @bits | other.bits }
+}
+
+pub fn DutySet.intersection(self, other: DutySet) -> DutySet {
+  claim every duty: Duty { result.has(duty) == (@has(duty) and other.has(duty)) }
+
+  DutySet { bits: @bits & other.bits }
+}
+
+pub fn DutySet.complement(self) -> DutySet {
+  claim every duty: Duty { result.has(duty) != @has(duty) }
+
+  DutySet { bits: ~@bits }
+}
