@@ -1,3 +1,125 @@
 // Checks a crew's roster against rolling work and rest limits, and finds the swaps that keep them.
 
 pub module
+
+import time { Date }
+import ./duty
+import ./person { Person }
+import ./span { Stretch }
+
+pub type Duty = duty.Duty
+pub type DutySet = duty.DutySet
+pub type Span = span.Span
+
+// The usual sets of duties. Shifts count whether they're onshore or offshore.
+pub const day_shifts: DutySet = DutySet.matching(each => each.has_day_shift())
+pub const nights: DutySet = DutySet.matching(each => each.has_night())
+pub const offshore: DutySet = DutySet.matching(each => each.is_offshore())
+pub const onshore: DutySet = offshore.complement()
+
+// Any day but one of rest. A day offshore is work even if it has no shift.
+pub const work: DutySet = DutySet.of([:rest]).complement()
+
+// Why a roster refused a call. A call that's refused changes nothing.
+pub type Problem =
+  | duplicate_person(Text)
+  | unknown_person(Text)
+  | outside_roster(Span)
+  | before_history(person: Text, days: Span)
+  | unknown_symbol(Char)
+
+pub Problem is Shown {
+  fn text(self) -> Text {
+    match self {
+      :duplicate_person(name) => "{name} is already on the roster"
+      :unknown_person(name) => "{name} isn't on the roster"
+      :outside_roster(days) => "the roster doesn't cover {days}"
+      :before_history(name, days) => "the known history of {name} doesn't cover {days}"
+      :unknown_symbol(symbol) => "'{symbol}' isn't the symbol of a duty"
+    }
+  }
+}
+
+// A crew's duties over a span of days, both those already worked and those planned.
+pub type Roster { pub readonly span: Span, people: List<Person>, positions: Map<Text, Size> }
+
+pub fn Roster.new(days: Span) -> Roster { Roster { span: days, people: [], positions: Map() } }
+
+// Adds someone who rests until they're given duties. If you don't know what they did at the start
+// of the roster, pass the first day that you do know, or those days will count as rest.
+pub fn Roster.add(edit self, name: Str, known_from: Date? = none) fails Problem {
+  claim if fails { identical(self, old self) }
+
+  if @positions.has(name) { fail :duplicate_person(name) }
+  first = @day_of(known_from else @span.first)
+  @positions[name] = @people.size
+  @people.push(Person.new(name, Stretch { from: first, to: @span.size() }))
+}
+
+// Returns the crew's names, in the order that they were added.
+pub fn Roster.names(self) -> List<Text> { @people.map(each => each.name) }
+
+// Gives someone the same duty on each of the days, in place of what they had.
+pub fn Roster.assign(edit self, name: Str, days: Span, new_duty: Duty) fails Problem {
+  claim if fails { identical(self, old self) }
+
+  at = @position_of(name)
+  known = @known_stretch(at, days)
+  @people[at].assign(known, new_duty)
+}
+
+// Sets someone's duties from a pattern that has a duty's symbol for each day, as in "ddnn..DDDD".
+pub fn Roster.write(edit self, name: Str, first: Date, pattern: Str) fails Problem {
+  claim if fails { identical(self, old self) }
+
+  at = @position_of(name)
+  duties = pattern.char_list().map(symbol => {
+    Duty.from_symbol(symbol) else fail Problem.unknown_symbol(symbol)
+  })
+
+  if duties.is_empty() { return }
+  last = first.plus_days(duties.size - 1) else fail :outside_roster(Span.day(first))
+  known = @known_stretch(at, Span { first, last })
+  for offset, each in duties {
+    day = known.from + offset
+    @people[at].assign(Stretch { from: day, to: day + 1 }, each)
+  }
+}
+
+// Returns someone's duties on the days, in the form that `write` reads.
+pub fn Roster.pattern(self, name: Str, days: Span) -> Text fails Problem {
+  at = @position_of(name)
+  known = @known_stretch(at, days)
+  var symbols = ""
+  for day in known.from..known.to { symbols.push_char(@people[at].duty(day).symbol) }
+  symbols
+}
+
+pub fn Roster.duty_on(self, name: Str, date: Date) -> Duty fails Problem {
+  at = @position_of(name)
+  @people[at].duty(@known_stretch(at, Span.day(date)).from)
+}
+
+// Counts the people who are known to have one of the duties on that day.
+pub fn Roster.head_count(self, date: Date, duties: DutySet) -> Int fails Problem {
+  day = @day_of(date)
+  @people.count(each => day >= each.known.from and duties.has(each.duty(day)))
+}
+
+fn Roster.position_of(self, name: Str) -> Size fails Problem {
+  @positions.get(name) else fail :unknown_person(name)
+}
+
+fn Roster.day_of(self, date: Date) -> Int fails Problem { @stretch_of(Span.day(date)).from }
+
+fn Roster.stretch_of(self, days: Span) -> Stretch fails Problem {
+  if days.first < @span.first or days.last > @span.last { fail :outside_roster(days) }
+  from = days.first.day_number() - @span.first.day_number()
+  Stretch { from, to: from + days.size() }
+}
+
+fn Roster.known_stretch(self, at: Size, days: Span) -> Stretch fails Problem {
+  stretch = @stretch_of(days)
+  if stretch.from < @people[at].known.from { fail :before_history(@people[at].name, days) }
+  stretch
+}

@@ -1,0 +1,59 @@
+import crewrest { Duty, Roster, Span, day_shifts, nights, offshore, work }
+import time { Date }
+import ./calendar { date, days, roster_of }
+
+test "a pattern reads back as it was written, wherever it falls in the words" {
+  first = each(0, 57, 63, 64, 125)
+  var roster = Roster.new(days(0, 140))
+  roster.add("Ann")
+  roster.write("Ann", date(first), "dnbODNB.d")
+  expect roster.pattern("Ann", roster.span)
+    == ".".repeat(first) + "dnbODNB.d" + ".".repeat(132 - first)
+  expect roster.duty_on("Ann", date(first + 5)) == :offshore_night
+}
+
+test "assigning duties agrees with a plain list" (changes: List<(u8, u8, Duty)>) {
+  var roster = Roster.new(days(0, 255)), plain = List.filled(256, Duty.rest)
+  roster.add("Ann")
+  for (a, b, duty) in changes {
+    roster.assign("Ann", days(min(a, b), max(a, b)), duty)
+    for day in Int(min(a, b))..=Int(max(a, b)) { plain[day] = duty }
+  }
+
+  expect roster.pattern("Ann", roster.span).char_list() == plain.map(duty => duty.symbol)
+}
+
+test "a head count leaves out people whose day is unknown" {
+  roster = roster_of([("Ann", "dN"), ("Bo", "bO"), ("Cy", "?.")])
+  expect roster.names() == ["Ann", "Bo", "Cy"]
+  expect [day_shifts, nights, offshore].map(set => roster.head_count(date(0), set)) == [2, 1, 0]
+  expect [day_shifts, nights, offshore].map(set => roster.head_count(date(1), set)) == [0, 1, 2]
+  expect [0, 1].map(day => roster.head_count(date(day), work.complement())) == [0, 1]
+}
+
+test "a change that's refused says why, and leaves the roster as it was" {
+  var roster = roster_of([("Ann", "??ddd")])
+  expect roster.add("Ann") fails :duplicate_person("Ann")
+  expect roster.add("Bo", date(5)) fails :outside_roster(_)
+  expect roster.assign("Bo", days(2, 2), :night) fails :unknown_person("Bo")
+  expect roster.assign("Ann", days(1, 3), :night) fails :before_history("Ann", _)
+  expect roster.assign("Ann", days(-1, 3), :night) fails :outside_roster(_)
+  expect roster.write("Ann", date(2), "nnnn") fails :outside_roster(_)
+  expect roster.write("Ann", date(2), "nnø") fails :unknown_symbol('ø')
+  expect roster.duty_on("Ann", date(1)) fails :before_history("Ann", _)
+  expect roster.names() == ["Ann"] and roster.pattern("Ann", days(2, 4)) == "ddd"
+}
+
+test "a pattern can't run off the end of the calendar" {
+  last = Date { year: 9999, month: 12, day: 31 }
+  var roster = Roster.new(Span.day(last))
+  roster.add("Ann")
+  expect roster.write("Ann", last, "dd") fails :outside_roster(_)
+}
+
+test "a span includes both of its ends" {
+  expect Span.between(date(3), date(2)) is none
+  expect Span.between(date(2), date(3)) == days(2, 3)
+  expect days(2, 3).size() == 2 and days(2, 3).has(date(3)) and not days(2, 3).has(date(4))
+  expect "{days(2, 3)}, {days(2, 2)}" == "2027-01-03 to 2027-01-04, 2027-01-03"
+}
