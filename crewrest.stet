@@ -2,13 +2,20 @@
 
 pub module
 
+part checking
+
 import time { Date }
 import ./duty
 import ./person { Person }
+import ./rule
+import ./sheet { Duties, lanes_for }
 import ./span { Stretch }
+import ./word { word_days }
 
 pub type Duty = duty.Duty
 pub type DutySet = duty.DutySet
+pub type InvalidRule = rule.InvalidRule
+pub type Rule = rule.Rule
 pub type Span = span.Span
 
 // The usual sets of duties. Shifts count whether they're onshore or offshore.
@@ -122,4 +129,12 @@ fn Roster.known_stretch(self, at: Size, days: Span) -> Stretch fails Problem {
   stretch = @stretch_of(days)
   if stretch.from < @people[at].known.from { fail :before_history(@people[at].name, days) }
   stretch
+}
+
+fn Roster.span_of(self, days: Stretch) -> Span {
+  origin = @span.first.day_number()
+  Span {
+    first: Date.from_day_number(origin + days.from),
+    last: Date.from_day_number(origin + days.to - 1),
+  }
 }

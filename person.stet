@@ -1,6 +1,6 @@
 // One person's bit rows, from the roster's first day to its last.
-import ./duty { Duty }
-import ./span { Stretch }
+import ./duty { Duty, DutySet }
+import ./span { Stretch, push_runs }
 import ./word { Word, bits_between, word_days }
 
 internal data Person { name: Text, known: Stretch, words: List<Word> }
@@ -24,4 +24,17 @@ internal fn Person.assign(edit self, days: Stretch, duty: Duty) {
   for at in days.from / word_days..days.to.ceil_div(word_days) {
     @words[at] = @words[at].taking(Word.of(duty), mask_of(days, at))
   }
+}
+
+// Returns a word of the rows. Nothing is known of the days after their end.
+internal inline fn Person.word(self, at: Size) -> Word { @words.get(at) else Word {} }
+
+// Returns the runs of known days, within the stretch, whose duty is in the set.
+internal fn Person.runs(self, set: DutySet, days: Stretch) -> List<Stretch> {
+  var runs = List<Stretch>()
+  for at in days.from / word_days..days.to.ceil_div(word_days) {
+    push_runs(edit runs, @word(at).select(set) & mask_of(days, at), at * word_days)
+  }
+
+  runs
 }

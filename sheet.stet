@@ -1,12 +1,40 @@
 // Many bit rows of the same length, side by side. Every operation works on all the days of all the
 // rows at once, and takes the days before a row's start to be clear.
-import ./word { Bit, word_days }
+import ./duty { DutySet }
+import ./span { Stretch, push_runs }
+import ./word { Bit, Word, word_days }
 
 internal type Lanes = Int where 1 <= it <= 1 << 32
 
 // Each row is a lane, and its word number `at` is words[at * lanes + lane]. A shift then reads at a
 // fixed distance, and no row's bits can reach another's, so each operation is a flat vector loop.
 internal data Sheet { lanes: Lanes, words: List<u64> }
+
+// People's duties, laid out like a sheet.
+internal data Duties { lanes: Lanes, words: List<Word> }
+
+// Returns how many rows of that many words to put in one sheet, so that a rule's sheets stay in the
+// cache together.
+internal fn lanes_for(row_words: Int) -> Lanes {
+  require row_words >= 1
+
+  max(512 / row_words, 1)
+}
+
+// Marks the known days whose duty is in the set.
+internal simd fn Duties.select(self, set: DutySet) -> Sheet {
+  Sheet { lanes: @lanes, words: @words.map(word => word.select(set)) }
+}
+
+// Returns the runs of marked days in one row, in order.
+internal fn Sheet.runs(self, lane: Size) -> List<Stretch> {
+  var runs = List<Stretch>()
+  for at in 0..@words.size / @lanes {
+    push_runs(edit runs, @words[at * @lanes + lane], at * word_days)
+  }
+
+  runs
+}
 
 internal fn Sheet.clear(self) -> Sheet {
   Sheet { lanes: @lanes, words: List.filled(@words.size, 0) }

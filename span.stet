@@ -31,3 +31,22 @@ internal fn Stretch.is_empty(self) -> Bool { @to <= @from }
 internal fn Stretch.overlap(self, other: Stretch) -> Stretch {
   Stretch { from: max(@from, other.from), to: min(@to, other.to) }
 }
+
+// Adds the runs of set bits in a word whose lowest bit is `first_day`. A run that goes on from the
+// word before is joined to it.
+internal fn push_runs(edit runs: List<Stretch>, word: u64, first_day: Int) {
+  var left = word
+  while left != 0 {
+    // Adding a run's lowest bit clears the run, and carries into the bit above it.
+    carried = left +% (left & (0 -% left))
+    from = first_day + left.trailing_zeros()
+    to = first_day + carried.trailing_zeros()
+    if runs.last()?.to == from {
+      runs[runs.size - 1].to = to
+    } else {
+      runs.push(Stretch { from, to })
+    }
+
+    left &= carried
+  }
+}

@@ -1,0 +1,100 @@
+// Work and rest limits, and how each becomes shifts, run detectors and rolling sums.
+//
+// A rule judges windows of a fixed length, and a window's verdict is the bit of its last day. A day
+// that isn't known is in no set of duties, so a window is only broken if its known days break it.
+import ./duty { Duty, DutySet }
+import ./sheet { Duties, Sheet }
+import ./span { Stretch }
+import ./sums { Sums }
+
+// The days in the years 0 to 9999, which are all that a Date can name.
+const calendar_days = 3_652_425
+
+type Days = Int where 1 <= it <= calendar_days
+
+pub type Rule {
+  pub readonly name: Text,
+  pub readonly window: Days,
+  internal readonly counted: DutySet,  // A violation names the days that have these duties.
+  test: Test,
+}
+
+type Test = total(Total) | has_break(length: Days)
+
+// Each duty has a weight, and digits[i] is the set of those whose weight has bit i.
+data Total { digits: List<DutySet>, heaviest: Int, limit: Int }
+
+pub data InvalidRule { rule: Text, reason: Text }
+
+pub InvalidRule is Shown {
+  fn text(self) -> Text { "the rule \"{@rule}\" is invalid: {@reason}" }
+}
+
+// No more than `limit` days of these duties in any window.
+pub fn Rule.max_days(name: Str, duties: DutySet, limit: Int, window: Int) -> Rule
+    fails InvalidRule {
+  if limit < 0 {
+    fail InvalidRule { rule: name, reason: "its limit is negative" }
+  }
+
+  test = Test.total(Total { digits: [duties], heaviest: 1, limit })
+  Rule { name, window: days_in(name, "window", window), counted: duties, test }
+}
+
+// No more than `limit` days of these duties in a row.
+pub fn Rule.max_run(name: Str, duties: DutySet, limit: Int) -> Rule fails InvalidRule {
+  if not 0 <= limit < calendar_days {
+    fail InvalidRule { rule: name, reason: "its limit must be from 0 to {calendar_days - 1} days" }
+  }
+
+  Rule.min_break(name, duties, 1, limit + 1)
+}
+
+// Every window has a break from these duties, of at least `length` days in a row.
+pub fn Rule.min_break(name: Str, duties: DutySet, length: Int, window: Int) -> Rule
+    fails InvalidRule {
+  days = days_in(name, "window", window)
+  test = Test.has_break(days_in(name, "break", length))
+  if length > window {
+    fail InvalidRule { rule: name, reason: "its break is longer than its window" }
+  }
+
+  Rule { name, window: days, counted: duties, test }
+}
+
+fn days_in(name: Str, what: Str, days: Int) -> Days fails InvalidRule {
+  Days.of(days) else fail InvalidRule {
+    rule: name,
+    reason: "its {what} must be from 1 to {calendar_days} days",
+  }
+}
+
+// Marks the last day of each window that breaks the rule.
+internal fn Rule.broken(self, duties: Duties) -> Sheet {
+  match @test {
+    :total(total) => total.weights(duties).rolling(@window, total.heaviest).over(total.limit)
+
+    // Each place where the break could be has a day of duty in it.
+    :has_break(length) => duties.select(@counted).any_in(length).all_in(@window - length + 1)
+  }
+}
+
+fn Total.weights(self, duties: Duties) -> Sums {
+  Sums { digits: @digits.map(set => duties.select(set)) }
+}
+
+// Returns how many days after a roster's end have windows that need judging. A break that starts
+// too late is missed whatever is planned next, though the roster's own last window may pass.
+internal fn Rule.overhang(self) -> Size {
+  if @test is :has_break(length) { length - 1 } else { 0 }
+}
+
+// Returns all the days of the windows that end in the stretch.
+internal fn Rule.reach(self, ends: Stretch) -> Stretch {
+  Stretch { from: ends.from - @window + 1, to: ends.to }
+}
+
+// Returns the last days of the roster's windows that reach before a person's known days.
+internal fn Rule.unchecked_ends(self, known: Stretch) -> Stretch {
+  Stretch { from: 0, to: min(known.from + @window - 1, known.to) }
+}

@@ -1,0 +1,70 @@
+import crewrest { InvalidRule, Rule, Span, Unchecked, Violation, nights, offshore, work }
+import ./calendar { date, days, roster_of }
+
+// Returns the days of each violation, for a crew of one.
+fn faults(rule: Rule, pattern: Str) -> List<List<Span>> {
+  roster_of([("Ann", pattern)]).check([rule]).violations.map(violation => violation.days)
+}
+
+test "a run is named exactly, wherever it falls in the words" {
+  start = each(0..130)
+  rule = Rule.max_run("trip", offshore, 14)
+  expect faults(rule, "d".repeat(start) + "D".repeat(14) + ".").is_empty()
+  expect faults(rule, "d".repeat(start) + "DDDDDDDONNNNNNNN.") == [[days(start, start + 15)]]
+}
+
+test "a rolling count names the person, the rule and just the days that it counted" {
+  roster = roster_of([("Ann", ".".repeat(80)), ("Bo", ".".repeat(61) + "nnd.N..n")])
+  expect roster.check([Rule.max_days("nights", nights, 4, 8)]).violations.is_empty()
+  expect roster.check([Rule.max_days("nights", nights, 3, 7)]).violations.is_empty()
+
+  violations = roster.check([Rule.max_days("nights", nights, 3, 8)]).violations
+  at_fault = [days(61, 62), days(65, 65), days(68, 68)]
+  expect violations
+    == [Violation { person: "Bo", rule: "nights", period: days(61, 68), days: at_fault }]
+  expect "{violations[0]}"
+    == `Bo breaks "nights" on 2027-03-03 to 2027-03-04, 2027-03-07, 2027-03-10`
+}
+
+test "single days off don't make a break" {
+  rule = Rule.min_break("two off", work, 2, 7)
+  expect faults(rule, "..dddd..dddd..").is_empty()
+  expect faults(rule, "..dd.dd..") == [[days(2, 3), days(5, 6)]]
+}
+
+test "a break that can no longer come in time is reported before the roster is extended" {
+  rule = Rule.min_break("three off", work, 3, 10)
+  expect faults(rule, ".".repeat(59) + "ddddd").is_empty()
+  expect faults(rule, ".".repeat(58) + "dddddd") == [[days(58, 63)]]
+}
+
+test "windows that reach before someone's history are unchecked" {
+  roster = roster_of([("Ann", ".".repeat(100)), ("Bo", "?".repeat(60) + "d")])
+  rules = [Rule.max_days("week", work, 5, 7)]
+  ann = Unchecked { person: "Ann", rule: "week", window_ends: days(0, 5) }
+  bo = Unchecked { person: "Bo", rule: "week", window_ends: days(0, 65) }
+  expect roster.check(rules).unchecked == [ann, bo]
+  expect roster.check(rules, date(65)).unchecked == [Unchecked { ..bo, window_ends: days(65, 65) }]
+  expect not roster.check(rules, date(65)).is_clean() and roster.check(rules, date(66)).is_clean()
+  expect roster.check(rules, date(100)) fails :outside_roster(_)
+}
+
+test "a window that its known days break is a violation, as well as unchecked" {
+  report = roster_of([("Ann", "??nnn")]).check([Rule.max_days("year", nights, 2, 365)])
+  expect report.violations.map(violation => violation.days) == [[days(2, 4)]]
+  expect report.unchecked.map(each => each.window_ends) == [days(0, 4)]
+}
+
+test "a violation that goes on to the first day checked is reported whole" {
+  roster = roster_of([("Ann", "nnn.nnnnnn.")])
+  rules = [Rule.max_run("run", nights, 2)]
+  expect roster.check(rules, date(9)).violations.map(each => each.days) == [[days(4, 9)]]
+  expect roster.check(rules, date(10)).is_clean()
+}
+
+test "numbers that make no sense are refused" {
+  expect Rule.max_days("r", work, -1, 7) fails InvalidRule { rule: "r", .. }
+  expect Rule.max_days("r", work, 1, each(0, Int.max_value())) fails InvalidRule { .. }
+  expect Rule.max_run("r", work, each(-1, Int.max_value())) fails InvalidRule { .. }
+  expect Rule.min_break("r", work, each(0, 8), 7) fails InvalidRule { .. }
+}
