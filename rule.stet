@@ -41,6 +41,48 @@ pub fn Rule.max_days(name: Str, duties: DutySet, limit: Int, window: Int) -> Rul
   Rule { name, window: days_in(name, "window", window), counted: duties, test }
 }
 
+// No more than `limit` of working time in any window. Each of `times` says how long the duties in a
+// set count for, and a duty that's in several sets counts for their sum.
+pub fn Rule.max_time(name: Str, times: [(DutySet, Duration)], limit: Duration, window: Int) -> Rule
+    fails InvalidRule {
+  days = days_in(name, "window", window)
+  if limit < 0s or times.any(((_, time)) => time < 0s) {
+    fail InvalidRule { rule: name, reason: "it has a negative time" }
+  }
+
+  var micros = [0; 8]
+  for (duties, time) in times {
+    for duty in Duty.all.filter(duty => duties.has(duty)) {
+      if time.micros() > Int.max_value() / days - micros[Int(duty)] {
+        fail InvalidRule { rule: name, reason: "its times are too long to add up" }
+      }
+
+      micros[Int(duty)] += time.micros()
+    }
+  }
+
+  counted = DutySet.matching(duty => micros[Int(duty)] > 0)
+  Rule { name, window: days, counted, test: :total(Total.of(micros, limit.micros())) }
+}
+
+// Counts in the largest unit that divides every weight, so shifts of 8 and 12 hours take two
+// digits.
+fn Total.of(weights: [Int; 8], limit: Int) -> Total {
+  var unit = 0
+  for weight in weights { unit = unit.gcd(weight) }
+  if unit == 0 {
+    return Total { digits: [DutySet.of([])], heaviest: 1, limit }
+  }
+
+  var heaviest = 1
+  for weight in weights { heaviest = max(heaviest, weight / unit) }
+  digits = List.filled_by(heaviest.bit_width(), place => {
+    DutySet.matching(duty => ((weights[Int(duty)] / unit) >> place) & 1 == 1)
+  })
+
+  Total { digits, heaviest, limit: limit / unit }
+}
+
 // No more than `limit` days of these duties in a row.
 pub fn Rule.max_run(name: Str, duties: DutySet, limit: Int) -> Rule fails InvalidRule {
   if not 0 <= limit < calendar_days {

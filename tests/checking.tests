@@ -1,4 +1,6 @@
-import crewrest { InvalidRule, Rule, Span, Unchecked, Violation, nights, offshore, work }
+import crewrest {
+  InvalidRule, Rule, Span, Unchecked, Violation, day_shifts, nights, offshore, work,
+}
 import ./calendar { date, days, roster_of }
 
 // Returns the days of each violation, for a crew of one.
@@ -24,6 +26,22 @@ test "a rolling count names the person, the rule and just the days that it count
     == [Violation { person: "Bo", rule: "nights", period: days(61, 68), days: at_fault }]
   expect "{violations[0]}"
     == `Bo breaks "nights" on 2027-03-03 to 2027-03-04, 2027-03-07, 2027-03-10`
+}
+
+test "working time adds up each day's shifts, to the minute" {
+  times = [(day_shifts, 7h + 30m), (nights, 12h)]
+  expect faults(Rule.max_time("hours", times, 39h, 7), ".".repeat(62) + "dOb.N").is_empty()
+  expect faults(Rule.max_time("hours", times, 38h + 59m, 7), ".".repeat(62) + "dOb.N")
+    == [[days(62, 62), days(64, 64), days(66, 66)]]
+
+  expect faults(Rule.max_time("nothing counts", [], 0h, 7), "bbb").is_empty()
+}
+
+test "the longest times that are accepted add up without overflow" {
+  longest = Duration.from_ms(Int.max_value())
+  expect faults(Rule.max_time("r", [(work, longest), (nights, 1us)], longest, 7), "d.......n")
+    == [[days(8, 8)]]
+  expect Rule.max_time("r", [(work, longest)], longest, 8) fails InvalidRule { .. }
 }
 
 test "single days off don't make a break" {
@@ -65,6 +83,8 @@ test "a violation that goes on to the first day checked is reported whole" {
 test "numbers that make no sense are refused" {
   expect Rule.max_days("r", work, -1, 7) fails InvalidRule { rule: "r", .. }
   expect Rule.max_days("r", work, 1, each(0, Int.max_value())) fails InvalidRule { .. }
+  expect Rule.max_time("r", [(work, -1h)], 1h, 7) fails InvalidRule { .. }
+  expect Rule.max_time("r", [(work, 1h)], -1h, 7) fails InvalidRule { .. }
   expect Rule.max_run("r", work, each(-1, Int.max_value())) fails InvalidRule { .. }
   expect Rule.min_break("r", work, each(0, 8), 7) fails InvalidRule { .. }
 }
