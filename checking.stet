@@ -63,7 +63,7 @@ fn side_by_side(people: [Person], row_words: Int) -> Duties {
 
 fn Roster.violation(self, worker: Person, broken: Rule, ends: Stretch) -> Violation {
   period = broken.reach(ends).overlap(worker.known)
-  days = worker.runs(broken.counted, period).map(run => @span_of(run))
+  days = worker.runs(broken.counted, broken.blamed(ends).overlap(period)).map(run => @span_of(run))
   Violation { person: worker.name, rule: broken.name, period: @span_of(period), days }
 }
 

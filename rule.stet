@@ -19,10 +19,15 @@ pub type Rule {
   test: Test,
 }
 
-type Test = total(Total) | has_break(length: Days)
+type Test = total(Total) | has_break(length: Days) | gap(Gap)
 
 // Each duty has a weight, and digits[i] is the set of those whose weight has bit i.
 data Total { digits: List<DutySet>, heaviest: Int, limit: Int }
+
+// None of the rule's counted duties may come in the `length` days after a trigger. With a `run`,
+// the trigger is the end of that many of the `after` duties in a row, or more. Without, it's any
+// one.
+data Gap { after: DutySet, run: Days?, length: Days }
 
 pub data InvalidRule { rule: Text, reason: Text }
 
@@ -104,6 +109,21 @@ pub fn Rule.min_break(name: Str, duties: DutySet, length: Int, window: Int) -> R
   Rule { name, window: days, counted: duties, test }
 }
 
+// Once a run of at least `run` of these duties has ended, the next `days` have none in `free_of`.
+pub fn Rule.rest_after(name: Str, duties: DutySet, run: Int, free_of: DutySet, days: Int) -> Rule
+    fails InvalidRule {
+  gap = Gap { after: duties, run: days_in(name, "run", run), length: days_in(name, "rest", days) }
+  Rule { name, window: days_in(name, "window", run + days), counted: free_of, test: :gap(gap) }
+}
+
+// After each one of these duties, the next `days` have none in `free_of`. Unlike `rest_after`, it
+// doesn't wait for a run to end, so it sees the day shift in a double that follows a night.
+pub fn Rule.min_gap(name: Str, duties: DutySet, free_of: DutySet, days: Int) -> Rule
+    fails InvalidRule {
+  gap = Gap { after: duties, run: none, length: days_in(name, "gap", days) }
+  Rule { name, window: days_in(name, "window", days + 1), counted: free_of, test: :gap(gap) }
+}
+
 fn days_in(name: Str, what: Str, days: Int) -> Days fails InvalidRule {
   Days.of(days) else fail InvalidRule {
     rule: name,
@@ -118,7 +138,15 @@ internal fn Rule.broken(self, duties: Duties) -> Sheet {
 
     // Each place where the break could be has a day of duty in it.
     :has_break(length) => duties.select(@counted).any_in(length).all_in(@window - length + 1)
+    :gap(gap) => gap.starts(duties).any_in(gap.length).both(duties.select(@counted))
   }
+}
+
+// Marks the day after each trigger.
+fn Gap.starts(self, duties: Duties) -> Sheet {
+  on_duty = duties.select(@after)
+  run = @run else return on_duty.later(1)
+  on_duty.all_in(run).later(1).without(on_duty)
 }
 
 fn Total.weights(self, duties: Duties) -> Sums {
@@ -134,6 +162,12 @@ internal fn Rule.overhang(self) -> Size {
 // Returns all the days of the windows that end in the stretch.
 internal fn Rule.reach(self, ends: Stretch) -> Stretch {
   Stretch { from: ends.from - @window + 1, to: ends.to }
+}
+
+// Returns where the days at fault are, if the windows that end in the stretch are broken. For a
+// gap, they're just the days that came too soon.
+internal fn Rule.blamed(self, ends: Stretch) -> Stretch {
+  if @test is :gap(_) { ends } else { @reach(ends) }
 }
 
 // Returns the last days of the roster's windows that reach before a person's known days.

@@ -56,6 +56,21 @@ test "a break that can no longer come in time is reported before the roster is e
   expect faults(rule, ".".repeat(58) + "dddddd") == [[days(58, 63)]]
 }
 
+test "rest after a run names the days that came too soon, wherever they fall in the words" {
+  start = each(50..66)
+  rule = Rule.rest_after("recovery", nights, run: 3, free_of: work, days: 2)
+  before = ".".repeat(start)
+  expect faults(rule, before + "nnd.nnnnn..d").is_empty()
+  expect faults(rule, before + "nnnddd") == [[days(start + 3, start + 4)]]
+  expect faults(rule, before + "nnnn.n") == [[days(start + 5, start + 5)]]
+}
+
+test "a gap sees the day shift in a double after a night" {
+  rule = Rule.min_gap("turnaround", nights, free_of: day_shifts, days: 1)
+  expect faults(rule, "dnn.db.").is_empty()
+  expect faults(rule, "nb.nd") == [[days(1, 1)], [days(4, 4)]]
+}
+
 test "windows that reach before someone's history are unchecked" {
   roster = roster_of([("Ann", ".".repeat(100)), ("Bo", "?".repeat(60) + "d")])
   rules = [Rule.max_days("week", work, 5, 7)]
@@ -85,6 +100,8 @@ test "numbers that make no sense are refused" {
   expect Rule.max_days("r", work, 1, each(0, Int.max_value())) fails InvalidRule { .. }
   expect Rule.max_time("r", [(work, -1h)], 1h, 7) fails InvalidRule { .. }
   expect Rule.max_time("r", [(work, 1h)], -1h, 7) fails InvalidRule { .. }
+  expect Rule.rest_after("r", nights, each(0, Int.max_value()), work, 1) fails InvalidRule { .. }
+  expect Rule.min_gap("r", nights, work, each(0, Int.max_value())) fails InvalidRule { .. }
   expect Rule.max_run("r", work, each(-1, Int.max_value())) fails InvalidRule { .. }
   expect Rule.min_break("r", work, each(0, 8), 7) fails InvalidRule { .. }
 }
