@@ -1,0 +1,19 @@
+import random
+import ./calendar { date }
+import ./model { Member, plain_check }
+import ./worlds { World }
+
+test "a check agrees with the plain version" (seed: u64) {
+  var rng = random.new(seed)
+  world = World.random(edit rng, people: 3, rules: 4)
+  since = if rng.chance(0.5) { 0 } else { rng.below(world.day_count) }
+  expect world.roster().check(world.rules(), date(since))
+    == plain_check(world.crew, world.limits, since)
+}
+
+test "a crew that fills several sheets is checked like a small one" {
+  var rng = random.new(1), world = World.random(edit rng, people: 7, rules: 0)
+  world.limits = [:max_days([:day, :night, :offshore_day], 2, 4), :min_break([:double], 2, 3)]
+  world.crew = List.filled_by(530, at => Member { ..world.crew[at % 7], name: "person {at}" })
+  expect world.roster().check(world.rules()) == plain_check(world.crew, world.limits, 0)
+}

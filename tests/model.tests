@@ -1,0 +1,137 @@
+// The plain version. It looks at one window at a time, a day at a time, and shares no code with the
+// package's bit rows.
+import crewrest { Duty, Report, Span, Unchecked, Violation }
+import ./calendar { days }
+
+pub type Limit =
+  | max_days(duties: List<Duty>, limit: Int, window: Int)
+  | max_time(minutes: List<Int>, limit: Int, window: Int)  // It has a time for each duty.
+  | max_run(duties: List<Duty>, limit: Int)
+  | min_break(duties: List<Duty>, length: Int, window: Int)
+  | rest_after(duties: List<Duty>, run: Int, free_of: List<Duty>, length: Int)
+  | min_gap(duties: List<Duty>, free_of: List<Duty>, length: Int)
+
+// A day before the known history has no duty.
+pub data Member { name: Text, duties: List<Duty?> }
+
+pub fn Limit.window(self) -> Int {
+  match self {
+    :max_days(_, _, window) | :max_time(_, _, window) | :min_break(_, _, window) => window
+    :max_run(_, limit) => limit + 1
+    :rest_after(_, run, _, length) => run + length
+    :min_gap(_, _, length) => length + 1
+  }
+}
+
+pub fn Member.duty(self, day: Int) -> Duty? {
+  if 0 <= day < @duties.size { @duties[day] } else { none }
+}
+
+pub fn Member.first_known(self) -> Int { @duties.count(duty => duty is none) }
+
+fn Member.has(self, day: Int, duties: [Duty]) -> Bool {
+  @duty(day) is some(duty) and duties.has(duty)
+}
+
+fn Member.days_with(self, duties: [Duty], first: Int, last: Int) -> List<Int> {
+  var found = List<Int>()
+  for day in first..=last {
+    if @has(day, duties) { found.push(day) }
+  }
+
+  found
+}
+
+// Returns the days after which this one should have been free.
+pub fn Member.triggers(self, limit: Limit, day: Int) -> List<Int> {
+  match limit {
+    :min_gap(duties, _, length) => @days_with(duties, day - length, day - 1)
+    :rest_after(duties, run, _, length) => @days_with(duties, day - length, day - 1).filter(end => {
+      not @has(end + 1, duties) and @days_with(duties, end - run + 1, end).size == run
+    })
+    else => []
+  }
+}
+
+// Returns the days at fault in the window that ends on `last`. It's empty if the window is fine.
+pub fn Member.faults(self, limit: Limit, last: Int) -> List<Int> {
+  first = last - limit.window() + 1
+  match limit {
+    :max_days(duties, most, _) | :max_run(duties, most) => {
+      counted = @days_with(duties, first, last)
+      if counted.size > most { counted } else { [] }
+    }
+    :max_time(minutes, most, _) => {
+      counted = @days_with(Duty.all.filter(duty => minutes[Int(duty)] > 0), first, last)
+      total = counted.filter_map(day => @duty(day)).sum(duty => minutes[Int(duty)])
+      if total > most { counted } else { [] }
+    }
+    :min_break(duties, length, _) => {
+      var free = 0
+      for day in first..=last {
+        free = if @has(day, duties) { 0 } else { free + 1 }
+        if free == length { return [] }
+      }
+
+      @days_with(duties, first, last)
+    }
+    :rest_after(_, _, free_of, _) | :min_gap(_, free_of, _) => {
+      if @has(last, free_of) and not @triggers(limit, last).is_empty() { [last] } else { [] }
+    }
+  }
+}
+
+// Returns the day after the last one on which a window that has a day of the roster ends.
+pub fn Member.horizon(self, limit: Limit) -> Int { @duties.size + limit.window() - 1 }
+
+// Makes a violation of each run of windows for which `is_wanted` is true.
+pub fn Member.violations(
+  self,
+  rule: Str,
+  limit: Limit,
+  is_wanted: fn(Int) -> Bool,
+) -> List<(Int, Violation)> {
+  ends = List.filled_by(@horizon(limit), last => last).filter(last => is_wanted(last))
+  runs_of(ends).map(((first_end, last_end)) => {
+    var at_fault = Set<Int>()
+    for last in first_end..=last_end { at_fault.extend(@faults(limit, last)) }
+    period =
+      days(max(first_end - limit.window() + 1, @first_known()), min(last_end, @duties.size - 1))
+    (last_end, Violation { person: @name, rule, period, days: spans_of(at_fault.keys().sorted()) })
+  })
+}
+
+fn runs_of(sorted: [Int]) -> List<(Int, Int)> {
+  var runs = List<(Int, Int)>()
+  for day in sorted {
+    if runs.last()?.1 == day - 1 { runs[runs.size - 1].1 = day } else { runs.push((day, day)) }
+  }
+
+  runs
+}
+
+fn spans_of(sorted: [Int]) -> List<Span> {
+  runs_of(sorted).map(((first, last)) => days(first, last))
+}
+
+pub fn plain_check(crew: [Member], limits: [Limit], since: Int) -> Report {
+  var report = Report { violations: [], unchecked: [] }
+  for member in crew {
+    for at, limit in limits {
+      rule = "rule {at}"
+      found = member.violations(rule, limit, last => not member.faults(limit, last).is_empty())
+      for (last_end, violation) in found {
+        if last_end >= since { report.violations.push(violation) }
+      }
+
+      ends = List.filled_by(member.duties.size - since, offset => since + offset)
+      for window_ends in spans_of(
+        ends.filter(last => member.duty(last - limit.window() + 1) is none)
+      ) {
+        report.unchecked.push(Unchecked { person: member.name, rule, window_ends })
+      }
+    }
+  }
+
+  report
+}

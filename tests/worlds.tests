@@ -1,0 +1,95 @@
+// Makes random crews and limits for the plain version, and the same ones for the package.
+import crewrest { Duty, DutySet, Roster, Rule }
+import random { Rng }
+import ./calendar { date, days }
+import ./model { Limit, Member }
+
+pub data World { crew: List<Member>, limits: List<Limit>, day_count: Int }
+
+pub fn World.random(edit rng: Rng, people: Int, rules: Int) -> World {
+  day_count = pick(edit rng, [rng.between(1, 20), 63, 64, 65, 128, rng.between(66, 200)])
+  crew = List.filled_by(people, at => random_member(edit rng, "person {at}", day_count))
+  World { crew, limits: List.filled_by(rules, _ => random_limit(edit rng)), day_count }
+}
+
+pub fn pick(edit rng: Rng, choices: [Int]) -> Int { choices[rng.below(choices.size)] }
+
+pub fn random_duty(edit rng: Rng) -> Duty {
+  if rng.chance(0.35) { :rest } else { Duty.all[rng.below(8)] }
+}
+
+// Duties come in runs, as they do in real rosters.
+fn random_member(edit rng: Rng, name: Str, day_count: Int) -> Member {
+  var duties = List<Duty?>()
+  if rng.chance(0.3) { duties.grow_by(rng.below(day_count), none) }
+  longest = pick(edit rng, [1, 3, 8, 70])
+  while duties.size < day_count {
+    duties.grow_by(1 + rng.below(longest), random_duty(edit rng))
+  }
+
+  duties.truncate(day_count)
+  Member { name, duties }
+}
+
+fn random_duties(edit rng: Rng) -> List<Duty> {
+  Duty.all.filter(duty => rng.chance(if duty is :rest { 0.15 } else { 0.6 }))
+}
+
+// Most lengths are short, and the others are around a word or two.
+fn random_length(edit rng: Rng) -> Int {
+  if rng.chance(0.7) { 1 + rng.below(9) } else { pick(edit rng, [14, 28, 32, 33, 63, 64, 65, 129]) }
+}
+
+fn random_limit(edit rng: Rng) -> Limit {
+  duties = random_duties(edit rng)
+  length = random_length(edit rng)
+  match rng.below(6) {
+    0 => :max_days(duties, rng.below(length + 1), length)
+    1 => {
+      unit = pick(edit rng, [1, 30, 240])
+      minutes = Duty.all.map(duty => if duties.has(duty) { unit * rng.below(9) } else { 0 })
+      :max_time(minutes, rng.below(5 * unit * length), length)
+    }
+    2 => :max_run(duties, length - 1)
+    3 => :min_break(duties, length, length + random_length(edit rng) - 1)
+    4 => :rest_after(
+      duties,
+      pick(edit rng, [1, 2, 3, length]),
+      random_duties(edit rng),
+      random_length(edit rng),
+    )
+    else => :min_gap(duties, random_duties(edit rng), length)
+  }
+}
+
+pub fn World.roster(self) -> Roster {
+  var roster = Roster.new(days(0, @day_count - 1))
+  for member in @crew {
+    roster.add(member.name, date(member.first_known()))
+    for day, each in member.duties {
+      if each is some(duty) { roster.assign(member.name, days(day, day), duty) }
+    }
+  }
+
+  roster
+}
+
+pub fn World.rules(self) -> List<Rule> {
+  List.filled_by(@limits.size, at => rule_for("rule {at}", @limits[at]))
+}
+
+fn rule_for(name: Str, limit: Limit) -> Rule {
+  match limit {
+    :max_days(duties, most, window) => Rule.max_days(name, DutySet.of(duties), most, window)
+    :max_time(minutes, most, window) => {
+      times = Duty.all.map(duty => (DutySet.of([duty]), 1m * minutes[Int(duty)]))
+      Rule.max_time(name, times, 1m * most, window)
+    }
+    :max_run(duties, most) => Rule.max_run(name, DutySet.of(duties), most)
+    :min_break(duties, length, window) => Rule.min_break(name, DutySet.of(duties), length, window)
+    :rest_after(duties, run, free_of, length) =>
+      Rule.rest_after(name, DutySet.of(duties), run, DutySet.of(free_of), length)
+    :min_gap(duties, free_of, length) =>
+      Rule.min_gap(name, DutySet.of(duties), DutySet.of(free_of), length)
+  }
+}
