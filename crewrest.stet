@@ -2,14 +2,14 @@
 
 pub module
 
-part checking
+part checking, swaps
 
 import time { Date }
 import ./duty
-import ./person { Person }
+import ./person { Person, SwapDays }
 import ./rule
 import ./sheet { Duties, lanes_for }
-import ./span { Stretch }
+import ./span { Stretch, no_days }
 import ./word { word_days }
 
 pub type Duty = duty.Duty
@@ -34,6 +34,7 @@ pub type Problem =
   | outside_roster(Span)
   | before_history(person: Text, days: Span)
   | unknown_symbol(Char)
+  | swap_with_self(Text)
 
 pub Problem is Shown {
   fn text(self) -> Text {
@@ -43,6 +44,7 @@ pub Problem is Shown {
       :outside_roster(days) => "the roster doesn't cover {days}"
       :before_history(name, days) => "the known history of {name} doesn't cover {days}"
       :unknown_symbol(symbol) => "'{symbol}' isn't the symbol of a duty"
+      :swap_with_self(name) => "a swap needs two people, and both are {name}"
     }
   }
 }

@@ -38,3 +38,22 @@ internal fn Person.runs(self, set: DutySet, days: Stretch) -> List<Stretch> {
 
   runs
 }
+
+// The days on which two people exchange duties. The stretches may overlap, and the second may be
+// empty.
+internal data SwapDays { first: Stretch, second: Stretch }
+
+// Returns which of the 64 days from `start` are exchanged.
+internal inline fn SwapDays.mask_from(self, start: Int) -> u64 {
+  bits_between(@first.from - start, @first.to - start)
+    | bits_between(@second.from - start, @second.to - start)
+}
+
+// Returns this person as they'd be with the other's duties on those days.
+internal fn Person.taking(self, other: Person, days: SwapDays) -> Person {
+  words = List.filled_by(
+    @words.size,
+    at => @words[at].taking(other.words[at], days.mask_from(at * word_days)),
+  )
+  Person { name: @name, known: @known, words }
+}

@@ -24,6 +24,8 @@ pub Span is Shown {
 // The days in from..to, counted from the roster's first. It's empty unless from < to.
 internal data Stretch { from: Int, to: Int }
 
+internal const no_days: Stretch = Stretch { from: 0, to: 0 }
+
 internal fn Stretch.size(self) -> Int { max(@to - @from, 0) }
 
 internal fn Stretch.is_empty(self) -> Bool { @to <= @from }

@@ -1,6 +1,6 @@
 import random
 import ./calendar { date }
-import ./model { Member, plain_check }
+import ./model { Member, plain_apply, plain_check }
 import ./worlds { World }
 
 test "a check agrees with the plain version" (seed: u64) {
@@ -16,4 +16,17 @@ test "a crew that fills several sheets is checked like a small one" {
   world.limits = [:max_days([:day, :night, :offshore_day], 2, 4), :min_break([:double], 2, 3)]
   world.crew = List.filled_by(530, at => Member { ..world.crew[at % 7], name: "person {at}" })
   expect world.roster().check(world.rules()) == plain_check(world.crew, world.limits, 0)
+}
+
+test "a swap exchanges its days and changes nothing else" (seed: u64) {
+  var rng = random.new(seed)
+  world = World.random(edit rng, people: 3, rules: 0)
+  exchange = world.random_exchange(edit rng)
+  var roster = world.roster()
+  roster.apply(world.swap(exchange))
+  for member in plain_apply(world.crew, exchange) {
+    for day in member.first_known()..world.day_count {
+      expect roster.duty_on(member.name, date(day)) == member.duty(day)
+    }
+  }
 }

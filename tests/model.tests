@@ -114,6 +114,21 @@ fn spans_of(sorted: [Int]) -> List<Span> {
   runs_of(sorted).map(((first, last)) => days(first, last))
 }
 
+// Two members, by position, and the first and last days of each span that they exchange.
+pub data Exchange { person: Int, partner: Int, spans: List<(Int, Int)> }
+
+pub fn plain_apply(crew: [Member], exchange: Exchange) -> List<Member> {
+  var after = copy crew
+  for (first, last) in exchange.spans {
+    for day in first..=last {
+      after[exchange.person].duties[day] = crew[exchange.partner].duties[day]
+      after[exchange.partner].duties[day] = crew[exchange.person].duties[day]
+    }
+  }
+
+  after
+}
+
 pub fn plain_check(crew: [Member], limits: [Limit], since: Int) -> Report {
   var report = Report { violations: [], unchecked: [] }
   for member in crew {

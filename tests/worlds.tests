@@ -1,8 +1,8 @@
 // Makes random crews and limits for the plain version, and the same ones for the package.
-import crewrest { Duty, DutySet, Roster, Rule }
+import crewrest { Duty, DutySet, Roster, Rule, Swap }
 import random { Rng }
 import ./calendar { date, days }
-import ./model { Limit, Member }
+import ./model { Exchange, Limit, Member }
 
 pub data World { crew: List<Member>, limits: List<Limit>, day_count: Int }
 
@@ -59,6 +59,29 @@ fn random_limit(edit rng: Rng) -> Limit {
       random_length(edit rng),
     )
     else => :min_gap(duties, random_duties(edit rng), length)
+  }
+}
+
+// The second span, if there is one, may be anywhere, even on top of the first.
+pub fn World.random_exchange(self, edit rng: Rng) -> Exchange {
+  person = rng.below(@crew.size)
+  partner = (person + rng.between(1, @crew.size - 1)) % @crew.size
+  known = max(@crew[person].first_known(), @crew[partner].first_known())
+  spans = List.filled_by(rng.between(1, 2), _ => {
+    first = rng.between(known, @day_count - 1)
+    (first, min(first + pick(edit rng, [0, 0, 0, 1, 2, 13, 70]), @day_count - 1))
+  })
+
+  Exchange { person, partner, spans }
+}
+
+pub fn World.swap(self, exchange: Exchange) -> Swap {
+  spans = exchange.spans.map(((first, last)) => days(first, last))
+  Swap {
+    person: @crew[exchange.person].name,
+    partner: @crew[exchange.partner].name,
+    days: spans[0],
+    in_return: spans.get(1),
   }
 }
 
