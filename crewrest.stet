@@ -5,7 +5,7 @@ pub module
 part checking, swaps
 
 import time { Date }
-import ./duty
+import ./duty { Changes }
 import ./person { Person, SwapDays }
 import ./rule
 import ./sheet { Duties, lanes_for }

@@ -2,7 +2,7 @@
 //
 // A rule judges windows of a fixed length, and a window's verdict is the bit of its last day. A day
 // that isn't known is in no set of duties, so a window is only broken if its known days break it.
-import ./duty { Duty, DutySet }
+import ./duty { Changes, Duty, DutySet }
 import ./sheet { Duties, Sheet }
 import ./span { Stretch }
 import ./sums { Sums }
@@ -134,12 +134,19 @@ fn days_in(name: Str, what: Str, days: Int) -> Days fails InvalidRule {
 // Marks the last day of each window that breaks the rule.
 internal fn Rule.broken(self, duties: Duties) -> Sheet {
   match @test {
-    :total(total) => total.weights(duties).rolling(@window, total.heaviest).over(total.limit)
-
-    // Each place where the break could be has a day of duty in it.
-    :has_break(length) => duties.select(@counted).any_in(length).all_in(@window - length + 1)
+    :total(total) => total.exceeded(total.weights(duties), @window)
+    :has_break(length) => lacks_break(duties.select(@counted), length, @window)
     :gap(gap) => gap.starts(duties).any_in(gap.length).both(duties.select(@counted))
   }
+}
+
+fn Total.exceeded(self, weights: Sums, window: Days) -> Sheet {
+  weights.rolling(window, @heaviest).over(@limit)
+}
+
+// A window lacks a break if each place where one could be has a day of duty in it.
+fn lacks_break(take on_duty: Sheet, length: Days, window: Days) -> Sheet {
+  on_duty.any_in(length).all_in(window - length + 1)
 }
 
 // Marks the day after each trigger.
@@ -147,6 +154,52 @@ fn Gap.starts(self, duties: Duties) -> Sheet {
   on_duty = duties.select(@after)
   run = @run else return on_duty.later(1)
   on_duty.all_in(run).later(1).without(on_duty)
+}
+
+// Marks the last day of each window that a change breaks, or makes worse. That's a broken window
+// with a day that counts for more than it did, or for a gap, a trigger and a day at fault that
+// weren't both there before.
+internal fn Rule.newly_broken(self, before: Duties, after: Duties) -> Sheet {
+  match @test {
+    :total(total) => {
+      weights = total.weights(after)
+      heavier = weights.above(total.weights(before))
+      total.exceeded(weights, @window).both(heavier.any_in(@window))
+    }
+    :has_break(length) => {
+      on_duty = after.select(@counted)
+      added = on_duty.without(before.select(@counted))
+      lacks_break(on_duty, length, @window).both(added.any_in(@window))
+    }
+    :gap(gap) => {
+      starts = gap.starts(after)
+      on_duty = after.select(@counted)
+      by_new_trigger = starts.without(gap.starts(before)).any_in(gap.length).both(on_duty)
+      by_new_duty = on_duty.without(before.select(@counted)).both(starts.any_in(gap.length))
+      by_new_trigger.either(by_new_duty)
+    }
+  }
+}
+
+// Returns the changes of duty that could break a window. Any other is safe, whatever is around it.
+internal fn Rule.risks(self) -> Changes {
+  Changes.matching((from, to) => {
+    is_added = @counted.has(to) and not @counted.has(from)
+    match @test {
+      :total(total) => total.weight(to) > total.weight(from)
+      :has_break(_) => is_added
+
+      // Taking a day out of a run is a risk too, since it ends the run sooner.
+      :gap(gap) => is_added
+        or (gap.after.has(to) != gap.after.has(from) and (gap.after.has(to) or gap.run is not none))
+    }
+  })
+}
+
+fn Total.weight(self, duty: Duty) -> Int {
+  var weight = 0
+  for place, set in @digits { weight += Int(set.has(duty)) << place }
+  weight
 }
 
 fn Total.weights(self, duties: Duties) -> Sums {

@@ -80,3 +80,24 @@ internal fn Sums.over(self, limit: Int) -> Sheet {
 
   is_over
 }
+
+// Marks the days whose number is more than the other's.
+internal fn Sums.above(self, other: Sums) -> Sheet {
+  require other.digits.size == @digits.size
+
+  var is_above = @digits[0].clear()
+  for place, digit in @digits {
+    compare_digit(edit is_above.words, digit.words, other.digits[place].words)
+  }
+
+  is_above
+}
+
+simd fn compare_digit(edit is_above: [u64], digit: [u64], other: [u64]) {
+  require digit.size == is_above.size, other.size == is_above.size
+
+  // This digit decides where the two differ, and the lower ones where they're equal.
+  for i in 0..digit.size {
+    is_above[i] = (digit[i] & ~other[i]) | (is_above[i] & ~(digit[i] ^ other[i]))
+  }
+}

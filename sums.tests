@@ -34,3 +34,12 @@ test "a number is over a limit only when it's more" {
   sums = random_sums(limit, 4)
   expect_marks(sums.over(limit), (lane, day) => number_at(sums, lane, day) > limit)
 }
+
+test "two numbers are compared from their highest digits" {
+  ours = random_sums(10, 3)
+  theirs = random_sums(20, 3)
+  expect_marks(
+    ours.above(theirs),
+    (lane, day) => number_at(ours, lane, day) > number_at(theirs, lane, day),
+  )
+}

@@ -1,4 +1,4 @@
-// What a swap is, and how one is made.
+// What a swap is, and how one is made or checked.
 part of crewrest
 
 // Two people exchange their duties on `days`, and on `in_return` too if there is one. Whole days
@@ -35,4 +35,51 @@ pub fn Roster.apply(edit self, swap: Swap) fails Problem {
   other = @people[partner].taking(@people[person], days)
   @people[person] = one
   @people[partner] = other
+}
+
+// Reports what a swap would do, without making it. The violations are the windows that it would
+// break or make worse, and the unchecked windows are those that it might. It's legal if the report
+// is clean.
+pub fn Roster.check_swap(self, rules: [Rule], swap: Swap) -> Report fails Problem {
+  Candidate { person, partner, days } = @candidate(swap)
+  before = [@people[person], @people[partner]]
+  after = [before[0].taking(before[1], days), before[1].taking(before[0], days)]
+  row_words = @row_words(rules)
+  old_duties = side_by_side(before, row_words)
+  new_duties = side_by_side(after, row_words)
+  broken = rules.map(each => each.newly_broken(old_duties, new_duties))
+
+  var report = Report { violations: [], unchecked: [] }
+  for lane, worker in after {
+    for at, each in rules {
+      for ends in broken[at].runs(lane) { report.violations.push(@violation(worker, each, ends)) }
+
+      risks = each.risks()
+      starts = [days.first, days.second].filter_map(
+        part => first_unseen_risk(before[lane], worker, part, each, risks)
+      )
+      if starts.min() is some(from) {
+        window_ends = @span_of(Stretch { from, to: each.unchecked_ends(worker.known).to })
+        report.unchecked.push(Unchecked { person: worker.name, rule: each.name, window_ends })
+      }
+    }
+  }
+
+  report
+}
+
+// Returns the first of the days on which taking the giver's duty is a risk to an unchecked window.
+fn first_unseen_risk(
+  taker: Person,
+  giver: Person,
+  days: Stretch,
+  limit: Rule,
+  risks: Changes,
+) -> Int? {
+  early = days.overlap(limit.unchecked_ends(taker.known))
+  for day in early.from..early.to {
+    if risks.has(taker.duty(day), giver.duty(day)) { return day }
+  }
+
+  none
 }

@@ -1,6 +1,6 @@
 import random
 import ./calendar { date }
-import ./model { Member, plain_apply, plain_check }
+import ./model { Member, plain_apply, plain_check, plain_check_swap }
 import ./worlds { World }
 
 test "a check agrees with the plain version" (seed: u64) {
@@ -29,4 +29,12 @@ test "a swap exchanges its days and changes nothing else" (seed: u64) {
       expect roster.duty_on(member.name, date(day)) == member.duty(day)
     }
   }
+}
+
+test "a swap's report agrees with the plain version" (seed: u64) {
+  var rng = random.new(seed)
+  world = World.random(edit rng, people: 2, rules: 3)
+  exchange = world.random_exchange(edit rng)
+  report = world.roster().check_swap(world.rules(), world.swap(exchange))
+  expect report == plain_check_swap(world.crew, world.limits, exchange)
 }

@@ -150,3 +150,65 @@ pub fn plain_check(crew: [Member], limits: [Limit], since: Int) -> Report {
 
   report
 }
+
+// Says whether a member's new duty on the day counts for more than their old one.
+fn counts_more(limit: Limit, before: Member, after: Member, day: Int) -> Bool {
+  match limit {
+    :max_time(minutes, _, _) => {
+      before.duty(day) is some(was)
+        and after.duty(day) is some(now)
+        and minutes[Int(now)] > minutes[Int(was)]
+    }
+    :max_days(duties, _, _)
+        | :max_run(duties, _)
+        | :min_break(duties, _, _)
+        | :rest_after(_, _, duties, _)
+        | :min_gap(_, duties, _) => {
+      after.has(day, duties) and not before.has(day, duties)
+    }
+  }
+}
+
+fn is_newly_broken(limit: Limit, before: Member, after: Member, last: Int) -> Bool {
+  faults = after.faults(limit, last)
+  if faults.is_empty() { return false }
+  old_triggers = before.triggers(limit, last)
+  faults.any(day => counts_more(limit, before, after, day))
+    or after.triggers(limit, last).any(day => not old_triggers.has(day))
+}
+
+fn is_risk(limit: Limit, before: Member, after: Member, day: Int) -> Bool {
+  counts_more(limit, before, after, day) or match limit {
+    :rest_after(duties, _, _, _) => after.has(day, duties) != before.has(day, duties)
+    :min_gap(duties, _, _) => after.has(day, duties) and not before.has(day, duties)
+    else => false
+  }
+}
+
+pub fn plain_check_swap(crew: [Member], limits: [Limit], exchange: Exchange) -> Report {
+  swapped = plain_apply(crew, exchange)
+  var report = Report { violations: [], unchecked: [] }
+  for position in [exchange.person, exchange.partner] {
+    before = crew[position]
+    after = swapped[position]
+    for at, limit in limits {
+      rule = "rule {at}"
+      found = after.violations(rule, limit, last => is_newly_broken(limit, before, after, last))
+      for (_, violation) in found { report.violations.push(violation) }
+
+      risky = List
+        .filled_by(after.duties.size, day => day)
+        .filter(day => is_risk(limit, before, after, day))
+      ends = List.filled_by(after.duties.size, last => last).filter(last => {
+        first = last - limit.window() + 1
+        after.duty(first) is none and risky.any(day => first <= day <= last)
+      })
+
+      for window_ends in spans_of(ends) {
+        report.unchecked.push(Unchecked { person: after.name, rule, window_ends })
+      }
+    }
+  }
+
+  report
+}

@@ -1,4 +1,4 @@
-import crewrest { Swap }
+import crewrest { Rule, Swap, Unchecked, day_shifts, nights, work }
 import ./calendar { days, roster_of }
 
 fn ann_and_bo(first: Int, last: Int) -> Swap {
@@ -24,4 +24,54 @@ test "a swap needs two people whose days are known" {
   expect roster.apply(Swap { ..ann_and_bo(1, 1), partner: "Ann" }) fails :swap_with_self("Ann")
   expect roster.apply(Swap { ..ann_and_bo(1, 1), partner: "Cy" }) fails :unknown_person("Cy")
   expect roster.pattern("Ann", roster.span) == "ddd"
+}
+
+// Returns what Ann and Bo would break by the swap.
+fn objections(rule: Rule, ann: Str, bo: Str, swap: Swap) -> List<Text> {
+  roster_of([("Ann", ann), ("Bo", bo)]).check_swap([rule], swap).violations.map(each => "{each}")
+}
+
+test "a swap that joins two runs names the whole run" {
+  rule = Rule.max_run("run", nights, 4)
+  expect objections(rule, ".......n..", ".....nn.nn", ann_and_bo(7, 7))
+    == [`Bo breaks "run" on 2027-01-06 to 2027-01-10`]
+}
+
+test "an old violation doesn't stop a swap, unless the swap adds to it" {
+  rule = Rule.max_days("two", work, 2, 5)
+  ann = "....dddd........"
+  bo = "........d....d.."
+  expect objections(rule, ann, bo, ann_and_bo(13, 13)).is_empty()
+  expect objections(rule, ann, bo, ann_and_bo(4, 4)).is_empty()
+  expect objections(rule, ann, bo, ann_and_bo(8, 8))
+    == [`Ann breaks "two" on 2027-01-05 to 2027-01-09`]
+}
+
+test "a trade can be legal where half of it isn't" {
+  rule = Rule.max_days("two", work, 2, 5)
+  expect objections(rule, "....d.....", ".....dd...", ann_and_bo(4, 4)).size == 1
+  expect objections(rule, "....d.....", ".....dd...", Swap {
+    ..ann_and_bo(4, 4),
+    in_return: days(6, 6),
+  }).is_empty()
+}
+
+test "giving a night away can break a rule, by ending a run" {
+  rule = Rule.rest_after("recovery", nights, run: 2, free_of: work, days: 2)
+  expect objections(rule, "....nnnn..", "", ann_and_bo(6, 6))
+    == [`Ann breaks "recovery" on 2027-01-08`]
+}
+
+test "a swap that shortens a rest that was already too short is refused" {
+  rule = Rule.min_gap("gap", nights, free_of: day_shifts, days: 2)
+  expect objections(rule, "...n.d", "....n.", ann_and_bo(4, 4))
+    == [`Ann breaks "gap" on 2027-01-06`]
+}
+
+test "a swap is unchecked for the one whose unknown days might matter" {
+  roster = roster_of([("Ann", "dddddddddd"), ("Bo", "???.......")])
+  rules = [Rule.max_days("week", work, 5, 7)]
+  expect roster.check_swap(rules, ann_and_bo(9, 9)).is_clean()
+  expect roster.check_swap(rules, ann_and_bo(4, 4)).unchecked
+    == [Unchecked { person: "Bo", rule: "week", window_ends: days(4, 8) }]
 }
