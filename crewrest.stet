@@ -2,15 +2,15 @@
 
 pub module
 
-part checking, swaps
+part checking, swaps, judging
 
 import time { Date }
-import ./duty { Changes }
+import ./duty { Changes, no_changes }
 import ./person { Person, SwapDays }
 import ./rule
 import ./sheet { Duties, lanes_for }
 import ./span { Stretch, no_days }
-import ./word { word_days }
+import ./word { Word, word_days }
 
 pub type Duty = duty.Duty
 pub type DutySet = duty.DutySet

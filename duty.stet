@@ -77,4 +77,6 @@ internal fn Changes.add(edit self, from: Duty, to: Duty) { @bits |= change_bit(f
 
 internal fn Changes.has(self, from: Duty, to: Duty) -> Bool { @bits & change_bit(from, to) != 0 }
 
+internal fn Changes.has_any(self, other: Changes) -> Bool { @bits & other.bits != 0 }
+
 fn change_bit(from: Duty, to: Duty) -> u64 { u64(1) << (8 * Int(from) + Int(to)) }

@@ -29,6 +29,11 @@ internal fn Person.assign(edit self, days: Stretch, duty: Duty) {
 // Returns a word of the rows. Nothing is known of the days after their end.
 internal inline fn Person.word(self, at: Size) -> Word { @words.get(at) else Word {} }
 
+// Returns the 64 days from any day on.
+internal inline fn Person.word_from(self, day: Size) -> Word {
+  @word(day / word_days).followed_by(@word(day / word_days + 1), day % word_days)
+}
+
 // Returns the runs of known days, within the stretch, whose duty is in the set.
 internal fn Person.runs(self, set: DutySet, days: Stretch) -> List<Stretch> {
   var runs = List<Stretch>()

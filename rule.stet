@@ -217,6 +217,11 @@ internal fn Rule.reach(self, ends: Stretch) -> Stretch {
   Stretch { from: ends.from - @window + 1, to: ends.to }
 }
 
+// Returns all the days of the windows that have any of these.
+internal fn Rule.around(self, days: Stretch) -> Stretch {
+  @reach(Stretch { from: days.from, to: days.to + @window - 1 })
+}
+
 // Returns where the days at fault are, if the windows that end in the stretch are broken. For a
 // gap, they're just the days that came too soon.
 internal fn Rule.blamed(self, ends: Stretch) -> Stretch {

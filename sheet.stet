@@ -36,6 +36,12 @@ internal fn Sheet.runs(self, lane: Size) -> List<Stretch> {
   runs
 }
 
+internal fn Sheet.has_marks(self, lane: Size) -> Bool {
+  var marks: u64 = 0
+  for at in lane..@words.size by @lanes { marks |= @words[at] }
+  marks != 0
+}
+
 internal fn Sheet.clear(self) -> Sheet {
   Sheet { lanes: @lanes, words: List.filled(@words.size, 0) }
 }

@@ -60,6 +60,26 @@ internal inline fn Word.taking(self, other: Word, days: u64) -> Word {
   }
 }
 
+// Returns the 64 days that start at a bit of this word, and go on into the next.
+internal inline fn Word.followed_by(self, next: Word, start: Bit) -> Word {
+  Word {
+    day: bits_from(@day, next.day, start),
+    night: bits_from(@night, next.night, start),
+    offshore: bits_from(@offshore, next.offshore, start),
+    known: bits_from(@known, next.known, start),
+  }
+}
+
+inline fn bits_from(word: u64, next: u64, start: Bit) -> u64 {
+  claim every bit in 0..64 {
+    has_bit(result, bit)
+      == if start + bit < 64 { has_bit(word, start + bit) } else { has_bit(next, start + bit - 64) }
+  } by bits
+
+  // There are two shifts, because one by 64 isn't allowed.
+  (word >> start) | ((next <<% 1) <<% (63 - start))
+}
+
 // Returns the known days whose duty is in the set, by looking up all 64 in its truth table at once.
 internal inline fn Word.select(self, set: DutySet) -> u64 {
   claim every bit in 0..64 {

@@ -1,3 +1,4 @@
+import crewrest { Report, Verdict }
 import random
 import ./calendar { date }
 import ./model { Member, plain_apply, plain_check, plain_check_swap }
@@ -37,4 +38,29 @@ test "a swap's report agrees with the plain version" (seed: u64) {
   exchange = world.random_exchange(edit rng)
   report = world.roster().check_swap(world.rules(), world.swap(exchange))
   expect report == plain_check_swap(world.crew, world.limits, exchange)
+}
+
+fn verdict_of(report: Report) -> Verdict {
+  if not report.violations.is_empty() { return :breaks_a_rule }
+  if report.unchecked.is_empty() { :legal } else { :unchecked }
+}
+
+test "swaps that are judged together get the plain version's verdicts" (seed: u64) {
+  var rng = random.new(seed)
+  world = World.random(edit rng, people: 3, rules: rng.between(1, 2))
+  exchanges = List.filled_by(4, _ => world.random_exchange(edit rng))
+  verdicts = world.roster().judge_swaps(world.rules(), exchanges.map(each => world.swap(each)))
+  expect verdicts
+    == exchanges.map(each => verdict_of(plain_check_swap(world.crew, world.limits, each)))
+}
+
+// The plain version is too slow for these, so they're compared with `check_swap`, which is compared
+// with it above, and which uses whole rows in place of excerpts.
+test "swaps that fill several sheets get the verdicts that they get alone" {
+  var rng = random.new(each(0..24))
+  world = World.random(edit rng, people: 8, rules: rng.between(1, 3))
+  swaps = List.filled_by(700, _ => world.swap(world.random_exchange(edit rng)))
+  (roster, rules) = (world.roster(), world.rules())
+  expect roster.judge_swaps(rules, swaps)
+    == swaps.map(swap => verdict_of(roster.check_swap(rules, swap)))
 }

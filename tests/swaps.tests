@@ -68,6 +68,18 @@ test "a swap that shortens a rest that was already too short is refused" {
     == [`Ann breaks "gap" on 2027-01-06`]
 }
 
+test "a swap is refused by the far end of a window, on either side and in any word" {
+  window = each(2, 32, 33, 64, 65, 130)
+  day = each(191, 192, 200)
+  rules = [Rule.max_days("one", nights, 1, window)]
+  for distance in [-window, 1 - window, window - 1, window] {
+    ann = ".".repeat(day + distance) + "n" + ".".repeat(140)
+    roster = roster_of([("Ann", ann), ("Bo", ".".repeat(day) + "n")])
+    expect roster.judge_swaps(rules, [ann_and_bo(day, day)])
+      == [if distance.abs() < window { :breaks_a_rule } else { :legal }]
+  }
+}
+
 test "a swap is unchecked for the one whose unknown days might matter" {
   roster = roster_of([("Ann", "dddddddddd"), ("Bo", "???.......")])
   rules = [Rule.max_days("week", work, 5, 7)]
