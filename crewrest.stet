@@ -2,7 +2,7 @@
 
 pub module
 
-part checking, swaps, judging
+part checking, swaps, judging, suggesting
 
 import time { Date }
 import ./duty { Changes, no_changes }

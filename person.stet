@@ -34,6 +34,24 @@ internal inline fn Person.word_from(self, day: Size) -> Word {
   @word(day / word_days).followed_by(@word(day / word_days + 1), day % word_days)
 }
 
+// Counts the known days in the stretch whose duty is in the set.
+internal inline fn Person.count(self, set: DutySet, days: Stretch) -> Int {
+  var count = 0
+  for at in days.from / word_days..days.to.ceil_div(word_days) {
+    count += (@words[at].select(set) & mask_of(days, at)).count_ones()
+  }
+
+  count
+}
+
+internal inline fn Person.differs(self, other: Person, days: Stretch) -> Bool {
+  for at in days.from / word_days..days.to.ceil_div(word_days) {
+    if @words[at].differences(other.words[at]) & mask_of(days, at) != 0 { return true }
+  }
+
+  false
+}
+
 // Returns the runs of known days, within the stretch, whose duty is in the set.
 internal fn Person.runs(self, set: DutySet, days: Stretch) -> List<Stretch> {
   var runs = List<Stretch>()

@@ -60,6 +60,13 @@ internal inline fn Word.taking(self, other: Word, days: u64) -> Word {
   }
 }
 
+// Returns the days on which the two have different duties.
+internal inline fn Word.differences(self, other: Word) -> u64 {
+  claim every bit in 0..64 { has_bit(result, bit) == (@duty(bit) != other.duty(bit)) }
+
+  (@day ^ other.day) | (@night ^ other.night) | (@offshore ^ other.offshore)
+}
+
 // Returns the 64 days that start at a bit of this word, and go on into the next.
 internal inline fn Word.followed_by(self, next: Word, start: Bit) -> Word {
   Word {

@@ -1,0 +1,83 @@
+import crewrest { Rule, Suggestions, Swap, nights }
+import random
+import ./calendar { days, roster_of }
+import ./model { Exchange, Member, plain_apply }
+import ./worlds { World, pick }
+
+test "only people who would change something are asked to cover" {
+  roster = roster_of([
+    ("Ann", ".....n..."),
+    ("Same", ".....n..."),
+    ("Free", "........."),
+    ("Tired", "...nn...."),
+    ("New", "????....."),
+    ("Newer", "??????..."),
+  ])
+
+  found = roster.find_swaps([Rule.max_run("run", nights, 2)], "Ann", days(5, 5))
+  expect found.legal == [Swap { person: "Ann", partner: "Free", days: days(5, 5) }]
+  expect found.unchecked.map(swap => swap.partner) == ["New"] and found.refused == 1
+  expect roster.find_swaps([], "Newer", days(5, 6)) fails :before_history("Newer", _)
+}
+
+test "a trade gives back as many days as it takes" {
+  roster = roster_of([("Ann", "...n.n.d."), ("Bo", "....n.dnn")])
+  found = roster.find_trades([Rule.max_run("run", nights, 1)], "Ann", days(3, 3), roster.span)
+  expect found.legal.map(swap => swap.in_return).is_empty() and found.refused == 3
+  expect roster.find_trades([], "Ann", days(3, 3), days(0, 7)).legal.map(swap => swap.in_return)
+    == [days(4, 4), days(6, 6)]
+  expect roster.find_trades([], "Ann", days(3, 3), days(0, 9)) fails :outside_roster(_)
+}
+
+// Says whether the first member and the partner have different duties on days that both know.
+fn is_useful(world: World, partner: Int, first: Int, last: Int) -> Bool {
+  ours = world.crew[0].duties[first..=last]
+  theirs = world.crew[partner].duties[first..=last]
+  ours != theirs and ours[0] is not none and theirs[0] is not none
+}
+
+fn days_worked(member: Member) -> Int {
+  member.duties.count(each => each is some(duty) and duty is not :rest)
+}
+
+fn sorted_by_verdict(world: World, exchanges: [Exchange]) -> Suggestions {
+  (roster, rules) = (world.roster(), world.rules())
+  var found = Suggestions { legal: [], unchecked: [], refused: 0 }
+  for swap in exchanges.map(each => world.swap(each)) {
+    report = roster.check_swap(rules, swap)
+    if report.is_clean() {
+      found.legal.push(swap)
+    } else if report.violations.is_empty() {
+      found.unchecked.push(swap)
+    } else {
+      found.refused += 1
+    }
+  }
+
+  found
+}
+
+test "a search finds what trying every partner and every day finds" (seed: u64) {
+  var rng = random.new(seed)
+  world = World.random(edit rng, people: 4, rules: 2)
+  first = rng.between(world.crew[0].first_known(), world.day_count - 1)
+  last = min(first + pick(edit rng, [0, 0, 2, 66]), world.day_count - 1)
+  var swaps = List<Exchange>(), trades = List<Exchange>()
+  for partner in 1..4 {
+    if not is_useful(world, partner, first, last) { continue }
+    swaps.push(Exchange { person: 0, partner, spans: [(first, last)] })
+    for start in 0..world.day_count - (last - first) {
+      end = start + last - first
+      if (start <= last and first <= end) or not is_useful(world, partner, start, end) { continue }
+      trade = Exchange { person: 0, partner, spans: [(first, last), (start, end)] }
+      if days_worked(plain_apply(world.crew, trade)[0]) == days_worked(world.crew[0]) {
+        trades.push(trade)
+      }
+    }
+  }
+
+  (roster, rules) = (world.roster(), world.rules())
+  expect roster.find_swaps(rules, "person 0", days(first, last)) == sorted_by_verdict(world, swaps)
+  expect roster.find_trades(rules, "person 0", days(first, last), roster.span)
+    == sorted_by_verdict(world, trades)
+}
