@@ -1,0 +1,90 @@
+// What must never happen to the crew. These tests make up the history that the package doesn't
+// know, and don't use its idea of a new violation.
+import crewrest { Duty, DutySet }
+import random { Rng }
+import ./calendar { date, days }
+import ./model { Limit, Member }
+import ./worlds { World, pick, random_duty }
+
+// Returns a history that's longer than any of the world's windows.
+fn made_up_history(edit rng: Rng, world: World) -> List<Duty> {
+  size = world.limits.map(limit => limit.window()).max() else 0
+  usual = random_duty(edit rng)
+  List.filled_by(size + world.day_count, _ => if rng.chance(0.8) {
+    usual
+  } else {
+    random_duty(edit rng)
+  })
+}
+
+// Puts the history before the pattern's days. Day 0 is then at history.size - day_count.
+fn with_history(history: [Duty], pattern: Str) -> Member {
+  known = pattern.char_list().map(symbol => Duty.from_symbol(symbol))
+  Member { name: "", duties: history[pattern.size..].map(duty => some(duty)) + known }
+}
+
+fn minutes_in(member: Member, minutes: [Int], on: [Int]) -> Int {
+  on.filter_map(day => member.duty(day)).sum(duty => minutes[Int(duty)])
+}
+
+fn expect_no_worse(limit: Limit, before: Member, after: Member) {
+  for last in 0..after.horizon(limit) {
+    faults = after.faults(limit, last)
+    if faults.is_empty() { continue }
+    old_faults = before.faults(limit, last)
+    expect faults.all(day => old_faults.has(day))
+    expect (after.triggers(limit, last).max() else -1)
+      <= (before.triggers(limit, last).max() else -1)
+    if limit is :max_time(minutes, _, _) {
+      expect minutes_in(after, minutes, faults) <= minutes_in(before, minutes, old_faults)
+    }
+  }
+}
+
+test "a suggested swap keeps head counts and harms nobody, whatever came before" (seed: u64) {
+  var rng = random.new(seed)
+  world = World.random(edit rng, people: 4, rules: rng.between(1, 2))
+  first = rng.between(world.crew[0].first_known(), world.day_count - 1)
+  wanted = days(first, min(first + pick(edit rng, [0, 0, 1, 5]), world.day_count - 1))
+  (roster, rules) = (world.roster(), world.rules())
+  suggested = roster.find_swaps(rules, "person 0", wanted).legal
+    + roster.find_trades(rules, "person 0", wanted, roster.span).legal
+  for swap in rng.sample(suggested, min(3, suggested.size)) {
+    var swapped = copy roster
+    swapped.apply(swap)
+    for day in 0..world.day_count {
+      for shift in Duty.all.map(duty => DutySet.of([duty])) {
+        expect swapped.head_count(date(day), shift) == roster.head_count(date(day), shift)
+      }
+    }
+
+    for member in world.crew {
+      known = days(member.first_known(), world.day_count - 1)
+      history = made_up_history(edit rng, world)
+      before = with_history(history, roster.pattern(member.name, known))
+      after = with_history(history, swapped.pattern(member.name, known))
+      if after == before { continue }
+      for limit in world.limits { expect_no_worse(limit, before, after) }
+    }
+  }
+}
+
+test "a window that's really broken never passes as clean, whatever came before" (seed: u64) {
+  var rng = random.new(seed)
+  world = World.random(edit rng, people: 1, rules: 3)
+  roster = world.roster()
+  report = roster.check(world.rules())
+  history = made_up_history(edit rng, world)
+  truth = with_history(
+    history,
+    roster.pattern("person 0", days(world.crew[0].first_known(), world.day_count - 1)),
+  )
+  for at, limit in world.limits {
+    rule = "rule {at}"
+    for day in 0..world.day_count {
+      if truth.faults(limit, history.size - world.day_count + day).is_empty() { continue }
+      expect report.violations.any(each => each.rule == rule and each.period.has(date(day)))
+        or report.unchecked.any(each => each.rule == rule and each.window_ends.has(date(day)))
+    }
+  }
+}
