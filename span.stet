@@ -39,6 +39,8 @@ internal fn Stretch.overlap(self, other: Stretch) -> Stretch {
 internal fn push_runs(edit runs: List<Stretch>, word: u64, first_day: Int) {
   var left = word
   while left != 0 {
+    decreases left
+
     // Adding a run's lowest bit clears the run, and carries into the bit above it.
     carried = left +% (left & (0 -% left))
     from = first_day + left.trailing_zeros()
