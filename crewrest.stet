@@ -111,8 +111,16 @@ pub fn Roster.duty_on(self, name: Str, date: Date) -> Duty fails Problem {
 
 // Counts the people who are known to have one of the duties on that day.
 pub fn Roster.head_count(self, date: Date, duties: DutySet) -> Int fails Problem {
+  claim if succeeds {
+    result == @heads(date.day_number() - @span.first.day_number(), duties)
+  }
+
   day = @day_of(date)
   @people.count(each => day >= each.known.from and duties.has(each.duty(day)))
+}
+
+spec fn Roster.heads(self, day: Int, duties: DutySet) -> Int {
+  @people.count(each => each.is_on(day, duties))
 }
 
 fn Roster.position_of(self, name: Str) -> Size fails Problem {

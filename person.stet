@@ -20,6 +20,11 @@ internal inline fn Person.duty(self, day: Size) -> Duty {
   @words[day / word_days].duty(day % word_days)
 }
 
+// Whether the person is known to have one of the duties on that day.
+internal spec fn Person.is_on(self, day: Int, duties: DutySet) -> Bool {
+  day >= @known.from and 0 <= day < @words.size * word_days and duties.has(@duty(day))
+}
+
 internal fn Person.assign(edit self, days: Stretch, duty: Duty) {
   for at in days.from / word_days..days.to.ceil_div(word_days) {
     @words[at] = @words[at].taking(Word.of(duty), mask_of(days, at))
@@ -66,14 +71,26 @@ internal fn Person.runs(self, set: DutySet, days: Stretch) -> List<Stretch> {
 // empty.
 internal data SwapDays { first: Stretch, second: Stretch }
 
+internal spec fn SwapDays.has(self, day: Int) -> Bool {
+  @first.from <= day < @first.to or @second.from <= day < @second.to
+}
+
 // Returns which of the 64 days from `start` are exchanged.
 internal inline fn SwapDays.mask_from(self, start: Int) -> u64 {
+  claim every bit in 0..64 { has_bit(result, bit) == @has(start + bit) }
+
   bits_between(@first.from - start, @first.to - start)
     | bits_between(@second.from - start, @second.to - start)
 }
 
 // Returns this person as they'd be with the other's duties on those days.
 internal fn Person.taking(self, other: Person, days: SwapDays) -> Person {
+  require other.words.size == @words.size
+  claim result.known == @known and result.words.size == @words.size
+  claim every day in 0..@words.size * word_days {
+    result.duty(day) == if days.has(day) { other.duty(day) } else { @duty(day) }
+  }
+
   words = List.filled_by(
     @words.size,
     at => @words[at].taking(other.words[at], days.mask_from(at * word_days)),

@@ -29,6 +29,10 @@ fn Roster.candidate(self, swap: Swap) -> Candidate fails Problem {
 // Makes the swap, whether or not it keeps the rules.
 pub fn Roster.apply(edit self, swap: Swap) fails Problem {
   claim if fails { identical(self, old self) }
+  claim @span == old @span
+  claim every day: Int {
+    every duties: DutySet { @heads(day, duties) == (old self).heads(day, duties) }
+  }
 
   Candidate { person, partner, days } = @candidate(swap)
   one = @people[person].taking(@people[partner], days)
