@@ -1,4 +1,4 @@
-import crewrest { Duty, Roster, Span, day_shifts, nights, offshore, work }
+import crewrest { Duty, Problem, Roster, Span, day_shifts, nights, offshore, work }
 import time { Date }
 import ./calendar { date, days, roster_of }
 
@@ -56,4 +56,10 @@ test "a span includes both of its ends" {
   expect Span.between(date(2), date(3)) == days(2, 3)
   expect days(2, 3).size() == 2 and days(2, 3).has(date(3)) and not days(2, 3).has(date(4))
   expect "{days(2, 3)}, {days(2, 2)}" == "2027-01-03 to 2027-01-04, 2027-01-03"
+}
+
+test "a problem reads as a sentence" {
+  expect "{Problem.unknown_person("Cy")}" == "Cy isn't on the roster"
+  expect "{Problem.before_history("Bo", days(0, 0))}"
+    == "the known history of Bo doesn't cover 2027-01-01"
 }

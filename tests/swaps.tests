@@ -1,4 +1,4 @@
-import crewrest { Rule, Swap, Unchecked, day_shifts, nights, work }
+import crewrest { Rule, Swap, Unchecked, Verdict, day_shifts, nights, work }
 import ./calendar { days, roster_of }
 
 fn ann_and_bo(first: Int, last: Int) -> Swap {
@@ -78,6 +78,14 @@ test "a swap is refused by the far end of a window, on either side and in any wo
     expect roster.judge_swaps(rules, [ann_and_bo(day, day)])
       == [if distance.abs() < window { :breaks_a_rule } else { :legal }]
   }
+}
+
+test "a long swap is judged whole when it comes after many short ones" {
+  short_ones = each(0, 127, 128, 511, 512)
+  roster = roster_of([("Ann", ".".repeat(220)), ("Bo", "..n" + ".".repeat(200) + "nn")])
+  swaps = List.filled(short_ones, ann_and_bo(2, 2)) + [ann_and_bo(2, 210), ann_and_bo(2, 2)]
+  expect roster.judge_swaps([Rule.max_run("run", nights, 1)], swaps)
+    == List.filled(short_ones, Verdict.legal) + [:breaks_a_rule, :legal]
 }
 
 test "a swap is unchecked for the one whose unknown days might matter" {
