@@ -13,3 +13,18 @@
 4. A swap that's called legal gives nobody a new violation, and makes none worse, whatever they worked before their known history.
 5. A window that reaches before someone's known history is marked unchecked, and never passes as clean.
 6. A change that's refused leaves the roster as it was.
+
+## Other rules
+- A night belongs to the day on which it starts, and all of its time counts on that day.
+- A day offshore with no shift is work, and not rest.
+- Broken windows that end on consecutive days are one violation.
+- Days after the roster's end are taken to be as restful as they could be, and their windows aren't marked unchecked. A break that can no longer come in time is a violation already.
+- `since` leaves out the violations that end before it. One that goes on to that day is reported whole.
+- The window of `rest_after` is its run and its rest together, and that of `min_gap` or `max_run` is one day more than its number. That decides how long each stays unchecked.
+- For `rest_after`, a duty that continues a run is never at fault, even if it's in `free_of`.
+- A swap that moves the days of a violation is refused, even if there'd be fewer of them. So is one that moves the end of a run whose rest would still be too short.
+- A swap is unchecked only if it changes a day of an unchecked window in a way that could break that rule. If it also breaks a rule, it's refused.
+- A swap's days must be known for both people. A search passes over people whose days aren't, and those whose duties are the same.
+- A swap's two spans may overlap, and a day that's in both is exchanged once.
+- Names are compared exactly. Two people can't share one, but two rules can.
+- A window can't be longer than the calendar, which is 3,652,425 days.

@@ -1,3 +1,104 @@
 # crewrest
 
-A Stet package that checks a crew's roster against rolling work and rest limits, and finds the shift swaps that keep them.
+A Stet package that checks a crew's roster against rolling work and rest limits, and finds the shift swaps that keep them. You define the limits. It tests them on all days at once, and judges 10,000 swaps in under 10 ms.
+
+Add it to your program with `stet add PATH/TO/crewrest crew/crewrest`, and then:
+
+```stet
+import crew/crewrest { Roster, Rule, Span, day_shifts, nights }
+import time { Date }
+
+fn main() {
+  first = Date { year: 2027, month: 3, day: 1 }
+  var roster = Roster.new(Span { first, last: Date { ..first, day: 14 } })
+  for (name, pattern) in [("Ann", "ddd...nnnn...."), ("Bo", "....ddd.....dd")] {
+    roster.add(name)
+    roster.write(name, first, pattern)
+  }
+
+  rules = [
+    Rule.max_run("3 nights in a row", nights, limit: 3),
+    Rule.min_gap("no day after a night", nights, free_of: day_shifts, days: 1),
+  ]
+
+  report = roster.check(rules, since: Date { ..first, day: 3 })
+  for violation in report.violations { Console.print("{violation}") }
+  for unchecked in report.unchecked { Console.print("{unchecked}") }
+
+  found = roster.find_swaps(rules, "Ann", Span.day(Date { ..first, day: 10 }))
+  for swap in found.legal { Console.print("{swap}") }
+}
+```
+```text
+Ann breaks "3 nights in a row" on 2027-03-07 to 2027-03-10
+Ann is unchecked for "3 nights in a row" in windows that end on 2027-03-03
+Bo is unchecked for "3 nights in a row" in windows that end on 2027-03-03
+Ann and Bo swap 2027-03-10
+```
+
+demo/main.stet has an offshore crew and every kind of rule. Run it with `stet run demo/main.stet`.
+
+## Rosters
+A roster covers a span of dates, both those already worked and those planned. Each person has one `Duty` a day, and rests until you give them another by `write`, or by `assign(name, span, duty)`. Read them back by `pattern`, `duty_on` and `head_count`.
+
+| | No shift | Day shift | Night | Both |
+|-|-|-|-|-|
+| Onshore | `.` | `d` | `n` | `b` |
+| Offshore | `O` | `D` | `N` | `B` |
+
+Nothing is known of the days before the roster's first. If someone's history starts later, say so with `add(name, known_from: date)`, or their earlier days count as rest.
+
+## Rules
+A rule is about a `DutySet`: `day_shifts`, `nights`, `offshore`, `onshore`, `work` (anything but `.`), or your own, as in `nights.intersection(offshore)`.
+
+| Rule | What it asks | The days that a violation names |
+|-|-|-|
+| `max_days(name, duties, limit, window)` | At most `limit` such days in any `window` days | Those that were counted |
+| `max_time(name, [(duties, 12h), …], limit, window)` | At most `limit` of working time in any `window` days | Those that were counted |
+| `max_run(name, duties, limit)` | At most `limit` such days in a row | The whole run |
+| `min_break(name, duties, length, window)` | `length` days in a row without those duties, in any `window` days | Those with the duties |
+| `rest_after(name, duties, run, free_of, days)` | When a run of `run` or more ends, `days` without a duty in `free_of` | Those that came too soon |
+| `min_gap(name, duties, free_of, days)` | After each such day, `days` without a duty in `free_of` | Those that came too soon |
+
+For "at least 8 days off in 28", write `max_days(name, work, 20, 28)`.
+
+## Checks and swaps
+In a `Swap`, two people exchange their duties on one span of days, or on two.
+
+| Call on a roster | What it returns |
+|-|-|
+| `check(rules, since)` | The violations, and the windows that are unchecked because they reach before someone's history. `since` is optional |
+| `check_swap(rules, swap)` | The same, for just what the swap would break or might break. It's legal if the report `is_clean()` |
+| `judge_swaps(rules, swaps)` | `:legal`, `:unchecked` or `:breaks_a_rule` for each of many swaps |
+| `find_swaps(rules, name, days)` | The legal swaps of those days, and apart from them, the unchecked ones |
+| `find_trades(rules, name, days, within)` | The same, with a second span in return, so that both work as many days as before |
+| `apply(swap)` | Nothing. It makes the swap, legal or not |
+
+The package knows nothing of skills, leave or today's date, so filter its suggestions by those yourself.
+
+## How it works
+- **word.stet, person.stet:** a person is three bit rows, with 64 days to a word. A set of duties is a truth table over them.
+- **sheet.stet:** many rows side by side, so that a shift or a run detector is a flat vector loop. A run of n days takes log n shifts.
+- **sums.stet:** rolling sums, with each binary digit in its own word. A window of n days takes at most 2 log n additions.
+- **rule.stet:** each rule in terms of those.
+- **crewrest.stet and its parts:** the roster, checks and swaps. judging.stet tests only the days around a change, and only for the rules that it could break.
+
+These times are from one core with AVX2, with nine rules whose windows are up to a year. For your own, run `stet build bench/main.stet -o tmp/bench && tmp/bench 300 1096`, with your numbers of people and days.
+
+| Roster | Check everyone | Find trades within 90 days | Judge 10,000 swaps |
+|-|-|-|-|
+| 300 people, 3 years | 1 ms | 4 ms, for 5,000 candidates | 5 ms |
+| 5,000 people, 10 years | 52 ms | 80 ms, for 80,000 candidates | 8 ms |
+
+## What's proved, and what's tested
+Proved for every call that returns:
+- Making a swap never changes the head count of any duty on any day.
+- An `add`, `assign`, `write` or `apply` that's refused leaves the roster as it was.
+- The steps on single words are right in every bit: masks, shifts across a word boundary, the full adder, and finding the days that are in a set of duties.
+
+Only tested:
+- Which violations and unchecked windows are reported, and their days. They're compared with a plain version that goes a day at a time (tests/model.tests), on random rosters and rules.
+- That a swap moves the right days, and that the searches miss none.
+- That a legal swap gives nobody a new or worse violation. It's compared with the plain version, and tried again under made-up earlier histories (tests/harm.tests).
+
+Indexes and sums that aren't proved safe are checked at run time.
