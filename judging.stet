@@ -91,6 +91,8 @@ fn Roster.refuse_breaches(
   judged = Stretch { from: 0, to: @span.size() + limit.overhang() }
   var left = handovers
   while not left.is_empty() {
+    decreases left.size
+
     (lanes, row_words) = next_sheet_size(left, limit, judged)
     var before = Duties { lanes, words: List.filled(lanes * row_words, Word {}) }
     var after = copy before
@@ -121,6 +123,9 @@ fn Roster.refuse_breaches(
 
 // Returns how many of the first handovers fit in one sheet, and the words in their longest excerpt.
 fn next_sheet_size(handovers: [Handover], limit: Rule, judged: Stretch) -> (Int, Int) {
+  require not handovers.is_empty()
+  claim 1 <= result.0 <= handovers.size
+
   var row_words = 1, room = lanes_for(1)
   for lanes, handover in handovers {
     if lanes == room { return (lanes, row_words) }
