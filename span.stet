@@ -37,6 +37,8 @@ internal fn Stretch.overlap(self, other: Stretch) -> Stretch {
 // Adds the runs of set bits in a word whose lowest bit is `first_day`. A run that goes on from the
 // word before is joined to it.
 internal fn push_runs(edit runs: List<Stretch>, word: u64, first_day: Int) {
+  claim terminates
+
   var left = word
   while left != 0 {
     decreases left
@@ -51,6 +53,7 @@ internal fn push_runs(edit runs: List<Stretch>, word: u64, first_day: Int) {
       runs.push(Stretch { from, to })
     }
 
+    prove left & carried < left by bits
     left &= carried
   }
 }
