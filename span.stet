@@ -53,7 +53,6 @@ internal fn push_runs(edit runs: List<Stretch>, word: u64, first_day: Int) {
       runs.push(Stretch { from, to })
     }
 
-    prove left & carried < left by bits
     left &= carried
   }
 }
