@@ -29,36 +29,55 @@ pub fn Report.is_clean(self) -> Bool { @violations.is_empty() and @unchecked.is_
 // that day, though a violation that goes on to that day is still reported whole.
 pub fn Roster.check(self, rules: [Rule], since: Date? = none) -> Report fails Problem {
   wanted = Stretch { from: @day_of(since else @span.first), to: @span.size() }
-  row_words = @row_words(rules)
-  var violations = List<Violation>()
-  for batch in @people.chunks(lanes_for(row_words)) {
-    duties = side_by_side(batch, row_words)
-    broken = rules.map(each => each.broken(duties))
-    for lane, worker in batch {
-      for at, each in rules {
-        for ends in broken[at].runs(lane) {
-          if ends.to > wanted.from { violations.push(@violation(worker, each, ends)) }
-        }
-      }
+  var violations = List<Violation>(), scan = Scan.new(), found = List<Breach>()
+  for group in @people.chunks(lanes) {
+    found.clear()
+    for at, each in rules {
+      @find_breaches(group, each, at, wanted.from, edit scan, edit found)
+    }
+
+    found.sort_by(breach => breach.lane)
+    for breach in found {
+      violations.push(@violation(group[breach.lane], rules[breach.rule], breach.ends))
     }
   }
 
   Report { violations, unchecked: @unchecked(rules, wanted) }
 }
 
-// Returns how many words a row needs to have a bit for every window that the rules judge.
-fn Roster.row_words(self, rules: [Rule]) -> Int {
-  (@span.size() + (rules.map(each => each.overhang()).max() else 0)).ceil_div(word_days)
-}
+// A run of broken windows, for the person in a lane and the rule at a position.
+data Breach { lane: Lane, rule: Size, ends: Stretch }
 
-fn side_by_side(people: [Person], row_words: Int) -> Duties {
-  var duties = Duties { lanes: people.size, words: [] }
-  duties.words.reserve(people.size * row_words)
-  for at in 0..row_words {
-    for worker in people { duties.words.push(worker.word(at)) }
+// Adds the group's breaches of a rule that go on to `since`. It reads only the days that those
+// windows need, and goes further back if a breach may have begun before them.
+simd fn Roster.find_breaches(
+  self,
+  group: [Person],
+  limit: Rule,
+  position: Size,
+  since: Int,
+  edit scan: Scan,
+  edit found: List<Breach>,
+) {
+  end = @span.size() + limit.overhang()
+  earlier = found.size
+  var words = (end - since + limit.lead() + 1).ceil_div(word_days)
+  loop {
+    start = max(end - words * word_days, 0)
+    scan.mark_broken(limit, start, (end - start).ceil_div(word_days), day => {
+      var duties = Duties {}
+      for lane, worker in group { duties.set_word(lane, worker.word_from(day)) }
+      duties
+    })
+
+    scan.each_run(start, (lane, ends) => {
+      if ends.to > since { found.push(Breach { lane, rule: position, ends }) }
+    })
+
+    if start == 0 or found[earlier..].all(each => each.ends.from > start + limit.lead()) { return }
+    found.truncate(earlier)
+    words *= 2
   }
-
-  duties
 }
 
 fn Roster.violation(self, worker: Person, broken: Rule, ends: Stretch) -> Violation {

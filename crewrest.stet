@@ -6,9 +6,9 @@ part checking, swaps, judging, suggesting
 
 import time { Date }
 import ./duty { Changes, no_changes }
+import ./marks { Duties, Lane, Marks, lanes }
 import ./person { Person, SwapDays }
-import ./rule
-import ./sheet { Duties, lanes_for }
+import ./rule { Scan }
 import ./span { Stretch, no_days }
 import ./word { Word, word_days }
 

@@ -11,131 +11,84 @@ pub fn Roster.judge_swaps(self, rules: [Rule], swaps: [Swap]) -> List<Verdict> f
   @judge(rules, swaps.map(swap => @candidate(swap)))
 }
 
-// One person's side of one span of a candidate.
-data Handover { candidate: Size, taker: Size, giver: Size, days: Stretch, changes: Changes }
+// One person's side of a swap. The windows to be tested are those that have any of `days`, which
+// may be just one of the swap's spans.
+data Handover { taker: Size, giver: Size, swapped: SwapDays, days: Stretch }
+
+// Returns the first day that has to be read to test a rule.
+inline fn Handover.start(self, limit: Rule) -> Int { max(@days.from - limit.lead(), 0) }
 
 fn Roster.judge(self, rules: [Rule], candidates: [Candidate]) -> List<Verdict> {
-  var verdicts = List.filled(candidates.size, Verdict.legal)
-  handovers = @handovers(candidates)
-  var at_risk = List<Handover>()
+  var verdicts = List.filled(candidates.size, Verdict.legal), scan = Scan.new()
+  var handovers = List<(Size, Handover, Changes)>()
+  for at, each in candidates {
+    for days in [each.days.first, each.days.second] {
+      if days.is_empty() { continue }
+      for (taker, giver) in [(each.person, each.partner), (each.partner, each.person)] {
+        handover = Handover { taker, giver, swapped: each.days, days }
+        handovers.push((at, handover, @changes(handover)))
+      }
+    }
+  }
 
   // Short windows are the cheapest, and what they refuse needs no more testing.
+  var at_risk = List<Handover>(), owners = List<Size>()
   for each in rules.sorted_by(each => each.window) {
-    risks = each.risks()
     at_risk.clear()
-    for handover in handovers {
-      if not handover.changes.has_any(risks) or verdicts[handover.candidate] is :breaks_a_rule {
-        continue
-      }
-
+    owners.clear()
+    for (at, handover, changes) in handovers {
+      if not changes.has_any(each.risks) or verdicts[at] is :breaks_a_rule { continue }
       at_risk.push(handover)
-      if first_unseen_risk(
-        @people[handover.taker],
-        @people[handover.giver],
-        handover.days,
-        each,
-        risks,
-      ) is not none {
-        verdicts[handover.candidate] = :unchecked
+      owners.push(at)
+      (taker, giver) = (@people[handover.taker], @people[handover.giver])
+      if first_unseen_risk(taker, giver, handover.days, each) is not none {
+        verdicts[at] = :unchecked
       }
     }
 
-    @refuse_breaches(each, candidates, at_risk, edit verdicts)
+    for first in 0..at_risk.size by lanes {
+      @scan_handovers(each, at_risk[first..].first_items(lanes), edit scan)
+      scan.each_marked_lane(lane => { verdicts[owners[first + lane]] = :breaks_a_rule })
+    }
   }
 
   verdicts
 }
 
-fn Roster.handovers(self, candidates: [Candidate]) -> List<Handover> {
-  var handovers = List<Handover>()
-  for candidate, each in candidates {
-    for days in [each.days.first, each.days.second] {
-      if days.is_empty() { continue }
-      var ours = no_changes, theirs = no_changes
-      for day in days.from..days.to {
-        our_duty = @people[each.person].duty(day)
-        their_duty = @people[each.partner].duty(day)
-        ours.add(our_duty, their_duty)
-        theirs.add(their_duty, our_duty)
-      }
-
-      handovers.push(Handover {
-        candidate,
-        taker: each.person,
-        giver: each.partner,
-        days,
-        changes: ours,
-      })
-
-      handovers.push(Handover {
-        candidate,
-        taker: each.partner,
-        giver: each.person,
-        days,
-        changes: theirs,
-      })
-    }
+fn Roster.changes(self, handover: Handover) -> Changes {
+  var changes = no_changes
+  for day in handover.days.from..handover.days.to {
+    changes.add(@people[handover.taker].duty(day), @people[handover.giver].duty(day))
   }
 
-  handovers
+  changes
 }
 
-// Tests the handovers a sheet at a time, and refuses the candidate of each that breaks the rule.
-fn Roster.refuse_breaches(
-  self,
-  limit: Rule,
-  candidates: [Candidate],
-  handovers: [Handover],
-  edit verdicts: [Verdict],
-) {
-  judged = Stretch { from: 0, to: @span.size() + limit.overhang() }
-  var left = handovers
-  while not left.is_empty() {
-    decreases left.size
+// Marks the windows that each handover breaks or makes worse, in a lane that begins on its `start`.
+simd fn Roster.scan_handovers(self, limit: Rule, handovers: [Handover], edit scan: Scan) {
+  require handovers.size <= lanes
 
-    (lanes, row_words) = next_sheet_size(left, limit, judged)
-    var before = Duties { lanes, words: List.filled(lanes * row_words, Word {}) }
-    var after = copy before
-    for lane, handover in left[..lanes] {
-      start = limit.around(handover.days).overlap(judged).from
-      for at in 0..row_words {
-        day = start + at * word_days
-        own = @people[handover.taker].word_from(day)
-        given = @people[handover.giver].word_from(day)
-        before.words[at * lanes + lane] = own
-
-        // The mask has both spans, since the other one may be in the same windows.
-        after.words[at * lanes + lane] =
-          own.taking(given, candidates[handover.candidate].days.mask_from(day))
-      }
-    }
-
-    // An excerpt's first windows are cut short. That can hide a breach but never invent one, and
-    // the windows that have any of the handover's days are all whole.
-    broken = limit.newly_broken(before, after)
-    for lane, handover in left[..lanes] {
-      if broken.has_marks(lane) { verdicts[handover.candidate] = :breaks_a_rule }
-    }
-
-    left = left[lanes..]
-  }
-}
-
-// Returns how many of the first handovers fit in one sheet, and the words in their longest excerpt.
-fn next_sheet_size(handovers: [Handover], limit: Rule, judged: Stretch) -> (Int, Int) {
-  require not handovers.is_empty()
-  claim 1 <= result.0 <= handovers.size
-
-  var row_words = 1, room = lanes_for(1)
-  for lanes, handover in handovers {
-    if lanes == room { return (lanes, row_words) }
-    needed = limit.around(handover.days).overlap(judged).size().ceil_div(word_days)
-    if needed > row_words {
-      room = lanes_for(needed)
-      if lanes >= room { return (lanes, row_words) }
-      row_words = needed
-    }
+  size = @span.size()
+  var days = 0
+  for each in handovers {
+    days = max(days, limit.ends_around(each.days, size).to - each.start(limit))
   }
 
-  (handovers.size, row_words)
+  scan.mark_newly_broken(limit, days.ceil_div(word_days), offset => {
+    var before = Duties {}, after = Duties {}
+    for lane, each in handovers {
+      day = each.start(limit) + offset
+      own = @people[each.taker].word_from(day)
+      before.set_word(lane, own)
+
+      // The mask has both spans, since the other one may be in the same windows.
+      swapped = each.swapped.mask_from(day)
+      after.set_word(
+        lane,
+        if swapped == 0 { own } else { own.taking(@people[each.giver].word_from(day), swapped) },
+      )
+    }
+
+    (before, after)
+  })
 }

@@ -31,12 +31,13 @@ internal fn Person.assign(edit self, days: Stretch, duty: Duty) {
   }
 }
 
-// Returns a word of the rows. Nothing is known of the days after their end.
-internal inline fn Person.word(self, at: Size) -> Word { @words.get(at) else Word {} }
+// Returns a word of the rows. Nothing is known of the days outside them.
+internal inline fn Person.word(self, at: Int) -> Word { @words.get(at) else Word {} }
 
 // Returns the 64 days from any day on.
-internal inline fn Person.word_from(self, day: Size) -> Word {
-  @word(day / word_days).followed_by(@word(day / word_days + 1), day % word_days)
+internal inline fn Person.word_from(self, day: Int) -> Word {
+  at = day.floor_div(word_days)
+  @word(at).followed_by(@word(at + 1), day.floor_mod(word_days))
 }
 
 // Counts the known days in the stretch whose duty is in the set.
@@ -73,6 +74,12 @@ internal data SwapDays { first: Stretch, second: Stretch }
 
 internal spec fn SwapDays.has(self, day: Int) -> Bool {
   @first.from <= day < @first.to or @second.from <= day < @second.to
+}
+
+// Returns the shortest stretch that has all of the days.
+internal fn SwapDays.hull(self) -> Stretch {
+  if @second.is_empty() { return @first }
+  Stretch { from: min(@first.from, @second.from), to: max(@first.to, @second.to) }
 }
 
 // Returns which of the 64 days from `start` are exchanged.

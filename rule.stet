@@ -1,11 +1,15 @@
-// Work and rest limits, and how each becomes shifts, run detectors and rolling sums.
+// Work and rest limits. scanning.stet turns each into shifts, run detectors and rolling sums.
 //
 // A rule judges windows of a fixed length, and a window's verdict is the bit of its last day. A day
 // that isn't known is in no set of duties, so a window is only broken if its known days break it.
+
+part scanning
+
 import ./duty { Changes, Duty, DutySet }
-import ./sheet { Duties, Sheet }
-import ./span { Stretch }
-import ./sums { Sums }
+import ./marks { Counts, Duties, Lane, MarkDetector, Marks, RunDetector, counts_of, each_lane }
+import ./span { Stretch, push_runs }
+import ./sums { RollingSums }
+import ./word { bits_below, blend, word_days }
 
 // The days in the years 0 to 9999, which are all that a Date can name.
 const calendar_days = 3_652_425
@@ -16,6 +20,7 @@ pub type Rule {
   pub readonly name: Text,
   pub readonly window: Days,
   internal readonly counted: DutySet,  // A violation names the days that have these duties.
+  internal readonly risks: Changes,
   test: Test,
 }
 
@@ -35,6 +40,10 @@ pub InvalidRule is Shown {
   fn text(self) -> Text { "the rule \"{@rule}\" is invalid: {@reason}" }
 }
 
+fn rule_of(name: Str, window: Days, counted: DutySet, take test: Test) -> Rule {
+  Rule { name, window, counted, risks: test.risks(counted), test }
+}
+
 // No more than `limit` days of these duties in any window.
 pub fn Rule.max_days(name: Str, duties: DutySet, limit: Int, window: Int) -> Rule
     fails InvalidRule {
@@ -43,7 +52,7 @@ pub fn Rule.max_days(name: Str, duties: DutySet, limit: Int, window: Int) -> Rul
   }
 
   test = Test.total(Total { digits: [duties], heaviest: 1, limit })
-  Rule { name, window: days_in(name, "window", window), counted: duties, test }
+  rule_of(name, days_in(name, "window", window), duties, test)
 }
 
 // No more than `limit` of working time in any window. Each of `times` says how long the duties in a
@@ -67,7 +76,7 @@ pub fn Rule.max_time(name: Str, times: [(DutySet, Duration)], limit: Duration, w
   }
 
   counted = DutySet.matching(duty => micros[Int(duty)] > 0)
-  Rule { name, window: days, counted, test: :total(Total.of(micros, limit.micros())) }
+  rule_of(name, days, counted, :total(Total.of(micros, limit.micros())))
 }
 
 // Counts in the largest unit that divides every weight, so shifts of 8 and 12 hours take two
@@ -106,14 +115,14 @@ pub fn Rule.min_break(name: Str, duties: DutySet, length: Int, window: Int) -> R
     fail InvalidRule { rule: name, reason: "its break is longer than its window" }
   }
 
-  Rule { name, window: days, counted: duties, test }
+  rule_of(name, days, duties, test)
 }
 
 // Once a run of at least `run` of these duties has ended, the next `days` have none in `free_of`.
 pub fn Rule.rest_after(name: Str, duties: DutySet, run: Int, free_of: DutySet, days: Int) -> Rule
     fails InvalidRule {
   gap = Gap { after: duties, run: days_in(name, "run", run), length: days_in(name, "rest", days) }
-  Rule { name, window: days_in(name, "window", run + days), counted: free_of, test: :gap(gap) }
+  rule_of(name, days_in(name, "window", run + days), free_of, :gap(gap))
 }
 
 // After each one of these duties, the next `days` have none in `free_of`. Unlike `rest_after`, it
@@ -121,7 +130,7 @@ pub fn Rule.rest_after(name: Str, duties: DutySet, run: Int, free_of: DutySet, d
 pub fn Rule.min_gap(name: Str, duties: DutySet, free_of: DutySet, days: Int) -> Rule
     fails InvalidRule {
   gap = Gap { after: duties, run: none, length: days_in(name, "gap", days) }
-  Rule { name, window: days_in(name, "window", days + 1), counted: free_of, test: :gap(gap) }
+  rule_of(name, days_in(name, "window", days + 1), free_of, :gap(gap))
 }
 
 fn days_in(name: Str, what: Str, days: Int) -> Days fails InvalidRule {
@@ -131,61 +140,11 @@ fn days_in(name: Str, what: Str, days: Int) -> Days fails InvalidRule {
   }
 }
 
-// Marks the last day of each window that breaks the rule.
-internal fn Rule.broken(self, duties: Duties) -> Sheet {
-  match @test {
-    :total(total) => total.exceeded(total.weights(duties), @window)
-    :has_break(length) => lacks_break(duties.select(@counted), length, @window)
-    :gap(gap) => gap.starts(duties).any_in(gap.length).both(duties.select(@counted))
-  }
-}
-
-fn Total.exceeded(self, weights: Sums, window: Days) -> Sheet {
-  weights.rolling(window, @heaviest).over(@limit)
-}
-
-// A window lacks a break if each place where one could be has a day of duty in it.
-fn lacks_break(take on_duty: Sheet, length: Days, window: Days) -> Sheet {
-  on_duty.any_in(length).all_in(window - length + 1)
-}
-
-// Marks the day after each trigger.
-fn Gap.starts(self, duties: Duties) -> Sheet {
-  on_duty = duties.select(@after)
-  run = @run else return on_duty.later(1)
-  on_duty.all_in(run).later(1).without(on_duty)
-}
-
-// Marks the last day of each window that a change breaks, or makes worse. That's a broken window
-// with a day that counts for more than it did, or for a gap, a trigger and a day at fault that
-// weren't both there before.
-internal fn Rule.newly_broken(self, before: Duties, after: Duties) -> Sheet {
-  match @test {
-    :total(total) => {
-      weights = total.weights(after)
-      heavier = weights.above(total.weights(before))
-      total.exceeded(weights, @window).both(heavier.any_in(@window))
-    }
-    :has_break(length) => {
-      on_duty = after.select(@counted)
-      added = on_duty.without(before.select(@counted))
-      lacks_break(on_duty, length, @window).both(added.any_in(@window))
-    }
-    :gap(gap) => {
-      starts = gap.starts(after)
-      on_duty = after.select(@counted)
-      by_new_trigger = starts.without(gap.starts(before)).any_in(gap.length).both(on_duty)
-      by_new_duty = on_duty.without(before.select(@counted)).both(starts.any_in(gap.length))
-      by_new_trigger.either(by_new_duty)
-    }
-  }
-}
-
 // Returns the changes of duty that could break a window. Any other is safe, whatever is around it.
-internal fn Rule.risks(self) -> Changes {
+fn Test.risks(self, counted: DutySet) -> Changes {
   Changes.matching((from, to) => {
-    is_added = @counted.has(to) and not @counted.has(from)
-    match @test {
+    is_added = counted.has(to) and not counted.has(from)
+    match self {
       :total(total) => total.weight(to) > total.weight(from)
       :has_break(_) => is_added
 
@@ -202,10 +161,6 @@ fn Total.weight(self, duty: Duty) -> Int {
   weight
 }
 
-fn Total.weights(self, duties: Duties) -> Sums {
-  Sums { digits: @digits.map(set => duties.select(set)) }
-}
-
 // Returns how many days after a roster's end have windows that need judging. A break that starts
 // too late is missed whatever is planned next, though the roster's own last window may pass.
 internal fn Rule.overhang(self) -> Size {
@@ -217,9 +172,9 @@ internal fn Rule.reach(self, ends: Stretch) -> Stretch {
   Stretch { from: ends.from - @window + 1, to: ends.to }
 }
 
-// Returns all the days of the windows that have any of these.
-internal fn Rule.around(self, days: Stretch) -> Stretch {
-  @reach(Stretch { from: days.from, to: days.to + @window - 1 })
+// Returns the last days of the windows that have any of these days, in a roster of that size.
+internal fn Rule.ends_around(self, days: Stretch, roster_size: Int) -> Stretch {
+  Stretch { from: days.from, to: min(days.to + @window - 1, roster_size + @overhang()) }
 }
 
 // Returns where the days at fault are, if the windows that end in the stretch are broken. For a

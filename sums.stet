@@ -1,45 +1,75 @@
-// A number for every day of every row of a sheet, with each binary digit in a sheet of its own.
-// One pass over a digit's words adds that digit for all of the days.
-import ./sheet { Sheet }
+// A number for each of 64 days in every lane, with each binary digit in a word of its own. One
+// operation on a digit's word works on that digit for all of the days.
+import ./marks { Counts, Marks, counts_of }
+import ./word { Bit, all_or_none, word_days }
 
-// The lowest digit comes first.
-internal data Sums { digits: List<Sheet> } where not digits.is_empty()
+const max_digits = 64
 
-// Returns the total of the window that ends on each day. No day's number may exceed `largest`.
-//
-// It reads the window's length from its top bit down. Each bit doubles the days that are covered,
-// and a set bit adds one more, so a window of n days takes at most 2 log n additions.
-internal fn Sums.rolling(self, window: Size, largest: Int) -> Sums {
-  require window >= 1, largest >= 1
+// Rolling sums, for one word of days at a time. Each is kept as its difference from the total just
+// before the word, so the work for a word is the same for any length of window.
+internal type RollingSums {
+  start: Counts,
+  digits: [Marks; max_digits],  // They're in two's complement, and the lowest comes first.
+  size: Int,
+} where 1 <= size <= max_digits
 
-  var totals = copy self, covered = 1
-  for bit in reverse 0..window.bit_width() - 1 {
-    earlier = totals.later(covered)
-    covered *= 2
-    totals.add(earlier, covered * largest)
-    if (window >> bit) & 1 == 1 {
-      totals.add(@later(covered), (covered + 1) * largest)
-      covered += 1
-    }
-  }
-
-  totals
+internal fn RollingSums.new() -> RollingSums {
+  RollingSums { start: counts_of(_ => 0), digits: [Marks {}; max_digits], size: 1 }
 }
 
-fn Sums.later(self, days: Size) -> Sums { Sums { digits: @digits.map(digit => digit.later(days)) } }
+// Begins a row, given the total of the window that ends just before its first word.
+internal inline fn RollingSums.restart(edit self, totals: Counts) {
+  @start = totals
+  @digits[0] = Marks {}
+  @size = 1
+}
 
-// Adds numbers that have no more digits than these. The last carry is only kept if a total as high
-// as `largest` needs it.
-fn Sums.add(edit self, other: Sums, largest: Int) {
-  require other.digits.size <= @digits.size
+// Moves on to the next word. For each of a day's digits, `digit` gives the days that enter the
+// window and those that leave it. No total may differ from another in the word by more than
+// `range`.
+internal inline fn RollingSums.advance(
+  edit self,
+  places: Int,
+  range: Int,
+  digit: fn(Int) -> (Marks, Marks),
+) {
+  require range >= 1, 1 <= places <= range.bit_width()
 
-  var carry = @digits[0].clear()
-  for place, digit in other.digits {
-    add_digit(edit @digits[place].words, digit.words, edit carry.words)
+  @start = @last()
+  var borrow = Marks {}
+  for place in 0..places {
+    (entering, leaving) = digit(place)
+    @digits[place] = Marks.of(k => entering.words[k] ^ leaving.words[k] ^ borrow.words[k])
+    borrow = Marks.of(k => full_adder(~entering.words[k], leaving.words[k], borrow.words[k]).1)
   }
 
-  for edit digit in @digits[other.digits.size..] { add_carry(edit digit.words, edit carry.words) }
-  if largest.bit_width() > @digits.size { @digits.push(carry) }
+  @digits[places] = borrow
+  @size = places + 1
+
+  // Each day's change becomes the sum of the changes up to it, in six doublings.
+  for doubling in 0..6 {
+    sign = @digits[@size - 1]
+    if @size <= range.bit_width() {
+      @digits[@size] = sign
+      @size += 1
+    }
+
+    _ = add_later(edit @digits[..@size], 1 << doubling)
+  }
+}
+
+// Adds to each day's number the one from that many days before it, and returns the last carry.
+inline fn add_later(edit digits: [Marks], days: Bit) -> Marks {
+  var carry = Marks {}
+  for edit digit in digits { (digit, carry) = add_digit(digit, digit.later(days), carry) }
+  carry
+}
+
+inline fn add_digit(a: Marks, b: Marks, carry: Marks) -> (Marks, Marks) {
+  (
+    Marks.of(k => full_adder(a.words[k], b.words[k], carry.words[k]).0),
+    Marks.of(k => full_adder(a.words[k], b.words[k], carry.words[k]).1),
+  )
 }
 
 // Adds three bits in each of 64 columns, and returns the totals' low and high digits.
@@ -52,52 +82,36 @@ inline fn full_adder(a: u64, b: u64, c: u64) -> (u64, u64) {
   (a ^ b ^ c, (a & b) | (c & (a ^ b)))
 }
 
-simd fn add_digit(edit digit: [u64], other: [u64], edit carry: [u64]) {
-  require other.size == digit.size, carry.size == digit.size
-
-  for i in 0..digit.size {
-    (digit[i], carry[i]) = full_adder(digit[i], other[i], carry[i])
+// Returns the totals on the word's last day.
+inline fn RollingSums.last(self) -> Counts {
+  var change = counts_of(k => Int.wrap(@digits[@size - 1].words[k]) >> (word_days - 1))
+  for digit in reverse @digits[..@size - 1] {
+    change = counts_of(k => (change[k] <<% 1) | Int(digit.words[k] >> (word_days - 1)))
   }
+
+  counts_of(k => @start[k] + change[k])
 }
 
-simd fn add_carry(edit digit: [u64], edit carry: [u64]) {
-  require carry.size == digit.size
+// Marks the days whose total is more than their lane's limit.
+internal inline fn RollingSums.over(self, limits: Counts) -> Marks {
+  top = @size - 1
+  highest = Int.max_value() >> (63 - top)
 
-  for i in 0..digit.size { (digit[i], carry[i]) = full_adder(digit[i], 0, carry[i]) }
-}
-
-// Marks the days whose number is more than the limit.
-internal fn Sums.over(self, limit: Int) -> Sheet {
-  require limit >= 0
-
-  var is_over = @digits[0].clear()
-  if limit.bit_width() > @digits.size { return is_over }
+  // Every change is above the lowest number that the digits can hold, and none is above the
+  // highest. So a limit beyond those gives the same answers as they do.
+  room = counts_of(k => max(min(limits[k] - @start[k], highest), ~highest))
 
   // A higher digit that differs from the limit's overrules all those below it.
-  for place, digit in @digits {
-    is_over = if (limit >> place) & 1 == 1 { is_over.both(digit) } else { is_over.either(digit) }
+  var is_over = Marks {}
+  for place in 0..top {
+    is_over = Marks.of(k => {
+      full_adder(
+        is_over.words[k],
+        @digits[place].words[k],
+        all_or_none((room[k] >> place) & 1 == 0),
+      ).1
+    })
   }
 
-  is_over
-}
-
-// Marks the days whose number is more than the other's.
-internal fn Sums.above(self, other: Sums) -> Sheet {
-  require other.digits.size == @digits.size
-
-  var is_above = @digits[0].clear()
-  for place, digit in @digits {
-    compare_digit(edit is_above.words, digit.words, other.digits[place].words)
-  }
-
-  is_above
-}
-
-simd fn compare_digit(edit is_above: [u64], digit: [u64], other: [u64]) {
-  require digit.size == is_above.size, other.size == is_above.size
-
-  // This digit decides where the two differ, and the lower ones where they're equal.
-  for i in 0..digit.size {
-    is_above[i] = (digit[i] & ~other[i]) | (is_above[i] & ~(digit[i] ^ other[i]))
-  }
+  Marks.of(k => full_adder(is_over.words[k], ~@digits[top].words[k], all_or_none(room[k] < 0)).1)
 }

@@ -1,45 +1,71 @@
-import ./plain_rows { expect_marks, is_marked, lanes, random_sheet, row_days }
+import ./marks { lanes }
+import ./plain_rows { expect_marks, is_marked, random_rows, row_days, row_words, word_from }
 
-fn number_at(sums: Sums, lane: Int, day: Int) -> Int {
+// A number for each day, as rows of its digits.
+data Daily { digits: List<List<Marks>> }
+
+fn Daily.random(seed: Int, places: Int) -> Daily {
+  Daily { digits: List.filled_by(places, place => random_rows(seed + place)) }
+}
+
+fn Daily.at(self, lane: Int, day: Int) -> Int {
   var number = 0
-  for place, digit in sums.digits { number += Int(is_marked(digit, lane, day)) << place }
+  for place, digit in @digits { number += Int(is_marked(digit, lane, day)) << place }
   number
 }
 
-fn random_sums(seed: Int, digits: Int) -> Sums {
-  Sums { digits: List.filled_by(digits, place => random_sheet(seed + place)) }
+// Returns each lane's totals, by adding a day and dropping a day.
+fn Daily.plain_totals(self, window: Int) -> List<List<Int>> {
+  List.filled_by(lanes, lane => {
+    var total = 0
+    List.filled_by(row_days, day => {
+      total += @at(lane, day) - @at(lane, day - window)
+      total
+    })
+  })
+}
+
+fn Daily.rolled<T: Owned>(self, window: Int, look: fn(RollingSums) -> T) -> List<T> {
+  var sums = RollingSums.new()
+  List.filled_by(row_words, at => {
+    sums.advance(@digits.size, ((1 << @digits.size) - 1) * min(window, 64), place => {
+      (@digits[place][at], word_from(@digits[place], 64 * at - window))
+    })
+
+    look(sums)
+  })
+}
+
+fn RollingSums.total(self, lane: Int, bit: Int) -> Int {
+  var change = -(Int(is_marked([@digits[@size - 1]], lane, bit)) << (@size - 1))
+  for place in 0..@size - 1 {
+    change += Int(is_marked([@digits[place]], lane, bit)) << place
+  }
+
+  @start[lane] + change
 }
 
 test "a rolling sum agrees with adding a day and dropping a day" {
   window = each(1, 2, 3, 7, 8, 28, 63, 64, 65, 119, 128, 255, 256, 365)
-  digits = each(1, 3)
-  daily = random_sums(window, digits)
-  totals = daily.rolling(window, (1 << digits) - 1)
-  for lane in 0..lanes {
-    var total = 0
-    for day in 0..row_days {
-      total += number_at(daily, lane, day) - number_at(daily, lane, day - window)
-      expect number_at(totals, lane, day) == total
-    }
+  daily = Daily.random(window, each(1, 3))
+  words = daily.rolled(window, sums => sums)
+  for lane, totals in daily.plain_totals(window) {
+    for day, total in totals { expect words[day / 64].total(lane, day % 64) == total }
   }
 }
 
-test "a total has just the digits that its largest value needs" {
-  daily = random_sums(0, 1)
-  expect [7, 8, 119].map(window => daily.rolling(window, 1).digits.size) == [3, 4, 7]
+test "a sum has just the digits that its largest change needs, and a sign" {
+  daily = Daily.random(0, 1)
+  expect [7, 8, 119].map(window => daily.rolled(window, sums => sums.size)[0]) == [4, 5, 8]
 }
 
-test "a number is over a limit only when it's more" {
-  limit = each(0..=17)
-  sums = random_sums(limit, 4)
-  expect_marks(sums.over(limit), (lane, day) => number_at(sums, lane, day) > limit)
-}
-
-test "two numbers are compared from their highest digits" {
-  ours = random_sums(10, 3)
-  theirs = random_sums(20, 3)
+test "a total is over a limit only when it's more" {
+  (window, limit) = (each(2, 100), each(0..=17))
+  daily = Daily.random(limit, 3)
+  totals = daily.plain_totals(window)
+  limits = counts_of(lane => if lane < 5 { limit } else { limit * lane * window / 32 })
   expect_marks(
-    ours.above(theirs),
-    (lane, day) => number_at(ours, lane, day) > number_at(theirs, lane, day),
+    daily.rolled(window, sums => sums.over(limits)),
+    (lane, day) => totals[lane][day] > limits[lane],
   )
 }

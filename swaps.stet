@@ -48,19 +48,19 @@ pub fn Roster.check_swap(self, rules: [Rule], swap: Swap) -> Report fails Proble
   Candidate { person, partner, days } = @candidate(swap)
   before = [@people[person], @people[partner]]
   after = [before[0].taking(before[1], days), before[1].taking(before[0], days)]
-  row_words = @row_words(rules)
-  old_duties = side_by_side(before, row_words)
-  new_duties = side_by_side(after, row_words)
-  broken = rules.map(each => each.newly_broken(old_duties, new_duties))
+  changed = days.hull()
+  var report = Report { violations: [], unchecked: [] }, scan = Scan.new()
+  for lane, (taker, giver) in [(person, partner), (partner, person)] {
+    worker = after[lane]
+    for each in rules {
+      handover = Handover { taker, giver, swapped: days, days: changed }
+      @scan_handovers(each, [handover], edit scan)
+      scan.each_run(handover.start(each), (_, ends) => {
+        report.violations.push(@violation(worker, each, ends))
+      })
 
-  var report = Report { violations: [], unchecked: [] }
-  for lane, worker in after {
-    for at, each in rules {
-      for ends in broken[at].runs(lane) { report.violations.push(@violation(worker, each, ends)) }
-
-      risks = each.risks()
       starts = [days.first, days.second].filter_map(
-        part => first_unseen_risk(before[lane], worker, part, each, risks)
+        part => first_unseen_risk(before[lane], worker, part, each)
       )
       if starts.min() is some(from) {
         window_ends = @span_of(Stretch { from, to: each.unchecked_ends(worker.known).to })
@@ -73,16 +73,10 @@ pub fn Roster.check_swap(self, rules: [Rule], swap: Swap) -> Report fails Proble
 }
 
 // Returns the first of the days on which taking the giver's duty is a risk to an unchecked window.
-fn first_unseen_risk(
-  taker: Person,
-  giver: Person,
-  days: Stretch,
-  limit: Rule,
-  risks: Changes,
-) -> Int? {
+fn first_unseen_risk(taker: Person, giver: Person, days: Stretch, limit: Rule) -> Int? {
   early = days.overlap(limit.unchecked_ends(taker.known))
   for day in early.from..early.to {
-    if risks.has(taker.duty(day), giver.duty(day)) { return day }
+    if limit.risks.has(taker.duty(day), giver.duty(day)) { return day }
   }
 
   none

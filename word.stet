@@ -15,16 +15,16 @@ internal inline fn bits_between(from: Int, to: Int) -> u64 {
   bits_below(to) & ~bits_below(from)
 }
 
-inline fn bits_below(end: Int) -> u64 {
+internal inline fn bits_below(end: Int) -> u64 {
   if end <= 0 { 0 } else if end >= word_days { u64.max_value() } else { (u64(1) << end) - 1 }
 }
 
 // Takes each bit from `if_set` where the mask has it, and otherwise from `if_clear`.
-inline fn blend(mask: u64, if_set: u64, if_clear: u64) -> u64 {
+internal inline fn blend(mask: u64, if_set: u64, if_clear: u64) -> u64 {
   if_clear ^ (mask & (if_set ^ if_clear))
 }
 
-inline fn all_or_none(is_set: Bool) -> u64 {
+internal inline fn all_or_none(is_set: Bool) -> u64 {
   if is_set { u64.max_value() } else { 0 }
 }
 

@@ -1,0 +1,150 @@
+// Sixty-four days of sixteen rows, side by side. Each row is a lane, so every operation is a few
+// vector instructions. A longer row is read a word at a time, from its earliest days on.
+import masks
+import ./duty { DutySet }
+import ./word { Bit, Word, bits_below, word_days }
+
+internal const lanes = 16
+internal type Lane = Int where 0 <= it < lanes
+
+// A number for each lane.
+internal type Counts = [Int; lanes]
+
+internal data Marks { words: [u64; lanes] = [0; lanes] }
+
+internal inline fn Marks.of(word: fn(Lane) -> u64) -> Marks {
+  var words = [u64(0); lanes]
+  for lane in 0..lanes { words[lane] = word(lane) }
+  Marks { words }
+}
+
+internal inline fn counts_of(count: fn(Lane) -> Int) -> Counts {
+  var counts = [0; lanes]
+  for lane in 0..lanes { counts[lane] = count(lane) }
+  counts
+}
+
+internal inline fn Marks.both(self, other: Marks) -> Marks {
+  Marks.of(lane => @words[lane] & other.words[lane])
+}
+
+internal inline fn Marks.either(self, other: Marks) -> Marks {
+  Marks.of(lane => @words[lane] | other.words[lane])
+}
+
+internal inline fn Marks.without(self, other: Marks) -> Marks {
+  Marks.of(lane => @words[lane] & ~other.words[lane])
+}
+
+// Marks each day that comes the given number of days after a marked one in the same word.
+internal inline fn Marks.later(self, days: Bit) -> Marks { Marks.of(lane => @words[lane] <<% days) }
+
+// Returns a bit for each lane that has a mark.
+internal inline fn Marks.marked_lanes(self) -> u64 { masks.bitmask_x16(lane => @words[lane] != 0) }
+
+// Visits the lanes whose bits are set, in order.
+internal inline fn each_lane(set: u64, visit: fn(Lane)) {
+  var left = set
+  while left != 0 {
+    decreases left
+
+    visit(left.trailing_zeros())
+    left &= left - 1
+  }
+}
+
+// Doubles the days that each bit stands for until they fill the window, or the word. The last step
+// overlaps.
+inline fn Marks.widen(self, window: Int, join: fn(Marks, Marks) -> Marks) -> Marks {
+  days = min(window, word_days)
+  var rows = self, covered = 1
+  while covered < days {
+    decreases days - covered
+
+    step = min(covered, days - covered)
+    rows = join(rows, rows.later(step))
+    covered += step
+  }
+
+  rows
+}
+
+// Marks each day that ends a window in which some day of this word is marked.
+internal inline fn Marks.any_in(self, window: Int) -> Marks {
+  @widen(window, (rows, earlier) => rows.either(earlier))
+}
+
+// Finds the windows in which some day is marked. `left` is how many days of the next word end a
+// window that has a mark from the words before it.
+internal type MarkDetector { left: Counts = [0; lanes] }
+
+internal fn MarkDetector.new() -> MarkDetector { MarkDetector {} }
+
+internal inline fn MarkDetector.any_in(edit self, marks: Marks, window: Int) -> Marks {
+  carried = Marks.of(lane => bits_below(@left[lane]))
+  @left = counts_of(lane => {
+    word = marks.words[lane]
+    if word == 0 { @left[lane] - word_days } else { window - 1 - word.leading_zeros() }
+  })
+
+  marks.any_in(window).either(carried)
+}
+
+// Finds the windows in which every day is marked. `run` is how many marked days in a row come just
+// before the next word.
+internal type RunDetector { run: Counts = [0; lanes] }
+
+internal fn RunDetector.new() -> RunDetector { RunDetector {} }
+
+internal inline fn RunDetector.all_in(edit self, marks: Marks, window: Int) -> Marks {
+  gaps = Marks.of(lane => ~marks.words[lane])
+  too_soon = Marks.of(lane => bits_below(window - 1 - @run[lane]))
+  @run = counts_of(lane => {
+    word = gaps.words[lane]
+    if word == 0 { @run[lane] + word_days } else { word.leading_zeros() }
+  })
+
+  spoiled = gaps.any_in(window)
+  Marks.of(lane => ~(spoiled.words[lane] | too_soon.words[lane]))
+}
+
+// Marks the first clear day after each run of at least `days` marked ones.
+internal inline fn RunDetector.ends(edit self, marks: Marks, days: Int) -> Marks {
+  carried = Marks.of(lane => if @run[lane] >= days { 1 } else { 0 })
+  @all_in(marks, days).later(1).either(carried).without(marks)
+}
+
+// Marks the day after each marked one.
+internal inline fn RunDetector.days_after(edit self, marks: Marks) -> Marks {
+  carried = Marks.of(lane => if @run[lane] >= 1 { 1 } else { 0 })
+  @all_in(marks, 1).later(1).either(carried)
+}
+
+// Sixty-four days of sixteen people's duties.
+internal data Duties {
+  day: Marks = Marks {},
+  night: Marks = Marks {},
+  offshore: Marks = Marks {},
+  known: Marks = Marks {},
+}
+
+internal inline fn Duties.word(self, lane: Lane) -> Word {
+  Word {
+    day: @day.words[lane],
+    night: @night.words[lane],
+    offshore: @offshore.words[lane],
+    known: @known.words[lane],
+  }
+}
+
+internal inline fn Duties.set_word(edit self, lane: Lane, word: Word) {
+  @day.words[lane] = word.day
+  @night.words[lane] = word.night
+  @offshore.words[lane] = word.offshore
+  @known.words[lane] = word.known
+}
+
+// Marks the known days whose duty is in the set.
+internal inline fn Duties.select(self, set: DutySet) -> Marks {
+  Marks.of(lane => @word(lane).select(set))
+}

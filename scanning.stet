@@ -1,0 +1,206 @@
+// Tests a rule on sixteen rows at once, a word of days at a time.
+//
+// A scan may begin on any day. The windows that end in its first `lead` days are then cut short,
+// which can hide a breach but never invent one.
+part of rule
+
+// What a scan found, and the room that it works in.
+internal type Scan { marks: List<Marks>, runs: List<Stretch>, sums: RollingSums }
+
+internal fn Scan.new() -> Scan { Scan { marks: [], runs: [], sums: RollingSums.new() } }
+
+// A rolling sum needs no lead, since the days before its first word are simply counted.
+internal inline fn Rule.lead(self) -> Size {
+  if @test is :total(_) { 0 } else { @window - 1 }
+}
+
+// Marks the last day of each window that breaks the rule, in that many words from `start`. `read`
+// gives the 64 days from any day on.
+internal inline fn Scan.mark_broken(
+  edit self,
+  rule: Rule,
+  start: Int,
+  words: Int,
+  read: fn(Int) -> Duties,
+) {
+  @marks.clear()
+  match rule.test {
+    :total(total) => {
+      @sums.restart(total.before(start, rule.window, read))
+      for day in start..start + words * word_days by word_days {
+        total.roll(edit @sums, rule.window, read(day), read(day - rule.window))
+        @marks.push(@sums.over(counts_of(_ => total.limit)))
+      }
+    }
+    :has_break(length) => {
+      var breaks = BreakDetector {}
+      for day in start..start + words * word_days by word_days {
+        @marks.push(breaks.broken(read(day).select(rule.counted), length, rule.window))
+      }
+    }
+    :gap(gap) => {
+      var gaps = GapDetector {}
+      for day in start..start + words * word_days by word_days {
+        duties = read(day)
+        @marks.push(gaps.broken(gap, duties.select(gap.after), duties.select(rule.counted)))
+      }
+    }
+  }
+}
+
+// Marks the last day of each window that a change breaks, or makes worse. That's a broken window
+// with a day that counts for more than it did, or for a gap, a trigger and a day at fault that
+// weren't both there before. `read` gives the duties before and after the change, for the 64 days
+// that begin any number of days from the scan's start.
+internal inline fn Scan.mark_newly_broken(
+  edit self,
+  rule: Rule,
+  words: Int,
+  read: fn(Int) -> (Duties, Duties),
+) {
+  @marks.clear()
+  match rule.test {
+    :total(total) => {
+      var heavier = MarkDetector.new()
+      @sums.restart(total.before(0, rule.window, day => read(day).1))
+      for day in 0..words * word_days by word_days {
+        (before, after) = read(day)
+        total.roll(edit @sums, rule.window, after, read(day - rule.window).1)
+        worse = heavier.any_in(total.heavier(before, after), rule.window)
+        @marks.push(@sums.over(counts_of(_ => total.limit)).both(worse))
+      }
+    }
+    :has_break(length) => {
+      var breaks = BreakDetector {}
+      for day in 0..words * word_days by word_days {
+        on_duty = Change.of(read(day), rule.counted)
+        @marks.push(breaks.newly_broken(on_duty, length, rule.window))
+      }
+    }
+    :gap(gap) => {
+      var gaps = GapDetector {}
+      for day in 0..words * word_days by word_days {
+        duties = read(day)
+        @marks.push(
+          gaps.newly_broken(gap, Change.of(duties, gap.after), Change.of(duties, rule.counted))
+        )
+      }
+    }
+  }
+}
+
+internal inline fn Scan.each_marked_lane(self, visit: fn(Lane)) {
+  each_lane(@marked_lanes(), visit)
+}
+
+// Visits each lane's runs of marked days in order, given the day on which the scan began.
+internal inline fn Scan.each_run(edit self, start: Int, visit: fn(Lane, Stretch)) {
+  each_lane(@marked_lanes(), lane => {
+    @runs.clear()
+    for at, marks in @marks {
+      push_runs(edit @runs, marks.words[lane], start + at * word_days)
+    }
+
+    for run in @runs { visit(lane, run) }
+  })
+}
+
+inline fn Scan.marked_lanes(self) -> u64 {
+  var all = Marks {}
+  for marks in @marks { all = all.either(marks) }
+  all.marked_lanes()
+}
+
+// The days that have one of a set of duties, before and after a change.
+data Change { before: Marks, after: Marks }
+
+inline fn Change.of(duties: (Duties, Duties), set: DutySet) -> Change {
+  Change { before: duties.0.select(set), after: duties.1.select(set) }
+}
+
+inline fn Change.added(self) -> Marks { @after.without(@before) }
+
+// Returns the total of the window that ends just before the day.
+inline fn Total.before(self, end: Int, window: Days, read: fn(Int) -> Duties) -> Counts {
+  var totals = counts_of(_ => 0)
+  for day in end - window..end by word_days {
+    duties = read(day)
+    in_window = bits_below(end - day)
+    for place, set in @digits {
+      digit = duties.select(set)
+      totals = counts_of(k => totals[k] + ((digit.words[k] & in_window).count_ones() << place))
+    }
+  }
+
+  totals
+}
+
+// Moves the sums on by a word, given its days and those that are a window before them.
+inline fn Total.roll(
+  self,
+  edit sums: RollingSums,
+  window: Days,
+  entering: Duties,
+  leaving: Duties,
+) {
+  sums.advance(@digits.size, @heaviest * min(window, word_days), place => {
+    (entering.select(@digits[place]), leaving.select(@digits[place]))
+  })
+}
+
+// Marks the days that count for more than they did. The highest digit that differs decides.
+inline fn Total.heavier(self, before: Duties, after: Duties) -> Marks {
+  var heavier = Marks {}
+  for set in @digits {
+    (was, now) = (before.select(set), after.select(set))
+    heavier = Marks.of(k => blend(was.words[k] ^ now.words[k], now.words[k], heavier.words[k]))
+  }
+
+  heavier
+}
+
+type BreakDetector {
+  busy: MarkDetector = MarkDetector.new(),
+  lacking: RunDetector = RunDetector.new(),
+  added: MarkDetector = MarkDetector.new(),
+}
+
+// A window lacks a break if each place where one could be has a day of duty in it.
+inline fn BreakDetector.broken(edit self, on_duty: Marks, length: Days, window: Days) -> Marks {
+  @lacking.all_in(@busy.any_in(on_duty, length), window - length + 1)
+}
+
+inline fn BreakDetector.newly_broken(
+  edit self,
+  on_duty: Change,
+  length: Days,
+  window: Days,
+) -> Marks {
+  @broken(on_duty.after, length, window).both(@added.any_in(on_duty.added(), window))
+}
+
+type GapDetector {
+  runs: RunDetector = RunDetector.new(),
+  old_runs: RunDetector = RunDetector.new(),
+  gaps: MarkDetector = MarkDetector.new(),
+  new_gaps: MarkDetector = MarkDetector.new(),
+}
+
+// Marks the day after each trigger.
+inline fn Gap.starts(self, edit runs: RunDetector, leading: Marks) -> Marks {
+  if @run is some(run) { runs.ends(leading, run) } else { runs.days_after(leading) }
+}
+
+// `leading` has the days with the gap's `after` duties, and `on_duty` those that it must be free
+// of.
+inline fn GapDetector.broken(edit self, gap: Gap, leading: Marks, on_duty: Marks) -> Marks {
+  @gaps.any_in(gap.starts(edit @runs, leading), gap.length).both(on_duty)
+}
+
+inline fn GapDetector.newly_broken(edit self, gap: Gap, leading: Change, on_duty: Change) -> Marks {
+  starts = gap.starts(edit @runs, leading.after)
+  new_starts = starts.without(gap.starts(edit @old_runs, leading.before))
+  by_new_trigger = @new_gaps.any_in(new_starts, gap.length).both(on_duty.after)
+  by_new_duty = @gaps.any_in(starts, gap.length).both(on_duty.added())
+  by_new_trigger.either(by_new_duty)
+}
