@@ -30,7 +30,7 @@ pub fn Report.is_clean(self) -> Bool { @violations.is_empty() and @unchecked.is_
 pub fn Roster.check(self, rules: [Rule], since: Date? = none) -> Report fails Problem {
   wanted = Stretch { from: @day_of(since else @span.first), to: @span.size() }
   var violations = List<Violation>(), scan = Scan.new(), found = List<Breach>()
-  for group in @people.chunks(lanes) {
+  for group in 0..@crew.group_count() {
     found.clear()
     for at, each in rules {
       @find_breaches(group, each, at, wanted.from, edit scan, edit found)
@@ -38,7 +38,9 @@ pub fn Roster.check(self, rules: [Rule], since: Date? = none) -> Report fails Pr
 
     found.sort_by(breach => breach.lane)
     for breach in found {
-      violations.push(@violation(group[breach.lane], rules[breach.rule], breach.ends))
+      violations.push(
+        @violation(Side.alone(group * lanes + breach.lane), rules[breach.rule], breach.ends)
+      )
     }
   }
 
@@ -52,23 +54,24 @@ data Breach { lane: Lane, rule: Size, ends: Stretch }
 // windows need, and goes further back if a breach may have begun before them.
 simd fn Roster.find_breaches(
   self,
-  group: [Person],
+  group: Size,
   limit: Rule,
   position: Size,
   since: Int,
   edit scan: Scan,
   edit found: List<Breach>,
 ) {
-  end = @span.size() + limit.overhang()
+  end = @crew.days + limit.overhang()
   earlier = found.size
   var words = (end - since + limit.lead() + 1).ceil_div(word_days)
   loop {
     start = max(end - words * word_days, 0)
-    scan.mark_broken(limit, start, (end - start).ceil_div(word_days), day => {
-      var duties = Duties {}
-      for lane, worker in group { duties.set_word(lane, worker.word_from(day)) }
-      duties
-    })
+    scan.mark_broken(
+      limit,
+      start,
+      (end - start).ceil_div(word_days),
+      day => @crew.duties_from(group, day),
+    )
 
     scan.each_run(start, (lane, ends) => {
       if ends.to > since { found.push(Breach { lane, rule: position, ends }) }
@@ -80,19 +83,20 @@ simd fn Roster.find_breaches(
   }
 }
 
-fn Roster.violation(self, worker: Person, broken: Rule, ends: Stretch) -> Violation {
-  period = broken.reach(ends).overlap(worker.known)
-  days = worker.runs(broken.counted, broken.blamed(ends).overlap(period)).map(run => @span_of(run))
-  Violation { person: worker.name, rule: broken.name, period: @span_of(period), days }
+fn Roster.violation(self, side: Side, broken: Rule, ends: Stretch) -> Violation {
+  period = broken.reach(ends).overlap(@crew.known(side.taker))
+  days = @crew.runs(side, broken.counted.set, broken.blamed(ends).overlap(period))
+    .map(run => @span_of(run))
+  Violation { person: @people[side.taker], rule: broken.name, period: @span_of(period), days }
 }
 
 fn Roster.unchecked(self, rules: [Rule], wanted: Stretch) -> List<Unchecked> {
   var found = List<Unchecked>()
-  for worker in @people {
+  for person, name in @people {
     for each in rules {
-      ends = each.unchecked_ends(worker.known).overlap(wanted)
+      ends = each.unchecked_ends(@crew.known(person)).overlap(wanted)
       if ends.is_empty() { continue }
-      found.push(Unchecked { person: worker.name, rule: each.name, window_ends: @span_of(ends) })
+      found.push(Unchecked { person: name, rule: each.name, window_ends: @span_of(ends) })
     }
   }
 

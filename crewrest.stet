@@ -5,12 +5,12 @@ pub module
 part checking, swaps, judging, suggesting
 
 import time { Date }
+import ./crew { Crew, Side, SwapDays }
 import ./duty { Changes, no_changes }
 import ./marks { Duties, Lane, Marks, lanes }
-import ./person { Person, SwapDays }
 import ./rule { Scan }
 import ./span { Stretch, no_days }
-import ./word { Word, word_days }
+import ./word { Word, bits_between, word_days }
 
 pub type Duty = duty.Duty
 pub type DutySet = duty.DutySet
@@ -19,13 +19,13 @@ pub type Rule = rule.Rule
 pub type Span = span.Span
 
 // The usual sets of duties. Shifts count whether they're onshore or offshore.
-pub const day_shifts: DutySet = DutySet.matching(each => each.has_day_shift())
-pub const nights: DutySet = DutySet.matching(each => each.has_night())
-pub const offshore: DutySet = DutySet.matching(each => each.is_offshore())
+pub const day_shifts: DutySet = duty.day_shifts
+pub const nights: DutySet = duty.nights
+pub const offshore: DutySet = duty.offshore
 pub const onshore: DutySet = offshore.complement()
 
 // Any day but one of rest. A day offshore is work even if it has no shift.
-pub const work: DutySet = DutySet.of([:rest]).complement()
+pub const work: DutySet = duty.work
 
 // Why a roster refused a call. A call that's refused changes nothing.
 pub type Problem =
@@ -50,9 +50,16 @@ pub Problem is Shown {
 }
 
 // A crew's duties over a span of days, both those already worked and those planned.
-pub type Roster { pub readonly span: Span, people: List<Person>, positions: Map<Text, Size> }
+pub type Roster {
+  pub readonly span: Span,
+  crew: Crew,
+  people: List<Text>,
+  positions: Map<Text, Size>,
+}
 
-pub fn Roster.new(days: Span) -> Roster { Roster { span: days, people: [], positions: Map() } }
+pub fn Roster.new(days: Span) -> Roster {
+  Roster { span: days, crew: Crew.new(days.size()), people: [], positions: Map() }
+}
 
 // Adds someone who rests until they're given duties. If you don't know what they did at the start
 // of the roster, pass the first day that you do know, or those days will count as rest.
@@ -62,11 +69,12 @@ pub fn Roster.add(edit self, name: Str, known_from: Date? = none) fails Problem 
   if @positions.has(name) { fail :duplicate_person(name) }
   first = @day_of(known_from else @span.first)
   @positions[name] = @people.size
-  @people.push(Person.new(name, Stretch { from: first, to: @span.size() }))
+  @people.push(name)
+  @crew.add(first)
 }
 
 // Returns the crew's names, in the order that they were added.
-pub fn Roster.names(self) -> List<Text> { @people.map(each => each.name) }
+pub fn Roster.names(self) -> List<Text> { @people }
 
 // Gives someone the same duty on each of the days, in place of what they had.
 pub fn Roster.assign(edit self, name: Str, days: Span, new_duty: Duty) fails Problem {
@@ -74,7 +82,7 @@ pub fn Roster.assign(edit self, name: Str, days: Span, new_duty: Duty) fails Pro
 
   at = @position_of(name)
   known = @known_stretch(at, days)
-  @people[at].assign(known, new_duty)
+  @crew.write(at, known, _ => Word.of(new_duty))
 }
 
 // Sets someone's duties from a pattern that has a duty's symbol for each day, as in "ddnn..DDDD".
@@ -91,7 +99,7 @@ pub fn Roster.write(edit self, name: Str, first: Date, pattern: Str) fails Probl
   known = @known_stretch(at, Span { first, last })
   for offset, each in duties {
     day = known.from + offset
-    @people[at].assign(Stretch { from: day, to: day + 1 }, each)
+    @crew.write(at, Stretch { from: day, to: day + 1 }, _ => Word.of(each))
   }
 }
 
@@ -100,27 +108,32 @@ pub fn Roster.pattern(self, name: Str, days: Span) -> Text fails Problem {
   at = @position_of(name)
   known = @known_stretch(at, days)
   var symbols = ""
-  for day in known.from..known.to { symbols.push_char(@people[at].duty(day).symbol) }
+  for day in known.from..known.to { symbols.push_char(@crew.duty(at, day).symbol) }
   symbols
 }
 
 pub fn Roster.duty_on(self, name: Str, date: Date) -> Duty fails Problem {
   at = @position_of(name)
-  @people[at].duty(@known_stretch(at, Span.day(date)).from)
+  @crew.duty(at, @known_stretch(at, Span.day(date)).from)
 }
 
 // Counts the people who are known to have one of the duties on that day.
 pub fn Roster.head_count(self, date: Date, duties: DutySet) -> Int fails Problem {
-  claim if succeeds {
+  tested claim if succeeds {
     result == @heads(date.day_number() - @span.first.day_number(), duties)
   }
 
   day = @day_of(date)
-  @people.count(each => day >= each.known.from and duties.has(each.duty(day)))
+  var count = 0
+  for person in 0..@crew.size {
+    count += Int(day >= @crew.known(person).from and duties.has(@crew.duty(person, day)))
+  }
+
+  count
 }
 
 spec fn Roster.heads(self, day: Int, duties: DutySet) -> Int {
-  @people.count(each => each.is_on(day, duties))
+  @crew.heads(@crew.size, day, duties)
 }
 
 fn Roster.position_of(self, name: Str) -> Size fails Problem {
@@ -137,7 +150,7 @@ fn Roster.stretch_of(self, days: Span) -> Stretch fails Problem {
 
 fn Roster.known_stretch(self, at: Size, days: Span) -> Stretch fails Problem {
   stretch = @stretch_of(days)
-  if stretch.from < @people[at].known.from { fail :before_history(@people[at].name, days) }
+  if stretch.from < @crew.known(at).from { fail :before_history(@people[at], days) }
   stretch
 }
 

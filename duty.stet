@@ -57,6 +57,11 @@ pub fn DutySet.complement(self) -> DutySet {
   DutySet { bits: ~@bits }
 }
 
+internal const day_shifts: DutySet = DutySet.matching(each => each.has_day_shift())
+internal const nights: DutySet = DutySet.matching(each => each.has_night())
+internal const offshore: DutySet = DutySet.matching(each => each.is_offshore())
+internal const work: DutySet = DutySet.of([:rest]).complement()
+
 // A set of changes from one duty to another, with a bit for each of the 64.
 internal type Changes { bits: u64 }
 

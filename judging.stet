@@ -13,7 +13,7 @@ pub fn Roster.judge_swaps(self, rules: [Rule], swaps: [Swap]) -> List<Verdict> f
 
 // One person's side of a swap. The windows to be tested are those that have any of `days`, which
 // may be just one of the swap's spans.
-data Handover { taker: Size, giver: Size, swapped: SwapDays, days: Stretch }
+data Handover { side: Side, days: Stretch }
 
 // Returns the first day that has to be read to test a rule.
 inline fn Handover.start(self, limit: Rule) -> Int { max(@days.from - limit.lead(), 0) }
@@ -25,7 +25,7 @@ fn Roster.judge(self, rules: [Rule], candidates: [Candidate]) -> List<Verdict> {
     for days in [each.days.first, each.days.second] {
       if days.is_empty() { continue }
       for (taker, giver) in [(each.person, each.partner), (each.partner, each.person)] {
-        handover = Handover { taker, giver, swapped: each.days, days }
+        handover = Handover { side: Side { taker, giver, swapped: each.days }, days }
         handovers.push((at, handover, @changes(handover)))
       }
     }
@@ -40,10 +40,7 @@ fn Roster.judge(self, rules: [Rule], candidates: [Candidate]) -> List<Verdict> {
       if not changes.has_any(each.risks) or verdicts[at] is :breaks_a_rule { continue }
       at_risk.push(handover)
       owners.push(at)
-      (taker, giver) = (@people[handover.taker], @people[handover.giver])
-      if first_unseen_risk(taker, giver, handover.days, each) is not none {
-        verdicts[at] = :unchecked
-      }
+      if @first_unseen_risk(handover.side, each) is not none { verdicts[at] = :unchecked }
     }
 
     for first in 0..at_risk.size by lanes {
@@ -58,7 +55,7 @@ fn Roster.judge(self, rules: [Rule], candidates: [Candidate]) -> List<Verdict> {
 fn Roster.changes(self, handover: Handover) -> Changes {
   var changes = no_changes
   for day in handover.days.from..handover.days.to {
-    changes.add(@people[handover.taker].duty(day), @people[handover.giver].duty(day))
+    changes.add(@crew.duty(handover.side.taker, day), @crew.duty(handover.side.giver, day))
   }
 
   changes
@@ -68,7 +65,7 @@ fn Roster.changes(self, handover: Handover) -> Changes {
 simd fn Roster.scan_handovers(self, limit: Rule, handovers: [Handover], edit scan: Scan) {
   require handovers.size <= lanes
 
-  size = @span.size()
+  size = @crew.days
   var days = 0
   for each in handovers {
     days = max(days, limit.ends_around(each.days, size).to - each.start(limit))
@@ -78,17 +75,18 @@ simd fn Roster.scan_handovers(self, limit: Rule, handovers: [Handover], edit sca
     var before = Duties {}, after = Duties {}
     for lane, each in handovers {
       day = each.start(limit) + offset
-      own = @people[each.taker].word_from(day)
+      own = @crew.word_from(each.side.taker, day)
       before.set_word(lane, own)
+      before.known.words[lane] = bits_between(@crew.known(each.side.taker).from - day, size - day)
 
       // The mask has both spans, since the other one may be in the same windows.
-      swapped = each.swapped.mask_from(day)
+      swapped = each.side.swapped.mask_from(day)
       after.set_word(
         lane,
-        if swapped == 0 { own } else { own.taking(@people[each.giver].word_from(day), swapped) },
+        if swapped == 0 { own } else { own.taking(@crew.word_from(each.side.giver, day), swapped) },
       )
     }
 
-    (before, after)
+    (before, Duties { ..after, known: before.known })
   })
 }

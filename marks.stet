@@ -1,8 +1,7 @@
 // Sixty-four days of sixteen rows, side by side. Each row is a lane, so every operation is a few
 // vector instructions. A longer row is read a word at a time, from its earliest days on.
 import masks
-import ./duty { DutySet }
-import ./word { Bit, Word, bits_below, word_days }
+import ./word { Bit, Selector, Word, bits_below, word_days }
 
 internal const lanes = 16
 internal type Lane = Int where 0 <= it < lanes
@@ -120,7 +119,8 @@ internal inline fn RunDetector.days_after(edit self, marks: Marks) -> Marks {
   @all_in(marks, 1).later(1).either(carried)
 }
 
-// Sixty-four days of sixteen people's duties.
+// Sixty-four days of sixteen people's duties. `known` leaves out the days before a person's history
+// and after the roster's end, which are clear in the other rows.
 internal data Duties {
   day: Marks = Marks {},
   night: Marks = Marks {},
@@ -128,23 +128,23 @@ internal data Duties {
   known: Marks = Marks {},
 }
 
-internal inline fn Duties.word(self, lane: Lane) -> Word {
-  Word {
-    day: @day.words[lane],
-    night: @night.words[lane],
-    offshore: @offshore.words[lane],
-    known: @known.words[lane],
-  }
+inline fn Duties.word(self, lane: Lane) -> Word {
+  Word { day: @day.words[lane], night: @night.words[lane], offshore: @offshore.words[lane] }
 }
 
 internal inline fn Duties.set_word(edit self, lane: Lane, word: Word) {
   @day.words[lane] = word.day
   @night.words[lane] = word.night
   @offshore.words[lane] = word.offshore
-  @known.words[lane] = word.known
 }
 
 // Marks the known days whose duty is in the set.
-internal inline fn Duties.select(self, set: DutySet) -> Marks {
-  Marks.of(lane => @word(lane).select(set))
+internal inline fn Duties.select(self, selector: Selector) -> Marks {
+  match selector.shortcut {
+    some(:day) => @day
+    some(:night) => @night
+    some(:offshore) => @offshore
+    some(:any_row) => @day.either(@night).either(@offshore)
+    none => Marks.of(lane => @word(lane).look_up(selector.masks) & @known.words[lane])
+  }
 }

@@ -1,3 +1,4 @@
+import ./duty { DutySet }
 import ./plain_rows { count_in, expect_marks, is_marked, random_rows }
 
 test "the day after a mark is carried across words, and never across lanes" {
@@ -26,4 +27,14 @@ test "the detectors agree with counting each window" {
     rows.map(word => marks.any_in(word, window)),
     (lane, day) => count_in(rows, lane, day, window) > 0,
   )
+}
+
+test "just the known days of a set's duties are selected, even for rest" {
+  bits = each(0..256)
+  set = DutySet.matching(duty => (bits >> Int(duty)) & 1 == 1)
+
+  // Each of the eight duties is on its own day, and the days after them aren't known.
+  var duties = Duties { known: Marks.of(_ => 0xff) }
+  duties.set_word(3, Word { day: 0b1010_1010, night: 0b1100_1100, offshore: 0b1111_0000 })
+  expect duties.select(Selector.of(set)).words[3] == u64(bits)
 }

@@ -9,7 +9,7 @@ import ./duty { Changes, Duty, DutySet }
 import ./marks { Counts, Duties, Lane, MarkDetector, Marks, RunDetector, counts_of, each_lane }
 import ./span { Stretch, push_runs }
 import ./sums { RollingSums }
-import ./word { bits_below, blend, word_days }
+import ./word { Selector, bits_below, blend, word_days }
 
 // The days in the years 0 to 9999, which are all that a Date can name.
 const calendar_days = 3_652_425
@@ -19,7 +19,7 @@ type Days = Int where 1 <= it <= calendar_days
 pub type Rule {
   pub readonly name: Text,
   pub readonly window: Days,
-  internal readonly counted: DutySet,  // A violation names the days that have these duties.
+  internal readonly counted: Selector,  // A violation names the days that have these duties.
   internal readonly risks: Changes,
   test: Test,
 }
@@ -27,12 +27,12 @@ pub type Rule {
 type Test = total(Total) | has_break(length: Days) | gap(Gap)
 
 // Each duty has a weight, and digits[i] is the set of those whose weight has bit i.
-data Total { digits: List<DutySet>, heaviest: Int, limit: Int }
+data Total { digits: List<Selector>, heaviest: Int, limit: Int }
 
 // None of the rule's counted duties may come in the `length` days after a trigger. With a `run`,
 // the trigger is the end of that many of the `after` duties in a row, or more. Without, it's any
 // one.
-data Gap { after: DutySet, run: Days?, length: Days }
+data Gap { after: Selector, run: Days?, length: Days }
 
 pub data InvalidRule { rule: Text, reason: Text }
 
@@ -41,7 +41,7 @@ pub InvalidRule is Shown {
 }
 
 fn rule_of(name: Str, window: Days, counted: DutySet, take test: Test) -> Rule {
-  Rule { name, window, counted, risks: test.risks(counted), test }
+  Rule { name, window, counted: Selector.of(counted), risks: test.risks(counted), test }
 }
 
 // No more than `limit` days of these duties in any window.
@@ -51,7 +51,7 @@ pub fn Rule.max_days(name: Str, duties: DutySet, limit: Int, window: Int) -> Rul
     fail InvalidRule { rule: name, reason: "its limit is negative" }
   }
 
-  test = Test.total(Total { digits: [duties], heaviest: 1, limit })
+  test = Test.total(Total { digits: [Selector.of(duties)], heaviest: 1, limit })
   rule_of(name, days_in(name, "window", window), duties, test)
 }
 
@@ -85,13 +85,13 @@ fn Total.of(weights: [Int; 8], limit: Int) -> Total {
   var unit = 0
   for weight in weights { unit = unit.gcd(weight) }
   if unit == 0 {
-    return Total { digits: [DutySet.of([])], heaviest: 1, limit }
+    return Total { digits: [Selector.of(DutySet.of([]))], heaviest: 1, limit }
   }
 
   var heaviest = 1
   for weight in weights { heaviest = max(heaviest, weight / unit) }
   digits = List.filled_by(heaviest.bit_width(), place => {
-    DutySet.matching(duty => ((weights[Int(duty)] / unit) >> place) & 1 == 1)
+    Selector.of(DutySet.matching(duty => ((weights[Int(duty)] / unit) >> place) & 1 == 1))
   })
 
   Total { digits, heaviest, limit: limit / unit }
@@ -121,7 +121,12 @@ pub fn Rule.min_break(name: Str, duties: DutySet, length: Int, window: Int) -> R
 // Once a run of at least `run` of these duties has ended, the next `days` have none in `free_of`.
 pub fn Rule.rest_after(name: Str, duties: DutySet, run: Int, free_of: DutySet, days: Int) -> Rule
     fails InvalidRule {
-  gap = Gap { after: duties, run: days_in(name, "run", run), length: days_in(name, "rest", days) }
+  gap = Gap {
+    after: Selector.of(duties),
+    run: days_in(name, "run", run),
+    length: days_in(name, "rest", days),
+  }
+
   rule_of(name, days_in(name, "window", run + days), free_of, :gap(gap))
 }
 
@@ -129,7 +134,7 @@ pub fn Rule.rest_after(name: Str, duties: DutySet, run: Int, free_of: DutySet, d
 // doesn't wait for a run to end, so it sees the day shift in a double that follows a night.
 pub fn Rule.min_gap(name: Str, duties: DutySet, free_of: DutySet, days: Int) -> Rule
     fails InvalidRule {
-  gap = Gap { after: duties, run: none, length: days_in(name, "gap", days) }
+  gap = Gap { after: Selector.of(duties), run: none, length: days_in(name, "gap", days) }
   rule_of(name, days_in(name, "window", days + 1), free_of, :gap(gap))
 }
 
@@ -150,14 +155,15 @@ fn Test.risks(self, counted: DutySet) -> Changes {
 
       // Taking a day out of a run is a risk too, since it ends the run sooner.
       :gap(gap) => is_added
-        or (gap.after.has(to) != gap.after.has(from) and (gap.after.has(to) or gap.run is not none))
+        or (gap.after.set.has(to) != gap.after.set.has(from)
+          and (gap.after.set.has(to) or gap.run is not none))
     }
   })
 }
 
 fn Total.weight(self, duty: Duty) -> Int {
   var weight = 0
-  for place, set in @digits { weight += Int(set.has(duty)) << place }
+  for place, digit in @digits { weight += Int(digit.set.has(duty)) << place }
   weight
 }
 

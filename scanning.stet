@@ -114,7 +114,7 @@ inline fn Scan.marked_lanes(self) -> u64 {
 // The days that have one of a set of duties, before and after a change.
 data Change { before: Marks, after: Marks }
 
-inline fn Change.of(duties: (Duties, Duties), set: DutySet) -> Change {
+inline fn Change.of(duties: (Duties, Duties), set: Selector) -> Change {
   Change { before: duties.0.select(set), after: duties.1.select(set) }
 }
 

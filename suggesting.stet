@@ -19,17 +19,18 @@ pub fn Roster.find_trades(self, rules: [Rule], name: Str, days: Span, within: Sp
     fails Problem {
   person = @position_of(name)
   first = @known_stretch(person, days)
-  asker = @people[person]
-  period = @stretch_of(within).overlap(asker.known)
+  period = @stretch_of(within).overlap(@crew.known(person))
   var candidates = List<Candidate>()
   for partner in @partners(person, first) {
-    other = @people[partner]
-    owed = asker.count(work, first) - other.count(work, first)
-    shared = period.overlap(other.known)
+    owed = @crew.count(person, work, first) - @crew.count(partner, work, first)
+    shared = period.overlap(@crew.known(partner))
     for from in shared.from..=shared.to - first.size() {
       second = Stretch { from, to: from + first.size() }
-      if not second.overlap(first).is_empty() or not asker.differs(other, second) { continue }
-      if other.count(work, second) - asker.count(work, second) != owed { continue }
+      if not second.overlap(first).is_empty() or not @crew.differs(person, partner, second) {
+        continue
+      }
+
+      if @crew.count(partner, work, second) - @crew.count(person, work, second) != owed { continue }
       candidates.push(Candidate { person, partner, days: SwapDays { first, second } })
     }
   }
@@ -40,8 +41,8 @@ pub fn Roster.find_trades(self, rules: [Rule], name: Str, days: Span, within: Sp
 // Returns everyone whose duties on the days are known, and aren't the same as the person's.
 fn Roster.partners(self, person: Size, days: Stretch) -> List<Size> {
   var partners = List<Size>()
-  for at, other in @people {
-    if other.known.from <= days.from and other.differs(@people[person], days) { partners.push(at) }
+  for at in 0..@crew.size {
+    if @crew.known(at).from <= days.from and @crew.differs(at, person, days) { partners.push(at) }
   }
 
   partners
@@ -63,8 +64,8 @@ fn Roster.suggest(self, rules: [Rule], candidates: [Candidate]) -> Suggestions {
 fn Roster.swap_of(self, candidate: Candidate) -> Swap {
   SwapDays { first, second } = candidate.days
   Swap {
-    person: @people[candidate.person].name,
-    partner: @people[candidate.partner].name,
+    person: @people[candidate.person],
+    partner: @people[candidate.partner],
     days: @span_of(first),
     in_return: if second.is_empty() { none } else { @span_of(second) },
   }

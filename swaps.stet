@@ -20,7 +20,7 @@ fn Roster.candidate(self, swap: Swap) -> Candidate fails Problem {
   partner = @position_of(swap.partner)
   if person == partner { fail :swap_with_self(swap.person) }
 
-  newer = if @people[person].known.from >= @people[partner].known.from { person } else { partner }
+  newer = if @crew.known(person).from >= @crew.known(partner).from { person } else { partner }
   first = @known_stretch(newer, swap.days)
   second = if swap.in_return is some(days) { @known_stretch(newer, days) } else { no_days }
   Candidate { person, partner, days: SwapDays { first, second } }
@@ -30,15 +30,12 @@ fn Roster.candidate(self, swap: Swap) -> Candidate fails Problem {
 pub fn Roster.apply(edit self, swap: Swap) fails Problem {
   claim if fails { identical(self, old self) }
   claim @span == old @span
-  claim every day: Int {
+  tested claim every day: Int {
     every duties: DutySet { @heads(day, duties) == (old self).heads(day, duties) }
   }
 
   Candidate { person, partner, days } = @candidate(swap)
-  one = @people[person].taking(@people[partner], days)
-  other = @people[partner].taking(@people[person], days)
-  @people[person] = one
-  @people[partner] = other
+  @crew.exchange(person, partner, days)
 }
 
 // Reports what a swap would do, without making it. The violations are the windows that it would
@@ -46,25 +43,19 @@ pub fn Roster.apply(edit self, swap: Swap) fails Problem {
 // is clean.
 pub fn Roster.check_swap(self, rules: [Rule], swap: Swap) -> Report fails Problem {
   Candidate { person, partner, days } = @candidate(swap)
-  before = [@people[person], @people[partner]]
-  after = [before[0].taking(before[1], days), before[1].taking(before[0], days)]
-  changed = days.hull()
   var report = Report { violations: [], unchecked: [] }, scan = Scan.new()
-  for lane, (taker, giver) in [(person, partner), (partner, person)] {
-    worker = after[lane]
+  for (taker, giver) in [(person, partner), (partner, person)] {
+    side = Side { taker, giver, swapped: days }
+    handover = Handover { side, days: days.hull() }
     for each in rules {
-      handover = Handover { taker, giver, swapped: days, days: changed }
       @scan_handovers(each, [handover], edit scan)
       scan.each_run(handover.start(each), (_, ends) => {
-        report.violations.push(@violation(worker, each, ends))
+        report.violations.push(@violation(side, each, ends))
       })
 
-      starts = [days.first, days.second].filter_map(
-        part => first_unseen_risk(before[lane], worker, part, each)
-      )
-      if starts.min() is some(from) {
-        window_ends = @span_of(Stretch { from, to: each.unchecked_ends(worker.known).to })
-        report.unchecked.push(Unchecked { person: worker.name, rule: each.name, window_ends })
+      if @first_unseen_risk(side, each) is some(from) {
+        window_ends = @span_of(Stretch { from, to: each.unchecked_ends(@crew.known(taker)).to })
+        report.unchecked.push(Unchecked { person: @people[taker], rule: each.name, window_ends })
       }
     }
   }
@@ -72,12 +63,18 @@ pub fn Roster.check_swap(self, rules: [Rule], swap: Swap) -> Report fails Proble
   report
 }
 
-// Returns the first of the days on which taking the giver's duty is a risk to an unchecked window.
-fn first_unseen_risk(taker: Person, giver: Person, days: Stretch, limit: Rule) -> Int? {
-  early = days.overlap(limit.unchecked_ends(taker.known))
-  for day in early.from..early.to {
-    if limit.risks.has(taker.duty(day), giver.duty(day)) { return day }
+// Returns the first day on which taking the giver's duty is a risk to an unchecked window.
+fn Roster.first_unseen_risk(self, side: Side, limit: Rule) -> Int? {
+  unchecked = limit.unchecked_ends(@crew.known(side.taker))
+  var first: Int? = none
+  for days in [side.swapped.first, side.swapped.second] {
+    for day in days.from..min(min(days.to, unchecked.to), first else days.to) {
+      if limit.risks.has(@crew.duty(side.taker, day), @crew.duty(side.giver, day)) {
+        first = day
+        break
+      }
+    }
   }
 
-  none
+  first
 }

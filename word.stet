@@ -1,12 +1,10 @@
 // Sixty-four days of one person's rows. The earliest day is the lowest bit.
-import ./duty { Duty, DutySet }
+import ./duty { Duty, DutySet, day_shifts, nights, offshore, work }
 
 internal const word_days = 64
 internal type Bit = Int where 0 <= it < word_days
 
-// `known` has the days that the roster has a duty for. The rest are before the person's history, or
-// after the roster's end.
-internal data Word { day: u64 = 0, night: u64 = 0, offshore: u64 = 0, known: u64 = 0 }
+internal data Word { day: u64 = 0, night: u64 = 0, offshore: u64 = 0 }
 
 // Returns a mask of the bits in from..to. Either end may be outside the word.
 internal inline fn bits_between(from: Int, to: Int) -> u64 {
@@ -28,7 +26,7 @@ internal inline fn all_or_none(is_set: Bool) -> u64 {
   if is_set { u64.max_value() } else { 0 }
 }
 
-// Returns 64 known days of the same duty.
+// Returns 64 days of the same duty.
 internal fn Word.of(duty: Duty) -> Word {
   claim every bit in 0..64 { result.duty(bit) == duty }
 
@@ -36,7 +34,6 @@ internal fn Word.of(duty: Duty) -> Word {
     day: all_or_none(duty.has_day_shift()),
     night: all_or_none(duty.has_night()),
     offshore: all_or_none(duty.is_offshore()),
-    known: u64.max_value(),
   }
 }
 
@@ -50,13 +47,10 @@ internal inline fn Word.taking(self, other: Word, days: u64) -> Word {
     result.duty(bit) == if has_bit(days, bit) { other.duty(bit) } else { @duty(bit) }
   }
 
-  claim result.known == @known
-
   Word {
     day: blend(days, other.day, @day),
     night: blend(days, other.night, @night),
     offshore: blend(days, other.offshore, @offshore),
-    known: @known,
   }
 }
 
@@ -73,11 +67,10 @@ internal inline fn Word.followed_by(self, next: Word, start: Bit) -> Word {
     day: bits_from(@day, next.day, start),
     night: bits_from(@night, next.night, start),
     offshore: bits_from(@offshore, next.offshore, start),
-    known: bits_from(@known, next.known, start),
   }
 }
 
-inline fn bits_from(word: u64, next: u64, start: Bit) -> u64 {
+internal inline fn bits_from(word: u64, next: u64, start: Bit) -> u64 {
   claim every bit in 0..64 {
     has_bit(result, bit)
       == if start + bit < 64 { has_bit(word, start + bit) } else { has_bit(next, start + bit - 64) }
@@ -87,22 +80,36 @@ inline fn bits_from(word: u64, next: u64, start: Bit) -> u64 {
   (word >> start) | ((next <<% 1) <<% (63 - start))
 }
 
-// Returns the known days whose duty is in the set, by looking up all 64 in its truth table at once.
+// Returns the days whose duty is in the set.
 internal inline fn Word.select(self, set: DutySet) -> u64 {
-  claim every bit in 0..64 {
-    has_bit(result, bit) == (has_bit(@known, bit) and set.has(@duty(bit)))
-  }
+  claim every bit in 0..64 { has_bit(result, bit) == set.has(@duty(bit)) }
 
-  onshore = blend(@night, @by_day(set, :double, :night), @by_day(set, :day, :rest))
-  offshore = blend(
-    @night,
-    @by_day(set, :offshore_double, :offshore_night),
-    @by_day(set, :offshore_day, :offshore_no_shift),
-  )
-
-  @known & blend(@offshore, offshore, onshore)
+  @look_up(Selector.of(set).masks)
 }
 
-inline fn Word.by_day(self, set: DutySet, with_day_shift: Duty, without: Duty) -> u64 {
-  blend(@day, all_or_none(set.has(with_day_shift)), all_or_none(set.has(without)))
+// Looks up all 64 days in a truth table at once.
+internal inline fn Word.look_up(self, masks: [u64; 8]) -> u64 {
+  ashore = blend(@night, blend(@day, masks[3], masks[2]), blend(@day, masks[1], masks[0]))
+  at_sea = blend(@night, blend(@day, masks[7], masks[6]), blend(@day, masks[5], masks[4]))
+  blend(@offshore, at_sea, ashore)
+}
+
+// The usual sets need no truth table.
+internal type Shortcut = day | night | offshore | any_row
+
+// A set of duties that's ready to be looked up. Each duty has a mask, which is full if it's in the
+// set.
+internal data Selector { set: DutySet, masks: [u64; 8], shortcut: Shortcut? }
+
+internal inline fn Selector.of(set: DutySet) -> Selector {
+  var masks = [u64(0); 8]
+  for at in 0..8 { masks[at] = all_or_none(set.has(Duty.all[at])) }
+  Selector { set, masks, shortcut: shortcut_to(set) }
+}
+
+inline fn shortcut_to(set: DutySet) -> Shortcut? {
+  if set == day_shifts { return :day }
+  if set == nights { return :night }
+  if set == offshore { return :offshore }
+  if set == work { :any_row } else { none }
 }

@@ -6,9 +6,3 @@ test bits_between {
   5, 5    => 0
   64, 70  => 0
 }
-
-test "only known days are selected, even for rest" {
-  word = Word { known: 0b11110 }.taking(Word.of(:offshore_night), 0b00110)
-  expect word.select(DutySet.of([:offshore_night])) == 0b00110
-  expect word.select(DutySet.of([:rest, :night])) == 0b11000
-}

@@ -1,0 +1,179 @@
+// Everyone's bit rows, from the roster's first day to its last. People are kept in groups that fill
+// the lanes, so a group's days are read as whole vectors.
+import ./duty { Duty, DutySet }
+import ./marks { Counts, Duties, Lane, Marks, lanes }
+import ./span { Stretch, no_days, push_runs }
+import ./word { Word, bits_between, bits_from, word_days }
+
+// Sixty-four days of a group. A day that isn't known is stored as one of rest.
+data Rows { day: Marks = Marks {}, night: Marks = Marks {}, offshore: Marks = Marks {} }
+
+const no_rows: Rows = Rows {}
+
+// A lane that has nobody in it has no known days.
+data Group { known_from: Counts, words: List<Rows> }
+
+// Person number n is in lane n % lanes of group n / lanes.
+internal type Crew {
+  internal readonly days: Size,
+  internal readonly size: Size,
+  groups: List<Group>,
+}
+
+internal fn Crew.new(days: Size) -> Crew { Crew { days, size: 0, groups: [] } }
+
+internal inline fn Crew.group_count(self) -> Size { @groups.size }
+
+// Adds someone who rests on all their known days, which run to the roster's end.
+internal fn Crew.add(edit self, known_from: Int) {
+  if @size % lanes == 0 {
+    words = List.filled(@days.ceil_div(word_days), no_rows)
+    @groups.push(Group { known_from: [@days; lanes], words })
+  }
+
+  @groups[@size / lanes].known_from[@size % lanes] = known_from
+  @size += 1
+}
+
+internal inline fn Crew.known(self, person: Size) -> Stretch {
+  Stretch { from: @groups[person / lanes].known_from[person % lanes], to: @days }
+}
+
+// Returns the bits of a row's word that are in the stretch.
+inline fn mask_of(days: Stretch, at: Int) -> u64 {
+  bits_between(days.from - at * word_days, days.to - at * word_days)
+}
+
+inline fn Rows.word(self, lane: Lane) -> Word {
+  Word { day: @day.words[lane], night: @night.words[lane], offshore: @offshore.words[lane] }
+}
+
+inline fn Group.rows(self, at: Int) -> read Rows { @words.get(at) else no_rows }
+
+// Returns a word of someone's rows.
+internal inline fn Crew.word(self, person: Size, at: Size) -> Word {
+  @groups[person / lanes].words[at].word(person % lanes)
+}
+
+internal inline fn Crew.set_word(edit self, person: Size, at: Size, word: Word) {
+  edit rows = @groups[person / lanes].words[at]
+  rows.day.words[person % lanes] = word.day
+  rows.night.words[person % lanes] = word.night
+  rows.offshore.words[person % lanes] = word.offshore
+}
+
+internal inline fn Crew.duty(self, person: Size, day: Size) -> Duty {
+  @word(person, day / word_days).duty(day % word_days)
+}
+
+// Returns someone's 64 days from any day on, even one outside the roster.
+internal inline fn Crew.word_from(self, person: Size, day: Int) -> Word {
+  group = @groups[person / lanes]
+  (at, lane) = (day.floor_div(word_days), person % lanes)
+  group.rows(at).word(lane).followed_by(group.rows(at + 1).word(lane), day.floor_mod(word_days))
+}
+
+// Returns a group's 64 days from any day on, even one outside the roster.
+internal inline fn Crew.duties_from(self, number: Size, day: Int) -> Duties {
+  group = @groups[number]
+  (at, bit) = (day.floor_div(word_days), day.floor_mod(word_days))
+  (rows, next) = (group.rows(at), group.rows(at + 1))
+  Duties {
+    day: Marks.of(k => bits_from(rows.day.words[k], next.day.words[k], bit)),
+    night: Marks.of(k => bits_from(rows.night.words[k], next.night.words[k], bit)),
+    offshore: Marks.of(k => bits_from(rows.offshore.words[k], next.offshore.words[k], bit)),
+    known: Marks.of(k => bits_between(group.known_from[k] - day, @days - day)),
+  }
+}
+
+// Gives someone the duties that `word` returns for each word that has some of the days.
+internal inline fn Crew.write(edit self, person: Size, days: Stretch, word: fn(Size) -> Word) {
+  for at in days.from / word_days..days.to.ceil_div(word_days) {
+    @set_word(person, at, @word(person, at).taking(word(at), mask_of(days, at)))
+  }
+}
+
+internal fn Crew.exchange(edit self, person: Size, partner: Size, days: SwapDays) {
+  changed = days.hull()
+  for at in changed.from / word_days..changed.to.ceil_div(word_days) {
+    (ours, theirs) = (@word(person, at), @word(partner, at))
+    swapped = days.mask_from(at * word_days)
+    @set_word(person, at, ours.taking(theirs, swapped))
+    @set_word(partner, at, theirs.taking(ours, swapped))
+  }
+}
+
+// Counts the days of a known stretch whose duty is in the set.
+internal inline fn Crew.count(self, person: Size, set: DutySet, days: Stretch) -> Int {
+  var count = 0
+  for at in days.from / word_days..days.to.ceil_div(word_days) {
+    count += (@word(person, at).select(set) & mask_of(days, at)).count_ones()
+  }
+
+  count
+}
+
+internal inline fn Crew.differs(self, person: Size, other: Size, days: Stretch) -> Bool {
+  for at in days.from / word_days..days.to.ceil_div(word_days) {
+    if @word(person, at).differences(@word(other, at)) & mask_of(days, at) != 0 { return true }
+  }
+
+  false
+}
+
+// One person's side of a swap. With no days, it's just that person as they are.
+internal data Side { taker: Size, giver: Size, swapped: SwapDays }
+
+internal fn Side.alone(person: Size) -> Side {
+  Side { taker: person, giver: person, swapped: SwapDays { first: no_days, second: no_days } }
+}
+
+// Returns the runs of days, within a known stretch, on which the taker would have one of the
+// duties.
+internal fn Crew.runs(self, side: Side, set: DutySet, days: Stretch) -> List<Stretch> {
+  var runs = List<Stretch>()
+  for at in days.from / word_days..days.to.ceil_div(word_days) {
+    swapped = side.swapped.mask_from(at * word_days)
+    word = @word(side.taker, at).taking(@word(side.giver, at), swapped)
+    push_runs(edit runs, word.select(set) & mask_of(days, at), at * word_days)
+  }
+
+  runs
+}
+
+// The days on which two people exchange duties. The stretches may overlap, and the second may be
+// empty.
+internal data SwapDays { first: Stretch, second: Stretch }
+
+internal spec fn SwapDays.has(self, day: Int) -> Bool {
+  @first.from <= day < @first.to or @second.from <= day < @second.to
+}
+
+// Returns the shortest stretch that has all of the days.
+internal fn SwapDays.hull(self) -> Stretch {
+  if @second.is_empty() { return @first }
+  Stretch { from: min(@first.from, @second.from), to: max(@first.to, @second.to) }
+}
+
+// Returns which of the 64 days from `start` are exchanged.
+internal inline fn SwapDays.mask_from(self, start: Int) -> u64 {
+  claim every bit in 0..64 { has_bit(result, bit) == @has(start + bit) }
+
+  bits_between(@first.from - start, @first.to - start)
+    | bits_between(@second.from - start, @second.to - start)
+}
+
+// Whether the person is known to have one of the duties on that day.
+internal spec fn Crew.is_on(self, person: Int, day: Int, duties: DutySet) -> Bool {
+  0 <= person / lanes < @groups.size
+    and person >= 0
+    and day >= @known(person).from
+    and 0 <= day < @groups[person / lanes].words.size * word_days
+    and duties.has(@duty(person, day))
+}
+
+// Counts those of the first `people` who are on.
+internal spec fn Crew.heads(self, people: Int, day: Int, duties: DutySet) -> Int {
+  if people <= 0 { return 0 }
+  @heads(people - 1, day, duties) + Int(@is_on(people - 1, day, duties))
+}
