@@ -7,9 +7,10 @@ part checking, swaps, judging, suggesting
 import time { Date }
 import ./crew { Crew, Side, SwapDays }
 import ./duty { Changes, no_changes }
-import ./marks { Duties, Lane, Marks, lanes }
-import ./rule { Scan }
+import ./marks { Duties, Lane, Marks, counts_of, each_lane, lanes }
+import ./rule { Breaches, Excerpts, Scan }
 import ./span { Stretch, no_days }
+import ./sums { WindowSums }
 import ./word { Word, bits_between, word_days }
 
 pub type Duty = duty.Duty

@@ -19,37 +19,114 @@ data Handover { side: Side, days: Stretch }
 inline fn Handover.start(self, limit: Rule) -> Int { max(@days.from - limit.lead(), 0) }
 
 fn Roster.judge(self, rules: [Rule], candidates: [Candidate]) -> List<Verdict> {
-  var verdicts = List.filled(candidates.size, Verdict.legal), scan = Scan.new()
-  var handovers = List<(Size, Handover, Changes)>()
-  for at, each in candidates {
-    for days in [each.days.first, each.days.second] {
-      if days.is_empty() { continue }
-      for (taker, giver) in [(each.person, each.partner), (each.partner, each.person)] {
-        handover = Handover { side: Side { taker, giver, swapped: each.days }, days }
-        handovers.push((at, handover, @changes(handover)))
-      }
-    }
+  var verdicts = List.filled(candidates.size, Verdict.legal)
+  @each_short_breach(rules, candidates, (at, _, _, _) => { verdicts[at] = :breaks_a_rule })
+  @refuse_long_breaches(rules, candidates, edit verdicts)
+  @mark_unchecked(rules, candidates, edit verdicts)
+  verdicts
+}
+
+// Cuts out the days around each span of the candidates, and tests the rules with short windows on
+// them. For each excerpt with a breach, `visit` gets its candidate's position, its first day, and
+// the last and first days of the broken windows.
+simd fn Roster.each_short_breach(
+  self,
+  rules: [Rule],
+  candidates: [Candidate],
+  visit: fn(Size, Int, u64, u64),
+) {
+  var lead = -1, end = 0
+  for each in rules {
+    if not each.is_short() { continue }
+    lead = max(lead, each.window - 1)
+    end = max(end, @crew.days + each.overhang())
   }
 
-  // Short windows are the cheapest, and what they refuse needs no more testing.
-  var at_risk = List<Handover>(), owners = List<Size>()
-  for each in rules.sorted_by(each => each.window) {
+  if lead < 0 { return }
+  var sums = WindowSums.new()
+  var excerpts = Excerpts { ours: Duties {}, theirs: Duties {}, swapped: Marks {} }
+  var owners = counts_of(_ => 0), starts = counts_of(_ => 0)
+  var our_first = counts_of(_ => 0), their_first = counts_of(_ => 0)
+  var next = 0, is_second = false, start = 0, is_continued = false
+  while next < candidates.size {
+    var count = 0
+    while count < lanes and next < candidates.size {
+      each = candidates[next]
+      days = if is_second { each.days.second } else { each.days.first }
+      if not is_continued { start = max(days.from - lead, 0) }
+      excerpts.ours.set_word(count, @crew.word_from(each.person, start))
+      excerpts.theirs.set_word(count, @crew.word_from(each.partner, start))
+      excerpts.swapped.words[count] = each.days.mask_from(start)
+      our_first[count] = @crew.known(each.person).from
+      their_first[count] = @crew.known(each.partner).from
+      owners[count] = next
+      starts[count] = start
+      count += 1
+
+      is_continued = start + word_days < min(days.to + lead, end)
+      if is_continued {
+        start += word_days - lead
+      } else if is_second or each.days.second.is_empty() {
+        (next, is_second) = (next + 1, false)
+      } else {
+        is_second = true
+      }
+    }
+
+    excerpts.ours.known =
+      Marks.of(k => bits_between(our_first[k] - starts[k], @crew.days - starts[k]))
+    excerpts.theirs.known =
+      Marks.of(k => bits_between(their_first[k] - starts[k], @crew.days - starts[k]))
+    Breaches { last_days, first_days } = excerpts.breaches(rules, edit sums)
+    each_lane(last_days.marked_lanes() & bits_between(0, count), lane => {
+      visit(owners[lane], starts[lane], last_days.words[lane], first_days.words[lane])
+    })
+  }
+}
+
+fn Roster.refuse_long_breaches(
+  self,
+  rules: [Rule],
+  candidates: [Candidate],
+  edit verdicts: [Verdict],
+) {
+  var scan = Scan.new(), at_risk = List<Handover>(), owners = List<Size>()
+  for limit in rules {
+    if limit.is_short() { continue }
     at_risk.clear()
     owners.clear()
-    for (at, handover, changes) in handovers {
-      if not changes.has_any(each.risks) or verdicts[at] is :breaks_a_rule { continue }
-      at_risk.push(handover)
-      owners.push(at)
-      if @first_unseen_risk(handover.side, each) is not none { verdicts[at] = :unchecked }
+    for at, each in candidates {
+      if verdicts[at] is :breaks_a_rule { continue }
+      for days in [each.days.first, each.days.second] {
+        for (taker, giver) in [(each.person, each.partner), (each.partner, each.person)] {
+          handover = Handover { side: Side { taker, giver, swapped: each.days }, days }
+          if not @changes(handover).has_any(limit.risks) { continue }
+          at_risk.push(handover)
+          owners.push(at)
+        }
+      }
     }
 
     for first in 0..at_risk.size by lanes {
-      @scan_handovers(each, at_risk[first..].first_items(lanes), edit scan)
+      @scan_handovers(limit, at_risk[first..].first_items(lanes), edit scan)
       scan.each_marked_lane(lane => { verdicts[owners[first + lane]] = :breaks_a_rule })
     }
   }
+}
 
-  verdicts
+fn Roster.mark_unchecked(self, rules: [Rule], candidates: [Candidate], edit verdicts: [Verdict]) {
+  longest = rules.max_by(each => each.window) else return
+  for at, each in candidates {
+    if verdicts[at] is :breaks_a_rule { continue }
+    first = each.days.hull().from
+    for (taker, giver) in [(each.person, each.partner), (each.partner, each.person)] {
+      if first >= longest.unchecked_ends(@crew.known(taker)).to { continue }
+      side = Side { taker, giver, swapped: each.days }
+      if rules.any(limit => @first_unseen_risk(side, limit) is not none) {
+        verdicts[at] = :unchecked
+      }
+    }
+  }
 }
 
 fn Roster.changes(self, handover: Handover) -> Changes {

@@ -1,7 +1,7 @@
 // Sixty-four days of sixteen rows, side by side. Each row is a lane, so every operation is a few
 // vector instructions. A longer row is read a word at a time, from its earliest days on.
 import masks
-import ./word { Bit, Selector, Word, bits_below, word_days }
+import ./word { Bit, Selector, Word, bits_below, blend, word_days }
 
 internal const lanes = 16
 internal type Lane = Int where 0 <= it < lanes
@@ -37,6 +37,15 @@ internal inline fn Marks.without(self, other: Marks) -> Marks {
 
 // Marks each day that comes the given number of days after a marked one in the same word.
 internal inline fn Marks.later(self, days: Bit) -> Marks { Marks.of(lane => @words[lane] <<% days) }
+
+internal inline fn Marks.earlier(self, days: Bit) -> Marks {
+  Marks.of(lane => @words[lane] >> days)
+}
+
+// Returns these marks with the other's on the masked days.
+internal inline fn Marks.taking(self, other: Marks, days: Marks) -> Marks {
+  Marks.of(lane => blend(days.words[lane], other.words[lane], @words[lane]))
+}
 
 // Returns a bit for each lane that has a mark.
 internal inline fn Marks.marked_lanes(self) -> u64 { masks.bitmask_x16(lane => @words[lane] != 0) }

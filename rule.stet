@@ -3,13 +3,13 @@
 // A rule judges windows of a fixed length, and a window's verdict is the bit of its last day. A day
 // that isn't known is in no set of duties, so a window is only broken if its known days break it.
 
-part scanning
+part scanning, excerpts
 
 import ./duty { Changes, Duty, DutySet }
 import ./marks { Counts, Duties, Lane, MarkDetector, Marks, RunDetector, counts_of, each_lane }
 import ./span { Stretch, push_runs }
-import ./sums { RollingSums }
-import ./word { Selector, bits_below, blend, word_days }
+import ./sums { RollingSums, WindowSums }
+import ./word { Selector, bits_below, word_days }
 
 // The days in the years 0 to 9999, which are all that a Date can name.
 const calendar_days = 3_652_425

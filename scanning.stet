@@ -64,9 +64,9 @@ internal inline fn Scan.mark_newly_broken(
       var heavier = MarkDetector.new()
       @sums.restart(total.before(0, rule.window, day => read(day).1))
       for day in 0..words * word_days by word_days {
-        (before, after) = read(day)
-        total.roll(edit @sums, rule.window, after, read(day - rule.window).1)
-        worse = heavier.any_in(total.heavier(before, after), rule.window)
+        duties = read(day)
+        total.roll(edit @sums, rule.window, duties.1, read(day - rule.window).1)
+        worse = heavier.any_in(total.heavier(duties), rule.window)
         @marks.push(@sums.over(counts_of(_ => total.limit)).both(worse))
       }
     }
@@ -120,6 +120,12 @@ inline fn Change.of(duties: (Duties, Duties), set: Selector) -> Change {
 
 inline fn Change.added(self) -> Marks { @after.without(@before) }
 
+// Marks the days that count for more than they did, given the change in one digit and the answer
+// for the digits below it. The highest digit that differs decides.
+inline fn Change.heavier(self, by_lower_digits: Marks) -> Marks {
+  by_lower_digits.taking(@after, Marks.of(k => @before.words[k] ^ @after.words[k]))
+}
+
 // Returns the total of the window that ends just before the day.
 inline fn Total.before(self, end: Int, window: Days, read: fn(Int) -> Duties) -> Counts {
   var totals = counts_of(_ => 0)
@@ -148,14 +154,9 @@ inline fn Total.roll(
   })
 }
 
-// Marks the days that count for more than they did. The highest digit that differs decides.
-inline fn Total.heavier(self, before: Duties, after: Duties) -> Marks {
+inline fn Total.heavier(self, duties: (Duties, Duties)) -> Marks {
   var heavier = Marks {}
-  for set in @digits {
-    (was, now) = (before.select(set), after.select(set))
-    heavier = Marks.of(k => blend(was.words[k] ^ now.words[k], now.words[k], heavier.words[k]))
-  }
-
+  for digit in @digits { heavier = Change.of(duties, digit).heavier(heavier) }
   heavier
 }
 

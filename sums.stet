@@ -115,3 +115,84 @@ internal inline fn RollingSums.over(self, limits: Counts) -> Marks {
 
   Marks.of(k => full_adder(is_over.words[k], ~@digits[top].words[k], all_or_none(room[k] < 0)).1)
 }
+
+// One digit of the numbers for both sides of the swaps.
+type Sides = [Marks; 2]
+
+// Rolling sums within a single word, which take the days before it to be empty. The lowest digit
+// comes first, and `size` of the totals' digits are in use.
+internal type WindowSums { weights: List<Sides>, totals: List<Sides>, size: Size }
+
+internal fn WindowSums.new() -> WindowSums { WindowSums { weights: [], totals: [], size: 0 } }
+
+// Adds up the window that ends on each day, given the digits of each day's number.
+//
+// It reads the window's length from its top bit down. Each bit doubles the days that are covered,
+// and a set bit adds one more, so a window of n days takes at most 2 log n additions.
+internal inline fn WindowSums.fill(
+  edit self,
+  places: Size,
+  window: Int,
+  heaviest: Int,
+  digit: fn(Int) -> Sides,
+) {
+  require 1 <= window < word_days, heaviest >= 1
+
+  room = (heaviest * window).bit_width() + 1
+  if @totals.size < room {
+    @weights.grow_to(room, [Marks {}; 2])
+    @totals.grow_to(room, [Marks {}; 2])
+  }
+
+  for place in 0..places {
+    weight = digit(place)
+    @weights[place] = weight
+    @totals[place] = weight
+  }
+
+  var size = places, covered = 1
+  for bit in reverse 0..window.bit_width() - 1 {
+    var ours = Marks {}, theirs = Marks {}
+    for edit total in @totals[..size] {
+      (total[0], ours) = add_digit(total[0], total[0].later(covered), ours)
+      (total[1], theirs) = add_digit(total[1], total[1].later(covered), theirs)
+    }
+
+    @totals[size] = [ours, theirs]
+    covered *= 2
+    size = (heaviest * covered).bit_width()
+    if (window >> bit) & 1 == 0 { continue }
+
+    (ours, theirs) = (Marks {}, Marks {})
+    for place, edit total in @totals[..places] {
+      (total[0], ours) = add_digit(total[0], @weights[place][0].later(covered), ours)
+      (total[1], theirs) = add_digit(total[1], @weights[place][1].later(covered), theirs)
+    }
+
+    for edit total in @totals[places..size] {
+      (total[0], ours) = add_digit(total[0], Marks {}, ours)
+      (total[1], theirs) = add_digit(total[1], Marks {}, theirs)
+    }
+
+    @totals[size] = [ours, theirs]
+    covered += 1
+    size = (heaviest * covered).bit_width()
+  }
+
+  @size = size
+}
+
+// Marks the days whose total is more than the limit.
+internal inline fn WindowSums.over(self, limit: Int) -> Sides {
+  require limit >= 0
+
+  var ours = Marks {}, theirs = Marks {}
+  if limit.bit_width() > @size { return [ours, theirs] }
+  for place, total in @totals[..@size] {
+    is_clear = Marks.of(_ => all_or_none((limit >> place) & 1 == 0))
+    ours = add_digit(ours, total[0], is_clear).1
+    theirs = add_digit(theirs, total[1], is_clear).1
+  }
+
+  [ours, theirs]
+}

@@ -69,3 +69,24 @@ test "a total is over a limit only when it's more" {
     (lane, day) => totals[lane][day] > limits[lane],
   )
 }
+
+test "sums within a word agree with adding a day and dropping a day" {
+  (window, places) = (each(1, 2, 3, 7, 8, 21, 28, 31), each(1, 3))
+  sides = [Daily.random(window, places), Daily.random(100 + window, places)]
+  totals = sides.map(daily => daily.plain_totals(window))
+  heaviest = (1 << places) - 1
+  var sums = WindowSums.new()
+  sums.fill(places, window, heaviest, place => [
+    sides[0].digits[place][0],
+    sides[1].digits[place][0],
+  ])
+  for limit in [0, 1, window / 2, window * heaviest / 2, window * heaviest - 1, 1000] {
+    for side, marks in sums.over(limit) {
+      for lane in 0..lanes {
+        for day in 0..64 {
+          expect is_marked([marks], lane, day) == (totals[side][lane][day] > limit)
+        }
+      }
+    }
+  }
+}
