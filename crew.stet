@@ -103,6 +103,19 @@ internal fn Crew.exchange(edit self, person: Size, partner: Size, days: SwapDays
   }
 }
 
+// Visits each of two people's words that has some of the days, with a mask of those days.
+internal inline fn Crew.each_word(
+  self,
+  person: Size,
+  other: Size,
+  days: Stretch,
+  visit: fn(Word, Word, u64),
+) {
+  for at in days.from / word_days..days.to.ceil_div(word_days) {
+    visit(@word(person, at), @word(other, at), mask_of(days, at))
+  }
+}
+
 // Counts the days of a known stretch whose duty is in the set.
 internal inline fn Crew.count(self, person: Size, set: DutySet, days: Stretch) -> Int {
   var count = 0
@@ -151,8 +164,7 @@ internal spec fn SwapDays.has(self, day: Int) -> Bool {
 
 // Returns the shortest stretch that has all of the days.
 internal fn SwapDays.hull(self) -> Stretch {
-  if @second.is_empty() { return @first }
-  Stretch { from: min(@first.from, @second.from), to: max(@first.to, @second.to) }
+  if @second.is_empty() { @first } else { @first.hull(@second) }
 }
 
 // Returns which of the 64 days from `start` are exchanged.

@@ -6,8 +6,8 @@ part checking, swaps, judging, suggesting
 
 import time { Date }
 import ./crew { Crew, Side, SwapDays }
-import ./duty { Changes, no_changes }
-import ./marks { Duties, Lane, Marks, counts_of, each_lane, lanes }
+import ./duty
+import ./marks { Counts, Duties, Lane, Marks, counts_of, each_lane, lanes }
 import ./rule { Breaches, Excerpts, Scan }
 import ./span { Stretch, no_days }
 import ./sums { WindowSums }

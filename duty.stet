@@ -65,7 +65,7 @@ internal const work: DutySet = DutySet.of([:rest]).complement()
 // A set of changes from one duty to another, with a bit for each of the 64.
 internal type Changes { bits: u64 }
 
-internal const no_changes: Changes = Changes { bits: 0 }
+const no_changes: Changes = Changes { bits: 0 }
 
 internal fn Changes.matching(is_member: fn(Duty, Duty) -> Bool) -> Changes {
   var changes = no_changes
@@ -78,10 +78,8 @@ internal fn Changes.matching(is_member: fn(Duty, Duty) -> Bool) -> Changes {
   changes
 }
 
-internal fn Changes.add(edit self, from: Duty, to: Duty) { @bits |= change_bit(from, to) }
+fn Changes.add(edit self, from: Duty, to: Duty) { @bits |= change_bit(from, to) }
 
 internal fn Changes.has(self, from: Duty, to: Duty) -> Bool { @bits & change_bit(from, to) != 0 }
-
-internal fn Changes.has_any(self, other: Changes) -> Bool { @bits & other.bits != 0 }
 
 fn change_bit(from: Duty, to: Duty) -> u64 { u64(1) << (8 * Int(from) + Int(to)) }

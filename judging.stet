@@ -21,7 +21,14 @@ inline fn Handover.start(self, limit: Rule) -> Int { max(@days.from - limit.lead
 fn Roster.judge(self, rules: [Rule], candidates: [Candidate]) -> List<Verdict> {
   var verdicts = List.filled(candidates.size, Verdict.legal)
   @each_short_breach(rules, candidates, (at, _, _, _) => { verdicts[at] = :breaks_a_rule })
-  @refuse_long_breaches(rules, candidates, edit verdicts)
+  var changed = Stretch { from: @crew.days, to: 0 }, scan = Scan.new()
+  for each in candidates { changed = changed.hull(each.days.hull()) }
+  for limit in rules {
+    if limit.is_short() { continue }
+    headroom = @headroom(limit, changed, candidates.size, edit scan)
+    @refuse_long_breaches(limit, headroom, candidates, edit scan, edit verdicts)
+  }
+
   @mark_unchecked(rules, candidates, edit verdicts)
   verdicts
 }
@@ -84,34 +91,67 @@ simd fn Roster.each_short_breach(
   }
 }
 
-fn Roster.refuse_long_breaches(
+// Returns how much weight each person could gain on the changed days, and be sure to keep the rule.
+// That takes a scan of the whole crew, so with only a few candidates, it gives everyone none.
+simd fn Roster.headroom(
   self,
-  rules: [Rule],
+  limit: Rule,
+  changed: Stretch,
+  candidates: Int,
+  edit scan: Scan,
+) -> List<Counts> {
+  ends = limit.ends_around(changed, @crew.days)
+  if @crew.size * (ends.size() + limit.window) > 8 * candidates * limit.window {
+    return List.filled(@crew.group_count(), counts_of(_ => 0))
+  }
+
+  List.filled_by(
+    @crew.group_count(),
+    group => scan.headroom(limit, ends, day => @crew.duties_from(group, day)),
+  )
+}
+
+// Scans just the sides of the candidates that gain more than the taker's headroom.
+simd fn Roster.refuse_long_breaches(
+  self,
+  limit: Rule,
+  headroom: [Counts],
   candidates: [Candidate],
+  edit scan: Scan,
   edit verdicts: [Verdict],
 ) {
-  var scan = Scan.new(), at_risk = List<Handover>(), owners = List<Size>()
-  for limit in rules {
-    if limit.is_short() { continue }
-    at_risk.clear()
-    owners.clear()
-    for at, each in candidates {
-      if verdicts[at] is :breaks_a_rule { continue }
-      for days in [each.days.first, each.days.second] {
-        for (taker, giver) in [(each.person, each.partner), (each.partner, each.person)] {
-          handover = Handover { side: Side { taker, giver, swapped: each.days }, days }
-          if not @changes(handover).has_any(limit.risks) { continue }
-          at_risk.push(handover)
-          owners.push(at)
-        }
+  var at_risk = List<Handover>(), owners = List<Size>()
+  heaviest = limit.heaviest()
+  for at, each in candidates {
+    most = min(each.days.first.size() + each.days.second.size(), limit.window) * heaviest
+    for (taker, giver) in [(each.person, each.partner), (each.partner, each.person)] {
+      room = headroom[taker / lanes][taker % lanes]
+      if most <= room or verdicts[at] is :breaks_a_rule { continue }
+      side = Side { taker, giver, swapped: each.days }
+      SwapDays { first, second } = each.days
+      spans = [(first, @gain(limit, side, first)), (second, @gain(limit, side, second))]
+      if spans[0].1 + spans[1].1 <= room { continue }
+      for (days, gain) in spans {
+        if gain == 0 { continue }
+        at_risk.push(Handover { side, days })
+        owners.push(at)
       }
     }
-
-    for first in 0..at_risk.size by lanes {
-      @scan_handovers(limit, at_risk[first..].first_items(lanes), edit scan)
-      scan.each_marked_lane(lane => { verdicts[owners[first + lane]] = :breaks_a_rule })
-    }
   }
+
+  for from in 0..at_risk.size by lanes {
+    @scan_handovers(limit, at_risk[from..].first_items(lanes), edit scan)
+    scan.each_marked_lane(lane => { verdicts[owners[from + lane]] = :breaks_a_rule })
+  }
+}
+
+inline fn Roster.gain(self, limit: Rule, side: Side, days: Stretch) -> i128 {
+  var gain: i128 = 0
+  @crew.each_word(side.taker, side.giver, days, (own, given, mask) => {
+    gain += limit.gain(own, given, mask)
+  })
+
+  gain
 }
 
 fn Roster.mark_unchecked(self, rules: [Rule], candidates: [Candidate], edit verdicts: [Verdict]) {
@@ -127,15 +167,6 @@ fn Roster.mark_unchecked(self, rules: [Rule], candidates: [Candidate], edit verd
       }
     }
   }
-}
-
-fn Roster.changes(self, handover: Handover) -> Changes {
-  var changes = no_changes
-  for day in handover.days.from..handover.days.to {
-    changes.add(@crew.duty(handover.side.taker, day), @crew.duty(handover.side.giver, day))
-  }
-
-  changes
 }
 
 // Marks the windows that each handover breaks or makes worse, in a lane that begins on its `start`.

@@ -9,7 +9,7 @@ import ./duty { Changes, Duty, DutySet }
 import ./marks { Counts, Duties, Lane, MarkDetector, Marks, RunDetector, counts_of, each_lane }
 import ./span { Stretch, push_runs }
 import ./sums { RollingSums, WindowSums }
-import ./word { Selector, bits_below, word_days }
+import ./word { Selector, Word, bits_below, word_days }
 
 // The days in the years 0 to 9999, which are all that a Date can name.
 const calendar_days = 3_652_425
@@ -161,10 +161,41 @@ fn Test.risks(self, counted: DutySet) -> Changes {
   })
 }
 
+inline fn Total.gain(self, before: Word, after: Word, days: u64) -> i128 {
+  // Going down from the top, the first digit that differs decides whether a day is heavier.
+  var undecided = days, heavier: u64 = 0, gain: i128 = 0
+  for digit in reverse @digits {
+    (was, now) = (before.pick(digit), after.pick(digit))
+    heavier |= undecided & now & ~was
+    undecided &= ~(was ^ now)
+    gain = 2 * gain + (now & heavier).count_ones() - (was & heavier).count_ones()
+  }
+
+  gain
+}
+
 fn Total.weight(self, duty: Duty) -> Int {
   var weight = 0
   for place, digit in @digits { weight += Int(digit.set.has(duty)) << place }
   weight
+}
+
+// Returns the most that one day can weigh.
+internal inline fn Rule.heaviest(self) -> Int {
+  if @test is :total(total) { total.heaviest } else { 1 }
+}
+
+// Returns the most that changing the masked days can add to a window. A rule that has no weights
+// counts the days that could be a risk.
+internal inline fn Rule.gain(self, before: Word, after: Word, days: u64) -> i128 {
+  match @test {
+    :total(total) => total.gain(before, after, days)
+    :has_break(_) => (after.pick(@counted) & ~before.pick(@counted) & days).count_ones()
+    :gap(gap) => {
+      added = after.pick(@counted) & ~before.pick(@counted)
+      ((added | (after.pick(gap.after) ^ before.pick(gap.after))) & days).count_ones()
+    }
+  }
 }
 
 // Returns how many days after a roster's end have windows that need judging. A break that starts

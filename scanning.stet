@@ -89,6 +89,26 @@ internal inline fn Scan.mark_newly_broken(
   }
 }
 
+// Returns how much each lane's days could gain in weight without breaking a window that ends in the
+// stretch. Only a limit on a total has any headroom.
+internal inline fn Scan.headroom(
+  edit self,
+  rule: Rule,
+  ends: Stretch,
+  read: fn(Int) -> Duties,
+) -> Counts {
+  :total(total) = rule.test else return counts_of(_ => 0)
+  var highest = counts_of(_ => 0)
+  @sums.restart(total.before(ends.from, rule.window, read))
+  for day in ends.from..ends.to by word_days {
+    total.roll(edit @sums, rule.window, read(day), read(day - rule.window))
+    in_word = @sums.highest()
+    highest = counts_of(k => max(highest[k], in_word[k]))
+  }
+
+  counts_of(k => max(total.limit - highest[k], 0))
+}
+
 internal inline fn Scan.each_marked_lane(self, visit: fn(Lane)) {
   each_lane(@marked_lanes(), visit)
 }

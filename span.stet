@@ -34,6 +34,10 @@ internal fn Stretch.overlap(self, other: Stretch) -> Stretch {
   Stretch { from: max(@from, other.from), to: min(@to, other.to) }
 }
 
+internal fn Stretch.hull(self, other: Stretch) -> Stretch {
+  Stretch { from: min(@from, other.from), to: max(@to, other.to) }
+}
+
 // Adds the runs of set bits in a word whose lowest bit is `first_day`. A run that goes on from the
 // word before is joined to it.
 internal fn push_runs(edit runs: List<Stretch>, word: u64, first_day: Int) {

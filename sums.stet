@@ -116,6 +116,21 @@ internal inline fn RollingSums.over(self, limits: Counts) -> Marks {
   Marks.of(k => full_adder(is_over.words[k], ~@digits[top].words[k], all_or_none(room[k] < 0)).1)
 }
 
+// Returns each lane's highest total in the word.
+internal inline fn RollingSums.highest(self) -> Counts {
+  // Going down from the sign, it keeps just the days that are still in the lead.
+  sign = @digits[@size - 1]
+  var leading = Marks.of(k => if ~sign.words[k] == 0 { sign.words[k] } else { ~sign.words[k] })
+  var change = counts_of(k => if ~sign.words[k] == 0 { -1 } else { 0 })
+  for digit in reverse @digits[..@size - 1] {
+    ahead = leading.both(digit)
+    leading = Marks.of(k => if ahead.words[k] == 0 { leading.words[k] } else { ahead.words[k] })
+    change = counts_of(k => (change[k] <<% 1) | if ahead.words[k] == 0 { 0 } else { 1 })
+  }
+
+  counts_of(k => @start[k] + change[k])
+}
+
 // One digit of the numbers for both sides of the swaps.
 type Sides = [Marks; 2]
 

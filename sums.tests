@@ -90,3 +90,14 @@ test "sums within a word agree with adding a day and dropping a day" {
     }
   }
 }
+
+test "the highest total in a word is found, whether it rises or falls" {
+  window = each(2, 28, 100)
+  daily = Daily.random(window, each(1, 3))
+  highest = daily.rolled(window, sums => sums.highest())
+  for lane, totals in daily.plain_totals(window) {
+    for at in 0..row_words {
+      expect highest[at][lane] == totals[64 * at..64 * at + 64].max()
+    }
+  }
+}

@@ -94,6 +94,16 @@ internal inline fn Word.look_up(self, masks: [u64; 8]) -> u64 {
   blend(@offshore, at_sea, ashore)
 }
 
+internal inline fn Word.pick(self, selector: Selector) -> u64 {
+  match selector.shortcut {
+    some(:day) => @day
+    some(:night) => @night
+    some(:offshore) => @offshore
+    some(:any_row) => @day | @night | @offshore
+    none => @look_up(selector.masks)
+  }
+}
+
 // The usual sets need no truth table.
 internal type Shortcut = day | night | offshore | any_row
 

@@ -1,8 +1,8 @@
-import crewrest { Report, Verdict }
+import crewrest { Duty, Report, Verdict }
 import random
 import ./calendar { date }
 import ./model { Member, plain_apply, plain_check, plain_check_swap }
-import ./worlds { World }
+import ./worlds { World, pick }
 
 test "a check agrees with the plain version" (seed: u64) {
   var rng = random.new(seed)
@@ -60,6 +60,21 @@ test "swaps that fill several sheets get the verdicts that they get alone" {
   var rng = random.new(each(0..24))
   world = World.random(edit rng, people: 8, rules: rng.between(1, 3))
   swaps = List.filled_by(700, _ => world.swap(world.random_exchange(edit rng)))
+  (roster, rules) = (world.roster(), world.rules())
+  expect roster.judge_swaps(rules, swaps)
+    == swaps.map(swap => verdict_of(roster.check_swap(rules, swap)))
+}
+
+// A batch skips the sides that have enough headroom, so the limits here are close to what's worked.
+test "swaps near a long window's limit get the verdicts that they get alone" (seed: u64) {
+  var rng = random.new(seed), world = World.random(edit rng, people: 3, rules: 0)
+  window = pick(edit rng, [32, 64, 65, 100])
+  minutes = Duty.all.map(_ => rng.below(4))
+  worked = world.crew[0].duties.last_items(window).filter_map(duty => duty)
+  world.limits = [
+    :max_time(minutes, worked.sum(duty => minutes[Int(duty)]) + rng.below(12), window),
+  ]
+  swaps = List.filled_by(40, _ => world.swap(world.random_exchange(edit rng)))
   (roster, rules) = (world.roster(), world.rules())
   expect roster.judge_swaps(rules, swaps)
     == swaps.map(swap => verdict_of(roster.check_swap(rules, swap)))
