@@ -116,24 +116,6 @@ internal inline fn Crew.each_word(
   }
 }
 
-// Counts the days of a known stretch whose duty is in the set.
-internal inline fn Crew.count(self, person: Size, set: DutySet, days: Stretch) -> Int {
-  var count = 0
-  for at in days.from / word_days..days.to.ceil_div(word_days) {
-    count += (@word(person, at).select(set) & mask_of(days, at)).count_ones()
-  }
-
-  count
-}
-
-internal inline fn Crew.differs(self, person: Size, other: Size, days: Stretch) -> Bool {
-  for at in days.from / word_days..days.to.ceil_div(word_days) {
-    if @word(person, at).differences(@word(other, at)) & mask_of(days, at) != 0 { return true }
-  }
-
-  false
-}
-
 // One person's side of a swap. With no days, it's just that person as they are.
 internal data Side { taker: Size, giver: Size, swapped: SwapDays }
 

@@ -2,22 +2,24 @@
 
 pub module
 
-part checking, swaps, judging, suggesting
+part checking, swaps, suggesting
 
 import time { Date }
 import ./crew { Crew, Side, SwapDays }
 import ./duty
-import ./marks { Counts, Duties, Lane, Marks, counts_of, each_lane, lanes }
-import ./rule { Breaches, Excerpts, Scan }
+import ./judging { Candidate, Handover, Judge, first_unseen_risk, scan_handovers }
+import ./marks { Lane, lanes }
+import ./rule { Scan }
+import ./searching { TradeSearch, add_swaps }
 import ./span { Stretch, no_days }
-import ./sums { WindowSums }
-import ./word { Word, bits_between, word_days }
+import ./word { Word, word_days }
 
 pub type Duty = duty.Duty
 pub type DutySet = duty.DutySet
 pub type InvalidRule = rule.InvalidRule
 pub type Rule = rule.Rule
 pub type Span = span.Span
+pub type Verdict = judging.Verdict
 
 // The usual sets of duties. Shifts count whether they're onshore or offshore.
 pub const day_shifts: DutySet = duty.day_shifts

@@ -1,60 +1,105 @@
-// Judges thousands of swaps at once. For each rule, it cuts out just the days around each change
-// that's a risk to that rule, and tests those excerpts side by side.
-part of crewrest
+// Judges thousands of swaps at once. Rules with short windows are tested together, on a word of
+// days around each swap. The others are scanned, for just the people who might break them.
+import ./crew { Crew, Side, SwapDays }
+import ./marks { Counts, Duties, Marks, counts_of, each_lane, lanes }
+import ./rule { Breaches, Excerpts, Rule, Scan }
+import ./span { Stretch }
+import ./sums { WindowSums }
+import ./word { bits_between, word_days }
 
 // An unchecked swap breaks nothing that's known, but is a risk to a window that reaches before
 // someone's history.
 pub type Verdict = legal | unchecked | breaks_a_rule
 
-// Judges each swap by itself, against the roster as it stands. `check_swap` gives the reasons.
-pub fn Roster.judge_swaps(self, rules: [Rule], swaps: [Swap]) -> List<Verdict> fails Problem {
-  @judge(rules, swaps.map(swap => @candidate(swap)))
+// A swap whose people are on the roster, and whose days are known for both.
+internal data Candidate { person: Size, partner: Size, days: SwapDays }
+
+internal inline fn Candidate.sides(self) -> [Side; 2] {
+  [
+    Side { taker: @person, giver: @partner, swapped: @days },
+    Side { taker: @partner, giver: @person, swapped: @days },
+  ]
 }
 
-// One person's side of a swap. The windows to be tested are those that have any of `days`, which
-// may be just one of the swap's spans.
-data Handover { side: Side, days: Stretch }
+// Which of each candidate's spans have short windows that still need testing.
+internal type Untested = both_spans | second_span
 
-// Returns the first day that has to be read to test a rule.
-inline fn Handover.start(self, limit: Rule) -> Int { max(@days.from - limit.lead(), 0) }
+// `headroom` has a list for each rule. For a long window, it says how much weight each person could
+// gain on the days that may change, and be sure to keep the rule.
+internal type Judge {
+  crew: read Crew,
+  rules: [Rule],
+  headroom: List<List<Counts>>,
+  scan: Scan,
+  sums: WindowSums,
+}
 
-fn Roster.judge(self, rules: [Rule], candidates: [Candidate]) -> List<Verdict> {
-  var verdicts = List.filled(candidates.size, Verdict.legal)
-  @each_short_breach(rules, candidates, (at, _, _, _) => { verdicts[at] = :breaks_a_rule })
-  var changed = Stretch { from: @crew.days, to: 0 }, scan = Scan.new()
-  for each in candidates { changed = changed.hull(each.days.hull()) }
-  for limit in rules {
-    if limit.is_short() { continue }
-    headroom = @headroom(limit, changed, candidates.size, edit scan)
-    @refuse_long_breaches(limit, headroom, candidates, edit scan, edit verdicts)
+// Gets ready for about that many candidates, whose days are all within `changed`.
+internal fn Judge.new(crew: Crew, rules: [Rule], changed: Stretch, candidates: Int) -> Judge {
+  var scan = Scan.new()
+  headroom = rules.map(rule => headroom_for(crew, rule, changed, candidates, edit scan))
+  Judge { crew, rules, headroom, scan, sums: WindowSums.new() }
+}
+
+// It takes a scan of the whole crew, so with only a few candidates, it gives everyone none.
+simd fn headroom_for(
+  crew: Crew,
+  rule: Rule,
+  changed: Stretch,
+  candidates: Int,
+  edit scan: Scan,
+) -> List<Counts> {
+  if rule.is_short() { return [] }
+  ends = rule.ends_around(changed, crew.days)
+  if crew.size * (ends.size() + rule.window) > 8 * candidates * rule.window {
+    return List.filled(crew.group_count(), counts_of(_ => 0))
   }
 
-  @mark_unchecked(rules, candidates, edit verdicts)
+  List.filled_by(
+    crew.group_count(),
+    group => scan.headroom(rule, ends, day => crew.duties_from(group, day)),
+  )
+}
+
+internal fn Judge.verdicts(
+  edit self,
+  candidates: [Candidate],
+  untested: Untested,
+) -> List<Verdict> {
+  var verdicts = List.filled(candidates.size, Verdict.legal)
+  @each_short_breach(candidates, untested, (at, _) => { verdicts[at] = :breaks_a_rule })
+  for at, rule in @rules {
+    if not rule.is_short() { @refuse_long_breaches(at, candidates, edit verdicts) }
+  }
+
+  @mark_unchecked(candidates, edit verdicts)
   verdicts
 }
 
-// Cuts out the days around each span of the candidates, and tests the rules with short windows on
-// them. For each excerpt with a breach, `visit` gets its candidate's position, its first day, and
-// the last and first days of the broken windows.
-simd fn Roster.each_short_breach(
-  self,
-  rules: [Rule],
+// Of some broken windows, the last day of the earliest and the first day of the latest. Another
+// span has a day in all of them if it begins by the one and ends no sooner than the other.
+internal data Broken { earliest_end: Int, latest_start: Int }
+
+// Cuts out the days around the candidates' spans, and tests the rules with short windows on them.
+// It visits each excerpt that has a breach, with its candidate's position.
+internal simd fn Judge.each_short_breach(
+  edit self,
   candidates: [Candidate],
-  visit: fn(Size, Int, u64, u64),
+  untested: Untested,
+  visit: fn(Size, Broken),
 ) {
   var lead = -1, end = 0
-  for each in rules {
-    if not each.is_short() { continue }
-    lead = max(lead, each.window - 1)
-    end = max(end, @crew.days + each.overhang())
+  for rule in @rules {
+    if not rule.is_short() { continue }
+    lead = max(lead, rule.window - 1)
+    end = max(end, @crew.days + rule.overhang())
   }
 
   if lead < 0 { return }
-  var sums = WindowSums.new()
   var excerpts = Excerpts { ours: Duties {}, theirs: Duties {}, swapped: Marks {} }
   var owners = counts_of(_ => 0), starts = counts_of(_ => 0)
   var our_first = counts_of(_ => 0), their_first = counts_of(_ => 0)
-  var next = 0, is_second = false, start = 0, is_continued = false
+  var next = 0, is_second = untested is :second_span, start = 0, is_continued = false
   while next < candidates.size {
     var count = 0
     while count < lanes and next < candidates.size {
@@ -74,7 +119,7 @@ simd fn Roster.each_short_breach(
       if is_continued {
         start += word_days - lead
       } else if is_second or each.days.second.is_empty() {
-        (next, is_second) = (next + 1, false)
+        (next, is_second) = (next + 1, untested is :second_span)
       } else {
         is_second = true
       }
@@ -84,55 +129,38 @@ simd fn Roster.each_short_breach(
       Marks.of(k => bits_between(our_first[k] - starts[k], @crew.days - starts[k]))
     excerpts.theirs.known =
       Marks.of(k => bits_between(their_first[k] - starts[k], @crew.days - starts[k]))
-    Breaches { last_days, first_days } = excerpts.breaches(rules, edit sums)
+    Breaches { last_days, first_days } = excerpts.breaches(@rules, edit @sums)
     each_lane(last_days.marked_lanes() & bits_between(0, count), lane => {
-      visit(owners[lane], starts[lane], last_days.words[lane], first_days.words[lane])
+      // A window that begins before its excerpt has no first day marked.
+      firsts = first_days.words[lane]
+      visit(owners[lane], Broken {
+        earliest_end: starts[lane] + last_days.words[lane].trailing_zeros(),
+        latest_start: if firsts == 0 { 0 } else { starts[lane] + firsts.bit_width() - 1 },
+      })
     })
   }
 }
 
-// Returns how much weight each person could gain on the changed days, and be sure to keep the rule.
-// That takes a scan of the whole crew, so with only a few candidates, it gives everyone none.
-simd fn Roster.headroom(
-  self,
-  limit: Rule,
-  changed: Stretch,
-  candidates: Int,
-  edit scan: Scan,
-) -> List<Counts> {
-  ends = limit.ends_around(changed, @crew.days)
-  if @crew.size * (ends.size() + limit.window) > 8 * candidates * limit.window {
-    return List.filled(@crew.group_count(), counts_of(_ => 0))
-  }
-
-  List.filled_by(
-    @crew.group_count(),
-    group => scan.headroom(limit, ends, day => @crew.duties_from(group, day)),
-  )
-}
-
 // Scans just the sides of the candidates that gain more than the taker's headroom.
-simd fn Roster.refuse_long_breaches(
-  self,
-  limit: Rule,
-  headroom: [Counts],
+simd fn Judge.refuse_long_breaches(
+  edit self,
+  position: Size,
   candidates: [Candidate],
-  edit scan: Scan,
   edit verdicts: [Verdict],
 ) {
+  (rule, headroom) = (@rules[position], @headroom[position][..])
   var at_risk = List<Handover>(), owners = List<Size>()
-  heaviest = limit.heaviest()
+  heaviest = rule.heaviest()
   for at, each in candidates {
-    most = min(each.days.first.size() + each.days.second.size(), limit.window) * heaviest
-    for (taker, giver) in [(each.person, each.partner), (each.partner, each.person)] {
-      room = headroom[taker / lanes][taker % lanes]
+    SwapDays { first, second } = each.days
+    most = min(first.size() + second.size(), rule.window) * heaviest
+    for side in each.sides() {
+      room = headroom[side.taker / lanes][side.taker % lanes]
       if most <= room or verdicts[at] is :breaks_a_rule { continue }
-      side = Side { taker, giver, swapped: each.days }
-      SwapDays { first, second } = each.days
-      spans = [(first, @gain(limit, side, first)), (second, @gain(limit, side, second))]
+      spans = [(first, gain(@crew, rule, side, first)), (second, gain(@crew, rule, side, second))]
       if spans[0].1 + spans[1].1 <= room { continue }
-      for (days, gain) in spans {
-        if gain == 0 { continue }
+      for (days, gained) in spans {
+        if gained == 0 { continue }
         at_risk.push(Handover { side, days })
         owners.push(at)
       }
@@ -140,58 +168,80 @@ simd fn Roster.refuse_long_breaches(
   }
 
   for from in 0..at_risk.size by lanes {
-    @scan_handovers(limit, at_risk[from..].first_items(lanes), edit scan)
-    scan.each_marked_lane(lane => { verdicts[owners[from + lane]] = :breaks_a_rule })
+    scan_handovers(@crew, rule, at_risk[from..].first_items(lanes), edit @scan)
+    @scan.each_marked_lane(lane => { verdicts[owners[from + lane]] = :breaks_a_rule })
   }
 }
 
-inline fn Roster.gain(self, limit: Rule, side: Side, days: Stretch) -> i128 {
-  var gain: i128 = 0
-  @crew.each_word(side.taker, side.giver, days, (own, given, mask) => {
-    gain += limit.gain(own, given, mask)
+inline fn gain(crew: Crew, rule: Rule, side: Side, days: Stretch) -> i128 {
+  var total: i128 = 0
+  crew.each_word(side.taker, side.giver, days, (own, given, mask) => {
+    total += rule.gain(own, given, mask)
   })
 
-  gain
+  total
 }
 
-fn Roster.mark_unchecked(self, rules: [Rule], candidates: [Candidate], edit verdicts: [Verdict]) {
-  longest = rules.max_by(each => each.window) else return
+fn Judge.mark_unchecked(self, candidates: [Candidate], edit verdicts: [Verdict]) {
+  longest = @rules.max_by(rule => rule.window) else return
   for at, each in candidates {
     if verdicts[at] is :breaks_a_rule { continue }
     first = each.days.hull().from
-    for (taker, giver) in [(each.person, each.partner), (each.partner, each.person)] {
-      if first >= longest.unchecked_ends(@crew.known(taker)).to { continue }
-      side = Side { taker, giver, swapped: each.days }
-      if rules.any(limit => @first_unseen_risk(side, limit) is not none) {
+    for side in each.sides() {
+      if first >= longest.unchecked_ends(@crew.known(side.taker)).to { continue }
+      if @rules.any(rule => first_unseen_risk(@crew, rule, side) is not none) {
         verdicts[at] = :unchecked
       }
     }
   }
 }
 
-// Marks the windows that each handover breaks or makes worse, in a lane that begins on its `start`.
-simd fn Roster.scan_handovers(self, limit: Rule, handovers: [Handover], edit scan: Scan) {
-  require handovers.size <= lanes
-
-  size = @crew.days
-  var days = 0
-  for each in handovers {
-    days = max(days, limit.ends_around(each.days, size).to - each.start(limit))
+// Returns the first day on which taking the giver's duty is a risk to an unchecked window.
+internal fn first_unseen_risk(crew: Crew, rule: Rule, side: Side) -> Int? {
+  unchecked = rule.unchecked_ends(crew.known(side.taker))
+  var first: Int? = none
+  for days in [side.swapped.first, side.swapped.second] {
+    for day in days.from..min(min(days.to, unchecked.to), first else days.to) {
+      if rule.risks.has(crew.duty(side.taker, day), crew.duty(side.giver, day)) {
+        first = day
+        break
+      }
+    }
   }
 
-  scan.mark_newly_broken(limit, days.ceil_div(word_days), offset => {
+  first
+}
+
+// One person's side of a swap. The windows to be tested are those that have any of `days`, which
+// may be just one of the swap's spans.
+internal data Handover { side: Side, days: Stretch }
+
+// Returns the first day that has to be read to test a rule.
+internal inline fn Handover.start(self, rule: Rule) -> Int { max(@days.from - rule.lead(), 0) }
+
+// Marks the windows that each handover breaks or makes worse, in a lane that begins on its `start`.
+internal simd fn scan_handovers(crew: Crew, rule: Rule, handovers: [Handover], edit scan: Scan) {
+  require handovers.size <= lanes
+
+  var days = 0
+  for each in handovers {
+    days = max(days, rule.ends_around(each.days, crew.days).to - each.start(rule))
+  }
+
+  scan.mark_newly_broken(rule, days.ceil_div(word_days), offset => {
     var before = Duties {}, after = Duties {}
     for lane, each in handovers {
-      day = each.start(limit) + offset
-      own = @crew.word_from(each.side.taker, day)
+      day = each.start(rule) + offset
+      own = crew.word_from(each.side.taker, day)
       before.set_word(lane, own)
-      before.known.words[lane] = bits_between(@crew.known(each.side.taker).from - day, size - day)
+      before.known.words[lane] =
+        bits_between(crew.known(each.side.taker).from - day, crew.days - day)
 
       // The mask has both spans, since the other one may be in the same windows.
       swapped = each.side.swapped.mask_from(day)
       after.set_word(
         lane,
-        if swapped == 0 { own } else { own.taking(@crew.word_from(each.side.giver, day), swapped) },
+        if swapped == 0 { own } else { own.taking(crew.word_from(each.side.giver, day), swapped) },
       )
     }
 

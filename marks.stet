@@ -137,7 +137,7 @@ internal data Duties {
   known: Marks = Marks {},
 }
 
-inline fn Duties.word(self, lane: Lane) -> Word {
+internal inline fn Duties.word(self, lane: Lane) -> Word {
   Word { day: @day.words[lane], night: @night.words[lane], offshore: @offshore.words[lane] }
 }
 

@@ -9,8 +9,18 @@ pub data Suggestions { legal: List<Swap>, unchecked: List<Swap>, refused: Int }
 pub fn Roster.find_swaps(self, rules: [Rule], name: Str, days: Span) -> Suggestions fails Problem {
   person = @position_of(name)
   first = @known_stretch(person, days)
-  @suggest(rules, @partners(person, first)
-    .map(partner => Candidate { person, partner, days: SwapDays { first, second: no_days } }))
+  var candidates = List<Candidate>()
+  for group in 0..@crew.group_count() {
+    _ = add_swaps(@crew, person, first, group, edit candidates)
+  }
+
+  var found = Suggestions { legal: [], unchecked: [], refused: 0 }
+  var judge = Judge.new(@crew, rules, first, candidates.size)
+  found.add(candidates, judge.verdicts(candidates, :both_spans), each => {
+    Swap { person: name, partner: @people[each.partner], days }
+  })
+
+  found
 }
 
 // Finds who could exchange duties with someone on those days, and on another span of the same
@@ -20,53 +30,41 @@ pub fn Roster.find_trades(self, rules: [Rule], name: Str, days: Span, within: Sp
   person = @position_of(name)
   first = @known_stretch(person, days)
   period = @stretch_of(within).overlap(@crew.known(person))
-  var candidates = List<Candidate>()
-  for partner in @partners(person, first) {
-    owed = @crew.count(person, work, first) - @crew.count(partner, work, first)
-    shared = period.overlap(@crew.known(partner))
-    for from in shared.from..=shared.to - first.size() {
-      second = Stretch { from, to: from + first.size() }
-      if not second.overlap(first).is_empty() or not @crew.differs(person, partner, second) {
-        continue
-      }
-
-      if @crew.count(partner, work, second) - @crew.count(person, work, second) != owed { continue }
-      candidates.push(Candidate { person, partner, days: SwapDays { first, second } })
-    }
-  }
-
-  @suggest(rules, candidates)
-}
-
-// Returns everyone whose duties on the days are known, and aren't the same as the person's.
-fn Roster.partners(self, person: Size, days: Stretch) -> List<Size> {
-  var partners = List<Size>()
-  for at in 0..@crew.size {
-    if @crew.known(at).from <= days.from and @crew.differs(at, person, days) { partners.push(at) }
-  }
-
-  partners
-}
-
-fn Roster.suggest(self, rules: [Rule], candidates: [Candidate]) -> Suggestions {
   var found = Suggestions { legal: [], unchecked: [], refused: 0 }
-  for at, verdict in @judge(rules, candidates) {
-    match verdict {
-      :legal => found.legal.push(@swap_of(candidates[at]))
-      :unchecked => found.unchecked.push(@swap_of(candidates[at]))
-      :breaks_a_rule => found.refused += 1
-    }
+  if period.size() < first.size() { return found }
+
+  spans = List.filled_by(period.size() - first.size() + 1, at => {
+    @span_of(Stretch { from: period.from + at, to: period.from + at + first.size() })
+  })
+
+  var search = TradeSearch.new(@crew, person, first, period)
+  var judge = Judge.new(@crew, rules, first.hull(period), @crew.size * spans.size / 8)
+  var candidates = List<Candidate>()
+  for group in 0..@crew.group_count() {
+    found.refused += search.add_trades(group, edit judge, edit candidates)
+    if candidates.size < 256 and group + 1 < @crew.group_count() { continue }
+    found.add(candidates, judge.verdicts(candidates, :second_span), each => {
+      in_return = spans[each.days.second.from - period.from]
+      Swap { person: name, partner: @people[each.partner], days, in_return }
+    })
+
+    candidates.clear()
   }
 
   found
 }
 
-fn Roster.swap_of(self, candidate: Candidate) -> Swap {
-  SwapDays { first, second } = candidate.days
-  Swap {
-    person: @people[candidate.person],
-    partner: @people[candidate.partner],
-    days: @span_of(first),
-    in_return: if second.is_empty() { none } else { @span_of(second) },
+inline fn Suggestions.add(
+  edit self,
+  candidates: [Candidate],
+  verdicts: [Verdict],
+  swap_of: fn(Candidate) -> Swap,
+) {
+  for at, verdict in verdicts {
+    match verdict {
+      :legal => @legal.push(swap_of(candidates[at]))
+      :unchecked => @unchecked.push(swap_of(candidates[at]))
+      :breaks_a_rule => @refused += 1
+    }
   }
 }

@@ -12,9 +12,6 @@ pub Swap is Shown {
   }
 }
 
-// A swap whose people are on the roster, and whose days are known for both.
-data Candidate { person: Size, partner: Size, days: SwapDays }
-
 fn Roster.candidate(self, swap: Swap) -> Candidate fails Problem {
   person = @position_of(swap.person)
   partner = @position_of(swap.partner)
@@ -42,20 +39,24 @@ pub fn Roster.apply(edit self, swap: Swap) fails Problem {
 // break or make worse, and the unchecked windows are those that it might. It's legal if the report
 // is clean.
 pub fn Roster.check_swap(self, rules: [Rule], swap: Swap) -> Report fails Problem {
-  Candidate { person, partner, days } = @candidate(swap)
+  candidate = @candidate(swap)
   var report = Report { violations: [], unchecked: [] }, scan = Scan.new()
-  for (taker, giver) in [(person, partner), (partner, person)] {
-    side = Side { taker, giver, swapped: days }
-    handover = Handover { side, days: days.hull() }
+  for side in candidate.sides() {
+    handover = Handover { side, days: candidate.days.hull() }
     for each in rules {
-      @scan_handovers(each, [handover], edit scan)
+      scan_handovers(@crew, each, [handover], edit scan)
       scan.each_run(handover.start(each), (_, ends) => {
         report.violations.push(@violation(side, each, ends))
       })
 
-      if @first_unseen_risk(side, each) is some(from) {
-        window_ends = @span_of(Stretch { from, to: each.unchecked_ends(@crew.known(taker)).to })
-        report.unchecked.push(Unchecked { person: @people[taker], rule: each.name, window_ends })
+      if first_unseen_risk(@crew, each, side) is some(from) {
+        window_ends =
+          @span_of(Stretch { from, to: each.unchecked_ends(@crew.known(side.taker)).to })
+        report.unchecked.push(Unchecked {
+          person: @people[side.taker],
+          rule: each.name,
+          window_ends,
+        })
       }
     }
   }
@@ -63,18 +64,12 @@ pub fn Roster.check_swap(self, rules: [Rule], swap: Swap) -> Report fails Proble
   report
 }
 
-// Returns the first day on which taking the giver's duty is a risk to an unchecked window.
-fn Roster.first_unseen_risk(self, side: Side, limit: Rule) -> Int? {
-  unchecked = limit.unchecked_ends(@crew.known(side.taker))
-  var first: Int? = none
-  for days in [side.swapped.first, side.swapped.second] {
-    for day in days.from..min(min(days.to, unchecked.to), first else days.to) {
-      if limit.risks.has(@crew.duty(side.taker, day), @crew.duty(side.giver, day)) {
-        first = day
-        break
-      }
-    }
-  }
+// Judges each swap by itself, against the roster as it stands. `check_swap` gives the reasons.
+pub fn Roster.judge_swaps(self, rules: [Rule], swaps: [Swap]) -> List<Verdict> fails Problem {
+  candidates = swaps.map(swap => @candidate(swap))
+  var changed = Stretch { from: @crew.days, to: 0 }
+  for each in candidates { changed = changed.hull(each.days.hull()) }
 
-  first
+  var judge = Judge.new(@crew, rules, changed, candidates.size)
+  judge.verdicts(candidates, :both_spans)
 }

@@ -54,6 +54,9 @@ internal inline fn Word.taking(self, other: Word, days: u64) -> Word {
   }
 }
 
+// Returns the days that aren't rest.
+internal inline fn Word.worked(self) -> u64 { @day | @night | @offshore }
+
 // Returns the days on which the two have different duties.
 internal inline fn Word.differences(self, other: Word) -> u64 {
   claim every bit in 0..64 { has_bit(result, bit) == (@duty(bit) != other.duty(bit)) }
@@ -99,7 +102,7 @@ internal inline fn Word.pick(self, selector: Selector) -> u64 {
     some(:day) => @day
     some(:night) => @night
     some(:offshore) => @offshore
-    some(:any_row) => @day | @night | @offshore
+    some(:any_row) => @worked()
     none => @look_up(selector.masks)
   }
 }
