@@ -25,47 +25,53 @@ internal inline fn Excerpts.breaches(self, rules: [Rule], edit sums: WindowSums)
   Breaches { last_days, first_days }
 }
 
+// These are `Scan.mark_newly_broken`'s tests, with nothing before the word. Most rules are seldom
+// broken, so it only asks what has changed once it has found a broken window.
 inline fn Excerpts.newly_broken(self, rule: Rule, edit sums: WindowSums) -> Marks {
   match rule.test {
-    :total(total) => @newly_exceeded(total, rule.window, edit sums)
+    :total(total) => {
+      sums.fill(
+        total.digits.size,
+        rule.window,
+        total.heaviest,
+        place => @after(total.digits[place]),
+      )
+      broken = sums.over(total.limit)
+      if marked_lanes(either_side(broken)) == 0 { return Marks {} }
+
+      var heavier = Sides {}
+      for digit in total.digits { heavier = heavier_by(@before(digit), @after(digit), heavier) }
+      either_side(broken.both(heavier.any_in(rule.window)))
+    }
     :has_break(length) => {
-      (ours, theirs) = @changes(rule.counted)
-      var our_breaks = BreakDetector {}, their_breaks = BreakDetector {}
-      our_breaks.newly_broken(ours, length, rule.window)
-        .either(their_breaks.newly_broken(theirs, length, rule.window))
+      on_duty = @after(rule.counted)
+      broken = on_duty.any_in(length).all_in(rule.window - length + 1)
+      if marked_lanes(either_side(broken)) == 0 { return Marks {} }
+
+      either_side(broken.both(on_duty.without(@before(rule.counted)).any_in(rule.window)))
     }
     :gap(gap) => {
-      (our_leading, their_leading) = @changes(gap.after)
-      (ours, theirs) = @changes(rule.counted)
-      var our_gaps = GapDetector {}, their_gaps = GapDetector {}
-      our_gaps.newly_broken(gap, our_leading, ours)
-        .either(their_gaps.newly_broken(gap, their_leading, theirs))
+      starts = gap.starts_in_word(@after(gap.after))
+      on_duty = @after(rule.counted)
+      broken = starts.any_in(gap.length).both(on_duty)
+      if marked_lanes(either_side(broken)) == 0 { return Marks {} }
+
+      by_new_duty = broken.without(@before(rule.counted))
+      new_starts = starts.without(gap.starts_in_word(@before(gap.after)))
+      either_side(new_starts.any_in(gap.length).both(broken).either(by_new_duty))
     }
   }
 }
 
-inline fn Excerpts.changes(self, set: Selector) -> (Change, Change) {
-  (ours, theirs) = (@ours.select(set), @theirs.select(set))
-  (
-    Change { before: ours, after: ours.taking(theirs, @swapped) },
-    Change { before: theirs, after: theirs.taking(ours, @swapped) },
-  )
+inline fn Gap.starts_in_word(self, leading: Sides) -> Sides {
+  if @run is some(run) { leading.all_in(run).later(1).without(leading) } else { leading.later(1) }
 }
 
-inline fn Excerpts.newly_exceeded(
-  self,
-  total: Total,
-  window: Days,
-  edit sums: WindowSums,
-) -> Marks {
-  var our_heavier = Marks {}, their_heavier = Marks {}
-  sums.fill(total.digits.size, window, total.heaviest, place => {
-    (ours, theirs) = @changes(total.digits[place])
-    our_heavier = ours.heavier(our_heavier)
-    their_heavier = theirs.heavier(their_heavier)
-    [ours.after, theirs.after]
-  })
+inline fn Excerpts.before(self, set: Selector) -> Sides {
+  sides_of(@ours.select(set), @theirs.select(set))
+}
 
-  [ours, theirs] = sums.over(total.limit)
-  ours.both(our_heavier.any_in(window)).either(theirs.both(their_heavier.any_in(window)))
+inline fn Excerpts.after(self, set: Selector) -> Sides {
+  (ours, theirs) = (@ours.select(set), @theirs.select(set))
+  sides_of(ours.taking(theirs, @swapped), theirs.taking(ours, @swapped))
 }

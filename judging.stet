@@ -1,7 +1,7 @@
 // Judges thousands of swaps at once. Rules with short windows are tested together, on a word of
 // days around each swap. The others are scanned, for just the people who might break them.
 import ./crew { Crew, Side, SwapDays }
-import ./marks { Counts, Duties, Marks, counts_of, each_lane, lanes }
+import ./marks { Counts, Duties, Marks, counts_of, each_lane, lanes, marked_lanes }
 import ./rule { Breaches, Excerpts, Rule, Scan }
 import ./span { Stretch }
 import ./sums { WindowSums }
@@ -130,7 +130,7 @@ internal simd fn Judge.each_short_breach(
     excerpts.theirs.known =
       Marks.of(k => bits_between(their_first[k] - starts[k], @crew.days - starts[k]))
     Breaches { last_days, first_days } = excerpts.breaches(@rules, edit @sums)
-    each_lane(last_days.marked_lanes() & bits_between(0, count), lane => {
+    each_lane(marked_lanes(last_days) & bits_between(0, count), lane => {
       // A window that begins before its excerpt has no first day marked.
       firsts = first_days.words[lane]
       visit(owners[lane], Broken {

@@ -9,12 +9,34 @@ internal type Lane = Int where 0 <= it < lanes
 // A number for each lane.
 internal type Counts = [Int; lanes]
 
-internal data Marks { words: [u64; lanes] = [0; lanes] }
+internal data Bits<n> { words: [u64; n] = [0; n] }
 
-internal inline fn Marks.of(word: fn(Lane) -> u64) -> Marks {
-  var words = [u64(0); lanes]
-  for lane in 0..lanes { words[lane] = word(lane) }
-  Marks { words }
+internal type Marks = Bits<lanes>
+
+// Both sides of sixteen swaps, with the people in the first half and their partners in the second.
+internal const side_lanes = 2 * lanes
+internal type Sides = Bits<side_lanes>
+
+internal inline fn sides_of(people: Marks, partners: Marks) -> Sides {
+  var words = [u64(0); side_lanes]
+  for lane in 0..lanes { words[lane] = people.words[lane] }
+  for lane in 0..lanes { words[lanes + lane] = partners.words[lane] }
+  Sides { words }
+}
+
+internal inline fn either_side(sides: Sides) -> Marks {
+  Marks.of(lane => sides.words[lane] | sides.words[lanes + lane])
+}
+
+internal inline fn Bits.of<n>(word: fn(Int) -> u64) -> Bits<n> {
+  var words = [u64(0); n]
+  for lane in 0..n { words[lane] = word(lane) }
+  Bits { words }
+}
+
+// Going a lane at a time stores straight from the registers, where an assignment goes by the stack.
+internal inline fn Bits.store<n>(edit self, marks: Bits<n>) {
+  for lane in 0..n { @words[lane] = marks.words[lane] }
 }
 
 internal inline fn counts_of(count: fn(Lane) -> Int) -> Counts {
@@ -23,32 +45,36 @@ internal inline fn counts_of(count: fn(Lane) -> Int) -> Counts {
   counts
 }
 
-internal inline fn Marks.both(self, other: Marks) -> Marks {
-  Marks.of(lane => @words[lane] & other.words[lane])
+internal inline fn Bits.both<n>(self, other: Bits<n>) -> Bits<n> {
+  Bits<n>.of(lane => @words[lane] & other.words[lane])
 }
 
-internal inline fn Marks.either(self, other: Marks) -> Marks {
-  Marks.of(lane => @words[lane] | other.words[lane])
+internal inline fn Bits.either<n>(self, other: Bits<n>) -> Bits<n> {
+  Bits<n>.of(lane => @words[lane] | other.words[lane])
 }
 
-internal inline fn Marks.without(self, other: Marks) -> Marks {
-  Marks.of(lane => @words[lane] & ~other.words[lane])
+internal inline fn Bits.without<n>(self, other: Bits<n>) -> Bits<n> {
+  Bits<n>.of(lane => @words[lane] & ~other.words[lane])
 }
 
 // Marks each day that comes the given number of days after a marked one in the same word.
-internal inline fn Marks.later(self, days: Bit) -> Marks { Marks.of(lane => @words[lane] <<% days) }
+internal inline fn Bits.later<n>(self, days: Bit) -> Bits<n> {
+  Bits<n>.of(lane => @words[lane] <<% days)
+}
 
-internal inline fn Marks.earlier(self, days: Bit) -> Marks {
-  Marks.of(lane => @words[lane] >> days)
+internal inline fn Bits.earlier<n>(self, days: Bit) -> Bits<n> {
+  Bits<n>.of(lane => @words[lane] >> days)
 }
 
 // Returns these marks with the other's on the masked days.
-internal inline fn Marks.taking(self, other: Marks, days: Marks) -> Marks {
-  Marks.of(lane => blend(days.words[lane], other.words[lane], @words[lane]))
+internal inline fn Bits.taking<n>(self, other: Bits<n>, days: Bits<n>) -> Bits<n> {
+  Bits<n>.of(lane => blend(days.words[lane], other.words[lane], @words[lane]))
 }
 
 // Returns a bit for each lane that has a mark.
-internal inline fn Marks.marked_lanes(self) -> u64 { masks.bitmask_x16(lane => @words[lane] != 0) }
+internal inline fn marked_lanes(marks: Marks) -> u64 {
+  masks.bitmask_x16(lane => marks.words[lane] != 0)
+}
 
 // Visits the lanes whose bits are set, in order.
 internal inline fn each_lane(set: u64, visit: fn(Lane)) {
@@ -63,7 +89,7 @@ internal inline fn each_lane(set: u64, visit: fn(Lane)) {
 
 // Doubles the days that each bit stands for until they fill the window, or the word. The last step
 // overlaps.
-inline fn Marks.widen(self, window: Int, join: fn(Marks, Marks) -> Marks) -> Marks {
+inline fn Bits.widen<n>(self, window: Int, join: fn(Bits<n>, Bits<n>) -> Bits<n>) -> Bits<n> {
   days = min(window, word_days)
   var rows = self, covered = 1
   while covered < days {
@@ -78,8 +104,13 @@ inline fn Marks.widen(self, window: Int, join: fn(Marks, Marks) -> Marks) -> Mar
 }
 
 // Marks each day that ends a window in which some day of this word is marked.
-internal inline fn Marks.any_in(self, window: Int) -> Marks {
+internal inline fn Bits.any_in<n>(self, window: Int) -> Bits<n> {
   @widen(window, (rows, earlier) => rows.either(earlier))
+}
+
+// Marks each day that ends a window in which every day is marked, and is in this word.
+internal inline fn Bits.all_in<n>(self, window: Bit) -> Bits<n> {
+  @widen(window, (rows, earlier) => rows.both(earlier))
 }
 
 // Finds the windows in which some day is marked. `left` is how many days of the next word end a

@@ -6,7 +6,10 @@
 part scanning, excerpts
 
 import ./duty { Changes, Duty, DutySet }
-import ./marks { Counts, Duties, Lane, MarkDetector, Marks, RunDetector, counts_of, each_lane }
+import ./marks {
+  Bits, Counts, Duties, Lane, MarkDetector, Marks, RunDetector, Sides, counts_of, each_lane,
+  either_side, marked_lanes, sides_of,
+}
 import ./span { Stretch, push_runs }
 import ./sums { RollingSums, WindowSums }
 import ./word { Selector, Word, bits_below, word_days }

@@ -128,7 +128,7 @@ internal inline fn Scan.each_run(edit self, start: Int, visit: fn(Lane, Stretch)
 inline fn Scan.marked_lanes(self) -> u64 {
   var all = Marks {}
   for marks in @marks { all = all.either(marks) }
-  all.marked_lanes()
+  marked_lanes(all)
 }
 
 // The days that have one of a set of duties, before and after a change.
@@ -142,8 +142,8 @@ inline fn Change.added(self) -> Marks { @after.without(@before) }
 
 // Marks the days that count for more than they did, given the change in one digit and the answer
 // for the digits below it. The highest digit that differs decides.
-inline fn Change.heavier(self, by_lower_digits: Marks) -> Marks {
-  by_lower_digits.taking(@after, Marks.of(k => @before.words[k] ^ @after.words[k]))
+inline fn heavier_by<n>(before: Bits<n>, after: Bits<n>, by_lower_digits: Bits<n>) -> Bits<n> {
+  by_lower_digits.taking(after, Bits<n>.of(k => before.words[k] ^ after.words[k]))
 }
 
 // Returns the total of the window that ends just before the day.
@@ -176,7 +176,10 @@ inline fn Total.roll(
 
 inline fn Total.heavier(self, duties: (Duties, Duties)) -> Marks {
   var heavier = Marks {}
-  for digit in @digits { heavier = Change.of(duties, digit).heavier(heavier) }
+  for digit in @digits {
+    heavier = heavier_by(duties.0.select(digit), duties.1.select(digit), heavier)
+  }
+
   heavier
 }
 

@@ -1,7 +1,7 @@
 // Finds the candidates for a person's days, a group of partners at a time.
 import ./crew { Crew, SwapDays }
 import ./judging { Candidate, Judge }
-import ./marks { Counts, MarkDetector, Marks, counts_of, each_lane, lanes }
+import ./marks { Counts, MarkDetector, Marks, counts_of, each_lane, lanes, marked_lanes }
 import ./span { Stretch, no_days }
 import ./sums { RollingSums }
 import ./word { bits_below, bits_between, word_days }
@@ -25,7 +25,7 @@ internal simd fn add_swaps(
     owed = counts_of(k => owed[k] + worked - (theirs.word(k).worked() & wanted).count_ones())
   }
 
-  each_lane(differences.marked_lanes() & ~unknown.marked_lanes(), lane => {
+  each_lane(marked_lanes(differences) & ~marked_lanes(unknown), lane => {
     partner = group * lanes + lane
     candidates.push(Candidate { person, partner, days: SwapDays { first: days, second: no_days } })
   })

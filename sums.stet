@@ -1,26 +1,24 @@
 // A number for each of 64 days in every lane, with each binary digit in a word of its own. One
 // operation on a digit's word works on that digit for all of the days.
-import ./marks { Counts, Marks, counts_of }
+import ./marks { Bits, Counts, Marks, Sides, counts_of }
 import ./word { Bit, all_or_none, word_days }
-
-const max_digits = 64
 
 // Rolling sums, for one word of days at a time. Each is kept as its difference from the total just
 // before the word, so the work for a word is the same for any length of window.
 internal type RollingSums {
   start: Counts,
-  digits: [Marks; max_digits],  // They're in two's complement, and the lowest comes first.
+  digits: List<Marks>,  // They're in two's complement, and the lowest comes first.
   size: Int,
-} where 1 <= size <= max_digits
+} where 1 <= size <= digits.size
 
 internal fn RollingSums.new() -> RollingSums {
-  RollingSums { start: counts_of(_ => 0), digits: [Marks {}; max_digits], size: 1 }
+  RollingSums { start: counts_of(_ => 0), digits: [Marks {}], size: 1 }
 }
 
 // Begins a row, given the total of the window that ends just before its first word.
 internal inline fn RollingSums.restart(edit self, totals: Counts) {
   @start = totals
-  @digits[0] = Marks {}
+  @digits[0].store(Marks {})
   @size = 1
 }
 
@@ -36,40 +34,51 @@ internal inline fn RollingSums.advance(
   require range >= 1, 1 <= places <= range.bit_width()
 
   @start = @last()
+  most = range.bit_width() + 1
+  if @digits.size < most { @digits.grow_to(most, Marks {}) }
+  edit digits = @digits[..most]
   var borrow = Marks {}
-  for place in 0..places {
+  for place, edit change in digits[..places] {
     (entering, leaving) = digit(place)
-    @digits[place] = Marks.of(k => entering.words[k] ^ leaving.words[k] ^ borrow.words[k])
+    change.store(Marks.of(k => entering.words[k] ^ leaving.words[k] ^ borrow.words[k]))
     borrow = Marks.of(k => full_adder(~entering.words[k], leaving.words[k], borrow.words[k]).1)
   }
 
-  @digits[places] = borrow
-  @size = places + 1
-
   // Each day's change becomes the sum of the changes up to it, in six doublings.
+  var size = places + 1, sign = copy borrow
   for doubling in 0..6 {
-    sign = @digits[@size - 1]
-    if @size <= range.bit_width() {
-      @digits[@size] = sign
-      @size += 1
+    days = 1 << doubling
+    var carry = Marks {}
+    for edit change in digits[..size - 1] { add_earlier(edit change, days, edit carry) }
+
+    // The sign stands for every digit above it too.
+    if size < most {
+      var top = copy sign
+      add_earlier(edit top, days, edit carry)
+      digits[size - 1].store(top)
+      size += 1
     }
 
-    _ = add_later(edit @digits[..@size], 1 << doubling)
+    add_earlier(edit sign, days, edit carry)
+  }
+
+  digits[size - 1].store(sign)
+  @size = size
+}
+
+// Adds a digit and a carry to this digit, and leaves the carry for the next.
+inline fn add_digit<n>(edit digit: Bits<n>, other: Bits<n>, edit carry: Bits<n>) {
+  for k in 0..n {
+    (digit.words[k], carry.words[k]) = full_adder(digit.words[k], other.words[k], carry.words[k])
   }
 }
 
-// Adds to each day's number the one from that many days before it, and returns the last carry.
-inline fn add_later(edit digits: [Marks], days: Bit) -> Marks {
-  var carry = Marks {}
-  for edit digit in digits { (digit, carry) = add_digit(digit, digit.later(days), carry) }
-  carry
-}
-
-inline fn add_digit(a: Marks, b: Marks, carry: Marks) -> (Marks, Marks) {
-  (
-    Marks.of(k => full_adder(a.words[k], b.words[k], carry.words[k]).0),
-    Marks.of(k => full_adder(a.words[k], b.words[k], carry.words[k]).1),
-  )
+// Adds to each day's digit the one from that many days before it.
+inline fn add_earlier<n>(edit digit: Bits<n>, days: Bit, edit carry: Bits<n>) {
+  for k in 0..n {
+    word = digit.words[k]
+    (digit.words[k], carry.words[k]) = full_adder(word, word <<% days, carry.words[k])
+  }
 }
 
 // Adds three bits in each of 64 columns, and returns the totals' low and high digits.
@@ -131,9 +140,6 @@ internal inline fn RollingSums.highest(self) -> Counts {
   counts_of(k => @start[k] + change[k])
 }
 
-// One digit of the numbers for both sides of the swaps.
-type Sides = [Marks; 2]
-
 // Rolling sums within a single word, which take the days before it to be empty. The lowest digit
 // comes first, and `size` of the totals' digits are in use.
 internal type WindowSums { weights: List<Sides>, totals: List<Sides>, size: Size }
@@ -155,41 +161,34 @@ internal inline fn WindowSums.fill(
 
   room = (heaviest * window).bit_width() + 1
   if @totals.size < room {
-    @weights.grow_to(room, [Marks {}; 2])
-    @totals.grow_to(room, [Marks {}; 2])
+    @weights.grow_to(room, Sides {})
+    @totals.grow_to(room, Sides {})
   }
 
+  edit weights = @weights[..places]
+  edit totals = @totals[..room]
   for place in 0..places {
     weight = digit(place)
-    @weights[place] = weight
-    @totals[place] = weight
+    weights[place].store(weight)
+    totals[place].store(weight)
   }
 
   var size = places, covered = 1
   for bit in reverse 0..window.bit_width() - 1 {
-    var ours = Marks {}, theirs = Marks {}
-    for edit total in @totals[..size] {
-      (total[0], ours) = add_digit(total[0], total[0].later(covered), ours)
-      (total[1], theirs) = add_digit(total[1], total[1].later(covered), theirs)
-    }
-
-    @totals[size] = [ours, theirs]
+    var carry = Sides {}
+    for edit total in totals[..size] { add_earlier(edit total, covered, edit carry) }
+    totals[size].store(carry)
     covered *= 2
     size = (heaviest * covered).bit_width()
     if (window >> bit) & 1 == 0 { continue }
 
-    (ours, theirs) = (Marks {}, Marks {})
-    for place, edit total in @totals[..places] {
-      (total[0], ours) = add_digit(total[0], @weights[place][0].later(covered), ours)
-      (total[1], theirs) = add_digit(total[1], @weights[place][1].later(covered), theirs)
+    carry = Sides {}
+    for place, edit total in totals[..places] {
+      add_digit(edit total, weights[place].later(covered), edit carry)
     }
 
-    for edit total in @totals[places..size] {
-      (total[0], ours) = add_digit(total[0], Marks {}, ours)
-      (total[1], theirs) = add_digit(total[1], Marks {}, theirs)
-    }
-
-    @totals[size] = [ours, theirs]
+    for edit total in totals[places..size] { add_digit(edit total, Sides {}, edit carry) }
+    totals[size].store(carry)
     covered += 1
     size = (heaviest * covered).bit_width()
   }
@@ -201,13 +200,12 @@ internal inline fn WindowSums.fill(
 internal inline fn WindowSums.over(self, limit: Int) -> Sides {
   require limit >= 0
 
-  var ours = Marks {}, theirs = Marks {}
-  if limit.bit_width() > @size { return [ours, theirs] }
+  var is_over = Sides {}
+  if limit.bit_width() > @size { return is_over }
   for place, total in @totals[..@size] {
-    is_clear = Marks.of(_ => all_or_none((limit >> place) & 1 == 0))
-    ours = add_digit(ours, total[0], is_clear).1
-    theirs = add_digit(theirs, total[1], is_clear).1
+    is_clear = all_or_none((limit >> place) & 1 == 0)
+    is_over = Sides.of(k => full_adder(is_over.words[k], total.words[k], is_clear).1)
   }
 
-  [ours, theirs]
+  is_over
 }

@@ -1,4 +1,4 @@
-import ./marks { lanes }
+import ./marks { lanes, sides_of }
 import ./plain_rows { expect_marks, is_marked, random_rows, row_days, row_words, word_from }
 
 // A number for each day, as rows of its digits.
@@ -76,16 +76,14 @@ test "sums within a word agree with adding a day and dropping a day" {
   totals = sides.map(daily => daily.plain_totals(window))
   heaviest = (1 << places) - 1
   var sums = WindowSums.new()
-  sums.fill(places, window, heaviest, place => [
-    sides[0].digits[place][0],
-    sides[1].digits[place][0],
-  ])
+  sums.fill(places, window, heaviest, place => {
+    sides_of(sides[0].digits[place][0], sides[1].digits[place][0])
+  })
+
   for limit in [0, 1, window / 2, window * heaviest / 2, window * heaviest - 1, 1000] {
-    for side, marks in sums.over(limit) {
-      for lane in 0..lanes {
-        for day in 0..64 {
-          expect is_marked([marks], lane, day) == (totals[side][lane][day] > limit)
-        }
+    for lane, word in sums.over(limit).words {
+      for day in 0..64 {
+        expect ((word >> day) & 1 == 1) == (totals[lane / lanes][lane % lanes][day] > limit)
       }
     }
   }
