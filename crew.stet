@@ -1,43 +1,51 @@
 // Everyone's bit rows, from the roster's first day to its last. People are kept in groups that fill
 // the lanes, so a group's days are read as whole vectors.
+import cpu/simd
 import ./duty { Duty, DutySet }
-import ./marks { Counts, Duties, Lane, Marks, lanes }
-import ./span { Stretch, no_days, push_runs }
+import ./marks { Duties, Lane, Marks, counts_of, lanes }
+import ./span { Day, Stretch, no_days, push_runs }
 import ./word { Word, bits_between, bits_from, word_days }
 
 // Sixty-four days of a group. A day that isn't known is stored as one of rest.
 data Rows { day: Marks = Marks {}, night: Marks = Marks {}, offshore: Marks = Marks {} }
 
-const no_rows: Rows = Rows {}
-
-// A lane that has nobody in it has no known days.
-data Group { known_from: Counts, words: List<Rows> }
-
-// Person number n is in lane n % lanes of group n / lanes.
+// Person number n is in lane n % lanes of group n / lanes. Each group's words have a clear one
+// before and after them, which stands for all the days outside the roster. A lane that has nobody
+// in it has no known days.
 internal type Crew {
-  internal readonly days: Size,
+  internal readonly days: Day,
   internal readonly size: Size,
-  groups: List<Group>,
+  row_words: Day,
+  words: List<Rows>,
+  known_from: List<[Day; lanes]>,
 }
 
-internal fn Crew.new(days: Size) -> Crew { Crew { days, size: 0, groups: [] } }
+internal fn Crew.new(days: Day) -> Crew {
+  Crew { days, size: 0, row_words: days.ceil_div(word_days), words: [Rows {}], known_from: [] }
+}
 
-internal inline fn Crew.group_count(self) -> Size { @groups.size }
+internal inline fn Crew.group_count(self) -> Size { @known_from.size }
 
 // Adds someone who rests on all their known days, which run to the roster's end.
-internal fn Crew.add(edit self, known_from: Int) {
+internal fn Crew.add(edit self, known_from: Day) {
   if @size % lanes == 0 {
-    words = List.filled(@days.ceil_div(word_days), no_rows)
-    @groups.push(Group { known_from: [@days; lanes], words })
+    @words.grow_by(@row_words + 1, Rows {})
+    @known_from.push([@days; lanes])
   }
 
-  @groups[@size / lanes].known_from[@size % lanes] = known_from
+  @known_from[@size / lanes][@size % lanes] = known_from
   @size += 1
 }
 
 internal inline fn Crew.known(self, person: Size) -> Stretch {
-  Stretch { from: @groups[person / lanes].known_from[person % lanes], to: @days }
+  Stretch { from: @known_from[person / lanes][person % lanes], to: @days }
 }
+
+// Returns where a group's first word is.
+inline fn Crew.origin(self, group: Size) -> Size { 1 + group * (@row_words + 1) }
+
+// Returns the number of a row's word, or of the clear one that stands for it.
+inline fn Crew.stored(self, at: Int) -> Int { min(max(at, -1), @row_words) }
 
 // Returns the bits of a row's word that are in the stretch.
 inline fn mask_of(days: Stretch, at: Int) -> u64 {
@@ -48,15 +56,13 @@ inline fn Rows.word(self, lane: Lane) -> Word {
   Word { day: @day.words[lane], night: @night.words[lane], offshore: @offshore.words[lane] }
 }
 
-inline fn Group.rows(self, at: Int) -> read Rows { @words.get(at) else no_rows }
-
 // Returns a word of someone's rows.
 internal inline fn Crew.word(self, person: Size, at: Size) -> Word {
-  @groups[person / lanes].words[at].word(person % lanes)
+  @words[@origin(person / lanes) + at].word(person % lanes)
 }
 
 internal inline fn Crew.set_word(edit self, person: Size, at: Size, word: Word) {
-  edit rows = @groups[person / lanes].words[at]
+  edit rows = @words[@origin(person / lanes) + at]
   rows.day.words[person % lanes] = word.day
   rows.night.words[person % lanes] = word.night
   rows.offshore.words[person % lanes] = word.offshore
@@ -68,21 +74,67 @@ internal inline fn Crew.duty(self, person: Size, day: Size) -> Duty {
 
 // Returns someone's 64 days from any day on, even one outside the roster.
 internal inline fn Crew.word_from(self, person: Size, day: Int) -> Word {
-  group = @groups[person / lanes]
-  (at, lane) = (day.floor_div(word_days), person % lanes)
-  group.rows(at).word(lane).followed_by(group.rows(at + 1).word(lane), day.floor_mod(word_days))
+  (origin, at, lane) = (@origin(person / lanes), day.floor_div(word_days), person % lanes)
+  (rows, next) = (@words[origin + @stored(at)], @words[origin + @stored(at + 1)])
+  rows.word(lane).followed_by(next.word(lane), day.floor_mod(word_days))
 }
 
 // Returns a group's 64 days from any day on, even one outside the roster.
-internal inline fn Crew.duties_from(self, number: Size, day: Int) -> Duties {
-  group = @groups[number]
-  (at, bit) = (day.floor_div(word_days), day.floor_mod(word_days))
-  (rows, next) = (group.rows(at), group.rows(at + 1))
+internal inline fn Crew.duties_from(self, group: Size, day: Day) -> Duties {
+  (origin, at, bit) = (@origin(group), day.floor_div(word_days), day.floor_mod(word_days))
+  (rows, next) = (@words[origin + @stored(at)], @words[origin + @stored(at + 1)])
+  known_from = @known_from[group]
   Duties {
     day: Marks.of(k => bits_from(rows.day.words[k], next.day.words[k], bit)),
     night: Marks.of(k => bits_from(rows.night.words[k], next.night.words[k], bit)),
     offshore: Marks.of(k => bits_from(rows.offshore.words[k], next.offshore.words[k], bit)),
-    known: Marks.of(k => bits_between(group.known_from[k] - day, @days - day)),
+    known: Marks.of(k => bits_between(known_from[k] - day, @days - day)),
+  }
+}
+
+// Any sixteen people, with what it takes to find their days. A new one has the first person's words
+// in every lane.
+internal type Panel { origins: [Size; lanes], places: [Lane; lanes], known_from: [Day; lanes] }
+
+internal fn Panel.new() -> Panel {
+  Panel { origins: [1; lanes], places: [0; lanes], known_from: [0; lanes] }
+}
+
+internal inline fn Panel.seat(edit self, seat: Lane, crew: Crew, person: Size) {
+  @origins[seat] = crew.origin(person / lanes)
+  @places[seat] = person % lanes
+  @known_from[seat] = crew.known(person).from
+}
+
+// Returns each person's 64 days from a day of their own.
+internal inline fn Crew.gather(self, panel: Panel, days: [Day; lanes]) -> Duties {
+  simd.enable_gathers()
+  at = counts_of(k => panel.origins[k] + @stored(days[k] >> 6))
+  next = counts_of(k => panel.origins[k] + @stored((days[k] >> 6) + 1))
+  places = panel.places
+  Duties {
+    day: Marks.of(
+      k => bits_from(
+        @words[at[k]].day.words[places[k]],
+        @words[next[k]].day.words[places[k]],
+        days[k] & 63,
+      )
+    ),
+    night: Marks.of(
+      k => bits_from(
+        @words[at[k]].night.words[places[k]],
+        @words[next[k]].night.words[places[k]],
+        days[k] & 63,
+      )
+    ),
+    offshore: Marks.of(
+      k => bits_from(
+        @words[at[k]].offshore.words[places[k]],
+        @words[next[k]].offshore.words[places[k]],
+        days[k] & 63,
+      )
+    ),
+    known: Marks.of(k => bits_between(panel.known_from[k] - days[k], @days - days[k])),
   }
 }
 
@@ -149,6 +201,25 @@ internal fn SwapDays.hull(self) -> Stretch {
   if @second.is_empty() { @first } else { @first.hull(@second) }
 }
 
+// The days of sixteen swaps.
+internal type SwapLanes { bounds: [[Day; lanes]; 4] }
+
+internal fn SwapLanes.new() -> SwapLanes { SwapLanes { bounds: [[0; lanes]; 4] } }
+
+internal inline fn SwapLanes.set(edit self, lane: Lane, days: SwapDays) {
+  @bounds[0][lane] = days.first.from
+  @bounds[1][lane] = days.first.to
+  @bounds[2][lane] = days.second.from
+  @bounds[3][lane] = days.second.to
+}
+
+internal inline fn SwapLanes.masks_from(self, starts: [Day; lanes]) -> Marks {
+  Marks.of(k => {
+    bits_between(@bounds[0][k] - starts[k], @bounds[1][k] - starts[k])
+      | bits_between(@bounds[2][k] - starts[k], @bounds[3][k] - starts[k])
+  })
+}
+
 // Returns which of the 64 days from `start` are exchanged.
 internal inline fn SwapDays.mask_from(self, start: Int) -> u64 {
   claim every bit in 0..64 { has_bit(result, bit) == @has(start + bit) }
@@ -159,10 +230,11 @@ internal inline fn SwapDays.mask_from(self, start: Int) -> u64 {
 
 // Whether the person is known to have one of the duties on that day.
 internal spec fn Crew.is_on(self, person: Int, day: Int, duties: DutySet) -> Bool {
-  0 <= person / lanes < @groups.size
+  0 <= person / lanes < @known_from.size
     and person >= 0
     and day >= @known(person).from
-    and 0 <= day < @groups[person / lanes].words.size * word_days
+    and 0 <= day < @days
+    and 0 <= @origin(person / lanes) + day / word_days < @words.size
     and duties.has(@duty(person, day))
 }
 

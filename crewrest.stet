@@ -7,7 +7,7 @@ part checking, swaps, suggesting
 import time { Date }
 import ./crew { Crew, Side, SwapDays }
 import ./duty
-import ./judging { Candidate, Handover, Judge, first_unseen_risk, scan_handovers }
+import ./judging { Candidate, Handover, Judge, first_unseen_risk, is_risk, scan_handovers }
 import ./marks { Lane, lanes }
 import ./rule { Scan }
 import ./searching { TradeSearch, add_swaps }

@@ -1,9 +1,9 @@
 // Judges thousands of swaps at once. Rules with short windows are tested together, on a word of
 // days around each swap. The others are scanned, for just the people who might break them.
-import ./crew { Crew, Side, SwapDays }
-import ./marks { Counts, Duties, Marks, counts_of, each_lane, lanes, marked_lanes }
+import ./crew { Crew, Panel, Side, SwapDays, SwapLanes }
+import ./marks { Counts, counts_of, each_lane, lanes, marked_lanes }
 import ./rule { Breaches, Excerpts, Rule, Scan }
-import ./span { Stretch }
+import ./span { Day, Stretch }
 import ./sums { WindowSums }
 import ./word { bits_between, word_days }
 
@@ -96,9 +96,8 @@ internal simd fn Judge.each_short_breach(
   }
 
   if lead < 0 { return }
-  var excerpts = Excerpts { ours: Duties {}, theirs: Duties {}, swapped: Marks {} }
-  var owners = counts_of(_ => 0), starts = counts_of(_ => 0)
-  var our_first = counts_of(_ => 0), their_first = counts_of(_ => 0)
+  var people = Panel.new(), partners = Panel.new(), swapped = SwapLanes.new()
+  var owners = counts_of(_ => 0), starts: [Day; lanes] = [0; lanes]
   var next = 0, is_second = untested is :second_span, start = 0, is_continued = false
   while next < candidates.size {
     var count = 0
@@ -106,11 +105,9 @@ internal simd fn Judge.each_short_breach(
       each = candidates[next]
       days = if is_second { each.days.second } else { each.days.first }
       if not is_continued { start = max(days.from - lead, 0) }
-      excerpts.ours.set_word(count, @crew.word_from(each.person, start))
-      excerpts.theirs.set_word(count, @crew.word_from(each.partner, start))
-      excerpts.swapped.words[count] = each.days.mask_from(start)
-      our_first[count] = @crew.known(each.person).from
-      their_first[count] = @crew.known(each.partner).from
+      people.seat(count, @crew, each.person)
+      partners.seat(count, @crew, each.partner)
+      swapped.set(count, each.days)
       owners[count] = next
       starts[count] = start
       count += 1
@@ -125,10 +122,12 @@ internal simd fn Judge.each_short_breach(
       }
     }
 
-    excerpts.ours.known =
-      Marks.of(k => bits_between(our_first[k] - starts[k], @crew.days - starts[k]))
-    excerpts.theirs.known =
-      Marks.of(k => bits_between(their_first[k] - starts[k], @crew.days - starts[k]))
+    excerpts = Excerpts {
+      ours: @crew.gather(people, starts),
+      theirs: @crew.gather(partners, starts),
+      swapped: swapped.masks_from(starts),
+    }
+
     Breaches { last_days, first_days } = excerpts.breaches(@rules, edit @sums)
     each_lane(marked_lanes(last_days) & bits_between(0, count), lane => {
       // A window that begins before its excerpt has no first day marked.
@@ -171,6 +170,11 @@ simd fn Judge.refuse_long_breaches(
     scan_handovers(@crew, rule, at_risk[from..].first_items(lanes), edit @scan)
     @scan.each_marked_lane(lane => { verdicts[owners[from + lane]] = :breaks_a_rule })
   }
+}
+
+// Says whether any change on this side could break the rule.
+internal fn is_risk(crew: Crew, rule: Rule, side: Side) -> Bool {
+  gain(crew, rule, side, side.swapped.first) + gain(crew, rule, side, side.swapped.second) > 0
 }
 
 inline fn gain(crew: Crew, rule: Rule, side: Side, days: Stretch) -> i128 {
@@ -223,28 +227,24 @@ internal inline fn Handover.start(self, rule: Rule) -> Int { max(@days.from - ru
 internal simd fn scan_handovers(crew: Crew, rule: Rule, handovers: [Handover], edit scan: Scan) {
   require handovers.size <= lanes
 
-  var days = 0
-  for each in handovers {
-    days = max(days, rule.ends_around(each.days, crew.days).to - each.start(rule))
+  var takers = Panel.new(), givers = Panel.new(), swapped = SwapLanes.new()
+  var starts: [Day; lanes] = [0; lanes], longest = 0
+  for lane, each in handovers {
+    takers.seat(lane, crew, each.side.taker)
+    givers.seat(lane, crew, each.side.giver)
+
+    // The mask has both spans, since the other one may be in the same windows.
+    swapped.set(lane, each.side.swapped)
+    starts[lane] = each.start(rule)
+    longest = max(longest, rule.ends_around(each.days, crew.days).to - starts[lane])
   }
 
-  scan.mark_newly_broken(rule, days.ceil_div(word_days), offset => {
-    var before = Duties {}, after = Duties {}
-    for lane, each in handovers {
-      day = each.start(rule) + offset
-      own = crew.word_from(each.side.taker, day)
-      before.set_word(lane, own)
-      before.known.words[lane] =
-        bits_between(crew.known(each.side.taker).from - day, crew.days - day)
-
-      // The mask has both spans, since the other one may be in the same windows.
-      swapped = each.side.swapped.mask_from(day)
-      after.set_word(
-        lane,
-        if swapped == 0 { own } else { own.taking(crew.word_from(each.side.giver, day), swapped) },
-      )
-    }
-
-    (before, Duties { ..after, known: before.known })
+  scan.mark_newly_broken(rule, longest.ceil_div(word_days), offset => {
+    var days: [Day; lanes] = [0; lanes]
+    for k in 0..lanes { days[k] = starts[k] + offset }
+    before = crew.gather(takers, days)
+    mask = swapped.masks_from(days)
+    if marked_lanes(mask) == 0 { return (before, before) }
+    (before, before.taking(crew.gather(givers, days), mask))
   })
 }

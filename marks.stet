@@ -172,10 +172,14 @@ internal inline fn Duties.word(self, lane: Lane) -> Word {
   Word { day: @day.words[lane], night: @night.words[lane], offshore: @offshore.words[lane] }
 }
 
-internal inline fn Duties.set_word(edit self, lane: Lane, word: Word) {
-  @day.words[lane] = word.day
-  @night.words[lane] = word.night
-  @offshore.words[lane] = word.offshore
+// Returns these duties with the other's on the masked days.
+internal inline fn Duties.taking(self, other: Duties, days: Marks) -> Duties {
+  Duties {
+    day: @day.taking(other.day, days),
+    night: @night.taking(other.night, days),
+    offshore: @offshore.taking(other.offshore, days),
+    known: @known,
+  }
 }
 
 // Marks the known days whose duty is in the set.

@@ -34,7 +34,12 @@ test "just the known days of a set's duties are selected, even for rest" {
   set = DutySet.matching(duty => (bits >> Int(duty)) & 1 == 1)
 
   // Each of the eight duties is on its own day, and the days after them aren't known.
-  var duties = Duties { known: Marks.of(_ => 0xff) }
-  duties.set_word(3, Word { day: 0b1010_1010, night: 0b1100_1100, offshore: 0b1111_0000 })
+  duties = Duties {
+    day: Marks.of(_ => 0b1010_1010),
+    night: Marks.of(_ => 0b1100_1100),
+    offshore: Marks.of(_ => 0b1111_0000),
+    known: Marks.of(_ => 0xff),
+  }
+
   expect duties.select(Selector.of(set)).words[3] == u64(bits)
 }

@@ -21,8 +21,12 @@ pub Span is Shown {
   }
 }
 
+// A day that's counted from the roster's first. A window or a scan can reach past either end of the
+// roster, but only by a few times the length of the calendar.
+internal type Day = Int where -(1 << 30) <= it <= 1 << 30
+
 // The days in from..to, counted from the roster's first. It's empty unless from < to.
-internal data Stretch { from: Int, to: Int }
+internal data Stretch { from: Day, to: Day }
 
 internal const no_days: Stretch = Stretch { from: 0, to: 0 }
 

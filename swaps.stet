@@ -40,28 +40,34 @@ pub fn Roster.apply(edit self, swap: Swap) fails Problem {
 // is clean.
 pub fn Roster.check_swap(self, rules: [Rule], swap: Swap) -> Report fails Problem {
   candidate = @candidate(swap)
-  var report = Report { violations: [], unchecked: [] }, scan = Scan.new()
-  for side in candidate.sides() {
-    handover = Handover { side, days: candidate.days.hull() }
-    for each in rules {
-      scan_handovers(@crew, each, [handover], edit scan)
-      scan.each_run(handover.start(each), (_, ends) => {
-        report.violations.push(@violation(side, each, ends))
-      })
+  sides = candidate.sides()
+  handovers = [
+    Handover { side: sides[0], days: candidate.days.hull() },
+    Handover { side: sides[1], days: candidate.days.hull() },
+  ]
+  var scan = Scan.new(), found = List<Breach>()
+  for at, each in rules {
+    if not sides.any(side => is_risk(@crew, each, side)) { continue }
+    scan_handovers(@crew, each, handovers, edit scan)
+    scan.each_run(handovers[0].start(each), (lane, ends) => found.push(Breach {
+      lane,
+      rule: at,
+      ends,
+    }))
+  }
 
-      if first_unseen_risk(@crew, each, side) is some(from) {
-        window_ends =
-          @span_of(Stretch { from, to: each.unchecked_ends(@crew.known(side.taker)).to })
-        report.unchecked.push(Unchecked {
-          person: @people[side.taker],
-          rule: each.name,
-          window_ends,
-        })
-      }
+  found.sort_by(breach => breach.lane)
+  violations = found.map(breach => @violation(sides[breach.lane], rules[breach.rule], breach.ends))
+  var unchecked = List<Unchecked>()
+  for side in sides {
+    for each in rules {
+      from = first_unseen_risk(@crew, each, side) else continue
+      window_ends = @span_of(Stretch { from, to: each.unchecked_ends(@crew.known(side.taker)).to })
+      unchecked.push(Unchecked { person: @people[side.taker], rule: each.name, window_ends })
     }
   }
 
-  report
+  Report { violations, unchecked }
 }
 
 // Judges each swap by itself, against the roster as it stands. `check_swap` gives the reasons.
