@@ -18,9 +18,11 @@ internal type Crew {
   row_words: Day,
   words: List<Rows>,
   known_from: List<[Day; lanes]>,
-}
+} where days >= 1, row_words == days.ceil_div(word_days)
 
 internal fn Crew.new(days: Day) -> Crew {
+  require days >= 1
+
   Crew { days, size: 0, row_words: days.ceil_div(word_days), words: [Rows {}], known_from: [] }
 }
 

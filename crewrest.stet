@@ -7,7 +7,7 @@ part checking, swaps, suggesting
 import time { Date }
 import ./crew { Crew, Side, SwapDays }
 import ./duty
-import ./judging { Candidate, Handover, Judge, first_unseen_risk, is_risk, scan_handovers }
+import ./judging { Candidate, Handover, Judge, Scratch, first_unseen_risk, is_risk, scan_handovers }
 import ./marks { Lane, lanes }
 import ./rule { Scan }
 import ./searching { TradeSearch, add_swaps }
@@ -58,7 +58,7 @@ pub type Roster {
   crew: Crew,
   people: List<Text>,
   positions: Map<Text, Size>,
-}
+} where crew.days == span.size()
 
 pub fn Roster.new(days: Span) -> Roster {
   Roster { span: days, crew: Crew.new(days.size()), people: [], positions: Map() }

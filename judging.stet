@@ -24,56 +24,126 @@ internal inline fn Candidate.sides(self) -> [Side; 2] {
 // Which of each candidate's spans have short windows that still need testing.
 internal type Untested = both_spans | second_span
 
-// `headroom` has a list for each rule. For a long window, it says how much weight each person could
-// gain on the days that may change, and be sure to keep the rule.
+// What each person in a group can take without a closer look at the long windows. For each long
+// rule in order, `weights` is what they could gain on the days that may change, and be sure to keep
+// it. No swap of up to `days` days can gain more than that.
+data Headroom { weights: List<Counts>, days: Counts }
+
 internal type Judge {
   crew: read Crew,
   rules: [Rule],
-  headroom: List<List<Counts>>,
-  scan: Scan,
-  sums: WindowSums,
+  headroom: List<Headroom>,  // It has one for each group, or none at all.
 }
+
+// The room that a judge works in.
+internal type Scratch { scan: Scan, sums: WindowSums }
+
+internal fn Scratch.new() -> Scratch { Scratch { scan: Scan.new(), sums: WindowSums.new() } }
 
 // Gets ready for about that many candidates, whose days are all within `changed`.
 internal fn Judge.new(crew: Crew, rules: [Rule], changed: Stretch, candidates: Int) -> Judge {
-  var scan = Scan.new()
-  headroom = rules.map(rule => headroom_for(crew, rule, changed, candidates, edit scan))
-  Judge { crew, rules, headroom, scan, sums: WindowSums.new() }
-}
-
-// It takes a scan of the whole crew, so with only a few candidates, it gives everyone none.
-simd fn headroom_for(
-  crew: Crew,
-  rule: Rule,
-  changed: Stretch,
-  candidates: Int,
-  edit scan: Scan,
-) -> List<Counts> {
-  if rule.is_short() { return [] }
-  ends = rule.ends_around(changed, crew.days)
-  if crew.size * (ends.size() + rule.window) > 8 * candidates * rule.window {
-    return List.filled(crew.group_count(), counts_of(_ => 0))
+  // Headroom takes a scan of the whole crew, which only pays if it saves scanning many candidates.
+  var for_crew = 0, for_each = 0
+  for rule in rules {
+    if rule.is_short() { continue }
+    for_crew += rule.ends_around(changed, crew.days).size() + rule.window
+    for_each += 8 * rule.window
   }
 
-  List.filled_by(
-    crew.group_count(),
-    group => scan.headroom(rule, ends, day => crew.duties_from(group, day)),
-  )
+  var headroom = List<Headroom>()
+  if i128(crew.size) * for_crew < i128(candidates) * for_each {
+    var scan = Scan.new()
+    headroom = List.filled_by(
+      crew.group_count(),
+      group => headroom_of(crew, group, rules, changed, edit scan),
+    )
+  }
+
+  Judge { crew, rules, headroom }
+}
+
+simd fn headroom_of(
+  crew: Crew,
+  group: Size,
+  rules: [Rule],
+  changed: Stretch,
+  edit scan: Scan,
+) -> Headroom {
+  var weights = List<Counts>(), days = counts_of(_ => Int.max_value())
+  for rule in rules {
+    if rule.is_short() { continue }
+    room =
+      scan.headroom(rule, rule.ends_around(changed, crew.days), day => crew.duties_from(group, day))
+    weights.push(room)
+    heaviest = rule.heaviest()
+    for k in 0..lanes {
+      days[k] = min(days[k], if heaviest == 1 { room[k] } else { room[k] / heaviest })
+    }
+  }
+
+  Headroom { weights, days }
+}
+
+inline fn Judge.safe_days(self, person: Size) -> Int {
+  if @headroom.is_empty() { 0 } else { @headroom[person / lanes].days[person % lanes] }
+}
+
+inline fn Judge.safe_weight(self, person: Size, long_rule: Size) -> Int {
+  if @headroom.is_empty() {
+    0
+  } else {
+    @headroom[person / lanes].weights[long_rule][person % lanes]
+  }
 }
 
 internal fn Judge.verdicts(
-  edit self,
+  self,
   candidates: [Candidate],
   untested: Untested,
+  edit scratch: Scratch,
 ) -> List<Verdict> {
   var verdicts = List.filled(candidates.size, Verdict.legal)
-  @each_short_breach(candidates, untested, (at, _) => { verdicts[at] = :breaks_a_rule })
-  for at, rule in @rules {
-    if not rule.is_short() { @refuse_long_breaches(at, candidates, edit verdicts) }
+  @each_short_breach(candidates, untested, edit scratch, (at, _) => {
+    verdicts[at] = :breaks_a_rule
+  })
+
+  // Few of those that are left need more. They're picked out with no branch, since it would be hard
+  // to predict.
+  longest = @rules.max_by(rule => rule.window) else return verdicts
+  var heavy = List.filled(candidates.size + 1, Size(0)), heavy_count = 0
+  var early = List.filled(candidates.size + 1, Size(0)), early_count = 0
+  for at, each in candidates {
+    is_left = verdicts[at] is :legal
+    days = each.days.first.size() + each.days.second.size()
+    heavy[heavy_count] = at
+    heavy_count += Int(is_left & (days > min(@safe_days(each.person), @safe_days(each.partner))))
+
+    newer = max(@crew.known(each.person).from, @crew.known(each.partner).from)
+    early[early_count] = at
+    early_count += Int(is_left & (each.days.hull().from < newer + longest.window - 1))
   }
 
-  @mark_unchecked(candidates, edit verdicts)
+  for at in early[..early_count] {
+    if @is_unchecked(candidates[at]) { verdicts[at] = :unchecked }
+  }
+
+  @refuse_long_breaches(candidates, heavy[..heavy_count], edit scratch.scan, edit verdicts)
   verdicts
+}
+
+fn Judge.is_unchecked(self, candidate: Candidate) -> Bool {
+  first = candidate.days.hull().from
+  for side in candidate.sides() {
+    known = @crew.known(side.taker)
+    for rule in @rules {
+      if first < rule.unchecked_ends(known).to
+          and first_unseen_risk(@crew, rule, side) is not none {
+        return true
+      }
+    }
+  }
+
+  false
 }
 
 // Of some broken windows, the last day of the earliest and the first day of the latest. Another
@@ -83,9 +153,10 @@ internal data Broken { earliest_end: Int, latest_start: Int }
 // Cuts out the days around the candidates' spans, and tests the rules with short windows on them.
 // It visits each excerpt that has a breach, with its candidate's position.
 internal simd fn Judge.each_short_breach(
-  edit self,
+  self,
   candidates: [Candidate],
   untested: Untested,
+  edit scratch: Scratch,
   visit: fn(Size, Broken),
 ) {
   var lead = -1, end = 0
@@ -128,7 +199,7 @@ internal simd fn Judge.each_short_breach(
       swapped: swapped.masks_from(starts),
     }
 
-    Breaches { last_days, first_days } = excerpts.breaches(@rules, edit @sums)
+    Breaches { last_days, first_days } = excerpts.breaches(@rules, edit scratch.sums)
     each_lane(marked_lanes(last_days) & bits_between(0, count), lane => {
       // A window that begins before its excerpt has no first day marked.
       firsts = first_days.words[lane]
@@ -140,35 +211,43 @@ internal simd fn Judge.each_short_breach(
   }
 }
 
-// Scans just the sides of the candidates that gain more than the taker's headroom.
+// Tests the long windows of the candidates at some positions. It scans just the sides that gain
+// more than the taker's headroom.
 simd fn Judge.refuse_long_breaches(
-  edit self,
-  position: Size,
+  self,
   candidates: [Candidate],
+  positions: [Size],
+  edit scan: Scan,
   edit verdicts: [Verdict],
 ) {
-  (rule, headroom) = (@rules[position], @headroom[position][..])
-  var at_risk = List<Handover>(), owners = List<Size>()
-  heaviest = rule.heaviest()
-  for at, each in candidates {
-    SwapDays { first, second } = each.days
-    most = min(first.size() + second.size(), rule.window) * heaviest
-    for side in each.sides() {
-      room = headroom[side.taker / lanes][side.taker % lanes]
-      if most <= room or verdicts[at] is :breaks_a_rule { continue }
-      spans = [(first, gain(@crew, rule, side, first)), (second, gain(@crew, rule, side, second))]
-      if spans[0].1 + spans[1].1 <= room { continue }
-      for (days, gained) in spans {
-        if gained == 0 { continue }
-        at_risk.push(Handover { side, days })
-        owners.push(at)
+  var at_risk = List<Handover>(), owners = List<Size>(), long_rule = 0
+  for rule in @rules {
+    if rule.is_short() { continue }
+    at_risk.clear()
+    owners.clear()
+    for at in positions {
+      if verdicts[at] is :breaks_a_rule { continue }
+      SwapDays { first, second } = candidates[at].days
+      most = min(first.size() + second.size(), rule.window) * rule.heaviest()
+      for side in candidates[at].sides() {
+        room = @safe_weight(side.taker, long_rule)
+        if most <= room { continue }
+        spans = [(first, gain(@crew, rule, side, first)), (second, gain(@crew, rule, side, second))]
+        if spans[0].1 + spans[1].1 <= room { continue }
+        for (days, gained) in spans {
+          if gained == 0 { continue }
+          at_risk.push(Handover { side, days })
+          owners.push(at)
+        }
       }
     }
-  }
 
-  for from in 0..at_risk.size by lanes {
-    scan_handovers(@crew, rule, at_risk[from..].first_items(lanes), edit @scan)
-    @scan.each_marked_lane(lane => { verdicts[owners[from + lane]] = :breaks_a_rule })
+    for from in 0..at_risk.size by lanes {
+      scan_handovers(@crew, rule, at_risk[from..].first_items(lanes), edit scan)
+      scan.each_marked_lane(lane => { verdicts[owners[from + lane]] = :breaks_a_rule })
+    }
+
+    long_rule += 1
   }
 }
 
@@ -184,20 +263,6 @@ inline fn gain(crew: Crew, rule: Rule, side: Side, days: Stretch) -> i128 {
   })
 
   total
-}
-
-fn Judge.mark_unchecked(self, candidates: [Candidate], edit verdicts: [Verdict]) {
-  longest = @rules.max_by(rule => rule.window) else return
-  for at, each in candidates {
-    if verdicts[at] is :breaks_a_rule { continue }
-    first = each.days.hull().from
-    for side in each.sides() {
-      if first >= longest.unchecked_ends(@crew.known(side.taker)).to { continue }
-      if @rules.any(rule => first_unseen_risk(@crew, rule, side) is not none) {
-        verdicts[at] = :unchecked
-      }
-    }
-  }
 }
 
 // Returns the first day on which taking the giver's duty is a risk to an unchecked window.

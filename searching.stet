@@ -1,6 +1,6 @@
 // Finds the candidates for a person's days, a group of partners at a time.
 import ./crew { Crew, SwapDays }
-import ./judging { Candidate, Judge }
+import ./judging { Candidate, Judge, Scratch }
 import ./marks { Counts, MarkDetector, Marks, counts_of, each_lane, lanes, marked_lanes }
 import ./span { Stretch, no_days }
 import ./sums { RollingSums }
@@ -59,7 +59,8 @@ internal fn TradeSearch.new(
 internal simd fn TradeSearch.add_trades(
   edit self,
   group: Size,
-  edit judge: Judge,
+  judge: Judge,
+  edit scratch: Scratch,
   edit candidates: List<Candidate>,
 ) -> Int {
   size = @first.size()
@@ -69,7 +70,7 @@ internal simd fn TradeSearch.add_trades(
 
   // A window that the first span breaks stays broken, unless the second span has one of its days.
   var hopeful = [@period; lanes]
-  judge.each_short_breach(@halves, :both_spans, (at, broken) => {
+  judge.each_short_breach(@halves, :both_spans, edit scratch, (at, broken) => {
     edit last_days = hopeful[@halves[at].partner % lanes]
     last_days =
       last_days.overlap(Stretch { from: broken.latest_start, to: broken.earliest_end + size })

@@ -15,8 +15,9 @@ pub fn Roster.find_swaps(self, rules: [Rule], name: Str, days: Span) -> Suggesti
   }
 
   var found = Suggestions { legal: [], unchecked: [], refused: 0 }
-  var judge = Judge.new(@crew, rules, first, candidates.size)
-  found.add(candidates, judge.verdicts(candidates, :both_spans), each => {
+  judge = Judge.new(@crew, rules, first, candidates.size)
+  var scratch = Scratch.new()
+  found.add(candidates, judge.verdicts(candidates, :both_spans, edit scratch), each => {
     Swap { person: name, partner: @people[each.partner], days }
   })
 
@@ -38,12 +39,12 @@ pub fn Roster.find_trades(self, rules: [Rule], name: Str, days: Span, within: Sp
   })
 
   var search = TradeSearch.new(@crew, person, first, period)
-  var judge = Judge.new(@crew, rules, first.hull(period), @crew.size * spans.size / 8)
-  var candidates = List<Candidate>()
+  judge = Judge.new(@crew, rules, first.hull(period), @crew.size * spans.size / 8)
+  var candidates = List<Candidate>(), scratch = Scratch.new()
   for group in 0..@crew.group_count() {
-    found.refused += search.add_trades(group, edit judge, edit candidates)
+    found.refused += search.add_trades(group, judge, edit scratch, edit candidates)
     if candidates.size < 256 and group + 1 < @crew.group_count() { continue }
-    found.add(candidates, judge.verdicts(candidates, :second_span), each => {
+    found.add(candidates, judge.verdicts(candidates, :second_span, edit scratch), each => {
       in_return = spans[each.days.second.from - period.from]
       Swap { person: name, partner: @people[each.partner], days, in_return }
     })

@@ -76,6 +76,6 @@ pub fn Roster.judge_swaps(self, rules: [Rule], swaps: [Swap]) -> List<Verdict> f
   var changed = Stretch { from: @crew.days, to: 0 }
   for each in candidates { changed = changed.hull(each.days.hull()) }
 
-  var judge = Judge.new(@crew, rules, changed, candidates.size)
-  judge.verdicts(candidates, :both_spans)
+  var scratch = Scratch.new()
+  Judge.new(@crew, rules, changed, candidates.size).verdicts(candidates, :both_spans, edit scratch)
 }
