@@ -87,12 +87,12 @@ fn Roster.violation(self, side: Side, broken: Rule, ends: Stretch) -> Violation 
   period = broken.reach(ends).overlap(@crew.known(side.taker))
   days = @crew.runs(side, broken.counted.set, broken.blamed(ends).overlap(period))
     .map(run => @span_of(run))
-  Violation { person: @people[side.taker], rule: broken.name, period: @span_of(period), days }
+  Violation { person: @people.texts[side.taker], rule: broken.name, period: @span_of(period), days }
 }
 
 fn Roster.unchecked(self, rules: [Rule], wanted: Stretch) -> List<Unchecked> {
   var found = List<Unchecked>()
-  for person, name in @people {
+  for person, name in @people.texts {
     for each in rules {
       ends = each.unchecked_ends(@crew.known(person)).overlap(wanted)
       if ends.is_empty() { continue }

@@ -9,9 +9,10 @@ import ./crew { Crew, Side, SwapDays }
 import ./duty
 import ./judging { Candidate, Handover, Judge, Scratch, first_unseen_risk, is_risk, scan_handovers }
 import ./marks { Lane, lanes }
+import ./names { Names }
 import ./rule { Scan }
 import ./searching { TradeSearch, add_swaps }
-import ./span { Stretch, no_days }
+import ./span { Months, Stretch, no_days }
 import ./word { Word, word_days }
 
 pub type Duty = duty.Duty
@@ -53,15 +54,11 @@ pub Problem is Shown {
 }
 
 // A crew's duties over a span of days, both those already worked and those planned.
-pub type Roster {
-  pub readonly span: Span,
-  crew: Crew,
-  people: List<Text>,
-  positions: Map<Text, Size>,
-} where crew.days == span.size()
+pub type Roster { pub readonly span: Span, crew: Crew, people: Names, months: Months }
+  where crew.days == span.size()
 
 pub fn Roster.new(days: Span) -> Roster {
-  Roster { span: days, crew: Crew.new(days.size()), people: [], positions: Map() }
+  Roster { span: days, crew: Crew.new(days.size()), people: Names.new(), months: Months.of(days) }
 }
 
 // Adds someone who rests until they're given duties. If you don't know what they did at the start
@@ -69,15 +66,14 @@ pub fn Roster.new(days: Span) -> Roster {
 pub fn Roster.add(edit self, name: Str, known_from: Date? = none) fails Problem {
   claim if fails { identical(self, old self) }
 
-  if @positions.has(name) { fail :duplicate_person(name) }
+  if @people.position(name) is not none { fail :duplicate_person(name) }
   first = @day_of(known_from else @span.first)
-  @positions[name] = @people.size
-  @people.push(name)
+  @people.add(name)
   @crew.add(first)
 }
 
 // Returns the crew's names, in the order that they were added.
-pub fn Roster.names(self) -> List<Text> { @people }
+pub fn Roster.names(self) -> List<Text> { @people.texts }
 
 // Gives someone the same duty on each of the days, in place of what they had.
 pub fn Roster.assign(edit self, name: Str, days: Span, new_duty: Duty) fails Problem {
@@ -139,21 +135,25 @@ spec fn Roster.heads(self, day: Int, duties: DutySet) -> Int {
   @crew.heads(@crew.size, day, duties)
 }
 
-fn Roster.position_of(self, name: Str) -> Size fails Problem {
-  @positions.get(name) else fail :unknown_person(name)
+inline fn Roster.position_of(self, name: Str) -> Size fails Problem {
+  @people.position(name) else fail :unknown_person(name)
 }
 
-fn Roster.day_of(self, date: Date) -> Int fails Problem { @stretch_of(Span.day(date)).from }
-
-fn Roster.stretch_of(self, days: Span) -> Stretch fails Problem {
-  if days.first < @span.first or days.last > @span.last { fail :outside_roster(days) }
-  from = days.first.day_number() - @span.first.day_number()
-  Stretch { from, to: from + days.size() }
+fn Roster.day_of(self, date: Date) -> Int fails Problem {
+  if not @span.has(date) { fail :outside_roster(Span.day(date)) }
+  date.day_number() - @span.first.day_number()
 }
 
-fn Roster.known_stretch(self, at: Size, days: Span) -> Stretch fails Problem {
+inline fn Roster.stretch_of(self, days: Span) -> Stretch fails Problem {
+  from = @months.day(days.first) else fail :outside_roster(days)
+  last = @months.day(days.last) else fail :outside_roster(days)
+  if from < 0 or last >= @crew.days { fail :outside_roster(days) }
+  Stretch { from, to: last + 1 }
+}
+
+inline fn Roster.known_stretch(self, at: Size, days: Span) -> Stretch fails Problem {
   stretch = @stretch_of(days)
-  if stretch.from < @crew.known(at).from { fail :before_history(@people[at], days) }
+  if stretch.from < @crew.known(at).from { fail :before_history(@people.texts[at], days) }
   stretch
 }
 

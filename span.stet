@@ -42,6 +42,25 @@ internal fn Stretch.hull(self, other: Stretch) -> Stretch {
   Stretch { from: min(@from, other.from), to: max(@to, other.to) }
 }
 
+// Turns dates into a roster's days, by looking up the day on which each month starts. That's quicker
+// than working out a day number.
+internal type Months { first_year: Int, starts: List<Day> }
+
+// Covers the whole of each year that the span has a day of.
+internal fn Months.of(span: Span) -> Months {
+  origin = span.first.day_number()
+  starts = List.filled_by(12 * (span.last.year - span.first.year + 1), at => {
+    Day(Date { year: span.first.year + at / 12, month: at % 12 + 1, day: 1 }.day_number() - origin)
+  })
+
+  Months { first_year: span.first.year, starts }
+}
+
+internal inline fn Months.day(self, date: Date) -> Int? {
+  start = try @starts.get(12 * (date.year - @first_year) + date.month - 1)
+  start + date.day - 1
+}
+
 // Adds the runs of set bits in a word whose lowest bit is `first_day`. A run that goes on from the
 // word before is joined to it.
 internal fn push_runs(edit runs: List<Stretch>, word: u64, first_day: Int) {

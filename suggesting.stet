@@ -18,7 +18,7 @@ pub fn Roster.find_swaps(self, rules: [Rule], name: Str, days: Span) -> Suggesti
   judge = Judge.new(@crew, rules, first, candidates.size)
   var scratch = Scratch.new()
   found.add(candidates, judge.verdicts(candidates, :both_spans, edit scratch), each => {
-    Swap { person: name, partner: @people[each.partner], days }
+    Swap { person: name, partner: @people.texts[each.partner], days }
   })
 
   found
@@ -46,7 +46,7 @@ pub fn Roster.find_trades(self, rules: [Rule], name: Str, days: Span, within: Sp
     if candidates.size < 256 and group + 1 < @crew.group_count() { continue }
     found.add(candidates, judge.verdicts(candidates, :second_span, edit scratch), each => {
       in_return = spans[each.days.second.from - period.from]
-      Swap { person: name, partner: @people[each.partner], days, in_return }
+      Swap { person: name, partner: @people.texts[each.partner], days, in_return }
     })
 
     candidates.clear()

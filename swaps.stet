@@ -12,7 +12,7 @@ pub Swap is Shown {
   }
 }
 
-fn Roster.candidate(self, swap: Swap) -> Candidate fails Problem {
+inline fn Roster.candidate(self, swap: Swap) -> Candidate fails Problem {
   person = @position_of(swap.person)
   partner = @position_of(swap.partner)
   if person == partner { fail :swap_with_self(swap.person) }
@@ -63,7 +63,7 @@ pub fn Roster.check_swap(self, rules: [Rule], swap: Swap) -> Report fails Proble
     for each in rules {
       from = first_unseen_risk(@crew, each, side) else continue
       window_ends = @span_of(Stretch { from, to: each.unchecked_ends(@crew.known(side.taker)).to })
-      unchecked.push(Unchecked { person: @people[side.taker], rule: each.name, window_ends })
+      unchecked.push(Unchecked { person: @people.texts[side.taker], rule: each.name, window_ends })
     }
   }
 

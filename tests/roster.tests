@@ -63,3 +63,21 @@ test "a problem reads as a sentence" {
   expect "{Problem.before_history("Bo", days(0, 0))}"
     == "the known history of Bo doesn't cover 2027-01-01"
 }
+
+test "every date is its own day, through leap years and centuries" {
+  first = Date { year: each(0, 1899, 1999, 9996), month: 3, day: 17 }
+  dates = first.through(Date { year: first.year + 3, month: 2, day: 9 })
+  var roster = Roster.new(Span { first, last: dates[dates.size - 1] })
+  roster.add("Ann")
+  roster.write("Ann", first, "dnbODNB".repeat(dates.size)[..dates.size])
+  for at, day in dates { expect roster.duty_on("Ann", day) == Duty.all[1 + at % 7] }
+
+  for outside in [
+    first.plus_days(-1),
+    first.plus_days(dates.size),
+    first.plus_days(-400),
+    first.plus_days(2000),
+  ] {
+    if outside is some(day) { expect roster.duty_on("Ann", day) fails :outside_roster(_) }
+  }
+}
