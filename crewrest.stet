@@ -10,6 +10,7 @@ import ./duty
 import ./judging { Candidate, Handover, Judge, Scratch, first_unseen_risk, is_risk, scan_handovers }
 import ./marks { Lane, lanes }
 import ./names { Names }
+import ./pattern { Pattern }
 import ./rule { Scan }
 import ./searching { TradeSearch, add_swaps }
 import ./span { Months, Stretch, no_days }
@@ -89,17 +90,11 @@ pub fn Roster.write(edit self, name: Str, first: Date, pattern: Str) fails Probl
   claim if fails { identical(self, old self) }
 
   at = @position_of(name)
-  duties = pattern.char_list().map(symbol => {
-    Duty.from_symbol(symbol) else fail Problem.unknown_symbol(symbol)
-  })
-
-  if duties.is_empty() { return }
-  last = first.plus_days(duties.size - 1) else fail :outside_roster(Span.day(first))
+  duties = Pattern.parse(pattern) catch e { fail :unknown_symbol(e.symbol) }
+  if pattern.is_empty() { return }
+  last = first.plus_days(pattern.size - 1) else fail :outside_roster(Span.day(first))
   known = @known_stretch(at, Span { first, last })
-  for offset, each in duties {
-    day = known.from + offset
-    @crew.write(at, Stretch { from: day, to: day + 1 }, _ => Word.of(each))
-  }
+  @crew.write(at, known, word => duties.word_from(word * word_days - known.from))
 }
 
 // Returns someone's duties on the days, in the form that `write` reads.

@@ -42,8 +42,8 @@ internal fn Stretch.hull(self, other: Stretch) -> Stretch {
   Stretch { from: min(@from, other.from), to: max(@to, other.to) }
 }
 
-// Turns dates into a roster's days, by looking up the day on which each month starts. That's quicker
-// than working out a day number.
+// Turns dates into a roster's days, by looking up the day on which each month starts. That's
+// quicker than working out a day number.
 internal type Months { first_year: Int, starts: List<Day> }
 
 // Covers the whole of each year that the span has a day of.

@@ -81,3 +81,23 @@ test "every date is its own day, through leap years and centuries" {
     if outside is some(day) { expect roster.duty_on("Ann", day) fails :outside_roster(_) }
   }
 }
+
+test "writing patterns agrees with a plain list" (changes: List<(u8, List<Duty>, u8)>) {
+  var roster = Roster.new(days(0, 511)), plain = List.filled(512, Duty.rest.symbol)
+  roster.add("Ann")
+  for (first, duties, size) in changes {
+    if duties.is_empty() { continue }
+    symbols = List.filled_by(size, at => duties[at % duties.size].symbol)
+    roster.write("Ann", date(first), Text.from_chars(symbols))
+    for at, symbol in symbols { plain[Int(first) + at] = symbol }
+  }
+
+  expect roster.pattern("Ann", roster.span).char_list() == plain
+}
+
+test "the first unknown symbol is named, wherever it falls in the words" {
+  var roster = roster_of([("Ann", "...")])
+  before = "d".repeat(each(0, 62, 63, 64, 130))
+  symbol = each('x', 'ø', '⚓')
+  expect roster.write("Ann", date(0), "{before}{symbol}n?") fails :unknown_symbol(symbol)
+}
