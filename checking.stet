@@ -92,7 +92,9 @@ fn Roster.violation(self, side: Side, broken: Rule, ends: Stretch) -> Violation 
 
 fn Roster.unchecked(self, rules: [Rule], wanted: Stretch) -> List<Unchecked> {
   var found = List<Unchecked>()
+  longest = rules.max_by(each => each.window) else return found
   for person, name in @people.texts {
+    if longest.unchecked_ends(@crew.known(person)).to <= wanted.from { continue }
     for each in rules {
       ends = each.unchecked_ends(@crew.known(person)).overlap(wanted)
       if ends.is_empty() { continue }
