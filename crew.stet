@@ -1,8 +1,7 @@
 // Everyone's bit rows, from the roster's first day to its last. People are kept in groups that fill
 // the lanes, so a group's days are read as whole vectors.
-import cpu/simd
 import ./duty { Duty, DutySet }
-import ./marks { Duties, Lane, Marks, counts_of, lanes }
+import ./marks { Duties, Lane, Marks, lanes }
 import ./span { Day, Stretch, no_days, push_runs }
 import ./word { Word, bits_between, bits_from, word_days }
 
@@ -58,16 +57,19 @@ inline fn Rows.word(self, lane: Lane) -> Word {
   Word { day: @day.words[lane], night: @night.words[lane], offshore: @offshore.words[lane] }
 }
 
+inline fn Rows.set_word(edit self, lane: Lane, word: Word) {
+  @day.words[lane] = word.day
+  @night.words[lane] = word.night
+  @offshore.words[lane] = word.offshore
+}
+
 // Returns a word of someone's rows.
 internal inline fn Crew.word(self, person: Size, at: Size) -> Word {
   @words[@origin(person / lanes) + at].word(person % lanes)
 }
 
 internal inline fn Crew.set_word(edit self, person: Size, at: Size, word: Word) {
-  edit rows = @words[@origin(person / lanes) + at]
-  rows.day.words[person % lanes] = word.day
-  rows.night.words[person % lanes] = word.night
-  rows.offshore.words[person % lanes] = word.offshore
+  @words[@origin(person / lanes) + at].set_word(person % lanes, word)
 }
 
 internal inline fn Crew.duty(self, person: Size, day: Size) -> Duty {
@@ -94,49 +96,30 @@ internal inline fn Crew.duties_from(self, group: Size, day: Day) -> Duties {
   }
 }
 
-// Any sixteen people, with what it takes to find their days. A new one has the first person's words
-// in every lane.
-internal type Panel { origins: [Size; lanes], places: [Lane; lanes], known_from: [Day; lanes] }
+// Gathers 64 days for each of any sixteen people, from a day of their own. It copies the two words
+// that those days fall in, so that all the lanes can then be shifted at once.
+internal type Gathered { rows: Rows, next: Rows, known_from: [Day; lanes] }
 
-internal fn Panel.new() -> Panel {
-  Panel { origins: [1; lanes], places: [0; lanes], known_from: [0; lanes] }
+internal fn Gathered.new() -> Gathered {
+  Gathered { rows: Rows {}, next: Rows {}, known_from: [0; lanes] }
 }
 
-internal inline fn Panel.seat(edit self, seat: Lane, crew: Crew, person: Size) {
-  @origins[seat] = crew.origin(person / lanes)
-  @places[seat] = person % lanes
-  @known_from[seat] = crew.known(person).from
+internal inline fn Gathered.set(edit self, lane: Lane, crew: Crew, person: Size, day: Day) {
+  (origin, at) = (crew.origin(person / lanes), day.floor_div(word_days))
+  @rows.set_word(lane, crew.words[origin + crew.stored(at)].word(person % lanes))
+  @next.set_word(lane, crew.words[origin + crew.stored(at + 1)].word(person % lanes))
+  @known_from[lane] = crew.known(person).from
 }
 
-// Returns each person's 64 days from a day of their own.
-internal inline fn Crew.gather(self, panel: Panel, days: [Day; lanes]) -> Duties {
-  simd.enable_gathers()
-  at = counts_of(k => panel.origins[k] + @stored(days[k] >> 6))
-  next = counts_of(k => panel.origins[k] + @stored((days[k] >> 6) + 1))
-  places = panel.places
+// `days` has the day that each lane was set from.
+internal inline fn Gathered.duties(self, crew: Crew, days: [Day; lanes]) -> Duties {
   Duties {
-    day: Marks.of(
-      k => bits_from(
-        @words[at[k]].day.words[places[k]],
-        @words[next[k]].day.words[places[k]],
-        days[k] & 63,
-      )
-    ),
-    night: Marks.of(
-      k => bits_from(
-        @words[at[k]].night.words[places[k]],
-        @words[next[k]].night.words[places[k]],
-        days[k] & 63,
-      )
-    ),
+    day: Marks.of(k => bits_from(@rows.day.words[k], @next.day.words[k], days[k] & 63)),
+    night: Marks.of(k => bits_from(@rows.night.words[k], @next.night.words[k], days[k] & 63)),
     offshore: Marks.of(
-      k => bits_from(
-        @words[at[k]].offshore.words[places[k]],
-        @words[next[k]].offshore.words[places[k]],
-        days[k] & 63,
-      )
+      k => bits_from(@rows.offshore.words[k], @next.offshore.words[k], days[k] & 63)
     ),
-    known: Marks.of(k => bits_between(panel.known_from[k] - days[k], @days - days[k])),
+    known: Marks.of(k => bits_between(@known_from[k] - days[k], crew.days - days[k])),
   }
 }
 

@@ -1,6 +1,6 @@
 // Judges thousands of swaps at once. Rules with short windows are tested together, on a word of
 // days around each swap. The others are scanned, for just the people who might break them.
-import ./crew { Crew, Panel, Side, SwapDays, SwapLanes }
+import ./crew { Crew, Gathered, Side, SwapDays, SwapLanes }
 import ./marks { Counts, counts_of, each_lane, lanes, marked_lanes }
 import ./rule { Breaches, Excerpts, Rule, Scan }
 import ./span { Day, Stretch }
@@ -167,7 +167,7 @@ internal simd fn Judge.each_short_breach(
   }
 
   if lead < 0 { return }
-  var people = Panel.new(), partners = Panel.new(), swapped = SwapLanes.new()
+  var people = Gathered.new(), partners = Gathered.new(), swapped = SwapLanes.new()
   var owners = counts_of(_ => 0), starts: [Day; lanes] = [0; lanes]
   var next = 0, is_second = untested is :second_span, start = 0, is_continued = false
   while next < candidates.size {
@@ -176,8 +176,8 @@ internal simd fn Judge.each_short_breach(
       each = candidates[next]
       days = if is_second { each.days.second } else { each.days.first }
       if not is_continued { start = max(days.from - lead, 0) }
-      people.seat(count, @crew, each.person)
-      partners.seat(count, @crew, each.partner)
+      people.set(count, @crew, each.person, start)
+      partners.set(count, @crew, each.partner, start)
       swapped.set(count, each.days)
       owners[count] = next
       starts[count] = start
@@ -194,8 +194,8 @@ internal simd fn Judge.each_short_breach(
     }
 
     excerpts = Excerpts {
-      ours: @crew.gather(people, starts),
-      theirs: @crew.gather(partners, starts),
+      ours: people.duties(@crew, starts),
+      theirs: partners.duties(@crew, starts),
       swapped: swapped.masks_from(starts),
     }
 
@@ -292,12 +292,9 @@ internal inline fn Handover.start(self, rule: Rule) -> Int { max(@days.from - ru
 internal simd fn scan_handovers(crew: Crew, rule: Rule, handovers: [Handover], edit scan: Scan) {
   require handovers.size <= lanes
 
-  var takers = Panel.new(), givers = Panel.new(), swapped = SwapLanes.new()
+  var takers = Gathered.new(), givers = Gathered.new(), swapped = SwapLanes.new()
   var starts: [Day; lanes] = [0; lanes], longest = 0
   for lane, each in handovers {
-    takers.seat(lane, crew, each.side.taker)
-    givers.seat(lane, crew, each.side.giver)
-
     // The mask has both spans, since the other one may be in the same windows.
     swapped.set(lane, each.side.swapped)
     starts[lane] = each.start(rule)
@@ -306,10 +303,13 @@ internal simd fn scan_handovers(crew: Crew, rule: Rule, handovers: [Handover], e
 
   scan.mark_newly_broken(rule, longest.ceil_div(word_days), offset => {
     var days: [Day; lanes] = [0; lanes]
-    for k in 0..lanes { days[k] = starts[k] + offset }
-    before = crew.gather(takers, days)
+    from = Day(offset)
+    for k in 0..lanes { days[k] = starts[k] + from }
+    for lane, each in handovers { takers.set(lane, crew, each.side.taker, starts[lane] + from) }
+    before = takers.duties(crew, days)
     mask = swapped.masks_from(days)
     if marked_lanes(mask) == 0 { return (before, before) }
-    (before, before.taking(crew.gather(givers, days), mask))
+    for lane, each in handovers { givers.set(lane, crew, each.side.giver, starts[lane] + from) }
+    (before, before.taking(givers.duties(crew, days), mask))
   })
 }
