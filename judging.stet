@@ -1,7 +1,7 @@
 // Judges thousands of swaps at once. Rules with short windows are tested together, on a word of
 // days around each swap. The others are scanned, for just the people who might break them.
 import ./crew { Crew, Gathered, Side, SwapDays, SwapLanes }
-import ./marks { Counts, counts_of, each_lane, lanes, marked_lanes }
+import ./marks { counts_of, each_lane, lanes, marked_lanes }
 import ./rule { Breaches, Excerpts, Rule, Scan }
 import ./span { Day, Stretch }
 import ./sums { WindowSums }
@@ -24,16 +24,12 @@ internal inline fn Candidate.sides(self) -> [Side; 2] {
 // Which of each candidate's spans have short windows that still need testing.
 internal type Untested = both_spans | second_span
 
-// What each person in a group can take without a closer look at the long windows. For each long
-// rule in order, `weights` is what they could gain on the days that may change, and be sure to keep
-// it. No swap of up to `days` days can gain more than that.
-data Headroom { weights: List<Counts>, days: Counts }
+// What people can take without a closer look at the long windows. For each long rule in order,
+// `weights` has what each person could gain on the days that may change, and be sure to keep it. No
+// swap of up to `days` days can gain more than that. Each list has everyone, or else nobody.
+data Headroom { weights: List<List<Int>>, days: List<Int> }
 
-internal type Judge {
-  crew: read Crew,
-  rules: [Rule],
-  headroom: List<Headroom>,  // It has one for each group, or none at all.
-}
+internal type Judge { crew: read Crew, rules: [Rule], headroom: Headroom }
 
 // The room that a judge works in.
 internal type Scratch { scan: Scan, sums: WindowSums }
@@ -42,58 +38,44 @@ internal fn Scratch.new() -> Scratch { Scratch { scan: Scan.new(), sums: WindowS
 
 // Gets ready for about that many candidates, whose days are all within `changed`.
 internal fn Judge.new(crew: Crew, rules: [Rule], changed: Stretch, candidates: Int) -> Judge {
+  var headroom = Headroom { weights: [], days: [] }
+
   // Headroom takes a scan of the whole crew, which only pays if it saves scanning many candidates.
   var for_crew = 0, for_each = 0
   for rule in rules {
     if rule.is_short() { continue }
     for_crew += rule.ends_around(changed, crew.days).size() + rule.window
     for_each += 8 * rule.window
+    headroom.weights.push([])
   }
 
-  var headroom = List<Headroom>()
   if i128(crew.size) * for_crew < i128(candidates) * for_each {
-    var scan = Scan.new()
-    headroom = List.filled_by(
-      crew.group_count(),
-      group => headroom_of(crew, group, rules, changed, edit scan),
-    )
+    headroom = Headroom.of(crew, rules, changed)
   }
 
   Judge { crew, rules, headroom }
 }
 
-simd fn headroom_of(
-  crew: Crew,
-  group: Size,
-  rules: [Rule],
-  changed: Stretch,
-  edit scan: Scan,
-) -> Headroom {
-  var weights = List<Counts>(), days = counts_of(_ => Int.max_value())
+simd fn Headroom.of(crew: Crew, rules: [Rule], changed: Stretch) -> Headroom {
+  var weights = List<List<Int>>(), days = List.filled(crew.size, Int.max_value()), scan = Scan.new()
   for rule in rules {
     if rule.is_short() { continue }
-    room =
-      scan.headroom(rule, rule.ends_around(changed, crew.days), day => crew.duties_from(group, day))
-    weights.push(room)
-    heaviest = rule.heaviest()
-    for k in 0..lanes {
-      days[k] = min(days[k], if heaviest == 1 { room[k] } else { room[k] / heaviest })
+    ends = rule.ends_around(changed, crew.days)
+    var room = List<Int>()
+    room.reserve(crew.group_count() * lanes)
+    for group in 0..crew.group_count() {
+      room.extend(scan.headroom(rule, ends, day => crew.duties_from(group, day)))
     }
+
+    heaviest = rule.heaviest()
+    for person, edit safe in days {
+      safe = min(safe, if heaviest == 1 { room[person] } else { room[person] / heaviest })
+    }
+
+    weights.push(room)
   }
 
   Headroom { weights, days }
-}
-
-inline fn Judge.safe_days(self, person: Size) -> Int {
-  if @headroom.is_empty() { 0 } else { @headroom[person / lanes].days[person % lanes] }
-}
-
-inline fn Judge.safe_weight(self, person: Size, long_rule: Size) -> Int {
-  if @headroom.is_empty() {
-    0
-  } else {
-    @headroom[person / lanes].weights[long_rule][person % lanes]
-  }
 }
 
 internal fn Judge.verdicts(
@@ -107,27 +89,31 @@ internal fn Judge.verdicts(
     verdicts[at] = :breaks_a_rule
   })
 
-  // Few of those that are left need more. They're picked out with no branch, since it would be hard
-  // to predict.
+  // Those that are left are picked out with no branch, since it would be hard to predict.
   longest = @rules.max_by(rule => rule.window) else return verdicts
-  var heavy = List.filled(candidates.size + 1, Size(0)), heavy_count = 0
-  var early = List.filled(candidates.size + 1, Size(0)), early_count = 0
-  for at, each in candidates {
-    is_left = verdicts[at] is :legal
-    days = each.days.first.size() + each.days.second.size()
-    heavy[heavy_count] = at
-    heavy_count += Int(is_left & (days > min(@safe_days(each.person), @safe_days(each.partner))))
-
-    newer = max(@crew.known(each.person).from, @crew.known(each.partner).from)
-    early[early_count] = at
-    early_count += Int(is_left & (each.days.hull().from < newer + longest.window - 1))
+  var left = List.filled(candidates.size, Size(0)), count = 0
+  for at, verdict in verdicts {
+    left[count] = at
+    count += Int(verdict is :legal)
   }
 
-  for at in early[..early_count] {
-    if @is_unchecked(candidates[at]) { verdicts[at] = :unchecked }
+  var heavy = List<Size>()
+  safe_days = @headroom.days[..]
+  for at in left[..count] {
+    Candidate { person, partner, days } = candidates[at]
+    safe = min(safe_days.get(person) else 0, safe_days.get(partner) else 0)
+    if days.first.size() + days.second.size() > safe { heavy.push(at) }
+
+    newer = max(@crew.known(person).from, @crew.known(partner).from)
+    if days.hull().from < newer + longest.window - 1 and @is_unchecked(candidates[at]) {
+      verdicts[at] = :unchecked
+    }
   }
 
-  @refuse_long_breaches(candidates, heavy[..heavy_count], edit scratch.scan, edit verdicts)
+  if not longest.is_short() {
+    @refuse_long_breaches(candidates, heavy, edit scratch.scan, edit verdicts)
+  }
+
   verdicts
 }
 
@@ -230,7 +216,7 @@ simd fn Judge.refuse_long_breaches(
       SwapDays { first, second } = candidates[at].days
       most = min(first.size() + second.size(), rule.window) * rule.heaviest()
       for side in candidates[at].sides() {
-        room = @safe_weight(side.taker, long_rule)
+        room = @headroom.weights[long_rule].get(side.taker) else 0
         if most <= room { continue }
         spans = [(first, gain(@crew, rule, side, first)), (second, gain(@crew, rule, side, second))]
         if spans[0].1 + spans[1].1 <= room { continue }
