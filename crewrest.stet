@@ -153,9 +153,5 @@ inline fn Roster.known_stretch(self, at: Size, days: Span) -> Stretch fails Prob
 }
 
 fn Roster.span_of(self, days: Stretch) -> Span {
-  origin = @span.first.day_number()
-  Span {
-    first: Date.from_day_number(origin + days.from),
-    last: Date.from_day_number(origin + days.to - 1),
-  }
+  Span { first: @months.date(days.from), last: @months.date(days.to - 1) }
 }

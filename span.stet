@@ -42,8 +42,8 @@ internal fn Stretch.hull(self, other: Stretch) -> Stretch {
   Stretch { from: min(@from, other.from), to: max(@to, other.to) }
 }
 
-// Turns dates into a roster's days, by looking up the day on which each month starts. That's
-// quicker than working out a day number.
+// Turns dates into a roster's days and back, by looking up the day on which each month starts.
+// That's quicker than working out a day number.
 internal type Months { first_year: Int, starts: List<Day> }
 
 // Covers the whole of each year that the span has a day of.
@@ -59,6 +59,18 @@ internal fn Months.of(span: Span) -> Months {
 internal inline fn Months.day(self, date: Date) -> Int? {
   start = try @starts.get(12 * (date.year - @first_year) + date.month - 1)
   start + date.day - 1
+}
+
+internal inline fn Months.date(self, day: Day) -> Date {
+  // There are 4,800 months in 146,097 days, and that guess is never out by more than one.
+  var at = min((day - @starts[0]) * 4_800 / 146_097 + 1, @starts.size - 1)
+  while @starts[at] > day {
+    decreases at
+
+    at -= 1
+  }
+
+  Date { year: @first_year + at / 12, month: at % 12 + 1, day: day - @starts[at] + 1 }
 }
 
 // Adds the runs of set bits in a word whose lowest bit is `first_day`. A run that goes on from the
