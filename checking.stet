@@ -85,8 +85,8 @@ simd fn Roster.find_breaches(
 
 fn Roster.violation(self, side: Side, broken: Rule, ends: Stretch) -> Violation {
   period = broken.reach(ends).overlap(@crew.known(side.taker))
-  days = @crew.runs(side, broken.counted.set, broken.blamed(ends).overlap(period))
-    .map(run => @span_of(run))
+  days =
+    @crew.runs(side, broken.counted, broken.blamed(ends).overlap(period)).map(run => @span_of(run))
   Violation { person: @people.texts[side.taker], rule: broken.name, period: @span_of(period), days }
 }
 

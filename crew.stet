@@ -3,7 +3,7 @@
 import ./duty { Duty, DutySet }
 import ./marks { Duties, Lane, Marks, lanes }
 import ./span { Day, Stretch, no_days, push_runs }
-import ./word { Word, bits_between, bits_from, word_days }
+import ./word { Selector, Word, bits_between, bits_from, word_days }
 
 // Sixty-four days of a group. A day that isn't known is stored as one of rest.
 data Rows { day: Marks = Marks {}, night: Marks = Marks {}, offshore: Marks = Marks {} }
@@ -162,7 +162,7 @@ internal fn Side.alone(person: Size) -> Side {
 
 // Returns the runs of days, within a known stretch, on which the taker would have one of the
 // duties.
-internal fn Crew.runs(self, side: Side, set: DutySet, days: Stretch) -> List<Stretch> {
+internal fn Crew.runs(self, side: Side, set: Selector, days: Stretch) -> List<Stretch> {
   var runs = List<Stretch>()
   for at in days.from / word_days..days.to.ceil_div(word_days) {
     swapped = side.swapped.mask_from(at * word_days)

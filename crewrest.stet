@@ -113,7 +113,7 @@ pub fn Roster.duty_on(self, name: Str, date: Date) -> Duty fails Problem {
 
 // Counts the people who are known to have one of the duties on that day.
 pub fn Roster.head_count(self, date: Date, duties: DutySet) -> Int fails Problem {
-  tested claim if succeeds {
+  claim if succeeds {
     result == @heads(date.day_number() - @span.first.day_number(), duties)
   }
 

@@ -42,4 +42,5 @@ test "just the known days of a set's duties are selected, even for rest" {
   }
 
   expect duties.select(Selector.of(set)).words[3] == u64(bits)
+  expect duties.word(3).select(Selector.of(set)) & 0xff == u64(bits)
 }

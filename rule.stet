@@ -168,7 +168,7 @@ inline fn Total.gain(self, before: Word, after: Word, days: u64) -> i128 {
   // Going down from the top, the first digit that differs decides whether a day is heavier.
   var undecided = days, heavier: u64 = 0, gain: i128 = 0
   for digit in reverse @digits {
-    (was, now) = (before.pick(digit), after.pick(digit))
+    (was, now) = (before.select(digit), after.select(digit))
     heavier |= undecided & now & ~was
     undecided &= ~(was ^ now)
     gain = 2 * gain + (now & heavier).count_ones() - (was & heavier).count_ones()
@@ -193,10 +193,10 @@ internal inline fn Rule.heaviest(self) -> Int {
 internal inline fn Rule.gain(self, before: Word, after: Word, days: u64) -> i128 {
   match @test {
     :total(total) => total.gain(before, after, days)
-    :has_break(_) => (after.pick(@counted) & ~before.pick(@counted) & days).count_ones()
+    :has_break(_) => (after.select(@counted) & ~before.select(@counted) & days).count_ones()
     :gap(gap) => {
-      added = after.pick(@counted) & ~before.pick(@counted)
-      ((added | (after.pick(gap.after) ^ before.pick(gap.after))) & days).count_ones()
+      added = after.select(@counted) & ~before.select(@counted)
+      ((added | (after.select(gap.after) ^ before.select(gap.after))) & days).count_ones()
     }
   }
 }

@@ -83,21 +83,17 @@ internal inline fn bits_from(word: u64, next: u64, start: Bit) -> u64 {
   (word >> start) | ((next <<% 1) <<% (63 - start))
 }
 
-// Returns the days whose duty is in the set.
-internal inline fn Word.select(self, set: DutySet) -> u64 {
-  claim every bit in 0..64 { has_bit(result, bit) == set.has(@duty(bit)) }
-
-  @look_up(Selector.of(set).masks)
-}
-
 // Looks up all 64 days in a truth table at once.
 internal inline fn Word.look_up(self, masks: [u64; 8]) -> u64 {
+  claim every bit in 0..64 { has_bit(result, bit) == has_bit(masks[Int(@duty(bit))], bit) }
+
   ashore = blend(@night, blend(@day, masks[3], masks[2]), blend(@day, masks[1], masks[0]))
   at_sea = blend(@night, blend(@day, masks[7], masks[6]), blend(@day, masks[5], masks[4]))
   blend(@offshore, at_sea, ashore)
 }
 
-internal inline fn Word.pick(self, selector: Selector) -> u64 {
+// Returns the days whose duty is in the set.
+internal inline fn Word.select(self, selector: Selector) -> u64 {
   match selector.shortcut {
     some(:day) => @day
     some(:night) => @night
@@ -114,11 +110,24 @@ internal type Shortcut = day | night | offshore | any_row
 // set.
 internal data Selector { set: DutySet, masks: [u64; 8], shortcut: Shortcut? }
 
-internal inline fn Selector.of(set: DutySet) -> Selector {
-  var masks = [u64(0); 8]
-  for at in 0..8 { masks[at] = all_or_none(set.has(Duty.all[at])) }
+internal fn Selector.of(set: DutySet) -> Selector {
+  claim every duty: Duty { result.masks[Int(duty)] == all_or_none(set.has(duty)) }
+
+  masks = [
+    mask_for(set, :rest),
+    mask_for(set, :day),
+    mask_for(set, :night),
+    mask_for(set, :double),
+    mask_for(set, :offshore_no_shift),
+    mask_for(set, :offshore_day),
+    mask_for(set, :offshore_night),
+    mask_for(set, :offshore_double),
+  ]
+
   Selector { set, masks, shortcut: shortcut_to(set) }
 }
+
+inline fn mask_for(set: DutySet, duty: Duty) -> u64 { all_or_none(set.has(duty)) }
 
 inline fn shortcut_to(set: DutySet) -> Shortcut? {
   if set == day_shifts { return :day }
