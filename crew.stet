@@ -5,6 +5,9 @@ import ./marks { Duties, Lane, Marks, lanes }
 import ./span { Day, Stretch, no_days, push_runs }
 import ./word { Selector, Word, bits_between, bits_from, word_days }
 
+// A day for each lane. Their range spares vector code its overflow guards.
+internal type LaneDays = [Day; lanes]
+
 // Sixty-four days of a group. A day that isn't known is stored as one of rest.
 data Rows { day: Marks = Marks {}, night: Marks = Marks {}, offshore: Marks = Marks {} }
 
@@ -16,7 +19,7 @@ internal type Crew {
   internal readonly size: Size,
   row_words: Day,
   words: List<Rows>,
-  known_from: List<[Day; lanes]>,
+  known_from: List<LaneDays>,
 } where days >= 1, row_words == days.ceil_div(word_days)
 
 internal fn Crew.new(days: Day) -> Crew {
@@ -98,7 +101,7 @@ internal inline fn Crew.duties_from(self, group: Size, day: Day) -> Duties {
 
 // Gathers 64 days for each of any sixteen people, from a day of their own. It copies the two words
 // that those days fall in, so that all the lanes can then be shifted at once.
-internal type Gathered { rows: Rows, next: Rows, known_from: [Day; lanes] }
+internal type Gathered { rows: Rows, next: Rows, known_from: LaneDays }
 
 internal fn Gathered.new() -> Gathered {
   Gathered { rows: Rows {}, next: Rows {}, known_from: [0; lanes] }
@@ -112,7 +115,7 @@ internal inline fn Gathered.set(edit self, lane: Lane, crew: Crew, person: Size,
 }
 
 // `days` has the day that each lane was set from.
-internal inline fn Gathered.duties(self, crew: Crew, days: [Day; lanes]) -> Duties {
+internal inline fn Gathered.duties(self, crew: Crew, days: LaneDays) -> Duties {
   Duties {
     day: Marks.of(k => bits_from(@rows.day.words[k], @next.day.words[k], days[k] & 63)),
     night: Marks.of(k => bits_from(@rows.night.words[k], @next.night.words[k], days[k] & 63)),
@@ -186,31 +189,37 @@ internal fn SwapDays.hull(self) -> Stretch {
   if @second.is_empty() { @first } else { @first.hull(@second) }
 }
 
-// The days of sixteen swaps.
-internal type SwapLanes { bounds: [[Day; lanes]; 4] }
-
-internal fn SwapLanes.new() -> SwapLanes { SwapLanes { bounds: [[0; lanes]; 4] } }
-
-internal inline fn SwapLanes.set(edit self, lane: Lane, days: SwapDays) {
-  @bounds[0][lane] = days.first.from
-  @bounds[1][lane] = days.first.to
-  @bounds[2][lane] = days.second.from
-  @bounds[3][lane] = days.second.to
-}
-
-internal inline fn SwapLanes.masks_from(self, starts: [Day; lanes]) -> Marks {
-  Marks.of(k => {
-    bits_between(@bounds[0][k] - starts[k], @bounds[1][k] - starts[k])
-      | bits_between(@bounds[2][k] - starts[k], @bounds[3][k] - starts[k])
-  })
-}
-
 // Returns which of the 64 days from `start` are exchanged.
 internal inline fn SwapDays.mask_from(self, start: Int) -> u64 {
   claim every bit in 0..64 { has_bit(result, bit) == @has(start + bit) }
 
   bits_between(@first.from - start, @first.to - start)
     | bits_between(@second.from - start, @second.to - start)
+}
+
+// The days of sixteen swaps.
+internal type SwapLanes {
+  first_from: LaneDays = [0; lanes],
+  first_to: LaneDays = [0; lanes],
+  second_from: LaneDays = [0; lanes],
+  second_to: LaneDays = [0; lanes],
+}
+
+internal fn SwapLanes.new() -> SwapLanes { SwapLanes {} }
+
+internal inline fn SwapLanes.set(edit self, lane: Lane, days: SwapDays) {
+  @first_from[lane] = days.first.from
+  @first_to[lane] = days.first.to
+  @second_from[lane] = days.second.from
+  @second_to[lane] = days.second.to
+}
+
+// Returns which of the 64 days from each lane's start are exchanged.
+internal inline fn SwapLanes.masks_from(self, starts: LaneDays) -> Marks {
+  Marks.of(k => {
+    bits_between(@first_from[k] - starts[k], @first_to[k] - starts[k])
+      | bits_between(@second_from[k] - starts[k], @second_to[k] - starts[k])
+  })
 }
 
 // Whether the person is known to have one of the duties on that day.

@@ -1,6 +1,6 @@
 // Judges thousands of swaps at once. Rules with short windows are tested together, on a word of
 // days around each swap. The others are scanned, for just the people who might break them.
-import ./crew { Crew, Gathered, Side, SwapDays, SwapLanes }
+import ./crew { Crew, Gathered, LaneDays, Side, SwapDays, SwapLanes }
 import ./marks { counts_of, each_lane, lanes, marked_lanes }
 import ./rule { Breaches, Excerpts, Rule, Scan }
 import ./span { Day, Stretch }
@@ -153,8 +153,11 @@ internal simd fn Judge.each_short_breach(
   }
 
   if lead < 0 { return }
+
+  // An excerpt begins `lead` days before its span, so that the windows that end in the span are
+  // whole. If they run past its end, more excerpts follow, each overlapping the last by as much.
   var people = Gathered.new(), partners = Gathered.new(), swapped = SwapLanes.new()
-  var owners = counts_of(_ => 0), starts: [Day; lanes] = [0; lanes]
+  var owners = counts_of(_ => 0), starts: LaneDays = [0; lanes]
   var next = 0, is_second = untested is :second_span, start = 0, is_continued = false
   while next < candidates.size {
     var count = 0
@@ -279,7 +282,7 @@ internal simd fn scan_handovers(crew: Crew, rule: Rule, handovers: [Handover], e
   require handovers.size <= lanes
 
   var takers = Gathered.new(), givers = Gathered.new(), swapped = SwapLanes.new()
-  var starts: [Day; lanes] = [0; lanes], longest = 0
+  var starts: LaneDays = [0; lanes], longest = 0
   for lane, each in handovers {
     // The mask has both spans, since the other one may be in the same windows.
     swapped.set(lane, each.side.swapped)
@@ -288,7 +291,7 @@ internal simd fn scan_handovers(crew: Crew, rule: Rule, handovers: [Handover], e
   }
 
   scan.mark_newly_broken(rule, longest.ceil_div(word_days), offset => {
-    var days: [Day; lanes] = [0; lanes]
+    var days: LaneDays = [0; lanes]
     from = Day(offset)
     for k in 0..lanes { days[k] = starts[k] + from }
     for lane, each in handovers { takers.set(lane, crew, each.side.taker, starts[lane] + from) }

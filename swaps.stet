@@ -41,19 +41,14 @@ pub fn Roster.apply(edit self, swap: Swap) fails Problem {
 pub fn Roster.check_swap(self, rules: [Rule], swap: Swap) -> Report fails Problem {
   candidate = @candidate(swap)
   sides = candidate.sides()
-  handovers = [
-    Handover { side: sides[0], days: candidate.days.hull() },
-    Handover { side: sides[1], days: candidate.days.hull() },
-  ]
+  handovers = sides.map(side => Handover { side, days: candidate.days.hull() })
   var scan = Scan.new(), found = List<Breach>()
   for at, each in rules {
     if not sides.any(side => is_risk(@crew, each, side)) { continue }
     scan_handovers(@crew, each, handovers, edit scan)
-    scan.each_run(handovers[0].start(each), (lane, ends) => found.push(Breach {
-      lane,
-      rule: at,
-      ends,
-    }))
+    scan.each_run(handovers[0].start(each), (lane, ends) => {
+      found.push(Breach { lane, rule: at, ends })
+    })
   }
 
   found.sort_by(breach => breach.lane)

@@ -12,7 +12,7 @@ test "a check agrees with the plain version" (seed: u64) {
     == plain_check(world.crew, world.limits, since)
 }
 
-test "a crew that fills several sheets is checked like a small one" {
+test "a crew that fills many groups is checked like a small one" {
   var rng = random.new(1), world = World.random(edit rng, people: 7, rules: 0)
   world.limits = [:max_days([:day, :night, :offshore_day], 2, 4), :min_break([:double], 2, 3)]
   world.crew = List.filled_by(530, at => Member { ..world.crew[at % 7], name: "person {at}" })
@@ -55,8 +55,8 @@ test "swaps that are judged together get the plain version's verdicts" (seed: u6
 }
 
 // The plain version is too slow for these, so they're compared with `check_swap`, which is compared
-// with it above, and which uses whole rows in place of excerpts.
-test "swaps that fill several sheets get the verdicts that they get alone" {
+// with it above, and which scans every rule, with no excerpts or headroom.
+test "swaps that fill many lanes get the verdicts that they get alone" {
   var rng = random.new(each(0..24))
   world = World.random(edit rng, people: 8, rules: rng.between(1, 3))
   swaps = List.filled_by(700, _ => world.swap(world.random_exchange(edit rng)))

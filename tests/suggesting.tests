@@ -1,5 +1,5 @@
 import crewrest { Rule, Suggestions, Swap, nights }
-import random
+import random { Rng }
 import ./calendar { days, roster_of }
 import ./model { Exchange, Member, plain_apply }
 import ./worlds { World, pick }
@@ -57,16 +57,15 @@ fn sorted_by_verdict(world: World, exchanges: [Exchange]) -> Suggestions {
   found
 }
 
-test "a search finds what trying every partner and every day finds" (seed: u64) {
-  var rng = random.new(seed)
-  world = World.random(edit rng, people: 4, rules: 2)
+// Compares both searches with trying every partner, and every day from `earliest` to `latest`.
+fn expect_complete_search(edit rng: Rng, world: World, earliest: Int, latest: Int) {
   first = rng.between(world.crew[0].first_known(), world.day_count - 1)
   last = min(first + pick(edit rng, [0, 0, 2, 66]), world.day_count - 1)
   var swaps = List<Exchange>(), trades = List<Exchange>()
-  for partner in 1..4 {
+  for partner in 1..world.crew.size {
     if not is_useful(world, partner, first, last) { continue }
     swaps.push(Exchange { person: 0, partner, spans: [(first, last)] })
-    for start in 0..world.day_count - (last - first) {
+    for start in earliest..=latest - (last - first) {
       end = start + last - first
       if (start <= last and first <= end) or not is_useful(world, partner, start, end) { continue }
       trade = Exchange { person: 0, partner, spans: [(first, last), (start, end)] }
@@ -78,6 +77,19 @@ test "a search finds what trying every partner and every day finds" (seed: u64) 
 
   (roster, rules) = (world.roster(), world.rules())
   expect roster.find_swaps(rules, "person 0", days(first, last)) == sorted_by_verdict(world, swaps)
-  expect roster.find_trades(rules, "person 0", days(first, last), roster.span)
+  expect roster.find_trades(rules, "person 0", days(first, last), days(earliest, latest))
     == sorted_by_verdict(world, trades)
+}
+
+test "a search finds what trying every partner and every day finds" (seed: u64) {
+  var rng = random.new(seed)
+  world = World.random(edit rng, people: 4, rules: 2)
+  expect_complete_search(edit rng, world, 0, world.day_count - 1)
+}
+
+test "so does a search of several groups, within part of the roster" {
+  var rng = random.new(each(0..16))
+  world = World.random(edit rng, people: 35, rules: 2)
+  earliest = rng.below(world.day_count)
+  expect_complete_search(edit rng, world, earliest, rng.between(earliest, world.day_count - 1))
 }
