@@ -1,4 +1,4 @@
-import crewrest { Rule, Suggestions, Swap, nights }
+import crewrest { Duty, Rule, Suggestions, Swap, nights }
 import random { Rng }
 import ./calendar { days, roster_of }
 import ./model { Exchange, Member, plain_apply }
@@ -92,4 +92,23 @@ test "so does a search of several groups, within part of the roster" {
   world = World.random(edit rng, people: 35, rules: 2)
   earliest = rng.below(world.day_count)
   expect_complete_search(edit rng, world, earliest, rng.between(earliest, world.day_count - 1))
+}
+
+// With a tight limit on short rows, a second span often just reaches, or just misses, the window
+// that the first span broke.
+test "a trade is legal only if its second span mends every window that the first one breaks" {
+  var rng = random.new(each(0..100))
+  crew = List.filled_by(6, at => Member {
+    name: "person {at}",
+    duties: List.filled_by(24, _ => some(if rng.chance(0.4) { Duty.day } else { Duty.rest })),
+  })
+
+  window = rng.between(2, 6)
+  world = World {
+    crew,
+    limits: [:max_days([:day], rng.between(1, window - 1), window)],
+    day_count: 24,
+  }
+
+  expect_complete_search(edit rng, world, 0, 23)
 }

@@ -95,3 +95,17 @@ test "a swap is unchecked for the one whose unknown days might matter" {
   expect roster.check_swap(rules, ann_and_bo(4, 4)).unchecked
     == [Unchecked { person: "Bo", rule: "week", window_ends: days(4, 8) }]
 }
+
+test "a long swap is refused by one window, wherever that falls in its excerpts" {
+  window = each(2, 31)
+  rules = [Rule.max_days("one", nights, 1, window)]
+  pair = "n" + ".".repeat(window - 2) + "n"
+  for day in 40..180 {
+    // Ann takes both nights, or else the first one, on the last day of the swap.
+    roster = roster_of([("Ann", ".".repeat(240)), ("Bo", ".".repeat(day) + pair)])
+    expect roster.judge_swaps(rules, [ann_and_bo(40, 230)]) == [:breaks_a_rule]
+
+    shared = roster_of([("Ann", ".".repeat(day + window - 1) + "n"), ("Bo", ".".repeat(day) + "n")])
+    expect shared.judge_swaps(rules, [ann_and_bo(40, day)]) == [:breaks_a_rule]
+  }
+}
