@@ -1,6 +1,6 @@
 # crewrest
 
-A Stet package that checks a crew's roster against rolling work and rest limits, and finds the shift swaps that keep them. You define the limits. It tests them on all days at once, and judges 10,000 swaps in under 10 ms.
+A Stet package that checks a crew's roster against rolling work and rest limits, and finds the shift swaps that keep them. You define the limits. It tests them on all days at once, and judges 10,000 swaps in about 1 ms.
 
 Add it to your program with `stet add PATH/TO/crewrest crew/crewrest`, and then:
 
@@ -77,28 +77,34 @@ In a `Swap`, two people exchange their duties on one span of days, or on two.
 The package knows nothing of skills, leave or today's date, so filter its suggestions by those yourself.
 
 ## How it works
-- **word.stet, person.stet:** a person is three bit rows, with 64 days to a word. A set of duties is a truth table over them.
-- **sheet.stet:** many rows side by side, so that a shift or a run detector is a flat vector loop. A run of n days takes log n shifts.
-- **sums.stet:** rolling sums, with each binary digit in its own word. A window of n days takes at most 2 log n additions.
-- **rule.stet:** each rule in terms of those.
-- **crewrest.stet and its parts:** the roster, checks and swaps. judging.stet tests only the days around a change, and only for the rules that it could break.
+- **word.stet, crew.stet:** a person is three bit rows, with 64 days to a word. People are stored in groups of sixteen. A set of duties is a truth table over the rows.
+- **marks.stet:** a word of sixteen rows side by side, so that a shift or a run detector is a few vector instructions. A run of n days takes at most log n shifts.
+- **sums.stet:** rolling sums, with each binary digit in its own word. A word of days takes six additions, however long the window.
+- **rule.stet and its parts:** each rule in terms of those. scanning.stet reads just the days that a rule's windows need. excerpts.stet tests all the windows of up to 31 days on the one word around a swap.
+- **judging.stet:** judges many swaps. It scans a longer window only for someone who gains more than they have to spare.
+- **searching.stet:** finds the even trades on all days at once, and drops those that can't mend what their first span breaks.
+- **names.stet, span.stet, pattern.stet:** turn names, dates and patterns into positions, days and words.
+- **crewrest.stet and its parts:** the roster, checks and swaps.
 
-These times are from one core with AVX2, with nine rules whose windows are up to a year. For your own, run `stet build bench/main.stet -o tmp/bench && tmp/bench 300 1096`, with your numbers of people and days.
+It runs on one core. These times are with AVX-512, and AVX2 takes about half as long again. There are nine rules, whose windows are up to a year. For your own times, run `stet build bench/main.stet -o tmp/bench && tmp/bench 300 1096`, with your numbers of people and days.
 
 | Roster | Check everyone | Find trades within 90 days | Judge 10,000 swaps |
 |-|-|-|-|
-| 300 people, 3 years | 1 ms | 4 ms, for 5,000 candidates | 5 ms |
-| 5,000 people, 10 years | 52 ms | 80 ms, for 80,000 candidates | 8 ms |
+| 300 people, 3 years | 0.4 ms | 0.3 ms, for 5,000 candidates | 0.8 ms |
+| 5,000 people, 10 years | 19 ms | 5 ms, for 80,000 candidates | 1.2 ms |
+
+bench/desk.stet is a planning desk's work on a crew of 600 over three years. Each of its 500 requests searches for swaps and trades, judges 2,000 proposals, reports on ten, makes a trade and checks the last quarter. It all takes about 0.45 s and 2.4 MB.
 
 ## What's proved, and what's tested
 Proved for every call that returns:
-- Making a swap never changes the head count of any duty on any day.
 - An `add`, `assign`, `write` or `apply` that's refused leaves the roster as it was.
-- The steps on single words are right in every bit: masks, shifts across a word boundary, the full adder, and finding the days that are in a set of duties.
+- These steps on single words are right in every bit: masks of days, reading 64 days across a word boundary, the full adder, and making a set's truth table and looking days up in it.
 
 Only tested:
+- That making a swap never changes the head count of any duty on any day. It's a `tested claim` on `apply`, and is tried on suggested swaps too (tests/harm.tests).
 - Which violations and unchecked windows are reported, and their days. They're compared with a plain version that goes a day at a time (tests/model.tests), on random rosters and rules.
 - That a swap moves the right days, and that the searches miss none.
 - That a legal swap gives nobody a new or worse violation. It's compared with the plain version, and tried again under made-up earlier histories (tests/harm.tests).
+- The shortcuts that the usual sets of duties take past their truth tables, and the tables that find names and dates.
 
 Indexes and sums that aren't proved safe are checked at run time.
