@@ -1,8 +1,8 @@
-import crewrest { Duty, Report, Verdict }
+import crewrest { Duty, Report, Roster, Verdict }
 import random
-import ./calendar { date }
+import ./calendar { date, days }
 import ./model { Member, plain_apply, plain_check, plain_check_swap }
-import ./worlds { World, pick }
+import ./worlds { World, pick, random_duty }
 
 test "a check agrees with the plain version" (seed: u64) {
   var rng = random.new(seed)
@@ -19,22 +19,58 @@ test "a crew that fills many groups is checked like a small one" {
   expect world.roster().check(world.rules()) == plain_check(world.crew, world.limits, 0)
 }
 
-test "a swap exchanges its days and changes nothing else" (seed: u64) {
-  var rng = random.new(seed)
-  world = World.random(edit rng, people: 3, rules: 0)
-  exchange = world.random_exchange(edit rng)
-  var roster = world.roster()
-  roster.apply(world.swap(exchange))
-  for member in plain_apply(world.crew, exchange) {
-    for day in member.first_known()..world.day_count {
+fn expect_duties(roster: Roster, crew: [Member]) {
+  for member in crew {
+    for day in member.first_known()..member.duties.size {
       expect roster.duty_on(member.name, date(day)) == member.duty(day)
     }
   }
 }
 
+test "a swap exchanges its days and changes nothing else" (seed: u64) {
+  var rng = random.new(seed)
+  world = World.random(edit rng, people: pick(edit rng, [3, 17, 35]), rules: 0)
+  exchange = world.random_exchange(edit rng)
+  var roster = world.roster()
+  roster.apply(world.swap(exchange))
+  expect_duties(roster, plain_apply(world.crew, exchange))
+}
+
+// Sixteen people share each word, and one clear word lies between two groups.
+test "changes to a crew of several groups leave everyone else's days alone" {
+  var rng = random.new(each(0..12)), world = World.random(edit rng, people: 35, rules: 2)
+  var roster = world.roster()
+  for _ in 0..60 {
+    exchange = world.random_exchange(edit rng)
+    (first, last) = exchange.spans[0]
+    edit member = world.crew[exchange.person]
+    match rng.below(3) {
+      0 => {
+        duty = random_duty(edit rng)
+        roster.assign(member.name, days(first, last), duty)
+        for day in first..=last { member.duties[day] = duty }
+      }
+      1 => {
+        duties = List.filled_by(last - first + 1, _ => random_duty(edit rng))
+        roster.write(member.name, date(first), Text.from_chars(duties.map(duty => duty.symbol)))
+        for at, duty in duties { member.duties[first + at] = duty }
+      }
+      else => {
+        roster.apply(world.swap(exchange))
+        world.crew = plain_apply(world.crew, exchange)
+      }
+    }
+  }
+
+  expect_duties(roster, world.crew)
+
+  // A check also reads the words outside the roster, which no change may touch.
+  expect roster.check(world.rules()) == plain_check(world.crew, world.limits, 0)
+}
+
 test "a swap's report agrees with the plain version" (seed: u64) {
   var rng = random.new(seed)
-  world = World.random(edit rng, people: 2, rules: 3)
+  world = World.random(edit rng, people: pick(edit rng, [2, 2, 35]), rules: 3)
   exchange = world.random_exchange(edit rng)
   report = world.roster().check_swap(world.rules(), world.swap(exchange))
   expect report == plain_check_swap(world.crew, world.limits, exchange)
@@ -47,7 +83,7 @@ fn verdict_of(report: Report) -> Verdict {
 
 test "swaps that are judged together get the plain version's verdicts" (seed: u64) {
   var rng = random.new(seed)
-  world = World.random(edit rng, people: 3, rules: rng.between(1, 2))
+  world = World.random(edit rng, people: pick(edit rng, [3, 3, 35]), rules: rng.between(1, 2))
   exchanges = List.filled_by(4, _ => world.random_exchange(edit rng))
   verdicts = world.roster().judge_swaps(world.rules(), exchanges.map(each => world.swap(each)))
   expect verdicts

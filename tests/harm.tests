@@ -43,12 +43,13 @@ fn expect_no_worse(limit: Limit, before: Member, after: Member) {
 
 test "a suggested swap keeps head counts and harms nobody, whatever came before" (seed: u64) {
   var rng = random.new(seed)
-  world = World.random(edit rng, people: 4, rules: rng.between(1, 2))
-  first = rng.between(world.crew[0].first_known(), world.day_count - 1)
+  world = World.random(edit rng, people: pick(edit rng, [4, 4, 18]), rules: rng.between(1, 2))
+  asker = world.crew[rng.below(world.crew.size)]
+  first = rng.between(asker.first_known(), world.day_count - 1)
   wanted = days(first, min(first + pick(edit rng, [0, 0, 1, 5]), world.day_count - 1))
   (roster, rules) = (world.roster(), world.rules())
-  suggested = roster.find_swaps(rules, "person 0", wanted).legal
-    + roster.find_trades(rules, "person 0", wanted, roster.span).legal
+  suggested = roster.find_swaps(rules, asker.name, wanted).legal
+    + roster.find_trades(rules, asker.name, wanted, roster.span).legal
   for swap in rng.sample(suggested, min(3, suggested.size)) {
     var swapped = copy roster
     swapped.apply(swap)

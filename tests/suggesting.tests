@@ -29,9 +29,9 @@ test "a trade gives back as many days as it takes" {
   expect roster.find_trades([], "Ann", days(3, 3), days(0, 9)) fails :outside_roster(_)
 }
 
-// Says whether the first member and the partner have different duties on days that both know.
-fn is_useful(world: World, partner: Int, first: Int, last: Int) -> Bool {
-  ours = world.crew[0].duties[first..=last]
+// Says whether two members have different duties on days that both know.
+fn is_useful(world: World, person: Int, partner: Int, first: Int, last: Int) -> Bool {
+  ours = world.crew[person].duties[first..=last]
   theirs = world.crew[partner].duties[first..=last]
   ours != theirs and ours[0] is not none and theirs[0] is not none
 }
@@ -57,27 +57,33 @@ fn sorted_by_verdict(world: World, exchanges: [Exchange]) -> Suggestions {
   found
 }
 
-// Compares both searches with trying every partner, and every day from `earliest` to `latest`.
+// Compares both searches, for anyone in the crew, with trying every partner, and every day from
+// `earliest` to `latest`.
 fn expect_complete_search(edit rng: Rng, world: World, earliest: Int, latest: Int) {
-  first = rng.between(world.crew[0].first_known(), world.day_count - 1)
+  person = rng.below(world.crew.size)
+  member = world.crew[person]
+  first = rng.between(member.first_known(), world.day_count - 1)
   last = min(first + pick(edit rng, [0, 0, 2, 66]), world.day_count - 1)
   var swaps = List<Exchange>(), trades = List<Exchange>()
-  for partner in 1..world.crew.size {
-    if not is_useful(world, partner, first, last) { continue }
-    swaps.push(Exchange { person: 0, partner, spans: [(first, last)] })
+  for partner in 0..world.crew.size {
+    if not is_useful(world, person, partner, first, last) { continue }
+    swaps.push(Exchange { person, partner, spans: [(first, last)] })
     for start in earliest..=latest - (last - first) {
       end = start + last - first
-      if (start <= last and first <= end) or not is_useful(world, partner, start, end) { continue }
-      trade = Exchange { person: 0, partner, spans: [(first, last), (start, end)] }
-      if days_worked(plain_apply(world.crew, trade)[0]) == days_worked(world.crew[0]) {
+      if (start <= last and first <= end) or not is_useful(world, person, partner, start, end) {
+        continue
+      }
+
+      trade = Exchange { person, partner, spans: [(first, last), (start, end)] }
+      if days_worked(plain_apply(world.crew, trade)[person]) == days_worked(member) {
         trades.push(trade)
       }
     }
   }
 
   (roster, rules) = (world.roster(), world.rules())
-  expect roster.find_swaps(rules, "person 0", days(first, last)) == sorted_by_verdict(world, swaps)
-  expect roster.find_trades(rules, "person 0", days(first, last), days(earliest, latest))
+  expect roster.find_swaps(rules, member.name, days(first, last)) == sorted_by_verdict(world, swaps)
+  expect roster.find_trades(rules, member.name, days(first, last), days(earliest, latest))
     == sorted_by_verdict(world, trades)
 }
 
@@ -88,7 +94,7 @@ test "a search finds what trying every partner and every day finds" (seed: u64) 
 }
 
 test "so does a search of several groups, within part of the roster" {
-  var rng = random.new(each(0..16))
+  var rng = random.new(each(0..24))
   world = World.random(edit rng, people: 35, rules: 2)
   earliest = rng.below(world.day_count)
   expect_complete_search(edit rng, world, earliest, rng.between(earliest, world.day_count - 1))
