@@ -11,6 +11,10 @@ internal type Counts = [Int; lanes]
 
 internal data Bits<n> { words: [u64; n] = [0; n] }
 
+internal spec fn Bits.has<n>(self, lane: Int, bit: Int) -> Bool {
+  0 <= lane < n and has_bit(@words[lane], bit)
+}
+
 internal type Marks = Bits<lanes>
 
 // Both sides of sixteen swaps, with the people in the first half and their partners in the second.
@@ -59,15 +63,30 @@ internal inline fn Bits.without<n>(self, other: Bits<n>) -> Bits<n> {
 
 // Marks each day that comes the given number of days after a marked one in the same word.
 internal inline fn Bits.later<n>(self, days: Bit) -> Bits<n> {
+  claim every lane in 0..n {
+    every bit in 0..64 { result.has(lane, bit) == @has(lane, bit - days) }
+  }
+
   Bits<n>.of(lane => @words[lane] <<% days)
 }
 
 internal inline fn Bits.earlier<n>(self, days: Bit) -> Bits<n> {
+  claim every lane in 0..n {
+    every bit in 0..64 { result.has(lane, bit) == @has(lane, bit + days) }
+  }
+
   Bits<n>.of(lane => @words[lane] >> days)
 }
 
 // Returns these marks with the other's on the masked days.
 internal inline fn Bits.taking<n>(self, other: Bits<n>, days: Bits<n>) -> Bits<n> {
+  claim every lane in 0..n {
+    every bit in 0..64 {
+      result.has(lane, bit)
+        == if days.has(lane, bit) { other.has(lane, bit) } else { @has(lane, bit) }
+    }
+  }
+
   Bits<n>.of(lane => blend(days.words[lane], other.words[lane], @words[lane]))
 }
 
@@ -174,6 +193,14 @@ internal inline fn Duties.word(self, lane: Lane) -> Word {
 
 // Returns these duties with the other's on the masked days.
 internal inline fn Duties.taking(self, other: Duties, days: Marks) -> Duties {
+  claim result.known == @known
+  claim every lane in 0..lanes {
+    every bit in 0..64 {
+      result.word(lane).duty(bit)
+        == if days.has(lane, bit) { other.word(lane).duty(bit) } else { @word(lane).duty(bit) }
+    }
+  }
+
   Duties {
     day: @day.taking(other.day, days),
     night: @night.taking(other.night, days),
@@ -184,6 +211,14 @@ internal inline fn Duties.taking(self, other: Duties, days: Marks) -> Duties {
 
 // Marks the known days whose duty is in the set.
 internal inline fn Duties.select(self, selector: Selector) -> Marks {
+  claim every lane in 0..lanes {
+    every bit in 0..64 {
+      if @known.has(lane, bit) or @word(lane).duty(bit) is :rest {
+        result.has(lane, bit) == (@known.has(lane, bit) and selector.set.has(@word(lane).duty(bit)))
+      }
+    }
+  }
+
   match selector.shortcut {
     some(:day) => @day
     some(:night) => @night

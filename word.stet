@@ -14,6 +14,8 @@ internal inline fn bits_between(from: Int, to: Int) -> u64 {
 }
 
 internal inline fn bits_below(end: Int) -> u64 {
+  claim every bit in 0..64 { has_bit(result, bit) == (bit < end) } by bits
+
   if end <= 0 { 0 } else if end >= word_days { u64.max_value() } else { (u64(1) << end) - 1 }
 }
 
@@ -66,6 +68,11 @@ internal inline fn Word.differences(self, other: Word) -> u64 {
 
 // Returns the 64 days that start at a bit of this word, and go on into the next.
 internal inline fn Word.followed_by(self, next: Word, start: Bit) -> Word {
+  claim every bit in 0..64 {
+    result.duty(bit)
+      == if start + bit < 64 { @duty(start + bit) } else { next.duty(start + bit - 64) }
+  }
+
   Word {
     day: bits_from(@day, next.day, start),
     night: bits_from(@night, next.night, start),
@@ -94,6 +101,8 @@ internal inline fn Word.look_up(self, masks: [u64; 8]) -> u64 {
 
 // Returns the days whose duty is in the set.
 internal inline fn Word.select(self, selector: Selector) -> u64 {
+  claim every bit in 0..64 { has_bit(result, bit) == selector.set.has(@duty(bit)) }
+
   match selector.shortcut {
     some(:day) => @day
     some(:night) => @night
@@ -106,12 +115,30 @@ internal inline fn Word.select(self, selector: Selector) -> u64 {
 // The usual sets need no truth table.
 internal type Shortcut = day | night | offshore | any_row
 
+// Whether the rows that a shortcut reads have the duty.
+internal spec fn Shortcut.has(self, duty: Duty) -> Bool {
+  match self {
+    :day => duty.has_day_shift()
+    :night => duty.has_night()
+    :offshore => duty.is_offshore()
+    :any_row => duty is not :rest
+  }
+}
+
 // A set of duties that's ready to be looked up. Each duty has a mask, which is full if it's in the
 // set.
-internal data Selector { set: DutySet, masks: [u64; 8], shortcut: Shortcut? }
+internal type Selector {
+  internal readonly set: DutySet,
+  internal readonly masks: [u64; 8],
+  internal readonly shortcut: Shortcut?,
+}
+  claim every duty: Duty { @masks[Int(duty)] == all_or_none(@set.has(duty)) }
+  claim if @shortcut is some(rows) {
+    every duty: Duty { rows.has(duty) == @set.has(duty) }
+  }
 
 internal fn Selector.of(set: DutySet) -> Selector {
-  claim every duty: Duty { result.masks[Int(duty)] == all_or_none(set.has(duty)) }
+  claim result.set == set
 
   masks = [
     mask_for(set, :rest),
@@ -130,6 +157,10 @@ internal fn Selector.of(set: DutySet) -> Selector {
 inline fn mask_for(set: DutySet, duty: Duty) -> u64 { all_or_none(set.has(duty)) }
 
 inline fn shortcut_to(set: DutySet) -> Shortcut? {
+  claim if result is some(rows) {
+    every duty: Duty { rows.has(duty) == set.has(duty) }
+  }
+
   if set == day_shifts { return :day }
   if set == nights { return :night }
   if set == offshore { return :offshore }
