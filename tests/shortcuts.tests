@@ -90,6 +90,21 @@ test "headroom counts the windows of a trade's second span, and of every swap in
     == [days(far + 1, far + 1)]
 }
 
+test "headroom for a search counts all of the days that could be given in return" {
+  (given, taken) = each((100, 330), (330, 100))
+  var roster = ann_and_bo(400, :rest, :rest)
+  roster.assign("Ann", days(given, given), :day)
+  roster.assign("Ann", days(taken + 1, taken + 1), :night)
+  roster.assign("Bo", days(taken, taken), :night)
+  found = roster.find_trades(
+    [Rule.max_days("one", nights, 1, 40)],
+    "Ann",
+    days(given, given),
+    roster.span,
+  )
+  expect found.legal.is_empty() and found.unchecked.is_empty() and found.refused == 1
+}
+
 // Ann has room for `spare` more hours, and takes nights of three hours from Bo.
 test "headroom lets a swap fill a limit exactly, and not pass it" {
   (spare, first, second) = (each(2, 3, 5, 6, 8, 9), each(1, 2), each(0, 1))
@@ -149,8 +164,8 @@ test "a swap is refused by a window that ends after the roster, wherever its exc
   window = each(10, 31, 40)
   rules = [Rule.min_break("break", work, 5, window)]
   var roster = ann_and_bo(200, :rest, :rest)
-  roster.assign("Bo", days(200 - (window - 4), 199), :day)
-  for first in 60..=200 - (window - 4) {
+  roster.assign("Bo", days(200 - (window - 8), 199), :day)
+  for first in 60..=200 - (window - 8) {
     expect roster.judge_swaps(rules, [swap_of(first, 199)]) == [:breaks_a_rule]
   }
 }
