@@ -44,24 +44,37 @@ internal fn Stretch.hull(self, other: Stretch) -> Stretch {
 
 // Turns dates into a roster's days and back, by looking up the day on which each month starts.
 // That's quicker than working out a day number.
-internal type Months { first_year: Int, starts: List<Day> }
+internal type Months { internal readonly span: ProofOnly<Span>, first_year: Int, starts: List<Day> }
+  claim @first_year == @span.first.year and @starts.size == 12 * (@span.last.year - @first_year + 1)
+  claim every at, start in @starts {
+    start == @span.day_of(Date { year: @first_year + at / 12, month: at % 12 + 1, day: 1 })
+  }
+
+// Counts the days from the span's first to a date.
+internal spec fn Span.day_of(self, date: Date) -> Int { date.day_number() - @first.day_number() }
 
 // Covers the whole of each year that the span has a day of.
 internal fn Months.of(span: Span) -> Months {
+  claim result.span == span
+
   origin = span.first.day_number()
   starts = List.filled_by(12 * (span.last.year - span.first.year + 1), at => {
     Day(Date { year: span.first.year + at / 12, month: at % 12 + 1, day: 1 }.day_number() - origin)
   })
 
-  Months { first_year: span.first.year, starts }
+  Months { span: proof_only(span), first_year: span.first.year, starts }
 }
 
 internal inline fn Months.day(self, date: Date) -> Int? {
+  claim if result is some(day) { day == @span.day_of(date) } else { not @span.has(date) }
+
   start = try @starts.get(12 * (date.year - @first_year) + date.month - 1)
   start + date.day - 1
 }
 
 internal inline fn Months.date(self, day: Day) -> Date {
+  claim if 0 <= day < @span.size() { @span.day_of(result) == day }
+
   // There are 4,800 months in 146,097 days, and that guess is never out by more than one.
   var at = min((day - @starts[0]) * 4_800 / 146_097 + 1, @starts.size - 1)
   while @starts[at] > day {
