@@ -21,9 +21,65 @@ internal type Crew {
   words: List<Rows>,
   known_from: List<LaneDays>,
 } where days >= 1, row_words == days.ceil_div(word_days)
+  claim @known_from.size == @size.ceil_div(lanes)
+  claim @words.size == place_of(@row_words, @known_from.size, 0)
+  claim every group in 0..@known_from.size {
+    every lane in 0..lanes {
+      if group * lanes + lane < @size {
+        0 <= @known_from[group][lane] < @days
+      } else {
+        @known_from[group][lane] == @days
+      }
+    }
+  }
+  claim every group in 0..=@known_from.size {
+    @words.get(place_of(@row_words, group, -1)) == Rows {}
+  }
+  // Only known days have duties.
+  claim every person in 0..@known_from.size * lanes {
+    every day in 0..@row_words * word_days {
+      @is_known(person, day) or @stored_duty(person, day) is :rest
+    }
+  }
+
+// Where a word of a group's rows is.
+spec fn place_of(row_words: Int, group: Int, at: Int) -> Int { 1 + group * (row_words + 1) + at }
+
+// The first of someone's known days. It's the roster's end for a lane that has nobody in it.
+internal spec fn Crew.first_known(self, person: Int) -> Int {
+  if 0 <= person < @known_from.size * lanes {
+    @known_from[person / lanes][person % lanes]
+  } else {
+    @days
+  }
+}
+
+internal spec fn Crew.is_known(self, person: Int, day: Int) -> Bool {
+  @first_known(person) <= day < @days
+}
+
+spec fn Crew.stored_word(self, person: Int, at: Int) -> Word {
+  if person < 0 or not 0 <= at < @row_words { return Word {} }
+  rows = @words.get(place_of(@row_words, person / lanes, at)) else return Word {}
+  rows.word(person % lanes)
+}
+
+internal spec fn Crew.stored_duty(self, person: Int, day: Int) -> Duty {
+  @stored_word(person, day.floor_div(word_days)).duty(day.floor_mod(word_days))
+}
+
+internal spec fn Crew.known_duty(self, person: Int, day: Int) -> Duty? {
+  if @is_known(person, day) { @stored_duty(person, day) } else { none }
+}
+
+// Whether the two have the same people, with the same known days.
+internal spec fn Crew.has_people_of(self, other: Crew) -> Bool {
+  @days == other.days and @size == other.size and @known_from == other.known_from
+}
 
 internal fn Crew.new(days: Day) -> Crew {
   require days >= 1
+  claim result.size == 0 and result.days == days
 
   Crew { days, size: 0, row_words: days.ceil_div(word_days), words: [Rows {}], known_from: [] }
 }
@@ -32,6 +88,19 @@ internal inline fn Crew.group_count(self) -> Size { @known_from.size }
 
 // Adds someone who rests on all their known days, which run to the roster's end.
 internal fn Crew.add(edit self, known_from: Day) {
+  proved require 0 <= known_from < @days
+  claim @size == old @size + 1 and @days == old @days
+  claim every person: Int {
+    @first_known(person)
+      == if person == old @size { known_from } else { (old self).first_known(person) }
+  }
+
+  claim every person: Int {
+    every day: Int {
+      @stored_duty(person, day) == (old self).stored_duty(person, day)
+    }
+  }
+
   if @size % lanes == 0 {
     @words.grow_by(@row_words + 1, Rows {})
     @known_from.push([@days; lanes])
@@ -68,14 +137,31 @@ inline fn Rows.set_word(edit self, lane: Lane, word: Word) {
 
 // Returns a word of someone's rows.
 internal inline fn Crew.word(self, person: Size, at: Size) -> Word {
+  claim if at < @row_words { result == @stored_word(person, at) }
+
   @words[@origin(person / lanes) + at].word(person % lanes)
 }
 
 internal inline fn Crew.set_word(edit self, person: Size, at: Size, word: Word) {
+  proved require person < @size and at < @row_words
+  proved require every bit in 0..64 {
+    @is_known(person, at * word_days + bit) or word.duty(bit) is :rest
+  }
+
+  claim @has_people_of(old self)
+  claim every other: Int {
+    every place: Int {
+      @stored_word(other, place)
+        == if other == person and place == at { word } else { (old self).stored_word(other, place) }
+    }
+  }
+
   @words[@origin(person / lanes) + at].set_word(person % lanes, word)
 }
 
 internal inline fn Crew.duty(self, person: Size, day: Size) -> Duty {
+  claim if day < @days { result == @stored_duty(person, day) }
+
   @word(person, day / word_days).duty(day % word_days)
 }
 
@@ -126,20 +212,101 @@ internal inline fn Gathered.duties(self, crew: Crew, days: LaneDays) -> Duties {
   }
 }
 
+// Whether the person is on the roster, and all of the days are known for them.
+internal spec fn Crew.knows(self, person: Int, days: Stretch) -> Bool {
+  0 <= person < @size and @first_known(person) <= days.from < days.to <= @days
+}
+
+internal spec fn Crew.can_swap(self, person: Int, partner: Int, days: SwapDays) -> Bool {
+  person != partner
+    and @knows(person, days.first)
+    and @knows(partner, days.first)
+    and (days.second == no_days or (@knows(person, days.second) and @knows(partner, days.second)))
+}
+
 // Gives someone the duties that `word` returns for each word that has some of the days.
 internal inline fn Crew.write(edit self, person: Size, days: Stretch, word: fn(Size) -> Word) {
+  proved require @knows(person, days)
+  claim @has_people_of(old self)
+  claim every other: Int {
+    every day: Int {
+      @stored_duty(other, day)
+        == if other == person and days.has(day) {
+          word(day / word_days).duty(day % word_days)
+        } else {
+          (old self).stored_duty(other, day)
+        }
+    }
+  }
+
   for at in days.from / word_days..days.to.ceil_div(word_days) {
+    invariant @has_people_of(old self)
+    invariant every other: Int {
+      every day: Int {
+        @stored_duty(other, day)
+          == if other == person and days.has(day) and day < at * word_days {
+            word(day / word_days).duty(day % word_days)
+          } else {
+            (old self).stored_duty(other, day)
+          }
+      }
+    }
+
     @set_word(person, at, @word(person, at).taking(word(at), mask_of(days, at)))
   }
 }
 
+// Whose duty someone has on a day that two people have exchanged.
+internal spec fn giver_to(taker: Int, person: Int, partner: Int) -> Int {
+  if taker == person { partner } else if taker == partner { person } else { taker }
+}
+
 internal fn Crew.exchange(edit self, person: Size, partner: Size, days: SwapDays) {
+  proved require @can_swap(person, partner, days)
+  claim @has_people_of(old self)
+  claim every other: Int {
+    every day: Int {
+      @stored_duty(other, day) == (old self).stored_duty(
+        if days.has(day) { giver_to(other, person, partner) } else { other },
+        day,
+      )
+    }
+  }
+
+  claim every day: Int {
+    every duties: DutySet {
+      @heads(@size, day, duties) == (old self).heads(@size, day, duties)
+    }
+  }
+
   changed = days.hull()
   for at in changed.from / word_days..changed.to.ceil_div(word_days) {
+    invariant @has_people_of(old self)
+    invariant every other: Int {
+      every day: Int {
+        @stored_duty(other, day) == (old self).stored_duty(
+          if days.has(day) and day < at * word_days {
+            giver_to(other, person, partner)
+          } else {
+            other
+          },
+          day,
+        )
+      }
+    }
+
     (ours, theirs) = (@word(person, at), @word(partner, at))
     swapped = days.mask_from(at * word_days)
     @set_word(person, at, ours.taking(theirs, swapped))
     @set_word(partner, at, theirs.taking(ours, swapped))
+  }
+
+  prove every day: Int {
+    every duties: DutySet {
+      @heads(@size, day, duties) == (old self).heads(@size, day, duties)
+    }
+  } by {
+    heads_after_exchange(old self, self, person, partner, days.has(day), @size, day, duties)
   }
 }
 
@@ -224,16 +391,43 @@ internal inline fn SwapLanes.masks_from(self, starts: LaneDays) -> Marks {
 
 // Whether the person is known to have one of the duties on that day.
 internal spec fn Crew.is_on(self, person: Int, day: Int, duties: DutySet) -> Bool {
-  0 <= person / lanes < @known_from.size
-    and person >= 0
-    and day >= @known(person).from
-    and 0 <= day < @days
-    and 0 <= @origin(person / lanes) + day / word_days < @words.size
-    and duties.has(@duty(person, day))
+  @is_known(person, day) and duties.has(@stored_duty(person, day))
 }
 
 // Counts those of the first `people` who are on.
 internal spec fn Crew.heads(self, people: Int, day: Int, duties: DutySet) -> Int {
   if people <= 0 { return 0 }
   @heads(people - 1, day, duties) + Int(@is_on(people - 1, day, duties))
+}
+
+// Counting through the crew, what's gained at one of the two is lost at the other.
+proof fn heads_after_exchange(
+  before: Crew,
+  after: Crew,
+  person: Int,
+  partner: Int,
+  is_swapped: Bool,
+  people: Int,
+  day: Int,
+  duties: DutySet,
+) {
+  require person >= 0, partner >= 0, person != partner
+  require every other in 0..people {
+    after.is_on(other, day, duties) == before.is_on(
+      if is_swapped { giver_to(other, person, partner) } else { other },
+      day,
+      duties,
+    )
+  }
+
+  spec gain = Int(is_swapped)
+    * (Int(before.is_on(partner, day, duties)) - Int(before.is_on(person, day, duties)))
+  claim after.heads(people, day, duties)
+    == before.heads(people, day, duties)
+      + (if person < people { gain } else { 0 })
+      - (if partner < people { gain } else { 0 })
+
+  if people > 0 {
+    heads_after_exchange(before, after, person, partner, is_swapped, people - 1, day, duties)
+  }
 }

@@ -57,6 +57,24 @@ pub Problem is Shown {
 // A crew's duties over a span of days, both those already worked and those planned.
 pub type Roster { pub readonly span: Span, crew: Crew, people: Names, months: Months }
   where crew.days == span.size()
+  claim @people.texts.size == @crew.size and @months.span == @span
+
+// Someone's position in the crew, or -1.
+spec fn Roster.position(self, name: Str) -> Int { @people.texts.find(name) else -1 }
+
+// Someone's duty on a date, if it's known. The claims on changes are in terms of this.
+spec fn Roster.known_duty(self, name: Str, date: Date) -> Duty? {
+  @crew.known_duty(@position(name), @span.day_of(date))
+}
+
+// Whether someone is on the roster, and all of the days are known for them.
+spec fn Roster.knows(self, name: Str, days: Span) -> Bool {
+  @crew.knows(@position(name), @days_of(days))
+}
+
+spec fn Roster.days_of(self, days: Span) -> Stretch {
+  Stretch { from: @span.day_of(days.first), to: @span.day_of(days.last) + 1 }
+}
 
 pub fn Roster.new(days: Span) -> Roster {
   Roster { span: days, crew: Crew.new(days.size()), people: Names.new(), months: Months.of(days) }
@@ -66,6 +84,21 @@ pub fn Roster.new(days: Span) -> Roster {
 // of the roster, pass the first day that you do know, or those days will count as rest.
 pub fn Roster.add(edit self, name: Str, known_from: Date? = none) fails Problem {
   claim if fails { identical(self, old self) }
+
+  claim fails == ((old self).position(name) >= 0 or not @span.has(known_from else @span.first))
+  claim if succeeds { @people.texts == old @people.texts + [name] }
+  claim if succeeds {
+    every other: Text {
+      every date: Date {
+        @known_duty(other, date)
+          == if other == name and (known_from else @span.first) <= date <= @span.last {
+            some(Duty.rest)
+          } else {
+            (old self).known_duty(other, date)
+          }
+      }
+    }
+  }
 
   if @people.position(name) is not none { fail :duplicate_person(name) }
   first = @day_of(known_from else @span.first)
@@ -79,6 +112,20 @@ pub fn Roster.names(self) -> List<Text> { @people.texts }
 // Gives someone the same duty on each of the days, in place of what they had.
 pub fn Roster.assign(edit self, name: Str, days: Span, new_duty: Duty) fails Problem {
   claim if fails { identical(self, old self) }
+
+  claim succeeds == (old self).knows(name, days)
+  claim if succeeds {
+    every other: Text {
+      every date: Date {
+        @known_duty(other, date)
+          == if other == name and days.has(date) {
+            some(new_duty)
+          } else {
+            (old self).known_duty(other, date)
+          }
+      }
+    }
+  }
 
   at = @position_of(name)
   known = @known_stretch(at, days)
@@ -107,19 +154,21 @@ pub fn Roster.pattern(self, name: Str, days: Span) -> Text fails Problem {
 }
 
 pub fn Roster.duty_on(self, name: Str, date: Date) -> Duty fails Problem {
+  claim @known_duty(name, date) == if succeeds { some(result) } else { none }
+
   at = @position_of(name)
   @crew.duty(at, @known_stretch(at, Span.day(date)).from)
 }
 
 // Counts the people who are known to have one of the duties on that day.
 pub fn Roster.head_count(self, date: Date, duties: DutySet) -> Int fails Problem {
-  claim if succeeds {
-    result == @heads(date.day_number() - @span.first.day_number(), duties)
-  }
+  claim if succeeds { result == @heads(@span.day_of(date), duties) }
 
   day = @day_of(date)
   var count = 0
   for person in 0..@crew.size {
+    invariant count == @crew.heads(person, day, duties)
+
     count += Int(day >= @crew.known(person).from and duties.has(@crew.duty(person, day)))
   }
 
@@ -131,15 +180,23 @@ spec fn Roster.heads(self, day: Int, duties: DutySet) -> Int {
 }
 
 inline fn Roster.position_of(self, name: Str) -> Size fails Problem {
+  claim @position(name) == if succeeds { result } else { -1 }
+
   @people.position(name) else fail :unknown_person(name)
 }
 
 fn Roster.day_of(self, date: Date) -> Int fails Problem {
+  claim succeeds == @span.has(date)
+  claim if succeeds { result == @span.day_of(date) and 0 <= result < @crew.days }
+
   if not @span.has(date) { fail :outside_roster(Span.day(date)) }
   date.day_number() - @span.first.day_number()
 }
 
 inline fn Roster.stretch_of(self, days: Span) -> Stretch fails Problem {
+  claim succeeds == (@days_of(days).from >= 0 and @days_of(days).to <= @crew.days)
+  claim if succeeds { result == @days_of(days) and result.from < result.to }
+
   from = @months.day(days.first) else fail :outside_roster(days)
   last = @months.day(days.last) else fail :outside_roster(days)
   if from < 0 or last >= @crew.days { fail :outside_roster(days) }
@@ -147,6 +204,10 @@ inline fn Roster.stretch_of(self, days: Span) -> Stretch fails Problem {
 }
 
 inline fn Roster.known_stretch(self, at: Size, days: Span) -> Stretch fails Problem {
+  proved require at < @crew.size
+  claim succeeds == @crew.knows(at, @days_of(days))
+  claim if succeeds { result == @days_of(days) }
+
   stretch = @stretch_of(days)
   if stretch.from < @crew.known(at).from { fail :before_history(@people.texts[at], days) }
   stretch

@@ -30,6 +30,8 @@ internal data Stretch { from: Day, to: Day }
 
 internal const no_days: Stretch = Stretch { from: 0, to: 0 }
 
+internal spec fn Stretch.has(self, day: Int) -> Bool { @from <= day < @to }
+
 internal fn Stretch.size(self) -> Int { max(@to - @from, 0) }
 
 internal fn Stretch.is_empty(self) -> Bool { @to <= @from }

@@ -12,7 +12,38 @@ pub Swap is Shown {
   }
 }
 
+spec fn Swap.has(self, date: Date) -> Bool {
+  @days.has(date) or (@in_return is some(second) and second.has(date))
+}
+
+// Whether it has two people, whose duties are known on all of its days.
+spec fn Roster.can_make(self, swap: Swap) -> Bool {
+  swap.person != swap.partner
+    and @knows(swap.person, swap.days)
+    and @knows(swap.partner, swap.days)
+    and if swap.in_return is some(days) {
+      @knows(swap.person, days) and @knows(swap.partner, days)
+    } else {
+      true
+    }
+}
+
+spec fn Roster.swap_days(self, swap: Swap) -> SwapDays {
+  SwapDays {
+    first: @days_of(swap.days),
+    second: if swap.in_return is some(days) { @days_of(days) } else { no_days },
+  }
+}
+
 inline fn Roster.candidate(self, swap: Swap) -> Candidate fails Problem {
+  claim succeeds == @can_make(swap)
+  claim if succeeds {
+    result.person == @position(swap.person)
+      and result.partner == @position(swap.partner)
+      and result.days == @swap_days(swap)
+      and @crew.can_swap(result.person, result.partner, result.days)
+  }
+
   person = @position_of(swap.person)
   partner = @position_of(swap.partner)
   if person == partner { fail :swap_with_self(swap.person) }
@@ -27,7 +58,26 @@ inline fn Roster.candidate(self, swap: Swap) -> Candidate fails Problem {
 pub fn Roster.apply(edit self, swap: Swap) fails Problem {
   claim if fails { identical(self, old self) }
   claim @span == old @span
-  tested claim every day: Int {
+  claim succeeds == (old self).can_make(swap)
+
+  // The two have each other's duties on just the swap's days, and nothing else changes.
+  claim if succeeds {
+    every name: Text {
+      every date: Date {
+        @known_duty(name, date)
+          == if swap.has(date) and name == swap.person {
+            (old self).known_duty(swap.partner, date)
+          } else if swap.has(date) and name == swap.partner {
+            (old self).known_duty(swap.person, date)
+          } else {
+            (old self).known_duty(name, date)
+          }
+      }
+    }
+  }
+
+  // Every shift on every day keeps its head count.
+  claim every day: Int {
     every duties: DutySet { @heads(day, duties) == (old self).heads(day, duties) }
   }
 
