@@ -10,7 +10,7 @@ import ./duty
 import ./judging { Candidate, Handover, Judge, Scratch, first_unseen_risk, is_risk, scan_handovers }
 import ./marks { Lane, lanes }
 import ./names { Names }
-import ./pattern { Pattern }
+import ./pattern { Pattern, is_symbol }
 import ./rule { Scan }
 import ./searching { TradeSearch, add_swaps }
 import ./span { Months, Stretch, no_days }
@@ -135,6 +135,24 @@ pub fn Roster.assign(edit self, name: Str, days: Span, new_duty: Duty) fails Pro
 // Sets someone's duties from a pattern that has a duty's symbol for each day, as in "ddnn..DDDD".
 pub fn Roster.write(edit self, name: Str, first: Date, pattern: Str) fails Problem {
   claim if fails { identical(self, old self) }
+  claim succeeds
+    == ((old self).position(name) >= 0
+      and (every byte in pattern.bytes { is_symbol(byte) })
+      and (pattern.is_empty()
+        or ((old self).known_duty(name, first) is not none
+          and @span.day_of(first) + pattern.size <= @span.size())))
+  claim if succeeds {
+    every other: Text {
+      every date: Date {
+        if other == name
+            and pattern.bytes.get(date.day_number() - first.day_number()) is some(byte) {
+          @known_duty(other, date) is some(written) and Int(written.symbol) == byte
+        } else {
+          @known_duty(other, date) == (old self).known_duty(other, date)
+        }
+      }
+    }
+  }
 
   at = @position_of(name)
   duties = Pattern.parse(pattern) catch e { fail :unknown_symbol(e.symbol) }
@@ -146,10 +164,28 @@ pub fn Roster.write(edit self, name: Str, first: Date, pattern: Str) fails Probl
 
 // Returns someone's duties on the days, in the form that `write` reads.
 pub fn Roster.pattern(self, name: Str, days: Span) -> Text fails Problem {
+  claim succeeds == @knows(name, days)
+  claim if succeeds {
+    result.size == days.size() and every date: Date {
+      if days.has(date) {
+        @known_duty(name, date) is some(held)
+          and Int(held.symbol) == result.bytes[days.day_of(date)]
+      }
+    }
+  }
+
   at = @position_of(name)
   known = @known_stretch(at, days)
   var symbols = ""
-  for day in known.from..known.to { symbols.push_char(@crew.duty(at, day).symbol) }
+  for day in known.from..known.to {
+    invariant symbols.size == day - known.from
+    invariant every done, byte in symbols.bytes {
+      Int(@crew.stored_duty(at, known.from + done).symbol) == byte
+    }
+
+    symbols.push_char(@crew.duty(at, day).symbol)
+  }
+
   symbols
 }
 
