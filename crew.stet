@@ -1,6 +1,7 @@
 // Everyone's bit rows, from the roster's first day to its last. People are kept in groups that fill
 // the lanes, so a group's days are read as whole vectors.
 import ./duty { Duty, DutySet }
+import ./history { History }
 import ./marks { Duties, Lane, Marks, lanes }
 import ./span { Day, Stretch, no_days, push_runs }
 import ./word { Selector, Word, bits_between, bits_from, word_days }
@@ -72,6 +73,16 @@ internal spec fn Crew.known_duty(self, person: Int, day: Int) -> Duty? {
   if @is_known(person, day) { @stored_duty(person, day) } else { none }
 }
 
+internal spec fn Crew.history(self, person: Int) -> History {
+  opaque
+
+  claim result.first == @first_known(person) and result.first + result.duties.size == @days
+  claim every day: Int { result.duty(day) == @known_duty(person, day) }
+
+  first = @first_known(person)
+  History { first, duties: range_list(first, @days).map(day => @stored_duty(person, day)) }
+}
+
 // Whether the two have the same people, with the same known days.
 internal spec fn Crew.has_people_of(self, other: Crew) -> Bool {
   @days == other.days and @size == other.size and @known_from == other.known_from
@@ -120,6 +131,26 @@ inline fn Crew.origin(self, group: Size) -> Size { 1 + group * (@row_words + 1) 
 // Returns the number of a row's word, or of the clear one that stands for it.
 inline fn Crew.stored(self, at: Int) -> Int { min(max(at, -1), @row_words) }
 
+// A word outside the roster is read as a clear one.
+proof fn reads_stored_word(crew: Crew, person: Int, at: Int) {
+  claim if 0 <= person < crew.known_from.size * lanes {
+    crew.words.get(place_of(crew.row_words, person / lanes, min(max(at, -1), crew.row_words)))
+        is some(rows)
+      and rows.word(person % lanes) == crew.stored_word(person, at)
+  }
+
+  prove place_of(crew.row_words, person / lanes, crew.row_words)
+    == place_of(crew.row_words, person / lanes + 1, -1)
+}
+
+// Two words in a row have the 64 days from any day in the first.
+proof fn reads_stored_days(crew: Crew, person: Int, day: Int) {
+  spec at = day.floor_div(word_days)
+  spec word = crew.stored_word(person, at)
+    .followed_by(crew.stored_word(person, at + 1), day.floor_mod(word_days))
+  claim every bit in 0..64 { word.duty(bit) == crew.stored_duty(person, day + bit) }
+}
+
 // Returns the bits of a row's word that are in the stretch.
 inline fn mask_of(days: Stretch, at: Int) -> u64 {
   bits_between(days.from - at * word_days, days.to - at * word_days)
@@ -167,16 +198,36 @@ internal inline fn Crew.duty(self, person: Size, day: Size) -> Duty {
 
 // Returns someone's 64 days from any day on, even one outside the roster.
 internal inline fn Crew.word_from(self, person: Size, day: Int) -> Word {
+  claim if person < @size {
+    every bit in 0..64 { result.duty(bit) == @stored_duty(person, day + bit) }
+  }
+
   (origin, at, lane) = (@origin(person / lanes), day.floor_div(word_days), person % lanes)
   (rows, next) = (@words[origin + @stored(at)], @words[origin + @stored(at + 1)])
+  proof {
+    reads_stored_word(self, person, at)
+    reads_stored_word(self, person, at + 1)
+    reads_stored_days(self, person, day)
+  }
+
   rows.word(lane).followed_by(next.word(lane), day.floor_mod(word_days))
 }
 
 // Returns a group's 64 days from any day on, even one outside the roster.
 internal inline fn Crew.duties_from(self, group: Size, day: Day) -> Duties {
+  claim every lane in 0..lanes { result.shows(lane, @history(group * lanes + lane), day) }
+
   (origin, at, bit) = (@origin(group), day.floor_div(word_days), day.floor_mod(word_days))
   (rows, next) = (@words[origin + @stored(at)], @words[origin + @stored(at + 1)])
   known_from = @known_from[group]
+  prove every lane in 0..lanes {
+    rows.word(lane) == @stored_word(group * lanes + lane, at)
+      and next.word(lane) == @stored_word(group * lanes + lane, at + 1)
+  } by {
+    reads_stored_word(self, group * lanes + lane, at)
+    reads_stored_word(self, group * lanes + lane, at + 1)
+  }
+
   Duties {
     day: Marks.of(k => bits_from(rows.day.words[k], next.day.words[k], bit)),
     night: Marks.of(k => bits_from(rows.night.words[k], next.night.words[k], bit)),
@@ -193,8 +244,30 @@ internal fn Gathered.new() -> Gathered {
   Gathered { rows: Rows {}, next: Rows {}, known_from: [0; lanes] }
 }
 
+// Whether a lane has the two words that someone's 64 days from that day fall in.
+internal spec fn Gathered.holds(self, lane: Lane, crew: Crew, person: Int, day: Int) -> Bool {
+  at = day.floor_div(word_days)
+  @rows.word(lane) == crew.stored_word(person, at)
+    and @next.word(lane) == crew.stored_word(person, at + 1)
+    and @known_from[lane] == crew.first_known(person)
+}
+
+spec fn Gathered.agrees_with(self, other: Gathered, lane: Lane) -> Bool {
+  @rows.word(lane) == other.rows.word(lane)
+    and @next.word(lane) == other.next.word(lane)
+    and @known_from[lane] == other.known_from[lane]
+}
+
 internal inline fn Gathered.set(edit self, lane: Lane, crew: Crew, person: Size, day: Day) {
+  claim @holds(lane, crew, person, day)
+  claim every other in 0..lanes { other == lane or @agrees_with(old self, other) }
+
   (origin, at) = (crew.origin(person / lanes), day.floor_div(word_days))
+  proof {
+    reads_stored_word(crew, person, at)
+    reads_stored_word(crew, person, at + 1)
+  }
+
   @rows.set_word(lane, crew.words[origin + crew.stored(at)].word(person % lanes))
   @next.set_word(lane, crew.words[origin + crew.stored(at + 1)].word(person % lanes))
   @known_from[lane] = crew.known(person).from
@@ -202,6 +275,14 @@ internal inline fn Gathered.set(edit self, lane: Lane, crew: Crew, person: Size,
 
 // `days` has the day that each lane was set from.
 internal inline fn Gathered.duties(self, crew: Crew, days: LaneDays) -> Duties {
+  claim every lane in 0..lanes {
+    every person in 0..crew.size {
+      if @holds(lane, crew, person, days[lane]) {
+        result.shows(lane, crew.history(person), days[lane])
+      }
+    }
+  }
+
   Duties {
     day: Marks.of(k => bits_from(@rows.day.words[k], @next.day.words[k], days[k] & 63)),
     night: Marks.of(k => bits_from(@rows.night.words[k], @next.night.words[k], days[k] & 63)),
@@ -374,7 +455,18 @@ internal type SwapLanes {
 
 internal fn SwapLanes.new() -> SwapLanes { SwapLanes {} }
 
+internal spec fn SwapLanes.days(self, lane: Lane) -> SwapDays {
+  SwapDays {
+    first: Stretch { from: @first_from[lane], to: @first_to[lane] },
+    second: Stretch { from: @second_from[lane], to: @second_to[lane] },
+  }
+}
+
 internal inline fn SwapLanes.set(edit self, lane: Lane, days: SwapDays) {
+  claim every each in 0..lanes {
+    @days(each) == if each == lane { days } else { (old self).days(each) }
+  }
+
   @first_from[lane] = days.first.from
   @first_to[lane] = days.first.to
   @second_from[lane] = days.second.from
@@ -383,6 +475,10 @@ internal inline fn SwapLanes.set(edit self, lane: Lane, days: SwapDays) {
 
 // Returns which of the 64 days from each lane's start are exchanged.
 internal inline fn SwapLanes.masks_from(self, starts: LaneDays) -> Marks {
+  claim every lane in 0..lanes {
+    every bit in 0..64 { result.has(lane, bit) == @days(lane).has(starts[lane] + bit) }
+  }
+
   Marks.of(k => {
     bits_between(@first_from[k] - starts[k], @first_to[k] - starts[k])
       | bits_between(@second_from[k] - starts[k], @second_to[k] - starts[k])

@@ -1,6 +1,7 @@
 // Sixty-four days of sixteen rows, side by side. Each row is a lane, so every operation is a few
 // vector instructions. A longer row is read a word at a time, from its earliest days on.
 import masks
+import ./history { History }
 import ./word { Bit, Selector, Word, bits_below, blend, word_days }
 
 internal const lanes = 16
@@ -189,6 +190,14 @@ internal data Duties {
 
 internal inline fn Duties.word(self, lane: Lane) -> Word {
   Word { day: @day.words[lane], night: @night.words[lane], offshore: @offshore.words[lane] }
+}
+
+// Whether a lane has the history's 64 days from `start`.
+internal spec fn Duties.shows(self, lane: Int, history: History, start: Int) -> Bool {
+  0 <= lane < lanes and every bit in 0..64 {
+    @known.has(lane, bit) == (history.duty(start + bit) is not none)
+      and @word(lane).duty(bit) == (history.duty(start + bit) else :rest)
+  }
 }
 
 // Returns these duties with the other's on the masked days.
