@@ -51,14 +51,32 @@ internal inline fn counts_of(count: fn(Lane) -> Int) -> Counts {
 }
 
 internal inline fn Bits.both<n>(self, other: Bits<n>) -> Bits<n> {
+  claim every lane in 0..n {
+    every bit in 0..64 {
+      result.has(lane, bit) == (@has(lane, bit) and other.has(lane, bit))
+    }
+  }
+
   Bits<n>.of(lane => @words[lane] & other.words[lane])
 }
 
 internal inline fn Bits.either<n>(self, other: Bits<n>) -> Bits<n> {
+  claim every lane in 0..n {
+    every bit in 0..64 {
+      result.has(lane, bit) == (@has(lane, bit) or other.has(lane, bit))
+    }
+  }
+
   Bits<n>.of(lane => @words[lane] | other.words[lane])
 }
 
 internal inline fn Bits.without<n>(self, other: Bits<n>) -> Bits<n> {
+  claim every lane in 0..n {
+    every bit in 0..64 {
+      result.has(lane, bit) == (@has(lane, bit) and not other.has(lane, bit))
+    }
+  }
+
   Bits<n>.of(lane => @words[lane] & ~other.words[lane])
 }
 
@@ -107,16 +125,52 @@ internal inline fn each_lane(set: u64, visit: fn(Lane)) {
   }
 }
 
+// Whether any, or all, of a lane's bits in from..to are marked. None is outside the word.
+internal spec fn Bits.has_any<n>(self, lane: Int, from: Int, to: Int) -> Bool {
+  any bit in from..to { @has(lane, bit) }
+}
+
+internal spec fn Bits.has_all<n>(self, lane: Int, from: Int, to: Int) -> Bool {
+  every bit in from..to { @has(lane, bit) }
+}
+
+type Needs = any_day | every_day
+
+spec fn Bits.meets<n>(self, needs: Needs, lane: Int, last: Int, window: Int) -> Bool {
+  match needs {
+    :any_day => @has_any(lane, last - window + 1, last + 1)
+    :every_day => @has_all(lane, last - window + 1, last + 1)
+  }
+}
+
 // Doubles the days that each bit stands for until they fill the window, or the word. The last step
 // overlaps.
-inline fn Bits.widen<n>(self, window: Int, join: fn(Bits<n>, Bits<n>) -> Bits<n>) -> Bits<n> {
+inline fn Bits.widen<n>(self, window: Int, needs: Needs) -> Bits<n> {
+  claim if window >= 1 {
+    every lane in 0..n {
+      every bit in 0..64 {
+        result.has(lane, bit) == @meets(needs, lane, bit, min(window, word_days))
+      }
+    }
+  }
+
   days = min(window, word_days)
   var rows = self, covered = 1
   while covered < days {
+    invariant 1 <= covered <= max(days, 1)
+    invariant every lane in 0..n {
+      every bit in 0..64 { rows.has(lane, bit) == @meets(needs, lane, bit, covered) }
+    }
+
     decreases days - covered
 
     step = min(covered, days - covered)
-    rows = join(rows, rows.later(step))
+    rows = if needs is :any_day {
+      rows.either(rows.later(step))
+    } else {
+      rows.both(rows.later(step))
+    }
+
     covered += step
   }
 
@@ -125,37 +179,145 @@ inline fn Bits.widen<n>(self, window: Int, join: fn(Bits<n>, Bits<n>) -> Bits<n>
 
 // Marks each day that ends a window in which some day of this word is marked.
 internal inline fn Bits.any_in<n>(self, window: Int) -> Bits<n> {
-  @widen(window, (rows, earlier) => rows.either(earlier))
+  claim if window >= 1 {
+    every lane in 0..n {
+      every bit in 0..64 {
+        result.has(lane, bit) == @has_any(lane, bit - window + 1, bit + 1)
+      }
+    }
+  }
+
+  @widen(window, :any_day)
 }
 
 // Marks each day that ends a window in which every day is marked, and is in this word.
 internal inline fn Bits.all_in<n>(self, window: Bit) -> Bits<n> {
-  @widen(window, (rows, earlier) => rows.both(earlier))
+  claim if window >= 1 {
+    every lane in 0..n {
+      every bit in 0..64 {
+        result.has(lane, bit) == @has_all(lane, bit - window + 1, bit + 1)
+      }
+    }
+  }
+
+  @widen(window, :every_day)
+}
+
+// Whether a day is marked in a longer row. Day 0 is the first word's lowest bit.
+internal spec fn has_mark(row: [Marks], lane: Int, day: Int) -> Bool {
+  day >= 0 and row.get(day / word_days) is some(marks) and marks.has(lane, day % word_days)
+}
+
+internal spec fn has_any_mark(row: [Marks], lane: Int, from: Int, to: Int) -> Bool {
+  any day in from..to { has_mark(row, lane, day) }
+}
+
+internal spec fn has_all_marks(row: [Marks], lane: Int, from: Int, to: Int) -> Bool {
+  every day in from..to { has_mark(row, lane, day) }
+}
+
+// Adding a word to a row leaves its earlier days as they were.
+internal proof fn marks_are_added(row: [Marks], marks: Marks, lane: Int, day: Int) {
+  about has_mark(row + [marks], lane, day)
+  claim has_mark(row + [marks], lane, day)
+    == (has_mark(row, lane, day) or marks.has(lane, day - row.size * word_days))
+}
+
+// A window that ends in a row's newest word has a part in that word, and a part before it.
+proof fn window_splits(row: [Marks], marks: Marks, lane: Int, bit: Int, window: Int) {
+  require 0 <= bit < 64, window >= 1
+
+  spec start = row.size * word_days
+  spec from = start + bit - window + 1
+  claim has_any_mark(row + [marks], lane, from, start + bit + 1)
+    == (has_any_mark(row, lane, from, start) or marks.has_any(lane, bit - window + 1, bit + 1))
+  claim has_all_marks(row + [marks], lane, from, start + bit + 1)
+    == (has_all_marks(row, lane, from, start)
+      and marks.has_all(lane, max(bit - window + 1, 0), bit + 1))
+
+  prove every at in 0..64 {
+    has_mark(row + [marks], lane, start + at) == marks.has(lane, at)
+  }
+
+  prove every day in from..start {
+    has_mark(row + [marks], lane, day) == has_mark(row, lane, day)
+  }
 }
 
 // Finds the windows in which some day is marked. `left` is how many days of the next word end a
 // window that has a mark from the words before it.
-internal type MarkDetector { left: Counts = [0; lanes] }
+internal type MarkDetector {
+  left: Counts = [0; lanes],
+  internal readonly seen: ProofOnly<List<Marks>> = proof_only([]),
+}
+
+// Whether it's ready to go on with windows of that length.
+internal spec fn MarkDetector.is_for(self, window: Int) -> Bool {
+  end = @seen.size * word_days
+  window >= 1 and every lane in 0..lanes {
+    last = end + @left[lane] - window
+    @left[lane] < window
+      and (@left[lane] <= 0 or has_mark(@seen, lane, last))
+      and not has_any_mark(@seen, lane, max(last, end - window) + 1, end)
+  }
+}
 
 internal fn MarkDetector.new() -> MarkDetector { MarkDetector {} }
 
 internal inline fn MarkDetector.any_in(edit self, marks: Marks, window: Int) -> Marks {
+  spec start = old @seen.size * word_days
+  claim @seen == old @seen + [marks]
+  claim if (old self).is_for(window) { @is_for(window) }
+  claim every lane in 0..lanes {
+    every bit in 0..64 {
+      if (old self).is_for(window) {
+        result.has(lane, bit)
+          == has_any_mark(@seen, lane, start + bit - window + 1, start + bit + 1)
+      }
+    }
+  } by {
+    window_splits(old @seen, marks, lane, bit, window)
+  }
+
   carried = Marks.of(lane => bits_below(@left[lane]))
   @left = counts_of(lane => {
     word = marks.words[lane]
     if word == 0 { @left[lane] - word_days } else { window - 1 - word.leading_zeros() }
   })
 
+  @seen = proof_only(@seen + [marks])
   marks.any_in(window).either(carried)
 }
 
 // Finds the windows in which every day is marked. `run` is how many marked days in a row come just
 // before the next word.
-internal type RunDetector { run: Counts = [0; lanes] }
+internal type RunDetector {
+  run: Counts = [0; lanes],
+  internal readonly seen: ProofOnly<List<Marks>> = proof_only([]),
+}
+  claim every lane in 0..lanes {
+    end = @seen.size * word_days
+    @run[lane] >= 0
+      and has_all_marks(@seen, lane, end - @run[lane], end)
+      and not has_mark(@seen, lane, end - @run[lane] - 1)
+  }
 
 internal fn RunDetector.new() -> RunDetector { RunDetector {} }
 
 internal inline fn RunDetector.all_in(edit self, marks: Marks, window: Int) -> Marks {
+  spec start = old @seen.size * word_days
+  claim @seen == old @seen + [marks]
+  claim every lane in 0..lanes {
+    every bit in 0..64 {
+      if window >= 1 {
+        result.has(lane, bit)
+          == has_all_marks(@seen, lane, start + bit - window + 1, start + bit + 1)
+      }
+    }
+  } by {
+    window_splits(old @seen, marks, lane, bit, window)
+  }
+
   gaps = Marks.of(lane => ~marks.words[lane])
   too_soon = Marks.of(lane => bits_below(window - 1 - @run[lane]))
   @run = counts_of(lane => {
@@ -163,18 +325,38 @@ internal inline fn RunDetector.all_in(edit self, marks: Marks, window: Int) -> M
     if word == 0 { @run[lane] + word_days } else { word.leading_zeros() }
   })
 
+  @seen = proof_only(@seen + [marks])
   spoiled = gaps.any_in(window)
   Marks.of(lane => ~(spoiled.words[lane] | too_soon.words[lane]))
 }
 
 // Marks the first clear day after each run of at least `days` marked ones.
 internal inline fn RunDetector.ends(edit self, marks: Marks, days: Int) -> Marks {
+  proved require days >= 1
+  spec start = old @seen.size * word_days
+  claim @seen == old @seen + [marks]
+  claim every lane in 0..lanes {
+    every bit in 0..64 {
+      result.has(lane, bit)
+        == (has_all_marks(@seen, lane, start + bit - days, start + bit)
+          and not has_mark(@seen, lane, start + bit))
+    }
+  }
+
   carried = Marks.of(lane => if @run[lane] >= days { 1 } else { 0 })
   @all_in(marks, days).later(1).either(carried).without(marks)
 }
 
 // Marks the day after each marked one.
 internal inline fn RunDetector.days_after(edit self, marks: Marks) -> Marks {
+  spec start = old @seen.size * word_days
+  claim @seen == old @seen + [marks]
+  claim every lane in 0..lanes {
+    every bit in 0..64 {
+      result.has(lane, bit) == has_mark(@seen, lane, start + bit - 1)
+    }
+  }
+
   carried = Marks.of(lane => if @run[lane] >= 1 { 1 } else { 0 })
   @all_in(marks, 1).later(1).either(carried)
 }
