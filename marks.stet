@@ -41,6 +41,8 @@ internal inline fn Bits.of<n>(word: fn(Int) -> u64) -> Bits<n> {
 
 // Going a lane at a time stores straight from the registers, where an assignment goes by the stack.
 internal inline fn Bits.store<n>(edit self, marks: Bits<n>) {
+  claim self == marks
+
   for lane in 0..n { @words[lane] = marks.words[lane] }
 }
 

@@ -1,7 +1,45 @@
 // A number for each of 64 days in every lane, with each binary digit in a word of its own. One
 // operation on a digit's word works on that digit for all of the days.
-import ./marks { Bits, Counts, Marks, Sides, counts_of }
+import ./marks { Bits, Counts, Lane, Marks, Sides, counts_of, lanes }
 import ./word { Bit, all_or_none, word_days }
+
+// What a digit is worth on a day of a lane.
+spec fn worth<n>(digit: Bits<n>, place: Int, lane: Int, bit: Int) -> Int {
+  if place >= 0 and digit.has(lane, bit) { 1 << place } else { 0 }
+}
+
+// The number that the digits spell on a day of a lane. The lowest digit comes first.
+internal spec fn number<n>(digits: [Bits<n>], lane: Int, bit: Int) -> Int {
+  claim 0 <= result < 1 << digits.size
+  claim 0 <= bit < 64 or result == 0
+
+  top = digits.last() else return 0
+  number(digits[..digits.size - 1], lane, bit) + worth(top, digits.size - 1, lane, bit)
+}
+
+// The same in two's complement, with the sign above the digits.
+spec fn signed(digits: [Marks], sign: Marks, lane: Int, bit: Int) -> Int {
+  number(digits, lane, bit) - worth(sign, digits.size, lane, bit)
+}
+
+// What enters a window, less what leaves it, on that many of a word's first days.
+internal spec fn net(entering: [Marks], leaving: [Marks], lane: Int, days: Int) -> Int {
+  claim days > 0 or result == 0
+
+  if days <= 0 { return 0 }
+  net(entering, leaving, lane, days - 1)
+    + number(entering, lane, days - 1)
+    - number(leaving, lane, days - 1)
+}
+
+// Whether no total differs by more than `range` from another, in the word or just before it.
+internal spec fn stays_within(entering: [Marks], leaving: [Marks], lane: Int, range: Int) -> Bool {
+  every days in 0..=64 {
+    every fewer in 0..=days {
+      -range <= net(entering, leaving, lane, days) - net(entering, leaving, lane, fewer) <= range
+    }
+  }
+}
 
 // Rolling sums, for one word of days at a time. Each is kept as its difference from the total just
 // before the word, so the work for a word is the same for any length of window.
@@ -10,6 +48,21 @@ internal type RollingSums {
   digits: List<Marks>,  // They're in two's complement, and the lowest comes first.
   size: Int,
 } where 1 <= size <= digits.size
+  claim @size <= 64
+
+spec fn RollingSums.change(self, lane: Int, bit: Int) -> Int {
+  signed(@digits[..@size - 1], @digits[@size - 1], lane, bit)
+}
+
+// The total of the window that ends on a day of the current word.
+internal spec fn RollingSums.total_on(self, lane: Lane, bit: Int) -> Int {
+  @start[lane] + @change(lane, bit)
+}
+
+// Whether every change is above the lowest number that the digits can hold.
+internal spec fn RollingSums.has_room(self, lane: Int) -> Bool {
+  every bit in 0..64 { @change(lane, bit) > -(1 << (@size - 1)) }
+}
 
 internal fn RollingSums.new() -> RollingSums {
   RollingSums { start: counts_of(_ => 0), digits: [Marks {}], size: 1 }
@@ -17,6 +70,8 @@ internal fn RollingSums.new() -> RollingSums {
 
 // Begins a row, given the total of the window that ends just before its first word.
 internal inline fn RollingSums.restart(edit self, totals: Counts) {
+  claim every lane in 0..lanes { @total_on(lane, 63) == totals[lane] }
+
   @start = totals
   @digits[0].store(Marks {})
   @size = 1
@@ -32,42 +87,161 @@ internal inline fn RollingSums.advance(
   digit: fn(Int) -> (Marks, Marks),
 ) {
   require range >= 1, 1 <= places <= range.bit_width()
+  spec entering = range_list(0, places).map(place => digit(place).0)
+  spec leaving = range_list(0, places).map(place => digit(place).1)
+  claim every lane in 0..lanes {
+    every bit in 0..64 {
+      if stays_within(entering, leaving, lane, range) {
+        @total_on(lane, bit)
+          == (old self).total_on(lane, 63) + net(entering, leaving, lane, bit + 1)
+      }
+    }
+  }
+
+  claim every lane in 0..lanes {
+    if stays_within(entering, leaving, lane, range) { @has_room(lane) }
+  }
 
   @start = @last()
   most = range.bit_width() + 1
   if @digits.size < most { @digits.grow_to(most, Marks {}) }
   edit digits = @digits[..most]
-  var borrow = Marks {}
-  for place, edit change in digits[..places] {
-    (entering, leaving) = digit(place)
-    change.store(Marks.of(k => entering.words[k] ^ leaving.words[k] ^ borrow.words[k]))
-    borrow = Marks.of(k => full_adder(~entering.words[k], leaving.words[k], borrow.words[k]).1)
-  }
+  var sign = subtract(edit digits[..places], digit)
 
   // Each day's change becomes the sum of the changes up to it, in six doublings.
-  var size = places + 1, sign = copy borrow
+  var size = places + 1
   for doubling in 0..6 {
-    days = 1 << doubling
-    var carry = Marks {}
-    for edit change in digits[..size - 1] { add_earlier(edit change, days, edit carry) }
-
-    // The sign stands for every digit above it too.
-    if size < most {
-      var top = copy sign
-      add_earlier(edit top, days, edit carry)
-      digits[size - 1].store(top)
-      size += 1
+    invariant places < size <= most
+    invariant every lane in 0..lanes {
+      every bit in 0..64 {
+        if stays_within(entering, leaving, lane, range) {
+          signed(digits[..size - 1], sign, lane, bit) > -(1 << (size - 1))
+        }
+      }
     }
 
-    add_earlier(edit sign, days, edit carry)
+    invariant every lane in 0..lanes {
+      every bit in 0..64 {
+        if stays_within(entering, leaving, lane, range) {
+          signed(digits[..size - 1], sign, lane, bit)
+            == net(entering, leaving, lane, bit + 1)
+              - net(entering, leaving, lane, bit + 1 - (1 << doubling))
+        }
+      }
+    }
+
+    spec days = 1 << doubling
+    prove 1 << (doubling + 1) == 2 * days and range < 1 << (most - 1)
+    prove every lane in 0..lanes {
+      every bit in 0..64 {
+        if stays_within(entering, leaving, lane, range) {
+          signed(digits[..size - 1], sign, lane, bit)
+              + signed(digits[..size - 1], sign, lane, bit - days)
+            == net(entering, leaving, lane, bit + 1)
+              - net(entering, leaving, lane, max(bit + 1 - 2 * days, 0))
+        }
+      }
+    }
+
+    size = add_signed(edit digits, size, edit sign, 1 << doubling)
   }
 
   digits[size - 1].store(sign)
   @size = size
 }
 
+// Sets the digits to what enters less what leaves, and returns the sign.
+inline fn subtract(edit digits: [Marks], digit: fn(Int) -> (Marks, Marks)) -> Marks {
+  spec added = range_list(0, digits.size).map(place => digit(place).0)
+  spec dropped = range_list(0, digits.size).map(place => digit(place).1)
+  claim every lane in 0..lanes {
+    every bit in 0..64 {
+      signed(digits, result, lane, bit) == number(added, lane, bit) - number(dropped, lane, bit)
+    }
+  }
+
+  var borrow = Marks {}
+  for place, edit change in digits {
+    invariant every lane in 0..lanes {
+      every bit in 0..64 {
+        signed(digits[..place], borrow, lane, bit)
+          == number(added[..place], lane, bit) - number(dropped[..place], lane, bit)
+      }
+    }
+
+    (entering, leaving) = digit(place)
+    change.store(Marks.of(k => entering.words[k] ^ leaving.words[k] ^ borrow.words[k]))
+    borrow = Marks.of(k => full_adder(~entering.words[k], leaving.words[k], borrow.words[k]).1)
+  }
+
+  borrow
+}
+
+// Adds to each day's number the one from that many days before it, and returns the new size, which
+// counts the sign. It takes another digit if there's room for one.
+inline fn add_signed(edit digits: [Marks], size: Int, edit sign: Marks, days: Bit) -> Int {
+  proved require 1 <= size <= digits.size
+  claim result == min(size + 1, digits.size)
+  claim every lane in 0..lanes {
+    every bit in 0..64 {
+      sum = signed((old digits)[..size - 1], old sign, lane, bit)
+        + signed((old digits)[..size - 1], old sign, lane, bit - days)
+      if size < digits.size or -(1 << (size - 1)) <= sum < 1 << (size - 1) {
+        signed(digits[..result - 1], sign, lane, bit) == sum
+      }
+    }
+  }
+
+  var carry = add_earlier_days(edit digits[..size - 1], days)
+
+  // The sign stands for every digit above it too.
+  if size < digits.size {
+    var top = copy sign
+    add_earlier(edit top, days, edit carry)
+    digits[size - 1].store(top)
+  }
+
+  add_earlier(edit sign, days, edit carry)
+  min(size + 1, digits.size)
+}
+
+// Adds to each day's number the one from that many days before it, and returns the carry.
+inline fn add_earlier_days<n>(edit digits: [Bits<n>], days: Bit) -> Bits<n> {
+  claim every lane in 0..n {
+    every bit in 0..64 {
+      number(digits, lane, bit) + worth(result, digits.size, lane, bit)
+        == number(old digits, lane, bit) + number(old digits, lane, bit - days)
+    }
+  }
+
+  var carry = Bits<n> {}
+  for place, edit digit in digits {
+    invariant digits[place..] == (old digits)[place..]
+    invariant every lane in 0..n {
+      every bit in 0..64 {
+        number(digits[..place], lane, bit) + worth(carry, place, lane, bit)
+          == number((old digits)[..place], lane, bit)
+            + number((old digits)[..place], lane, bit - days)
+      }
+    }
+
+    add_earlier(edit digit, days, edit carry)
+  }
+
+  carry
+}
+
 // Adds a digit and a carry to this digit, and leaves the carry for the next.
 inline fn add_digit<n>(edit digit: Bits<n>, other: Bits<n>, edit carry: Bits<n>) {
+  claim every lane in 0..n {
+    every bit in 0..64 {
+      Int(digit.has(lane, bit)) + 2 * Int(carry.has(lane, bit))
+        == Int((old digit).has(lane, bit))
+          + Int(other.has(lane, bit))
+          + Int((old carry).has(lane, bit))
+    }
+  }
+
   for k in 0..n {
     (digit.words[k], carry.words[k]) = full_adder(digit.words[k], other.words[k], carry.words[k])
   }
@@ -75,6 +249,15 @@ inline fn add_digit<n>(edit digit: Bits<n>, other: Bits<n>, edit carry: Bits<n>)
 
 // Adds to each day's digit the one from that many days before it.
 inline fn add_earlier<n>(edit digit: Bits<n>, days: Bit, edit carry: Bits<n>) {
+  claim every lane in 0..n {
+    every bit in 0..64 {
+      Int(digit.has(lane, bit)) + 2 * Int(carry.has(lane, bit))
+        == Int((old digit).has(lane, bit))
+          + Int((old digit).has(lane, bit - days))
+          + Int((old carry).has(lane, bit))
+    }
+  }
+
   for k in 0..n {
     word = digit.words[k]
     (digit.words[k], carry.words[k]) = full_adder(word, word <<% days, carry.words[k])
@@ -91,10 +274,59 @@ inline fn full_adder(a: u64, b: u64, c: u64) -> (u64, u64) {
   (a ^ b ^ c, (a & b) | (c & (a ^ b)))
 }
 
+// The number that the sign and the digits from some place up would spell by themselves.
+spec fn RollingSums.upper(self, place: Int, lane: Int, bit: Int) -> Int {
+  decreases @size - place
+  claim if 0 <= place < @size {
+    -(1 << (@size - 1 - place)) <= result < 1 << (@size - 1 - place)
+  }
+
+  if not 0 <= place < @size - 1 { return -Int(@digits[@size - 1].has(lane, bit)) }
+  2 * @upper(place + 1, lane, bit) + Int(@digits[place].has(lane, bit))
+}
+
+proof fn digits_split(sums: RollingSums, place: Int, lane: Int, bit: Int) {
+  require 0 <= place < sums.size
+  decreases sums.size - place
+  claim sums.change(lane, bit)
+    == sums.upper(place, lane, bit) * (1 << place) + number(sums.digits[..place], lane, bit)
+
+  if place < sums.size - 1 { digits_split(sums, place + 1, lane, bit) }
+}
+
+proof fn shifts_in(high: Int, low: Int) {
+  require -(1 << 62) <= high < 1 << 62, 0 <= low <= 1
+  claim (high <<% 1) | low == 2 * high + low by bits
+}
+
+spec fn low_bits(value: Int, places: Int) -> Int {
+  claim 0 <= result < 1 << max(places, 0)
+
+  if places <= 0 {
+    0
+  } else {
+    low_bits(value, places - 1)
+      + if (value >> (places - 1)) & 1 == 0 { 0 } else { 1 << (places - 1) }
+  }
+}
+
+proof fn low_bits_are_the_rest(value: Int, places: Int) {
+  require 0 <= places < 64
+  claim value == (value >> places) * (1 << places) + low_bits(value, places)
+
+  if places > 0 { low_bits_are_the_rest(value, places - 1) }
+}
+
 // Returns the totals on the word's last day.
 inline fn RollingSums.last(self) -> Counts {
+  claim every lane in 0..lanes { result[lane] == @total_on(lane, 63) } by {
+    digits_split(self, 0, lane, 63)
+  }
+
   var change = counts_of(k => Int.wrap(@digits[@size - 1].words[k]) >> (word_days - 1))
-  for digit in reverse @digits[..@size - 1] {
+  for place, digit in reverse @digits[..@size - 1] {
+    invariant every lane in 0..lanes { change[lane] == @upper(place, lane, 63) }
+
     change = counts_of(k => (change[k] <<% 1) | Int(digit.words[k] >> (word_days - 1)))
   }
 
@@ -103,8 +335,18 @@ inline fn RollingSums.last(self) -> Counts {
 
 // Marks the days whose total is more than their lane's limit.
 internal inline fn RollingSums.over(self, limits: Counts) -> Marks {
+  claim every lane in 0..lanes {
+    every bit in 0..64 {
+      if @has_room(lane) {
+        result.has(lane, bit) == (@total_on(lane, bit) > limits[lane])
+      }
+    }
+  }
+
   top = @size - 1
   highest = Int.max_value() >> (63 - top)
+
+  prove highest == (1 << top) - 1 and ~highest == -(1 << top)
 
   // Every change is above the lowest number that the digits can hold, and none is above the
   // highest. So a limit beyond those gives the same answers as they do.
@@ -113,6 +355,13 @@ internal inline fn RollingSums.over(self, limits: Counts) -> Marks {
   // A higher digit that differs from the limit's overrules all those below it.
   var is_over = Marks {}
   for place in 0..top {
+    invariant every lane in 0..lanes {
+      every bit in 0..64 {
+        is_over.has(lane, bit)
+          == (number(@digits[..place], lane, bit) > low_bits(room[lane], place))
+      }
+    }
+
     is_over = Marks.of(k => {
       full_adder(
         is_over.words[k],
@@ -122,19 +371,73 @@ internal inline fn RollingSums.over(self, limits: Counts) -> Marks {
     })
   }
 
+  prove every lane in 0..lanes {
+    room[lane] == low_bits(room[lane], top) - if room[lane] < 0 { 1 << top } else { 0 }
+  } by {
+    low_bits_are_the_rest(room[lane], top)
+  }
+
   Marks.of(k => full_adder(is_over.words[k], ~@digits[top].words[k], all_or_none(room[k] < 0)).1)
 }
 
 // Returns each lane's highest total in the word.
 internal inline fn RollingSums.highest(self) -> Counts {
+  claim every lane in 0..lanes {
+    every bit in 0..64 { @total_on(lane, bit) <= result[lane] }
+  } by {
+    digits_split(self, 0, lane, bit)
+  }
+
+  claim every lane in 0..lanes {
+    any bit in 0..64 { @total_on(lane, bit) == result[lane] }
+  }
+
   // Going down from the sign, it keeps just the days that are still in the lead.
   sign = @digits[@size - 1]
   var leading = Marks.of(k => if ~sign.words[k] == 0 { sign.words[k] } else { ~sign.words[k] })
   var change = counts_of(k => if ~sign.words[k] == 0 { -1 } else { 0 })
-  for digit in reverse @digits[..@size - 1] {
+  for place, digit in reverse @digits[..@size - 1] {
+    invariant every lane in 0..lanes {
+      every bit in 0..64 {
+        @upper(place, lane, bit) <= change[lane]
+          and leading.has(lane, bit) == (@upper(place, lane, bit) == change[lane])
+      }
+    }
+
+    invariant every lane in 0..lanes { leading.words[lane] != 0 }
+
     ahead = leading.both(digit)
+    prove every lane in 0..lanes {
+      every bit in 0..64 {
+        @upper(place, lane, bit) == 2 * @upper(place + 1, lane, bit) + Int(digit.has(lane, bit))
+      }
+    }
+
+    prove every lane in 0..lanes {
+      change[lane] == @upper(place + 1, lane, leading.words[lane].trailing_zeros())
+    }
+
+    prove every lane in 0..lanes { -(1 << 62) <= change[lane] < 1 << 62 }
+    prove every lane in 0..lanes {
+      every bit in 0..64 {
+        if ahead.has(lane, bit) { ahead.words[lane] != 0 }
+      }
+    }
+
+    spec higher = change
     leading = Marks.of(k => if ahead.words[k] == 0 { leading.words[k] } else { ahead.words[k] })
     change = counts_of(k => (change[k] <<% 1) | if ahead.words[k] == 0 { 0 } else { 1 })
+    prove every lane in 0..lanes {
+      change[lane] == 2 * higher[lane] + Int(ahead.words[lane] != 0)
+    } by {
+      shifts_in(higher[lane], Int(ahead.words[lane] != 0))
+    }
+  }
+
+  prove every lane in 0..lanes {
+    change[lane] == @change(lane, leading.words[lane].trailing_zeros())
+  } by {
+    digits_split(self, 0, lane, leading.words[lane].trailing_zeros())
   }
 
   counts_of(k => @start[k] + change[k])
