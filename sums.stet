@@ -1,6 +1,6 @@
 // A number for each of 64 days in every lane, with each binary digit in a word of its own. One
 // operation on a digit's word works on that digit for all of the days.
-import ./marks { Bits, Counts, Lane, Marks, Sides, counts_of, lanes }
+import ./marks { Bits, Counts, Lane, Marks, Sides, counts_of, lanes, side_lanes }
 import ./word { Bit, all_or_none, word_days }
 
 // What a digit is worth on a day of a lane.
@@ -446,6 +446,84 @@ internal inline fn RollingSums.highest(self) -> Counts {
 // Rolling sums within a single word, which take the days before it to be empty. The lowest digit
 // comes first, and `size` of the totals' digits are in use.
 internal type WindowSums { weights: List<Sides>, totals: List<Sides>, size: Size }
+  claim @size <= @totals.size and @size < 64
+
+// The total of the window that ends on a day of the word.
+internal spec fn WindowSums.total_on(self, lane: Int, bit: Int) -> Int {
+  number(@totals[..@size], lane, bit)
+}
+
+// The sum of the numbers on that many of a word's first days.
+internal spec fn running(digits: [Sides], lane: Int, days: Int) -> Int {
+  claim days > 0 or result == 0
+
+  if days <= 0 {
+    0
+  } else {
+    running(digits, lane, days - 1) + number(digits, lane, days - 1)
+  }
+}
+
+internal spec fn window_total(digits: [Sides], lane: Int, last: Int, window: Int) -> Int {
+  running(digits, lane, last + 1) - running(digits, lane, last + 1 - window)
+}
+
+internal spec fn is_at_most(digits: [Sides], lane: Int, heaviest: Int) -> Bool {
+  every bit in 0..64 { number(digits, lane, bit) <= heaviest }
+}
+
+proof fn window_is_bounded(digits: [Sides], lane: Int, last: Int, window: Int, heaviest: Int) {
+  require window >= 0, heaviest >= 0
+  claim if is_at_most(digits, lane, heaviest) {
+    0 <= window_total(digits, lane, last, window) <= heaviest * window
+  }
+
+  if window > 0 { window_is_bounded(digits, lane, last, window - 1, heaviest) }
+}
+
+// Whether the totals are those of the windows of that length.
+spec fn adds_up(totals: [Sides], weights: [Sides], window: Int, heaviest: Int) -> Bool {
+  every lane in 0..side_lanes {
+    every bit in 0..64 {
+      if is_at_most(weights, lane, heaviest) {
+        number(totals, lane, bit) == window_total(weights, lane, bit, window)
+      }
+    }
+  }
+}
+
+// Of the digits and their carry, it's enough to keep as many as the heaviest window needs.
+proof fn carry_may_be_dropped(
+  totals: [Sides],
+  weights: [Sides],
+  window: Int,
+  heaviest: Int,
+  size: Int,
+) {
+  require window >= 0,
+    heaviest >= 0,
+    size >= 0,
+    totals.size - 1 <= size <= totals.size,
+    heaviest * window < 1 << size
+  require adds_up(totals, weights, window, heaviest)
+  claim adds_up(totals[..size], weights, window, heaviest)
+
+  prove every lane in 0..side_lanes {
+    every bit in 0..64 {
+      if is_at_most(weights, lane, heaviest) {
+        window_total(weights, lane, bit, window) < 1 << size
+      }
+    }
+  } by {
+    window_is_bounded(weights, lane, bit, window, heaviest)
+  }
+}
+
+proof fn takes_one_more_digit_at_most(less: Int, more: Int) {
+  require 1 <= less <= more <= 2 * less, more <= Int.max_value()
+  claim less.bit_width() <= more.bit_width() <= less.bit_width() + 1
+    and more < 1 << more.bit_width()
+}
 
 internal fn WindowSums.new() -> WindowSums { WindowSums { weights: [], totals: [], size: 0 } }
 
@@ -461,6 +539,15 @@ internal inline fn WindowSums.fill(
   digit: fn(Int) -> Sides,
 ) {
   require 1 <= window < word_days, heaviest >= 1
+  require places == heaviest.bit_width()
+  spec daily = range_list(0, places).map(place => digit(place))
+  claim every lane in 0..side_lanes {
+    every bit in 0..64 {
+      if is_at_most(daily, lane, heaviest) {
+        @total_on(lane, bit) == window_total(daily, lane, bit, window)
+      }
+    }
+  }
 
   room = (heaviest * window).bit_width() + 1
   if @totals.size < room {
@@ -471,6 +558,8 @@ internal inline fn WindowSums.fill(
   edit weights = @weights[..places]
   edit totals = @totals[..room]
   for place in 0..places {
+    invariant weights[..place] == daily[..place] and totals[..place] == daily[..place]
+
     weight = digit(place)
     weights[place].store(weight)
     totals[place].store(weight)
@@ -478,37 +567,118 @@ internal inline fn WindowSums.fill(
 
   var size = places, covered = 1
   for bit in reverse 0..window.bit_width() - 1 {
-    var carry = Sides {}
-    for edit total in totals[..size] { add_earlier(edit total, covered, edit carry) }
-    totals[size].store(carry)
+    invariant covered == window >> bit and 1 <= covered <= window
+    invariant size == (heaviest * covered).bit_width() and places <= size <= room
+    invariant adds_up(totals[..size], daily, covered, heaviest)
+
+    prove window >> bit == 2 * covered + ((window >> bit) & 1) and window >> bit <= window
+    add_to_itself(edit totals[..size + 1], covered)
+    prove adds_up(totals[..size + 1], daily, 2 * covered, heaviest)
     covered *= 2
+    proof takes_one_more_digit_at_most(heaviest * (covered / 2), heaviest * covered)
+    proof carry_may_be_dropped(
+      totals[..size + 1],
+      daily,
+      covered,
+      heaviest,
+      (heaviest * covered).bit_width(),
+    )
     size = (heaviest * covered).bit_width()
     if (window >> bit) & 1 == 0 { continue }
 
-    carry = Sides {}
-    for place, edit total in totals[..places] {
-      add_digit(edit total, weights[place].later(covered), edit carry)
-    }
-
-    for edit total in totals[places..size] { add_digit(edit total, Sides {}, edit carry) }
-    totals[size].store(carry)
+    add_later(edit totals[..size + 1], weights, covered)
+    prove adds_up(totals[..size + 1], daily, covered + 1, heaviest)
     covered += 1
+    proof takes_one_more_digit_at_most(heaviest * (covered - 1), heaviest * covered)
+    proof carry_may_be_dropped(
+      totals[..size + 1],
+      daily,
+      covered,
+      heaviest,
+      (heaviest * covered).bit_width(),
+    )
     size = (heaviest * covered).bit_width()
   }
 
   @size = size
 }
 
+// Adds to each day's total the one from that many days before it. The top digit takes the carry.
+inline fn add_to_itself(edit totals: [Sides], days: Bit) {
+  spec size = totals.size - 1
+  claim every lane in 0..side_lanes {
+    every bit in 0..64 {
+      number(totals, lane, bit)
+        == number((old totals)[..size], lane, bit) + number((old totals)[..size], lane, bit - days)
+    }
+  }
+
+  top = totals.size - 1
+  carry = add_earlier_days(edit totals[..top], days)
+  totals[top].store(carry)
+}
+
+// Adds to each day's total the weight from that many days before it. The top digit takes the carry.
+inline fn add_later(edit totals: [Sides], weights: [Sides], days: Bit) {
+  spec size = totals.size - 1
+  claim every lane in 0..side_lanes {
+    every bit in 0..64 {
+      number(totals, lane, bit)
+        == number((old totals)[..size], lane, bit) + number(weights, lane, bit - days)
+    }
+  }
+
+  top = totals.size - 1
+  var carry = Sides {}
+  for place, edit total in totals[..weights.size] {
+    invariant totals[place..] == (old totals)[place..]
+    invariant every lane in 0..side_lanes {
+      every bit in 0..64 {
+        number(totals[..place], lane, bit) + worth(carry, place, lane, bit)
+          == number((old totals)[..place], lane, bit) + number(weights[..place], lane, bit - days)
+      }
+    }
+
+    add_digit(edit total, weights[place].later(days), edit carry)
+  }
+
+  for above, edit total in totals[weights.size..top] {
+    spec place = weights.size + above
+
+    invariant totals[place..] == (old totals)[place..]
+    invariant every lane in 0..side_lanes {
+      every bit in 0..64 {
+        number(totals[..place], lane, bit) + worth(carry, place, lane, bit)
+          == number((old totals)[..place], lane, bit) + number(weights, lane, bit - days)
+      }
+    }
+
+    add_digit(edit total, Sides {}, edit carry)
+  }
+
+  totals[top].store(carry)
+}
+
 // Marks the days whose total is more than the limit.
 internal inline fn WindowSums.over(self, limit: Int) -> Sides {
   require limit >= 0
+  claim every lane in 0..side_lanes {
+    every bit in 0..64 { result.has(lane, bit) == (@total_on(lane, bit) > limit) }
+  }
 
   var is_over = Sides {}
   if limit.bit_width() > @size { return is_over }
   for place, total in @totals[..@size] {
+    invariant every lane in 0..side_lanes {
+      every bit in 0..64 {
+        is_over.has(lane, bit) == (number(@totals[..place], lane, bit) > low_bits(limit, place))
+      }
+    }
+
     is_clear = all_or_none((limit >> place) & 1 == 0)
     is_over = Sides.of(k => full_adder(is_over.words[k], total.words[k], is_clear).1)
   }
 
+  proof low_bits_are_the_rest(limit, @size)
   is_over
 }
