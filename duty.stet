@@ -26,9 +26,15 @@ pub type DutySet { bits: u8 }
 
 pub DutySet is Equal
 
-pub fn DutySet.of(duties: [Duty]) -> DutySet { DutySet.matching(duty => duties.has(duty)) }
+pub fn DutySet.of(duties: [Duty]) -> DutySet {
+  claim every duty: Duty { result.has(duty) == duties.has(duty) }
+
+  DutySet.matching(duty => duties.has(duty))
+}
 
 pub fn DutySet.matching(is_member: fn(Duty) -> Bool) -> DutySet {
+  claim every duty: Duty { result.has(duty) == is_member(duty) }
+
   var bits: u8 = 0
   for duty in Duty.all {
     if is_member(duty) { bits |= u8(1) << Int(duty) }
@@ -68,9 +74,26 @@ internal type Changes { bits: u64 }
 const no_changes: Changes = Changes { bits: 0 }
 
 internal fn Changes.matching(is_member: fn(Duty, Duty) -> Bool) -> Changes {
+  claim every from: Duty {
+    every to: Duty { result.has(from, to) == is_member(from, to) }
+  }
+
   var changes = no_changes
-  for from in Duty.all {
-    for to in Duty.all {
+  for row, from in Duty.all {
+    invariant every was: Duty {
+      every now: Duty {
+        changes.has(was, now) == (Int(was) < row and is_member(was, now))
+      }
+    }
+
+    for column, to in Duty.all {
+      invariant every was: Duty {
+        every now: Duty {
+          changes.has(was, now)
+            == (8 * Int(was) + Int(now) < 8 * row + column and is_member(was, now))
+        }
+      }
+
       if is_member(from, to) { changes.add(from, to) }
     }
   }
@@ -78,7 +101,15 @@ internal fn Changes.matching(is_member: fn(Duty, Duty) -> Bool) -> Changes {
   changes
 }
 
-fn Changes.add(edit self, from: Duty, to: Duty) { @bits |= change_bit(from, to) }
+fn Changes.add(edit self, from: Duty, to: Duty) {
+  claim every was: Duty {
+    every now: Duty {
+      @has(was, now) == ((old self).has(was, now) or (was == from and now == to))
+    }
+  }
+
+  @bits |= change_bit(from, to)
+}
 
 internal fn Changes.has(self, from: Duty, to: Duty) -> Bool { @bits & change_bit(from, to) != 0 }
 

@@ -10,3 +10,26 @@ internal spec fn History.duty(self, day: Int) -> Duty? { @duties.get(day - @firs
 internal spec fn History.has(self, duties: DutySet, day: Int) -> Bool {
   @duty(day) is some(duty) and duties.has(duty)
 }
+
+internal spec fn History.has_any(self, duties: DutySet, from: Int, to: Int) -> Bool {
+  any day in from..to { @has(duties, day) }
+}
+
+internal spec fn History.has_all(self, duties: DutySet, from: Int, to: Int) -> Bool {
+  every day in from..to { @has(duties, day) }
+}
+
+internal spec fn History.count(self, duties: DutySet, from: Int, to: Int) -> Int {
+  decreases to - from
+
+  if to <= from { 0 } else { @count(duties, from, to - 1) + Int(@has(duties, to - 1)) }
+}
+
+// Adds up the known days in from..to, given a weight for each duty.
+internal spec fn History.weigh(self, weights: [Int], from: Int, to: Int) -> Int {
+  decreases to - from
+
+  if to <= from { return 0 }
+  @weigh(weights, from, to - 1)
+    + if @duty(to - 1) is some(duty) { weights.get(Int(duty)) else 0 } else { 0 }
+}

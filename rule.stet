@@ -3,14 +3,15 @@
 // A rule judges windows of a fixed length, and a window's verdict is the bit of its last day. A day
 // that isn't known is in no set of duties, so a window is only broken if its known days break it.
 
-part scanning, excerpts
+part meaning, scanning, excerpts
 
 import ./duty { Changes, Duty, DutySet }
+import ./history { History }
 import ./marks {
   Bits, Counts, Duties, Lane, MarkDetector, Marks, RunDetector, Sides, counts_of, each_lane,
   either_side, marked_lanes, sides_of,
 }
-import ./span { Stretch, push_runs }
+import ./span { Day, Stretch, push_runs }
 import ./sums { RollingSums, WindowSums }
 import ./word { Selector, Word, bits_below, word_days }
 
@@ -26,11 +27,19 @@ pub type Rule {
   internal readonly risks: Changes,
   test: Test,
 }
+  claim @test.fits(@window, @counted.set)
+  claim every from: Duty {
+    every to: Duty {
+      @risks.has(from, to) == @test.is_risk(@counted.set, from, to)
+    }
+  }
 
 type Test = total(Total) | has_break(length: Days) | gap(Gap)
 
 // Each duty has a weight, and digits[i] is the set of those whose weight has bit i.
-data Total { digits: List<Selector>, heaviest: Int, limit: Int }
+type Total { digits: List<Selector>, heaviest: Int, limit: Int }
+  claim @heaviest >= 1 and @digits.size == @heaviest.bit_width() and @limit >= 0
+  claim every duty: Duty { weight_in(@digits, duty) <= @heaviest }
 
 // None of the rule's counted duties may come in the `length` days after a trigger. With a `run`,
 // the trigger is the end of that many of the `after` duties in a row, or more. Without, it's any
@@ -44,32 +53,88 @@ pub InvalidRule is Shown {
 }
 
 fn rule_of(name: Str, window: Days, counted: DutySet, take test: Test) -> Rule {
+  proved require test.fits(window, counted)
+  claim result.name == name
+    and result.window == window
+    and result.counted.set == counted
+    and result.test == test
+
   Rule { name, window, counted: Selector.of(counted), risks: test.risks(counted), test }
 }
 
 // No more than `limit` days of these duties in any window.
 pub fn Rule.max_days(name: Str, duties: DutySet, limit: Int, window: Int) -> Rule
     fails InvalidRule {
+  claim succeeds == (limit >= 0 and 1 <= window <= calendar_days)
+  claim if succeeds {
+    result.name == name and result.window == window and result.counted.set == duties
+  }
+
+  claim every history: History {
+    every last: Day {
+      if succeeds {
+        result.breaks(history, last) == (history.count(duties, last - window + 1, last + 1) > limit)
+      }
+    }
+  }
+
   if limit < 0 {
     fail InvalidRule { rule: name, reason: "its limit is negative" }
   }
 
-  test = Test.total(Total { digits: [Selector.of(duties)], heaviest: 1, limit })
-  rule_of(name, days_in(name, "window", window), duties, test)
+  total = Total { digits: [Selector.of(duties)], heaviest: 1, limit }
+  prove every history: History {
+    every last: Day {
+      total.of_days(history, last - window + 1, last + 1)
+        == history.count(duties, last - window + 1, last + 1)
+    }
+  } by {
+    total_counts_days(total, duties, history, last - window + 1, last + 1)
+  }
+
+  rule_of(name, days_in(name, "window", window), duties, :total(total))
 }
 
 // No more than `limit` of working time in any window. Each of `times` says how long the duties in a
 // set count for, and a duty that's in several sets counts for their sum.
 pub fn Rule.max_time(name: Str, times: [(DutySet, Duration)], limit: Duration, window: Int) -> Rule
     fails InvalidRule {
+  spec weights = Duty.all.map(duty => time_of(times, duty))
+  claim if succeeds {
+    result.name == name
+      and result.window == window
+      and every duty: Duty { result.counted.set.has(duty) == (time_of(times, duty) > 0) }
+  }
+
+  claim every history: History {
+    every last: Day {
+      if succeeds {
+        result.breaks(history, last)
+          == (history.weigh(weights, last - window + 1, last + 1) > limit.micros())
+      }
+    }
+  }
+
   days = days_in(name, "window", window)
   if limit < 0s or times.any(((_, time)) => time < 0s) {
     fail InvalidRule { rule: name, reason: "it has a negative time" }
   }
 
   var micros = [0; 8]
-  for (duties, time) in times {
-    for duty in Duty.all.filter(duty => duties.has(duty)) {
+  for done, (duties, time) in times {
+    invariant every duty: Duty {
+      micros[Int(duty)] == time_of(times[..done], duty) and micros[Int(duty)] >= 0
+    }
+
+    for at, duty in Duty.all {
+      invariant every each: Duty {
+        micros[Int(each)]
+            == time_of(times[..done], each)
+              + if Int(each) < at and duties.has(each) { time.micros() } else { 0 }
+          and micros[Int(each)] >= 0
+      }
+
+      if not duties.has(duty) { continue }
       if time.micros() > Int.max_value() / days - micros[Int(duty)] {
         fail InvalidRule { rule: name, reason: "its times are too long to add up" }
       }
@@ -78,6 +143,7 @@ pub fn Rule.max_time(name: Str, times: [(DutySet, Duration)], limit: Duration, w
     }
   }
 
+  prove micros == weights
   counted = DutySet.matching(duty => micros[Int(duty)] > 0)
   rule_of(name, days, counted, :total(Total.of(micros, limit.micros())))
 }
@@ -85,23 +151,77 @@ pub fn Rule.max_time(name: Str, times: [(DutySet, Duration)], limit: Duration, w
 // Counts in the largest unit that divides every weight, so shifts of 8 and 12 hours take two
 // digits.
 fn Total.of(weights: [Int; 8], limit: Int) -> Total {
-  var unit = 0
-  for weight in weights { unit = unit.gcd(weight) }
-  if unit == 0 {
-    return Total { digits: [Selector.of(DutySet.of([]))], heaviest: 1, limit }
+  proved require limit >= 0 and every weight in weights { weight >= 0 }
+  claim every duty: Duty {
+    (weight_in(result.digits, duty) > 0) == (weights[Int(duty)] > 0)
   }
 
+  claim every history: History {
+    every from: Int {
+      every to: Int {
+        (result.of_days(history, from, to) > result.limit)
+          == (history.weigh(weights, from, to) > limit)
+      }
+    }
+  }
+
+  var unit = 0
+  for done, weight in weights {
+    invariant unit >= 0 and every at in 0..done {
+      if unit == 0 { weights[at] == 0 } else { weights[at] % unit == 0 }
+    }
+
+    unit = unit.gcd(weight)
+  }
+
+  // If no duty has a weight, any unit will do.
+  unit = max(unit, 1)
   var heaviest = 1
-  for weight in weights { heaviest = max(heaviest, weight / unit) }
+  for done, weight in weights {
+    invariant heaviest >= 1 and every at in 0..done { weights[at] / unit <= heaviest }
+
+    heaviest = max(heaviest, weight / unit)
+  }
+
   digits = List.filled_by(heaviest.bit_width(), place => {
     Selector.of(DutySet.matching(duty => ((weights[Int(duty)] / unit) >> place) & 1 == 1))
   })
 
-  Total { digits, heaviest, limit: limit / unit }
+  prove every duty: Duty { weight_in(digits, duty) == weights[Int(duty)] / unit } by {
+    digits_spell(digits, duty, weights[Int(duty)] / unit)
+  }
+
+  total = Total { digits, heaviest, limit: limit / unit }
+  prove every history: History {
+    every from: Int {
+      every to: Int {
+        total.of_days(history, from, to) * unit == history.weigh(weights, from, to)
+      }
+    }
+  } by {
+    total_counts_units(total, unit, weights, history, from, to)
+  }
+
+  total
 }
 
 // No more than `limit` days of these duties in a row.
 pub fn Rule.max_run(name: Str, duties: DutySet, limit: Int) -> Rule fails InvalidRule {
+  claim succeeds == (0 <= limit < calendar_days)
+  claim if succeeds {
+    result.name == name and result.window == limit + 1 and result.counted.set == duties
+  }
+
+  claim every history: History {
+    every last: Day {
+      if succeeds {
+        result.breaks(history, last) == history.has_all(duties, last - limit, last + 1)
+      }
+    }
+  } by {
+    run_lacks_a_break(history, duties, last - limit, last + 1)
+  }
+
   if not 0 <= limit < calendar_days {
     fail InvalidRule { rule: name, reason: "its limit must be from 0 to {calendar_days - 1} days" }
   }
@@ -112,6 +232,20 @@ pub fn Rule.max_run(name: Str, duties: DutySet, limit: Int) -> Rule fails Invali
 // Every window has a break from these duties, of at least `length` days in a row.
 pub fn Rule.min_break(name: Str, duties: DutySet, length: Int, window: Int) -> Rule
     fails InvalidRule {
+  claim succeeds == (1 <= length <= window <= calendar_days)
+  claim if succeeds {
+    result.name == name and result.window == window and result.counted.set == duties
+  }
+
+  claim every history: History {
+    every last: Day {
+      if succeeds {
+        result.breaks(history, last)
+          == lacks_break(history, duties, length, last - window + 1, last + 1)
+      }
+    }
+  }
+
   days = days_in(name, "window", window)
   test = Test.has_break(days_in(name, "break", length))
   if length > window {
@@ -124,6 +258,22 @@ pub fn Rule.min_break(name: Str, duties: DutySet, length: Int, window: Int) -> R
 // Once a run of at least `run` of these duties has ended, the next `days` have none in `free_of`.
 pub fn Rule.rest_after(name: Str, duties: DutySet, run: Int, free_of: DutySet, days: Int) -> Rule
     fails InvalidRule {
+  claim succeeds == (run >= 1 and days >= 1 and run + days <= calendar_days)
+  claim if succeeds {
+    result.name == name and result.window == run + days and result.counted.set == free_of
+  }
+
+  claim every history: History {
+    every last: Day {
+      if succeeds {
+        result.breaks(history, last)
+          == (history.has(free_of, last) and any end in last - days + 1..last + 1 {
+            history.has_all(duties, end - run, end) and not history.has(duties, end)
+          })
+      }
+    }
+  }
+
   gap = Gap {
     after: Selector.of(duties),
     run: days_in(name, "run", run),
@@ -137,6 +287,20 @@ pub fn Rule.rest_after(name: Str, duties: DutySet, run: Int, free_of: DutySet, d
 // doesn't wait for a run to end, so it sees the day shift in a double that follows a night.
 pub fn Rule.min_gap(name: Str, duties: DutySet, free_of: DutySet, days: Int) -> Rule
     fails InvalidRule {
+  claim succeeds == (1 <= days < calendar_days)
+  claim if succeeds {
+    result.name == name and result.window == days + 1 and result.counted.set == free_of
+  }
+
+  claim every history: History {
+    every last: Day {
+      if succeeds {
+        result.breaks(history, last)
+          == (history.has(free_of, last) and history.has_any(duties, last - days, last))
+      }
+    }
+  }
+
   gap = Gap { after: Selector.of(duties), run: none, length: days_in(name, "gap", days) }
   rule_of(name, days_in(name, "window", days + 1), free_of, :gap(gap))
 }
@@ -150,6 +314,10 @@ fn days_in(name: Str, what: Str, days: Int) -> Days fails InvalidRule {
 
 // Returns the changes of duty that could break a window. Any other is safe, whatever is around it.
 fn Test.risks(self, counted: DutySet) -> Changes {
+  claim every from: Duty {
+    every to: Duty { result.has(from, to) == @is_risk(counted, from, to) }
+  }
+
   Changes.matching((from, to) => {
     is_added = counted.has(to) and not counted.has(from)
     match self {
@@ -178,6 +346,8 @@ inline fn Total.gain(self, before: Word, after: Word, days: u64) -> i128 {
 }
 
 fn Total.weight(self, duty: Duty) -> Int {
+  claim result == weight_in(@digits, duty)
+
   var weight = 0
   for place, digit in @digits { weight += Int(digit.set.has(duty)) << place }
   weight
