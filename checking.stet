@@ -71,6 +71,7 @@ simd fn Roster.find_breaches(
       start,
       (end - start).ceil_div(word_days),
       day => @crew.duties_from(group, day),
+      proof_only(@crew.readings(group)),
     )
 
     scan.each_run(start, (lane, ends) => {

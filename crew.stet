@@ -1,7 +1,7 @@
 // Everyone's bit rows, from the roster's first day to its last. People are kept in groups that fill
 // the lanes, so a group's days are read as whole vectors.
 import ./duty { Duty, DutySet }
-import ./history { History }
+import ./history { History, Reading }
 import ./marks { Duties, Lane, Marks, lanes }
 import ./span { Day, Stretch, no_days, push_runs }
 import ./word { Selector, Word, bits_between, bits_from, word_days }
@@ -81,6 +81,18 @@ internal spec fn Crew.history(self, person: Int) -> History {
 
   first = @first_known(person)
   History { first, duties: range_list(first, @days).map(day => @stored_duty(person, day)) }
+}
+
+// Whose days are in each of a group's lanes.
+internal spec fn Crew.readings(self, group: Int) -> List<Reading> {
+  opaque
+
+  claim result.size == lanes
+  claim every lane, each in result {
+    each.history == @history(group * lanes + lane) and each.origin == 0
+  }
+
+  range_list(0, lanes).map(lane => Reading { history: @history(group * lanes + lane), origin: 0 })
 }
 
 // Whether the two have the same people, with the same known days.

@@ -33,3 +33,6 @@ internal spec fn History.weigh(self, weights: [Int], from: Int, to: Int) -> Int 
   @weigh(weights, from, to - 1)
     + if @duty(to - 1) is some(duty) { weights.get(Int(duty)) else 0 } else { 0 }
 }
+
+// Whose days a lane has. The day that a scan counts from is `origin` in their history.
+internal spec data Reading { history: History, origin: Int }

@@ -1,7 +1,7 @@
 // Judges thousands of swaps at once. Rules with short windows are tested together, on a word of
 // days around each swap. The others are scanned, for just the people who might break them.
 import ./crew { Crew, Gathered, LaneDays, Side, SwapDays, SwapLanes }
-import ./marks { counts_of, each_lane, lanes, marked_lanes }
+import ./marks { Duties, counts_of, each_lane, lanes, marked_lanes }
 import ./rule { Breaches, Excerpts, Rule, Scan }
 import ./span { Day, Stretch }
 import ./sums { WindowSums }
@@ -64,7 +64,14 @@ simd fn Headroom.of(crew: Crew, rules: [Rule], changed: Stretch) -> Headroom {
     var room = List<Int>()
     room.reserve(crew.group_count() * lanes)
     for group in 0..crew.group_count() {
-      room.extend(scan.headroom(rule, ends, day => crew.duties_from(group, day)))
+      room.extend(
+        scan.headroom(
+          rule,
+          ends,
+          day => crew.duties_from(group, day),
+          proof_only(crew.readings(group)),
+        )
+      )
     }
 
     heaviest = rule.heaviest()
@@ -281,8 +288,7 @@ internal inline fn Handover.start(self, rule: Rule) -> Int { max(@days.from - ru
 internal simd fn scan_handovers(crew: Crew, rule: Rule, handovers: [Handover], edit scan: Scan) {
   require handovers.size <= lanes
 
-  var takers = Gathered.new(), givers = Gathered.new(), swapped = SwapLanes.new()
-  var starts: LaneDays = [0; lanes], longest = 0
+  var swapped = SwapLanes.new(), starts: LaneDays = [0; lanes], longest = 0
   for lane, each in handovers {
     // The mask has both spans, since the other one may be in the same windows.
     swapped.set(lane, each.side.swapped)
@@ -290,15 +296,28 @@ internal simd fn scan_handovers(crew: Crew, rule: Rule, handovers: [Handover], e
     longest = max(longest, rule.ends_around(each.days, crew.days).to - starts[lane])
   }
 
-  scan.mark_newly_broken(rule, longest.ceil_div(word_days), offset => {
-    var days: LaneDays = [0; lanes]
-    from = Day(offset)
-    for k in 0..lanes { days[k] = starts[k] + from }
-    for lane, each in handovers { takers.set(lane, crew, each.side.taker, starts[lane] + from) }
-    before = takers.duties(crew, days)
-    mask = swapped.masks_from(days)
-    if marked_lanes(mask) == 0 { return (before, before) }
-    for lane, each in handovers { givers.set(lane, crew, each.side.giver, starts[lane] + from) }
-    (before, before.taking(givers.duties(crew, days), mask))
-  })
+  scan.mark_newly_broken(
+    rule,
+    longest.ceil_div(word_days),
+    offset => read_handovers(crew, handovers, swapped, starts, offset),
+  )
+}
+
+// Returns each taker's duties before and after the swap, from that many days after their start.
+inline fn read_handovers(
+  crew: Crew,
+  handovers: [Handover],
+  swapped: SwapLanes,
+  starts: LaneDays,
+  offset: Int,
+) -> (Duties, Duties) {
+  var takers = Gathered.new(), givers = Gathered.new(), days: LaneDays = [0; lanes]
+  from = Day(offset)
+  for k in 0..lanes { days[k] = starts[k] + from }
+  for lane, each in handovers { takers.set(lane, crew, each.side.taker, days[lane]) }
+  before = takers.duties(crew, days)
+  mask = swapped.masks_from(days)
+  if marked_lanes(mask) == 0 { return (before, before) }
+  for lane, each in handovers { givers.set(lane, crew, each.side.giver, days[lane]) }
+  (before, before.taking(givers.duties(crew, days), mask))
 }

@@ -1,7 +1,8 @@
 // Sixty-four days of sixteen rows, side by side. Each row is a lane, so every operation is a few
 // vector instructions. A longer row is read a word at a time, from its earliest days on.
 import masks
-import ./history { History }
+import ./duty { DutySet }
+import ./history { History, Reading }
 import ./word { Bit, Selector, Word, bits_below, blend, word_days }
 
 internal const lanes = 16
@@ -14,6 +15,17 @@ internal data Bits<n> { words: [u64; n] = [0; n] }
 
 internal spec fn Bits.has<n>(self, lane: Int, bit: Int) -> Bool {
   0 <= lane < n and has_bit(@words[lane], bit)
+}
+
+// Whether a lane marks just the days with those duties, of the history's 64 from `start`.
+internal spec fn Bits.picks<n>(
+  self,
+  lane: Int,
+  history: History,
+  duties: DutySet,
+  start: Int,
+) -> Bool {
+  every bit in 0..64 { @has(lane, bit) == history.has(duties, start + bit) }
 }
 
 internal type Marks = Bits<lanes>
@@ -384,6 +396,10 @@ internal spec fn Duties.shows(self, lane: Int, history: History, start: Int) -> 
   }
 }
 
+internal spec fn Duties.shows_each(self, readings: [Reading], day: Int) -> Bool {
+  every lane, each in readings { @shows(lane, each.history, each.origin + day) }
+}
+
 // Returns these duties with the other's on the masked days.
 internal inline fn Duties.taking(self, other: Duties, days: Marks) -> Duties {
   claim result.known == @known
@@ -419,4 +435,15 @@ internal inline fn Duties.select(self, selector: Selector) -> Marks {
     some(:any_row) => @day.either(@night).either(@offshore)
     none => Marks.of(lane => @word(lane).look_up(selector.masks) & @known.words[lane])
   }
+}
+
+internal proof fn selects_days(
+  duties: Duties,
+  selector: Selector,
+  lane: Int,
+  history: History,
+  start: Int,
+) {
+  require duties.shows(lane, history, start)
+  claim duties.select(selector).picks(lane, history, selector.set, start)
 }

@@ -1,4 +1,3 @@
-import ./duty { DutySet }
 import ./plain_rows { count_in, expect_marks, is_marked, random_rows }
 
 test "the day after a mark is carried across words, and never across lanes" {

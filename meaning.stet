@@ -11,6 +11,15 @@ internal spec fn Rule.breaks(self, history: History, last: Int) -> Bool {
   }
 }
 
+// Whether each window that ends in from..to could gain that much weight, and not be broken. Any
+// can gain none.
+internal spec fn Rule.can_take(self, history: History, gain: Int, from: Int, to: Int) -> Bool {
+  gain == 0
+    or (gain > 0 and @test is :total(total) and every last in from..to {
+      total.of_days(history, last - @window + 1, last + 1) + gain <= total.limit
+    })
+}
+
 // The weight that the digits give a duty.
 spec fn weight_in(digits: [Selector], duty: Duty) -> Int {
   claim 0 <= result < 1 << digits.size

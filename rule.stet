@@ -3,16 +3,16 @@
 // A rule judges windows of a fixed length, and a window's verdict is the bit of its last day. A day
 // that isn't known is in no set of duties, so a window is only broken if its known days break it.
 
-part meaning, scanning, excerpts
+part meaning, scanning, excerpts, proofs/scanning
 
 import ./duty { Changes, Duty, DutySet }
-import ./history { History }
+import ./history { History, Reading }
 import ./marks {
   Bits, Counts, Duties, Lane, MarkDetector, Marks, RunDetector, Sides, counts_of, each_lane,
-  either_side, marked_lanes, sides_of,
+  either_side, has_all_marks, has_any_mark, has_mark, lanes, marked_lanes, sides_of,
 }
 import ./span { Day, Stretch, push_runs }
-import ./sums { RollingSums, WindowSums }
+import ./sums { RollingSums, WindowSums, net, number, stays_within }
 import ./word { Selector, Word, bits_below, word_days }
 
 // The days in the years 0 to 9999, which are all that a Date can name.

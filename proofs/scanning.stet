@@ -1,0 +1,177 @@
+// Lemmas that tie the words of a scan to the days of a history.
+part of rule
+
+proof fn days_split(total: Total, history: History, from: Int, middle: Int, to: Int) {
+  require from <= middle <= to
+  decreases to - middle
+  claim total.of_days(history, from, to)
+    == total.of_days(history, from, middle) + total.of_days(history, middle, to)
+
+  if middle < to { days_split(total, history, from, middle, to - 1) }
+}
+
+proof fn days_are_bounded(total: Total, history: History, from: Int, to: Int) {
+  require from <= to
+  decreases to - from
+  claim total.of_days(history, from, to) <= total.heaviest * (to - from)
+
+  if from < to { days_are_bounded(total, history, from, to - 1) }
+}
+
+proof fn one_more_bit(word: u64, bit: Int) {
+  require 0 <= bit < 64
+  claim (word & bits_below(bit + 1)).count_ones()
+      == (word & bits_below(bit)).count_ones() + Int(has_bit(word, bit)) by {
+    cases bit
+  }
+}
+
+proof fn bits_count_days(word: u64, history: History, duties: DutySet, start: Int, days: Int) {
+  require 0 <= days <= 64,
+    every bit in 0..64 { has_bit(word, bit) == history.has(duties, start + bit) }
+  claim (word & bits_below(days)).count_ones() == history.count(duties, start, start + days)
+
+  if days > 0 {
+    bits_count_days(word, history, duties, start, days - 1)
+    one_more_bit(word, days - 1)
+  }
+}
+
+// What some of a total's lowest digits add up to, counted a digit at a time.
+spec fn by_digits(digits: [Selector], history: History, from: Int, to: Int) -> Int {
+  top = digits.last() else return 0
+  by_digits(digits[..digits.size - 1], history, from, to)
+    + history.count(top.set, from, to) * (1 << (digits.size - 1))
+}
+
+proof fn digits_add_a_day(digits: [Selector], history: History, from: Int, to: Int) {
+  claim by_digits(digits, history, from, to)
+    == if to <= from {
+      0
+    } else {
+      by_digits(digits, history, from, to - 1)
+        + if history.duty(to - 1) is some(duty) { weight_in(digits, duty) } else { 0 }
+    }
+
+  if digits.size > 0 {
+    digits_add_a_day(digits[..digits.size - 1], history, from, to)
+  }
+}
+
+proof fn digits_add_up(total: Total, history: History, from: Int, to: Int) {
+  decreases to - from
+  claim by_digits(total.digits, history, from, to) == total.of_days(history, from, to)
+
+  digits_add_a_day(total.digits, history, from, to)
+  if from < to { digits_add_up(total, history, from, to - 1) }
+}
+
+// Whether each of a lane's digits marks the days with that digit's duties.
+spec fn spells<n>(
+  marks: [Bits<n>],
+  digits: [Selector],
+  lane: Int,
+  history: History,
+  start: Int,
+) -> Bool {
+  marks.size == digits.size and every place in 0..digits.size {
+    marks[place].picks(lane, history, digits[place].set, start)
+  }
+}
+
+proof fn number_is_weight<n>(
+  marks: [Bits<n>],
+  digits: [Selector],
+  lane: Int,
+  history: History,
+  start: Int,
+  bit: Int,
+) {
+  require spells(marks, digits, lane, history, start), 0 <= bit < 64
+  claim number(marks, lane, bit)
+    == if history.duty(start + bit) is some(duty) { weight_in(digits, duty) } else { 0 }
+
+  if digits.size > 0 {
+    number_is_weight(marks[..digits.size - 1], digits[..digits.size - 1], lane, history, start, bit)
+  }
+}
+
+proof fn net_is_change(
+  total: Total,
+  entering: [Marks],
+  leaving: [Marks],
+  lane: Int,
+  history: History,
+  start: Int,
+  window: Int,
+  days: Int,
+) {
+  require spells(entering, total.digits, lane, history, start),
+    spells(leaving, total.digits, lane, history, start - window)
+  require 0 <= days <= 64, window >= 1
+  claim net(entering, leaving, lane, days)
+    == total.of_days(history, start + days - window, start + days)
+      - total.of_days(history, start - window, start)
+
+  if days > 0 {
+    net_is_change(total, entering, leaving, lane, history, start, window, days - 1)
+    number_is_weight(entering, total.digits, lane, history, start, days - 1)
+    number_is_weight(leaving, total.digits, lane, history, start - window, days - 1)
+    days_split(total, history, start + days - 1 - window, start + days - window, start + days)
+  }
+}
+
+// Two windows that are at most a word apart differ by at most a word's days.
+proof fn windows_are_close(total: Total, history: History, earlier: Int, later: Int, window: Int) {
+  require earlier <= later <= earlier + 64, window >= 1
+
+  spec range = total.heaviest * min(window, 64)
+  claim -range
+    <= total.of_days(history, later - window, later)
+      - total.of_days(history, earlier - window, earlier)
+    <= range
+
+  days_are_bounded(total, history, earlier - window, earlier)
+  days_are_bounded(total, history, later - window, later)
+  days_are_bounded(total, history, earlier, later)
+  days_are_bounded(total, history, earlier - window, later - window)
+  days_split(total, history, earlier - window, earlier, later)
+  days_split(total, history, earlier - window, later - window, later)
+}
+
+proof fn word_rolls(
+  total: Total,
+  entering: [Marks],
+  leaving: [Marks],
+  lane: Int,
+  history: History,
+  start: Int,
+  window: Int,
+) {
+  require spells(entering, total.digits, lane, history, start),
+    spells(leaving, total.digits, lane, history, start - window),
+    window >= 1
+  claim stays_within(entering, leaving, lane, total.heaviest * min(window, 64))
+  claim every days in 0..=64 {
+    net(entering, leaving, lane, days)
+      == total.of_days(history, start + days - window, start + days)
+        - total.of_days(history, start - window, start)
+  }
+
+  prove every days in 0..=64 {
+    net(entering, leaving, lane, days)
+      == total.of_days(history, start + days - window, start + days)
+        - total.of_days(history, start - window, start)
+  } by {
+    net_is_change(total, entering, leaving, lane, history, start, window, days)
+  }
+
+  spec range = total.heaviest * min(window, 64)
+  prove every days in 0..=64 {
+    every fewer in 0..=days {
+      -range <= net(entering, leaving, lane, days) - net(entering, leaving, lane, fewer) <= range
+    }
+  } by {
+    windows_are_close(total, history, start + fewer, start + days, window)
+  }
+}
