@@ -5,13 +5,52 @@
 part of rule
 
 // What a scan found, and the room that it works in.
-internal type Scan { marks: List<Marks>, runs: List<Stretch>, sums: RollingSums }
+internal type Scan { internal readonly marks: List<Marks>, runs: List<Stretch>, sums: RollingSums }
 
 internal fn Scan.new() -> Scan { Scan { marks: [], runs: [], sums: RollingSums.new() } }
 
 // A rolling sum needs no lead, since the days before its first word are simply counted.
 internal inline fn Rule.lead(self) -> Size {
   if @test is :total(_) { 0 } else { @window - 1 }
+}
+
+// Whether a row that begins on `start` has all the known days that a window needs.
+internal spec fn Rule.is_whole(self, history: History, start: Int, last: Int) -> Bool {
+  last - start >= @lead() or start <= history.first
+}
+
+// Whether a row marks only broken windows, and all of the broken ones that are whole.
+internal spec fn Rule.is_marked_in(
+  self,
+  marks: [Marks],
+  lane: Int,
+  history: History,
+  start: Int,
+) -> Bool {
+  every at in 0..marks.size * word_days {
+    agrees(
+      has_mark(marks, lane, at),
+      @breaks(history, start + at),
+      @is_whole(history, start, start + at),
+    )
+  }
+}
+
+spec fn agrees(is_marked: Bool, is_broken: Bool, is_whole: Bool) -> Bool {
+  if is_marked { is_broken } else { not (is_broken and is_whole) }
+}
+
+// Whether a row marks just the days with those duties.
+spec fn is_row_of(
+  marks: [Marks],
+  lane: Int,
+  history: History,
+  duties: DutySet,
+  start: Int,
+) -> Bool {
+  every at in 0..marks.size * word_days {
+    has_mark(marks, lane, at) == history.has(duties, start + at)
+  }
 }
 
 // Marks the last day of each window that breaks the rule, in that many words from `start`. `read`
@@ -29,11 +68,21 @@ internal inline fn Scan.mark_broken(
     if read(day) returns duties { duties.shows_each(readings, day) }
   }
 
+  claim @marks.size == max(words, 0)
+  claim every lane, each in readings {
+    rule.is_marked_in(@marks, lane, each.history, each.origin + start)
+  }
+
   @marks.clear()
   match rule.test {
     :total(total) => {
       @sums.restart(total.before(start, rule.window, read, readings))
       for day in start..start + words * word_days by word_days {
+        invariant day == start + @marks.size * word_days and @marks.size <= max(words, 0)
+        invariant every lane, each in readings {
+          rule.is_marked_in(@marks, lane, each.history, each.origin + start)
+        }
+
         invariant every lane, each in readings {
           @sums.total_on(lane, 63) == total.of_window(each, day, rule.window)
         }
@@ -46,20 +95,155 @@ internal inline fn Scan.mark_broken(
           readings,
           proof_only(day),
         )
-        @marks.push(@sums.over(counts_of(_ => total.limit)))
+        broken = @sums.over(counts_of(_ => total.limit))
+        prove every lane, each in readings {
+          every bit in 0..64 {
+            agrees(
+              broken.has(lane, bit),
+              rule.breaks(each.history, each.origin + day + bit),
+              rule.is_whole(each.history, each.origin + start, each.origin + day + bit),
+            )
+          }
+        }
+
+        prove every lane, each in readings {
+          rule.is_marked_in(@marks + [broken], lane, each.history, each.origin + start)
+        } by {
+          marks_go_on(rule, @marks, broken, lane, each.history, each.origin + start)
+        }
+
+        @marks.push(broken)
       }
     }
     :has_break(length) => {
       var breaks = BreakDetector {}
       for day in start..start + words * word_days by word_days {
-        @marks.push(breaks.broken(read(day).select(rule.counted), length, rule.window))
+        invariant day == start + @marks.size * word_days and @marks.size <= max(words, 0)
+        invariant every lane, each in readings {
+          rule.is_marked_in(@marks, lane, each.history, each.origin + start)
+        }
+
+        invariant breaks.is_for(length) and breaks.busy.seen.size == @marks.size
+        invariant every lane, each in readings {
+          is_row_of(breaks.busy.seen, lane, each.history, rule.counted.set, each.origin + start)
+        }
+
+        on_duty = read(day).select(rule.counted)
+        prove every lane, each in readings {
+          is_row_of(
+            breaks.busy.seen + [on_duty],
+            lane,
+            each.history,
+            rule.counted.set,
+            each.origin + start,
+          )
+        } by {
+          row_goes_on(
+            breaks.busy.seen,
+            on_duty,
+            lane,
+            each.history,
+            rule.counted.set,
+            each.origin + start,
+          )
+        }
+
+        broken = breaks.broken(on_duty, length, rule.window)
+        prove every lane, each in readings {
+          every bit in 0..64 {
+            agrees(
+              broken.has(lane, bit),
+              rule.breaks(each.history, each.origin + day + bit),
+              rule.is_whole(each.history, each.origin + start, each.origin + day + bit),
+            )
+          }
+        } by {
+          marks_lack_break(
+            breaks.busy.seen,
+            lane,
+            each.history,
+            rule.counted.set,
+            each.origin + start,
+            length,
+            rule.window,
+            day - start + bit,
+          )
+        }
+
+        prove every lane, each in readings {
+          rule.is_marked_in(@marks + [broken], lane, each.history, each.origin + start)
+        } by {
+          marks_go_on(rule, @marks, broken, lane, each.history, each.origin + start)
+        }
+
+        @marks.push(broken)
       }
     }
     :gap(gap) => {
       var gaps = GapDetector {}
       for day in start..start + words * word_days by word_days {
+        invariant day == start + @marks.size * word_days and @marks.size <= max(words, 0)
+        invariant every lane, each in readings {
+          rule.is_marked_in(@marks, lane, each.history, each.origin + start)
+        }
+
+        invariant gaps.is_for(gap) and gaps.runs.seen.size == @marks.size
+        invariant every lane, each in readings {
+          is_row_of(gaps.runs.seen, lane, each.history, gap.after.set, each.origin + start)
+        }
+
         duties = read(day)
-        @marks.push(gaps.broken(gap, duties.select(gap.after), duties.select(rule.counted)))
+        (leading, on_duty) = (duties.select(gap.after), duties.select(rule.counted))
+        prove every lane, each in readings {
+          is_row_of(
+            gaps.runs.seen + [leading],
+            lane,
+            each.history,
+            gap.after.set,
+            each.origin + start,
+          )
+        } by {
+          row_goes_on(
+            gaps.runs.seen,
+            leading,
+            lane,
+            each.history,
+            gap.after.set,
+            each.origin + start,
+          )
+        }
+
+        prove every lane, each in readings {
+          on_duty.picks(lane, each.history, rule.counted.set, each.origin + day)
+        }
+
+        broken = gaps.broken(gap, leading, on_duty)
+        prove every lane, each in readings {
+          every bit in 0..64 {
+            agrees(
+              broken.has(lane, bit),
+              rule.breaks(each.history, each.origin + day + bit),
+              rule.is_whole(each.history, each.origin + start, each.origin + day + bit),
+            )
+          }
+        } by {
+          marks_have_trigger(
+            gap,
+            gaps.runs.seen,
+            lane,
+            each.history,
+            each.origin + start,
+            day - start + bit,
+          )
+        }
+
+        prove every lane, each in readings {
+          rule.is_marked_in(@marks + [broken], lane, each.history, each.origin + start)
+        } by {
+          marks_go_on(rule, @marks, broken, lane, each.history, each.origin + start)
+        }
+
+        @marks.push(broken)
       }
     }
   }
@@ -97,6 +281,8 @@ internal inline fn Scan.mark_newly_broken(
     :has_break(length) => {
       var breaks = BreakDetector {}
       for day in 0..words * word_days by word_days {
+        invariant breaks.is_for(length)
+
         on_duty = Change.of(read(day), rule.counted)
         @marks.push(breaks.newly_broken(on_duty, length, rule.window))
       }
@@ -345,8 +531,37 @@ type BreakDetector {
   added: MarkDetector = MarkDetector.new(),
 }
 
+// Whether `lacking` has seen the places for a break that `busy` has ruled out.
+spec fn BreakDetector.is_for(self, length: Int) -> Bool {
+  @busy.is_for(length) and @lacking.seen.size == @busy.seen.size and every lane in 0..lanes {
+    every at in 0..@busy.seen.size * word_days {
+      has_mark(@lacking.seen, lane, at) == has_any_mark(@busy.seen, lane, at - length + 1, at + 1)
+    }
+  }
+}
+
+spec fn has_no_break(row: [Marks], lane: Int, length: Int, window: Int, last: Int) -> Bool {
+  every at in last - window + length..last + 1 { has_any_mark(row, lane, at - length + 1, at + 1) }
+}
+
 // A window lacks a break if each place where one could be has a day of duty in it.
 inline fn BreakDetector.broken(edit self, on_duty: Marks, length: Days, window: Days) -> Marks {
+  proved require @is_for(length) and length <= window
+  spec start = old @busy.seen.size * word_days
+  claim @is_for(length) and @busy.seen == old @busy.seen + [on_duty] and @added == old @added
+  claim every lane in 0..lanes {
+    every bit in 0..64 {
+      result.has(lane, bit) == has_no_break(@busy.seen, lane, length, window, start + bit)
+    }
+  }
+
+  prove every lane in 0..lanes {
+    every at in 0..start {
+      has_any_mark(@busy.seen + [on_duty], lane, at - length + 1, at + 1)
+        == has_any_mark(@busy.seen, lane, at - length + 1, at + 1)
+    }
+  }
+
   @lacking.all_in(@busy.any_in(on_duty, length), window - length + 1)
 }
 
@@ -356,6 +571,9 @@ inline fn BreakDetector.newly_broken(
   length: Days,
   window: Days,
 ) -> Marks {
+  proved require @is_for(length) and length <= window
+  claim @is_for(length)
+
   @broken(on_duty.after, length, window).both(@added.any_in(on_duty.added(), window))
 }
 
@@ -366,14 +584,59 @@ type GapDetector {
   new_gaps: MarkDetector = MarkDetector.new(),
 }
 
+// Whether `gaps` has seen the starts of the rests that follow what `runs` has seen.
+spec fn GapDetector.is_for(self, gap: Gap) -> Bool {
+  @gaps.is_for(gap.length) and @gaps.seen.size == @runs.seen.size and every lane in 0..lanes {
+    every at in 0..@runs.seen.size * word_days {
+      has_mark(@gaps.seen, lane, at) == gap.starts_at(@runs.seen, lane, at)
+    }
+  }
+}
+
+spec fn Gap.starts_at(self, row: [Marks], lane: Int, at: Int) -> Bool {
+  if @run is some(run) {
+    has_all_marks(row, lane, at - run, at) and not has_mark(row, lane, at)
+  } else {
+    has_mark(row, lane, at - 1)
+  }
+}
+
+spec fn Gap.rests_at(self, row: [Marks], lane: Int, last: Int) -> Bool {
+  any at in last - @length + 1..last + 1 { @starts_at(row, lane, at) }
+}
+
 // Marks the day after each trigger.
 inline fn Gap.starts(self, edit runs: RunDetector, leading: Marks) -> Marks {
+  spec start = old runs.seen.size * word_days
+  claim runs.seen == old runs.seen + [leading]
+  claim every lane in 0..lanes {
+    every bit in 0..64 {
+      result.has(lane, bit) == @starts_at(runs.seen, lane, start + bit)
+    }
+  }
+
+  claim every lane in 0..lanes {
+    every at in 0..start {
+      @starts_at(runs.seen, lane, at) == @starts_at(old runs.seen, lane, at)
+    }
+  }
+
   if @run is some(run) { runs.ends(leading, run) } else { runs.days_after(leading) }
 }
 
 // `leading` has the days with the gap's `after` duties, and `on_duty` those that it must be free
 // of.
 inline fn GapDetector.broken(edit self, gap: Gap, leading: Marks, on_duty: Marks) -> Marks {
+  proved require @is_for(gap)
+  spec start = old @runs.seen.size * word_days
+  claim @is_for(gap) and @runs.seen == old @runs.seen + [leading]
+  claim every lane in 0..lanes {
+    every bit in 0..64 {
+      result.has(lane, bit)
+        == (on_duty.has(lane, bit) and gap.rests_at(@runs.seen, lane, start + bit))
+    }
+  }
+
   @gaps.any_in(gap.starts(edit @runs, leading), gap.length).both(on_duty)
 }
 

@@ -175,3 +175,157 @@ proof fn word_rolls(
     windows_are_close(total, history, start + fewer, start + days, window)
   }
 }
+
+proof fn marks_go_on(
+  rule: Rule,
+  row: [Marks],
+  marks: Marks,
+  lane: Int,
+  history: History,
+  start: Int,
+) {
+  spec day = start + row.size * word_days
+
+  require rule.is_marked_in(row, lane, history, start)
+  require every bit in 0..64 {
+    agrees(
+      marks.has(lane, bit),
+      rule.breaks(history, day + bit),
+      rule.is_whole(history, start, day + bit),
+    )
+  }
+
+  claim rule.is_marked_in(row + [marks], lane, history, start)
+}
+
+proof fn row_goes_on(
+  row: [Marks],
+  marks: Marks,
+  lane: Int,
+  history: History,
+  duties: DutySet,
+  start: Int,
+) {
+  require is_row_of(row, lane, history, duties, start),
+    marks.picks(lane, history, duties, start + row.size * word_days)
+  claim is_row_of(row + [marks], lane, history, duties, start)
+}
+
+// A row has none of the days before its start, so it's only exact for what comes after that.
+proof fn marks_are_days(
+  row: [Marks],
+  lane: Int,
+  history: History,
+  duties: DutySet,
+  start: Int,
+  from: Int,
+  to: Int,
+) {
+  require is_row_of(row, lane, history, duties, start), to <= row.size * word_days
+
+  spec is_whole = from >= 0 or start <= history.first
+  claim agrees(
+    has_any_mark(row, lane, from, to),
+    history.has_any(duties, start + from, start + to),
+    is_whole,
+  )
+  claim agrees(
+    has_all_marks(row, lane, from, to),
+    history.has_all(duties, start + from, start + to),
+    is_whole,
+  )
+
+  prove every day in start + from..start + to {
+    agrees(has_mark(row, lane, day - start), history.has(duties, day), is_whole)
+  }
+
+  prove every at in from..to {
+    agrees(has_mark(row, lane, at), history.has(duties, start + at), is_whole)
+  }
+}
+
+proof fn marks_lack_break(
+  row: [Marks],
+  lane: Int,
+  history: History,
+  duties: DutySet,
+  start: Int,
+  length: Int,
+  window: Int,
+  last: Int,
+) {
+  require is_row_of(row, lane, history, duties, start), last < row.size * word_days
+
+  spec is_whole = last >= window - 1 or start <= history.first
+  claim agrees(
+    has_no_break(row, lane, length, window, last),
+    lacks_break(history, duties, length, start + last - window + 1, start + last + 1),
+    is_whole,
+  )
+
+  prove every at in last - window + length..last + 1 {
+    agrees(
+      has_any_mark(row, lane, at - length + 1, at + 1),
+      history.has_any(duties, start + at + 1 - length, start + at + 1),
+      is_whole,
+    )
+  } by {
+    marks_are_days(row, lane, history, duties, start, at - length + 1, at + 1)
+  }
+
+  prove every end in start + last - window + 1 + length..start + last + 2 {
+    agrees(
+      has_any_mark(row, lane, end - start - length, end - start),
+      history.has_any(duties, end - length, end),
+      is_whole,
+    )
+  } by {
+    marks_are_days(row, lane, history, duties, start, end - start - length, end - start)
+  }
+}
+
+proof fn marks_start_rest(
+  gap: Gap,
+  row: [Marks],
+  lane: Int,
+  history: History,
+  start: Int,
+  at: Int,
+) {
+  require is_row_of(row, lane, history, gap.after.set, start), at < row.size * word_days
+  claim agrees(
+    gap.starts_at(row, lane, at),
+    gap.starts_on(history, start + at),
+    at >= (gap.run else 1) or start <= history.first,
+  )
+  claim if gap.starts_at(row, lane, at) { at >= (gap.run else 1) }
+
+  marks_are_days(row, lane, history, gap.after.set, start, at - (gap.run else 1), at)
+  prove has_mark(row, lane, at - (gap.run else 1)) or not gap.starts_at(row, lane, at)
+}
+
+proof fn marks_have_trigger(
+  gap: Gap,
+  row: [Marks],
+  lane: Int,
+  history: History,
+  start: Int,
+  last: Int,
+) {
+  require is_row_of(row, lane, history, gap.after.set, start), last < row.size * word_days
+
+  spec is_whole = last >= (gap.run else 1) + gap.length - 1 or start <= history.first
+  claim agrees(gap.rests_at(row, lane, last), gap.has_trigger(history, start + last), is_whole)
+
+  prove every at in last - gap.length + 1..last + 1 {
+    agrees(gap.starts_at(row, lane, at), gap.starts_on(history, start + at), is_whole)
+  } by {
+    marks_start_rest(gap, row, lane, history, start, at)
+  }
+
+  prove every day in start + last - gap.length + 1..start + last + 1 {
+    agrees(gap.starts_at(row, lane, day - start), gap.starts_on(history, day), is_whole)
+  } by {
+    marks_start_rest(gap, row, lane, history, start, day - start)
+  }
+}
