@@ -47,9 +47,6 @@ pub fn Roster.check(self, rules: [Rule], since: Date? = none) -> Report fails Pr
   Report { violations, unchecked: @unchecked(rules, wanted) }
 }
 
-// A run of broken windows, for the person in a lane and the rule at a position.
-data Breach { lane: Lane, rule: Size, ends: Stretch }
-
 // Adds the group's breaches of a rule that go on to `since`. It reads only the days that those
 // windows need, and goes further back if a breach may have begun before them.
 simd fn Roster.find_breaches(
@@ -74,10 +71,7 @@ simd fn Roster.find_breaches(
       proof_only(@crew.readings(group)),
     )
 
-    scan.each_run(start, (lane, ends) => {
-      if ends.to > since { found.push(Breach { lane, rule: position, ends }) }
-    })
-
+    scan.add_breaches(position, start, since, edit found)
     if start == 0 or found[earlier..].all(each => each.ends.from > start + limit.lead()) { return }
     found.truncate(earlier)
     words *= 2

@@ -3,7 +3,7 @@
 import ./duty { Duty, DutySet }
 import ./history { History, Reading }
 import ./marks { Duties, Lane, Marks, lanes }
-import ./span { Day, Stretch, no_days, push_runs }
+import ./span { Day, Stretch, are_runs, covers, no_days, push_runs }
 import ./word { Selector, Word, bits_between, bits_from, word_days }
 
 // A day for each lane. Their range spares vector code its overflow guards.
@@ -423,16 +423,67 @@ internal fn Side.alone(person: Size) -> Side {
   Side { taker: person, giver: person, swapped: SwapDays { first: no_days, second: no_days } }
 }
 
+// Whether both people are on the roster, and the swapped days are known for both.
+internal spec fn Crew.allows(self, side: Side) -> Bool {
+  side.taker < @size
+    and side.giver < @size
+    and (side.swapped.first == no_days
+      or (@knows(side.taker, side.swapped.first) and @knows(side.giver, side.swapped.first)))
+    and (side.swapped.second == no_days
+      or (@knows(side.taker, side.swapped.second) and @knows(side.giver, side.swapped.second)))
+}
+
+// The taker's history as it would be after the swap.
+internal spec fn Crew.history_after(self, side: Side) -> History {
+  opaque
+
+  claim result.first == @first_known(side.taker) and result.first + result.duties.size == @days
+  claim every day: Int {
+    result.duty(day)
+      == if @is_known(side.taker, day) {
+        some(@stored_duty(if side.swapped.has(day) { side.giver } else { side.taker }, day))
+      } else {
+        none
+      }
+  }
+
+  claim if side.swapped.first == no_days and side.swapped.second == no_days {
+    result == @history(side.taker)
+  }
+
+  first = @first_known(side.taker)
+  History {
+    first,
+    duties: range_list(first, @days)
+      .map(day => @stored_duty(if side.swapped.has(day) { side.giver } else { side.taker }, day)),
+  }
+}
+
 // Returns the runs of days, within a known stretch, on which the taker would have one of the
 // duties.
 internal fn Crew.runs(self, side: Side, set: Selector, days: Stretch) -> List<Stretch> {
+  spec after = @history_after(side)
+  claim if @knows(side.taker, days) {
+    are_runs(result, days.to) and every day: Int {
+      covers(result, day) == (days.has(day) and after.has(set.set, day))
+    }
+  }
+
   var runs = List<Stretch>()
   for at in days.from / word_days..days.to.ceil_div(word_days) {
+    invariant are_runs(runs, at * word_days)
+    invariant if @knows(side.taker, days) {
+      every day: Int {
+        covers(runs, day) == (day < at * word_days and days.has(day) and after.has(set.set, day))
+      }
+    }
+
     swapped = side.swapped.mask_from(at * word_days)
     word = @word(side.taker, at).taking(@word(side.giver, at), swapped)
     push_runs(edit runs, word.select(set) & mask_of(days, at), at * word_days)
   }
 
+  prove every run in runs { covers(runs, run.to - 1) }
   runs
 }
 

@@ -11,7 +11,7 @@ import ./judging { Candidate, Handover, Judge, Scratch, first_unseen_risk, is_ri
 import ./marks { Lane, lanes }
 import ./names { Names }
 import ./pattern { Pattern, is_symbol }
-import ./rule { Scan }
+import ./rule { Breach, Scan, has_breach, is_marked_run }
 import ./searching { TradeSearch, add_swaps }
 import ./span { Months, Stretch, no_days }
 import ./word { Word, word_days }

@@ -125,6 +125,10 @@ internal inline fn Bits.taking<n>(self, other: Bits<n>, days: Bits<n>) -> Bits<n
 
 // Returns a bit for each lane that has a mark.
 internal inline fn marked_lanes(marks: Marks) -> u64 {
+  claim every lane in 0..64 {
+    has_bit(result, lane) == (lane < lanes and marks.words[lane] != 0)
+  }
+
   masks.bitmask_x16(lane => marks.words[lane] != 0)
 }
 

@@ -11,7 +11,7 @@ import ./marks {
   Bits, Counts, Duties, Lane, MarkDetector, Marks, RunDetector, Sides, counts_of, each_lane,
   either_side, has_all_marks, has_any_mark, has_mark, lanes, marked_lanes, sides_of,
 }
-import ./span { Day, Stretch, push_runs }
+import ./span { Day, Stretch, are_runs, covers, push_runs, runs_are_whole }
 import ./sums { RollingSums, WindowSums, net, number, stays_within }
 import ./word { Selector, Word, bits_below, word_days }
 

@@ -88,25 +88,75 @@ internal inline fn Months.date(self, day: Day) -> Date {
   Date { year: @first_year + at / 12, month: at % 12 + 1, day: day - @starts[at] + 1 }
 }
 
+// Whether the runs are in order, with a day or more between any two, and are over by `end`.
+internal spec fn are_runs(runs: [Stretch], end: Int) -> Bool {
+  every later, run in runs {
+    run.from < run.to <= end and every at in 0..later { runs[at].to < run.from }
+  }
+}
+
+internal spec fn covers(runs: [Stretch], day: Int) -> Bool {
+  any run in runs { run.has(day) }
+}
+
+internal proof fn runs_are_whole(runs: [Stretch], end: Int) {
+  require are_runs(runs, end)
+  claim every run in runs { not covers(runs, run.from - 1) and not covers(runs, run.to) }
+}
+
+proof fn lowest_run(word: u64) {
+  require word != 0
+
+  spec carried = word +% (word & (0 -% word))
+  spec from = word.trailing_zeros()
+  spec to = carried.trailing_zeros()
+  claim from < to
+  claim every bit in 0..64 {
+    if bit < to { has_bit(word, bit) == (bit >= from) }
+  }
+
+  claim every bit in 0..64 {
+    has_bit(word & carried, bit) == (bit >= to and has_bit(word, bit))
+  }
+}
+
 // Adds the runs of set bits in a word whose lowest bit is `first_day`. A run that goes on from the
 // word before is joined to it.
 internal fn push_runs(edit runs: List<Stretch>, word: u64, first_day: Int) {
+  proved require are_runs(runs, first_day)
   claim terminates
+  claim are_runs(runs, first_day + 64)
+  claim every day: Int {
+    covers(runs, day) == (covers(old runs, day) or has_bit(word, day - first_day))
+  }
 
   var left = word
+  spec var done = 0
   while left != 0 {
+    invariant 0 <= done <= 64 and are_runs(runs, first_day + done)
+    invariant every bit in 0..64 { has_bit(left, bit) == (bit >= done and has_bit(word, bit)) }
+    invariant every day: Int {
+      covers(runs, day)
+        == (covers(old runs, day) or (day < first_day + done and has_bit(word, day - first_day)))
+    }
+
     decreases left
 
     // Adding a run's lowest bit clears the run, and carries into the bit above it.
     carried = left +% (left & (0 -% left))
     from = first_day + left.trailing_zeros()
     to = first_day + carried.trailing_zeros()
-    if runs.last()?.to == from {
-      runs[runs.size - 1].to = to
-    } else {
-      runs.push(Stretch { from, to })
-    }
-
+    proof lowest_run(left)
+    push_run(edit runs, Stretch { from, to })
+    spec done = to - first_day
     left &= carried
   }
+}
+
+inline fn push_run(edit runs: List<Stretch>, run: Stretch) {
+  proved require are_runs(runs, run.from) and run.from < run.to
+  claim are_runs(runs, run.to)
+  claim every day: Int { covers(runs, day) == (covers(old runs, day) or run.has(day)) }
+
+  if runs.last()?.to == run.from { runs[runs.size - 1].to = run.to } else { runs.push(run) }
 }

@@ -96,9 +96,7 @@ pub fn Roster.check_swap(self, rules: [Rule], swap: Swap) -> Report fails Proble
   for at, each in rules {
     if not sides.any(side => is_risk(@crew, each, side)) { continue }
     scan_handovers(@crew, each, handovers, edit scan)
-    scan.each_run(handovers[0].start(each), (lane, ends) => {
-      found.push(Breach { lane, rule: at, ends })
-    })
+    scan.add_breaches(at, handovers[0].start(each), 0, edit found)
   }
 
   found.sort_by(breach => breach.lane)
