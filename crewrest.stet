@@ -7,13 +7,14 @@ part checking, swaps, suggesting
 import time { Date }
 import ./crew { Crew, Side, SwapDays }
 import ./duty
+import ./history { History }
 import ./judging { Candidate, Handover, Judge, Scratch, first_unseen_risk, is_risk, scan_handovers }
-import ./marks { Lane, lanes }
+import ./marks { Marks, has_mark, lanes }
 import ./names { Names }
 import ./pattern { Pattern, is_symbol }
-import ./rule { Breach, Scan, has_breach, is_marked_run }
+import ./rule { Breach, Scan, breaks_are_known, has_breach, is_marked_run }
 import ./searching { TradeSearch, add_swaps }
-import ./span { Months, Stretch, no_days }
+import ./span { Day, Months, Stretch, are_runs, covers, no_days }
 import ./word { Word, word_days }
 
 pub type Duty = duty.Duty
@@ -250,5 +251,7 @@ inline fn Roster.known_stretch(self, at: Size, days: Span) -> Stretch fails Prob
 }
 
 fn Roster.span_of(self, days: Stretch) -> Span {
+  claim if 0 <= days.from < days.to <= @crew.days { @days_of(result) == days }
+
   Span { first: @months.date(days.from), last: @months.date(days.to - 1) }
 }

@@ -11,6 +11,50 @@ internal spec fn Rule.breaks(self, history: History, last: Int) -> Bool {
   }
 }
 
+// The days at fault when the windows that end in the stretch are broken. For a gap, they're the
+// counted days that end those windows, and otherwise all the counted days in them.
+internal spec fn Rule.is_at_fault(self, history: History, ends: Stretch, day: Int) -> Bool {
+  history.has(@counted.set, day)
+    and if @test is :gap(_) { ends.has(day) } else { ends.from - @window < day < ends.to }
+}
+
+// A broken window has a known day.
+internal proof fn breaks_are_known(rule: Rule, history: History, last: Int) {
+  spec end = history.first + history.duties.size
+  claim if rule.breaks(history, last) { history.first <= last and last - rule.window + 1 < end }
+
+  // No later window needs judging, since it's only broken if the last one is.
+  claim if rule.breaks(history, last) and last >= end + rule.overhang() {
+    rule.overhang() == 0 and rule.breaks(history, end - 1)
+  }
+
+  match rule.test {
+    :total(total) => {
+      unknown_days_weigh_nothing(total, history, last - rule.window + 1, last + 1)
+      if end <= last and last - rule.window + 1 < end {
+        unknown_days_weigh_nothing(total, history, end, last + 1)
+        days_split(total, history, last - rule.window + 1, end, last + 1)
+        days_split(total, history, end - rule.window, last - rule.window + 1, end)
+      }
+    }
+    :has_break(length) => {
+      prove if rule.breaks(history, last) {
+        history.has_any(rule.counted.set, last + 1 - length, last + 1)
+      }
+    }
+    :gap(_) => {}
+  }
+}
+
+proof fn unknown_days_weigh_nothing(total: Total, history: History, from: Int, to: Int) {
+  decreases to - from
+  claim if to <= history.first or from >= history.first + history.duties.size {
+    total.of_days(history, from, to) == 0
+  }
+
+  if from < to { unknown_days_weigh_nothing(total, history, from, to - 1) }
+}
+
 // Whether each window that ends in from..to could gain that much weight, and not be broken. Any
 // can gain none.
 internal spec fn Rule.can_take(self, history: History, gain: Int, from: Int, to: Int) -> Bool {
