@@ -34,5 +34,19 @@ internal spec fn History.weigh(self, weights: [Int], from: Int, to: Int) -> Int 
     + if @duty(to - 1) is some(duty) { weights.get(Int(duty)) else 0 } else { 0 }
 }
 
+// Whether the two have the same known days, whatever their duties.
+internal spec fn History.has_days_of(self, other: History) -> Bool {
+  @first == other.first and @duties.size == other.duties.size
+}
+
+internal spec fn History.agrees_with(self, other: History, from: Int, to: Int) -> Bool {
+  every day in from..to { @duty(day) == other.duty(day) }
+}
+
+// The same history, with more of its past known.
+internal spec fn History.with_past(self, past: [Duty]) -> History {
+  History { first: @first - past.size, duties: past + @duties }
+}
+
 // Whose days a lane has. The day that a scan counts from is `origin` in their history.
 internal spec data Reading { history: History, origin: Int }

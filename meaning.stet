@@ -11,48 +11,55 @@ internal spec fn Rule.breaks(self, history: History, last: Int) -> Bool {
   }
 }
 
+// Whether a change breaks the window, or makes it worse. For a gap, that's a trigger and a day at
+// fault that weren't both there before. Otherwise it's a day that counts for more than it did.
+internal spec fn Rule.worsens(self, before: History, after: History, last: Int) -> Bool {
+  @breaks(after, last) and match @test {
+    :gap(gap) => not before.has(@counted.set, last) or gap.has_new_trigger(before, after, last)
+    else => any day in last - @window + 1..last + 1 { @is_risk_on(before, after, day) }
+  }
+}
+
+// Whether a day's change of duty could break a window.
+internal spec fn Rule.is_risk_on(self, before: History, after: History, day: Int) -> Bool {
+  before.duty(day) is some(from)
+    and after.duty(day) is some(to)
+    and @test.is_risk(@counted.set, from, to)
+}
+
+// Whether a change worsens none of the windows that are judged.
+internal spec fn Rule.is_kept(self, before: History, after: History) -> Bool {
+  every last in before.first..before.first + before.duties.size + @overhang() {
+    not @worsens(before, after, last)
+  }
+}
+
+// Whether a change is a risk to a window that reaches before the known days.
+internal spec fn Rule.is_unseen_risk(self, before: History, after: History) -> Bool {
+  any day in before.first..before.first + @window - 1 { @is_risk_on(before, after, day) }
+}
+
+// Whether someone is at least as well off in a window after a change as they were before it. It
+// doesn't rely on `worsens`.
+internal spec fn Rule.is_no_worse(self, before: History, after: History, last: Int) -> Bool {
+  from = last - @window + 1
+  not @breaks(after, last)
+    or (@breaks(before, last) and match @test {
+      :total(total) => total.of_days(after, from, last + 1) <= total.of_days(before, from, last + 1)
+      :has_break(_) => every day in from..last + 1 {
+        before.has(@counted.set, day) or not after.has(@counted.set, day)
+      }
+      :gap(gap) => every day in last - gap.length + 1..last + 1 {
+        gap.starts_on(before, day) or not gap.starts_on(after, day)
+      }
+    })
+}
+
 // The days at fault when the windows that end in the stretch are broken. For a gap, they're the
 // counted days that end those windows, and otherwise all the counted days in them.
 internal spec fn Rule.is_at_fault(self, history: History, ends: Stretch, day: Int) -> Bool {
   history.has(@counted.set, day)
     and if @test is :gap(_) { ends.has(day) } else { ends.from - @window < day < ends.to }
-}
-
-// A broken window has a known day.
-internal proof fn breaks_are_known(rule: Rule, history: History, last: Int) {
-  spec end = history.first + history.duties.size
-  claim if rule.breaks(history, last) { history.first <= last and last - rule.window + 1 < end }
-
-  // No later window needs judging, since it's only broken if the last one is.
-  claim if rule.breaks(history, last) and last >= end + rule.overhang() {
-    rule.overhang() == 0 and rule.breaks(history, end - 1)
-  }
-
-  match rule.test {
-    :total(total) => {
-      unknown_days_weigh_nothing(total, history, last - rule.window + 1, last + 1)
-      if end <= last and last - rule.window + 1 < end {
-        unknown_days_weigh_nothing(total, history, end, last + 1)
-        days_split(total, history, last - rule.window + 1, end, last + 1)
-        days_split(total, history, end - rule.window, last - rule.window + 1, end)
-      }
-    }
-    :has_break(length) => {
-      prove if rule.breaks(history, last) {
-        history.has_any(rule.counted.set, last + 1 - length, last + 1)
-      }
-    }
-    :gap(_) => {}
-  }
-}
-
-proof fn unknown_days_weigh_nothing(total: Total, history: History, from: Int, to: Int) {
-  decreases to - from
-  claim if to <= history.first or from >= history.first + history.duties.size {
-    total.of_days(history, from, to) == 0
-  }
-
-  if from < to { unknown_days_weigh_nothing(total, history, from, to - 1) }
 }
 
 // Whether each window that ends in from..to could gain that much weight, and not be broken. Any
@@ -105,6 +112,12 @@ spec fn Gap.has_trigger(self, history: History, day: Int) -> Bool {
   any start in day - @length + 1..day + 1 { @starts_on(history, start) }
 }
 
+spec fn Gap.has_new_trigger(self, before: History, after: History, day: Int) -> Bool {
+  any start in day - @length + 1..day + 1 {
+    @starts_on(after, start) and not @starts_on(before, start)
+  }
+}
+
 // Whether changing one day's duty could break a window.
 spec fn Test.is_risk(self, counted: DutySet, from: Duty, to: Duty) -> Bool {
   is_added = counted.has(to) and not counted.has(from)
@@ -129,46 +142,4 @@ spec fn Test.fits(self, window: Int, counted: DutySet) -> Bool {
 // The microseconds that a duty counts for.
 spec fn time_of(times: [(DutySet, Duration)], duty: Duty) -> Int {
   times.sum(((duties, time)) => if duties.has(duty) { time.micros() } else { 0 })
-}
-
-proof fn total_counts_days(total: Total, duties: DutySet, history: History, from: Int, to: Int) {
-  decreases to - from
-  require every duty: Duty { weight_in(total.digits, duty) == Int(duties.has(duty)) }
-  claim total.of_days(history, from, to) == history.count(duties, from, to)
-
-  if from < to { total_counts_days(total, duties, history, from, to - 1) }
-}
-
-proof fn total_counts_units(
-  total: Total,
-  unit: Int,
-  weights: [Int],
-  history: History,
-  from: Int,
-  to: Int,
-) {
-  decreases to - from
-  require weights.size == 8,
-    every duty: Duty { weight_in(total.digits, duty) * unit == weights[Int(duty)] }
-  claim total.of_days(history, from, to) * unit == history.weigh(weights, from, to)
-
-  if from < to {
-    total_counts_units(total, unit, weights, history, from, to - 1)
-  }
-}
-
-proof fn digits_spell(digits: [Selector], duty: Duty, weight: Int) {
-  require weight >= 0, digits.size < 64
-  require every place, digit in digits { digit.set.has(duty) == ((weight >> place) & 1 == 1) }
-  claim weight == (weight >> digits.size) * (1 << digits.size) + weight_in(digits, duty)
-
-  if digits.size > 0 { digits_spell(digits[..digits.size - 1], duty, weight) }
-}
-
-proof fn run_lacks_a_break(history: History, duties: DutySet, from: Int, to: Int) {
-  claim lacks_break(history, duties, 1, from, to) == history.has_all(duties, from, to)
-
-  prove every day in from..to {
-    history.has(duties, day) == history.has_any(duties, day + 1 - 1, day + 1)
-  }
 }

@@ -3,7 +3,7 @@
 // A rule judges windows of a fixed length, and a window's verdict is the bit of its last day. A day
 // that isn't known is in no set of duties, so a window is only broken if its known days break it.
 
-part meaning, scanning, excerpts, proofs/scanning
+part meaning, scanning, excerpts, proofs/meaning, proofs/scanning
 
 import ./duty { Changes, Duty, DutySet }
 import ./history { History, Reading }
