@@ -50,3 +50,17 @@ internal spec fn History.with_past(self, past: [Duty]) -> History {
 
 // Whose days a lane has. The day that a scan counts from is `origin` in their history.
 internal spec data Reading { history: History, origin: Int }
+
+// The same for one side of a swap, before and after it.
+internal spec data Switch { before: History, after: History, origin: Int }
+
+internal spec fn readings_after(switches: [Switch]) -> List<Reading> {
+  opaque
+
+  claim result.size == switches.size
+  claim every lane, each in switches {
+    result[lane] == Reading { history: each.after, origin: each.origin }
+  }
+
+  switches.map(each => Reading { history: each.after, origin: each.origin })
+}

@@ -1,8 +1,9 @@
 // Judges thousands of swaps at once. Rules with short windows are tested together, on a word of
 // days around each swap. The others are scanned, for just the people who might break them.
 import ./crew { Crew, Gathered, LaneDays, Side, SwapDays, SwapLanes }
-import ./marks { Duties, counts_of, each_lane, lanes, marked_lanes }
-import ./rule { Breaches, Excerpts, Rule, Scan }
+import ./history { Switch }
+import ./marks { Duties, Marks, counts_of, each_lane, lanes, marked_lanes }
+import ./rule { Breaches, Excerpts, Rule, Scan, shows_switches }
 import ./span { Day, Stretch }
 import ./sums { WindowSums }
 import ./word { bits_between, word_days }
@@ -284,12 +285,31 @@ internal data Handover { side: Side, days: Stretch }
 // Returns the first day that has to be read to test a rule.
 internal inline fn Handover.start(self, rule: Rule) -> Int { max(@days.from - rule.lead(), 0) }
 
+// A side of a swap, for a scan that begins on that day.
+internal spec fn switch_of(crew: Crew, side: Side, origin: Int) -> Switch {
+  Switch { before: crew.history(side.taker), after: crew.history_after(side), origin }
+}
+
 // Marks the windows that each handover breaks or makes worse, in a lane that begins on its `start`.
 internal simd fn scan_handovers(crew: Crew, rule: Rule, handovers: [Handover], edit scan: Scan) {
   require handovers.size <= lanes
+  spec are_allowed = every each in handovers { crew.allows(each.side) }
+  claim if are_allowed {
+    every lane, each in handovers {
+      rule.is_worse_in(scan.marks, lane, switch_of(crew, each.side, each.start(rule)))
+        and each.start(rule) + scan.marks.size * word_days
+          >= rule.ends_around(each.days, crew.days).to
+    }
+  }
 
   var swapped = SwapLanes.new(), starts: LaneDays = [0; lanes], longest = 0
   for lane, each in handovers {
+    invariant every done in 0..lane {
+      swapped.days(done) == handovers[done].side.swapped
+        and starts[done] == handovers[done].start(rule)
+        and starts[done] + longest >= rule.ends_around(handovers[done].days, crew.days).to
+    }
+
     // The mask has both spans, since the other one may be in the same windows.
     swapped.set(lane, each.side.swapped)
     starts[lane] = each.start(rule)
@@ -300,7 +320,20 @@ internal simd fn scan_handovers(crew: Crew, rule: Rule, handovers: [Handover], e
     rule,
     longest.ceil_div(word_days),
     offset => read_handovers(crew, handovers, swapped, starts, offset),
+    proof_only(if are_allowed { switches_of(crew, handovers, starts) } else { [] }),
   )
+}
+
+spec fn switches_of(crew: Crew, handovers: [Handover], starts: LaneDays) -> List<Switch> {
+  opaque
+
+  claim result.size == handovers.size
+  claim every lane, each in result {
+    each == switch_of(crew, handovers[lane].side, starts.get(lane) else 0)
+  }
+
+  range_list(0, handovers.size)
+    .map(lane => switch_of(crew, handovers[lane].side, starts.get(lane) else 0))
 }
 
 // Returns each taker's duties before and after the swap, from that many days after their start.
@@ -311,13 +344,59 @@ inline fn read_handovers(
   starts: LaneDays,
   offset: Int,
 ) -> (Duties, Duties) {
+  claim if handovers.size <= lanes
+      and (every lane, each in handovers {
+        crew.allows(each.side) and swapped.days(lane) == each.side.swapped
+      }) {
+    shows_switches(result, switches_of(crew, handovers, starts), offset)
+  }
+
   var takers = Gathered.new(), givers = Gathered.new(), days: LaneDays = [0; lanes]
   from = Day(offset)
   for k in 0..lanes { days[k] = starts[k] + from }
-  for lane, each in handovers { takers.set(lane, crew, each.side.taker, days[lane]) }
+  for lane, each in handovers {
+    invariant lane <= lanes and every done in 0..lane {
+      takers.holds(done, crew, handovers[done].side.taker, days[done])
+    }
+
+    takers.set(lane, crew, each.side.taker, days[lane])
+  }
+
   before = takers.duties(crew, days)
   mask = swapped.masks_from(days)
   if marked_lanes(mask) == 0 { return (before, before) }
-  for lane, each in handovers { givers.set(lane, crew, each.side.giver, days[lane]) }
-  (before, before.taking(givers.duties(crew, days), mask))
+  for lane, each in handovers {
+    invariant lane <= lanes and every done in 0..lane {
+      givers.holds(done, crew, handovers[done].side.giver, days[done])
+    }
+
+    givers.set(lane, crew, each.side.giver, days[lane])
+  }
+
+  given = givers.duties(crew, days)
+  prove every lane, each in handovers {
+    if crew.allows(each.side) and swapped.days(lane) == each.side.swapped {
+      before.taking(given, mask).shows(lane, crew.history_after(each.side), days[lane])
+    }
+  } by {
+    taking_shows_swap(crew, each.side, before, given, mask, lane, days[lane])
+  }
+
+  (before, before.taking(given, mask))
+}
+
+proof fn taking_shows_swap(
+  crew: Crew,
+  side: Side,
+  own: Duties,
+  given: Duties,
+  mask: Marks,
+  lane: Int,
+  start: Int,
+) {
+  require crew.allows(side),
+    own.shows(lane, crew.history(side.taker), start),
+    given.shows(lane, crew.history(side.giver), start)
+  require every bit in 0..64 { mask.has(lane, bit) == side.swapped.has(start + bit) }
+  claim own.taking(given, mask).shows(lane, crew.history_after(side), start)
 }

@@ -392,6 +392,11 @@ internal inline fn Duties.word(self, lane: Lane) -> Word {
   Word { day: @day.words[lane], night: @night.words[lane], offshore: @offshore.words[lane] }
 }
 
+// Whether a day is known, or else clear in every row as it should be.
+internal spec fn Duties.is_clear(self, lane: Lane, bit: Bit) -> Bool {
+  @known.has(lane, bit) or @word(lane).duty(bit) is :rest
+}
+
 // Whether a lane has the history's 64 days from `start`.
 internal spec fn Duties.shows(self, lane: Int, history: History, start: Int) -> Bool {
   0 <= lane < lanes and every bit in 0..64 {
@@ -426,7 +431,7 @@ internal inline fn Duties.taking(self, other: Duties, days: Marks) -> Duties {
 internal inline fn Duties.select(self, selector: Selector) -> Marks {
   claim every lane in 0..lanes {
     every bit in 0..64 {
-      if @known.has(lane, bit) or @word(lane).duty(bit) is :rest {
+      if @is_clear(lane, bit) {
         result.has(lane, bit) == (@known.has(lane, bit) and selector.set.has(@word(lane).duty(bit)))
       }
     }
@@ -439,15 +444,4 @@ internal inline fn Duties.select(self, selector: Selector) -> Marks {
     some(:any_row) => @day.either(@night).either(@offshore)
     none => Marks.of(lane => @word(lane).look_up(selector.masks) & @known.words[lane])
   }
-}
-
-internal proof fn selects_days(
-  duties: Duties,
-  selector: Selector,
-  lane: Int,
-  history: History,
-  start: Int,
-) {
-  require duties.shows(lane, history, start)
-  claim duties.select(selector).picks(lane, history, selector.set, start)
 }

@@ -6,14 +6,14 @@
 part meaning, scanning, excerpts, proofs/meaning, proofs/scanning
 
 import ./duty { Changes, Duty, DutySet }
-import ./history { History, Reading }
+import ./history { History, Reading, Switch, readings_after }
 import ./marks {
   Bits, Counts, Duties, Lane, MarkDetector, Marks, RunDetector, Sides, counts_of, each_lane,
   either_side, has_all_marks, has_any_mark, has_mark, lanes, marked_lanes, sides_of,
 }
 import ./span { Day, Stretch, are_runs, covers, push_runs, runs_are_whole }
 import ./sums { RollingSums, WindowSums, net, number, stays_within }
-import ./word { Selector, Word, bits_below, word_days }
+import ./word { Bit, Selector, Word, bits_below, word_days }
 
 // The days in the years 0 to 9999, which are all that a Date can name.
 const calendar_days = 3_652_425

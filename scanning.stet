@@ -249,6 +249,39 @@ internal inline fn Scan.mark_broken(
   }
 }
 
+// Whether a mark is right, that many days into a scan. It's only there if the window is worsened,
+// and it is there if a day of the scan is a risk to such a window and the scan has all that it
+// needs.
+spec fn Rule.is_judged(self, is_marked: Bool, switch: Switch, at: Int) -> Bool {
+  last = switch.origin + at
+  agrees(
+    is_marked,
+    @worsens(switch.before, switch.after, last),
+    @is_whole(switch.after, switch.origin, last)
+      and any day in max(switch.origin, last - @window + 1)..last + 1 {
+        @is_risk_on(switch.before, switch.after, day)
+      },
+  )
+}
+
+internal spec fn Rule.is_worse_in(self, marks: [Marks], lane: Int, switch: Switch) -> Bool {
+  every at in 0..marks.size * word_days { @is_judged(has_mark(marks, lane, at), switch, at) }
+}
+
+internal spec fn shows_switches(duties: (Duties, Duties), switches: [Switch], day: Int) -> Bool {
+  every lane, each in switches {
+    duties.0.shows(lane, each.before, each.origin + day)
+      and duties.1.shows(lane, each.after, each.origin + day)
+  }
+}
+
+// Whether a row marks just the days whose change is a risk.
+spec fn Rule.has_risks_in(self, marks: [Marks], lane: Int, switch: Switch) -> Bool {
+  every at in 0..marks.size * word_days {
+    has_mark(marks, lane, at) == @is_risk_on(switch.before, switch.after, switch.origin + at)
+  }
+}
+
 // Marks the last day of each window that a change breaks, or makes worse. That's a broken window
 // with a day that counts for more than it did, or for a gap, a trigger and a day at fault that
 // weren't both there before. `read` gives the duties before and after the change, for the 64 days
@@ -258,42 +291,172 @@ internal inline fn Scan.mark_newly_broken(
   rule: Rule,
   words: Int,
   read: fn(Int) -> (Duties, Duties),
+  switches: ProofOnly<List<Switch>>,
 ) {
+  proved require switches.size <= lanes
+    and every each in switches { each.before.has_days_of(each.after) }
+  proved require every day: Int {
+    if read(day) returns duties { shows_switches(duties, switches, day) }
+  }
+
+  claim @marks.size == max(words, 0)
+  claim every lane, each in switches { rule.is_worse_in(@marks, lane, each) }
+
   @marks.clear()
   match rule.test {
     :total(total) => {
       var heavier = MarkDetector.new()
-      @sums.restart(total.before(0, rule.window, day => read(day).1, proof_only([])))
+      readings: ProofOnly<List<Reading>> = proof_only(readings_after(switches))
+      @sums.restart(total.before(0, rule.window, day => read(day).1, readings))
       for day in 0..words * word_days by word_days {
+        invariant day == @marks.size * word_days and @marks.size <= max(words, 0)
+        invariant every lane, each in switches { rule.is_worse_in(@marks, lane, each) }
+        invariant every lane, each in readings {
+          @sums.total_on(lane, 63) == total.of_window(each, day, rule.window)
+        }
+
+        invariant heavier.is_for(rule.window) and heavier.seen.size == @marks.size
+        invariant every lane, each in switches { rule.has_risks_in(heavier.seen, lane, each) }
+
         duties = read(day)
         total.roll(
           edit @sums,
           rule.window,
           duties.1,
           read(day - rule.window).1,
-          proof_only([]),
+          readings,
           proof_only(day),
         )
-        worse = heavier.any_in(total.heavier(duties), rule.window)
-        @marks.push(@sums.over(counts_of(_ => total.limit)).both(worse))
+        risks = total.heavier(duties)
+        prove every lane, each in switches {
+          every bit in 0..64 {
+            risks.has(lane, bit)
+              == rule.is_risk_on(each.before, each.after, each.origin + day + bit)
+          }
+        }
+
+        prove every lane, each in switches { rule.has_risks_in(heavier.seen + [risks], lane, each) }
+        worse = heavier.any_in(risks, rule.window)
+        broken = @sums.over(counts_of(_ => total.limit)).both(worse)
+        prove every lane, each in switches {
+          every bit in 0..64 { rule.is_judged(broken.has(lane, bit), each, day + bit) }
+        } by {
+          marks_are_risks(rule, heavier.seen, lane, each, day + bit)
+        }
+
+        prove every lane, each in switches { rule.is_worse_in(@marks + [broken], lane, each) }
+        @marks.push(broken)
       }
     }
     :has_break(length) => {
       var breaks = BreakDetector {}
       for day in 0..words * word_days by word_days {
-        invariant breaks.is_for(length)
+        invariant day == @marks.size * word_days and @marks.size <= max(words, 0)
+        invariant every lane, each in switches { rule.is_worse_in(@marks, lane, each) }
+        invariant breaks.is_for(length) and breaks.added.is_for(rule.window)
+        invariant breaks.busy.seen.size == @marks.size and breaks.added.seen.size == @marks.size
+        invariant every lane, each in switches {
+          is_row_of(breaks.busy.seen, lane, each.after, rule.counted.set, each.origin)
+            and rule.has_risks_in(breaks.added.seen, lane, each)
+        }
 
         on_duty = Change.of(read(day), rule.counted)
-        @marks.push(breaks.newly_broken(on_duty, length, rule.window))
+        prove every lane, each in switches {
+          is_row_of(
+            breaks.busy.seen + [on_duty.after],
+            lane,
+            each.after,
+            rule.counted.set,
+            each.origin,
+          )
+        } by {
+          row_goes_on(
+            breaks.busy.seen, on_duty.after, lane, each.after, rule.counted.set, each.origin,
+          )
+        }
+
+        prove every lane, each in switches {
+          every bit in 0..64 {
+            on_duty.added().has(lane, bit)
+              == rule.is_risk_on(each.before, each.after, each.origin + day + bit)
+          }
+        }
+
+        prove every lane, each in switches {
+          rule.has_risks_in(breaks.added.seen + [on_duty.added()], lane, each)
+        }
+
+        broken = breaks.newly_broken(on_duty, length, rule.window)
+        prove every lane, each in switches {
+          every bit in 0..64 { rule.is_judged(broken.has(lane, bit), each, day + bit) }
+        } by {
+          marks_are_risks(rule, breaks.added.seen, lane, each, day + bit)
+          marks_lack_break(
+            breaks.busy.seen,
+            lane,
+            each.after,
+            rule.counted.set,
+            each.origin,
+            length,
+            rule.window,
+            day + bit,
+          )
+        }
+
+        prove every lane, each in switches { rule.is_worse_in(@marks + [broken], lane, each) }
+        @marks.push(broken)
       }
     }
     :gap(gap) => {
       var gaps = GapDetector {}
       for day in 0..words * word_days by word_days {
+        invariant day == @marks.size * word_days and @marks.size <= max(words, 0)
+        invariant every lane, each in switches { rule.is_worse_in(@marks, lane, each) }
+        invariant gaps.is_for(gap)
+          and gaps.is_for_changes(gap)
+          and gaps.runs.seen.size == @marks.size
+        invariant every lane, each in switches {
+          is_row_of(gaps.runs.seen, lane, each.after, gap.after.set, each.origin)
+            and is_row_of(gaps.old_runs.seen, lane, each.before, gap.after.set, each.origin)
+        }
+
         duties = read(day)
-        @marks.push(
-          gaps.newly_broken(gap, Change.of(duties, gap.after), Change.of(duties, rule.counted))
-        )
+        (leading, on_duty) = (Change.of(duties, gap.after), Change.of(duties, rule.counted))
+        prove every lane, each in switches {
+          is_row_of(gaps.runs.seen + [leading.after], lane, each.after, gap.after.set, each.origin)
+        } by {
+          row_goes_on(gaps.runs.seen, leading.after, lane, each.after, gap.after.set, each.origin)
+        }
+
+        prove every lane, each in switches {
+          is_row_of(
+            gaps.old_runs.seen + [leading.before],
+            lane,
+            each.before,
+            gap.after.set,
+            each.origin,
+          )
+        } by {
+          row_goes_on(
+            gaps.old_runs.seen, leading.before, lane, each.before, gap.after.set, each.origin,
+          )
+        }
+
+        prove every lane, each in switches {
+          on_duty.before.picks(lane, each.before, rule.counted.set, each.origin + day)
+            and on_duty.after.picks(lane, each.after, rule.counted.set, each.origin + day)
+        }
+
+        broken = gaps.newly_broken(gap, leading, on_duty)
+        prove every lane, each in switches {
+          every bit in 0..64 { rule.is_judged(broken.has(lane, bit), each, day + bit) }
+        } by {
+          marks_have_trigger(gap, gaps.runs.seen, lane, each.after, each.origin, day + bit)
+          marks_have_new_trigger(gap, gaps.old_runs.seen, gaps.runs.seen, lane, each, day + bit)
+        }
+
+        prove every lane, each in switches { rule.is_worse_in(@marks + [broken], lane, each) }
+        @marks.push(broken)
       }
     }
   }
@@ -489,6 +652,17 @@ inline fn Change.added(self) -> Marks { @after.without(@before) }
 // Marks the days that count for more than they did, given the change in one digit and the answer
 // for the digits below it. The highest digit that differs decides.
 inline fn heavier_by<n>(before: Bits<n>, after: Bits<n>, by_lower_digits: Bits<n>) -> Bits<n> {
+  claim every lane in 0..n {
+    every bit in 0..64 {
+      result.has(lane, bit)
+        == if before.has(lane, bit) == after.has(lane, bit) {
+          by_lower_digits.has(lane, bit)
+        } else {
+          after.has(lane, bit)
+        }
+    }
+  }
+
   by_lower_digits.taking(after, Bits<n>.of(k => before.words[k] ^ after.words[k]))
 }
 
@@ -619,12 +793,35 @@ spec fn Total.of_window(self, lane: Reading, end: Int, window: Int) -> Int {
 }
 
 inline fn Total.heavier(self, duties: (Duties, Duties)) -> Marks {
+  claim every lane in 0..lanes {
+    every bit in 0..64 {
+      if duties.0.is_clear(lane, bit) and duties.1.is_clear(lane, bit) {
+        result.has(lane, bit)
+          == (weight_at(@digits, duties.1, lane, bit) > weight_at(@digits, duties.0, lane, bit))
+      }
+    }
+  }
+
   var heavier = Marks {}
-  for digit in @digits {
+  for place, digit in @digits {
+    invariant every lane in 0..lanes {
+      every bit in 0..64 {
+        if duties.0.is_clear(lane, bit) and duties.1.is_clear(lane, bit) {
+          heavier.has(lane, bit)
+            == (weight_at(@digits[..place], duties.1, lane, bit)
+              > weight_at(@digits[..place], duties.0, lane, bit))
+        }
+      }
+    }
+
     heavier = heavier_by(duties.0.select(digit), duties.1.select(digit), heavier)
   }
 
   heavier
+}
+
+spec fn weight_at(digits: [Selector], duties: Duties, lane: Lane, bit: Bit) -> Int {
+  if duties.known.has(lane, bit) { weight_in(digits, duties.word(lane).duty(bit)) } else { 0 }
 }
 
 type BreakDetector {
@@ -673,8 +870,21 @@ inline fn BreakDetector.newly_broken(
   length: Days,
   window: Days,
 ) -> Marks {
-  proved require @is_for(length) and length <= window
-  claim @is_for(length)
+  proved require @is_for(length)
+    and length <= window
+    and @added.is_for(window)
+    and @added.seen.size == @busy.seen.size
+  spec start = old @busy.seen.size * word_days
+  claim @is_for(length) and @added.is_for(window)
+  claim @busy.seen == old @busy.seen + [on_duty.after]
+    and @added.seen == old @added.seen + [on_duty.added()]
+  claim every lane in 0..lanes {
+    every bit in 0..64 {
+      result.has(lane, bit)
+        == (has_no_break(@busy.seen, lane, length, window, start + bit)
+          and has_any_mark(@added.seen, lane, start + bit - window + 1, start + bit + 1))
+    }
+  }
 
   @broken(on_duty.after, length, window).both(@added.any_in(on_duty.added(), window))
 }
@@ -693,6 +903,27 @@ spec fn GapDetector.is_for(self, gap: Gap) -> Bool {
       has_mark(@gaps.seen, lane, at) == gap.starts_at(@runs.seen, lane, at)
     }
   }
+}
+
+// Whether `new_gaps` has seen the starts that don't also follow what `old_runs` has seen.
+spec fn GapDetector.is_for_changes(self, gap: Gap) -> Bool {
+  @new_gaps.is_for(gap.length)
+    and @new_gaps.seen.size == @runs.seen.size
+    and @old_runs.seen.size == @runs.seen.size
+    and every lane in 0..lanes {
+      every at in 0..@runs.seen.size * word_days {
+        has_mark(@new_gaps.seen, lane, at)
+          == gap.newly_starts_at(@old_runs.seen, @runs.seen, lane, at)
+      }
+    }
+}
+
+spec fn Gap.newly_starts_at(self, before: [Marks], after: [Marks], lane: Int, at: Int) -> Bool {
+  @starts_at(after, lane, at) and not @starts_at(before, lane, at)
+}
+
+spec fn Gap.newly_rests_at(self, before: [Marks], after: [Marks], lane: Int, last: Int) -> Bool {
+  any at in last - @length + 1..last + 1 { @newly_starts_at(before, after, lane, at) }
 }
 
 spec fn Gap.starts_at(self, row: [Marks], lane: Int, at: Int) -> Bool {
@@ -743,6 +974,20 @@ inline fn GapDetector.broken(edit self, gap: Gap, leading: Marks, on_duty: Marks
 }
 
 inline fn GapDetector.newly_broken(edit self, gap: Gap, leading: Change, on_duty: Change) -> Marks {
+  proved require @is_for(gap) and @is_for_changes(gap)
+  spec start = old @runs.seen.size * word_days
+  claim @is_for(gap) and @is_for_changes(gap)
+  claim @runs.seen == old @runs.seen + [leading.after]
+    and @old_runs.seen == old @old_runs.seen + [leading.before]
+  claim every lane in 0..lanes {
+    every bit in 0..64 {
+      result.has(lane, bit)
+        == (on_duty.after.has(lane, bit)
+          and (gap.newly_rests_at(@old_runs.seen, @runs.seen, lane, start + bit)
+            or (not on_duty.before.has(lane, bit) and gap.rests_at(@runs.seen, lane, start + bit))))
+    }
+  }
+
   starts = gap.starts(edit @runs, leading.after)
   new_starts = starts.without(gap.starts(edit @old_runs, leading.before))
   by_new_trigger = @new_gaps.any_in(new_starts, gap.length).both(on_duty.after)

@@ -329,3 +329,61 @@ proof fn marks_have_trigger(
     marks_start_rest(gap, row, lane, history, start, day - start)
   }
 }
+
+proof fn marks_are_risks(rule: Rule, row: [Marks], lane: Int, switch: Switch, last: Int) {
+  require rule.has_risks_in(row, lane, switch), last < row.size * word_days
+
+  spec from = switch.origin + max(last - rule.window + 1, 0)
+  claim has_any_mark(row, lane, last - rule.window + 1, last + 1)
+    == any day in from..switch.origin + last + 1 {
+      rule.is_risk_on(switch.before, switch.after, day)
+    }
+
+  prove every day in from..switch.origin + last + 1 {
+    has_mark(row, lane, day - switch.origin) == rule.is_risk_on(switch.before, switch.after, day)
+  }
+}
+
+proof fn marks_have_new_trigger(
+  gap: Gap,
+  before: [Marks],
+  after: [Marks],
+  lane: Int,
+  switch: Switch,
+  last: Int,
+) {
+  spec start = switch.origin
+
+  require is_row_of(before, lane, switch.before, gap.after.set, start),
+    is_row_of(after, lane, switch.after, gap.after.set, start)
+  require before.size == after.size, last < after.size * word_days
+
+  spec is_whole = last >= (gap.run else 1) + gap.length - 1 or start <= switch.after.first
+  claim agrees(
+    gap.newly_rests_at(before, after, lane, last),
+    gap.has_new_trigger(switch.before, switch.after, start + last),
+    is_whole,
+  )
+
+  prove every at in last - gap.length + 1..last + 1 {
+    agrees(
+      gap.newly_starts_at(before, after, lane, at),
+      gap.starts_on(switch.after, start + at) and not gap.starts_on(switch.before, start + at),
+      is_whole,
+    )
+  } by {
+    marks_start_rest(gap, before, lane, switch.before, start, at)
+    marks_start_rest(gap, after, lane, switch.after, start, at)
+  }
+
+  prove every day in start + last - gap.length + 1..start + last + 1 {
+    agrees(
+      gap.newly_starts_at(before, after, lane, day - start),
+      gap.starts_on(switch.after, day) and not gap.starts_on(switch.before, day),
+      is_whole,
+    )
+  } by {
+    marks_start_rest(gap, before, lane, switch.before, start, day - start)
+    marks_start_rest(gap, after, lane, switch.after, start, day - start)
+  }
+}
