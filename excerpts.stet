@@ -10,14 +10,92 @@ internal inline fn Rule.is_short(self) -> Bool { @window <= longest_short_window
 // Two people's duties in each lane, and the days that they exchange.
 internal data Excerpts { ours: Duties, theirs: Duties, swapped: Marks }
 
+// Both sides of one swap. Their origin is the same.
+internal spec data Pair { person: Switch, partner: Switch }
+
+spec fn Pair.side(self, half: Int) -> Switch {
+  if half == 0 { @person } else { @partner }
+}
+
+// Whether it worsens the window that ends on that day, for either of them.
+internal spec fn Pair.worsens(self, rule: Rule, last: Int) -> Bool {
+  rule.worsens(@person.before, @person.after, last)
+    or rule.worsens(@partner.before, @partner.after, last)
+}
+
+// Whether a lane has the pair's 64 days from their origin.
+internal spec fn Excerpts.shows(self, lane: Int, pair: Pair) -> Bool {
+  Pair { person, partner } = pair
+  start = person.origin
+  partner.origin == start
+    and @ours.shows(lane, person.before, start)
+    and @theirs.shows(lane, partner.before, start)
+    and person.before.has_days_of(person.after)
+    and partner.before.has_days_of(partner.after)
+    and person.after.first >= 0
+    and partner.after.first >= 0
+    and every bit in 0..64 {
+      (ours, theirs) = (person.before.duty(start + bit), partner.before.duty(start + bit))
+      person.after.duty(start + bit) == (if @swapped.has(lane, bit) { theirs } else { ours })
+        and partner.after.duty(start + bit) == if @swapped.has(lane, bit) { ours } else { theirs }
+    }
+}
+
+// Whether an excerpt that begins on `start` has all the known days of the window that ends on a
+// bit.
+internal spec fn Rule.fits_in_word(self, start: Int, bit: Int) -> Bool {
+  bit >= @window - 1 or start <= 0
+}
+
 // The windows that the swaps break or make worse, marked on their last days and on their first.
 internal data Breaches { last_days: Marks, first_days: Marks }
 
-internal inline fn Excerpts.breaches(self, rules: [Rule], edit sums: WindowSums) -> Breaches {
+// Whether a lane marks only windows that the pair's swap worsens.
+internal spec fn Breaches.are_real(self, lane: Int, pair: Pair, rules: [Rule]) -> Bool {
+  every bit in 0..64 {
+    if @last_days.has(lane, bit) {
+      any rule in rules { pair.worsens(rule, pair.person.origin + bit) }
+    }
+  }
+}
+
+// Whether a lane marks each of a rule's windows that the swap worsens, and that fits in the word.
+internal spec fn Breaches.are_complete(self, lane: Int, pair: Pair, rule: Rule) -> Bool {
+  start = pair.person.origin
+  every bit in 0..64 {
+    if rule.is_short() and rule.fits_in_word(start, bit) and pair.worsens(rule, start + bit) {
+      @last_days.has(lane, bit)
+        and (bit < rule.window - 1 or @first_days.has(lane, bit - rule.window + 1))
+    }
+  }
+}
+
+internal inline fn Excerpts.breaches(
+  self,
+  rules: [Rule],
+  edit sums: WindowSums,
+  pairs: ProofOnly<List<Pair>>,
+) -> Breaches {
+  proved require every lane, pair in pairs { @shows(lane, pair) }
+  claim every lane, pair in pairs {
+    result.are_real(lane, pair, rules)
+      and every rule in rules { result.are_complete(lane, pair, rule) }
+  }
+
   var last_days = Marks {}, first_days = Marks {}
-  for rule in rules {
+  for done, rule in rules {
+    invariant every lane, pair in pairs {
+      Breaches { last_days, first_days }.are_real(lane, pair, rules)
+    }
+
+    invariant every lane, pair in pairs {
+      every each in rules[..done] {
+        Breaches { last_days, first_days }.are_complete(lane, pair, each)
+      }
+    }
+
     if not rule.is_short() { continue }
-    broken = @newly_broken(rule, edit sums)
+    broken = @newly_broken(rule, edit sums, pairs)
     last_days = last_days.either(broken)
     first_days = first_days.either(broken.earlier(rule.window - 1))
   }
@@ -25,9 +103,30 @@ internal inline fn Excerpts.breaches(self, rules: [Rule], edit sums: WindowSums)
   Breaches { last_days, first_days }
 }
 
+// Whether each lane marks only the windows that its swap worsens, and all of those that fit.
+spec fn marks_worse(marks: Marks, rule: Rule, pairs: [Pair]) -> Bool {
+  every lane, pair in pairs {
+    every bit in 0..64 {
+      agrees(
+        marks.has(lane, bit),
+        pair.worsens(rule, pair.person.origin + bit),
+        rule.fits_in_word(pair.person.origin, bit),
+      )
+    }
+  }
+}
+
 // These are `Scan.mark_newly_broken`'s tests, with nothing before the word. Most rules are seldom
 // broken, so it only asks what has changed once it has found a broken window.
-inline fn Excerpts.newly_broken(self, rule: Rule, edit sums: WindowSums) -> Marks {
+inline fn Excerpts.newly_broken(
+  self,
+  rule: Rule,
+  edit sums: WindowSums,
+  pairs: ProofOnly<List<Pair>>,
+) -> Marks {
+  proved require rule.is_short() and every lane, pair in pairs { @shows(lane, pair) }
+  claim marks_worse(result, rule, pairs)
+
   match rule.test {
     :total(total) => {
       sums.fill(
@@ -37,33 +136,188 @@ inline fn Excerpts.newly_broken(self, rule: Rule, edit sums: WindowSums) -> Mark
         place => @after(total.digits[place]),
       )
       broken = sums.over(total.limit)
-      if marked_lanes(either_side(broken)) == 0 { return Marks {} }
+      spec daily = range_list(0, total.digits.size).map(place => @after(total.digits[place]))
+      prove every lane, pair in pairs {
+        every half in 0..2 {
+          every place, digit in total.digits {
+            daily[place].picks(
+              lane + lanes * half,
+              pair.side(half).after,
+              digit.set,
+              pair.person.origin,
+            )
+          }
+        }
+      } by {
+        excerpts_pick(self, digit, lane, pair, half)
+      }
 
-      var heavier = Sides {}
-      for digit in total.digits { heavier = heavier_by(@before(digit), @after(digit), heavier) }
-      either_side(broken.both(heavier.any_in(rule.window)))
+      prove every lane, pair in pairs {
+        every half in 0..2 {
+          every bit in 0..64 {
+            is_broken_in_word(rule, broken, lane + lanes * half, pair.side(half), bit)
+          }
+        }
+      } by {
+        word_total_breaks(rule, total, daily, lane + lanes * half, pair.side(half), bit)
+      }
+
+      if marked_lanes(either_side(broken)) == 0 {
+        proof none_is_worse(rule, broken, pairs)
+        return Marks {}
+      }
+
+      heavier = @heavier(total, pairs)
+      worse = broken.both(heavier.any_in(rule.window))
+      prove every lane, pair in pairs {
+        every half in 0..2 {
+          every bit in 0..64 {
+            is_worse_in_word(rule, worse, lane + lanes * half, pair.side(half), bit)
+          }
+        }
+      } by {
+        word_has_risks(rule, heavier, lane + lanes * half, pair.side(half), bit)
+      }
+
+      proof either_is_worse(rule, worse, pairs)
+      either_side(worse)
     }
     :has_break(length) => {
       on_duty = @after(rule.counted)
       broken = on_duty.any_in(length).all_in(rule.window - length + 1)
-      if marked_lanes(either_side(broken)) == 0 { return Marks {} }
+      prove every lane, pair in pairs {
+        every half in 0..2 {
+          every bit in 0..64 {
+            is_broken_in_word(rule, broken, lane + lanes * half, pair.side(half), bit)
+          }
+        }
+      } by {
+        excerpts_pick(self, rule.counted, lane, pair, half)
+        word_lacks_break(
+          on_duty,
+          lane + lanes * half,
+          pair.side(half).after,
+          rule.counted.set,
+          pair.person.origin,
+          length,
+          rule.window,
+          bit,
+        )
+      }
 
-      either_side(broken.both(on_duty.without(@before(rule.counted)).any_in(rule.window)))
+      if marked_lanes(either_side(broken)) == 0 {
+        proof none_is_worse(rule, broken, pairs)
+        return Marks {}
+      }
+
+      added = on_duty.without(@before(rule.counted))
+      worse = broken.both(added.any_in(rule.window))
+      prove every lane, pair in pairs {
+        every half in 0..2 {
+          every bit in 0..64 {
+            is_worse_in_word(rule, worse, lane + lanes * half, pair.side(half), bit)
+          }
+        }
+      } by {
+        excerpts_pick(self, rule.counted, lane, pair, half)
+        word_has_risks(rule, added, lane + lanes * half, pair.side(half), bit)
+      }
+
+      proof either_is_worse(rule, worse, pairs)
+      either_side(worse)
     }
     :gap(gap) => {
       starts = gap.starts_in_word(@after(gap.after))
       on_duty = @after(rule.counted)
       broken = starts.any_in(gap.length).both(on_duty)
-      if marked_lanes(either_side(broken)) == 0 { return Marks {} }
+      prove every lane, pair in pairs {
+        every half in 0..2 {
+          every bit in 0..64 {
+            is_broken_in_word(rule, broken, lane + lanes * half, pair.side(half), bit)
+          }
+        }
+      } by {
+        excerpts_pick(self, rule.counted, lane, pair, half)
+        excerpts_pick(self, gap.after, lane, pair, half)
+        word_has_triggers(
+          gap,
+          @before(gap.after),
+          @after(gap.after),
+          lane + lanes * half,
+          pair.side(half),
+          bit,
+        )
+      }
+
+      if marked_lanes(either_side(broken)) == 0 {
+        proof none_is_worse(rule, broken, pairs)
+        return Marks {}
+      }
 
       by_new_duty = broken.without(@before(rule.counted))
       new_starts = starts.without(gap.starts_in_word(@before(gap.after)))
-      either_side(new_starts.any_in(gap.length).both(broken).either(by_new_duty))
+      worse = new_starts.any_in(gap.length).both(broken).either(by_new_duty)
+      prove every lane, pair in pairs {
+        every half in 0..2 {
+          every bit in 0..64 {
+            is_worse_in_word(rule, worse, lane + lanes * half, pair.side(half), bit)
+          }
+        }
+      } by {
+        excerpts_pick(self, rule.counted, lane, pair, half)
+        excerpts_pick(self, gap.after, lane, pair, half)
+        word_has_triggers(
+          gap,
+          @before(gap.after),
+          @after(gap.after),
+          lane + lanes * half,
+          pair.side(half),
+          bit,
+        )
+      }
+
+      proof either_is_worse(rule, worse, pairs)
+      either_side(worse)
     }
   }
 }
 
+// Marks the days that weigh more than they did.
+inline fn Excerpts.heavier(self, total: Total, pairs: ProofOnly<List<Pair>>) -> Sides {
+  proved require every lane, pair in pairs { @shows(lane, pair) }
+  claim every lane, pair in pairs {
+    every half in 0..2 {
+      marks_heavier(result, lane + lanes * half, total.digits, pair.side(half))
+    }
+  }
+
+  var heavier = Sides {}
+  for place, digit in total.digits {
+    invariant every lane, pair in pairs {
+      every half in 0..2 {
+        marks_heavier(heavier, lane + lanes * half, total.digits[..place], pair.side(half))
+      }
+    }
+
+    spec lower = heavier
+    heavier = heavier_by(@before(digit), @after(digit), heavier)
+    prove every lane, pair in pairs {
+      every half in 0..2 {
+        marks_heavier(heavier, lane + lanes * half, total.digits[..place + 1], pair.side(half))
+      }
+    } by {
+      excerpts_pick(self, digit, lane, pair, half)
+    }
+  }
+
+  heavier
+}
+
 inline fn Gap.starts_in_word(self, leading: Sides) -> Sides {
+  claim every lane in 0..side_lanes {
+    every bit in 0..64 { result.has(lane, bit) == @starts_in(leading, lane, bit) }
+  }
+
   if @run is some(run) { leading.all_in(run).later(1).without(leading) } else { leading.later(1) }
 }
 

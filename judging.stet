@@ -196,7 +196,8 @@ internal simd fn Judge.each_short_breach(
       swapped: swapped.masks_from(starts),
     }
 
-    Breaches { last_days, first_days } = excerpts.breaches(@rules, edit scratch.sums)
+    Breaches { last_days, first_days } =
+      excerpts.breaches(@rules, edit scratch.sums, proof_only([]))
     each_lane(marked_lanes(last_days) & bits_between(0, count), lane => {
       // A window that begins before its excerpt has no first day marked.
       firsts = first_days.words[lane]

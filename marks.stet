@@ -35,6 +35,10 @@ internal const side_lanes = 2 * lanes
 internal type Sides = Bits<side_lanes>
 
 internal inline fn sides_of(people: Marks, partners: Marks) -> Sides {
+  claim every lane in 0..lanes {
+    result.words[lane] == people.words[lane] and result.words[lanes + lane] == partners.words[lane]
+  }
+
   var words = [u64(0); side_lanes]
   for lane in 0..lanes { words[lane] = people.words[lane] }
   for lane in 0..lanes { words[lanes + lane] = partners.words[lane] }
@@ -42,6 +46,12 @@ internal inline fn sides_of(people: Marks, partners: Marks) -> Sides {
 }
 
 internal inline fn either_side(sides: Sides) -> Marks {
+  claim every lane in 0..lanes {
+    every bit in 0..64 {
+      result.has(lane, bit) == (sides.has(lane, bit) or sides.has(lanes + lane, bit))
+    }
+  }
+
   Marks.of(lane => sides.words[lane] | sides.words[lanes + lane])
 }
 

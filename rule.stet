@@ -3,16 +3,18 @@
 // A rule judges windows of a fixed length, and a window's verdict is the bit of its last day. A day
 // that isn't known is in no set of duties, so a window is only broken if its known days break it.
 
-part meaning, scanning, excerpts, proofs/meaning, proofs/scanning
+part meaning, scanning, excerpts, proofs/meaning, proofs/scanning, proofs/excerpts
 
 import ./duty { Changes, Duty, DutySet }
 import ./history { History, Reading, Switch, readings_after }
 import ./marks {
   Bits, Counts, Duties, Lane, MarkDetector, Marks, RunDetector, Sides, counts_of, each_lane,
-  either_side, has_all_marks, has_any_mark, has_mark, lanes, marked_lanes, sides_of,
+  either_side, has_all_marks, has_any_mark, has_mark, lanes, marked_lanes, side_lanes, sides_of,
 }
 import ./span { Day, Stretch, are_runs, covers, push_runs, runs_are_whole }
-import ./sums { RollingSums, WindowSums, net, number, stays_within }
+import ./sums {
+  RollingSums, WindowSums, is_at_most, net, number, running, stays_within, window_total,
+}
 import ./word { Bit, Selector, Word, bits_below, word_days }
 
 // The days in the years 0 to 9999, which are all that a Date can name.
