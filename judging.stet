@@ -1,9 +1,12 @@
 // Judges thousands of swaps at once. Rules with short windows are tested together, on a word of
 // days around each swap. The others are scanned, for just the people who might break them.
+
+part short_windows
+
 import ./crew { Crew, Gathered, LaneDays, Side, SwapDays, SwapLanes }
 import ./history { Switch }
-import ./marks { Duties, Marks, counts_of, each_lane, lanes, marked_lanes }
-import ./rule { Breaches, Excerpts, Rule, Scan, shows_switches }
+import ./marks { Counts, Duties, Lane, Marks, lanes, marked_lanes }
+import ./rule { Breaches, Excerpts, Pair, Rule, Scan, shows_switches }
 import ./span { Day, Stretch }
 import ./sums { WindowSums }
 import ./word { bits_between, word_days }
@@ -20,6 +23,23 @@ internal inline fn Candidate.sides(self) -> [Side; 2] {
     Side { taker: @person, giver: @partner, swapped: @days },
     Side { taker: @partner, giver: @person, swapped: @days },
   ]
+}
+
+// Whether the swap breaks the window that ends on that day, or makes it worse, for either of them.
+internal spec fn Candidate.worsens(self, crew: Crew, rule: Rule, last: Int) -> Bool {
+  any side in @sides() {
+    rule.worsens(crew.history(side.taker), crew.history_after(side), last)
+  }
+}
+
+internal spec fn Candidate.is_harmful(self, crew: Crew, rules: [Rule]) -> Bool {
+  any rule in rules {
+    any last: Int { @worsens(crew, rule, last) }
+  }
+}
+
+internal spec fn are_allowed(crew: Crew, candidates: [Candidate]) -> Bool {
+  every each in candidates { crew.can_swap(each.person, each.partner, each.days) }
 }
 
 // Which of each candidate's spans have short windows that still need testing.
@@ -92,10 +112,8 @@ internal fn Judge.verdicts(
   untested: Untested,
   edit scratch: Scratch,
 ) -> List<Verdict> {
-  var verdicts = List.filled(candidates.size, Verdict.legal)
-  @each_short_breach(candidates, untested, edit scratch, (at, _) => {
-    verdicts[at] = :breaks_a_rule
-  })
+  var verdicts = @short_breaches(candidates, untested, edit scratch)
+    .map(broken => if broken.is_any() { Verdict.breaks_a_rule } else { :legal })
 
   // Those that are left are picked out with no branch, since it would be hard to predict.
   longest = @rules.max_by(rule => rule.window) else return verdicts
@@ -138,75 +156,6 @@ fn Judge.is_unchecked(self, candidate: Candidate) -> Bool {
   }
 
   false
-}
-
-// Of some broken windows, the last day of the earliest and the first day of the latest. Another
-// span has a day in all of them if it begins by the one and ends no sooner than the other.
-internal data Broken { earliest_end: Int, latest_start: Int }
-
-// Cuts out the days around the candidates' spans, and tests the rules with short windows on them.
-// It visits each excerpt that has a breach, with its candidate's position.
-internal simd fn Judge.each_short_breach(
-  self,
-  candidates: [Candidate],
-  untested: Untested,
-  edit scratch: Scratch,
-  visit: fn(Size, Broken),
-) {
-  var lead = -1, end = 0
-  for rule in @rules {
-    if not rule.is_short() { continue }
-    lead = max(lead, rule.window - 1)
-    end = max(end, @crew.days + rule.overhang())
-  }
-
-  if lead < 0 { return }
-
-  // An excerpt begins `lead` days before its span, so that the windows that end in the span are
-  // whole. If they run past its end, more excerpts follow, each overlapping the last by as much.
-  var people = Gathered.new(), partners = Gathered.new(), swapped = SwapLanes.new()
-  var owners = counts_of(_ => 0), starts: LaneDays = [0; lanes]
-  var next = 0, is_second = untested is :second_span, start = 0, is_continued = false
-  while next < candidates.size {
-    var count = 0
-    while count < lanes and next < candidates.size {
-      each = candidates[next]
-      days = if is_second { each.days.second } else { each.days.first }
-      if not is_continued { start = max(days.from - lead, 0) }
-      people.set(count, @crew, each.person, start)
-      partners.set(count, @crew, each.partner, start)
-      swapped.set(count, each.days)
-      owners[count] = next
-      starts[count] = start
-      count += 1
-
-      is_continued = start + word_days < min(days.to + lead, end)
-      if is_continued {
-        start += word_days - lead
-      } else if is_second or each.days.second.is_empty() {
-        (next, is_second) = (next + 1, untested is :second_span)
-      } else {
-        is_second = true
-      }
-    }
-
-    excerpts = Excerpts {
-      ours: people.duties(@crew, starts),
-      theirs: partners.duties(@crew, starts),
-      swapped: swapped.masks_from(starts),
-    }
-
-    Breaches { last_days, first_days } =
-      excerpts.breaches(@rules, edit scratch.sums, proof_only([]))
-    each_lane(marked_lanes(last_days) & bits_between(0, count), lane => {
-      // A window that begins before its excerpt has no first day marked.
-      firsts = first_days.words[lane]
-      visit(owners[lane], Broken {
-        earliest_end: starts[lane] + last_days.words[lane].trailing_zeros(),
-        latest_start: if firsts == 0 { 0 } else { starts[lane] + firsts.bit_width() - 1 },
-      })
-    })
-  }
 }
 
 // Tests the long windows of the candidates at some positions. It scans just the sides that gain
@@ -294,8 +243,8 @@ internal spec fn switch_of(crew: Crew, side: Side, origin: Int) -> Switch {
 // Marks the windows that each handover breaks or makes worse, in a lane that begins on its `start`.
 internal simd fn scan_handovers(crew: Crew, rule: Rule, handovers: [Handover], edit scan: Scan) {
   require handovers.size <= lanes
-  spec are_allowed = every each in handovers { crew.allows(each.side) }
-  claim if are_allowed {
+  spec is_allowed = every each in handovers { crew.allows(each.side) }
+  claim if is_allowed {
     every lane, each in handovers {
       rule.is_worse_in(scan.marks, lane, switch_of(crew, each.side, each.start(rule)))
         and each.start(rule) + scan.marks.size * word_days
@@ -321,7 +270,7 @@ internal simd fn scan_handovers(crew: Crew, rule: Rule, handovers: [Handover], e
     rule,
     longest.ceil_div(word_days),
     offset => read_handovers(crew, handovers, swapped, starts, offset),
-    proof_only(if are_allowed { switches_of(crew, handovers, starts) } else { [] }),
+    proof_only(if is_allowed { switches_of(crew, handovers, starts) } else { [] }),
   )
 }
 

@@ -69,20 +69,14 @@ internal simd fn TradeSearch.add_trades(
   @mark_even_trades(group, owed)
 
   // A window that the first span breaks stays broken, unless the second span has one of its days.
-  var hopeful = [@period; lanes]
-  judge.each_short_breach(@halves, :both_spans, edit scratch, (at, broken) => {
-    edit last_days = hopeful[@halves[at].partner % lanes]
-    last_days =
-      last_days.overlap(Stretch { from: broken.latest_start, to: broken.earliest_end + size })
-  })
-
+  broken = judge.short_breaches(@halves, :both_spans, edit scratch)
   var ruled_out = 0
-  for half in @halves {
+  for number, half in @halves {
     lane = half.partner % lanes
+    (from, end) = (broken[number].latest_start, broken[number].earliest_end + size)
     for at, marks in @last_days {
       start = @period.from + at * word_days
-      var left =
-        marks.words[lane] & bits_between(hopeful[lane].from - start, hopeful[lane].to - start)
+      var left = marks.words[lane] & bits_between(from - start, end - start)
       ruled_out += (marks.words[lane] & ~left).count_ones()
       while left != 0 {
         decreases left
