@@ -164,7 +164,7 @@ proof fn reads_stored_days(crew: Crew, person: Int, day: Int) {
 }
 
 // Returns the bits of a row's word that are in the stretch.
-inline fn mask_of(days: Stretch, at: Int) -> u64 {
+internal inline fn mask_of(days: Stretch, at: Int) -> u64 {
   bits_between(days.from - at * word_days, days.to - at * word_days)
 }
 
@@ -400,19 +400,6 @@ internal fn Crew.exchange(edit self, person: Size, partner: Size, days: SwapDays
     }
   } by {
     heads_after_exchange(old self, self, person, partner, days.has(day), @size, day, duties)
-  }
-}
-
-// Visits each of two people's words that has some of the days, with a mask of those days.
-internal inline fn Crew.each_word(
-  self,
-  person: Size,
-  other: Size,
-  days: Stretch,
-  visit: fn(Word, Word, u64),
-) {
-  for at in days.from / word_days..days.to.ceil_div(word_days) {
-    visit(@word(person, at), @word(other, at), mask_of(days, at))
   }
 }
 

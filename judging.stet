@@ -3,10 +3,10 @@
 
 part short_windows
 
-import ./crew { Crew, Gathered, LaneDays, Side, SwapDays, SwapLanes }
+import ./crew { Crew, Gathered, LaneDays, Side, SwapDays, SwapLanes, mask_of }
 import ./history { Switch }
 import ./marks { Counts, Duties, Lane, Marks, lanes, marked_lanes }
-import ./rule { Breaches, Excerpts, Pair, Rule, Scan, shows_switches }
+import ./rule { Breaches, Excerpts, Pair, Rule, Scan, gain_goes_on, shows_switches }
 import ./span { Day, Stretch }
 import ./sums { WindowSums }
 import ./word { bits_between, word_days }
@@ -204,12 +204,39 @@ internal fn is_risk(crew: Crew, rule: Rule, side: Side) -> Bool {
 }
 
 inline fn gain(crew: Crew, rule: Rule, side: Side, days: Stretch) -> i128 {
+  spec is_swapped =
+    crew.allows(side) and (days == side.swapped.first or days == side.swapped.second)
+  claim if is_swapped { result == gained(crew, rule, side, days.from, days.to) }
+
   var total: i128 = 0
-  crew.each_word(side.taker, side.giver, days, (own, given, mask) => {
+  for at in days.from / word_days..days.to.ceil_div(word_days) {
+    invariant if is_swapped {
+      total == gained(crew, rule, side, days.from, min(days.to, at * word_days))
+    }
+
+    (own, given, mask) = (crew.word(side.taker, at), crew.word(side.giver, at), mask_of(days, at))
+    proof if is_swapped {
+      gain_goes_on(
+        rule,
+        crew.history(side.taker),
+        crew.history_after(side),
+        days,
+        own,
+        given,
+        mask,
+        at * word_days,
+        64,
+      )
+    }
+
     total += rule.gain(own, given, mask)
-  })
+  }
 
   total
+}
+
+spec fn gained(crew: Crew, rule: Rule, side: Side, from: Int, to: Int) -> Int {
+  rule.gained(crew.history(side.taker), crew.history_after(side), from, to)
 }
 
 // Returns the first day on which taking the giver's duty is a risk to an unchecked window.

@@ -71,6 +71,43 @@ internal spec fn Rule.can_take(self, history: History, gain: Int, from: Int, to:
     })
 }
 
+// The most that changing a day's duty can add to a window. A rule that has no weights counts the
+// days that could be a risk.
+spec fn Rule.gain_by(self, from: Duty, to: Duty) -> Int {
+  claim 0 <= result <= @heaviest() and (result > 0 or not @test.is_risk(@counted.set, from, to))
+
+  is_added = @counted.set.has(to) and not @counted.set.has(from)
+  match @test {
+    :total(total) => max(weight_in(total.digits, to) - weight_in(total.digits, from), 0)
+    :has_break(_) => Int(is_added)
+    :gap(gap) => Int(is_added or gap.after.set.has(from) != gap.after.set.has(to))
+  }
+}
+
+internal spec fn Rule.gained(self, before: History, after: History, from: Int, to: Int) -> Int {
+  decreases to - from
+  claim result >= 0
+
+  if to <= from { return 0 }
+  @gained(before, after, from, to - 1)
+    + if before.duty(to - 1) is some(was) and after.duty(to - 1) is some(now) {
+      @gain_by(was, now)
+    } else {
+      0
+    }
+}
+
+// The same for the masked days among a word's first few.
+internal spec fn Rule.gained_in_word(self, before: Word, after: Word, mask: u64, days: Int) -> Int {
+  if not 0 < days <= 64 { return 0 }
+  @gained_in_word(before, after, mask, days - 1)
+    + if has_bit(mask, days - 1) {
+      @gain_by(before.duty(days - 1), after.duty(days - 1))
+    } else {
+      0
+    }
+}
+
 // The weight that the digits give a duty.
 spec fn weight_in(digits: [Selector], duty: Duty) -> Int {
   claim 0 <= result < 1 << digits.size

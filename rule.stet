@@ -3,7 +3,7 @@
 // A rule judges windows of a fixed length, and a window's verdict is the bit of its last day. A day
 // that isn't known is in no set of duties, so a window is only broken if its known days break it.
 
-part meaning, scanning, excerpts, proofs/meaning, proofs/scanning, proofs/excerpts
+part meaning, scanning, excerpts, proofs/meaning, proofs/scanning, proofs/excerpts, proofs/headroom
 
 import ./duty { Changes, Duty, DutySet }
 import ./history { History, Reading, Switch, readings_after }
@@ -335,12 +335,36 @@ fn Test.risks(self, counted: DutySet) -> Changes {
 }
 
 inline fn Total.gain(self, before: Word, after: Word, days: u64) -> i128 {
+  claim result == rise(@digits, before, after, days, 64)
+
   // Going down from the top, the first digit that differs decides whether a day is heavier.
+  proof no_digits_never_rise(before, after, days, 64)
   var undecided = days, heavier: u64 = 0, gain: i128 = 0
-  for digit in reverse @digits {
+  for place, digit in reverse @digits {
+    invariant gain == rise(@digits[place..], before, after, days, 64)
+    invariant are_compared(@digits[place..], before, after, days, undecided, heavier)
+
     (was, now) = (before.select(digit), after.select(digit))
     heavier |= undecided & now & ~was
     undecided &= ~(was ^ now)
+    prove every duty: Duty {
+      weight_in(@digits[place..], duty)
+        == 2 * weight_in(@digits[place + 1..], duty) + Int(digit.set.has(duty))
+    } by {
+      weight_from_lowest(@digits[place..], duty)
+    }
+
+    prove are_compared(@digits[place..], before, after, days, undecided, heavier)
+    proof rise_by_digit(
+      @digits[place..],
+      @digits[place + 1..],
+      before,
+      after,
+      days,
+      was & heavier,
+      now & heavier,
+      64,
+    )
     gain = 2 * gain + (now & heavier).count_ones() - (was & heavier).count_ones()
   }
 
@@ -363,12 +387,23 @@ internal inline fn Rule.heaviest(self) -> Int {
 // Returns the most that changing the masked days can add to a window. A rule that has no weights
 // counts the days that could be a risk.
 internal inline fn Rule.gain(self, before: Word, after: Word, days: u64) -> i128 {
+  claim result == @gained_in_word(before, after, days, 64)
+
   match @test {
-    :total(total) => total.gain(before, after, days)
-    :has_break(_) => (after.select(@counted) & ~before.select(@counted) & days).count_ones()
+    :total(total) => {
+      proof rise_is_gain(self, total, before, after, days, 64)
+      total.gain(before, after, days)
+    }
+    :has_break(_) => {
+      risks = after.select(@counted) & ~before.select(@counted) & days
+      proof risks_are_gain(self, before, after, days, risks, 64)
+      risks.count_ones()
+    }
     :gap(gap) => {
       added = after.select(@counted) & ~before.select(@counted)
-      ((added | (after.select(gap.after) ^ before.select(gap.after))) & days).count_ones()
+      risks = (added | (after.select(gap.after) ^ before.select(gap.after))) & days
+      proof risks_are_gain(self, before, after, days, risks, 64)
+      risks.count_ones()
     }
   }
 }
