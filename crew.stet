@@ -6,6 +6,9 @@ import ./marks { Duties, Lane, Marks, lanes }
 import ./span { Day, Stretch, are_runs, covers, no_days, push_runs }
 import ./word { Selector, Word, bits_between, bits_from, word_days }
 
+// No roster is as long as this, since the calendar isn't.
+const most_days = 1 << 22
+
 // A day for each lane. Their range spares vector code its overflow guards.
 internal type LaneDays = [Day; lanes]
 
@@ -22,6 +25,7 @@ internal type Crew {
   words: List<Rows>,
   known_from: List<LaneDays>,
 } where days >= 1, row_words == days.ceil_div(word_days)
+  claim @days <= most_days
   claim @known_from.size == @size.ceil_div(lanes)
   claim @words.size == place_of(@row_words, @known_from.size, 0)
   claim every group in 0..@known_from.size {
@@ -102,6 +106,7 @@ internal spec fn Crew.has_people_of(self, other: Crew) -> Bool {
 
 internal fn Crew.new(days: Day) -> Crew {
   require days >= 1
+  proved require days <= most_days
   claim result.size == 0 and result.days == days
 
   Crew { days, size: 0, row_words: days.ceil_div(word_days), words: [Rows {}], known_from: [] }
@@ -480,6 +485,11 @@ internal data SwapDays { first: Stretch, second: Stretch }
 
 internal spec fn SwapDays.has(self, day: Int) -> Bool {
   @first.from <= day < @first.to or @second.from <= day < @second.to
+}
+
+internal spec fn SwapDays.is_within(self, days: Stretch) -> Bool {
+  (@first.is_empty() or (days.from <= @first.from and @first.to <= days.to))
+    and (@second.is_empty() or (days.from <= @second.from and @second.to <= days.to))
 }
 
 // Returns the shortest stretch that has all of the days.

@@ -5,8 +5,11 @@ part short_windows, long_windows
 
 import ./crew { Crew, Gathered, LaneDays, Side, SwapDays, SwapLanes, mask_of }
 import ./history { Switch }
-import ./marks { Counts, Duties, Lane, Marks, lanes, marked_lanes }
-import ./rule { Breaches, Excerpts, Pair, Rule, Scan, gain_goes_on, shows_switches }
+import ./marks { Counts, Duties, Lane, Marks, has_mark, lanes, marked_lanes }
+import ./rule {
+  Breaches, Excerpts, Pair, Rule, Scan, differ_only_on, gain_goes_on, risk_is_a_gain,
+  shows_switches, worse_window_has_risk, worse_window_lacks_room,
+}
 import ./span { Day, Stretch }
 import ./sums { WindowSums }
 import ./word { bits_between, word_days }
@@ -38,6 +41,15 @@ internal spec fn Candidate.is_harmful(self, crew: Crew, rules: [Rule]) -> Bool {
   }
 }
 
+// Whether the side worsens none of the rule's windows.
+internal spec fn keeps(crew: Crew, rule: Rule, side: Side) -> Bool {
+  rule.is_kept(crew.history(side.taker), crew.history_after(side))
+}
+
+internal spec fn Candidate.keeps(self, crew: Crew, rule: Rule) -> Bool {
+  keeps(crew, rule, @sides()[0]) and keeps(crew, rule, @sides()[1])
+}
+
 internal spec fn are_allowed(crew: Crew, candidates: [Candidate]) -> Bool {
   every each in candidates { crew.can_swap(each.person, each.partner, each.days) }
 }
@@ -45,7 +57,18 @@ internal spec fn are_allowed(crew: Crew, candidates: [Candidate]) -> Bool {
 // Which of each candidate's spans have short windows that still need testing.
 internal type Untested = both_spans | second_span
 
-internal type Judge { crew: read Crew, rules: [Rule], headroom: Headroom }
+internal type Judge {
+  internal readonly crew: read Crew,
+  internal readonly rules: [Rule],
+  internal readonly changed: ProofOnly<Stretch>,
+  headroom: Headroom,
+}
+  claim @headroom.is_safe(@crew, @rules, @changed)
+
+// Whether the swaps can be made, and have only the days that the judge was made for.
+internal spec fn Judge.is_ready_for(self, candidates: [Candidate]) -> Bool {
+  are_allowed(@crew, candidates) and every each in candidates { each.days.is_within(@changed) }
+}
 
 // The room that a judge works in.
 internal type Scratch { scan: Scan, sums: WindowSums }
@@ -54,7 +77,9 @@ internal fn Scratch.new() -> Scratch { Scratch { scan: Scan.new(), sums: WindowS
 
 // Gets ready for about that many candidates, whose days are all within `changed`.
 internal fn Judge.new(crew: Crew, rules: [Rule], changed: Stretch, candidates: Int) -> Judge {
-  var headroom = Headroom { weights: [], days: [] }
+  claim identical(result.crew, crew) and result.rules == rules and result.changed == changed
+
+  var headroom = Headroom { weights: List.filled(rules.size, List<Int>()), days: [] }
 
   // Headroom takes a scan of the whole crew, which only pays if it saves scanning many candidates.
   var for_crew = 0, for_each = 0
@@ -62,14 +87,13 @@ internal fn Judge.new(crew: Crew, rules: [Rule], changed: Stretch, candidates: I
     if rule.is_short() { continue }
     for_crew += rule.ends_around(changed, crew.days).size() + rule.window
     for_each += 8 * rule.window
-    headroom.weights.push([])
   }
 
   if i128(crew.size) * for_crew < i128(candidates) * for_each {
     headroom = Headroom.of(crew, rules, changed)
   }
 
-  Judge { crew, rules, headroom }
+  Judge { crew, rules, changed: proof_only(changed), headroom }
 }
 
 internal fn Judge.verdicts(

@@ -1,19 +1,53 @@
 // Scans the rules with long windows, for just the people who gain more than they have to spare.
 part of judging
 
-// What people can take without a closer look at the long windows. For each long rule in order,
-// `weights` has what each person could gain on the days that may change, and be sure to keep it. No
-// swap of up to `days` days can gain more than that. Each list has everyone, or else nobody.
+// What people can take without a closer look at the long windows. For each rule in order, `weights`
+// has what each person could gain on the days that may change, and be sure to keep it. No swap of
+// up to `days` days can gain more than that. Each list has everyone, or else nobody.
 data Headroom { weights: List<List<Int>>, days: List<Int> }
 
+// Whether each person could gain that much in every window that has a changed day.
+spec fn is_room(room: [Int], crew: Crew, rule: Rule, changed: Stretch) -> Bool {
+  every person in 0..crew.size {
+    rule.can_take(
+      crew.history(person),
+      room.get(person) else 0,
+      changed.from,
+      rule.end_around(changed, crew.days),
+    )
+  }
+}
+
+spec fn Headroom.is_safe(self, crew: Crew, rules: [Rule], changed: Stretch) -> Bool {
+  @weights.size == rules.size and every at, rule in rules {
+    rule.is_short()
+      or (is_room(@weights[at], crew, rule, changed) and every person in 0..crew.size {
+        (@days.get(person) else 0) * rule.heaviest() <= (@weights[at].get(person) else 0)
+      })
+  }
+}
+
 simd fn Headroom.of(crew: Crew, rules: [Rule], changed: Stretch) -> Headroom {
+  claim result.is_safe(crew, rules, changed)
+
   var weights = List<List<Int>>(), days = List.filled(crew.size, Int.max_value()), scan = Scan.new()
-  for rule in rules {
-    if rule.is_short() { continue }
+  for done, rule in rules {
+    invariant days.size == crew.size
+      and Headroom { weights, days }.is_safe(crew, rules[..done], changed)
+
+    if rule.is_short() {
+      weights.push([])
+      continue
+    }
+
     ends = rule.ends_around(changed, crew.days)
     var room = List<Int>()
     room.reserve(crew.group_count() * lanes)
     for group in 0..crew.group_count() {
+      invariant room.size == group * lanes and every person, spare in room {
+        rule.can_take(crew.history(person), spare, ends.from, ends.to)
+      }
+
       room.extend(
         scan.headroom(
           rule,
@@ -25,7 +59,12 @@ simd fn Headroom.of(crew: Crew, rules: [Rule], changed: Stretch) -> Headroom {
     }
 
     heaviest = rule.heaviest()
+    spec before = days
     for person, edit safe in days {
+      invariant every other, each in days {
+        each <= before[other] and (other >= person or each * heaviest <= room[other])
+      }
+
       safe = min(safe, if heaviest == 1 { room[person] } else { room[person] / heaviest })
     }
 
@@ -33,6 +72,19 @@ simd fn Headroom.of(crew: Crew, rules: [Rule], changed: Stretch) -> Headroom {
   }
 
   Headroom { weights, days }
+}
+
+// Whether the verdicts are as they were, but for some that rightly refuse a swap.
+spec fn Judge.only_refuses(
+  self,
+  before: [Verdict],
+  after: [Verdict],
+  candidates: [Candidate],
+) -> Bool {
+  after.size == before.size and before.size == candidates.size and every at, verdict in after {
+    verdict == before[at]
+      or (verdict is :breaks_a_rule and candidates[at].is_harmful(@crew, @rules))
+  }
 }
 
 // Tests the long windows of the candidates at some positions. It scans just the sides that gain
@@ -44,35 +96,194 @@ simd fn Judge.refuse_long_breaches(
   edit scan: Scan,
   edit verdicts: [Verdict],
 ) {
-  var at_risk = List<Handover>(), owners = List<Size>(), long_rule = 0
-  for rule in @rules {
-    if rule.is_short() { continue }
-    at_risk.clear()
-    owners.clear()
-    for at in positions {
-      if verdicts[at] is :breaks_a_rule { continue }
-      SwapDays { first, second } = candidates[at].days
-      most = min(first.size() + second.size(), rule.window) * rule.heaviest()
-      for side in candidates[at].sides() {
-        room = @headroom.weights[long_rule].get(side.taker) else 0
-        if most <= room { continue }
-        spans = [(first, gain(@crew, rule, side, first)), (second, gain(@crew, rule, side, second))]
-        if spans[0].1 + spans[1].1 <= room { continue }
-        for (days, gained) in spans {
-          if gained == 0 { continue }
-          at_risk.push(Handover { side, days })
-          owners.push(at)
+  spec is_ready = @is_ready_for(candidates) and verdicts.size == candidates.size
+  claim if is_ready { @only_refuses(old verdicts, verdicts, candidates) }
+  claim if is_ready {
+    every at in positions {
+      every rule in @rules {
+        rule.is_short() or is_settled(verdicts, @crew, rule, candidates, at)
+      }
+    }
+  }
+
+  var at_risk = List<Handover>(), owners = List<Size>()
+  for number, rule in @rules {
+    invariant if is_ready { @only_refuses(old verdicts, verdicts, candidates) }
+    invariant if is_ready {
+      every at in positions {
+        every each in @rules[..number] {
+          each.is_short() or is_settled(verdicts, @crew, each, candidates, at)
         }
       }
     }
 
-    for from in 0..at_risk.size by lanes {
-      scan_handovers(@crew, rule, at_risk[from..].first_items(lanes), edit scan)
-      scan.each_marked_lane(lane => { verdicts[owners[from + lane]] = :breaks_a_rule })
+    if rule.is_short() { continue }
+    at_risk.clear()
+    owners.clear()
+    for done, at in positions {
+      invariant are_sides_of(at_risk, owners, candidates)
+      invariant if is_ready {
+        every each in positions[..done] {
+          is_settled(verdicts, @crew, rule, candidates, each)
+            or will_be_found(at_risk, owners, @crew, rule, each)
+        }
+      }
+
+      if verdicts[at] is :breaks_a_rule { continue }
+      for side in candidates[at].sides() {
+        @add_handovers(number, side, at, proof_only(candidates), edit at_risk, edit owners)
+      }
     }
 
-    long_rule += 1
+    spec before = verdicts
+    for from in 0..at_risk.size by lanes {
+      invariant if is_ready { @only_refuses(before, verdicts, candidates) }
+      invariant if is_ready {
+        every each in 0..min(from, at_risk.size) {
+          if at_risk[each].finds(@crew, rule) { verdicts.get(owners[each]) == :breaks_a_rule }
+        }
+      }
+
+      handovers = at_risk[from..].first_items(lanes)
+      worsened = worsened_lanes(@crew, rule, handovers, edit scan)
+      for lane in 0..handovers.size {
+        invariant if is_ready { @only_refuses(before, verdicts, candidates) }
+        invariant if is_ready {
+          every each in 0..from + lane {
+            if at_risk[each].finds(@crew, rule) { verdicts.get(owners[each]) == :breaks_a_rule }
+          }
+        }
+
+        if (worsened >> lane) & 1 == 1 { verdicts[owners[from + lane]] = :breaks_a_rule }
+      }
+    }
   }
+}
+
+// Whether a candidate is refused already, or keeps the rule.
+spec fn is_settled(
+  verdicts: [Verdict],
+  crew: Crew,
+  rule: Rule,
+  candidates: [Candidate],
+  at: Int,
+) -> Bool {
+  verdicts.get(at) == :breaks_a_rule
+    or (candidates.get(at) is some(each) and each.keeps(crew, rule))
+}
+
+spec fn are_sides_of(handovers: [Handover], owners: [Size], candidates: [Candidate]) -> Bool {
+  handovers.size == owners.size and every at, each in handovers {
+    candidates.get(owners[at]) is some(owner) and owner.sides().has(each.side)
+  }
+}
+
+spec fn will_be_found(
+  handovers: [Handover],
+  owners: [Size],
+  crew: Crew,
+  rule: Rule,
+  owner: Int,
+) -> Bool {
+  any at, each in handovers { owners.get(at) == owner and each.finds(crew, rule) }
+}
+
+// Adds the spans that need a scan, for the rule with that number, on one side of a candidate.
+inline fn Judge.add_handovers(
+  self,
+  number: Size,
+  side: Side,
+  owner: Size,
+  candidates: ProofOnly<List<Candidate>>,
+  edit at_risk: List<Handover>,
+  edit owners: List<Size>,
+) {
+  proved require are_sides_of(at_risk, owners, candidates)
+    and candidates.get(owner) is some(each)
+    and each.sides().has(side)
+  proved require number < @rules.size and not @rules[number].is_short()
+  claim are_sides_of(at_risk, owners, candidates)
+    and (old at_risk).is_prefix_of(at_risk)
+    and (old owners).is_prefix_of(owners)
+  claim if @is_ready_for(candidates) {
+    keeps(@crew, @rules[number], side)
+      or will_be_found(at_risk, owners, @crew, @rules[number], owner)
+  }
+
+  rule = @rules[number]
+  SwapDays { first, second } = side.swapped
+  room = @headroom.weights[number].get(side.taker) else 0
+  proof if @is_ready_for(candidates) { kept_unless_scanned(@crew, rule, side, @changed, room) }
+  if min(first.size() + second.size(), rule.window) * rule.heaviest() <= room { return }
+  (by_first, by_second) = (gain(@crew, rule, side, first), gain(@crew, rule, side, second))
+  if by_first + by_second <= room { return }
+  if by_first > 0 {
+    at_risk.push(Handover { side, days: first })
+    owners.push(owner)
+  }
+
+  if by_second > 0 {
+    at_risk.push(Handover { side, days: second })
+    owners.push(owner)
+  }
+}
+
+// A side that worsens a window gains more than its room, and a span that gains has a day of it.
+proof fn kept_unless_scanned(crew: Crew, rule: Rule, side: Side, changed: Stretch, room: Int) {
+  spec first = side.swapped.first
+  spec second = side.swapped.second
+  spec by_first = gained(crew, rule, side, first.from, first.to)
+  spec by_second = gained(crew, rule, side, second.from, second.to)
+
+  require crew.allows(side), side.swapped.is_within(changed)
+  require rule.can_take(
+    crew.history(side.taker),
+    room,
+    changed.from,
+    rule.end_around(changed, crew.days),
+  )
+
+  spec is_scanned = by_first + by_second > room
+    and (first.size() + second.size()) * rule.heaviest() > room
+    and rule.window * rule.heaviest() > room
+    and ((by_first > 0 and Handover { side, days: first }.finds(crew, rule))
+      or (by_second > 0 and Handover { side, days: second }.finds(crew, rule)))
+  claim keeps(crew, rule, side) or is_scanned
+
+  spec before = crew.history(side.taker)
+  spec after = crew.history_after(side)
+  prove differ_only_on(before, after, first, second)
+  prove every last in before.first..crew.days + rule.overhang() {
+    if rule.worsens(before, after, last) { is_scanned }
+  } by {
+    worse_window_has_risk(rule, before, after, last)
+    prove every day in last - rule.window + 1..last + 1 {
+      if rule.is_risk_on(before, after, day) { is_scanned }
+    } by {
+      prove side.swapped.has(day)
+      risk_is_a_gain(rule, before, after, if first.has(day) { first } else { second }, day)
+      worse_window_lacks_room(rule, before, after, first, second, room, last)
+    }
+  }
+}
+
+// Returns a bit for each handover that worsens a window.
+inline fn worsened_lanes(crew: Crew, rule: Rule, handovers: [Handover], edit scan: Scan) -> u64 {
+  spec is_allowed = every each in handovers { crew.allows(each.side) }
+  claim if is_allowed {
+    every lane, each in handovers {
+      if has_bit(result, lane) {
+        any last: Int {
+          rule.worsens(crew.history(each.side.taker), crew.history_after(each.side), last)
+        }
+      } else {
+        not each.finds(crew, rule)
+      }
+    }
+  }
+
+  scan_handovers(crew, rule, handovers, edit scan)
+  scan.marked_lanes()
 }
 
 // Says whether any change on this side could break the rule.
@@ -123,9 +334,37 @@ internal data Handover { side: Side, days: Stretch }
 // Returns the first day that has to be read to test a rule.
 internal inline fn Handover.start(self, rule: Rule) -> Int { max(@days.from - rule.lead(), 0) }
 
+// Whether one of its days is a risk to a window that the swap worsens.
+internal spec fn Handover.finds(self, crew: Crew, rule: Rule) -> Bool {
+  (before, after) = (crew.history(@side.taker), crew.history_after(@side))
+  any last in @days.from..crew.days + rule.overhang() {
+    rule.worsens(before, after, last) and any day in last - rule.window + 1..last + 1 {
+      @days.has(day) and rule.is_risk_on(before, after, day)
+    }
+  }
+}
+
 // A side of a swap, for a scan that begins on that day.
 internal spec fn switch_of(crew: Crew, side: Side, origin: Int) -> Switch {
   Switch { before: crew.history(side.taker), after: crew.history_after(side), origin }
+}
+
+// Whether a lane marks only the windows that the side worsens, and has one if the handover finds
+// any.
+internal spec fn Handover.is_marked_in(
+  self,
+  marks: [Marks],
+  lane: Int,
+  crew: Crew,
+  rule: Rule,
+) -> Bool {
+  (every at in 0..marks.size * word_days {
+    if has_mark(marks, lane, at) {
+      rule.worsens(crew.history(@side.taker), crew.history_after(@side), @start(rule) + at)
+    }
+  })
+    and (not @finds(crew, rule)
+      or any at in 0..marks.size * word_days { has_mark(marks, lane, at) })
 }
 
 // Marks the windows that each handover breaks or makes worse, in a lane that begins on its `start`.
@@ -133,11 +372,7 @@ internal simd fn scan_handovers(crew: Crew, rule: Rule, handovers: [Handover], e
   require handovers.size <= lanes
   spec is_allowed = every each in handovers { crew.allows(each.side) }
   claim if is_allowed {
-    every lane, each in handovers {
-      rule.is_worse_in(scan.marks, lane, switch_of(crew, each.side, each.start(rule)))
-        and each.start(rule) + scan.marks.size * word_days
-          >= rule.ends_around(each.days, crew.days).to
-    }
+    every lane, each in handovers { each.is_marked_in(scan.marks, lane, crew, rule) }
   }
 
   var swapped = SwapLanes.new(), starts: LaneDays = [0; lanes], longest = 0
@@ -145,7 +380,7 @@ internal simd fn scan_handovers(crew: Crew, rule: Rule, handovers: [Handover], e
     invariant every done in 0..lane {
       swapped.days(done) == handovers[done].side.swapped
         and starts[done] == handovers[done].start(rule)
-        and starts[done] + longest >= rule.ends_around(handovers[done].days, crew.days).to
+        and starts[done] + longest >= rule.end_around(handovers[done].days, crew.days)
     }
 
     // The mask has both spans, since the other one may be in the same windows.
@@ -160,6 +395,12 @@ internal simd fn scan_handovers(crew: Crew, rule: Rule, handovers: [Handover], e
     offset => read_handovers(crew, handovers, swapped, starts, offset),
     proof_only(if is_allowed { switches_of(crew, handovers, starts) } else { [] }),
   )
+
+  prove every lane, each in handovers {
+    if is_allowed { each.is_marked_in(scan.marks, lane, crew, rule) }
+  } by {
+    scan_finds(crew, rule, each, scan.marks, lane)
+  }
 }
 
 spec fn switches_of(crew: Crew, handovers: [Handover], starts: LaneDays) -> List<Switch> {
@@ -237,4 +478,25 @@ proof fn taking_shows_swap(
     given.shows(lane, crew.history(side.giver), start)
   require every bit in 0..64 { mask.has(lane, bit) == side.swapped.has(start + bit) }
   claim own.taking(given, mask).shows(lane, crew.history_after(side), start)
+}
+
+proof fn scan_finds(crew: Crew, rule: Rule, handover: Handover, marks: [Marks], lane: Int) {
+  spec start = handover.start(rule)
+
+  require rule.is_worse_in(marks, lane, switch_of(crew, handover.side, start))
+  require start + marks.size * word_days >= rule.end_around(handover.days, crew.days)
+
+  claim handover.is_marked_in(marks, lane, crew, rule)
+
+  spec before = crew.history(handover.side.taker)
+  spec after = crew.history_after(handover.side)
+  prove every last in handover.days.from..crew.days + rule.overhang() {
+    every day in last - rule.window + 1..last + 1 {
+      if rule.worsens(before, after, last)
+          and handover.days.has(day)
+          and rule.is_risk_on(before, after, day) {
+        has_mark(marks, lane, last - start)
+      }
+    }
+  }
 }

@@ -62,6 +62,11 @@ internal spec fn Rule.is_at_fault(self, history: History, ends: Stretch, day: In
     and if @test is :gap(_) { ends.has(day) } else { ends.from - @window < day < ends.to }
 }
 
+// The day after the last that ends a judged window with any of the days, in a roster of that size.
+internal spec fn Rule.end_around(self, days: Stretch, roster_size: Int) -> Int {
+  min(days.to + @window - 1, roster_size + @overhang())
+}
+
 // Whether each window that ends in from..to could gain that much weight, and not be broken. Any
 // can gain none.
 internal spec fn Rule.can_take(self, history: History, gain: Int, from: Int, to: Int) -> Bool {

@@ -8,8 +8,8 @@ part meaning, scanning, excerpts, proofs/meaning, proofs/scanning, proofs/excerp
 import ./duty { Changes, Duty, DutySet }
 import ./history { History, Reading, Switch, readings_after }
 import ./marks {
-  Bits, Counts, Duties, Lane, MarkDetector, Marks, RunDetector, Sides, counts_of, each_lane,
-  either_side, has_all_marks, has_any_mark, has_mark, lanes, marked_lanes, side_lanes, sides_of,
+  Bits, Counts, Duties, Lane, MarkDetector, Marks, RunDetector, Sides, counts_of, either_side,
+  has_all_marks, has_any_mark, has_mark, lanes, marked_lanes, side_lanes, sides_of,
 }
 import ./span { Day, Stretch, are_runs, covers, push_runs, runs_are_whole }
 import ./sums {

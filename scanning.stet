@@ -516,10 +516,6 @@ internal inline fn Scan.headroom(
   counts_of(k => max(total.limit - highest[k], 0))
 }
 
-internal inline fn Scan.each_marked_lane(self, visit: fn(Lane)) {
-  each_lane(@marked_lanes(), visit)
-}
-
 // A run of broken windows, for the person in a lane and the rule at a position.
 internal data Breach { lane: Lane, rule: Size, ends: Stretch }
 
@@ -623,9 +619,13 @@ inline fn list_runs(row: [Marks], lane: Lane, start: Int, edit runs: List<Stretc
   }
 }
 
-inline fn Scan.marked_lanes(self) -> u64 {
+internal inline fn Scan.marked_lanes(self) -> u64 {
   claim every lane in 0..64 {
     has_bit(result, lane) == (lane < lanes and any marks in @marks { marks.words[lane] != 0 })
+  }
+
+  claim every lane in 0..lanes {
+    has_bit(result, lane) == any at in 0..@marks.size * word_days { has_mark(@marks, lane, at) }
   }
 
   var all = Marks {}
@@ -635,6 +635,13 @@ inline fn Scan.marked_lanes(self) -> u64 {
     }
 
     all = all.either(marks)
+  }
+
+  prove every lane in 0..lanes {
+    every at, marks in @marks {
+      marks.words[lane] == 0
+        or has_mark(@marks, lane, at * word_days + marks.words[lane].trailing_zeros())
+    }
   }
 
   marked_lanes(all)

@@ -23,7 +23,7 @@ internal spec fn Broken.has_all(
   days: Stretch,
 ) -> Bool {
   every rule in rules {
-    every last in days.from..rule.ends_around(days, crew.days).to {
+    every last in days.from..rule.end_around(days, crew.days) {
       if rule.is_short() and not days.is_empty() and candidate.worsens(crew, rule, last) {
         @has(rule, last)
       }
@@ -117,6 +117,15 @@ internal simd fn Judge.short_breaches(
     }
 
     @test_batch(batch, candidates, proof_only(lead), edit scratch, edit broken)
+  }
+
+  prove every at, each in candidates {
+    if is_allowed {
+      broken[at].has_all(@crew, @rules, each, each.days.second)
+        and (untested is :second_span or broken[at].has_all(@crew, @rules, each, each.days.first))
+    }
+  } by {
+    cuts_have_all(@crew, @rules, cutter, at, each, broken[at])
   }
 
   broken
@@ -415,4 +424,35 @@ proof fn excerpt_shows_pair(
   }
 
   claim excerpts.shows(lane, pair_of(crew, candidate, start))
+}
+
+proof fn cuts_have_all(
+  crew: Crew,
+  rules: [Rule],
+  cutter: Cutter,
+  at: Int,
+  candidate: Candidate,
+  broken: Broken,
+) {
+  require at < cutter.next,
+    crew.can_swap(candidate.person, candidate.partner, candidate.days),
+    cutter.end <= 1 << 30
+  require every rule in rules {
+    not rule.is_short()
+      or (rule.window - 1 <= cutter.lead and crew.days + rule.overhang() <= cutter.end)
+  }
+
+  require every rule in rules {
+    every last: Day {
+      if rule.is_short()
+          and cutter.has_cut(at, candidate.days, last)
+          and candidate.worsens(crew, rule, last) {
+        broken.has(rule, last)
+      }
+    }
+  }
+
+  claim broken.has_all(crew, rules, candidate, candidate.days.second)
+  claim cutter.untested is :second_span
+    or broken.has_all(crew, rules, candidate, candidate.days.first)
 }
