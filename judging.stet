@@ -1,14 +1,14 @@
 // Judges thousands of swaps at once. Rules with short windows are tested together, on a word of
 // days around each swap. The others are scanned, for just the people who might break them.
 
-part short_windows, long_windows
+part short_windows, long_windows, proofs/judging
 
 import ./crew { Crew, Gathered, LaneDays, Side, SwapDays, SwapLanes, mask_of }
 import ./history { Switch }
 import ./marks { Counts, Duties, Lane, Marks, has_mark, lanes, marked_lanes }
 import ./rule {
-  Breaches, Excerpts, Pair, Rule, Scan, differ_only_on, gain_goes_on, risk_is_a_gain,
-  shows_switches, worse_window_has_risk, worse_window_lacks_room,
+  Breaches, Excerpts, Pair, Rule, Scan, differ_only_on, gain_goes_on, judged_windows_are_enough,
+  risk_is_a_gain, shows_switches, worse_window_has_risk, worse_window_lacks_room,
 }
 import ./span { Day, Stretch }
 import ./sums { WindowSums }
@@ -48,6 +48,38 @@ internal spec fn keeps(crew: Crew, rule: Rule, side: Side) -> Bool {
 
 internal spec fn Candidate.keeps(self, crew: Crew, rule: Rule) -> Bool {
   keeps(crew, rule, @sides()[0]) and keeps(crew, rule, @sides()[1])
+}
+
+internal spec fn is_unseen_risk(crew: Crew, rule: Rule, side: Side) -> Bool {
+  rule.is_unseen_risk(crew.history(side.taker), crew.history_after(side))
+}
+
+internal spec fn Candidate.is_unchecked(self, crew: Crew, rules: [Rule]) -> Bool {
+  any rule in rules {
+    is_unseen_risk(crew, rule, @sides()[0]) or is_unseen_risk(crew, rule, @sides()[1])
+  }
+}
+
+// What a swap's verdict should be.
+internal spec fn Candidate.verdict(self, crew: Crew, rules: [Rule]) -> Verdict {
+  if @is_harmful(crew, rules) {
+    :breaks_a_rule
+  } else if @is_unchecked(crew, rules) {
+    :unchecked
+  } else {
+    :legal
+  }
+}
+
+// Whether every short window that the swap worsens has a day of its second span.
+internal spec fn Candidate.needs_only_second(self, crew: Crew, rules: [Rule]) -> Bool {
+  not @days.second.is_empty() and every rule in rules {
+    every last in 0..crew.days + rule.overhang() {
+      if rule.is_short() and @worsens(crew, rule, last) {
+        @days.second.from <= last < @days.second.to + rule.window - 1
+      }
+    }
+  }
 }
 
 internal spec fn are_allowed(crew: Crew, candidates: [Candidate]) -> Bool {
@@ -102,23 +134,61 @@ internal fn Judge.verdicts(
   untested: Untested,
   edit scratch: Scratch,
 ) -> List<Verdict> {
-  var verdicts = @short_breaches(candidates, untested, edit scratch)
-    .map(broken => if broken.is_any() { Verdict.breaks_a_rule } else { :legal })
-
-  // Those that are left are picked out with no branch, since it would be hard to predict.
-  longest = @rules.max_by(rule => rule.window) else return verdicts
-  var left = List.filled(candidates.size, Size(0)), count = 0
-  for at, verdict in verdicts {
-    left[count] = at
-    count += Int(verdict is :legal)
+  spec is_ready = @is_ready_for(candidates)
+    and (untested is :both_spans
+      or every each in candidates { each.needs_only_second(@crew, @rules) })
+  claim result.size == candidates.size
+  claim if is_ready {
+    every at, each in candidates { result[at] == each.verdict(@crew, @rules) }
   }
 
+  broken = @short_breaches(candidates, untested, edit scratch)
+  var verdicts = broken.map(each => if each.is_any() { Verdict.breaks_a_rule } else { :legal })
+  prove every at, each in candidates {
+    every rule in @rules {
+      if is_ready and rule.is_short() and not broken[at].is_any() { each.keeps(@crew, rule) }
+    }
+  } by {
+    keeps_short_rule(@crew, @rules, rule, each, broken[at])
+  }
+
+  longest = @rules.max_by(rule => rule.window) else return verdicts
   var heavy = List<Size>()
   safe_days = @headroom.days[..]
-  for at in left[..count] {
+  left = legal_positions(verdicts)
+  spec first = verdicts
+  for done, at in left {
+    invariant verdicts.size == first.size and every other, verdict in verdicts {
+      verdict == first[other]
+        or (first[other] is :legal
+          and verdict is :unchecked
+          and (not is_ready or candidates[other].is_unchecked(@crew, @rules)))
+    }
+
+    invariant if is_ready {
+      every each in left[..done] {
+        verdicts[each] is :unchecked or not candidates[each].is_unchecked(@crew, @rules)
+      }
+    }
+
+    invariant if is_ready {
+      every each in left[..done] {
+        heavy.has(each)
+          or every rule in @rules { rule.is_short() or candidates[each].keeps(@crew, rule) }
+      }
+    }
+
     Candidate { person, partner, days } = candidates[at]
     safe = min(safe_days.get(person) else 0, safe_days.get(partner) else 0)
     if days.first.size() + days.second.size() > safe { heavy.push(at) }
+    prove every number, rule in @rules {
+      if is_ready and not rule.is_short() and days.first.size() + days.second.size() <= safe {
+        candidates[at].keeps(@crew, rule)
+      }
+    } by {
+      light_side_keeps(self, number, candidates[at].sides()[0])
+      light_side_keeps(self, number, candidates[at].sides()[1])
+    }
 
     newer = max(@crew.known(person).from, @crew.known(partner).from)
     if days.hull().from < newer + longest.window - 1 and @is_unchecked(candidates[at]) {
@@ -130,14 +200,58 @@ internal fn Judge.verdicts(
     @refuse_long_breaches(candidates, heavy, edit scratch.scan, edit verdicts)
   }
 
+  prove every at, each in candidates {
+    if is_ready and verdicts[at] is not :breaks_a_rule {
+      left.has(at) and every rule in @rules { each.keeps(@crew, rule) }
+    }
+  }
+
+  prove every at, each in candidates {
+    if is_ready and verdicts[at] is not :breaks_a_rule { not each.is_harmful(@crew, @rules) }
+  } by {
+    keeping_is_harmless(@crew, @rules, each)
+  }
+
   verdicts
 }
 
+// These are picked out with no branch, since it would be hard to predict.
+inline fn legal_positions(verdicts: [Verdict]) -> List<Size> {
+  claim every at in result { verdicts.get(at) == :legal }
+  claim every at, verdict in verdicts { verdict is not :legal or result.has(at) }
+
+  var left = List.filled(verdicts.size, Size(0)), count = 0
+  for at, verdict in verdicts {
+    invariant 0 <= count <= at and left.size == verdicts.size
+    invariant every each in left[..count] { verdicts.get(each) == :legal }
+    invariant every done in 0..at { verdicts[done] is not :legal or left[..count].has(done) }
+
+    left[count] = at
+    count += Int(verdict is :legal)
+  }
+
+  left.truncate(count)
+  left
+}
+
 fn Judge.is_unchecked(self, candidate: Candidate) -> Bool {
+  spec is_allowed = @crew.can_swap(candidate.person, candidate.partner, candidate.days)
+  claim if is_allowed { result == candidate.is_unchecked(@crew, @rules) }
+
   first = candidate.days.hull().from
-  for side in candidate.sides() {
+  for half, side in candidate.sides() {
+    invariant if is_allowed {
+      every earlier in candidate.sides()[..half] {
+        every rule in @rules { not is_unseen_risk(@crew, rule, earlier) }
+      }
+    }
+
     known = @crew.known(side.taker)
-    for rule in @rules {
+    for done, rule in @rules {
+      invariant if is_allowed {
+        every each in @rules[..done] { not is_unseen_risk(@crew, each, side) }
+      }
+
       if first < rule.unchecked_ends(known).to
           and first_unseen_risk(@crew, rule, side) is not none {
         return true
@@ -150,16 +264,44 @@ fn Judge.is_unchecked(self, candidate: Candidate) -> Bool {
 
 // Returns the first day on which taking the giver's duty is a risk to an unchecked window.
 internal fn first_unseen_risk(crew: Crew, rule: Rule, side: Side) -> Int? {
-  unchecked = rule.unchecked_ends(crew.known(side.taker))
-  var first: Int? = none
-  for days in [side.swapped.first, side.swapped.second] {
-    for day in days.from..min(min(days.to, unchecked.to), first else days.to) {
-      if rule.risks.has(crew.duty(side.taker, day), crew.duty(side.giver, day)) {
-        first = day
-        break
-      }
-    }
+  claim if crew.allows(side) { (result is not none) == is_unseen_risk(crew, rule, side) }
+  claim if crew.allows(side) and result is some(day) {
+    is_risk_on(crew, rule, side, day)
+      and day < crew.first_known(side.taker) + rule.window - 1
+      and every earlier in 0..day { not is_risk_on(crew, rule, side, earlier) }
   }
 
-  first
+  end = rule.unchecked_ends(crew.known(side.taker)).to
+  SwapDays { first, second } = side.swapped
+  in_first = first_risk(crew, rule, side, first, end)
+  first_risk(crew, rule, side, second, in_first else end) else in_first
+}
+
+// Returns the first day of one of the swap's spans that's a risk, and comes before `end`.
+inline fn first_risk(crew: Crew, rule: Rule, side: Side, days: Stretch, end: Int) -> Int? {
+  spec is_swapped =
+    crew.allows(side) and (days == side.swapped.first or days == side.swapped.second)
+  claim if is_swapped and result is some(day) {
+    days.has(day) and day < end and is_risk_on(crew, rule, side, day)
+  }
+
+  claim if is_swapped {
+    every day in days.from..min(days.to, result else end) { not is_risk_on(crew, rule, side, day) }
+  }
+
+  for day in days.from..min(days.to, end) {
+    invariant if is_swapped {
+      every earlier in days.from..day { not is_risk_on(crew, rule, side, earlier) }
+    }
+
+    if rule.risks.has(crew.duty(side.taker, day), crew.duty(side.giver, day)) { return day }
+  }
+
+  none
+}
+
+internal spec fn is_risk_on(crew: Crew, rule: Rule, side: Side, day: Int) -> Bool {
+  claim not result or (side.swapped.has(day) and crew.is_known(side.taker, day))
+
+  rule.is_risk_on(crew.history(side.taker), crew.history_after(side), day)
 }

@@ -35,13 +35,23 @@ spec fn Roster.swap_days(self, swap: Swap) -> SwapDays {
   }
 }
 
+spec fn Roster.candidate_for(self, swap: Swap) -> Candidate {
+  Candidate {
+    person: max(@position(swap.person), 0),
+    partner: max(@position(swap.partner), 0),
+    days: @swap_days(swap),
+  }
+}
+
+// What a swap's verdict should be.
+spec fn Roster.verdict(self, rules: [Rule], swap: Swap) -> Verdict {
+  @candidate_for(swap).verdict(@crew, rules)
+}
+
 inline fn Roster.candidate(self, swap: Swap) -> Candidate fails Problem {
   claim succeeds == @can_make(swap)
   claim if succeeds {
-    result.person == @position(swap.person)
-      and result.partner == @position(swap.partner)
-      and result.days == @swap_days(swap)
-      and @crew.can_swap(result.person, result.partner, result.days)
+    result == @candidate_for(swap) and @crew.can_swap(result.person, result.partner, result.days)
   }
 
   person = @position_of(swap.person)
@@ -115,9 +125,19 @@ pub fn Roster.check_swap(self, rules: [Rule], swap: Swap) -> Report fails Proble
 
 // Judges each swap by itself, against the roster as it stands. `check_swap` gives the reasons.
 pub fn Roster.judge_swaps(self, rules: [Rule], swaps: [Swap]) -> List<Verdict> fails Problem {
+  claim terminates
+  claim succeeds == every swap in swaps { @can_make(swap) }
+  claim if succeeds {
+    result.size == swaps.size and every at, swap in swaps { result[at] == @verdict(rules, swap) }
+  }
+
   candidates = swaps.map(swap => @candidate(swap))
   var changed = Stretch { from: @crew.days, to: 0 }
-  for each in candidates { changed = changed.hull(each.days.hull()) }
+  for done, each in candidates {
+    invariant every earlier in candidates[..done] { earlier.days.is_within(changed) }
+
+    changed = changed.hull(each.days.hull())
+  }
 
   var scratch = Scratch.new()
   Judge.new(@crew, rules, changed, candidates.size).verdicts(candidates, :both_spans, edit scratch)

@@ -1,0 +1,73 @@
+// Lemmas that put the tests of short and long windows together.
+part of judging
+
+// A window that a swap worsens has one of the swapped days.
+internal proof fn worse_window_is_near(crew: Crew, rule: Rule, candidate: Candidate, last: Int) {
+  require candidate.worsens(crew, rule, last)
+  claim any day in last - rule.window + 1..last + 1 { candidate.days.has(day) }
+
+  prove every side in candidate.sides() {
+    if rule.worsens(crew.history(side.taker), crew.history_after(side), last) {
+      any day in last - rule.window + 1..last + 1 { candidate.days.has(day) }
+    }
+  } by {
+    worse_window_has_risk(rule, crew.history(side.taker), crew.history_after(side), last)
+  }
+}
+
+proof fn keeps_short_rule(
+  crew: Crew,
+  rules: [Rule],
+  rule: Rule,
+  candidate: Candidate,
+  broken: Broken,
+) {
+  require rules.has(rule),
+    rule.is_short(),
+    not broken.is_any(),
+    broken.has_all(crew, rules, candidate, candidate.days.second)
+  require broken.has_all(crew, rules, candidate, candidate.days.first)
+    or candidate.needs_only_second(crew, rules)
+  claim candidate.keeps(crew, rule)
+
+  prove every last in 0..crew.days + rule.overhang() {
+    if candidate.worsens(crew, rule, last) { broken.has(rule, last) }
+  } by {
+    worse_window_is_near(crew, rule, candidate, last)
+  }
+
+  prove every last in 0..crew.days + rule.overhang() { not candidate.worsens(crew, rule, last) }
+}
+
+proof fn light_side_keeps(judge: Judge, number: Int, side: Side) {
+  require 0 <= number < judge.rules.size,
+    not judge.rules[number].is_short(),
+    judge.crew.allows(side),
+    side.swapped.is_within(judge.changed)
+  require side.swapped.first.size() + side.swapped.second.size()
+    <= (judge.headroom.days.get(side.taker) else 0)
+  claim keeps(judge.crew, judge.rules[number], side)
+
+  kept_unless_scanned(
+    judge.crew,
+    judge.rules[number],
+    side,
+    judge.changed,
+    judge.headroom.weights[number].get(side.taker) else 0,
+  )
+}
+
+internal proof fn keeping_is_harmless(crew: Crew, rules: [Rule], candidate: Candidate) {
+  require every rule in rules { candidate.keeps(crew, rule) }
+  claim not candidate.is_harmful(crew, rules)
+
+  prove every rule in rules {
+    every side in candidate.sides() {
+      every last: Int {
+        not rule.worsens(crew.history(side.taker), crew.history_after(side), last)
+      }
+    }
+  } by {
+    judged_windows_are_enough(rule, crew.history(side.taker), crew.history_after(side), last)
+  }
+}
