@@ -7,12 +7,18 @@ part checking, swaps, suggesting
 import time { Date }
 import ./crew { Crew, Side, SwapDays }
 import ./duty
-import ./history { History }
-import ./judging { Candidate, Handover, Judge, Scratch, first_unseen_risk, is_risk, scan_handovers }
+import ./history { History, same_days_are_one_history }
+import ./judging {
+  Candidate, Handover, Judge, Scratch, first_unseen_risk, harmless_swap_keeps, is_risk, is_risk_on,
+  is_unseen_risk, keeping_is_harmless, keeps, kept_unless_found, scan_handovers,
+}
 import ./marks { Marks, has_mark, lanes }
 import ./names { Names }
 import ./pattern { Pattern, is_symbol }
-import ./rule { Breach, Scan, breaks_are_known, has_breach, is_marked_run }
+import ./rule {
+  Breach, Scan, breaks_are_known, has_breach, is_marked_run, no_change_is_safe,
+  safe_change_harms_nobody,
+}
 import ./searching { TradeSearch, add_swaps }
 import ./span { Day, Months, Stretch, are_runs, covers, no_days }
 import ./word { Word, word_days }

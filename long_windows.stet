@@ -286,8 +286,16 @@ inline fn worsened_lanes(crew: Crew, rule: Rule, handovers: [Handover], edit sca
   scan.marked_lanes()
 }
 
+internal spec fn gains_any(crew: Crew, rule: Rule, side: Side) -> Bool {
+  SwapDays { first, second } = side.swapped
+  gained(crew, rule, side, first.from, first.to) + gained(crew, rule, side, second.from, second.to)
+    > 0
+}
+
 // Says whether any change on this side could break the rule.
 internal fn is_risk(crew: Crew, rule: Rule, side: Side) -> Bool {
+  claim if crew.allows(side) { result == gains_any(crew, rule, side) }
+
   gain(crew, rule, side, side.swapped.first) + gain(crew, rule, side, side.swapped.second) > 0
 }
 
@@ -363,8 +371,9 @@ internal spec fn Handover.is_marked_in(
       rule.worsens(crew.history(@side.taker), crew.history_after(@side), @start(rule) + at)
     }
   })
-    and (not @finds(crew, rule)
-      or any at in 0..marks.size * word_days { has_mark(marks, lane, at) })
+    and (not @finds(crew, rule) or any last in @start(rule)..crew.days + rule.overhang() {
+      has_mark(marks, lane, last - @start(rule))
+    })
 }
 
 // Marks the windows that each handover breaks or makes worse, in a lane that begins on its `start`.

@@ -48,6 +48,44 @@ spec fn Roster.verdict(self, rules: [Rule], swap: Swap) -> Verdict {
   @candidate_for(swap).verdict(@crew, rules)
 }
 
+// The history that someone would have after the swap.
+spec fn Roster.history_after(self, swap: Swap, person: Int) -> History {
+  [ours, theirs] = @candidate_for(swap).sides()
+  if person == ours.taker {
+    @crew.history_after(ours)
+  } else if person == theirs.taker {
+    @crew.history_after(theirs)
+  } else {
+    @crew.history(person)
+  }
+}
+
+// A swap that's called legal leaves nobody worse off in any window of any rule, whatever they
+// worked before their known history.
+pub proof fn legal_swap_harms_nobody(
+  roster: Roster,
+  rules: [Rule],
+  swap: Swap,
+  person: Int,
+  past: [Duty],
+  last: Int,
+) {
+  require roster.verdict(rules, swap) is :legal
+
+  spec before = roster.crew.history(person)
+  spec after = roster.history_after(swap, person)
+  claim every each in rules {
+    each.is_no_worse(before.with_past(past), after.with_past(past), last)
+  } by {
+    prove each.is_kept(before, after) and not each.is_unseen_risk(before, after) by {
+      harmless_swap_keeps(roster.crew, rules, roster.candidate_for(swap))
+      no_change_is_safe(each, before)
+    }
+
+    safe_change_harms_nobody(each, before, after, past, last)
+  }
+}
+
 inline fn Roster.candidate(self, swap: Swap) -> Candidate fails Problem {
   claim succeeds == @can_make(swap)
   claim if succeeds {
@@ -86,6 +124,13 @@ pub fn Roster.apply(edit self, swap: Swap) fails Problem {
     }
   }
 
+  // That's the change which a verdict is about.
+  claim if succeeds {
+    every person in 0..@crew.size {
+      @crew.history(person) == (old self).history_after(swap, person)
+    }
+  }
+
   // Every shift on every day keeps its head count.
   claim every day: Int {
     every duties: DutySet { @heads(day, duties) == (old self).heads(day, duties) }
@@ -93,34 +138,192 @@ pub fn Roster.apply(edit self, swap: Swap) fails Problem {
 
   Candidate { person, partner, days } = @candidate(swap)
   @crew.exchange(person, partner, days)
+  prove every each in 0..@crew.size {
+    @crew.history(each) == (old self).history_after(swap, each)
+  } by {
+    same_days_are_one_history(@crew.history(each), (old self).history_after(swap, each))
+  }
 }
 
 // Reports what a swap would do, without making it. The violations are the windows that it would
 // break or make worse, and the unchecked windows are those that it might. It's legal if the report
 // is clean.
 pub fn Roster.check_swap(self, rules: [Rule], swap: Swap) -> Report fails Problem {
+  spec wanted = @candidate_for(swap)
+  claim terminates
+  claim succeeds == @can_make(swap)
+  claim if succeeds {
+    result.violations.is_empty() == not wanted.is_harmful(@crew, rules)
+  }
+
+  claim if succeeds {
+    result.unchecked.is_empty() == not wanted.is_unchecked(@crew, rules)
+  }
+
+  claim if succeeds {
+    every each in result.violations {
+      any side in wanted.sides() {
+        any limit in rules { @is_made_by(each, side, limit) }
+      }
+    }
+  }
+
+  claim if succeeds {
+    every each in result.unchecked {
+      any side in wanted.sides() {
+        any limit in rules { @is_risked_by(each, side, limit) }
+      }
+    }
+  }
+
   candidate = @candidate(swap)
+  Report {
+    violations: @swap_violations(rules, candidate),
+    unchecked: @swap_unchecked(rules, candidate),
+  }
+}
+
+// Whether the side worsens each window that ends in the stretch.
+spec fn Roster.worsens_all(self, side: Side, limit: Rule, ends: Stretch) -> Bool {
+  ends.from < ends.to and every last in ends.from..ends.to {
+    limit.worsens(@crew.history(side.taker), @crew.history_after(side), last)
+  }
+}
+
+// Whether it names the taker, the rule and the exact days of some windows that the side worsens.
+spec fn Roster.is_made_by(self, found: Violation, side: Side, limit: Rule) -> Bool {
+  any ends: Stretch {
+    @worsens_all(side, limit, ends)
+      and @describes(found, side.taker, @crew.history_after(side), limit, ends)
+  }
+}
+
+// Whether it names the taker, the rule and the unchecked windows from the side's first risk on.
+spec fn Roster.is_risked_by(self, found: Unchecked, side: Side, limit: Rule) -> Bool {
+  from = @days_of(found.window_ends).from
+  @is_unchecked(found, side.taker, limit, from)
+    and is_risk_on(@crew, limit, side, from)
+    and every day in 0..from { not is_risk_on(@crew, limit, side, day) }
+}
+
+fn Roster.swap_violations(self, rules: [Rule], candidate: Candidate) -> List<Violation> {
+  proved require @crew.can_swap(candidate.person, candidate.partner, candidate.days)
+  claim result.is_empty() == not candidate.is_harmful(@crew, rules)
+  claim every each in result {
+    any side in candidate.sides() {
+      any limit in rules { @is_made_by(each, side, limit) }
+    }
+  }
+
   sides = candidate.sides()
   handovers = sides.map(side => Handover { side, days: candidate.days.hull() })
   var scan = Scan.new(), found = List<Breach>()
   for at, each in rules {
+    invariant every breach in found {
+      breach.rule < rules.size
+        and (breach.lane >= 2 or @worsens_all(sides[breach.lane], rules[breach.rule], breach.ends))
+    }
+
+    invariant if found.is_empty() {
+      every limit in rules[..at] { candidate.keeps(@crew, limit) }
+    }
+
+    proof {
+      kept_unless_found(@crew, each, sides[0])
+      kept_unless_found(@crew, each, sides[1])
+    }
+
     if not sides.any(side => is_risk(@crew, each, side)) { continue }
     scan_handovers(@crew, each, handovers, edit scan)
-    scan.add_breaches(at, handovers[0].start(each), 0, edit found)
-  }
+    start = handovers[0].start(each)
+    spec earlier = found.size
+    scan.add_breaches(at, start, 0, edit found)
+    prove every breach in found[earlier..] {
+      breach.lane >= 2 or @worsens_all(sides[breach.lane], each, breach.ends)
+    } by {
+      if breach.lane < 2 {
+        prove handovers[breach.lane].is_marked_in(scan.marks, breach.lane, @crew, each)
+      }
+    }
 
-  found.sort_by(breach => breach.lane)
-  violations = found.map(breach => @violation(sides[breach.lane], rules[breach.rule], breach.ends))
-  var unchecked = List<Unchecked>()
-  for side in sides {
-    for each in rules {
-      from = first_unseen_risk(@crew, each, side) else continue
-      window_ends = @span_of(Stretch { from, to: each.unchecked_ends(@crew.known(side.taker)).to })
-      unchecked.push(Unchecked { person: @people.texts[side.taker], rule: each.name, window_ends })
+    prove if found.is_empty() {
+      every lane in 0..2 {
+        every last in start..@crew.days + each.overhang() {
+          not has_mark(scan.marks, lane, last - start)
+        }
+      }
     }
   }
 
-  Report { violations, unchecked }
+  found.sort_by(breach => breach.lane)
+  var violations = List<Violation>()
+  for breach in found {
+    invariant every each in violations {
+      any side in sides {
+        any limit in rules { @is_made_by(each, side, limit) }
+      }
+    }
+
+    invariant violations.is_empty() or candidate.is_harmful(@crew, rules)
+
+    (side, limit) = (sides[breach.lane], rules[breach.rule])
+    violation = @violation(side, limit, breach.ends)
+    prove candidate.worsens(@crew, limit, breach.ends.from) and @is_made_by(violation, side, limit)
+    violations.push(violation)
+  }
+
+  proof if found.is_empty() { keeping_is_harmless(@crew, rules, candidate) }
+  violations
+}
+
+fn Roster.swap_unchecked(self, rules: [Rule], candidate: Candidate) -> List<Unchecked> {
+  proved require @crew.can_swap(candidate.person, candidate.partner, candidate.days)
+  claim result.is_empty() == not candidate.is_unchecked(@crew, rules)
+  claim every each in result {
+    any side in candidate.sides() {
+      any limit in rules { @is_risked_by(each, side, limit) }
+    }
+  }
+
+  var unchecked = List<Unchecked>()
+  sides = candidate.sides()
+  for half, side in sides {
+    invariant every one in unchecked {
+      any either in sides {
+        any limit in rules { @is_risked_by(one, either, limit) }
+      }
+    }
+
+    invariant if unchecked.is_empty() {
+      every earlier in sides[..half] {
+        every limit in rules { not is_unseen_risk(@crew, limit, earlier) }
+      }
+    } else {
+      candidate.is_unchecked(@crew, rules)
+    }
+
+    spec so_far = unchecked.size
+    for done, each in rules {
+      invariant every one in unchecked {
+        any either in sides {
+          any limit in rules { @is_risked_by(one, either, limit) }
+        }
+      }
+
+      invariant if unchecked.is_empty() {
+        so_far == 0 and every limit in rules[..done] { not is_unseen_risk(@crew, limit, side) }
+      } else {
+        candidate.is_unchecked(@crew, rules)
+      }
+
+      from = first_unseen_risk(@crew, each, side) else continue
+      window_ends = @span_of(Stretch { from, to: each.unchecked_ends(@crew.known(side.taker)).to })
+      unchecked.push(Unchecked { person: @people.texts[side.taker], rule: each.name, window_ends })
+      prove @is_risked_by(unchecked[unchecked.size - 1], side, each)
+    }
+  }
+
+  unchecked
 }
 
 // Judges each swap by itself, against the roster as it stands. `check_swap` gives the reasons.

@@ -71,3 +71,22 @@ internal proof fn keeping_is_harmless(crew: Crew, rules: [Rule], candidate: Cand
     judged_windows_are_enough(rule, crew.history(side.taker), crew.history_after(side), last)
   }
 }
+
+internal proof fn harmless_swap_keeps(crew: Crew, rules: [Rule], candidate: Candidate) {
+  require not candidate.is_harmful(crew, rules)
+  claim every rule in rules { candidate.keeps(crew, rule) }
+
+  prove every rule in rules {
+    every last in 0..crew.days + rule.overhang() { not candidate.worsens(crew, rule, last) }
+  }
+}
+
+// A side that gains nothing keeps the rule, and any other is found out by a scan of all its days.
+internal proof fn kept_unless_found(crew: Crew, rule: Rule, side: Side) {
+  require crew.allows(side), not side.swapped.first.is_empty()
+  claim keeps(crew, rule, side)
+    or (gains_any(crew, rule, side)
+      and Handover { side, days: side.swapped.hull() }.finds(crew, rule))
+
+  kept_unless_scanned(crew, rule, side, side.swapped.hull(), 0)
+}

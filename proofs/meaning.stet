@@ -230,3 +230,7 @@ internal proof fn safe_change_harms_nobody(
 
   no_worse_unless_worsened(rule, was, now, last)
 }
+
+internal proof fn no_change_is_safe(rule: Rule, history: History) {
+  claim rule.is_kept(history, history) and not rule.is_unseen_risk(history, history)
+}
