@@ -63,6 +63,10 @@ internal spec fn Crew.is_known(self, person: Int, day: Int) -> Bool {
   @first_known(person) <= day < @days
 }
 
+internal proof fn known_person_is_in_crew(crew: Crew, person: Int, day: Int) {
+  claim if crew.is_known(person, day) { 0 <= person < crew.size and day >= 0 }
+}
+
 spec fn Crew.stored_word(self, person: Int, at: Int) -> Word {
   if person < 0 or not 0 <= at < @row_words { return Word {} }
   rows = @words.get(place_of(@row_words, person / lanes, at)) else return Word {}

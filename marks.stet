@@ -142,17 +142,6 @@ internal inline fn marked_lanes(marks: Marks) -> u64 {
   masks.bitmask_x16(lane => marks.words[lane] != 0)
 }
 
-// Visits the lanes whose bits are set, in order.
-internal inline fn each_lane(set: u64, visit: fn(Lane)) {
-  var left = set
-  while left != 0 {
-    decreases left
-
-    visit(left.trailing_zeros())
-    left &= left - 1
-  }
-}
-
 // Whether any, or all, of a lane's bits in from..to are marked. None is outside the word.
 internal spec fn Bits.has_any<n>(self, lane: Int, from: Int, to: Int) -> Bool {
   any bit in from..to { @has(lane, bit) }

@@ -8,17 +8,44 @@ pub data Suggestions { legal: List<Swap>, unchecked: List<Swap>, refused: Int }
 // Trades are judged once there are this many, while they're still in the cache.
 const batch_size = 256
 
+// Whether the swaps are of someone's days, can be made, and have that verdict.
+spec fn Roster.are_all(
+  self,
+  swaps: [Swap],
+  verdict: Verdict,
+  rules: [Rule],
+  name: Str,
+  days: Span,
+) -> Bool {
+  every swap in swaps {
+    swap.person == name
+      and swap.days == days
+      and @can_make(swap)
+      and @verdict(rules, swap) == verdict
+  }
+}
+
 // Finds who could exchange duties with someone on those days.
 pub fn Roster.find_swaps(self, rules: [Rule], name: Str, days: Span) -> Suggestions fails Problem {
+  claim terminates
+  claim succeeds == @knows(name, days)
+  claim if succeeds {
+    @are_all(result.legal, :legal, rules, name, days)
+      and @are_all(result.unchecked, :unchecked, rules, name, days)
+  }
+
   person = @position_of(name)
   first = @known_stretch(person, days)
   var candidates = List<Candidate>(), scratch = Scratch.new(), offers = Offers {}
   for group in 0..@crew.group_count() {
+    invariant every each in candidates { is_swap_of(each, @crew, person, first) }
+
     _ = add_swaps(@crew, person, first, group, edit candidates)
   }
 
   judge = Judge.new(@crew, rules, first, candidates.size)
   offers.add(candidates, judge.verdicts(candidates, :both_spans, edit scratch))
+  prove offers.are_right(@crew, rules, person, first, none)
   offers.suggestions(offer => Swap { person: name, partner: @people.texts[offer.partner], days })
 }
 
@@ -26,6 +53,13 @@ pub fn Roster.find_swaps(self, rules: [Rule], name: Str, days: Span) -> Suggesti
 // length `within` a period, so that both of them work as many days as before.
 pub fn Roster.find_trades(self, rules: [Rule], name: Str, days: Span, within: Span) -> Suggestions
     fails Problem {
+  claim terminates
+  claim succeeds == (@knows(name, days) and @span.has(within.first) and @span.has(within.last))
+  claim if succeeds {
+    @are_all(result.legal, :legal, rules, name, days)
+      and @are_all(result.unchecked, :unchecked, rules, name, days)
+  }
+
   person = @position_of(name)
   first = @known_stretch(person, days)
   period = @stretch_of(within).overlap(@crew.known(person))
@@ -39,6 +73,13 @@ pub fn Roster.find_trades(self, rules: [Rule], name: Str, days: Span, within: Sp
   var search = TradeSearch.new(@crew, person, first, period)
   var candidates = List<Candidate>(), scratch = Scratch.new(), offers = Offers {}
   for group in 0..@crew.group_count() {
+    invariant identical(search.crew, @crew)
+      and search.person == person
+      and search.first == first
+      and search.period == period
+    invariant every each in candidates { search.is_hopeful(each, rules) }
+    invariant offers.are_right(@crew, rules, person, first, period)
+
     offers.refused += search.add_trades(group, judge, edit scratch, edit candidates)
     if candidates.size < batch_size and group + 1 < @crew.group_count() { continue }
     offers.add(candidates, judge.verdicts(candidates, :second_span, edit scratch))
@@ -56,11 +97,71 @@ data Offer { partner: Size, second_from: Int }
 
 data Offers { legal: List<Offer> = [], unchecked: List<Offer> = [], refused: Int = 0 }
 
+spec fn Offer.is_for(self, each: Candidate) -> Bool {
+  @partner == each.partner and @second_from == each.days.second.from
+}
+
+// Whether it stands for a swap with that verdict, or if there's a period, for a trade in it.
+spec fn Offer.is_right(
+  self,
+  verdict: Verdict,
+  crew: Crew,
+  rules: [Rule],
+  person: Int,
+  first: Stretch,
+  period: Stretch?,
+) -> Bool {
+  any each: Candidate {
+    @is_for(each)
+      and each.verdict(crew, rules) == verdict
+      and if period is some(days) {
+        is_trade_of(each, crew, person, first, days)
+      } else {
+        is_swap_of(each, crew, person, first)
+      }
+  }
+}
+
+spec fn Offers.are_right(
+  self,
+  crew: Crew,
+  rules: [Rule],
+  person: Int,
+  first: Stretch,
+  period: Stretch?,
+) -> Bool {
+  (every offer in @legal { offer.is_right(:legal, crew, rules, person, first, period) })
+    and every offer in @unchecked {
+      offer.is_right(:unchecked, crew, rules, person, first, period)
+    }
+}
+
+// Whether each offer was there before, or is for a candidate with that verdict.
+spec fn come_from(
+  offers: [Offer],
+  before: [Offer],
+  wanted: Verdict,
+  candidates: [Candidate],
+  verdicts: [Verdict],
+) -> Bool {
+  every offer in offers {
+    before.has(offer)
+      or any at, each in candidates { verdicts.get(at) == wanted and offer.is_for(each) }
+  }
+}
+
 fn Offers.add(edit self, candidates: [Candidate], verdicts: [Verdict]) {
+  claim come_from(@legal, old @legal, :legal, candidates, verdicts)
+  claim come_from(@unchecked, old @unchecked, :unchecked, candidates, verdicts)
+
   // A branch on legal or not would be hard to predict, so every offer is stored, and some are kept.
   var kept = @legal.size, refused = 0
   @legal.grow_by(candidates.size, Offer { partner: 0, second_from: 0 })
   for at, verdict in verdicts {
+    invariant 0 <= kept <= @legal.size
+      and come_from(@legal[..kept], old @legal, :legal, candidates, verdicts)
+    invariant come_from(@unchecked, old @unchecked, :unchecked, candidates, verdicts)
+
     offer = Offer { partner: candidates[at].partner, second_from: candidates[at].days.second.from }
     @legal[kept] = offer
     kept += Int(verdict is :legal)
