@@ -84,12 +84,16 @@ spec fn Roster.days_of(self, days: Span) -> Stretch {
 }
 
 pub fn Roster.new(days: Span) -> Roster {
+  claim terminates
+  claim result.span == days and result.people.texts.is_empty()
+
   Roster { span: days, crew: Crew.new(days.size()), people: Names.new(), months: Months.of(days) }
 }
 
 // Adds someone who rests until they're given duties. If you don't know what they did at the start
 // of the roster, pass the first day that you do know, or those days will count as rest.
 pub fn Roster.add(edit self, name: Str, known_from: Date? = none) fails Problem {
+  claim terminates
   claim if fails { identical(self, old self) }
 
   claim fails == ((old self).position(name) >= 0 or not @span.has(known_from else @span.first))
@@ -118,6 +122,7 @@ pub fn Roster.names(self) -> List<Text> { @people.texts }
 
 // Gives someone the same duty on each of the days, in place of what they had.
 pub fn Roster.assign(edit self, name: Str, days: Span, new_duty: Duty) fails Problem {
+  claim terminates
   claim if fails { identical(self, old self) }
 
   claim succeeds == (old self).knows(name, days)
@@ -141,6 +146,7 @@ pub fn Roster.assign(edit self, name: Str, days: Span, new_duty: Duty) fails Pro
 
 // Sets someone's duties from a pattern that has a duty's symbol for each day, as in "ddnn..DDDD".
 pub fn Roster.write(edit self, name: Str, first: Date, pattern: Str) fails Problem {
+  claim terminates
   claim if fails { identical(self, old self) }
   claim succeeds
     == ((old self).position(name) >= 0
@@ -171,6 +177,7 @@ pub fn Roster.write(edit self, name: Str, first: Date, pattern: Str) fails Probl
 
 // Returns someone's duties on the days, in the form that `write` reads.
 pub fn Roster.pattern(self, name: Str, days: Span) -> Text fails Problem {
+  claim terminates
   claim succeeds == @knows(name, days)
   claim if succeeds {
     result.size == days.size() and every date: Date {
@@ -197,6 +204,7 @@ pub fn Roster.pattern(self, name: Str, days: Span) -> Text fails Problem {
 }
 
 pub fn Roster.duty_on(self, name: Str, date: Date) -> Duty fails Problem {
+  claim terminates
   claim @known_duty(name, date) == if succeeds { some(result) } else { none }
 
   at = @position_of(name)
@@ -205,6 +213,8 @@ pub fn Roster.duty_on(self, name: Str, date: Date) -> Duty fails Problem {
 
 // Counts the people who are known to have one of the duties on that day.
 pub fn Roster.head_count(self, date: Date, duties: DutySet) -> Int fails Problem {
+  claim terminates
+  claim succeeds == @span.has(date)
   claim if succeeds { result == @heads(@span.day_of(date), duties) }
 
   day = @day_of(date)

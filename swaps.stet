@@ -104,6 +104,7 @@ inline fn Roster.candidate(self, swap: Swap) -> Candidate fails Problem {
 
 // Makes the swap, whether or not it keeps the rules.
 pub fn Roster.apply(edit self, swap: Swap) fails Problem {
+  claim terminates
   claim if fails { identical(self, old self) }
   claim @span == old @span
   claim succeeds == (old self).can_make(swap)
