@@ -95,7 +95,7 @@ internal inline fn Excerpts.breaches(
     }
 
     if not rule.is_short() { continue }
-    broken = @newly_broken(rule, edit sums, pairs)
+    broken = @newly_broken(rule, edit sums, pairs) else continue
     last_days = last_days.either(broken)
     first_days = first_days.either(broken.earlier(rule.window - 1))
   }
@@ -117,15 +117,15 @@ spec fn marks_worse(marks: Marks, rule: Rule, pairs: [Pair]) -> Bool {
 }
 
 // These are `Scan.mark_newly_broken`'s tests, with nothing before the word. Most rules are seldom
-// broken, so it only asks what has changed once it has found a broken window.
+// broken, so it returns none if no window is, and only otherwise asks what has changed.
 inline fn Excerpts.newly_broken(
   self,
   rule: Rule,
   edit sums: WindowSums,
   pairs: ProofOnly<List<Pair>>,
-) -> Marks {
+) -> Marks? {
   proved require rule.is_short() and every lane, pair in pairs { @shows(lane, pair) }
-  claim marks_worse(result, rule, pairs)
+  claim marks_worse(result else Marks {}, rule, pairs)
 
   match rule.test {
     :total(total) => {
@@ -164,7 +164,7 @@ inline fn Excerpts.newly_broken(
 
       if marked_lanes(either_side(broken)) == 0 {
         proof none_is_worse(rule, broken, pairs)
-        return Marks {}
+        return none
       }
 
       heavier = @heavier(total, pairs)
@@ -207,7 +207,7 @@ inline fn Excerpts.newly_broken(
 
       if marked_lanes(either_side(broken)) == 0 {
         proof none_is_worse(rule, broken, pairs)
-        return Marks {}
+        return none
       }
 
       added = on_duty.without(@before(rule.counted))
@@ -251,7 +251,7 @@ inline fn Excerpts.newly_broken(
 
       if marked_lanes(either_side(broken)) == 0 {
         proof none_is_worse(rule, broken, pairs)
-        return Marks {}
+        return none
       }
 
       by_new_duty = broken.without(@before(rule.counted))
