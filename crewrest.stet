@@ -19,7 +19,7 @@ import ./rule {
   Breach, Scan, breaks_are_known, has_breach, is_marked_run, no_change_is_safe,
   safe_change_harms_nobody,
 }
-import ./searching { TradeSearch, add_swaps, is_swap_of, is_trade_of }
+import ./searching { TradeSearch, add_swaps, has_partner, is_swap_of, is_trade_of, is_useful }
 import ./span { Day, Months, Stretch, are_runs, covers, no_days }
 import ./word { Word, word_days }
 

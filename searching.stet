@@ -14,6 +14,21 @@ internal spec fn is_swap_of(each: Candidate, crew: Crew, person: Int, days: Stre
     and crew.can_swap(person, each.partner, each.days)
 }
 
+// Whether the partner's duties on the days are known, and aren't the same as the person's.
+internal spec fn is_useful(crew: Crew, person: Int, partner: Int, days: Stretch) -> Bool {
+  crew.knows(partner, days) and differ(crew, person, partner, days.from, days.to)
+}
+
+spec fn differ(crew: Crew, person: Int, partner: Int, from: Int, to: Int) -> Bool {
+  any day in from..to {
+    crew.stored_duty(person, day) != crew.stored_duty(partner, day)
+  }
+}
+
+internal spec fn has_partner(candidates: [Candidate], partner: Int) -> Bool {
+  any each in candidates { each.partner == partner }
+}
+
 // Adds a swap with everyone in the group whose duties on the days are known, and aren't the same as
 // the person's. Returns how many more of the days the person works than each lane does.
 internal simd fn add_swaps(
@@ -29,8 +44,20 @@ internal simd fn add_swaps(
     is_swap_of(each, crew, person, days) and each.partner / lanes == group
   }
 
+  claim every partner in group * lanes..group * lanes + lanes {
+    if is_useful(crew, person, partner, days) { has_partner(candidates, partner) }
+  }
+
   var differences = Marks {}, unknown = Marks {}, owed = counts_of(_ => 0)
   for day in days.from..days.to by word_days {
+    invariant every lane in 0..lanes {
+      if crew.knows(group * lanes + lane, days) {
+        unknown.words[lane] == 0
+          and (differences.words[lane] != 0
+            or not differ(crew, person, group * lanes + lane, days.from, min(day, days.to)))
+      }
+    }
+
     invariant every lane in 0..lanes {
       differences.words[lane] == 0
         or (group * lanes + lane != person
@@ -53,6 +80,23 @@ internal simd fn add_swaps(
       has_bit(~theirs.known.words[lane] & wanted, 0) or crew.is_known(group * lanes + lane, day)
     }
 
+    prove every lane in 0..lanes {
+      every bit in 0..64 {
+        if crew.knows(group * lanes + lane, days) {
+          not has_bit(~theirs.known.words[lane] & wanted, bit)
+        }
+      }
+    }
+
+    prove every lane in 0..lanes {
+      every each in day..min(day + 64, days.to) {
+        if crew.knows(group * lanes + lane, days) {
+          has_bit(theirs.word(lane).differences(ours) & wanted, each - day)
+            == (crew.stored_duty(person, each) != crew.stored_duty(group * lanes + lane, each))
+        }
+      }
+    }
+
     differences = Marks.of(k => differences.words[k] | (theirs.word(k).differences(ours) & wanted))
     unknown = Marks.of(k => unknown.words[k] | (~theirs.known.words[k] & wanted))
     worked = (ours.worked() & wanted).count_ones()
@@ -68,11 +112,27 @@ internal simd fn add_swaps(
   }
 
   var left = marked_lanes(differences) & ~marked_lanes(unknown)
+  prove every lane in 0..lanes {
+    has_bit(left, lane) == (differences.words[lane] != 0 and unknown.words[lane] == 0)
+  }
+
+  prove every lane in 0..lanes {
+    if is_useful(crew, person, group * lanes + lane, days) {
+      differences.words[lane] != 0 and unknown.words[lane] == 0
+    }
+  }
+
   while left != 0 {
     invariant every lane in 0..64 {
       if has_bit(left, lane) {
         lane < lanes
           and crew.can_swap(person, group * lanes + lane, SwapDays { first: days, second: no_days })
+      }
+    }
+
+    invariant every lane in 0..lanes {
+      if is_useful(crew, person, group * lanes + lane, days) {
+        has_bit(left, lane) or has_partner(candidates, group * lanes + lane)
       }
     }
 

@@ -34,11 +34,24 @@ pub fn Roster.find_swaps(self, rules: [Rule], name: Str, days: Span) -> Suggesti
       and @are_all(result.unchecked, :unchecked, rules, name, days)
   }
 
+  // No legal swap that would change anything is missed.
+  claim if succeeds {
+    every at, partner in @people.texts {
+      if is_useful(@crew, @position(name), at, @days_of(days))
+          and @verdict(rules, Swap { person: name, partner, days }) is :legal {
+        result.legal.has(Swap { person: name, partner, days })
+      }
+    }
+  }
+
   person = @position_of(name)
   first = @known_stretch(person, days)
   var candidates = List<Candidate>(), scratch = Scratch.new(), offers = Offers {}
   for group in 0..@crew.group_count() {
     invariant every each in candidates { is_swap_of(each, @crew, person, first) }
+    invariant every partner in 0..group * lanes {
+      if is_useful(@crew, person, partner, first) { has_partner(candidates, partner) }
+    }
 
     _ = add_swaps(@crew, person, first, group, edit candidates)
   }
@@ -151,6 +164,10 @@ spec fn come_from(
 }
 
 fn Offers.add(edit self, candidates: [Candidate], verdicts: [Verdict]) {
+  claim every at, verdict in verdicts {
+    verdict is not :legal or any offer in @legal { offer.is_for(candidates[at]) }
+  }
+
   claim come_from(@legal, old @legal, :legal, candidates, verdicts)
   claim come_from(@unchecked, old @unchecked, :unchecked, candidates, verdicts)
 
@@ -158,8 +175,13 @@ fn Offers.add(edit self, candidates: [Candidate], verdicts: [Verdict]) {
   var kept = @legal.size, refused = 0
   @legal.grow_by(candidates.size, Offer { partner: 0, second_from: 0 })
   for at, verdict in verdicts {
-    invariant 0 <= kept <= @legal.size
+    invariant at <= candidates.size
+      and 0 <= kept <= @legal.size
       and come_from(@legal[..kept], old @legal, :legal, candidates, verdicts)
+    invariant every done in 0..at {
+      verdicts[done] is not :legal or any offer in @legal[..kept] { offer.is_for(candidates[done]) }
+    }
+
     invariant come_from(@unchecked, old @unchecked, :unchecked, candidates, verdicts)
 
     offer = Offer { partner: candidates[at].partner, second_from: candidates[at].days.second.from }
