@@ -150,8 +150,6 @@ pub fn Roster.check(self, rules: [Rule], since: Date? = none) -> Report fails Pr
       every limit in rules { @reports_all(violations, person, limit, first) }
     }
 
-    invariant every each in violations { @is_real(each, rules, first) }
-
     found.clear()
     for at, each in rules {
       invariant every breach in found { @is_found(breach, group, rules, first) }
@@ -210,7 +208,6 @@ inline fn Roster.add_violations(
 
   for done, breach in found {
     invariant (old violations).is_prefix_of(violations) and violations.size == earlier + done
-    invariant every each in violations[earlier..] { @is_real(each, rules, since) }
     invariant every at in 0..done {
       @describes(
         violations[earlier + at],
@@ -389,11 +386,6 @@ fn Roster.unchecked(self, rules: [Rule], wanted: Stretch) -> List<Unchecked> {
     for done, each in rules {
       invariant so_far.is_prefix_of(found)
       invariant every limit in rules[..done] { @marks_unchecked(found, person, limit, wanted.from) }
-      invariant every one in found {
-        any other in 0..@crew.size {
-          any limit in rules { @is_unchecked(one, other, limit, wanted.from) }
-        }
-      }
 
       ends = each.unchecked_ends(@crew.known(person)).overlap(wanted)
       if ends.is_empty() { continue }

@@ -164,14 +164,6 @@ proof fn reads_stored_word(crew: Crew, person: Int, at: Int) {
     == place_of(crew.row_words, person / lanes + 1, -1)
 }
 
-// Two words in a row have the 64 days from any day in the first.
-proof fn reads_stored_days(crew: Crew, person: Int, day: Int) {
-  spec at = day.floor_div(word_days)
-  spec word = crew.stored_word(person, at)
-    .followed_by(crew.stored_word(person, at + 1), day.floor_mod(word_days))
-  claim every bit in 0..64 { word.duty(bit) == crew.stored_duty(person, day + bit) }
-}
-
 // Returns the bits of a row's word that are in the stretch.
 internal inline fn mask_of(days: Stretch, at: Int) -> u64 {
   bits_between(days.from - at * word_days, days.to - at * word_days)
@@ -225,11 +217,7 @@ internal inline fn Crew.word_from(self, person: Size, day: Int) -> Word {
 
   (origin, at, lane) = (@origin(person / lanes), day.floor_div(word_days), person % lanes)
   (rows, next) = (@words[origin + @stored(at)], @words[origin + @stored(at + 1)])
-  proof {
-    reads_stored_word(self, person, at)
-    reads_stored_word(self, person, at + 1)
-    reads_stored_days(self, person, day)
-  }
+  proof { reads_stored_word(self, person, at) }
 
   rows.word(lane).followed_by(next.word(lane), day.floor_mod(word_days))
 }
@@ -284,10 +272,7 @@ internal inline fn Gathered.set(edit self, lane: Lane, crew: Crew, person: Size,
   claim every other in 0..lanes { other == lane or @agrees_with(old self, other) }
 
   (origin, at) = (crew.origin(person / lanes), day.floor_div(word_days))
-  proof {
-    reads_stored_word(crew, person, at)
-    reads_stored_word(crew, person, at + 1)
-  }
+  proof { reads_stored_word(crew, person, at) }
 
   @rows.set_word(lane, crew.words[origin + crew.stored(at)].word(person % lanes))
   @next.set_word(lane, crew.words[origin + crew.stored(at + 1)].word(person % lanes))
@@ -342,7 +327,6 @@ internal inline fn Crew.write(edit self, person: Size, days: Stretch, word: fn(S
   }
 
   for at in days.from / word_days..days.to.ceil_div(word_days) {
-    invariant @has_people_of(old self)
     invariant every other: Int {
       every day: Int {
         @stored_duty(other, day)
@@ -383,7 +367,6 @@ internal fn Crew.exchange(edit self, person: Size, partner: Size, days: SwapDays
 
   changed = days.hull()
   for at in changed.from / word_days..changed.to.ceil_div(word_days) {
-    invariant @has_people_of(old self)
     invariant every other: Int {
       every day: Int {
         @stored_duty(other, day) == (old self).stored_duty(

@@ -80,12 +80,6 @@ internal fn Changes.matching(is_member: fn(Duty, Duty) -> Bool) -> Changes {
 
   var changes = no_changes
   for row, from in Duty.all {
-    invariant every was: Duty {
-      every now: Duty {
-        changes.has(was, now) == (Int(was) < row and is_member(was, now))
-      }
-    }
-
     for column, to in Duty.all {
       invariant every was: Duty {
         every now: Duty {

@@ -293,12 +293,6 @@ inline fn Excerpts.heavier(self, total: Total, pairs: ProofOnly<List<Pair>>) -> 
 
   var heavier = Sides {}
   for place, digit in total.digits {
-    invariant every lane, pair in pairs {
-      every half in 0..2 {
-        marks_heavier(heavier, lane + lanes * half, total.digits[..place], pair.side(half))
-      }
-    }
-
     spec lower = heavier
     heavier = heavier_by(@before(digit), @after(digit), heavier)
     prove every lane, pair in pairs {

@@ -68,8 +68,4 @@ internal spec fn readings_after(switches: [Switch]) -> List<Reading> {
 internal proof fn same_days_are_one_history(one: History, other: History) {
   require one.has_days_of(other), one.agrees_with(other, one.first, one.first + one.duties.size)
   claim one == other
-
-  prove every at in 0..one.duties.size {
-    one.duty(one.first + at) == other.duty(one.first + at) and one.duties[at] == other.duties[at]
-  }
 }

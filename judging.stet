@@ -222,9 +222,8 @@ inline fn legal_positions(verdicts: [Verdict]) -> List<Size> {
 
   var left = List.filled(verdicts.size, Size(0)), count = 0
   for at, verdict in verdicts {
-    invariant 0 <= count <= at and left.size == verdicts.size
+    // Every position is stored, and the next one overwrites it unless it was legal.
     invariant every each in left[..count] { verdicts.get(each) == :legal }
-    invariant every done in 0..at { verdicts[done] is not :legal or left[..count].has(done) }
 
     left[count] = at
     count += Int(verdict is :legal)

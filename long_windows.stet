@@ -108,15 +108,6 @@ simd fn Judge.refuse_long_breaches(
 
   var at_risk = List<Handover>(), owners = List<Size>()
   for number, rule in @rules {
-    invariant if is_ready { @only_refuses(old verdicts, verdicts, candidates) }
-    invariant if is_ready {
-      every at in positions {
-        every each in @rules[..number] {
-          each.is_short() or is_settled(verdicts, @crew, each, candidates, at)
-        }
-      }
-    }
-
     if rule.is_short() { continue }
     at_risk.clear()
     owners.clear()
@@ -252,7 +243,6 @@ proof fn kept_unless_scanned(crew: Crew, rule: Rule, side: Side, changed: Stretc
 
   spec before = crew.history(side.taker)
   spec after = crew.history_after(side)
-  prove differ_only_on(before, after, first, second)
   prove every last in before.first..crew.days + rule.overhang() {
     if rule.worsens(before, after, last) { is_scanned }
   } by {
@@ -260,7 +250,6 @@ proof fn kept_unless_scanned(crew: Crew, rule: Rule, side: Side, changed: Stretc
     prove every day in last - rule.window + 1..last + 1 {
       if rule.is_risk_on(before, after, day) { is_scanned }
     } by {
-      prove side.swapped.has(day)
       risk_is_a_gain(rule, before, after, if first.has(day) { first } else { second }, day)
       worse_window_lacks_room(rule, before, after, first, second, room, last)
     }
@@ -496,16 +485,4 @@ proof fn scan_finds(crew: Crew, rule: Rule, handover: Handover, marks: [Marks], 
   require start + marks.size * word_days >= rule.end_around(handover.days, crew.days)
 
   claim handover.is_marked_in(marks, lane, crew, rule)
-
-  spec before = crew.history(handover.side.taker)
-  spec after = crew.history_after(handover.side)
-  prove every last in handover.days.from..crew.days + rule.overhang() {
-    every day in last - rule.window + 1..last + 1 {
-      if rule.worsens(before, after, last)
-          and handover.days.has(day)
-          and rule.is_risk_on(before, after, day) {
-        has_mark(marks, lane, last - start)
-      }
-    }
-  }
 }

@@ -255,10 +255,6 @@ proof fn window_splits(row: [Marks], marks: Marks, lane: Int, bit: Int, window: 
   prove every at in 0..64 {
     has_mark(row + [marks], lane, start + at) == marks.has(lane, at)
   }
-
-  prove every day in from..start {
-    has_mark(row + [marks], lane, day) == has_mark(row, lane, day)
-  }
 }
 
 // Finds the windows in which some day is marked. `left` is how many days of the next word end a

@@ -57,9 +57,7 @@ internal inline fn Names.position(self, name: Str) -> Size? {
   var slot = key.first_slot(@slots.size)
   spec first = slot
   spec free = @slots.find(0) else 0
-  prove @slots[free] == 0
   while @slots[slot] != 0 {
-    invariant slot < @slots.size and is_full(@slots, first, slot)
     invariant every passed, entry in @slots {
       if steps(first, passed, @slots.size) < steps(first, slot, @slots.size) {
         entry != 0 and @texts[entry - 1] != name
@@ -88,11 +86,7 @@ internal fn Names.add(edit self, name: Str) {
     place(edit @slots, @keys, @keys.size - 1)
   } else {
     @slots = List.filled(2 * @slots.size, 0)
-    for at in 0..@keys.size {
-      invariant holds_first(@slots, @keys, at) and 3 * @keys.size <= @slots.size
-
-      place(edit @slots, @keys, at)
-    }
+    for at in 0..@keys.size { place(edit @slots, @keys, at) }
   }
 }
 
@@ -104,8 +98,8 @@ fn place(edit slots: [Size], keys: [Key], at: Size) {
   var slot = keys[at].first_slot(slots.size)
   spec first = slot
   spec free = slots.find(0) else 0
-  prove slots[free] == 0
   while slots[slot] != 0 {
+    // It passes only full slots, so a search for this key will get as far.
     invariant slot < slots.size and is_full(slots, first, slot)
     decreases steps(slot, free, slots.size)
 

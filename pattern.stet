@@ -25,7 +25,6 @@ internal simd fn Pattern.parse(text: Str) -> Pattern fails UnknownSymbol {
 
   var words = List<Word>()
   for start in 0..text.size by word_days {
-    invariant words.size * word_days == start
     invariant every day in 0..min(start, text.size) {
       Int(words[day / word_days].duty(day % word_days).symbol) == text.bytes[day]
     }

@@ -11,7 +11,7 @@ import ./marks {
   Bits, Counts, Duties, Lane, MarkDetector, Marks, RunDetector, Sides, counts_of, either_side,
   has_all_marks, has_any_mark, has_mark, lanes, marked_lanes, side_lanes, sides_of,
 }
-import ./span { Day, Stretch, are_runs, covers, push_runs, runs_are_whole }
+import ./span { Day, Stretch, are_runs, covers, push_runs }
 import ./sums {
   RollingSums, WindowSums, is_at_most, net, number, running, stays_within, window_total,
 }
@@ -90,8 +90,6 @@ pub fn Rule.max_days(name: Str, duties: DutySet, limit: Int, window: Int) -> Rul
       total.of_days(history, last - window + 1, last + 1)
         == history.count(duties, last - window + 1, last + 1)
     }
-  } by {
-    total_counts_days(total, duties, history, last - window + 1, last + 1)
   }
 
   rule_of(name, days_in(name, "window", window), duties, :total(total))
@@ -124,10 +122,6 @@ pub fn Rule.max_time(name: Str, times: [(DutySet, Duration)], limit: Duration, w
 
   var micros = [0; 8]
   for done, (duties, time) in times {
-    invariant every duty: Duty {
-      micros[Int(duty)] == time_of(times[..done], duty) and micros[Int(duty)] >= 0
-    }
-
     for at, duty in Duty.all {
       invariant every each: Duty {
         micros[Int(each)]
@@ -390,10 +384,7 @@ internal inline fn Rule.gain(self, before: Word, after: Word, days: u64) -> i128
   claim result == @gained_in_word(before, after, days, 64)
 
   match @test {
-    :total(total) => {
-      proof rise_is_gain(self, total, before, after, days, 64)
-      total.gain(before, after, days)
-    }
+    :total(total) => total.gain(before, after, days)
     :has_break(_) => {
       risks = after.select(@counted) & ~before.select(@counted) & days
       proof risks_are_gain(self, before, after, days, risks, 64)

@@ -78,7 +78,6 @@ internal inline fn Scan.mark_broken(
     :total(total) => {
       @sums.restart(total.before(start, rule.window, read, readings))
       for day in start..start + words * word_days by word_days {
-        invariant day == start + @marks.size * word_days and @marks.size <= max(words, 0)
         invariant every lane, each in readings {
           rule.is_marked_in(@marks, lane, each.history, each.origin + start)
         }
@@ -96,15 +95,6 @@ internal inline fn Scan.mark_broken(
           proof_only(day),
         )
         broken = @sums.over(counts_of(_ => total.limit))
-        prove every lane, each in readings {
-          every bit in 0..64 {
-            agrees(
-              broken.has(lane, bit),
-              rule.breaks(each.history, each.origin + day + bit),
-              rule.is_whole(each.history, each.origin + start, each.origin + day + bit),
-            )
-          }
-        }
 
         prove every lane, each in readings {
           rule.is_marked_in(@marks + [broken], lane, each.history, each.origin + start)
@@ -172,8 +162,6 @@ internal inline fn Scan.mark_broken(
 
         prove every lane, each in readings {
           rule.is_marked_in(@marks + [broken], lane, each.history, each.origin + start)
-        } by {
-          marks_go_on(rule, @marks, broken, lane, each.history, each.origin + start)
         }
 
         @marks.push(broken)
@@ -183,6 +171,8 @@ internal inline fn Scan.mark_broken(
       var gaps = GapDetector {}
       for day in start..start + words * word_days by word_days {
         invariant day == start + @marks.size * word_days and @marks.size <= max(words, 0)
+
+        // As for the other kinds of rule, the words so far are marked right.
         invariant every lane, each in readings {
           rule.is_marked_in(@marks, lane, each.history, each.origin + start)
         }
@@ -235,12 +225,6 @@ internal inline fn Scan.mark_broken(
             each.origin + start,
             day - start + bit,
           )
-        }
-
-        prove every lane, each in readings {
-          rule.is_marked_in(@marks + [broken], lane, each.history, each.origin + start)
-        } by {
-          marks_go_on(rule, @marks, broken, lane, each.history, each.origin + start)
         }
 
         @marks.push(broken)
@@ -503,12 +487,6 @@ internal inline fn Scan.headroom(
       proof_only(day),
     )
     in_word = @sums.highest()
-    prove every lane, each in readings {
-      every last in each.origin + day..each.origin + day + 64 {
-        total.of_days(each.history, last - rule.window + 1, last + 1)
-          == @sums.total_on(lane, last - each.origin - day)
-      }
-    }
 
     highest = counts_of(k => max(highest[k], in_word[k]))
   }
@@ -612,11 +590,6 @@ inline fn list_runs(row: [Marks], lane: Lane, start: Int, edit runs: List<Stretc
 
     push_runs(edit runs, marks.words[lane], start + at * word_days)
   }
-
-  proof runs_are_whole(runs, start + row.size * word_days)
-  prove every run in runs {
-    every day in run.from..run.to { covers(runs, day) }
-  }
 }
 
 internal inline fn Scan.marked_lanes(self) -> u64 {
@@ -696,18 +669,6 @@ inline fn Total.before(
     }
 
     @count(edit totals, read(day), min(end - day, word_days), readings, proof_only(day))
-    prove every lane, each in readings {
-      totals[lane]
-        == @of_days(each.history, each.origin + end - window, each.origin + min(day + 64, end))
-    } by {
-      days_split(
-        self,
-        each.history,
-        each.origin + end - window,
-        each.origin + day,
-        each.origin + min(day + 64, end),
-      )
-    }
   }
 
   totals
@@ -858,13 +819,6 @@ inline fn BreakDetector.broken(edit self, on_duty: Marks, length: Days, window: 
   claim every lane in 0..lanes {
     every bit in 0..64 {
       result.has(lane, bit) == has_no_break(@busy.seen, lane, length, window, start + bit)
-    }
-  }
-
-  prove every lane in 0..lanes {
-    every at in 0..start {
-      has_any_mark(@busy.seen + [on_duty], lane, at - length + 1, at + 1)
-        == has_any_mark(@busy.seen, lane, at - length + 1, at + 1)
     }
   }
 

@@ -214,13 +214,9 @@ internal simd fn TradeSearch.add_trades(
   broken = judge.short_breaches(@halves, :both_spans, edit scratch)
   var ruled_out = 0
   for number, half in @halves {
-    invariant every each in candidates { @is_hopeful(each, judge.rules) }
-
     lane = half.partner % lanes
     (from, end) = (broken[number].latest_start, broken[number].earliest_end + size)
     for at, marks in @last_days {
-      invariant every each in candidates { @is_hopeful(each, judge.rules) }
-
       start = @period.from + at * word_days
       var left = marks.words[lane] & bits_between(from - start, end - start)
       ruled_out += (marks.words[lane] & ~left).count_ones()

@@ -56,11 +56,8 @@ internal simd fn Judge.short_breaches(
   }
 
   var broken = List.filled(candidates.size, nothing_broken), lead = -1, end = 0
-  for done, rule in @rules {
+  for rule in @rules {
     invariant -1 <= lead < 31 and 0 <= end <= @crew.days + 31
-    invariant every each in @rules[..done] {
-      not each.is_short() or (each.window - 1 <= lead and @crew.days + each.overhang() <= end)
-    }
 
     if not rule.is_short() { continue }
     lead = max(lead, rule.window - 1)
@@ -71,8 +68,6 @@ internal simd fn Judge.short_breaches(
 
   var batch = Batch.new(), cutter = Cutter.new(untested, lead, end)
   while cutter.next < candidates.size {
-    invariant cutter.is_for(untested, lead, end) and broken.size == candidates.size
-    invariant if is_allowed { are_real(broken, @crew, @rules, candidates) }
     invariant if is_allowed {
       every at, each in candidates {
         every rule in @rules {
@@ -347,10 +342,6 @@ inline fn Judge.test_batch(
     }
 
     invariant if is_allowed { are_real(broken, @crew, @rules, candidates) }
-    invariant every at, each in broken {
-      each.earliest_end <= (old broken)[at].earliest_end
-        and each.latest_start >= (old broken)[at].latest_start
-    }
 
     invariant if is_allowed {
       every lane in 0..batch.count {
@@ -364,10 +355,6 @@ inline fn Judge.test_batch(
 
     lane = Lane(left.trailing_zeros())
     prove breaches.last_days.has(lane, breaches.last_days.words[lane].trailing_zeros())
-    prove if is_allowed {
-      pairs[lane].person.origin == batch.starts[lane]
-        and candidates[batch.owners[lane]].is_harmful(@crew, @rules)
-    }
 
     broken[batch.owners[lane]].add(breaches, lane, batch.starts[lane])
     left &= left - 1

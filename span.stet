@@ -99,11 +99,6 @@ internal spec fn covers(runs: [Stretch], day: Int) -> Bool {
   any run in runs { run.has(day) }
 }
 
-internal proof fn runs_are_whole(runs: [Stretch], end: Int) {
-  require are_runs(runs, end)
-  claim every run in runs { not covers(runs, run.from - 1) and not covers(runs, run.to) }
-}
-
 proof fn lowest_run(word: u64) {
   require word != 0
 
@@ -133,7 +128,6 @@ internal fn push_runs(edit runs: List<Stretch>, word: u64, first_day: Int) {
   var left = word
   spec var done = 0
   while left != 0 {
-    invariant 0 <= done <= 64 and are_runs(runs, first_day + done)
     invariant every bit in 0..64 { has_bit(left, bit) == (bit >= done and has_bit(word, bit)) }
     invariant every day: Int {
       covers(runs, day)

@@ -175,15 +175,6 @@ fn Offers.add(edit self, candidates: [Candidate], verdicts: [Verdict]) {
   var kept = @legal.size, refused = 0
   @legal.grow_by(candidates.size, Offer { partner: 0, second_from: 0 })
   for at, verdict in verdicts {
-    invariant at <= candidates.size
-      and 0 <= kept <= @legal.size
-      and come_from(@legal[..kept], old @legal, :legal, candidates, verdicts)
-    invariant every done in 0..at {
-      verdicts[done] is not :legal or any offer in @legal[..kept] { offer.is_for(candidates[done]) }
-    }
-
-    invariant come_from(@unchecked, old @unchecked, :unchecked, candidates, verdicts)
-
     offer = Offer { partner: candidates[at].partner, second_from: candidates[at].days.second.from }
     @legal[kept] = offer
     kept += Int(verdict is :legal)

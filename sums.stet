@@ -216,7 +216,6 @@ inline fn add_earlier_days<n>(edit digits: [Bits<n>], days: Bit) -> Bits<n> {
 
   var carry = Bits<n> {}
   for place, edit digit in digits {
-    invariant digits[place..] == (old digits)[place..]
     invariant every lane in 0..n {
       every bit in 0..64 {
         number(digits[..place], lane, bit) + worth(carry, place, lane, bit)
@@ -407,17 +406,7 @@ internal inline fn RollingSums.highest(self) -> Counts {
     invariant every lane in 0..lanes { leading.words[lane] != 0 }
 
     ahead = leading.both(digit)
-    prove every lane in 0..lanes {
-      every bit in 0..64 {
-        @upper(place, lane, bit) == 2 * @upper(place + 1, lane, bit) + Int(digit.has(lane, bit))
-      }
-    }
 
-    prove every lane in 0..lanes {
-      change[lane] == @upper(place + 1, lane, leading.words[lane].trailing_zeros())
-    }
-
-    prove every lane in 0..lanes { -(1 << 62) <= change[lane] < 1 << 62 }
     prove every lane in 0..lanes {
       every bit in 0..64 {
         if ahead.has(lane, bit) { ahead.words[lane] != 0 }
@@ -436,8 +425,6 @@ internal inline fn RollingSums.highest(self) -> Counts {
 
   prove every lane in 0..lanes {
     change[lane] == @change(lane, leading.words[lane].trailing_zeros())
-  } by {
-    digits_split(self, 0, lane, leading.words[lane].trailing_zeros())
   }
 
   counts_of(k => @start[k] + change[k])
@@ -645,7 +632,6 @@ inline fn add_later(edit totals: [Sides], weights: [Sides], days: Bit) {
   for above, edit total in totals[weights.size..top] {
     spec place = weights.size + above
 
-    invariant totals[place..] == (old totals)[place..]
     invariant every lane in 0..side_lanes {
       every bit in 0..64 {
         number(totals[..place], lane, bit) + worth(carry, place, lane, bit)

@@ -241,10 +241,6 @@ fn Roster.swap_violations(self, rules: [Rule], candidate: Candidate) -> List<Vio
     scan.add_breaches(at, start, 0, edit found)
     prove every breach in found[earlier..] {
       breach.lane >= 2 or @worsens_all(sides[breach.lane], each, breach.ends)
-    } by {
-      if breach.lane < 2 {
-        prove handovers[breach.lane].is_marked_in(scan.marks, breach.lane, @crew, each)
-      }
     }
 
     prove if found.is_empty() {
@@ -259,14 +255,6 @@ fn Roster.swap_violations(self, rules: [Rule], candidate: Candidate) -> List<Vio
   found.sort_by(breach => breach.lane)
   var violations = List<Violation>()
   for breach in found {
-    invariant every each in violations {
-      any side in sides {
-        any limit in rules { @is_made_by(each, side, limit) }
-      }
-    }
-
-    invariant violations.is_empty() or candidate.is_harmful(@crew, rules)
-
     (side, limit) = (sides[breach.lane], rules[breach.rule])
     violation = @violation(side, limit, breach.ends)
     prove candidate.worsens(@crew, limit, breach.ends.from) and @is_made_by(violation, side, limit)
@@ -289,12 +277,6 @@ fn Roster.swap_unchecked(self, rules: [Rule], candidate: Candidate) -> List<Unch
   var unchecked = List<Unchecked>()
   sides = candidate.sides()
   for half, side in sides {
-    invariant every one in unchecked {
-      any either in sides {
-        any limit in rules { @is_risked_by(one, either, limit) }
-      }
-    }
-
     invariant if unchecked.is_empty() {
       every earlier in sides[..half] {
         every limit in rules { not is_unseen_risk(@crew, limit, earlier) }

@@ -63,10 +63,6 @@ proof fn none_is_worse(rule: Rule, broken: Sides, pairs: [Pair]) {
 
   claim marks_worse(Marks {}, rule, pairs)
 
-  prove every lane in 0..lanes {
-    not has_bit(marked_lanes(either_side(broken)), lane) and either_side(broken).words[lane] == 0
-  }
-
   prove every lane, pair in pairs {
     every bit in 0..64 {
       is_broken_in_word(rule, broken, lane + lanes * 0, pair.side(0), bit)
@@ -143,9 +139,7 @@ proof fn word_total_breaks(
   running_is_total(total, daily, lane, side.after, start, bit + 1)
   if from >= 0 {
     running_is_total(total, daily, lane, side.after, start, from)
-    days_split(total, side.after, start, start + from, start + bit + 1)
   } else {
-    days_split(total, side.after, start + from, start, start + bit + 1)
     unknown_days_weigh_nothing(total, side.after, start + from, start)
   }
 }
@@ -166,14 +160,6 @@ proof fn word_has_risks(rule: Rule, risks: Sides, lane: Int, side: Switch, bit: 
     },
     rule.fits_in_word(start, bit),
   )
-
-  prove every day in start + bit - rule.window + 1..start + bit + 1 {
-    agrees(
-      risks.has(lane, day - start),
-      rule.is_risk_on(side.before, side.after, day),
-      rule.fits_in_word(start, bit),
-    )
-  }
 }
 
 proof fn word_has_days(
@@ -201,10 +187,6 @@ proof fn word_has_days(
 
   prove every day in start + from..start + to {
     agrees(marks.has(lane, day - start), history.has(duties, day), is_whole)
-  }
-
-  prove every at in from..to {
-    agrees(marks.has(lane, at), history.has(duties, start + at), is_whole)
   }
 }
 
@@ -237,12 +219,6 @@ proof fn word_lacks_break(
       history.has_any(duties, start + at + 1 - length, start + at + 1),
       is_whole,
     )
-  } by {
-    word_has_days(on_duty, lane, history, duties, start, at - length + 1, at + 1)
-  }
-
-  prove every end in start + bit - window + 1 + length..start + bit + 2 {
-    agrees(busy.has(lane, end - start - 1), history.has_any(duties, end - length, end), is_whole)
   }
 }
 
@@ -263,7 +239,6 @@ proof fn word_starts_rest(
   claim if gap.starts_in(leading, lane, at) { at >= (gap.run else 1) }
 
   word_has_days(leading, lane, history, gap.after.set, start, at - (gap.run else 1), at)
-  prove leading.has(lane, at - (gap.run else 1)) or not gap.starts_in(leading, lane, at)
 }
 
 proof fn word_has_triggers(
@@ -304,14 +279,5 @@ proof fn word_has_triggers(
   } by {
     word_starts_rest(gap, before, lane, side.before, start, at)
     word_starts_rest(gap, after, lane, side.after, start, at)
-  }
-
-  prove every day in start + bit - gap.length + 1..start + bit + 1 {
-    agrees(starts.has(lane, day - start), gap.starts_on(side.after, day), is_whole)
-      and agrees(
-        new_starts.has(lane, day - start),
-        gap.starts_on(side.after, day) and not gap.starts_on(side.before, day),
-        is_whole,
-      )
   }
 }

@@ -70,14 +70,6 @@ proof fn rise_by_digit(
   }
 }
 
-proof fn rise_is_gain(rule: Rule, total: Total, before: Word, after: Word, mask: u64, days: Int) {
-  require rule.test == :total(total), 0 <= days <= 64
-  claim rise(total.digits, before, after, mask, days)
-    == rule.gained_in_word(before, after, mask, days)
-
-  if days > 0 { rise_is_gain(rule, total, before, after, mask, days - 1) }
-}
-
 proof fn risks_are_gain(rule: Rule, before: Word, after: Word, mask: u64, risks: u64, days: Int) {
   require 0 <= days <= 64,
     every bit in 0..64 {

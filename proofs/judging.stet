@@ -75,10 +75,6 @@ internal proof fn keeping_is_harmless(crew: Crew, rules: [Rule], candidate: Cand
 internal proof fn harmless_swap_keeps(crew: Crew, rules: [Rule], candidate: Candidate) {
   require not candidate.is_harmful(crew, rules)
   claim every rule in rules { candidate.keeps(crew, rule) }
-
-  prove every rule in rules {
-    every last in 0..crew.days + rule.overhang() { not candidate.worsens(crew, rule, last) }
-  }
 }
 
 // A side that gains nothing keeps the rule, and any other is found out by a scan of all its days.

@@ -1,14 +1,6 @@
 // Lemmas about what rules mean, whatever the code does.
 part of rule
 
-proof fn total_counts_days(total: Total, duties: DutySet, history: History, from: Int, to: Int) {
-  decreases to - from
-  require every duty: Duty { weight_in(total.digits, duty) == Int(duties.has(duty)) }
-  claim total.of_days(history, from, to) == history.count(duties, from, to)
-
-  if from < to { total_counts_days(total, duties, history, from, to - 1) }
-}
-
 proof fn total_counts_units(
   total: Total,
   unit: Int,
@@ -57,7 +49,6 @@ internal proof fn breaks_are_known(rule: Rule, history: History, last: Int) {
     :total(total) => {
       unknown_days_weigh_nothing(total, history, last - rule.window + 1, last + 1)
       if end <= last and last - rule.window + 1 < end {
-        unknown_days_weigh_nothing(total, history, end, last + 1)
         days_split(total, history, last - rule.window + 1, end, last + 1)
         days_split(total, history, end - rule.window, last - rule.window + 1, end)
       }
@@ -80,14 +71,6 @@ proof fn unknown_days_weigh_nothing(total: Total, history: History, from: Int, t
   if from < to { unknown_days_weigh_nothing(total, history, from, to - 1) }
 }
 
-proof fn days_weigh_no_more(total: Total, before: History, after: History, from: Int, to: Int) {
-  require every day in from..to { total.on(after, day) <= total.on(before, day) }
-  decreases to - from
-  claim total.of_days(after, from, to) <= total.of_days(before, from, to)
-
-  if from < to { days_weigh_no_more(total, before, after, from, to - 1) }
-}
-
 // A window that isn't worsened is no worse.
 proof fn no_worse_unless_worsened(rule: Rule, before: History, after: History, last: Int) {
   require before.has_days_of(after), not rule.worsens(before, after, last)
@@ -100,8 +83,6 @@ proof fn no_worse_unless_worsened(rule: Rule, before: History, after: History, l
         prove every day in from..last + 1 {
           not rule.is_risk_on(before, after, day) and total.on(after, day) <= total.on(before, day)
         }
-
-        days_weigh_no_more(total, before, after, from, last + 1)
       }
       :has_break(_) => {
         prove every day in from..last + 1 {
@@ -124,10 +105,6 @@ proof fn new_start_has_risk(rule: Rule, gap: Gap, before: History, after: Histor
   prove every day in start - (gap.run else 1)..start {
     before.has(gap.after.set, day) or rule.is_risk_on(before, after, day)
   }
-
-  prove gap.run is none
-    or not before.has(gap.after.set, start)
-    or rule.is_risk_on(before, after, start)
 }
 
 // Only a change that's a risk can worsen a window.
@@ -136,7 +113,6 @@ internal proof fn worse_window_has_risk(rule: Rule, before: History, after: Hist
   claim any day in last - rule.window + 1..last + 1 { rule.is_risk_on(before, after, day) }
 
   if rule.test is :gap(gap) {
-    prove before.has(rule.counted.set, last) or rule.is_risk_on(before, after, last)
     prove every start in last - gap.length + 1..last + 1 {
       if gap.starts_on(after, start) and not gap.starts_on(before, start) {
         any day in start - (gap.run else 1)..start + 1 { rule.is_risk_on(before, after, day) }
@@ -154,11 +130,6 @@ proof fn breaks_is_local(rule: Rule, one: History, other: History, last: Int) {
     every day in last - gap.length + 1..last + 1 {
       gap.starts_on(one, day) == gap.starts_on(other, day)
     }
-  }
-
-  if rule.test is :total(total) {
-    days_weigh_no_more(total, one, other, last - rule.window + 1, last + 1)
-    days_weigh_no_more(total, other, one, last - rule.window + 1, last + 1)
   }
 }
 
@@ -194,11 +165,7 @@ internal proof fn judged_windows_are_enough(
   require before.has_days_of(after), rule.is_kept(before, after)
   claim not rule.worsens(before, after, last)
 
-  spec end = before.first + before.duties.size
   breaks_are_known(rule, after, last)
-  prove if rule.worsens(before, after, last) and last >= end + rule.overhang() {
-    rule.worsens(before, after, end - 1)
-  }
 }
 
 // A change that keeps a rule, and is no unseen risk to it, makes no window worse, whatever was
@@ -223,9 +190,6 @@ internal proof fn safe_change_harms_nobody(
     worsens_is_local(rule, before, after, was, now, last)
   } else if rule.worsens(was, now, last) {
     worse_window_has_risk(rule, was, now, last)
-    prove every day in from..last + 1 {
-      rule.is_risk_on(was, now, day) == rule.is_risk_on(before, after, day)
-    }
   }
 
   no_worse_unless_worsened(rule, was, now, last)

@@ -21,9 +21,7 @@ proof fn days_are_bounded(total: Total, history: History, from: Int, to: Int) {
 proof fn one_more_bit(word: u64, bit: Int) {
   require 0 <= bit < 64
   claim (word & bits_below(bit + 1)).count_ones()
-      == (word & bits_below(bit)).count_ones() + Int(has_bit(word, bit)) by {
-    cases bit
-  }
+    == (word & bits_below(bit)).count_ones() + Int(has_bit(word, bit))
 }
 
 proof fn bits_count_days(word: u64, history: History, duties: DutySet, start: Int, days: Int) {
@@ -131,8 +129,6 @@ proof fn windows_are_close(total: Total, history: History, earlier: Int, later: 
       - total.of_days(history, earlier - window, earlier)
     <= range
 
-  days_are_bounded(total, history, earlier - window, earlier)
-  days_are_bounded(total, history, later - window, later)
   days_are_bounded(total, history, earlier, later)
   days_are_bounded(total, history, earlier - window, later - window)
   days_split(total, history, earlier - window, earlier, later)
@@ -211,39 +207,6 @@ proof fn row_goes_on(
   claim is_row_of(row + [marks], lane, history, duties, start)
 }
 
-// A row has none of the days before its start, so it's only exact for what comes after that.
-proof fn marks_are_days(
-  row: [Marks],
-  lane: Int,
-  history: History,
-  duties: DutySet,
-  start: Int,
-  from: Int,
-  to: Int,
-) {
-  require is_row_of(row, lane, history, duties, start), to <= row.size * word_days
-
-  spec is_whole = from >= 0 or start <= history.first
-  claim agrees(
-    has_any_mark(row, lane, from, to),
-    history.has_any(duties, start + from, start + to),
-    is_whole,
-  )
-  claim agrees(
-    has_all_marks(row, lane, from, to),
-    history.has_all(duties, start + from, start + to),
-    is_whole,
-  )
-
-  prove every day in start + from..start + to {
-    agrees(has_mark(row, lane, day - start), history.has(duties, day), is_whole)
-  }
-
-  prove every at in from..to {
-    agrees(has_mark(row, lane, at), history.has(duties, start + at), is_whole)
-  }
-}
-
 proof fn marks_lack_break(
   row: [Marks],
   lane: Int,
@@ -269,18 +232,6 @@ proof fn marks_lack_break(
       history.has_any(duties, start + at + 1 - length, start + at + 1),
       is_whole,
     )
-  } by {
-    marks_are_days(row, lane, history, duties, start, at - length + 1, at + 1)
-  }
-
-  prove every end in start + last - window + 1 + length..start + last + 2 {
-    agrees(
-      has_any_mark(row, lane, end - start - length, end - start),
-      history.has_any(duties, end - length, end),
-      is_whole,
-    )
-  } by {
-    marks_are_days(row, lane, history, duties, start, end - start - length, end - start)
   }
 }
 
@@ -299,9 +250,6 @@ proof fn marks_start_rest(
     at >= (gap.run else 1) or start <= history.first,
   )
   claim if gap.starts_at(row, lane, at) { at >= (gap.run else 1) }
-
-  marks_are_days(row, lane, history, gap.after.set, start, at - (gap.run else 1), at)
-  prove has_mark(row, lane, at - (gap.run else 1)) or not gap.starts_at(row, lane, at)
 }
 
 proof fn marks_have_trigger(
@@ -322,12 +270,6 @@ proof fn marks_have_trigger(
   } by {
     marks_start_rest(gap, row, lane, history, start, at)
   }
-
-  prove every day in start + last - gap.length + 1..start + last + 1 {
-    agrees(gap.starts_at(row, lane, day - start), gap.starts_on(history, day), is_whole)
-  } by {
-    marks_start_rest(gap, row, lane, history, start, day - start)
-  }
 }
 
 proof fn marks_are_risks(rule: Rule, row: [Marks], lane: Int, switch: Switch, last: Int) {
@@ -338,10 +280,6 @@ proof fn marks_are_risks(rule: Rule, row: [Marks], lane: Int, switch: Switch, la
     == any day in from..switch.origin + last + 1 {
       rule.is_risk_on(switch.before, switch.after, day)
     }
-
-  prove every day in from..switch.origin + last + 1 {
-    has_mark(row, lane, day - switch.origin) == rule.is_risk_on(switch.before, switch.after, day)
-  }
 }
 
 proof fn marks_have_new_trigger(
@@ -372,18 +310,6 @@ proof fn marks_have_new_trigger(
       is_whole,
     )
   } by {
-    marks_start_rest(gap, before, lane, switch.before, start, at)
     marks_start_rest(gap, after, lane, switch.after, start, at)
-  }
-
-  prove every day in start + last - gap.length + 1..start + last + 1 {
-    agrees(
-      gap.newly_starts_at(before, after, lane, day - start),
-      gap.starts_on(switch.after, day) and not gap.starts_on(switch.before, day),
-      is_whole,
-    )
-  } by {
-    marks_start_rest(gap, before, lane, switch.before, start, day - start)
-    marks_start_rest(gap, after, lane, switch.after, start, day - start)
   }
 }
