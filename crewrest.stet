@@ -39,6 +39,15 @@ pub const onshore: DutySet = offshore.complement()
 // Any day but one of rest. A day offshore is work even if it has no shift.
 pub const work: DutySet = duty.work
 
+// The other claims take a set's members as given, so these are spelled out.
+claim every each: Duty {
+  day_shifts.has(each) == (each is :day | :double | :offshore_day | :offshore_double)
+    and nights.has(each) == (each is :night | :double | :offshore_night | :offshore_double)
+    and onshore.has(each) == (each is :rest | :day | :night | :double)
+    and offshore.has(each) != onshore.has(each)
+    and work.has(each) == (each is not :rest)
+}
+
 // Why a roster refused a call. A call that's refused changes nothing.
 pub type Problem =
   | duplicate_person(Text)
