@@ -81,10 +81,11 @@ The package knows nothing of skills, leave or today's date, so filter its sugges
 - **marks.stet:** a word of sixteen rows side by side, so that a shift or a run detector is a few vector instructions. A run of n days takes at most log n shifts.
 - **sums.stet:** rolling sums, with each binary digit in its own word. A word of days takes six additions, however long the window.
 - **rule.stet and its parts:** each rule in terms of those. scanning.stet reads just the days that a rule's windows need. excerpts.stet tests all the windows of up to 31 days on the one word around a swap.
-- **judging.stet:** judges many swaps. It scans a longer window only for someone who gains more than they have to spare.
+- **judging.stet and its parts:** judges many swaps. short_windows.stet cuts out their excerpts. long_windows.stet scans a longer window only for someone who gains more than they have to spare.
 - **searching.stet:** finds the even trades on all days at once, and drops those that can't mend what their first span breaks.
 - **names.stet, span.stet, pattern.stet:** turn names, dates and patterns into positions, days and words.
 - **crewrest.stet and its parts:** the roster, checks and swaps.
+- **history.stet, meaning.stet, proofs/:** what the rules mean a day at a time, and the lemmas that tie the words to that. None of it is built. To read a file without its proofs, run `stet doc FILE --code`.
 
 It runs on one core. These times are with AVX-512, and AVX2 takes about half as long again. There are nine rules, whose windows are up to a year. For your own times, run `stet build bench/main.stet -o tmp/bench && tmp/bench 300 1096`, with your numbers of people and days.
 
@@ -96,15 +97,34 @@ It runs on one core. These times are with AVX-512, and AVX2 takes about half as 
 bench/desk.stet is a planning desk's work on a crew of 600 over three years. Each of its 500 requests searches for swaps and trades, judges 2,000 proposals, reports on ten, makes a trade and checks the last quarter. It all takes about 0.45 s and 2.4 MB.
 
 ## What's proved, and what's tested
-Proved for every call that returns:
-- An `add`, `assign`, `write` or `apply` that's refused leaves the roster as it was.
-- These steps on single words are right in every bit: masks of days, reading 64 days across a word boundary, the full adder, and making a set's truth table and looking days up in it.
+These are proved for every call that returns, from the stored bits to the names and dates that you get back.
 
-Only tested:
-- That making a swap never changes the head count of any duty on any day. It's a `tested claim` on `apply`, and is tried on suggested swaps too (tests/harm.tests).
-- Which violations and unchecked windows are reported, and their days. They're compared with a plain version that goes a day at a time (tests/model.tests), on random rosters and rules.
-- That a swap moves the right days, and that the searches miss none.
-- That a legal swap gives nobody a new or worse violation. It's compared with the plain version, and tried again under made-up earlier histories (tests/harm.tests).
-- The shortcuts that the usual sets of duties take past their truth tables, and the tables that find names and dates.
+**Changes**
+- `add`, `assign` and `write` set just the days that you give, for just that person. Every other day and person is left alone. `duty_on`, `pattern` and `head_count` read back what's stored.
+- `apply` gives each of the two the other's duties on exactly the swap's days, and changes nothing else. Every set of duties keeps its head count on every day.
+- A change is refused only for a reason that `Problem` lists, and then leaves the roster as it was.
 
-Indexes and sums that aren't proved safe are checked at run time.
+**Checks**
+- Each kind of rule means what the table above says.
+- `check` reports every broken window, and only those. Each violation has the right person and rule, a whole run of broken windows, and exactly the days at fault.
+- It marks as unchecked exactly the roster's windows that reach before someone's history.
+
+**Swaps**
+- `judge_swaps` refuses a swap exactly when it breaks a window or makes one worse, for either person. Otherwise it calls the swap unchecked exactly when a change in it is a risk to an unchecked window. That covers the excerpts and headroom.
+- `check_swap` has a violation, or an unchecked window, in just those cases. Each that it lists is real, and names its exact days.
+- Whatever `find_swaps` and `find_trades` suggest can be made, and is legal or unchecked as they say. That covers the early drop of trades. `find_swaps` misses no legal swap that would change something.
+- Once a legal swap is made, no window of anyone's is newly broken or worse, whatever they worked before their known history.
+
+Each of those calls on a roster is also proved to end.
+
+**Where the proofs stop**
+- They take meaning.stet as what it means to break a window or to make one worse, and `Word.duty` as how a day is stored. Read those, and the spec functions beside each call's claims, as part of what's claimed.
+- They don't rule out a panic. About 150 indexes and sums are checked at run time. The tests try the longest windows and the heaviest weights (tests/extremes.tests).
+
+**Only tested**
+- That `find_trades` misses no trade, and that its trades are even and have spans of one length within the period. Also that `find_swaps` misses no unchecked swap, that neither suggests a swap that changes nothing, and their counts of `refused`. They're compared with trying every partner and every day (tests/suggesting.tests).
+- That `check_swap` lists all that a swap breaks or risks, and not just some of it.
+- The order of every list but that of `judge_swaps`, and that none has an item twice.
+- Which `Problem` a refusal gives, when `max_time` is refused, and the text that's printed.
+
+Reports are also compared with a separate plain version, on random rosters and rules (tests/model.tests). tests/harm.tests tries suggested swaps under made-up histories, and tests/shortcuts.tests tries each shortcut at its edges.
