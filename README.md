@@ -106,12 +106,12 @@ These are proved for every call that returns, from the stored bits to the names 
 
 **Checks**
 - Each kind of rule means what the table above says.
-- `check` reports every broken window, and only those. Each violation has the right person and rule, a whole run of broken windows, and exactly the days at fault.
+- `check` reports every broken window from `since` on, and no window that's kept. Each violation has the right person and rule, a whole run of broken windows, and exactly the days at fault.
 - It marks as unchecked exactly the roster's windows that reach before someone's history.
 
 **Swaps**
 - `judge_swaps` refuses a swap exactly when it breaks a window or makes one worse, for either person. Otherwise it calls the swap unchecked exactly when a change in it is a risk to an unchecked window. That covers the excerpts and headroom.
-- `check_swap` has a violation, or an unchecked window, in just those cases. Each that it lists is real, and names its exact days.
+- `check_swap` lists a violation exactly when the swap would be refused, and an unchecked window exactly when there's such a risk. Each that it lists is real, and names its exact days.
 - Whatever `find_swaps` and `find_trades` suggest can be made, and is legal or unchecked as they say. That covers the early drop of trades. `find_swaps` misses no legal swap that would change something.
 - Once a legal swap is made, no window of anyone's is newly broken or worse, whatever they worked before their known history.
 
@@ -124,7 +124,7 @@ Each of those calls on a roster is also proved to end.
 **Only tested**
 - That `find_trades` misses no trade, and that its trades are even and have spans of one length within the period. Also that `find_swaps` misses no unchecked swap, that neither suggests a swap that changes nothing, and their counts of `refused`. They're compared with trying every partner and every day (tests/suggesting.tests).
 - That `check_swap` lists all that a swap breaks or risks, and not just some of it.
-- The order of every list but that of `judge_swaps`, and that none has an item twice.
+- The order of the lists in a report or a search, and that none has an item twice.
 - Which `Problem` a refusal gives, when `max_time` is refused, and the text that's printed.
 
 Reports are also compared with a separate plain version, on random rosters and rules (tests/model.tests). tests/harm.tests tries suggested swaps under made-up histories, and tests/shortcuts.tests tries each shortcut at its edges.
