@@ -38,7 +38,8 @@ fn refused_if(is_broken: Bool) -> Verdict {
 // Both work every day, so every second span is an even trade. The first span gives Ann a night
 // that's a whole window from her own, and only giving hers away mends that.
 test "a trade is dropped unless its second span has a day of the broken window" {
-  (window, size) = (each(8, 30, 31, 32), each(1, 2, 4))
+  window = each(8, 30, 31, 32)
+  size = each(1, 2, 4, window / 2)
   hers = 100
   his = each(hers - window + 1, hers + window - 1)
   first = days(his - size / 2, his - size / 2 + size - 1)

@@ -29,6 +29,27 @@ test "a trade gives back as many days as it takes" {
   expect roster.find_trades([], "Ann", days(3, 3), days(0, 9)) fails :outside_roster(_)
 }
 
+// What's given back goes from the least that it can be to the most, as fast as it can.
+test "a whole trip is traded for the next one, even in a period that it only just fits" {
+  size = each(1..=70)
+  (trip, leave) = ("D".repeat(size), ".".repeat(size))
+  roster = roster_of([("Ann", trip + leave + trip), ("Bo", leave + trip + leave)])
+  (hers, his) = (days(0, size - 1), days(size, 2 * size - 1))
+  trade = Swap { person: "Ann", partner: "Bo", days: hers, in_return: his }
+  expect roster.find_trades([], "Ann", hers, each(roster.span, his))
+    == Suggestions { legal: [trade], unchecked: [], refused: 0 }
+}
+
+test "a span is offered in return if any one of its days differs, however long it is" {
+  size = each(1, 2, 14, 63, 64, 65, 130)
+  roster =
+    roster_of([("Ann", "d".repeat(500)), ("Bo", "n" + "d".repeat(299) + "n" + "d".repeat(199))])
+
+  found = roster.find_trades([], "Ann", days(0, size - 1), roster.span)
+  expect found.legal.map(swap => swap.in_return)
+    == List.filled_by(size, at => some(days(301 - size + at, 300 + at)))
+}
+
 // Says whether two members have different duties on days that both know.
 fn is_useful(world: World, person: Int, partner: Int, first: Int, last: Int) -> Bool {
   ours = world.crew[person].duties[first..=last]
