@@ -11,13 +11,14 @@ import ./history { History, same_days_are_one_history }
 import ./judging {
   Candidate, Handover, Judge, Scratch, first_unseen_risk, harmless_swap_keeps, is_risk, is_risk_on,
   is_unseen_risk, keeping_is_harmless, keeps, kept_unless_found, scan_handovers,
+  worse_windows_are_marked,
 }
 import ./marks { Marks, has_mark, lanes }
 import ./names { Names }
 import ./pattern { Pattern, is_symbol }
 import ./rule {
-  Breach, Scan, breaks_are_known, has_breach, is_marked_run, no_change_is_safe,
-  safe_change_harms_nobody,
+  Breach, Scan, breaks_are_known, has_breach, is_marked_run, judged_windows_are_enough,
+  no_change_is_safe, safe_change_harms_nobody,
 }
 import ./searching { TradeSearch, add_swaps, has_partner, is_swap_of, is_trade_of, is_useful }
 import ./span { Day, Months, Stretch, are_runs, covers, no_days }

@@ -331,14 +331,16 @@ internal data Handover { side: Side, days: Stretch }
 // Returns the first day that has to be read to test a rule.
 internal inline fn Handover.start(self, rule: Rule) -> Int { max(@days.from - rule.lead(), 0) }
 
-// Whether one of its days is a risk to a window that the swap worsens.
-internal spec fn Handover.finds(self, crew: Crew, rule: Rule) -> Bool {
+// Whether the swap worsens the window that ends on `last`, and one of these days is a risk to it.
+internal spec fn Handover.finds_at(self, crew: Crew, rule: Rule, last: Int) -> Bool {
   (before, after) = (crew.history(@side.taker), crew.history_after(@side))
-  any last in @days.from..crew.days + rule.overhang() {
-    rule.worsens(before, after, last) and any day in last - rule.window + 1..last + 1 {
-      @days.has(day) and rule.is_risk_on(before, after, day)
-    }
+  rule.worsens(before, after, last) and any day in last - rule.window + 1..last + 1 {
+    @days.has(day) and rule.is_risk_on(before, after, day)
   }
+}
+
+internal spec fn Handover.finds(self, crew: Crew, rule: Rule) -> Bool {
+  any last in @days.from..crew.days + rule.overhang() { @finds_at(crew, rule, last) }
 }
 
 // A side of a swap, for a scan that begins on that day.
@@ -346,8 +348,7 @@ internal spec fn switch_of(crew: Crew, side: Side, origin: Int) -> Switch {
   Switch { before: crew.history(side.taker), after: crew.history_after(side), origin }
 }
 
-// Whether a lane marks only the windows that the side worsens, and has one if the handover finds
-// any.
+// Whether a lane marks only the windows that the side worsens, and all that the handover finds.
 internal spec fn Handover.is_marked_in(
   self,
   marks: [Marks],
@@ -360,9 +361,9 @@ internal spec fn Handover.is_marked_in(
       rule.worsens(crew.history(@side.taker), crew.history_after(@side), @start(rule) + at)
     }
   })
-    and (not @finds(crew, rule) or any last in @start(rule)..crew.days + rule.overhang() {
-      has_mark(marks, lane, last - @start(rule))
-    })
+    and every last in @days.from..crew.days + rule.overhang() {
+      if @finds_at(crew, rule, last) { has_mark(marks, lane, last - @start(rule)) }
+    }
 }
 
 // Marks the windows that each handover breaks or makes worse, in a lane that begins on its `start`.

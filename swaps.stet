@@ -161,6 +161,18 @@ pub fn Roster.check_swap(self, rules: [Rule], swap: Swap) -> Report fails Proble
     result.unchecked.is_empty() == not wanted.is_unchecked(@crew, rules)
   }
 
+  claim if succeeds { result.is_clean() == (@verdict(rules, swap) is :legal) }
+
+  // Nothing that it breaks or risks is left out, for either of them.
+  claim if succeeds {
+    every side in wanted.sides() {
+      every limit in rules {
+        @lists_worsened(result.violations, side, limit)
+          and @lists_risk(result.unchecked, side, limit)
+      }
+    }
+  }
+
   claim if succeeds {
     every each in result.violations {
       any side in wanted.sides() {
@@ -184,18 +196,38 @@ pub fn Roster.check_swap(self, rules: [Rule], swap: Swap) -> Report fails Proble
   }
 }
 
-// Whether the side worsens each window that ends in the stretch.
-spec fn Roster.worsens_all(self, side: Side, limit: Rule, ends: Stretch) -> Bool {
-  ends.from < ends.to and every last in ends.from..ends.to {
-    limit.worsens(@crew.history(side.taker), @crew.history_after(side), last)
+spec fn Roster.worsens(self, side: Side, limit: Rule, last: Int) -> Bool {
+  limit.worsens(@crew.history(side.taker), @crew.history_after(side), last)
+}
+
+// Whether the side worsens each window that ends in the stretch, and not a judged one next to it.
+spec fn Roster.worsens_just(self, side: Side, limit: Rule, ends: Stretch) -> Bool {
+  ends.from < ends.to
+    and (every last in ends.from..ends.to { @worsens(side, limit, last) })
+    and (ends.from > @end_for(limit) or not @worsens(side, limit, ends.from - 1))
+    and (ends.to >= @end_for(limit) or not @worsens(side, limit, ends.to))
+}
+
+// Whether it names the taker, the rule and the exact days of a whole run of windows that the side
+// worsens, of which one ends on `last`.
+spec fn Roster.blames(self, found: Violation, side: Side, limit: Rule, last: Int) -> Bool {
+  any ends: Stretch {
+    ends.has(last)
+      and @worsens_just(side, limit, ends)
+      and @describes(found, side.taker, @crew.history_after(side), limit, ends)
   }
 }
 
-// Whether it names the taker, the rule and the exact days of some windows that the side worsens.
 spec fn Roster.is_made_by(self, found: Violation, side: Side, limit: Rule) -> Bool {
-  any ends: Stretch {
-    @worsens_all(side, limit, ends)
-      and @describes(found, side.taker, @crew.history_after(side), limit, ends)
+  any last: Day { @blames(found, side, limit, last) }
+}
+
+// Whether each window that the side worsens is in a violation.
+spec fn Roster.lists_worsened(self, violations: [Violation], side: Side, limit: Rule) -> Bool {
+  every last in 0..@end_for(limit) {
+    if @worsens(side, limit, last) {
+      any found in violations { @blames(found, side, limit, last) }
+    }
   }
 }
 
@@ -207,6 +239,26 @@ spec fn Roster.is_risked_by(self, found: Unchecked, side: Side, limit: Rule) -> 
     and every day in 0..from { not is_risk_on(@crew, limit, side, day) }
 }
 
+spec fn Roster.lists_risk(self, unchecked: [Unchecked], side: Side, limit: Rule) -> Bool {
+  not is_unseen_risk(@crew, limit, side)
+    or any found in unchecked { @is_risked_by(found, side, limit) }
+}
+
+// Whether each window that either side worsens is in a breach, in that side's lane.
+spec fn Roster.has_found_worsened(
+  self,
+  found: [Breach],
+  sides: [Side; 2],
+  limit: Rule,
+  position: Int,
+) -> Bool {
+  every lane in 0..2 {
+    every last in 0..@end_for(limit) {
+      if @worsens(sides[lane], limit, last) { has_breach(found, lane, position, last) }
+    }
+  }
+}
+
 fn Roster.swap_violations(self, rules: [Rule], candidate: Candidate) -> List<Violation> {
   proved require @crew.can_swap(candidate.person, candidate.partner, candidate.days)
   claim result.is_empty() == not candidate.is_harmful(@crew, rules)
@@ -216,49 +268,96 @@ fn Roster.swap_violations(self, rules: [Rule], candidate: Candidate) -> List<Vio
     }
   }
 
+  claim every side in candidate.sides() {
+    every limit in rules { @lists_worsened(result, side, limit) }
+  }
+
   sides = candidate.sides()
   handovers = sides.map(side => Handover { side, days: candidate.days.hull() })
   var scan = Scan.new(), found = List<Breach>()
   for at, each in rules {
     invariant every breach in found {
       breach.rule < rules.size
-        and (breach.lane >= 2 or @worsens_all(sides[breach.lane], rules[breach.rule], breach.ends))
+        and (breach.lane >= 2 or @worsens_just(sides[breach.lane], rules[breach.rule], breach.ends))
     }
 
-    invariant if found.is_empty() {
-      every limit in rules[..at] { candidate.keeps(@crew, limit) }
-    }
+    invariant every done in 0..at { @has_found_worsened(found, sides, rules[done], done) }
 
     proof {
       kept_unless_found(@crew, each, sides[0])
       kept_unless_found(@crew, each, sides[1])
     }
 
-    if not sides.any(side => is_risk(@crew, each, side)) { continue }
+    if not sides.any(side => is_risk(@crew, each, side)) {
+      prove every lane in 0..2 {
+        every last: Int { not @worsens(sides[lane], each, last) }
+      } by {
+        judged_windows_are_enough(
+          each,
+          @crew.history(sides[lane].taker),
+          @crew.history_after(sides[lane]),
+          last,
+        )
+      }
+
+      continue
+    }
+
     scan_handovers(@crew, each, handovers, edit scan)
+    proof {
+      worse_windows_are_marked(@crew, each, sides[0], scan.marks, 0)
+      worse_windows_are_marked(@crew, each, sides[1], scan.marks, 1)
+    }
+
     start = handovers[0].start(each)
     spec earlier = found.size
     scan.add_breaches(at, start, 0, edit found)
     prove every breach in found[earlier..] {
-      breach.lane >= 2 or @worsens_all(sides[breach.lane], each, breach.ends)
+      breach.lane >= 2 or @worsens_just(sides[breach.lane], each, breach.ends)
     }
 
-    prove if found.is_empty() {
-      every lane in 0..2 {
-        every last in start..@crew.days + each.overhang() {
-          not has_mark(scan.marks, lane, last - start)
-        }
+    prove every lane in 0..2 {
+      every last in 0..@end_for(each) {
+        if @worsens(sides[lane], each, last) { has_breach(found[earlier..], lane, at, last) }
       }
+    } by {
+      prove has_mark(scan.marks, lane, last - start)
     }
+
+    prove @has_found_worsened(found, sides, each, at)
   }
 
   found.sort_by(breach => breach.lane)
+  prove every done in 0..rules.size { @has_found_worsened(found, sides, rules[done], done) }
   var violations = List<Violation>()
-  for breach in found {
+  for done, breach in found {
+    invariant violations.size == done
+    invariant every at in 0..done {
+      found[at].lane < 2
+        and @describes(
+          violations[at],
+          sides[found[at].lane].taker,
+          @crew.history_after(sides[found[at].lane]),
+          rules[found[at].rule],
+          found[at].ends,
+        )
+    }
+
     (side, limit) = (sides[breach.lane], rules[breach.rule])
     violation = @violation(side, limit, breach.ends)
-    prove candidate.worsens(@crew, limit, breach.ends.from) and @is_made_by(violation, side, limit)
+    prove candidate.worsens(@crew, limit, breach.ends.from)
+      and @blames(violation, side, limit, breach.ends.from)
     violations.push(violation)
+  }
+
+  prove every at, breach in found {
+    every last in breach.ends.from..breach.ends.to {
+      @blames(violations[at], sides[breach.lane], rules[breach.rule], last)
+    }
+  }
+
+  prove every lane in 0..2 {
+    every at in 0..rules.size { @lists_worsened(violations, sides[lane], rules[at]) }
   }
 
   proof if found.is_empty() { keeping_is_harmless(@crew, rules, candidate) }
@@ -274,18 +373,19 @@ fn Roster.swap_unchecked(self, rules: [Rule], candidate: Candidate) -> List<Unch
     }
   }
 
+  claim every side in candidate.sides() {
+    every limit in rules { @lists_risk(result, side, limit) }
+  }
+
   var unchecked = List<Unchecked>()
   sides = candidate.sides()
   for half, side in sides {
-    invariant if unchecked.is_empty() {
-      every earlier in sides[..half] {
-        every limit in rules { not is_unseen_risk(@crew, limit, earlier) }
-      }
-    } else {
-      candidate.is_unchecked(@crew, rules)
+    invariant unchecked.is_empty() or candidate.is_unchecked(@crew, rules)
+    invariant every earlier in sides[..half] {
+      every limit in rules { @lists_risk(unchecked, earlier, limit) }
     }
 
-    spec so_far = unchecked.size
+    spec so_far = unchecked
     for done, each in rules {
       invariant every one in unchecked {
         any either in sides {
@@ -293,11 +393,9 @@ fn Roster.swap_unchecked(self, rules: [Rule], candidate: Candidate) -> List<Unch
         }
       }
 
-      invariant if unchecked.is_empty() {
-        so_far == 0 and every limit in rules[..done] { not is_unseen_risk(@crew, limit, side) }
-      } else {
-        candidate.is_unchecked(@crew, rules)
-      }
+      invariant unchecked.is_empty() or candidate.is_unchecked(@crew, rules)
+      invariant so_far.is_prefix_of(unchecked)
+      invariant every limit in rules[..done] { @lists_risk(unchecked, side, limit) }
 
       from = first_unseen_risk(@crew, each, side) else continue
       window_ends = @span_of(Stretch { from, to: each.unchecked_ends(@crew.known(side.taker)).to })

@@ -86,3 +86,28 @@ internal proof fn kept_unless_found(crew: Crew, rule: Rule, side: Side) {
 
   kept_unless_scanned(crew, rule, side, side.swapped.hull(), 0)
 }
+
+// A scan of all of a side's days marks every window that it worsens.
+internal proof fn worse_windows_are_marked(
+  crew: Crew,
+  rule: Rule,
+  side: Side,
+  marks: [Marks],
+  lane: Int,
+) {
+  spec handover = Handover { side, days: side.swapped.hull() }
+  spec before = crew.history(side.taker)
+  spec after = crew.history_after(side)
+
+  require crew.allows(side), not side.swapped.first.is_empty()
+  require handover.is_marked_in(marks, lane, crew, rule)
+
+  claim every last: Int {
+    if last < crew.days + rule.overhang() and rule.worsens(before, after, last) {
+      last >= 0 and has_mark(marks, lane, last - handover.start(rule))
+    }
+  } by {
+    worse_window_has_risk(rule, before, after, last)
+    prove handover.finds_at(crew, rule, last)
+  }
+}
