@@ -112,7 +112,7 @@ These are proved for every call that returns, from the stored bits to the names 
 **Swaps**
 - `judge_swaps` refuses a swap exactly when it breaks a window or makes one worse, for either person. Otherwise it calls the swap unchecked exactly when a change in it is a risk to an unchecked window. That covers the excerpts and headroom.
 - `check_swap` lists every window that the swap breaks or makes worse, and every rule that it puts at such a risk, for both people, and nothing else. Each violation is a whole run of those windows, with exactly the days at fault in them. Its report `is_clean()` exactly when the swap is legal.
-- Whatever `find_swaps` and `find_trades` suggest can be made, and is legal or unchecked as they say. That covers the early drop of trades. `find_swaps` misses no legal swap that would change something.
+- Whatever `find_swaps` and `find_trades` suggest can be made, and is legal or unchecked as they say. That covers the early drop of trades. A trade's second span is as long as its first, and is within the period. `find_swaps` misses no legal swap that would change something.
 - Once a legal swap is made, no window of anyone's is newly broken or worse, whatever they worked before their known history.
 
 Each of those calls on a roster is also proved to end.
@@ -122,7 +122,7 @@ Each of those calls on a roster is also proved to end.
 - They don't rule out a panic. About 150 indexes and sums are checked at run time. The tests try the longest windows and the heaviest weights (tests/extremes.tests).
 
 **Only tested**
-- That `find_trades` misses no trade, and that its trades are even and have spans of one length within the period. Also that `find_swaps` misses no unchecked swap, that neither suggests a swap that changes nothing, and their counts of `refused`. They're compared with trying every partner and every day (tests/suggesting.tests).
+- That `find_trades` misses no trade, and that in its trades the spans don't overlap, and both people work as many days as before. Also that `find_swaps` misses no unchecked swap, that neither suggests a swap that changes nothing, and their counts of `refused`. They're compared with trying every partner and every day (tests/suggesting.tests).
 - The order of the lists in a report or a search, and that none has an item twice.
 - Which `Problem` a refusal gives, when `max_time` is refused, and the text that's printed.
 

@@ -8,7 +8,8 @@ pub data Suggestions { legal: List<Swap>, unchecked: List<Swap>, refused: Int }
 // Trades are judged once there are this many, while they're still in the cache.
 const batch_size = 256
 
-// Whether the swaps are of someone's days, can be made, and have that verdict.
+// Whether the swaps are of someone's days, can be made, and have that verdict. With a period, each
+// gives as many days from it in return. Without, it gives none.
 spec fn Roster.are_all(
   self,
   swaps: [Swap],
@@ -16,12 +17,21 @@ spec fn Roster.are_all(
   rules: [Rule],
   name: Str,
   days: Span,
+  within: Span?,
 ) -> Bool {
   every swap in swaps {
     swap.person == name
       and swap.days == days
       and @can_make(swap)
       and @verdict(rules, swap) == verdict
+      and if within is some(period) {
+        swap.in_return is some(second)
+          and second.size() == days.size()
+          and period.has(second.first)
+          and period.has(second.last)
+      } else {
+        swap.in_return is none
+      }
   }
 }
 
@@ -30,8 +40,8 @@ pub fn Roster.find_swaps(self, rules: [Rule], name: Str, days: Span) -> Suggesti
   claim terminates
   claim succeeds == @knows(name, days)
   claim if succeeds {
-    @are_all(result.legal, :legal, rules, name, days)
-      and @are_all(result.unchecked, :unchecked, rules, name, days)
+    @are_all(result.legal, :legal, rules, name, days, none)
+      and @are_all(result.unchecked, :unchecked, rules, name, days, none)
   }
 
   // No legal swap that would change anything is missed.
@@ -69,8 +79,8 @@ pub fn Roster.find_trades(self, rules: [Rule], name: Str, days: Span, within: Sp
   claim terminates
   claim succeeds == (@knows(name, days) and @span.has(within.first) and @span.has(within.last))
   claim if succeeds {
-    @are_all(result.legal, :legal, rules, name, days)
-      and @are_all(result.unchecked, :unchecked, rules, name, days)
+    @are_all(result.legal, :legal, rules, name, days, within)
+      and @are_all(result.unchecked, :unchecked, rules, name, days, within)
   }
 
   person = @position_of(name)
