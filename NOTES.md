@@ -28,4 +28,4 @@
 - A swap's two spans may overlap, and a day that's in both is exchanged once.
 - Names are compared exactly. Two people can't share one, but two rules can.
 - A window can't be longer than the calendar, which is 3,652,425 days.
-- `max_time` is refused if a whole window of its longest duty would come to more than 2^63 microseconds.
+- `max_time` is refused if a whole window of its longest duty would come to 2^63 microseconds or more.

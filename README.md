@@ -105,7 +105,7 @@ These are proved for every call that returns, from the stored bits to the names 
 - A change is refused only for a reason that `Problem` lists, and then leaves the roster as it was.
 
 **Checks**
-- Each kind of rule means what the table above says.
+- Each kind of rule means what the table above says, and is refused only if its numbers are out of range.
 - `check` reports every broken window from `since` on, and no window that's kept. Each violation has the right person and rule, a whole run of broken windows, and exactly the days at fault.
 - It marks as unchecked exactly the roster's windows that reach before someone's history.
 
@@ -124,6 +124,6 @@ Each of those calls on a roster is also proved to end.
 **Only tested**
 - That `find_trades` misses no trade, and that in its trades the spans don't overlap, and both people work as many days as before. Also that `find_swaps` misses no unchecked swap, that neither suggests a swap that changes nothing, and their counts of `refused`. They're compared with trying every partner and every day (tests/suggesting.tests).
 - The order of the lists in a report or a search, and that none has an item twice.
-- Which `Problem` a refusal gives, when `max_time` is refused, and the text that's printed.
+- Which `Problem` a refusal gives, and the text that's printed.
 
 Reports are also compared with a separate plain version, on random rosters and rules (tests/model.tests). tests/harm.tests tries suggested swaps under made-up histories, and tests/shortcuts.tests tries each shortcut at its edges.

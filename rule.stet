@@ -100,6 +100,11 @@ pub fn Rule.max_days(name: Str, duties: DutySet, limit: Int, window: Int) -> Rul
 pub fn Rule.max_time(name: Str, times: [(DutySet, Duration)], limit: Duration, window: Int) -> Rule
     fails InvalidRule {
   spec weights = Duty.all.map(duty => time_of(times, duty))
+  claim succeeds
+    == (1 <= window <= calendar_days
+      and limit >= 0s
+      and (every each in times { each.1 >= 0s })
+      and every duty: Duty { time_of(times, duty) <= Int.max_value() / window })
   claim if succeeds {
     result.name == name
       and result.window == window
@@ -127,11 +132,12 @@ pub fn Rule.max_time(name: Str, times: [(DutySet, Duration)], limit: Duration, w
         micros[Int(each)]
             == time_of(times[..done], each)
               + if Int(each) < at and duties.has(each) { time.micros() } else { 0 }
-          and micros[Int(each)] >= 0
+          and 0 <= micros[Int(each)] <= Int.max_value() / days
       }
 
       if not duties.has(duty) { continue }
       if time.micros() > Int.max_value() / days - micros[Int(duty)] {
+        proof time_only_grows(times, duty, done + 1)
         fail InvalidRule { rule: name, reason: "its times are too long to add up" }
       }
 

@@ -198,3 +198,11 @@ internal proof fn safe_change_harms_nobody(
 internal proof fn no_change_is_safe(rule: Rule, history: History) {
   claim rule.is_kept(history, history) and not rule.is_unseen_risk(history, history)
 }
+
+proof fn time_only_grows(times: [(DutySet, Duration)], duty: Duty, done: Int) {
+  require 0 <= done <= times.size, every each in times { each.1 >= 0s }
+  decreases times.size - done
+  claim time_of(times[..done], duty) <= time_of(times, duty)
+
+  if done < times.size { time_only_grows(times, duty, done + 1) }
+}
