@@ -34,13 +34,13 @@ test "a head count leaves out people whose day is unknown" {
 test "a change that's refused says why, and leaves the roster as it was" {
   var roster = roster_of([("Ann", "??ddd")])
   expect roster.add("Ann") fails :duplicate_person("Ann")
-  expect roster.add("Bo", date(5)) fails :outside_roster(_)
+  expect roster.add("Bo", date(5)) fails :outside_roster(days(5, 5))
   expect roster.assign("Bo", days(2, 2), :night) fails :unknown_person("Bo")
-  expect roster.assign("Ann", days(1, 3), :night) fails :before_history("Ann", _)
-  expect roster.assign("Ann", days(-1, 3), :night) fails :outside_roster(_)
-  expect roster.write("Ann", date(2), "nnnn") fails :outside_roster(_)
+  expect roster.assign("Ann", days(1, 3), :night) fails :before_history("Ann", days(1, 3))
+  expect roster.assign("Ann", days(-1, 3), :night) fails :outside_roster(days(-1, 3))
+  expect roster.write("Ann", date(2), "nnnn") fails :outside_roster(days(2, 5))
   expect roster.write("Ann", date(2), "nnø") fails :unknown_symbol('ø')
-  expect roster.duty_on("Ann", date(1)) fails :before_history("Ann", _)
+  expect roster.duty_on("Ann", date(1)) fails :before_history("Ann", days(1, 1))
   expect roster.names() == ["Ann"] and roster.pattern("Ann", days(2, 4)) == "ddd"
 }
 
