@@ -68,7 +68,7 @@ In a `Swap`, two people exchange their duties on one span of days, or on two.
 | Call on a roster | What it returns |
 |-|-|
 | `check(rules, since)` | The violations, and the windows that are unchecked because they reach before someone's history. `since` is optional |
-| `check_swap(rules, swap)` | The same, for just what the swap would break or might break. It's legal if the report `is_clean()` |
+| `check_swap(rules, swap)` | The same, for just the windows that the swap would break, make worse or might break. It's legal if the report `is_clean()` |
 | `judge_swaps(rules, swaps)` | `:legal`, `:unchecked` or `:breaks_a_rule` for each of many swaps |
 | `find_swaps(rules, name, days)` | The legal swaps of those days, and apart from them, the unchecked ones |
 | `find_trades(rules, name, days, within)` | The same, with a second span in return, so that both work as many days as before |
@@ -118,7 +118,7 @@ These are proved for every call that returns, from the stored bits to the names 
 Each of those calls on a roster is also proved to end.
 
 **Where the proofs stop**
-- They take meaning.stet as what it means to break a window or to make one worse, and `Word.duty` as how a day is stored. Read those, and the spec functions beside each call's claims, as part of what's claimed.
+- They take meaning.stet as what it means to break a window or to make one worse, `Rows.word` and `Word.duty` as how a day is stored, and the table `Duty` and `DutySet.has` as what symbols and sets stand for. Read those, and the spec functions beside each call's claims, as part of what's claimed.
 - They don't rule out a panic. About 150 indexes and sums are checked at run time. The tests try the longest windows and the heaviest weights (tests/extremes.tests).
 
 **Only tested**

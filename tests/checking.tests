@@ -65,6 +65,11 @@ test "rest after a run names the days that came too soon, wherever they fall in 
   expect faults(rule, before + "nnnn.n") == [[days(start + 5, start + 5)]]
 }
 
+test "a run that begins during a rest is at fault for as long as that rest lasts" {
+  rule = Rule.rest_after("recovery", nights, run: 2, free_of: work, days: 4)
+  expect faults(rule, "nn.nnnnn") == [[days(3, 5)]]
+}
+
 test "a gap sees the day shift in a double after a night" {
   rule = Rule.min_gap("turnaround", nights, free_of: day_shifts, days: 1)
   expect faults(rule, "dnn.db.").is_empty()

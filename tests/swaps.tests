@@ -47,6 +47,20 @@ test "an old violation doesn't stop a swap, unless the swap adds to it" {
     == [`Ann breaks "two" on 2027-01-05 to 2027-01-09`]
 }
 
+test "a swap that adds to a run that's already too long names just the window that it worsens" {
+  rule = Rule.max_run("run", nights, 2)
+  expect objections(rule, "...nnnnn..", "........n.", ann_and_bo(8, 8))
+    == [`Ann breaks "run" on 2027-01-07 to 2027-01-09`]
+}
+
+test "a legal swap may split an old violation in two" {
+  rules = [Rule.max_run("run", nights, 2)]
+  var roster = roster_of([("Ann", "...nnnnnnn"), ("Bo", "")])
+  expect roster.check_swap(rules, ann_and_bo(6, 6)).is_clean()
+  roster.apply(ann_and_bo(6, 6))
+  expect roster.check(rules).violations.map(each => each.days) == [[days(3, 5)], [days(7, 9)]]
+}
+
 test "a trade can be legal where half of it isn't" {
   rule = Rule.max_days("two", work, 2, 5)
   expect objections(rule, "....d.....", ".....dd...", ann_and_bo(4, 4)).size == 1
