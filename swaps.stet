@@ -358,6 +358,14 @@ fn Roster.swap_violations(self, rules: [Rule], candidate: Candidate) -> List<Vio
 
   prove every lane in 0..2 {
     every at in 0..rules.size { @lists_worsened(violations, sides[lane], rules[at]) }
+  } by {
+    // Each window is in a breach, and each breach became a violation.
+    prove @has_found_worsened(found, sides, rules[at], at)
+    prove every last: Int {
+      if has_breach(found, lane, at, last) {
+        any each in violations { @blames(each, sides[lane], rules[at], last) }
+      }
+    }
   }
 
   proof if found.is_empty() { keeping_is_harmless(@crew, rules, candidate) }
@@ -380,7 +388,6 @@ fn Roster.swap_unchecked(self, rules: [Rule], candidate: Candidate) -> List<Unch
   var unchecked = List<Unchecked>()
   sides = candidate.sides()
   for half, side in sides {
-    invariant unchecked.is_empty() or candidate.is_unchecked(@crew, rules)
     invariant every earlier in sides[..half] {
       every limit in rules { @lists_risk(unchecked, earlier, limit) }
     }

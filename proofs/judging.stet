@@ -108,6 +108,5 @@ internal proof fn worse_windows_are_marked(
     }
   } by {
     worse_window_has_risk(rule, before, after, last)
-    prove handover.finds_at(crew, rule, last)
   }
 }
