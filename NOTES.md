@@ -1,14 +1,8 @@
 # Notes
 
 ## Open questions
-- **The spec names no rules or crew size.** The package offers kinds of limit, and the planner gives the numbers. It holds no law or agreement of its own.
-- **Is making a violation worse a "new violation"?** Taken as yes. A swap is refused if any day that it adds counts in a broken window, even one that was broken already.
-- **May a swap be suggested if its windows reach before the known history?** Taken as no, since it might break a rule unseen. Such swaps are returned apart, as unchecked.
-- **What if the known days alone break a window that reaches before the history?** It's reported as a violation, and marked unchecked as well.
-- **Which are the "exact days" when a swap adds to an old violation?** Taken as those of the windows that it worsens. For a sixth night in a row under a limit of two, `check_swap` names the last three, and `check` would then name all six. It could name all six too.
-- **Should a swap near the roster's end be unchecked?** Taken as no, since the spec only speaks of the history. So a night on the last day can be legal, though the next roster begins with a day shift.
-- **Is a day that was never written known?** Taken as yes, as rest, from the roster's first day or `known_from`. So a history that a caller forgets to load passes as clean. `add` could require `known_from`.
-- **Should violations that share days be merged?** Taken as no. Someone who goes over a long limit again and again has a violation each time, and each lists a whole window's days, so such a report grows as the days times the window.
+- **What if the date before which days are fixed is outside the roster?** Dates outside it are "ignored". Taken to mean the days outside it, and not the call: a date after its end fixes every day, and one before its start fixes none.
+- **What if a planner asks about a skill on a date outside the roster?** Refused, as `duty_on` is. Those dates weren't kept, so "no" could be wrong.
 
 ## What must always hold
 1. No broken rest rule goes unreported, and nobody is reported for a rule that they keep.
@@ -17,8 +11,19 @@
 4. A swap that's called legal gives nobody a new violation, and makes none worse, whatever they worked before their known history.
 5. A window that reaches before someone's known history is marked unchecked, and never passes as clean.
 6. A change that's refused leaves the roster as it was.
+7. A swap that's called legal never leaves a need short or shorter, adds a journey without a flight, or changes a fixed day, whatever anyone worked before their known history.
+8. No shortfall or journey without a flight goes unreported, and none is invented.
+9. A search misses no legal swap.
 
 ## Other rules
+- The package offers kinds of limit, and the planner gives the numbers. It holds no law, agreement or crew size of its own.
+- Making a violation worse counts as a new one. A swap is refused if any day that it adds counts in a broken window, even one that was broken already.
+- A swap that might break a rule before the known history isn't suggested as legal. It's returned apart, as unchecked.
+- If the known days alone break a window that reaches before the history, it's a violation, and is marked unchecked as well.
+- When a swap adds to an old violation, its exact days are those of the windows that it worsens. For a sixth night in a row under a limit of two, `check_swap` names the last three, and `check` would then name all six.
+- A swap isn't judged against the next roster, and isn't unchecked for being near this one's end.
+- A day that was never written is known, as rest, from the roster's first day or `known_from`.
+- Violations that share days aren't merged. Someone who goes over a long limit again and again has a violation each time, and each lists a whole window's days.
 - A night belongs to the day on which it starts, and all of its time counts on that day.
 - A day offshore with no shift is work, and not rest.
 - Broken windows that end on consecutive days are one violation.
@@ -35,3 +40,17 @@
 - Names are compared exactly. Two people can't share one, but two rules can.
 - A window can't be longer than the calendar, which is 3,652,425 days.
 - `max_time` is refused if a whole window of its longest duty would come to 2^63 microseconds or more.
+
+### Skills, flights and fixed days
+- A need counts the holders of its skill who have one of its duties. Below its minimum a day is short, or unchecked if the holders whose day is unknown could make it up.
+- A swap that lowers a day's count is refused if it leaves the day short, and unchecked if it leaves it unchecked.
+- Going offshore or coming back on a date with no flight is a violation. A swap is refused if it gives someone such a journey that they didn't have, in that direction on that date.
+- A first known day with no flight is unchecked, and so is a swap that changes whether the person is offshore on it.
+- A swap is refused if it changes someone's duty on their fixed day. `write`, `assign` and `apply` go ahead regardless.
+- `since` leaves out the shortfalls that end before it, and reports the others whole. It leaves out earlier journeys and unchecked days.
+- Skills, needs, flights and fixed days ignore dates outside the roster. Duties, swaps and `since` refuse them.
+- Someone can hold a skill, or have a fixed day, before their known history.
+- Skills' names are compared exactly. A need may name a skill that nobody holds, and two needs can share a name.
+- A need's unchecked days are listed as whole runs, whatever their counts.
+- Setting the flights replaces the earlier ones, and an empty list means that there are none.
+- Releasing someone's days doesn't free those before the date that fixes everyone's, and moving that date doesn't release anyone's own.
