@@ -20,10 +20,24 @@ pub Unchecked is Shown {
   }
 }
 
-// Both lists are in order of person, then rule, then date.
-pub data Report { violations: List<Violation>, unchecked: List<Unchecked> }
+// `violations` and `unchecked` are about the rest rules, in order of person, then rule, then date.
+// The other lists are in order of person, then date. Only a swap has `fixed_changes`.
+pub data Report {
+  violations: List<Violation>,
+  unchecked: List<Unchecked>,
+  fixed_changes: List<FixedChange> = [],
+}
 
-pub fn Report.is_clean(self) -> Bool { @violations.is_empty() and @unchecked.is_empty() }
+pub fn Report.is_clean(self) -> Bool {
+  @violations.is_empty() and @unchecked.is_empty() and @fixed_changes.is_empty()
+}
+
+// Returns a sentence for everything in the report: first what's wrong, and then what's unchecked.
+pub fn Report.lines(self) -> List<Text> {
+  lines_of(@violations) + lines_of(@fixed_changes) + lines_of(@unchecked)
+}
+
+fn lines_of<T: Shown>(items: [T]) -> List<Text> { items.map(item => "{item}") }
 
 // The day after the last on which a rule's windows are judged.
 spec fn Roster.end_for(self, limit: Rule) -> Int { @crew.days + limit.overhang() }

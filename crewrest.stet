@@ -2,20 +2,21 @@
 
 pub module
 
-part checking, swaps, suggesting
+part checking, swaps, suggesting, fixing
 
 import time { Date }
 import ./crew { Crew, Side, SwapDays }
 import ./duty
 import ./history { History, same_days_are_one_history }
 import ./judging {
-  Candidate, Handover, Judge, Scratch, first_unseen_risk, harmless_swap_keeps, is_risk, is_risk_on,
+  Candidate, Handover, Scratch, first_unseen_risk, harmless_swap_keeps, is_risk, is_risk_on,
   is_unseen_risk, keeping_is_harmless, keeps, kept_unless_found, scan_handovers,
   worse_windows_are_marked,
 }
 import ./marks { Marks, has_mark, lanes }
 import ./names { Names }
 import ./pattern { Pattern, is_symbol }
+import ./platform { Platform, PlatformJudge }
 import ./rule {
   Breach, Scan, breaks_are_known, has_breach, is_marked_run, judged_windows_are_enough,
   no_change_is_safe, safe_change_harms_nobody,
@@ -72,8 +73,13 @@ pub Problem is Shown {
 }
 
 // A crew's duties over a span of days, both those already worked and those planned.
-pub type Roster { pub readonly span: Span, crew: Crew, people: Names, months: Months }
-  where crew.days == span.size()
+pub type Roster {
+  pub readonly span: Span,
+  crew: Crew,
+  people: Names,
+  months: Months,
+  platform: Platform,
+} where crew.days == span.size()
   claim @people.texts.size == @crew.size and @months.span == @span
 
 // Someone's position in the crew, or -1.
@@ -97,7 +103,13 @@ pub fn Roster.new(days: Span) -> Roster {
   claim terminates
   claim result.span == days and result.people.texts.is_empty()
 
-  Roster { span: days, crew: Crew.new(days.size()), people: Names.new(), months: Months.of(days) }
+  Roster {
+    span: days,
+    crew: Crew.new(days.size()),
+    people: Names.new(),
+    months: Months.of(days),
+    platform: Platform {},
+  }
 }
 
 // Adds someone who rests until they're given duties. If you don't know what they did at the start
@@ -264,6 +276,13 @@ inline fn Roster.stretch_of(self, days: Span) -> Stretch fails Problem {
   last = @months.day(days.last) else fail :outside_roster(days)
   if from < 0 or last >= @crew.days { fail :outside_roster(days) }
   Stretch { from, to: last + 1 }
+}
+
+// Returns those of the days that the roster covers, which may be none.
+fn Roster.part_in_roster(self, days: Span) -> Stretch {
+  origin = @span.first.day_number()
+  all = Stretch { from: days.first.day_number() - origin, to: days.last.day_number() - origin + 1 }
+  all.overlap(Stretch { from: 0, to: @crew.days })
 }
 
 inline fn Roster.known_stretch(self, at: Size, days: Span) -> Stretch fails Problem {

@@ -60,7 +60,7 @@ internal spec fn Candidate.is_unchecked(self, crew: Crew, rules: [Rule]) -> Bool
   }
 }
 
-// What a swap's verdict should be.
+// What a swap's verdict should be, by the rest rules alone.
 internal spec fn Candidate.verdict(self, crew: Crew, rules: [Rule]) -> Verdict {
   if @is_harmful(crew, rules) {
     :breaks_a_rule

@@ -66,9 +66,9 @@ pub fn Roster.find_swaps(self, rules: [Rule], name: Str, days: Span) -> Suggesti
     _ = add_swaps(@crew, person, first, group, edit candidates)
   }
 
-  judge = Judge.new(@crew, rules, first, candidates.size)
+  judge = PlatformJudge.new(@platform, @crew, rules, first, candidates.size)
   offers.add(candidates, judge.verdicts(candidates, :both_spans, edit scratch))
-  prove offers.are_right(@crew, rules, person, first, none)
+  prove offers.are_right(@platform, @crew, rules, person, first, none)
   offers.suggestions(offer => Swap { person: name, partner: @people.texts[offer.partner], days })
 }
 
@@ -92,7 +92,8 @@ pub fn Roster.find_trades(self, rules: [Rule], name: Str, days: Span, within: Sp
     @span_of(Stretch { from: period.from + at, to: period.from + at + first.size() })
   })
 
-  judge = Judge.new(@crew, rules, first.hull(period), @crew.size * spans.size / 8)
+  judge =
+    PlatformJudge.new(@platform, @crew, rules, first.hull(period), @crew.size * spans.size / 8)
   var search = TradeSearch.new(@crew, person, first, period)
   var candidates = List<Candidate>(), scratch = Scratch.new(), offers = Offers {}
   for group in 0..@crew.group_count() {
@@ -101,9 +102,9 @@ pub fn Roster.find_trades(self, rules: [Rule], name: Str, days: Span, within: Sp
       and search.first == first
       and search.period == period
     invariant every each in candidates { search.is_hopeful(each, rules) }
-    invariant offers.are_right(@crew, rules, person, first, period)
+    invariant offers.are_right(@platform, @crew, rules, person, first, period)
 
-    offers.refused += search.add_trades(group, judge, edit scratch, edit candidates)
+    offers.refused += search.add_trades(group, judge.rest, edit scratch, edit candidates)
     if candidates.size < batch_size and group + 1 < @crew.group_count() { continue }
     offers.add(candidates, judge.verdicts(candidates, :second_span, edit scratch))
     candidates.clear()
@@ -128,6 +129,7 @@ spec fn Offer.is_for(self, each: Candidate) -> Bool {
 spec fn Offer.is_right(
   self,
   verdict: Verdict,
+  platform: Platform,
   crew: Crew,
   rules: [Rule],
   person: Int,
@@ -136,7 +138,7 @@ spec fn Offer.is_right(
 ) -> Bool {
   any each: Candidate {
     @is_for(each)
-      and each.verdict(crew, rules) == verdict
+      and platform.verdict(crew, rules, each) == verdict
       and if period is some(days) {
         is_trade_of(each, crew, person, first, days)
       } else {
@@ -147,15 +149,18 @@ spec fn Offer.is_right(
 
 spec fn Offers.are_right(
   self,
+  platform: Platform,
   crew: Crew,
   rules: [Rule],
   person: Int,
   first: Stretch,
   period: Stretch?,
 ) -> Bool {
-  (every offer in @legal { offer.is_right(:legal, crew, rules, person, first, period) })
+  (every offer in @legal {
+    offer.is_right(:legal, platform, crew, rules, person, first, period)
+  })
     and every offer in @unchecked {
-      offer.is_right(:unchecked, crew, rules, person, first, period)
+      offer.is_right(:unchecked, platform, crew, rules, person, first, period)
     }
 }
 

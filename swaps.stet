@@ -45,7 +45,7 @@ spec fn Roster.candidate_for(self, swap: Swap) -> Candidate {
 
 // What a swap's verdict should be.
 spec fn Roster.verdict(self, rules: [Rule], swap: Swap) -> Verdict {
-  @candidate_for(swap).verdict(@crew, rules)
+  @platform.verdict(@crew, rules, @candidate_for(swap))
 }
 
 // The history that someone would have after the swap.
@@ -190,9 +190,11 @@ pub fn Roster.check_swap(self, rules: [Rule], swap: Swap) -> Report fails Proble
   }
 
   candidate = @candidate(swap)
+  [ours, theirs] = candidate.sides()
   Report {
     violations: @swap_violations(rules, candidate),
     unchecked: @swap_unchecked(rules, candidate),
+    fixed_changes: @fixed_changes(ours) + @fixed_changes(theirs),
   }
 }
 
@@ -431,5 +433,6 @@ pub fn Roster.judge_swaps(self, rules: [Rule], swaps: [Swap]) -> List<Verdict> f
   }
 
   var scratch = Scratch.new()
-  Judge.new(@crew, rules, changed, candidates.size).verdicts(candidates, :both_spans, edit scratch)
+  judge = PlatformJudge.new(@platform, @crew, rules, changed, candidates.size)
+  judge.verdicts(candidates, :both_spans, edit scratch)
 }

@@ -1,0 +1,46 @@
+// Sets of a roster's days, as bit rows. A row grows when days are set, so an unused one is free.
+import ./crew { mask_of }
+import ./span { Stretch }
+import ./word { all_or_none, blend, word_days }
+
+// No day after the last word is in the set.
+internal type DaySet { words: List<u64> }
+
+internal fn DaySet.new() -> DaySet { DaySet { words: [] } }
+
+internal spec fn DaySet.has(self, day: Int) -> Bool {
+  day >= 0 and @words.get(day / word_days) is some(word) and has_bit(word, day % word_days)
+}
+
+internal fn DaySet.is_unused(self) -> Bool { @words.is_empty() }
+
+internal inline fn DaySet.word(self, at: Size) -> u64 { @words.get(at) else 0 }
+
+// Puts the days in the set, or takes them out.
+internal fn DaySet.set(edit self, days: Stretch, is_member: Bool) {
+  if days.is_empty() { return }
+  @words.grow_to(days.to.ceil_div(word_days), 0)
+  for at in days.from / word_days..days.to.ceil_div(word_days) {
+    @words[at] = blend(mask_of(days, at), all_or_none(is_member), @words[at])
+  }
+}
+
+// A set of days for each person. It's empty for anyone after the last row.
+internal type CrewDays { rows: List<DaySet> }
+
+internal fn CrewDays.new() -> CrewDays { CrewDays { rows: [] } }
+
+internal spec fn CrewDays.has(self, person: Int, day: Int) -> Bool {
+  @rows.get(person) is some(row) and row.has(day)
+}
+
+internal fn CrewDays.is_unused(self) -> Bool { @rows.is_empty() }
+
+internal inline fn CrewDays.word(self, person: Size, at: Size) -> u64 {
+  if @rows.get(person) is some(row) { row.word(at) } else { 0 }
+}
+
+internal fn CrewDays.set(edit self, person: Size, days: Stretch, is_member: Bool) {
+  @rows.grow_to(person + 1, DaySet.new())
+  @rows[person].set(days, is_member)
+}

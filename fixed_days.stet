@@ -1,0 +1,36 @@
+// The days that no swap may change.
+import ./crew { Crew, Side }
+import ./day_set { CrewDays }
+import ./span { Day, Stretch, push_runs }
+import ./word { bits_below, word_days }
+
+// The two are kept apart, so that moving the date leaves each person's own days as they were.
+internal data FixedDays { all_before: Day = 0, own: CrewDays = CrewDays.new() }
+
+internal spec fn FixedDays.has(self, person: Int, day: Int) -> Bool {
+  day < @all_before or @own.has(person, day)
+}
+
+// Whether the day is fixed for the taker, and the swap changes their duty on it.
+internal spec fn FixedDays.is_changed(self, crew: Crew, side: Side, day: Int) -> Bool {
+  @has(side.taker, day) and crew.history_after(side).duty(day) != crew.history(side.taker).duty(day)
+}
+
+internal fn FixedDays.is_unused(self) -> Bool { @all_before <= 0 and @own.is_unused() }
+
+// Returns the taker's fixed days that the swap changes, in one word of the roster.
+internal inline fn FixedDays.changed_in(self, crew: Crew, side: Side, at: Size) -> u64 {
+  fixed = bits_below(@all_before - at * word_days) | @own.word(side.taker, at)
+  differing = crew.word(side.taker, at).differences(crew.word(side.giver, at))
+  fixed & differing & side.swapped.mask_from(at * word_days)
+}
+
+internal fn FixedDays.changed_runs(self, crew: Crew, side: Side) -> List<Stretch> {
+  days = side.swapped.hull()
+  var runs = List<Stretch>()
+  for at in days.from / word_days..days.to.ceil_div(word_days) {
+    push_runs(edit runs, @changed_in(crew, side, at), at * word_days)
+  }
+
+  runs
+}

@@ -1,0 +1,60 @@
+import time { Date }
+import ./march { expect_swap, march, march_roster, span, swap_of }
+
+test "a swap may not change a fixed day, but can be made anyway" {
+  var roster = march_roster([("Ann", "dd.d"), ("Bo", "....")])
+  roster.fix("Bo", span(2, 3))
+  roster.fix_before(march(2))
+  expect roster.check([]).is_clean()
+  expect_swap(roster, swap_of("Ann", "Bo", 3, 4), :legal, [])
+  expect_swap(roster, swap_of("Ann", "Bo", 1, 2), :breaks_a_rule, [
+    "Ann's duty is fixed on 2027-03-01",
+    "Bo's duty is fixed on 2027-03-01 to 2027-03-02",
+  ])
+
+  roster.release("Bo", span(1, 2))
+  expect_swap(roster, swap_of("Ann", "Bo", 2, 2), :legal, [])
+  expect_swap(roster, swap_of("Ann", "Bo", 1, 1), :breaks_a_rule, [
+    "Ann's duty is fixed on 2027-03-01",
+    "Bo's duty is fixed on 2027-03-01",
+  ])
+
+  roster.apply(swap_of("Ann", "Bo", 1, 1))
+  expect ["Ann", "Bo"].map(name => roster.pattern(name, roster.span)) == [".d.d", "d..."]
+}
+
+test "fixed days can still be written" {
+  var roster = march_roster([("Ann", "....")])
+  roster.fix("Ann", span(3, 4))
+  roster.fix_before(march(3))
+  roster.write("Ann", march(1), "dddd")
+  roster.assign("Ann", span(2, 3), :night)
+  expect roster.pattern("Ann", roster.span) == "dnnd"
+}
+
+test "everyone's date moves either way, covers newcomers, and leaves people's own days fixed" {
+  var roster = march_roster([("Ann", "dddd")])
+  roster.fix("Ann", span(3, 3))
+  roster.fix_before(Date { year: 9999, month: 12, day: 31 })
+  roster.add("Bo")
+  all = swap_of("Bo", "Ann", 1, 4)
+  expect_swap(roster, all, :breaks_a_rule, [
+    "Bo's duty is fixed on 2027-03-01 to 2027-03-04",
+    "Ann's duty is fixed on 2027-03-01 to 2027-03-04",
+  ])
+
+  roster.fix_before(each(march(1), Date { year: 0, month: 1, day: 1 }))
+  expect_swap(roster, all, :breaks_a_rule, ["Ann's duty is fixed on 2027-03-03"])
+}
+
+test "fixing ignores dates outside the roster, and refuses an unknown person" {
+  var roster = march_roster([("Ann", "dddd"), ("Bo", "....")])
+  roster.fix("Ann", span(4, 31))
+  roster.fix("Bo", span(5, 31))
+  roster.release("Ann", span(9, 9))
+  expect roster.fix("Zed", span(1, 4)) fails :unknown_person("Zed")
+  expect roster.release("Zed", span(9, 9)) fails :unknown_person("Zed")
+  expect_swap(roster, swap_of("Ann", "Bo", 1, 4), :breaks_a_rule, [
+    "Ann's duty is fixed on 2027-03-04",
+  ])
+}
