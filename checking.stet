@@ -25,16 +25,26 @@ pub Unchecked is Shown {
 pub data Report {
   violations: List<Violation>,
   unchecked: List<Unchecked>,
+  journeys: List<Journey> = [],
+  unchecked_journeys: List<UncheckedJourney> = [],
   fixed_changes: List<FixedChange> = [],
 }
 
 pub fn Report.is_clean(self) -> Bool {
-  @violations.is_empty() and @unchecked.is_empty() and @fixed_changes.is_empty()
+  @violations.is_empty()
+    and @unchecked.is_empty()
+    and @journeys.is_empty()
+    and @unchecked_journeys.is_empty()
+    and @fixed_changes.is_empty()
 }
 
 // Returns a sentence for everything in the report: first what's wrong, and then what's unchecked.
 pub fn Report.lines(self) -> List<Text> {
-  lines_of(@violations) + lines_of(@fixed_changes) + lines_of(@unchecked)
+  lines_of(@violations)
+    + lines_of(@journeys)
+    + lines_of(@fixed_changes)
+    + lines_of(@unchecked)
+    + lines_of(@unchecked_journeys)
 }
 
 fn lines_of<T: Shown>(items: [T]) -> List<Text> { items.map(item => "{item}") }
@@ -177,7 +187,12 @@ pub fn Roster.check(self, rules: [Rule], since: Date? = none) -> Report fails Pr
     @add_violations(group, rules, found, proof_only(first), edit violations)
   }
 
-  Report { violations, unchecked: @unchecked(rules, wanted) }
+  Report {
+    violations,
+    unchecked: @unchecked(rules, wanted),
+    journeys: @journeys(wanted.from),
+    unchecked_journeys: @unchecked_journeys(wanted.from),
+  }
 }
 
 spec fn Roster.is_found(self, breach: Breach, group: Int, rules: [Rule], since: Int) -> Bool {

@@ -2,11 +2,12 @@
 
 pub module
 
-part checking, swaps, suggesting, fixing
+part checking, swaps, suggesting, fixing, flying
 
 import time { Date }
-import ./crew { Crew, Side, SwapDays }
+import ./crew { Crew, Side, SwapDays, mask_of }
 import ./duty
+import ./flights { Flights, Journeys, travel_days }
 import ./history { History, same_days_are_one_history }
 import ./judging {
   Candidate, Handover, Scratch, first_unseen_risk, harmless_swap_keeps, is_risk, is_risk_on,
@@ -25,6 +26,7 @@ import ./searching { TradeSearch, add_swaps, has_partner, is_swap_of, is_trade_o
 import ./span { Day, Months, Stretch, are_runs, covers, no_days }
 import ./word { Word, word_days }
 
+pub type Direction = flights.Direction
 pub type Duty = duty.Duty
 pub type DutySet = duty.DutySet
 pub type InvalidRule = rule.InvalidRule

@@ -16,6 +16,10 @@ internal fn DaySet.is_unused(self) -> Bool { @words.is_empty() }
 
 internal inline fn DaySet.word(self, at: Size) -> u64 { @words.get(at) else 0 }
 
+internal fn DaySet.contains(self, day: Size) -> Bool {
+  (@word(day / word_days) >> (day % word_days)) & 1 == 1
+}
+
 // Puts the days in the set, or takes them out.
 internal fn DaySet.set(edit self, days: Stretch, is_member: Bool) {
   if days.is_empty() { return }

@@ -1,29 +1,48 @@
 // What the platform asks of a swap besides the rest rules, and the judge that applies both.
-import ./crew { Crew }
+import ./crew { Crew, Side }
 import ./fixed_days { FixedDays }
+import ./flights { Flights, travel_days }
 import ./judging { Candidate, Judge, Scratch, Untested, Verdict }
 import ./rule { Rule }
 import ./span { Stretch }
 import ./word { word_days }
 
-internal data Platform { fixed: FixedDays = FixedDays {} }
+internal data Platform { flights: Flights = Flights.every_day(), fixed: FixedDays = FixedDays {} }
 
 // Whether the day gives a reason to refuse the swap.
 internal spec fn Platform.refuses(self, crew: Crew, swap: Candidate, day: Int) -> Bool {
   [ours, theirs] = swap.sides()
-  @fixed.is_changed(crew, ours, day) or @fixed.is_changed(crew, theirs, day)
+  @refuses_side(crew, ours, day) or @refuses_side(crew, theirs, day)
+}
+
+internal spec fn Platform.refuses_side(self, crew: Crew, side: Side, day: Int) -> Bool {
+  @flights.newly_unflown(crew, side, day) is not none or @fixed.is_changed(crew, side, day)
+}
+
+// Whether it gives a reason to call the swap unchecked.
+internal spec fn Platform.doubts(self, crew: Crew, swap: Candidate, day: Int) -> Bool {
+  [ours, theirs] = swap.sides()
+  @flights.is_risked(crew, ours, day) or @flights.is_risked(crew, theirs, day)
 }
 
 // What a swap's verdict should be, with everything taken into account.
 internal spec fn Platform.verdict(self, crew: Crew, rules: [Rule], swap: Candidate) -> Verdict {
-  if any day in 0..crew.days { @refuses(crew, swap, day) } {
+  by_rules = swap.verdict(crew, rules)
+  if by_rules is :breaks_a_rule or any day in 0..crew.days { @refuses(crew, swap, day) } {
     :breaks_a_rule
+  } else if any day in 0..crew.days { @doubts(crew, swap, day) } {
+    :unchecked
   } else {
-    swap.verdict(crew, rules)
+    by_rules
   }
 }
 
-fn Platform.is_unused(self) -> Bool { @fixed.is_unused() }
+fn Platform.is_unused(self) -> Bool { @flights.is_unused() and @fixed.is_unused() }
+
+// Returns the days in one word of the roster on which the taker can't do as the swap asks.
+inline fn Platform.refused_in(self, crew: Crew, side: Side, at: Size) -> u64 {
+  @flights.newly_unflown_in(crew, side, at).days() | @fixed.changed_in(crew, side, at)
+}
 
 internal type PlatformJudge {
   internal readonly platform: read Platform,
@@ -63,12 +82,15 @@ internal fn PlatformJudge.verdicts(
 fn PlatformJudge.verdict(self, swap: Candidate) -> Verdict {
   crew = @rest.crew
   [ours, theirs] = swap.sides()
-  days = swap.days.hull()
+  days = travel_days(crew, ours)
+  var verdict = Verdict.legal
   for at in days.from / word_days..days.to.ceil_div(word_days) {
-    refused =
-      @platform.fixed.changed_in(crew, ours, at) | @platform.fixed.changed_in(crew, theirs, at)
+    refused = @platform.refused_in(crew, ours, at) | @platform.refused_in(crew, theirs, at)
+    doubted =
+      @platform.flights.risked_in(crew, ours, at) | @platform.flights.risked_in(crew, theirs, at)
     if refused != 0 { return :breaks_a_rule }
+    if doubted != 0 { verdict = :unchecked }
   }
 
-  :legal
+  verdict
 }

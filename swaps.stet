@@ -194,6 +194,8 @@ pub fn Roster.check_swap(self, rules: [Rule], swap: Swap) -> Report fails Proble
   Report {
     violations: @swap_violations(rules, candidate),
     unchecked: @swap_unchecked(rules, candidate),
+    journeys: @new_journeys(ours) + @new_journeys(theirs),
+    unchecked_journeys: @risked_journeys(ours) + @risked_journeys(theirs),
     fixed_changes: @fixed_changes(ours) + @fixed_changes(theirs),
   }
 }
