@@ -2,7 +2,7 @@
 
 pub module
 
-part checking, swaps, suggesting, fixing, flying
+part checking, swaps, suggesting, covering, flying, fixing
 
 import time { Date }
 import ./crew { Crew, Side, SwapDays, mask_of }

@@ -44,6 +44,10 @@ internal inline fn CrewDays.word(self, person: Size, at: Size) -> u64 {
   if @rows.get(person) is some(row) { row.word(at) } else { 0 }
 }
 
+internal fn CrewDays.contains(self, person: Size, day: Size) -> Bool {
+  @rows.get(person) is some(row) and row.contains(day)
+}
+
 internal fn CrewDays.set(edit self, person: Size, days: Stretch, is_member: Bool) {
   @rows.grow_to(person + 1, DaySet.new())
   @rows[person].set(days, is_member)

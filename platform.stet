@@ -4,10 +4,15 @@ import ./fixed_days { FixedDays }
 import ./flights { Flights, travel_days }
 import ./judging { Candidate, Judge, Scratch, Untested, Verdict }
 import ./rule { Rule }
+import ./skills { Skills }
 import ./span { Stretch }
 import ./word { word_days }
 
-internal data Platform { flights: Flights = Flights.every_day(), fixed: FixedDays = FixedDays {} }
+internal data Platform {
+  skills: Skills = Skills.new(),
+  flights: Flights = Flights.every_day(),
+  fixed: FixedDays = FixedDays {},
+}
 
 // Whether the day gives a reason to refuse the swap.
 internal spec fn Platform.refuses(self, crew: Crew, swap: Candidate, day: Int) -> Bool {

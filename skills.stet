@@ -1,0 +1,16 @@
+// Who holds each skill on each day.
+import ./day_set { CrewDays }
+import ./span { Stretch }
+
+// A skill that isn't in the map has never been given to anyone.
+internal type Skills { by_name: Map<Text, CrewDays> }
+
+const nobody: CrewDays = CrewDays.new()
+
+internal fn Skills.new() -> Skills { Skills { by_name: Map() } }
+
+internal fn Skills.holders(self, skill: Str) -> read CrewDays { @by_name.get(skill) else nobody }
+
+internal fn Skills.set(edit self, person: Size, skill: Str, days: Stretch, is_held: Bool) {
+  @by_name.get_or_insert(skill, CrewDays.new()).set(person, days, is_held)
+}
