@@ -21,10 +21,12 @@ pub Unchecked is Shown {
 }
 
 // `violations` and `unchecked` are about the rest rules, in order of person, then rule, then date.
-// The other lists are in order of person, then date. Only a swap has `fixed_changes`.
+// The other lists are in order of need or person, then date. Only a swap has `fixed_changes`.
 pub data Report {
   violations: List<Violation>,
   unchecked: List<Unchecked>,
+  shortfalls: List<Shortfall> = [],
+  unchecked_needs: List<UncheckedNeed> = [],
   journeys: List<Journey> = [],
   unchecked_journeys: List<UncheckedJourney> = [],
   fixed_changes: List<FixedChange> = [],
@@ -33,6 +35,8 @@ pub data Report {
 pub fn Report.is_clean(self) -> Bool {
   @violations.is_empty()
     and @unchecked.is_empty()
+    and @shortfalls.is_empty()
+    and @unchecked_needs.is_empty()
     and @journeys.is_empty()
     and @unchecked_journeys.is_empty()
     and @fixed_changes.is_empty()
@@ -41,9 +45,11 @@ pub fn Report.is_clean(self) -> Bool {
 // Returns a sentence for everything in the report: first what's wrong, and then what's unchecked.
 pub fn Report.lines(self) -> List<Text> {
   lines_of(@violations)
+    + lines_of(@shortfalls)
     + lines_of(@journeys)
     + lines_of(@fixed_changes)
     + lines_of(@unchecked)
+    + lines_of(@unchecked_needs)
     + lines_of(@unchecked_journeys)
 }
 
@@ -187,9 +193,12 @@ pub fn Roster.check(self, rules: [Rule], since: Date? = none) -> Report fails Pr
     @add_violations(group, rules, found, proof_only(first), edit violations)
   }
 
+  staffing = @check_needs(wanted.from)
   Report {
     violations,
     unchecked: @unchecked(rules, wanted),
+    shortfalls: staffing.shortfalls,
+    unchecked_needs: staffing.unchecked,
     journeys: @journeys(wanted.from),
     unchecked_journeys: @unchecked_journeys(wanted.from),
   }

@@ -1,5 +1,28 @@
-// Gives people skills.
+// Gives people skills, says how many with each are needed, and reports the days that have too few.
 part of crewrest
+
+// A whole run of days on which a need is short, and has the same count of people.
+pub data Shortfall { need: Text, days: Span, count: Int }
+
+pub Shortfall is Shown {
+  fn text(self) -> Text { "\"{@need}\" is short on {@days}, with {@count}" }
+}
+
+// A need is met on these days only if people whose duties are unknown made up its minimum.
+pub data UncheckedNeed { need: Text, days: Span }
+
+pub UncheckedNeed is Shown {
+  fn text(self) -> Text { "\"{@need}\" is unchecked on {@days}" }
+}
+
+// This isn't a case of Problem, since that would break every program that matches all of those.
+pub data InvalidNeed { need: Text, minimum: Int }
+
+pub InvalidNeed is Shown {
+  fn text(self) -> Text {
+    "the need \"{@need}\" is invalid: its minimum of {@minimum} is below 1"
+  }
+}
 
 // Gives someone a skill on those days. Dates outside the roster are ignored.
 pub fn Roster.give_skill(edit self, name: Str, skill: Str, days: Span) fails Problem {
@@ -14,4 +37,49 @@ pub fn Roster.withdraw_skill(edit self, name: Str, skill: Str, days: Span) fails
 // Whether someone holds a skill on one of the roster's days. Any other date is refused.
 pub fn Roster.has_skill(self, name: Str, skill: Str, date: Date) -> Bool fails Problem {
   @platform.skills.holders(skill).contains(@position_of(name), @day_of(date))
+}
+
+// Asks for at least `minimum` holders of a skill to have one of the duties, on each of the days or
+// else throughout. Dates outside the roster are ignored.
+pub fn Roster.add_need(
+  edit self,
+  name: Str,
+  skill: Str,
+  duties: DutySet,
+  minimum: Int,
+  days: Span? = none,
+) fails InvalidNeed {
+  if minimum < 1 { fail InvalidNeed { need: name, minimum } }
+  @platform.needs.push(Need {
+    name,
+    skill,
+    duties: Selector.of(duties),
+    minimum,
+    days: @part_in_roster(days else @span),
+  })
+}
+
+// The part of a report that's about needs.
+data NeedReport { shortfalls: List<Shortfall> = [], unchecked: List<UncheckedNeed> = [] }
+
+fn Roster.check_needs(self, since: Int) -> NeedReport {
+  var report = NeedReport {}
+  for need in @platform.needs {
+    @add_gaps(need, need.gaps(@crew, @platform.skills.holders(need.skill)), since, edit report)
+  }
+
+  report
+}
+
+// A shortfall that goes on to `since` is added whole, while unchecked days are cut off there.
+fn Roster.add_gaps(self, need: Need, gaps: [Gap], since: Int, edit report: NeedReport) {
+  for gap in gaps {
+    if gap.days.to <= since { continue }
+    if gap.cover is :short(count) {
+      report.shortfalls.push(Shortfall { need: need.name, days: @span_of(gap.days), count })
+    } else {
+      days = @span_of(Stretch { ..gap.days, from: max(gap.days.from, since) })
+      report.unchecked.push(UncheckedNeed { need: need.name, days })
+    }
+  }
 }

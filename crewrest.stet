@@ -16,6 +16,7 @@ import ./judging {
 }
 import ./marks { Marks, has_mark, lanes }
 import ./names { Names }
+import ./needs { Gap, Need }
 import ./pattern { Pattern, is_symbol }
 import ./platform { Platform, PlatformJudge }
 import ./rule {
@@ -24,7 +25,7 @@ import ./rule {
 }
 import ./searching { TradeSearch, add_swaps, has_partner, is_swap_of, is_trade_of, is_useful }
 import ./span { Day, Months, Stretch, are_runs, covers, no_days }
-import ./word { Word, word_days }
+import ./word { Selector, Word, word_days }
 
 pub type Direction = flights.Direction
 pub type Duty = duty.Duty

@@ -3,6 +3,7 @@ import ./crew { Crew, Side }
 import ./fixed_days { FixedDays }
 import ./flights { Flights, travel_days }
 import ./judging { Candidate, Judge, Scratch, Untested, Verdict }
+import ./needs { Need }
 import ./rule { Rule }
 import ./skills { Skills }
 import ./span { Stretch }
@@ -10,6 +11,7 @@ import ./word { word_days }
 
 internal data Platform {
   skills: Skills = Skills.new(),
+  needs: List<Need> = [],
   flights: Flights = Flights.every_day(),
   fixed: FixedDays = FixedDays {},
 }
