@@ -71,6 +71,16 @@ fn Roster.check_needs(self, since: Int) -> NeedReport {
   report
 }
 
+fn Roster.swap_needs(self, swap: Candidate) -> NeedReport {
+  var report = NeedReport {}
+  for need in @platform.needs {
+    gaps = need.gaps_after(@crew, @platform.skills.holders(need.skill), swap)
+    @add_gaps(need, gaps, 0, edit report)
+  }
+
+  report
+}
+
 // A shortfall that goes on to `since` is added whole, while unchecked days are cut off there.
 fn Roster.add_gaps(self, need: Need, gaps: [Gap], since: Int, edit report: NeedReport) {
   for gap in gaps {

@@ -1,6 +1,7 @@
 // Counts the people who meet a need, and finds the days that have too few.
-import ./crew { Crew, mask_of }
+import ./crew { Crew, giver_to, mask_of }
 import ./day_set { CrewDays }
+import ./judging { Candidate }
 import ./span { Stretch }
 import ./word { Selector, bits_below, word_days }
 
@@ -44,6 +45,37 @@ internal spec fn Need.cover(self, crew: Crew, holders: CrewDays, day: Int) -> Co
   @cover_with(@count(crew, holders, crew.size, day), crew, holders, day)
 }
 
+// The same count once a swap is made. Duties change hands, and skills don't.
+internal spec fn Need.count_after(
+  self,
+  crew: Crew,
+  holders: CrewDays,
+  swap: Candidate,
+  people: Int,
+  day: Int,
+) -> Int {
+  claim 0 <= result <= max(people, 0)
+
+  if people <= 0 { return 0 }
+  taker = people - 1
+  giver = if swap.days.has(day) { giver_to(taker, swap.person, swap.partner) } else { taker }
+  @count_after(crew, holders, swap, people - 1, day)
+    + Int(holders.has(taker, day) and crew.is_on(giver, day, @duties.set))
+}
+
+// How a swap leaves the need on a day whose count it lowers. Any other day is taken to have enough.
+internal spec fn Need.cover_after(
+  self,
+  crew: Crew,
+  holders: CrewDays,
+  swap: Candidate,
+  day: Int,
+) -> Cover {
+  left = @count_after(crew, holders, swap, crew.size, day)
+  if not @days.has(day) or left >= @count(crew, holders, crew.size, day) { return :enough }
+  @cover_with(left, crew, holders, day)
+}
+
 // A number for each day of a word.
 type DayCounts = [Int; word_days]
 
@@ -79,17 +111,48 @@ internal fn Need.gaps(self, crew: Crew, holders: CrewDays) -> List<Gap> {
   first = @days.from / word_days
   var covers = List<Cover>()
   for at in first..@days.to.ceil_div(word_days) {
-    covers.append(@covers_in(crew, holders, at, mask_of(@days, at)))
+    covers.append(@covers_in(crew, holders, at, mask_of(@days, at), lost: 0))
   }
 
   gaps_in(covers, first * word_days)
 }
 
-// Returns how each day of a word stands. Any that isn't `judged` has enough.
-fn Need.covers_in(self, crew: Crew, holders: CrewDays, at: Size, judged: u64) -> List<Cover> {
-  tally = @tally(crew, holders, at)
+// Returns the gaps that a swap leaves on the days whose count it lowers, in order.
+internal fn Need.gaps_after(self, crew: Crew, holders: CrewDays, swap: Candidate) -> List<Gap> {
+  days = swap.days.hull()
+  first = days.from / word_days
+  var covers = List<Cover>()
+  for at in first..days.to.ceil_div(word_days) {
+    covers.append(@covers_in(crew, holders, at, @lowered_in(crew, holders, swap, at), lost: 1))
+  }
+
+  gaps_in(covers, first * word_days)
+}
+
+// Returns the need's days in one word whose count a swap lowers. That's by one, and only where a
+// holder gives one of the duties to someone without the skill, and gets none of them back.
+inline fn Need.lowered_in(self, crew: Crew, holders: CrewDays, swap: Candidate, at: Size) -> u64 {
+  (we_hold, they_hold) = (holders.word(swap.person, at), holders.word(swap.partner, at))
+  ours = crew.word(swap.person, at).select(@duties)
+  theirs = crew.word(swap.partner, at).select(@duties)
+  lost = (we_hold & ours & ~they_hold & ~theirs) | (they_hold & theirs & ~we_hold & ~ours)
+  lost & swap.days.mask_from(at * word_days) & mask_of(@days, at)
+}
+
+// Returns how each day of a word would stand with `lost` fewer people. Any day that isn't `judged`
+// is taken to have enough.
+fn Need.covers_in(
+  self,
+  crew: Crew,
+  holders: CrewDays,
+  at: Size,
+  judged: u64,
+  lost: Int,
+) -> List<Cover> {
+  if judged == 0 { return List.filled(word_days, Cover.enough) }
+  Tally { counted, unknown } = @tally(crew, holders, at)
   List.filled_by(word_days, bit => {
-    if (judged >> bit) & 1 == 1 { @judge(tally.counted[bit], tally.unknown[bit]) } else { :enough }
+    if (judged >> bit) & 1 == 1 { @judge(counted[bit] - lost, unknown[bit]) } else { :enough }
   })
 }
 
@@ -106,4 +169,38 @@ fn gaps_in(covers: [Cover], start: Int) -> List<Gap> {
   }
 
   gaps
+}
+
+// The days of a word that would be short, or unchecked, with one person fewer.
+internal data Margin { short: u64, unchecked: u64 }
+
+// A need's margins in the words from `first` on. The crew is counted once, and a swap is then
+// judged by reading just its two people.
+internal type Margins { need: read Need, holders: read CrewDays, first: Size, words: List<Margin> }
+
+internal fn Margins.of(need: Need, crew: Crew, holders: CrewDays, days: Stretch) -> Margins {
+  first = days.from / word_days
+  var words = List<Margin>()
+  for at in first..days.to.ceil_div(word_days) {
+    words.push(Margin.of(need.covers_in(crew, holders, at, mask_of(need.days, at), lost: 1)))
+  }
+
+  Margins { need, holders, first, words }
+}
+
+fn Margin.of(covers: [Cover]) -> Margin {
+  var short: u64 = 0, unchecked: u64 = 0
+  for bit in 0..word_days {
+    if covers[bit] is :short(_) { short |= u64(1) << bit }
+    if covers[bit] is :unchecked { unchecked |= u64(1) << bit }
+  }
+
+  Margin { short, unchecked }
+}
+
+// Returns the days in one word that a swap lowers, and leaves short or unchecked.
+internal inline fn Margins.crossed_in(self, crew: Crew, swap: Candidate, at: Size) -> Margin {
+  margin = @words[at - @first]
+  lowered = @need.lowered_in(crew, @holders, swap, at)
+  Margin { short: margin.short & lowered, unchecked: margin.unchecked & lowered }
 }

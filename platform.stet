@@ -3,7 +3,7 @@ import ./crew { Crew, Side }
 import ./fixed_days { FixedDays }
 import ./flights { Flights, travel_days }
 import ./judging { Candidate, Judge, Scratch, Untested, Verdict }
-import ./needs { Need }
+import ./needs { Cover, Margin, Margins, Need }
 import ./rule { Rule }
 import ./skills { Skills }
 import ./span { Stretch }
@@ -16,10 +16,26 @@ internal data Platform {
   fixed: FixedDays = FixedDays {},
 }
 
+internal spec fn Platform.cover(self, crew: Crew, need: Need, day: Int) -> Cover {
+  need.cover(crew, @skills.holders(need.skill), day)
+}
+
+internal spec fn Platform.cover_after(
+  self,
+  crew: Crew,
+  need: Need,
+  swap: Candidate,
+  day: Int,
+) -> Cover {
+  need.cover_after(crew, @skills.holders(need.skill), swap, day)
+}
+
 // Whether the day gives a reason to refuse the swap.
 internal spec fn Platform.refuses(self, crew: Crew, swap: Candidate, day: Int) -> Bool {
   [ours, theirs] = swap.sides()
-  @refuses_side(crew, ours, day) or @refuses_side(crew, theirs, day)
+  @refuses_side(crew, ours, day)
+    or @refuses_side(crew, theirs, day)
+    or any need in @needs { @cover_after(crew, need, swap, day) is :short(_) }
 }
 
 internal spec fn Platform.refuses_side(self, crew: Crew, side: Side, day: Int) -> Bool {
@@ -29,7 +45,9 @@ internal spec fn Platform.refuses_side(self, crew: Crew, side: Side, day: Int) -
 // Whether it gives a reason to call the swap unchecked.
 internal spec fn Platform.doubts(self, crew: Crew, swap: Candidate, day: Int) -> Bool {
   [ours, theirs] = swap.sides()
-  @flights.is_risked(crew, ours, day) or @flights.is_risked(crew, theirs, day)
+  @flights.is_risked(crew, ours, day)
+    or @flights.is_risked(crew, theirs, day)
+    or any need in @needs { @cover_after(crew, need, swap, day) is :unchecked }
 }
 
 // What a swap's verdict should be, with everything taken into account.
@@ -44,7 +62,9 @@ internal spec fn Platform.verdict(self, crew: Crew, rules: [Rule], swap: Candida
   }
 }
 
-fn Platform.is_unused(self) -> Bool { @flights.is_unused() and @fixed.is_unused() }
+fn Platform.is_unused(self) -> Bool {
+  @needs.is_empty() and @flights.is_unused() and @fixed.is_unused()
+}
 
 // Returns the days in one word of the roster on which the taker can't do as the swap asks.
 inline fn Platform.refused_in(self, crew: Crew, side: Side, at: Size) -> u64 {
@@ -54,6 +74,7 @@ inline fn Platform.refused_in(self, crew: Crew, side: Side, at: Size) -> u64 {
 internal type PlatformJudge {
   internal readonly platform: read Platform,
   internal readonly rest: Judge,
+  margins: List<Margins>,
 }
 
 // Gets ready for about that many candidates, whose days are all within `changed`.
@@ -64,7 +85,9 @@ internal fn PlatformJudge.new(
   changed: Stretch,
   candidates: Int,
 ) -> PlatformJudge {
-  PlatformJudge { platform, rest: Judge.new(crew, rules, changed, candidates) }
+  margins =
+    platform.needs.map(need => Margins.of(need, crew, platform.skills.holders(need.skill), changed))
+  PlatformJudge { platform, rest: Judge.new(crew, rules, changed, candidates), margins }
 }
 
 // Tests the rest rules first, and then the platform's limits on the swaps that those don't refuse.
@@ -95,9 +118,22 @@ fn PlatformJudge.verdict(self, swap: Candidate) -> Verdict {
     refused = @platform.refused_in(crew, ours, at) | @platform.refused_in(crew, theirs, at)
     doubted =
       @platform.flights.risked_in(crew, ours, at) | @platform.flights.risked_in(crew, theirs, at)
-    if refused != 0 { return :breaks_a_rule }
-    if doubted != 0 { verdict = :unchecked }
+    crossed = @crossed_in(swap, at)
+    if refused | crossed.short != 0 { return :breaks_a_rule }
+    if doubted | crossed.unchecked != 0 { verdict = :unchecked }
   }
 
   verdict
+}
+
+// Returns the days in one word on which a swap takes any need past its margin.
+inline fn PlatformJudge.crossed_in(self, swap: Candidate, at: Size) -> Margin {
+  var short: u64 = 0, unchecked: u64 = 0
+  for margins in @margins {
+    crossed = margins.crossed_in(@rest.crew, swap, at)
+    short |= crossed.short
+    unchecked |= crossed.unchecked
+  }
+
+  Margin { short, unchecked }
 }

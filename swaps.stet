@@ -191,9 +191,12 @@ pub fn Roster.check_swap(self, rules: [Rule], swap: Swap) -> Report fails Proble
 
   candidate = @candidate(swap)
   [ours, theirs] = candidate.sides()
+  staffing = @swap_needs(candidate)
   Report {
     violations: @swap_violations(rules, candidate),
     unchecked: @swap_unchecked(rules, candidate),
+    shortfalls: staffing.shortfalls,
+    unchecked_needs: staffing.unchecked,
     journeys: @new_journeys(ours) + @new_journeys(theirs),
     unchecked_journeys: @risked_journeys(ours) + @risked_journeys(theirs),
     fixed_changes: @fixed_changes(ours) + @fixed_changes(theirs),

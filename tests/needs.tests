@@ -1,6 +1,8 @@
-import crewrest { InvalidNeed, Roster, Shortfall, Span, nights, offshore, onshore }
+import crewrest {
+  InvalidNeed, Roster, Shortfall, Span, Suggestions, Swap, day_shifts, nights, offshore, onshore,
+}
 import time { Date }
-import ./march { march, march_roster, span }
+import ./march { expect_swap, march, march_roster, span, swap_of }
 
 fn electricians() -> Roster {
   var roster = march_roster([("Ann", "NN.."), ("Bo", "..NN"), ("Cy", "...."), ("Di", "....")])
@@ -76,3 +78,45 @@ test "one person counts for several needs, which are listed as given and only on
 
 expect "{InvalidNeed { need: "spare", minimum: 0 }}"
   == `the need "spare" is invalid: its minimum of 0 is below 1`
+
+test "a night goes only to someone who keeps the need met" {
+  expect electricians().find_swaps([], "Ann", span(1, 1)) == Suggestions {
+    legal: [swap_of("Ann", "Bo", 1, 1), swap_of("Ann", "Cy", 1, 1)],
+    unchecked: [],
+    refused: 1,
+  }
+
+  expect_swap(electricians(), swap_of("Ann", "Di", 1, 1), :breaks_a_rule, [
+    `"power" is short on 2027-03-01, with 0`,
+  ])
+}
+
+test "a swap is refused for just the days that it makes shorter" {
+  var roster = lapsed_electricians()
+  expect_swap(roster, swap_of("Ann", "Cy", 1, 2), :breaks_a_rule, [
+    `"power" is short on 2027-03-02, with 0`,
+  ])
+
+  expect_swap(roster, swap_of("Bo", "Di", 4, 4), :legal, [])
+  expect_swap(roster, swap_of("Bo", "Cy", 4, 4), :legal, [])
+  roster.apply(swap_of("Bo", "Cy", 4, 4))
+  expect roster.check([]).is_clean()
+}
+
+test "a swap that leaves a day to unknown holders is unchecked, unless it's refused as well" {
+  short = `"sick bay" is short on 2027-03-03, with 0`
+  unchecked = `"sick bay" is unchecked on 2027-03-02`
+  expect_swap(medics(1), swap_of("Ann", "Di", 2, 2), :unchecked, [unchecked])
+  expect_swap(medics(1), swap_of("Ann", "Di", 3, 3), :breaks_a_rule, [short])
+  expect_swap(medics(1), swap_of("Ann", "Di", 2, 3), :breaks_a_rule, [short, unchecked])
+}
+
+test "a trade's second span has to keep needs and fixed days too" {
+  var roster = march_roster([("Ann", "d...."), ("Bo", ".ddd.")])
+  roster.fix("Bo", span(2, 2))
+  roster.give_skill("Bo", "crane operator", roster.span)
+  roster.add_need("lifts", "crane operator", day_shifts, 1, span(4, 4))
+  trade = Swap { ..swap_of("Ann", "Bo", 1, 1), in_return: span(3, 3) }
+  expect roster.find_trades([], "Ann", span(1, 1), roster.span)
+    == Suggestions { legal: [trade], unchecked: [], refused: 2 }
+}
