@@ -86,8 +86,11 @@ simd fn Need.tally(self, crew: Crew, holders: CrewDays, at: Size) -> Tally {
   var counted = [0; word_days], unknown = [0; word_days]
   for person in 0..crew.size {
     held = holders.word(person, at)
-    add_one(edit counted, held & crew.word(person, at).select(@duties))
-    add_one(edit unknown, held & bits_below(crew.known(person).from - at * word_days))
+
+    // These days are stored as rest, which may be one of the need's duties.
+    before_history = bits_below(crew.known(person).from - at * word_days)
+    add_one(edit counted, held & ~before_history & crew.word(person, at).select(@duties))
+    add_one(edit unknown, held & before_history)
   }
 
   Tally { counted, unknown }

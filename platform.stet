@@ -128,6 +128,9 @@ fn PlatformJudge.verdict(self, swap: Candidate) -> Verdict {
 
 // Returns the days in one word on which a swap takes any need past its margin.
 inline fn PlatformJudge.crossed_in(self, swap: Candidate, at: Size) -> Margin {
+  // A word that has only the day after the swap may have no margins.
+  if swap.days.mask_from(at * word_days) == 0 { return Margin { short: 0, unchecked: 0 } }
+
   var short: u64 = 0, unchecked: u64 = 0
   for margins in @margins {
     crossed = margins.crossed_in(@rest.crew, swap, at)

@@ -1,56 +1,8 @@
 // Times a check and two searches on a made-up crew, and compares some of the verdicts with those
 // that the swaps get alone. Its arguments are the numbers of people and days.
-import crewrest { Roster, Rule, Span, Swap, day_shifts, nights, offshore, onshore, work }
+import crewrest { Span, Swap }
 import random { Rng }
-import time { Date }
-
-const rotations = ["DDDDDDDNNNNNNN.....................", "ddnn....", "ddddd..dddd...nnn...."]
-
-fn date(day: Int) -> Date {
-  Date { year: 2020, month: 1, day: 1 }.plus_days(day) else panic("too many days")
-}
-
-fn rest_rules() -> List<Rule> {
-  hours = [
-    (offshore, 12h),
-    (day_shifts.intersection(onshore), 8h),
-    (nights.intersection(onshore), 10h),
-  ]
-  [
-    Rule.max_run("trip", offshore, limit: 14),
-    Rule.max_run("night run", nights, limit: 7),
-    Rule.max_days("nights", nights, limit: 10, window: 28),
-    Rule.max_days("offshore year", offshore, limit: 161, window: 365),
-    Rule.max_time("week", hours, limit: 84h, window: 7),
-    Rule.max_time("17 weeks", hours, limit: 816h, window: 119),
-    Rule.min_break("break", work, length: 2, window: 21),
-    Rule.rest_after("leave", offshore, run: 7, free_of: work, days: 5),
-    Rule.min_gap("turnaround", nights, free_of: day_shifts, days: 1),
-  ]
-}
-
-// Everyone follows a rotation, with an extra shift about once a year.
-fn made_up_roster(edit rng: Rng, people: Int, days: Int) -> Roster {
-  var roster = Roster.new(Span { first: date(0), last: date(days - 1) })
-  for at in 0..people {
-    name = "person {at}"
-    rotation = rotations[at % 3]
-    start = rng.below(rotation.size)
-    roster.add(name)
-    roster.write(name, date(0), rotation.repeat(days / rotation.size + 2)[start..start + days])
-    for _ in 0..days / 365 { roster.assign(name, Span.day(date(rng.below(days))), :day) }
-  }
-
-  roster
-}
-
-fn first_shift(roster: Roster, name: Str, from: Int) -> Span {
-  for day in from..roster.span.size() {
-    if roster.duty_on(name, date(day)) is not :rest { return Span.day(date(day)) }
-  }
-
-  panic("every rotation has a shift")
-}
+import ./made_up { date, first_shift, made_up_roster, rest_rules, time_it }
 
 // Returns a swap of one to three days in the roster's last quarter.
 fn random_swap(edit rng: Rng, people: Int, days: Int) -> Swap {
@@ -61,18 +13,6 @@ fn random_swap(edit rng: Rng, people: Int, days: Int) -> Swap {
     partner: "person {(person + rng.between(1, people - 1)) % people}",
     days: Span { first: date(first), last: date(first + rng.below(3)) },
   }
-}
-
-// Prints the best time of five, with what `run` says that it found.
-fn time_it<E>(what: Str, run: fn() -> Text fails E) fails E {
-  var best = 1h, found = ""
-  for _ in 0..5 {
-    start = Clock.monotonic()
-    found = run()
-    best = min(best, Clock.monotonic() - start)
-  }
-
-  Console.print("{what}: {found}, in {best}")
 }
 
 fn main() -> u8 {

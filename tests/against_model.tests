@@ -1,7 +1,7 @@
-import crewrest { Duty, Report, Roster, Verdict }
+import crewrest { Duty, Roster }
 import random
 import ./calendar { date, days }
-import ./model { Member, plain_apply, plain_check, plain_check_swap }
+import ./model { Member, plain_apply, plain_check, plain_check_swap, verdict_of }
 import ./worlds { World, pick, random_duty }
 
 test "a check agrees with the plain version" (seed: u64) {
@@ -76,11 +76,6 @@ test "a swap's report agrees with the plain version" (seed: u64) {
   expect report == plain_check_swap(world.crew, world.limits, exchange)
 }
 
-fn verdict_of(report: Report) -> Verdict {
-  if not report.violations.is_empty() { return :breaks_a_rule }
-  if report.unchecked.is_empty() { :legal } else { :unchecked }
-}
-
 test "swaps that are judged together get the plain version's verdicts" (seed: u64) {
   var rng = random.new(seed)
   world = World.random(edit rng, people: pick(edit rng, [3, 3, 35]), rules: rng.between(1, 2))
@@ -114,4 +109,26 @@ test "swaps near a long window's limit get the verdicts that they get alone" (se
   (roster, rules) = (world.roster(), world.rules())
   expect roster.judge_swaps(rules, swaps)
     == swaps.map(swap => verdict_of(roster.check_swap(rules, swap)))
+}
+
+test "a check of needs and flights agrees with the plain version" (seed: u64) {
+  var rng = random.new(seed)
+  world = World.random_with_site(edit rng, people: pick(edit rng, [1, 3, 3, 18]))
+  since = if rng.chance(0.5) { 0 } else { rng.below(world.day_count) }
+  report = world.roster().check(world.rules(), date(since))
+  expect report == world.site.check(world.crew, since, plain_check(world.crew, world.limits, since))
+  expect report.is_clean() == (verdict_of(report) is :legal)
+}
+
+test "so do swaps' reports and verdicts, with needs, flights and fixed days" (seed: u64) {
+  var rng = random.new(seed)
+  world = World.random_with_site(edit rng, people: pick(edit rng, [2, 4, 4, 18]))
+  exchanges = List.filled_by(6, _ => world.random_exchange(edit rng))
+  expected = exchanges.map(each => {
+    world.site.check_swap(world.crew, each, plain_check_swap(world.crew, world.limits, each))
+  })
+
+  (roster, rules, swaps) = (world.roster(), world.rules(), exchanges.map(each => world.swap(each)))
+  expect swaps.map(swap => roster.check_swap(rules, swap)) == expected
+  expect roster.judge_swaps(rules, swaps) == expected.map(report => verdict_of(report))
 }

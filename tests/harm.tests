@@ -1,6 +1,6 @@
 // What must never happen to the crew. These tests make up the history that the package doesn't
 // know, and don't use its idea of a new violation.
-import crewrest { Duty, DutySet }
+import crewrest { Duty, DutySet, Roster }
 import random { Rng }
 import ./calendar { date, days }
 import ./model { Limit, Member }
@@ -86,6 +86,44 @@ test "a window that's really broken never passes as clean, whatever came before"
       if truth.faults(limit, history.size - world.day_count + day).is_empty() { continue }
       expect report.violations.any(each => each.rule == rule and each.period.has(date(day)))
         or report.unchecked.any(each => each.rule == rule and each.window_ends.has(date(day)))
+    }
+  }
+}
+
+// Reads a roster's duties back, with each person's made-up one on the days before their history.
+fn crew_with_past(roster: Roster, past: [Duty]) -> List<Member> {
+  names = roster.names()
+  List.filled_by(names.size, at => Member {
+    name: names[at],
+    duties: List.filled_by(roster.span.size(), day => {
+      some(roster.duty_on(names[at], date(day)) catch :before_history(_, _) { past[at] })
+    }),
+  })
+}
+
+test "the platform can work a suggested swap, whatever came before" (seed: u64) {
+  var rng = random.new(seed)
+  world = World.random_with_site(edit rng, people: 5)
+  (roster, rules, site) = (world.roster(), world.rules(), world.site)
+  asked = world.swap(world.random_exchange(edit rng))
+  suggested = roster.find_swaps(rules, asked.person, asked.days).legal
+    + roster.find_trades(rules, asked.person, asked.days, roster.span).legal
+  for swap in rng.sample(suggested, min(3, suggested.size)) {
+    var swapped = copy roster
+    swapped.apply(swap)
+    past = world.crew.map(_ => random_duty(edit rng))
+    (before, after) = (crew_with_past(roster, past), crew_with_past(swapped, past))
+    for day in 0..world.day_count {
+      for need in site.needs.filter(need => need.applies(day)) {
+        expect site.count(after, need, day) >= min(site.count(before, need, day), need.minimum)
+      }
+
+      for at, earlier in past {
+        (was, now) = (before[at].duty(day), after[at].duty(day))
+        expect now == was or not site.is_fixed(at, day)
+        journey = site.unflown(after[at].duty(day - 1) else earlier, now, day) else continue
+        expect site.unflown(before[at].duty(day - 1) else earlier, was, day) == journey
+      }
     }
   }
 }

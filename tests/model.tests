@@ -1,6 +1,6 @@
 // The plain version. It looks at one window at a time, a day at a time, and shares no code with the
 // package's bit rows.
-import crewrest { Duty, Report, Span, Unchecked, Violation }
+import crewrest { Duty, Report, Span, Unchecked, Verdict, Violation }
 import ./calendar { days }
 
 pub type Limit =
@@ -110,7 +110,7 @@ fn runs_of(sorted: [Int]) -> List<(Int, Int)> {
   runs
 }
 
-fn spans_of(sorted: [Int]) -> List<Span> {
+pub fn spans_of(sorted: [Int]) -> List<Span> {
   runs_of(sorted).map(((first, last)) => days(first, last))
 }
 
@@ -211,4 +211,13 @@ pub fn plain_check_swap(crew: [Member], limits: [Limit], exchange: Exchange) -> 
   }
 
   report
+}
+
+pub fn verdict_of(report: Report) -> Verdict {
+  faults = report.violations.size
+    + report.shortfalls.size
+    + report.journeys.size
+    + report.fixed_changes.size
+  doubts = report.unchecked.size + report.unchecked_needs.size + report.unchecked_journeys.size
+  if faults > 0 { :breaks_a_rule } else if doubts > 0 { :unchecked } else { :legal }
 }

@@ -2,6 +2,7 @@ import crewrest {
   InvalidNeed, Roster, Shortfall, Span, Suggestions, Swap, day_shifts, nights, offshore, onshore,
 }
 import time { Date }
+import ./calendar { date, days, roster_of }
 import ./march { expect_swap, march, march_roster, span, swap_of }
 
 fn electricians() -> Roster {
@@ -40,6 +41,12 @@ test "a day is unchecked if unknown holders could make up the minimum, and other
   expect medics(2).check([], march(2)).unchecked_needs.map(each => each.days) == [span(2, 2)]
   expect medics(each(3, Int.max_value())).check([]).lines()
     == [`"sick bay" is short on 2027-03-01 to 2027-03-04, with 1`]
+}
+
+test "an unknown day isn't counted as one of rest" {
+  var roster = medics(1)
+  roster.add_need("standby", "medic", onshore, 1)
+  expect roster.check([]).lines() == [`"standby" is unchecked on 2027-03-01 to 2027-03-02`]
 }
 
 test "a shortfall that goes on to the check's first day is reported whole" {
@@ -119,4 +126,15 @@ test "a trade's second span has to keep needs and fixed days too" {
   trade = Swap { ..swap_of("Ann", "Bo", 1, 1), in_return: span(3, 3) }
   expect roster.find_trades([], "Ann", span(1, 1), roster.span)
     == Suggestions { legal: [trade], unchecked: [], refused: 2 }
+}
+
+test "a swap is judged on its own days and the next, wherever a word ends" {
+  last = each(62, 63, 64, 127)
+  var roster = roster_of([("Ann", ".".repeat(last) + "N."), ("Bo", ".")])
+  roster.give_skill("Ann", "medic", roster.span)
+  roster.add_need("sick bay", "medic", day_shifts, 1)
+  swap = Swap { person: "Ann", partner: "Bo", days: days(last, last) }
+  expect_swap(roster, swap, :legal, [])
+  roster.set_flights([date(last)])
+  expect_swap(roster, swap, :breaks_a_rule, ["Bo has no flight back on {date(last + 1)}"])
 }

@@ -1,7 +1,7 @@
 import crewrest { Duty, Rule, Suggestions, Swap, nights }
 import random { Rng }
 import ./calendar { days, roster_of }
-import ./model { Exchange, Member, plain_apply }
+import ./model { Exchange, Member, plain_apply, verdict_of }
 import ./worlds { World, pick }
 
 test "only people who would change something are asked to cover" {
@@ -68,7 +68,7 @@ fn sorted_by_verdict(world: World, exchanges: [Exchange]) -> Suggestions {
     report = roster.check_swap(rules, swap)
     if report.is_clean() {
       found.legal.push(swap)
-    } else if report.violations.is_empty() {
+    } else if verdict_of(report) is :unchecked {
       found.unchecked.push(swap)
     } else {
       found.refused += 1
@@ -119,6 +119,13 @@ test "so does a search of several groups, within part of the roster" {
   world = World.random(edit rng, people: 35, rules: 2)
   earliest = rng.below(world.day_count)
   expect_complete_search(edit rng, world, earliest, rng.between(earliest, world.day_count - 1))
+}
+
+test "so does a search with needs, flights and fixed days" (seed: u64) {
+  var rng = random.new(seed)
+  world = World.random_with_site(edit rng, people: pick(edit rng, [4, 4, 4, 18]))
+  earliest = pick(edit rng, [0, rng.below(world.day_count)])
+  expect_complete_search(edit rng, world, earliest, world.day_count - 1)
 }
 
 // With a tight limit on short rows, a second span often just reaches, or just misses, the window

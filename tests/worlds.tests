@@ -3,8 +3,9 @@ import crewrest { Duty, DutySet, Roster, Rule, Swap }
 import random { Rng }
 import ./calendar { date, days }
 import ./model { Exchange, Limit, Member }
+import ./site_model { Edit, PlainNeed, Site }
 
-pub data World { crew: List<Member>, limits: List<Limit>, day_count: Int }
+pub data World { crew: List<Member>, limits: List<Limit>, day_count: Int, site: Site = Site {} }
 
 pub fn World.random(edit rng: Rng, people: Int, rules: Int) -> World {
   day_count = pick(edit rng, [rng.between(1, 20), 63, 64, 65, 128, rng.between(66, 200)])
@@ -62,6 +63,44 @@ fn random_limit(edit rng: Rng) -> Limit {
   }
 }
 
+// Each of needs, flights and the two kinds of fixed day may be left out, so that it hides no other.
+pub fn World.random_with_site(edit rng: Rng, people: Int) -> World {
+  rules = pick(edit rng, [0, 0, 1])
+  var world = World.random(edit rng, people, rules), site = Site {}
+  site.skills = List.filled_by(2, _ => world.random_edits(edit rng, 2 * people))
+  site.needs = List.filled_by(rng.below(4), at => PlainNeed {
+    name: "need {at}",
+    skill: rng.below(2),
+    duties: Duty.all.filter(_ => rng.chance(0.5)),
+    minimum: rng.between(1, 1 + people / 3),
+    days: if rng.chance(0.3) { some(world.random_days(edit rng)) } else { none },
+  })
+
+  if rng.chance(0.5) {
+    tenths = pick(edit rng, [0, 3, 9])
+    site.flights =
+      List.filled_by(world.day_count + 4, at => at - 2).filter(_ => rng.below(10) < tenths)
+  }
+
+  if rng.chance(0.3) { site.fixed = world.random_edits(edit rng, people) }
+  if rng.chance(0.3) { site.fixed_before = world.random_days(edit rng).0 }
+  world.site = site
+  world
+}
+
+// These may reach past either end of the roster, or be wholly outside it.
+fn World.random_days(self, edit rng: Rng) -> (Int, Int) {
+  first = if rng.chance(0.3) { -3 } else { rng.below(@day_count + 3) }
+  (first, first + pick(edit rng, [0, 5, 64, 300]))
+}
+
+fn World.random_edits(self, edit rng: Rng, count: Int) -> List<Edit> {
+  List.filled_by(count, _ => {
+    (first, last) = @random_days(edit rng)
+    Edit { person: rng.below(@crew.size), first, last, is_on: rng.chance(0.8) }
+  })
+}
+
 // The second span, if there is one, may be anywhere, even on top of the first.
 pub fn World.random_exchange(self, edit rng: Rng) -> Exchange {
   person = rng.below(@crew.size)
@@ -94,7 +133,35 @@ pub fn World.roster(self) -> Roster {
     }
   }
 
+  set_up(@site, edit roster)
   roster
+}
+
+fn set_up(site: Site, edit roster: Roster) {
+  names = roster.names()
+  for skill, edits in site.skills {
+    for each in edits {
+      (name, span) = (names[each.person], days(each.first, each.last))
+      if each.is_on {
+        roster.give_skill(name, "skill {skill}", span)
+      } else {
+        roster.withdraw_skill(name, "skill {skill}", span)
+      }
+    }
+  }
+
+  for need in site.needs {
+    span = need.days.map(((first, last)) => days(first, last))
+    roster.add_need(need.name, "skill {need.skill}", DutySet.of(need.duties), need.minimum, span)
+  }
+
+  for each in site.fixed {
+    (name, span) = (names[each.person], days(each.first, each.last))
+    if each.is_on { roster.fix(name, span) } else { roster.release(name, span) }
+  }
+
+  if site.fixed_before is some(day) { roster.fix_before(date(day)) }
+  if site.flights is some(flights) { roster.set_flights(flights.map(day => date(day))) }
 }
 
 pub fn World.rules(self) -> List<Rule> {

@@ -1,0 +1,93 @@
+// Times a check, a search and batches of swaps on a crew with 10 skills, 30 needs, flights and
+// fixed days, and compares some of the verdicts with those that the swaps get alone. Its arguments
+// are the numbers of people and days.
+import crewrest { Roster, Span, Swap, Verdict, day_shifts, nights, offshore }
+import random { Rng }
+import ./made_up { date, first_shift, made_up_roster, rest_rules, time_it }
+
+// Half of the crew hold each skill, until it lapses. The minimums are near the usual counts.
+fn add_needs(edit rng: Rng, edit roster: Roster) {
+  (names, days) = (roster.names(), roster.span.size())
+  for number in 0..10 {
+    skill = "skill {number}"
+    for name in names.filter(_ => rng.chance(0.5)) {
+      roster.give_skill(name, skill, Span { first: date(0), last: date(rng.below(20 * days)) })
+    }
+
+    for (duties, one_in) in [(day_shifts, 8), (nights.intersection(offshore), 50), (offshore, 20)] {
+      roster.add_need("{skill} cover", skill, duties, minimum: names.size.ceil_div(one_in))
+    }
+  }
+}
+
+// The helicopter flies on five days a week, and everyone has two weeks of leave.
+fn add_flights_and_leave(edit rng: Rng, edit roster: Roster) {
+  days = roster.span.size()
+  roster.set_flights(
+    List.filled_by(days, day => day).filter(day => day % 7 < 5).map(day => date(day))
+  )
+  roster.fix_before(date(30))
+  for name in roster.names() { roster.fix(name, random_span(edit rng, days, 14)) }
+}
+
+fn random_span(edit rng: Rng, days: Int, size: Int) -> Span {
+  first = rng.between(0, days - size)
+  Span { first: date(first), last: date(first + size - 1) }
+}
+
+// Swaps fall anywhere in the roster, so that every day has to be counted. Half are trades.
+fn random_swap(edit rng: Rng, people: Int, days: Int) -> Swap {
+  person = rng.below(people)
+  size = if rng.chance(0.1) { 14 } else { rng.between(1, 3) }
+  Swap {
+    person: "person {person}",
+    partner: "person {(person + rng.between(1, people - 1)) % people}",
+    days: random_span(edit rng, days, size),
+    in_return: if rng.chance(0.5) { some(random_span(edit rng, days, size)) } else { none },
+  }
+}
+
+fn summary(verdicts: [Verdict]) -> Text {
+  "{verdicts.count(verdict => verdict is :legal)} legal of {verdicts.size}"
+}
+
+fn main() -> u8 {
+  numbers = Env.args().map(arg => arg.to_int() else 0)
+  [people, days] = numbers else return usage()
+  if people < 2 or days < 120 { return usage() }
+
+  var rng = random.new(1), roster = made_up_roster(edit rng, people, days)
+  add_needs(edit rng, edit roster)
+  add_flights_and_leave(edit rng, edit roster)
+  rules = rest_rules()
+  time_it("check", () => {
+    report = roster.check(rules)
+    "{report.shortfalls.size} shortfalls and {report.journeys.size} journeys"
+  })
+
+  quarter = Span { first: date(days - 90), last: date(days - 1) }
+  time_it("trades", () => {
+    found =
+      roster.find_trades(rules, "person 1", first_shift(roster, "person 1", days - 60), quarter)
+    "{found.legal.size} legal of {found.legal.size + found.unchecked.size + found.refused}"
+  })
+
+  // With no rest rules, no swap is refused before it gets to the needs.
+  swaps = List.filled_by(10_000, _ => random_swap(edit rng, people, days))
+  time_it("swaps", () => summary(roster.judge_swaps(rules, swaps)))
+  time_it("swaps with no rest rules", () => summary(roster.judge_swaps([], swaps)))
+
+  for at, verdict in roster.judge_swaps(rules, swaps)[..500] {
+    if (verdict is :legal) != roster.check_swap(rules, swaps[at]).is_clean() {
+      Log.line("the verdicts differ when {swaps[at]}")
+      return 1
+    }
+  }
+
+  0
+}
+
+fn usage() -> u8 {
+  Log.line("usage: platform PEOPLE DAYS, with at least 2 people and 120 days")
+  2
+}
