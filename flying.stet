@@ -39,7 +39,6 @@ fn Roster.journeys(self, since: Size) -> List<Journey> {
 }
 
 fn Roster.new_journeys(self, side: Side) -> List<Journey> {
-  if @platform.flights.is_unused() { return [] }
   days = travel_days(@crew, side)
   @journeys_in(side.taker, days, at => @platform.flights.newly_unflown_in(@crew, side, at))
 }

@@ -62,7 +62,7 @@ internal spec fn Platform.verdict(self, crew: Crew, rules: [Rule], swap: Candida
   }
 }
 
-fn Platform.is_unused(self) -> Bool {
+internal fn Platform.is_unused(self) -> Bool {
   @needs.is_empty() and @flights.is_unused() and @fixed.is_unused()
 }
 

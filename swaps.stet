@@ -190,11 +190,15 @@ pub fn Roster.check_swap(self, rules: [Rule], swap: Swap) -> Report fails Proble
   }
 
   candidate = @candidate(swap)
+  violations = @swap_violations(rules, candidate)
+  unchecked = @swap_unchecked(rules, candidate)
+  if @platform.is_unused() { return Report { violations, unchecked } }
+
   [ours, theirs] = candidate.sides()
   staffing = @swap_needs(candidate)
   Report {
-    violations: @swap_violations(rules, candidate),
-    unchecked: @swap_unchecked(rules, candidate),
+    violations,
+    unchecked,
     shortfalls: staffing.shortfalls,
     unchecked_needs: staffing.unchecked,
     journeys: @new_journeys(ours) + @new_journeys(theirs),
