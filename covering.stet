@@ -24,18 +24,60 @@ pub InvalidNeed is Shown {
   }
 }
 
+// Whether all that has changed is that someone holds a skill, or doesn't, on the roster's part of
+// the days.
+spec fn Roster.has_set_skill(
+  self,
+  before: Roster,
+  name: Str,
+  skill: Str,
+  days: Span,
+  is_held: Bool,
+) -> Bool {
+  @has_duties_of(before)
+    and identical(@platform, Platform { ..before.platform, skills: @platform.skills })
+    and every each: Text {
+      every person: Int {
+        every day in 0..@crew.days {
+          @platform.skills.holders(each).has(person, day)
+            == if each == skill and person == @position(name) and @days_of(days).has(day) {
+              is_held
+            } else {
+              before.platform.skills.holders(each).has(person, day)
+            }
+        }
+      }
+    }
+}
+
 // Gives someone a skill on those days. Dates outside the roster are ignored.
 pub fn Roster.give_skill(edit self, name: Str, skill: Str, days: Span) fails Problem {
+  claim terminates
+  claim succeeds == (@position(name) >= 0)
+  claim if fails { identical(self, old self) }
+  claim if succeeds { @has_set_skill(old self, name, skill, days, true) }
+
   @platform.skills.set(@position_of(name), skill, @part_in_roster(days), true)
 }
 
 // Takes a skill from someone on those days, if they hold it. Dates outside the roster are ignored.
 pub fn Roster.withdraw_skill(edit self, name: Str, skill: Str, days: Span) fails Problem {
+  claim terminates
+  claim succeeds == (@position(name) >= 0)
+  claim if fails { identical(self, old self) }
+  claim if succeeds { @has_set_skill(old self, name, skill, days, false) }
+
   @platform.skills.set(@position_of(name), skill, @part_in_roster(days), false)
 }
 
 // Whether someone holds a skill on one of the roster's days. Any other date is refused.
 pub fn Roster.has_skill(self, name: Str, skill: Str, date: Date) -> Bool fails Problem {
+  claim terminates
+  claim succeeds == (@position(name) >= 0 and @span.has(date))
+  claim if succeeds {
+    result == @platform.skills.holders(skill).has(@position(name), @span.day_of(date))
+  }
+
   @platform.skills.holders(skill).contains(@position_of(name), @day_of(date))
 }
 
@@ -49,6 +91,23 @@ pub fn Roster.add_need(
   minimum: Int,
   days: Span? = none,
 ) fails InvalidNeed {
+  claim terminates
+  claim succeeds == (minimum >= 1)
+  claim if fails { identical(self, old self) }
+  claim @has_duties_of(old self)
+  claim identical(@platform, Platform { ..old @platform, needs: @platform.needs })
+  claim if succeeds {
+    @platform.needs.last() is some(need)
+      and @platform.needs == old @platform.needs + [need]
+      and need.name == name
+      and need.skill == skill
+      and need.duties.set == duties
+      and need.minimum == minimum
+      and every date: Date {
+        need.days.has(@span.day_of(date)) == (@span.has(date) and (days else @span).has(date))
+      }
+  }
+
   if minimum < 1 { fail InvalidNeed { need: name, minimum } }
   @platform.needs.push(Need {
     name,

@@ -84,6 +84,7 @@ pub type Roster {
   platform: Platform,
 } where crew.days == span.size()
   claim @people.texts.size == @crew.size and @months.span == @span
+  claim every need in @platform.needs { need.fits(@crew) }
 
 // Someone's position in the crew, or -1.
 spec fn Roster.position(self, name: Str) -> Int { @people.texts.find(name) else -1 }
@@ -98,6 +99,11 @@ spec fn Roster.knows(self, name: Str, days: Span) -> Bool {
   @crew.knows(@position(name), @days_of(days))
 }
 
+// Whether the two have the same days, people and duties.
+spec fn Roster.has_duties_of(self, other: Roster) -> Bool {
+  @span == other.span and identical(@crew, other.crew) and identical(@people, other.people)
+}
+
 spec fn Roster.days_of(self, days: Span) -> Stretch {
   Stretch { from: @span.day_of(days.first), to: @span.day_of(days.last) + 1 }
 }
@@ -105,6 +111,13 @@ spec fn Roster.days_of(self, days: Span) -> Stretch {
 pub fn Roster.new(days: Span) -> Roster {
   claim terminates
   claim result.span == days and result.people.texts.is_empty()
+  claim result.platform.needs.is_empty()
+  claim every day in 0..days.size() {
+    result.platform.flights.has(day) and every person: Int {
+      not result.platform.fixed.has(person, day)
+        and every skill: Text { not result.platform.skills.holders(skill).has(person, day) }
+    }
+  }
 
   Roster {
     span: days,
@@ -120,6 +133,7 @@ pub fn Roster.new(days: Span) -> Roster {
 pub fn Roster.add(edit self, name: Str, known_from: Date? = none) fails Problem {
   claim terminates
   claim if fails { identical(self, old self) }
+  claim identical(@platform, old @platform)
 
   claim fails == ((old self).position(name) >= 0 or not @span.has(known_from else @span.first))
   claim if succeeds { @people.texts == old @people.texts + [name] }
@@ -149,6 +163,7 @@ pub fn Roster.names(self) -> List<Text> { @people.texts }
 pub fn Roster.assign(edit self, name: Str, days: Span, new_duty: Duty) fails Problem {
   claim terminates
   claim if fails { identical(self, old self) }
+  claim identical(@platform, old @platform)
 
   claim succeeds == (old self).knows(name, days)
   claim if succeeds {
@@ -173,6 +188,7 @@ pub fn Roster.assign(edit self, name: Str, days: Span, new_duty: Duty) fails Pro
 pub fn Roster.write(edit self, name: Str, first: Date, pattern: Str) fails Problem {
   claim terminates
   claim if fails { identical(self, old self) }
+  claim identical(@platform, old @platform)
   claim succeeds
     == ((old self).position(name) >= 0
       and (every byte in pattern.bytes { is_symbol(byte) })
@@ -283,6 +299,9 @@ inline fn Roster.stretch_of(self, days: Span) -> Stretch fails Problem {
 
 // Returns those of the days that the roster covers, which may be none.
 fn Roster.part_in_roster(self, days: Span) -> Stretch {
+  claim result.from == max(@days_of(days).from, 0)
+    and result.to == min(@days_of(days).to, @crew.days)
+
   origin = @span.first.day_number()
   all = Stretch { from: days.first.day_number() - origin, to: days.last.day_number() - origin + 1 }
   all.overlap(Stretch { from: 0, to: @crew.days })

@@ -14,17 +14,33 @@ internal spec fn DaySet.has(self, day: Int) -> Bool {
 
 internal fn DaySet.is_unused(self) -> Bool { @words.is_empty() }
 
-internal inline fn DaySet.word(self, at: Size) -> u64 { @words.get(at) else 0 }
+internal inline fn DaySet.word(self, at: Size) -> u64 {
+  claim every bit in 0..64 { has_bit(result, bit) == @has(at * word_days + bit) }
+
+  @words.get(at) else 0
+}
 
 internal fn DaySet.contains(self, day: Size) -> Bool {
+  claim result == @has(day)
+
   (@word(day / word_days) >> (day % word_days)) & 1 == 1
 }
 
 // Puts the days in the set, or takes them out.
 internal fn DaySet.set(edit self, days: Stretch, is_member: Bool) {
+  proved require days.from >= 0
+  claim every day: Int {
+    @has(day) == if days.has(day) { is_member } else { (old self).has(day) }
+  }
+
   if days.is_empty() { return }
   @words.grow_to(days.to.ceil_div(word_days), 0)
   for at in days.from / word_days..days.to.ceil_div(word_days) {
+    invariant every day: Int {
+      @has(day)
+        == if days.has(day) and day < at * word_days { is_member } else { (old self).has(day) }
+    }
+
     @words[at] = blend(mask_of(days, at), all_or_none(is_member), @words[at])
   }
 }
@@ -41,14 +57,26 @@ internal spec fn CrewDays.has(self, person: Int, day: Int) -> Bool {
 internal fn CrewDays.is_unused(self) -> Bool { @rows.is_empty() }
 
 internal inline fn CrewDays.word(self, person: Size, at: Size) -> u64 {
+  claim every bit in 0..64 { has_bit(result, bit) == @has(person, at * word_days + bit) }
+
   if @rows.get(person) is some(row) { row.word(at) } else { 0 }
 }
 
 internal fn CrewDays.contains(self, person: Size, day: Size) -> Bool {
+  claim result == @has(person, day)
+
   @rows.get(person) is some(row) and row.contains(day)
 }
 
 internal fn CrewDays.set(edit self, person: Size, days: Stretch, is_member: Bool) {
+  proved require days.from >= 0
+  claim every other: Int {
+    every day: Int {
+      @has(other, day)
+        == if other == person and days.has(day) { is_member } else { (old self).has(other, day) }
+    }
+  }
+
   @rows.grow_to(person + 1, DaySet.new())
   @rows[person].set(days, is_member)
 }

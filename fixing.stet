@@ -8,19 +8,55 @@ pub FixedChange is Shown {
   fn text(self) -> Text { "{@person}'s duty is fixed on {@days}" }
 }
 
+// Whether all that has changed is that the roster's part of the days are someone's own fixed days,
+// or aren't.
+spec fn Roster.has_set_fixed(self, before: Roster, name: Str, days: Span, is_fixed: Bool) -> Bool {
+  @has_duties_of(before)
+    and identical(@platform, Platform { ..before.platform, fixed: @platform.fixed })
+    and @platform.fixed.all_before == before.platform.fixed.all_before
+    and every person: Int {
+      every day in 0..@crew.days {
+        @platform.fixed.own.has(person, day)
+          == if person == @position(name) and @days_of(days).has(day) {
+            is_fixed
+          } else {
+            before.platform.fixed.own.has(person, day)
+          }
+      }
+    }
+}
+
 // Fixes someone's days, as for leave or a course, so that a swap that changes them is refused.
 // `write`, `assign` and `apply` still go ahead. Dates outside the roster are ignored.
 pub fn Roster.fix(edit self, name: Str, days: Span) fails Problem {
+  claim terminates
+  claim succeeds == (@position(name) >= 0)
+  claim if fails { identical(self, old self) }
+  claim if succeeds { @has_set_fixed(old self, name, days, true) }
+
   @platform.fixed.own.set(@position_of(name), @part_in_roster(days), true)
 }
 
 // Undoes `fix` on those days. Any that `fix_before` covers stay fixed.
 pub fn Roster.release(edit self, name: Str, days: Span) fails Problem {
+  claim terminates
+  claim succeeds == (@position(name) >= 0)
+  claim if fails { identical(self, old self) }
+  claim if succeeds { @has_set_fixed(old self, name, days, false) }
+
   @platform.fixed.own.set(@position_of(name), @part_in_roster(days), false)
 }
 
 // Fixes everyone's days before a date, in place of the date that was last given here.
 pub fn Roster.fix_before(edit self, date: Date) {
+  claim terminates
+  claim @has_duties_of(old self)
+  claim identical(@platform, Platform { ..old @platform, fixed: @platform.fixed })
+  claim identical(@platform.fixed.own, old @platform.fixed.own)
+  claim every each: Date {
+    (@span.day_of(each) < @platform.fixed.all_before) == (each < date)
+  }
+
   @platform.fixed.all_before = date.day_number() - @span.first.day_number()
 }
 

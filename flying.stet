@@ -21,8 +21,22 @@ pub UncheckedJourney is Shown {
 // Sets all the dates on which the helicopter flies, in any order, in place of the earlier ones.
 // Until then, every date has a flight. Dates outside the roster are ignored.
 pub fn Roster.set_flights(edit self, dates: [Date]) {
+  claim terminates
+  claim @has_duties_of(old self)
+  claim identical(@platform, Platform { ..old @platform, flights: @platform.flights })
+  claim every day in 0..@crew.days {
+    @platform.flights.has(day) == any date in dates { @span.day_of(date) == day }
+  }
+
   var timetable = Flights.none_in(@crew.days)
-  for date in dates { timetable.add(@part_in_roster(Span.day(date))) }
+  for done, date in dates {
+    invariant every day in 0..@crew.days {
+      timetable.has(day) == any each in dates[..done] { @span.day_of(each) == day }
+    }
+
+    timetable.add(@part_in_roster(Span.day(date)))
+  }
+
   @platform.flights = timetable
 }
 

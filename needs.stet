@@ -7,6 +7,9 @@ import ./word { Selector, bits_below, word_days }
 
 internal data Need { name: Text, skill: Text, duties: Selector, minimum: Int, days: Stretch }
 
+// Whether it has only days of the roster.
+internal spec fn Need.fits(self, crew: Crew) -> Bool { @days.from >= 0 and @days.to <= crew.days }
+
 // How a need stands on one day. A short day has its count.
 internal type Cover = enough | unchecked | short(Int)
 

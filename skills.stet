@@ -12,5 +12,19 @@ internal fn Skills.new() -> Skills { Skills { by_name: Map() } }
 internal fn Skills.holders(self, skill: Str) -> read CrewDays { @by_name.get(skill) else nobody }
 
 internal fn Skills.set(edit self, person: Size, skill: Str, days: Stretch, is_held: Bool) {
+  proved require days.from >= 0
+  claim every each: Text {
+    every other: Int {
+      every day: Int {
+        @holders(each).has(other, day)
+          == if each == skill and other == person and days.has(day) {
+            is_held
+          } else {
+            (old self).holders(each).has(other, day)
+          }
+      }
+    }
+  }
+
   @by_name.get_or_insert(skill, CrewDays.new()).set(person, days, is_held)
 }

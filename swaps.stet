@@ -106,6 +106,7 @@ inline fn Roster.candidate(self, swap: Swap) -> Candidate fails Problem {
 pub fn Roster.apply(edit self, swap: Swap) fails Problem {
   claim terminates
   claim if fails { identical(self, old self) }
+  claim identical(@platform, old @platform)
   claim @span == old @span
   claim succeeds == (old self).can_make(swap)
 
