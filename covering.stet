@@ -131,6 +131,8 @@ fn Roster.check_needs(self, since: Int) -> NeedReport {
 }
 
 fn Roster.swap_needs(self, swap: Candidate) -> NeedReport {
+  proved require @crew.can_swap(swap.person, swap.partner, swap.days)
+
   var report = NeedReport {}
   for need in @platform.needs {
     gaps = need.gaps_after(@crew, @platform.skills.holders(need.skill), swap)

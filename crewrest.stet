@@ -84,7 +84,7 @@ pub type Roster {
   platform: Platform,
 } where crew.days == span.size()
   claim @people.texts.size == @crew.size and @months.span == @span
-  claim every need in @platform.needs { need.fits(@crew) }
+  claim @platform.fits(@crew)
 
 // Someone's position in the crew, or -1.
 spec fn Roster.position(self, name: Str) -> Int { @people.texts.find(name) else -1 }

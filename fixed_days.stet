@@ -16,16 +16,31 @@ internal spec fn FixedDays.is_changed(self, crew: Crew, side: Side, day: Int) ->
   @has(side.taker, day) and crew.history_after(side).duty(day) != crew.history(side.taker).duty(day)
 }
 
-internal fn FixedDays.is_unused(self) -> Bool { @all_before <= 0 and @own.is_unused() }
+internal fn FixedDays.is_unused(self) -> Bool {
+  claim if result {
+    every person: Int {
+      every day: Size { not @has(person, day) }
+    }
+  }
+
+  @all_before <= 0 and @own.is_unused()
+}
 
 // Returns the taker's fixed days that the swap changes, in one word of the roster.
 internal inline fn FixedDays.changed_in(self, crew: Crew, side: Side, at: Size) -> u64 {
+  proved require crew.allows(side) and at * word_days < crew.days
+  claim every bit in 0..64 {
+    has_bit(result, bit) == @is_changed(crew, side, at * word_days + bit)
+  }
+
   fixed = bits_below(@all_before - at * word_days) | @own.word(side.taker, at)
   differing = crew.word(side.taker, at).differences(crew.word(side.giver, at))
   fixed & differing & side.swapped.mask_from(at * word_days)
 }
 
 internal fn FixedDays.changed_runs(self, crew: Crew, side: Side) -> List<Stretch> {
+  proved require crew.allows(side)
+
   days = side.swapped.hull()
   var runs = List<Stretch>()
   for at in days.from / word_days..days.to.ceil_div(word_days) {

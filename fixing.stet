@@ -61,6 +61,8 @@ pub fn Roster.fix_before(edit self, date: Date) {
 }
 
 fn Roster.fixed_changes(self, side: Side) -> List<FixedChange> {
+  proved require @crew.allows(side)
+
   runs = @platform.fixed.changed_runs(@crew, side)
   runs.map(run => FixedChange { person: @people.texts[side.taker], days: @span_of(run) })
 }

@@ -1,5 +1,5 @@
 // The days with no flight, and the journeys that people would make on them.
-import ./crew { Crew, Side, mask_of }
+import ./crew { Crew, Side, SwapDays, mask_of }
 import ./day_set { DaySet }
 import ./duty { offshore }
 import ./history { History }
@@ -48,7 +48,11 @@ internal fn Flights.none_in(days: Day) -> Flights {
   Flights { grounded }
 }
 
-internal fn Flights.add(edit self, days: Stretch) { @grounded.set(days, false) }
+internal fn Flights.add(edit self, days: Stretch) {
+  proved require days.from >= 0
+
+  @grounded.set(days, false)
+}
 
 internal fn Flights.is_unused(self) -> Bool { @grounded.is_unused() }
 
@@ -60,10 +64,19 @@ internal fn Flights.is_unchecked(self, crew: Crew, person: Size) -> Bool {
 // Someone's journeys in one word of the roster. No day has both.
 internal data Journeys { out: u64, back: u64 }
 
+internal spec fn Journeys.shows(self, bit: Int, journey: Direction?) -> Bool {
+  has_bit(@out, bit) == (journey == :out) and has_bit(@back, bit) == (journey == :back)
+}
+
 internal inline fn Journeys.days(self) -> u64 { @out | @back }
 
 // Returns the journeys without a flight that the taker would have.
 internal inline fn Flights.unflown_in(self, crew: Crew, side: Side, at: Size) -> Journeys {
+  proved require crew.allows(side)
+  claim every bit in 0..64 {
+    result.shows(bit, @unflown(crew.history_after(side), at * word_days + bit))
+  }
+
   now = offshore_from(crew, side, at * word_days)
   was = offshore_from(crew, side, at * word_days - 1)
   known = crew.known(side.taker)
@@ -73,11 +86,23 @@ internal inline fn Flights.unflown_in(self, crew: Crew, side: Side, at: Size) ->
 
 // Returns which of the 64 days from `start` the taker would be offshore on.
 inline fn offshore_from(crew: Crew, side: Side, start: Int) -> u64 {
+  proved require crew.allows(side)
+  claim every bit in 0..64 {
+    if crew.is_known(side.taker, start + bit) {
+      has_bit(result, bit) == crew.history_after(side).has(offshore, start + bit)
+    }
+  }
+
   (ours, theirs) = (crew.word_from(side.taker, start), crew.word_from(side.giver, start))
   blend(side.swapped.mask_from(start), theirs.offshore, ours.offshore)
 }
 
 internal inline fn Flights.newly_unflown_in(self, crew: Crew, side: Side, at: Size) -> Journeys {
+  proved require crew.allows(side)
+  claim every bit in 0..64 {
+    result.shows(bit, @newly_unflown(crew, side, at * word_days + bit))
+  }
+
   before = @unflown_in(crew, Side.alone(side.taker), at)
   after = @unflown_in(crew, side, at)
   Journeys { out: after.out & ~before.out, back: after.back & ~before.back }
@@ -85,15 +110,31 @@ internal inline fn Flights.newly_unflown_in(self, crew: Crew, side: Side, at: Si
 
 // Marks the taker's first known day, if it's in this word and the swap is a risk to it.
 internal inline fn Flights.risked_in(self, crew: Crew, side: Side, at: Size) -> u64 {
+  proved require crew.allows(side) and at * word_days < crew.days
+  claim every bit in 0..64 {
+    has_bit(result, bit) == @is_risked(crew, side, at * word_days + bit)
+  }
+
   first = crew.known(side.taker).from
   differing = crew.word(side.taker, at).offshore ^ crew.word(side.giver, at).offshore
   unchecked = @grounded.word(at) & mask_of(Stretch { from: first, to: first + 1 }, at)
+  prove every bit in 0..64 {
+    day = at * word_days + bit
+    has_bit(differing, bit)
+      == (offshore.has(crew.stored_duty(side.taker, day))
+        != offshore.has(crew.stored_duty(side.giver, day)))
+  }
+
+  prove every bit in 0..64 {
+    has_bit(unchecked, bit) == (at * word_days + bit == first and not @has(at * word_days + bit))
+  }
+
   unchecked & differing & side.swapped.mask_from(at * word_days)
 }
 
 // Returns a stretch with every day on which a swap could change a journey. That includes the day
 // after it, unless the roster has ended.
-internal fn travel_days(crew: Crew, side: Side) -> Stretch {
-  days = side.swapped.hull()
+internal fn travel_days(crew: Crew, swapped: SwapDays) -> Stretch {
+  days = swapped.hull()
   Stretch { ..days, to: min(days.to + 1, crew.days) }
 }

@@ -53,7 +53,9 @@ fn Roster.journeys(self, since: Size) -> List<Journey> {
 }
 
 fn Roster.new_journeys(self, side: Side) -> List<Journey> {
-  days = travel_days(@crew, side)
+  proved require @crew.allows(side)
+
+  days = travel_days(@crew, side.swapped)
   @journeys_in(side.taker, days, at => @platform.flights.newly_unflown_in(@crew, side, at))
 }
 
@@ -95,6 +97,8 @@ fn Roster.unchecked_journeys(self, since: Size) -> List<UncheckedJourney> {
 }
 
 fn Roster.risked_journeys(self, side: Side) -> List<UncheckedJourney> {
+  proved require @crew.allows(side)
+
   at = @crew.known(side.taker).from / word_days
   if @platform.flights.risked_in(@crew, side, at) == 0 { return [] }
   [@unchecked_journey(side.taker)]

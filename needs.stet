@@ -1,5 +1,5 @@
 // Counts the people who meet a need, and finds the days that have too few.
-import ./crew { Crew, giver_to, mask_of }
+import ./crew { Crew, Side, giver_to, mask_of }
 import ./day_set { CrewDays }
 import ./judging { Candidate }
 import ./span { Stretch }
@@ -31,8 +31,11 @@ internal spec fn unknown_holders(crew: Crew, holders: CrewDays, people: Int, day
     + Int(holders.has(people - 1, day) and day < crew.first_known(people - 1))
 }
 
+// A margin takes one person from every day's count, even if that's 0.
+type Count = Int where it >= -1
+
 // How the need would stand on one of its days, if that many were counted.
-spec fn Need.cover_with(self, count: Size, crew: Crew, holders: CrewDays, day: Int) -> Cover {
+spec fn Need.cover_with(self, count: Count, crew: Crew, holders: CrewDays, day: Int) -> Cover {
   if count >= @minimum {
     :enough
   } else if count + unknown_holders(crew, holders, crew.size, day) >= @minimum {
@@ -48,7 +51,13 @@ internal spec fn Need.cover(self, crew: Crew, holders: CrewDays, day: Int) -> Co
   @cover_with(@count(crew, holders, crew.size, day), crew, holders, day)
 }
 
-// The same count once a swap is made. Duties change hands, and skills don't.
+// How it would stand with one person fewer.
+spec fn Need.cover_less_one(self, crew: Crew, holders: CrewDays, day: Int) -> Cover {
+  if not @days.has(day) { return :enough }
+  @cover_with(@count(crew, holders, crew.size, day) - 1, crew, holders, day)
+}
+
+// The count once a swap is made. Duties change hands, and skills don't.
 internal spec fn Need.count_after(
   self,
   crew: Crew,
@@ -64,6 +73,58 @@ internal spec fn Need.count_after(
   giver = if swap.days.has(day) { giver_to(taker, swap.person, swap.partner) } else { taker }
   @count_after(crew, holders, swap, people - 1, day)
     + Int(holders.has(taker, day) and crew.is_on(giver, day, @duties.set))
+}
+
+// Whether it's one of the need's days, and the swap takes one from its count.
+spec fn Need.is_lowered(self, crew: Crew, holders: CrewDays, swap: Candidate, day: Int) -> Bool {
+  @days.has(day)
+    and @gain(crew, holders, swap.sides()[0], day) + @gain(crew, holders, swap.sides()[1], day) < 0
+}
+
+// What a swap adds to the count, for one of its two people.
+spec fn Need.gain(self, crew: Crew, holders: CrewDays, side: Side, day: Int) -> Int {
+  if not side.swapped.has(day) or not holders.has(side.taker, day) { return 0 }
+  Int(crew.is_on(side.giver, day, @duties.set)) - Int(crew.is_on(side.taker, day, @duties.set))
+}
+
+proof fn only_two_counts_change(
+  need: Need,
+  crew: Crew,
+  holders: CrewDays,
+  swap: Candidate,
+  people: Int,
+  day: Int,
+) {
+  claim need.count_after(crew, holders, swap, people, day)
+    == need.count(crew, holders, people, day)
+      + (if swap.person < people { need.gain(crew, holders, swap.sides()[0], day) } else { 0 })
+      + (if swap.partner < people { need.gain(crew, holders, swap.sides()[1], day) } else { 0 })
+
+  if people > 0 {
+    only_two_counts_change(need, crew, holders, swap, people - 1, day)
+  }
+}
+
+// A swap takes at most one person from a count, and only on its own days.
+internal proof fn swap_costs_one(
+  need: Need,
+  crew: Crew,
+  holders: CrewDays,
+  swap: Candidate,
+  day: Int,
+) {
+  about need.cover_after(crew, holders, swap, day)
+
+  require swap.person < crew.size, swap.partner < crew.size
+
+  claim need.cover_after(crew, holders, swap, day)
+    == if need.is_lowered(crew, holders, swap, day) {
+      need.cover_less_one(crew, holders, day)
+    } else {
+      Cover.enough
+    }
+
+  only_two_counts_change(need, crew, holders, swap, crew.size, day)
 }
 
 // How a swap leaves the need on a day whose count it lowers. Any other day is taken to have enough.
@@ -85,9 +146,29 @@ type DayCounts = [Int; word_days]
 // The holders who are counted on each day of a word, and those whose day is unknown.
 data Tally { counted: DayCounts, unknown: DayCounts }
 
+// Whether it counts the first `people`, on the roster's days of the 64 from `start`.
+spec fn Tally.is_of(
+  self,
+  need: Need,
+  crew: Crew,
+  holders: CrewDays,
+  people: Int,
+  start: Int,
+) -> Bool {
+  every bit in 0..min(64, crew.days - start) {
+    @counted[bit] == need.count(crew, holders, people, start + bit)
+      and @unknown[bit] == unknown_holders(crew, holders, people, start + bit)
+  }
+}
+
 simd fn Need.tally(self, crew: Crew, holders: CrewDays, at: Size) -> Tally {
+  proved require at * word_days < crew.days
+  claim result.is_of(self, crew, holders, crew.size, at * word_days)
+
   var counted = [0; word_days], unknown = [0; word_days]
   for person in 0..crew.size {
+    invariant Tally { counted, unknown }.is_of(self, crew, holders, person, at * word_days)
+
     held = holders.word(person, at)
 
     // These days are stored as rest, which may be one of the need's duties.
@@ -100,6 +181,8 @@ simd fn Need.tally(self, crew: Crew, holders: CrewDays, at: Size) -> Tally {
 }
 
 inline fn add_one(edit counts: DayCounts, days: u64) {
+  claim every bit in 0..64 { counts[bit] == (old counts)[bit] + Int(has_bit(days, bit)) }
+
   if days == 0 { return }
   for bit in 0..word_days { counts[bit] += Int((days >> bit) & 1) }
 }
@@ -114,6 +197,8 @@ internal data Gap { days: Stretch, cover: Cover }
 
 // Returns the need's gaps, in order.
 internal fn Need.gaps(self, crew: Crew, holders: CrewDays) -> List<Gap> {
+  proved require @fits(crew)
+
   first = @days.from / word_days
   var covers = List<Cover>()
   for at in first..@days.to.ceil_div(word_days) {
@@ -125,6 +210,8 @@ internal fn Need.gaps(self, crew: Crew, holders: CrewDays) -> List<Gap> {
 
 // Returns the gaps that a swap leaves on the days whose count it lowers, in order.
 internal fn Need.gaps_after(self, crew: Crew, holders: CrewDays, swap: Candidate) -> List<Gap> {
+  proved require @fits(crew) and crew.can_swap(swap.person, swap.partner, swap.days)
+
   days = swap.days.hull()
   first = days.from / word_days
   var covers = List<Cover>()
@@ -138,6 +225,11 @@ internal fn Need.gaps_after(self, crew: Crew, holders: CrewDays, swap: Candidate
 // Returns the need's days in one word whose count a swap lowers. That's by one, and only where a
 // holder gives one of the duties to someone without the skill, and gets none of them back.
 inline fn Need.lowered_in(self, crew: Crew, holders: CrewDays, swap: Candidate, at: Size) -> u64 {
+  proved require crew.can_swap(swap.person, swap.partner, swap.days) and at * word_days < crew.days
+  claim every bit in 0..64 {
+    has_bit(result, bit) == @is_lowered(crew, holders, swap, at * word_days + bit)
+  }
+
   (we_hold, they_hold) = (holders.word(swap.person, at), holders.word(swap.partner, at))
   ours = crew.word(swap.person, at).select(@duties)
   theirs = crew.word(swap.partner, at).select(@duties)
@@ -155,6 +247,19 @@ fn Need.covers_in(
   judged: u64,
   lost: Int,
 ) -> List<Cover> {
+  proved require 0 <= lost <= 1
+  proved require every bit in 0..64 { not has_bit(judged, bit) or at * word_days + bit < crew.days }
+  claim result.size == word_days
+  claim every bit, cover in result {
+    cover
+      == if has_bit(judged, bit) {
+        day = at * word_days + bit
+        @cover_with(@count(crew, holders, crew.size, day) - lost, crew, holders, day)
+      } else {
+        Cover.enough
+      }
+  }
+
   if judged == 0 { return List.filled(word_days, Cover.enough) }
   Tally { counted, unknown } = @tally(crew, holders, at)
   List.filled_by(word_days, bit => {
@@ -180,14 +285,44 @@ fn gaps_in(covers: [Cover], start: Int) -> List<Gap> {
 // The days of a word that would be short, or unchecked, with one person fewer.
 internal data Margin { short: u64, unchecked: u64 }
 
+internal spec fn Margin.shows(self, bit: Int, cover: Cover) -> Bool {
+  has_bit(@short, bit) == (cover is :short(_)) and has_bit(@unchecked, bit) == (cover is :unchecked)
+}
+
 // A need's margins in the words from `first` on. The crew is counted once, and a swap is then
 // judged by reading just its two people.
-internal type Margins { need: read Need, holders: read CrewDays, first: Size, words: List<Margin> }
+internal type Margins {
+  internal readonly need: read Need,
+  internal readonly holders: read CrewDays,
+  first: Size,
+  words: List<Margin>,
+}
+
+internal spec fn Margins.are_right(self, crew: Crew) -> Bool {
+  opaque
+  every at, margin in @words {
+    every bit in 0..64 {
+      margin.shows(bit, @need.cover_less_one(crew, @holders, (@first + at) * word_days + bit))
+    }
+  }
+}
 
 internal fn Margins.of(need: Need, crew: Crew, holders: CrewDays, days: Stretch) -> Margins {
+  proved require need.fits(crew)
+  claim identical(result.need, need)
+    and identical(result.holders, holders)
+    and result.are_right(crew)
+
   first = days.from / word_days
   var words = List<Margin>()
   for at in first..days.to.ceil_div(word_days) {
+    invariant words.size == at - first
+    invariant every done, margin in words {
+      every bit in 0..64 {
+        margin.shows(bit, need.cover_less_one(crew, holders, (first + done) * word_days + bit))
+      }
+    }
+
     words.push(Margin.of(need.covers_in(crew, holders, at, mask_of(need.days, at), lost: 1)))
   }
 
@@ -195,8 +330,15 @@ internal fn Margins.of(need: Need, crew: Crew, holders: CrewDays, days: Stretch)
 }
 
 fn Margin.of(covers: [Cover]) -> Margin {
+  proved require covers.size == word_days
+  claim every bit, cover in covers { result.shows(bit, cover) }
+
   var short: u64 = 0, unchecked: u64 = 0
   for bit in 0..word_days {
+    invariant every each, cover in covers {
+      Margin { short, unchecked }.shows(each, if each < bit { cover } else { Cover.enough })
+    }
+
     if covers[bit] is :short(_) { short |= u64(1) << bit }
     if covers[bit] is :unchecked { unchecked |= u64(1) << bit }
   }
@@ -206,6 +348,13 @@ fn Margin.of(covers: [Cover]) -> Margin {
 
 // Returns the days in one word that a swap lowers, and leaves short or unchecked.
 internal inline fn Margins.crossed_in(self, crew: Crew, swap: Candidate, at: Size) -> Margin {
+  proved require crew.can_swap(swap.person, swap.partner, swap.days) and at * word_days < crew.days
+  claim if @are_right(crew) {
+    every bit in 0..64 {
+      result.shows(bit, @need.cover_after(crew, @holders, swap, at * word_days + bit))
+    }
+  }
+
   margin = @words[at - @first]
   lowered = @need.lowered_in(crew, @holders, swap, at)
   Margin { short: margin.short & lowered, unchecked: margin.unchecked & lowered }

@@ -16,6 +16,10 @@ internal data Platform {
   fixed: FixedDays = FixedDays {},
 }
 
+internal spec fn Platform.fits(self, crew: Crew) -> Bool {
+  every need in @needs { need.fits(crew) }
+}
+
 internal spec fn Platform.cover(self, crew: Crew, need: Need, day: Int) -> Cover {
   need.cover(crew, @skills.holders(need.skill), day)
 }
@@ -50,24 +54,59 @@ internal spec fn Platform.doubts(self, crew: Crew, swap: Candidate, day: Int) ->
     or any need in @needs { @cover_after(crew, need, swap, day) is :unchecked }
 }
 
-// What a swap's verdict should be, with everything taken into account.
-internal spec fn Platform.verdict(self, crew: Crew, rules: [Rule], swap: Candidate) -> Verdict {
-  by_rules = swap.verdict(crew, rules)
-  if by_rules is :breaks_a_rule or any day in 0..crew.days { @refuses(crew, swap, day) } {
+// What a swap's verdict should be if there were no rest rules.
+internal spec fn Platform.own_verdict(self, crew: Crew, swap: Candidate) -> Verdict {
+  opaque
+  if any day in 0..crew.days { @refuses(crew, swap, day) } {
     :breaks_a_rule
   } else if any day in 0..crew.days { @doubts(crew, swap, day) } {
     :unchecked
   } else {
-    by_rules
+    :legal
   }
+}
+
+// What it should be with them, which is the worse of the two.
+internal spec fn Platform.verdict(self, crew: Crew, rules: [Rule], swap: Candidate) -> Verdict {
+  opaque
+  (by_rules, own) = (swap.verdict(crew, rules), @own_verdict(crew, swap))
+  if by_rules is :breaks_a_rule or own is :legal { by_rules } else { own }
 }
 
 internal fn Platform.is_unused(self) -> Bool {
   @needs.is_empty() and @flights.is_unused() and @fixed.is_unused()
 }
 
+// Only a swap's own days, and the day after them, can count against it.
+internal proof fn objections_are_near(platform: Platform, crew: Crew, swap: Candidate, day: Int) {
+  require swap.person < crew.size, swap.partner < crew.size
+
+  claim if platform.refuses(crew, swap, day) or platform.doubts(crew, swap, day) {
+    day < crew.days and not platform.is_unused() and (swap.days.has(day) or swap.days.has(day - 1))
+  }
+}
+
+internal proof fn unused_platform_allows(platform: Platform, crew: Crew, swap: Candidate) {
+  require swap.person < crew.size, swap.partner < crew.size
+
+  claim if platform.is_unused() { platform.own_verdict(crew, swap) is :legal }
+
+  prove every day in 0..crew.days {
+    if platform.is_unused() {
+      not platform.refuses(crew, swap, day) and not platform.doubts(crew, swap, day)
+    }
+  } by {
+    objections_are_near(platform, crew, swap, day)
+  }
+}
+
 // Returns the days in one word of the roster on which the taker can't do as the swap asks.
 inline fn Platform.refused_in(self, crew: Crew, side: Side, at: Size) -> u64 {
+  proved require crew.allows(side) and at * word_days < crew.days
+  claim every bit in 0..64 {
+    has_bit(result, bit) == @refuses_side(crew, side, at * word_days + bit)
+  }
+
   @flights.newly_unflown_in(crew, side, at).days() | @fixed.changed_in(crew, side, at)
 }
 
@@ -76,6 +115,11 @@ internal type PlatformJudge {
   internal readonly rest: Judge,
   margins: List<Margins>,
 }
+  claim @margins.size == @platform.needs.size and every at, each in @margins {
+    identical(each.need, @platform.needs[at])
+      and identical(each.holders, @platform.skills.holders(each.need.skill))
+      and each.are_right(@rest.crew)
+  }
 
 // Gets ready for about that many candidates, whose days are all within `changed`.
 internal fn PlatformJudge.new(
@@ -85,6 +129,10 @@ internal fn PlatformJudge.new(
   changed: Stretch,
   candidates: Int,
 ) -> PlatformJudge {
+  proved require platform.fits(crew)
+  claim identical(result.platform, platform) and identical(result.rest.crew, crew)
+  claim result.rest.rules == rules and result.rest.changed == changed
+
   margins =
     platform.needs.map(need => Margins.of(need, crew, platform.skills.holders(need.skill), changed))
   PlatformJudge { platform, rest: Judge.new(crew, rules, changed, candidates), margins }
@@ -97,9 +145,32 @@ internal fn PlatformJudge.verdicts(
   untested: Untested,
   edit scratch: Scratch,
 ) -> List<Verdict> {
+  proved require @rest.is_ready_for(candidates)
+  proved require untested is :both_spans
+    or every each in candidates { each.needs_only_second(@rest.crew, @rest.rules) }
+  claim result.size == candidates.size
+  claim every at, each in candidates {
+    result[at] == @platform.verdict(@rest.crew, @rest.rules, each)
+  }
+
   var verdicts = @rest.verdicts(candidates, untested, edit scratch)
+  prove every each in candidates {
+    if @platform.is_unused() { @platform.own_verdict(@rest.crew, each) is :legal }
+  } by {
+    unused_platform_allows(@platform, @rest.crew, each)
+  }
+
   if @platform.is_unused() { return verdicts }
   for at, each in candidates {
+    invariant verdicts.size == candidates.size and every other, swap in candidates {
+      verdicts[other]
+        == if other < at {
+          @platform.verdict(@rest.crew, @rest.rules, swap)
+        } else {
+          swap.verdict(@rest.crew, @rest.rules)
+        }
+    }
+
     if verdicts[at] is :breaks_a_rule { continue }
     verdict = @verdict(each)
     if verdict is not :legal { verdicts[at] = verdict }
@@ -110,33 +181,99 @@ internal fn PlatformJudge.verdicts(
 
 // Returns the verdict that a swap would get if there were no rest rules.
 fn PlatformJudge.verdict(self, swap: Candidate) -> Verdict {
+  proved require @rest.crew.can_swap(swap.person, swap.partner, swap.days)
+  claim result == @platform.own_verdict(@rest.crew, swap)
+
   crew = @rest.crew
-  [ours, theirs] = swap.sides()
-  days = travel_days(crew, ours)
+  days = travel_days(crew, swap.days)
+  prove every day in 0..crew.days {
+    days.has(day) or not (@platform.refuses(crew, swap, day) or @platform.doubts(crew, swap, day))
+  } by {
+    objections_are_near(@platform, crew, swap, day)
+  }
+
   var verdict = Verdict.legal
   for at in days.from / word_days..days.to.ceil_div(word_days) {
-    refused = @platform.refused_in(crew, ours, at) | @platform.refused_in(crew, theirs, at)
-    doubted =
-      @platform.flights.risked_in(crew, ours, at) | @platform.flights.risked_in(crew, theirs, at)
-    crossed = @crossed_in(swap, at)
-    if refused | crossed.short != 0 { return :breaks_a_rule }
-    if doubted | crossed.unchecked != 0 { verdict = :unchecked }
+    invariant every day in 0..min(at * word_days, crew.days) {
+      not @platform.refuses(crew, swap, day)
+        and (verdict is :unchecked or not @platform.doubts(crew, swap, day))
+    }
+
+    invariant verdict is :legal
+      or (verdict is :unchecked and any day in 0..crew.days { @platform.doubts(crew, swap, day) })
+
+    (refused, doubted) = @objections_in(swap, at)
+    prove refused == 0 or @platform.refuses(crew, swap, at * word_days + refused.trailing_zeros())
+    prove doubted == 0 or @platform.doubts(crew, swap, at * word_days + doubted.trailing_zeros())
+    proof {
+      objections_are_near(@platform, crew, swap, at * word_days + refused.trailing_zeros())
+      objections_are_near(@platform, crew, swap, at * word_days + doubted.trailing_zeros())
+    }
+
+    if refused != 0 { return :breaks_a_rule }
+    if doubted != 0 { verdict = :unchecked }
   }
 
   verdict
 }
 
+// Returns the days in one word that refuse a swap, and those that put it in doubt.
+inline fn PlatformJudge.objections_in(self, swap: Candidate, at: Size) -> (u64, u64) {
+  proved require @rest.crew.can_swap(swap.person, swap.partner, swap.days)
+    and at * word_days < @rest.crew.days
+  claim every bit in 0..64 {
+    has_bit(result.0, bit) == @platform.refuses(@rest.crew, swap, at * word_days + bit)
+  }
+
+  claim every bit in 0..64 {
+    has_bit(result.1, bit) == @platform.doubts(@rest.crew, swap, at * word_days + bit)
+  }
+
+  crew = @rest.crew
+  [ours, theirs] = swap.sides()
+  refused = @platform.refused_in(crew, ours, at) | @platform.refused_in(crew, theirs, at)
+  doubted =
+    @platform.flights.risked_in(crew, ours, at) | @platform.flights.risked_in(crew, theirs, at)
+  crossed = @crossed_in(swap, at)
+  (refused | crossed.short, doubted | crossed.unchecked)
+}
+
 // Returns the days in one word on which a swap takes any need past its margin.
 inline fn PlatformJudge.crossed_in(self, swap: Candidate, at: Size) -> Margin {
+  proved require @rest.crew.can_swap(swap.person, swap.partner, swap.days)
+    and at * word_days < @rest.crew.days
+  claim @marks_crossings(result, swap, at, @margins.size)
+
   // A word that has only the day after the swap may have no margins.
   if swap.days.mask_from(at * word_days) == 0 { return Margin { short: 0, unchecked: 0 } }
 
   var short: u64 = 0, unchecked: u64 = 0
-  for margins in @margins {
+  for done, margins in @margins {
+    invariant @marks_crossings(Margin { short, unchecked }, swap, at, done)
+
     crossed = margins.crossed_in(@rest.crew, swap, at)
     short |= crossed.short
     unchecked |= crossed.unchecked
   }
 
   Margin { short, unchecked }
+}
+
+// Whether it marks just the days that the swap leaves short or unchecked, for the first `needs`.
+spec fn PlatformJudge.marks_crossings(
+  self,
+  crossed: Margin,
+  swap: Candidate,
+  at: Int,
+  needs: Int,
+) -> Bool {
+  every bit in 0..64 {
+    day = at * word_days + bit
+    has_bit(crossed.short, bit) == (any number, need in @platform.needs {
+      number < needs and @platform.cover_after(@rest.crew, need, swap, day) is :short(_)
+    })
+      and has_bit(crossed.unchecked, bit) == (any number, need in @platform.needs {
+        number < needs and @platform.cover_after(@rest.crew, need, swap, day) is :unchecked
+      })
+  }
 }
