@@ -173,6 +173,19 @@ pub fn Roster.check(self, rules: [Rule], since: Date? = none) -> Report fails Pr
     }
   }
 
+  // It lists exactly the journeys without a flight, and the first known days that have none.
+  claim if succeeds {
+    every each: Journey { result.journeys.has(each) == @is_unflown(each, first) }
+  }
+
+  claim if succeeds {
+    every each: UncheckedJourney {
+      result.unchecked_journeys.has(each) == @is_unchecked_journey(each, first)
+    }
+  }
+
+  claim if succeeds { result.fixed_changes.is_empty() }
+
   wanted = Stretch { from: @day_of(since else @span.first), to: @span.size() }
   var violations = List<Violation>(), scan = Scan.new(), found = List<Breach>()
   for group in 0..@crew.group_count() {

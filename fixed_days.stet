@@ -1,7 +1,7 @@
 // The days that no swap may change.
 import ./crew { Crew, Side }
 import ./day_set { CrewDays }
-import ./span { Day, Stretch, push_runs }
+import ./span { Day, Stretch, are_runs, covers, push_runs }
 import ./word { bits_below, word_days }
 
 // The two are kept apart, so that moving the date leaves each person's own days as they were.
@@ -40,12 +40,20 @@ internal inline fn FixedDays.changed_in(self, crew: Crew, side: Side, at: Size) 
 
 internal fn FixedDays.changed_runs(self, crew: Crew, side: Side) -> List<Stretch> {
   proved require crew.allows(side)
+  claim are_runs(result, crew.days) and every run in result { run.from >= 0 }
+  claim every day: Int { covers(result, day) == @is_changed(crew, side, day) }
 
   days = side.swapped.hull()
   var runs = List<Stretch>()
   for at in days.from / word_days..days.to.ceil_div(word_days) {
+    invariant are_runs(runs, at * word_days)
+    invariant every day: Int {
+      covers(runs, day) == (day < at * word_days and @is_changed(crew, side, day))
+    }
+
     push_runs(edit runs, @changed_in(crew, side, at), at * word_days)
   }
 
+  prove every run in runs { covers(runs, run.from) and covers(runs, run.to - 1) }
   runs
 }

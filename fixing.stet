@@ -60,9 +60,47 @@ pub fn Roster.fix_before(edit self, date: Date) {
   @platform.fixed.all_before = date.day_number() - @span.first.day_number()
 }
 
+// Whether they name the taker, and exactly the fixed days that the swap changes, as whole runs.
+spec fn Roster.lists_fixed(self, changes: [FixedChange], side: Side) -> Bool {
+  opaque
+  runs = changes.map(each => @days_of(each.days))
+  (every each in changes { @people.texts.get(side.taker) == each.person })
+    and are_runs(runs, @crew.days)
+    and every day: Int {
+      covers(runs, day) == @platform.fixed.is_changed(@crew, side, day)
+    }
+}
+
 fn Roster.fixed_changes(self, side: Side) -> List<FixedChange> {
   proved require @crew.allows(side)
+  claim @lists_fixed(result, side)
+  claim result.is_empty()
+    == every day in 0..@crew.days { not @platform.fixed.is_changed(@crew, side, day) }
 
   runs = @platform.fixed.changed_runs(@crew, side)
-  runs.map(run => FixedChange { person: @people.texts[side.taker], days: @span_of(run) })
+  changes = runs.map(run => FixedChange { person: @people.texts[side.taker], days: @span_of(run) })
+  prove changes.map(each => @days_of(each.days)) == runs
+  prove runs.is_empty() or covers(runs, runs[0].from)
+  changes
+}
+
+// Whether they're the person's, followed by the partner's.
+spec fn Roster.lists_both_fixed(self, changes: [FixedChange], swap: Candidate) -> Bool {
+  any split in 0..=changes.size {
+    @lists_fixed(changes[..split], swap.sides()[0])
+      and @lists_fixed(changes[split..], swap.sides()[1])
+  }
+}
+
+fn Roster.swap_fixed_changes(self, swap: Candidate) -> List<FixedChange> {
+  proved require @crew.can_swap(swap.person, swap.partner, swap.days)
+  claim @lists_both_fixed(result, swap)
+  claim result.is_empty() == every day in 0..@crew.days {
+    not @platform.fixed.is_changed(@crew, swap.sides()[0], day)
+      and not @platform.fixed.is_changed(@crew, swap.sides()[1], day)
+  }
+
+  (ours, theirs) = (@fixed_changes(swap.sides()[0]), @fixed_changes(swap.sides()[1]))
+  prove (ours + theirs)[..ours.size] == ours and (ours + theirs)[ours.size..] == theirs
+  ours + theirs
 }

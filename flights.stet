@@ -68,6 +68,10 @@ internal spec fn Journeys.shows(self, bit: Int, journey: Direction?) -> Bool {
   has_bit(@out, bit) == (journey == :out) and has_bit(@back, bit) == (journey == :back)
 }
 
+internal spec fn Journeys.has(self, bit: Int, direction: Direction) -> Bool {
+  has_bit(if direction is :out { @out } else { @back }, bit)
+}
+
 internal inline fn Journeys.days(self) -> u64 { @out | @back }
 
 // Returns the journeys without a flight that the taker would have.
@@ -76,6 +80,8 @@ internal inline fn Flights.unflown_in(self, crew: Crew, side: Side, at: Size) ->
   claim every bit in 0..64 {
     result.shows(bit, @unflown(crew.history_after(side), at * word_days + bit))
   }
+
+  claim result.out & result.back == 0
 
   now = offshore_from(crew, side, at * word_days)
   was = offshore_from(crew, side, at * word_days - 1)
@@ -102,6 +108,8 @@ internal inline fn Flights.newly_unflown_in(self, crew: Crew, side: Side, at: Si
   claim every bit in 0..64 {
     result.shows(bit, @newly_unflown(crew, side, at * word_days + bit))
   }
+
+  claim result.out & result.back == 0
 
   before = @unflown_in(crew, Side.alone(side.taker), at)
   after = @unflown_in(crew, side, at)

@@ -190,6 +190,24 @@ pub fn Roster.check_swap(self, rules: [Rule], swap: Swap) -> Report fails Proble
     }
   }
 
+  // It lists exactly the journeys that it adds or risks, and the fixed days that it changes.
+  spec one = wanted.sides()[0]
+  spec other = wanted.sides()[1]
+  claim if succeeds {
+    every each: Journey {
+      result.journeys.has(each) == (@is_newly_unflown(each, one) or @is_newly_unflown(each, other))
+    }
+  }
+
+  claim if succeeds {
+    every each: UncheckedJourney {
+      result.unchecked_journeys.has(each)
+        == (@is_risked_journey(each, one) or @is_risked_journey(each, other))
+    }
+  }
+
+  claim if succeeds { @lists_both_fixed(result.fixed_changes, wanted) }
+
   candidate = @candidate(swap)
   violations = @swap_violations(rules, candidate)
   unchecked = @swap_unchecked(rules, candidate)
@@ -204,7 +222,7 @@ pub fn Roster.check_swap(self, rules: [Rule], swap: Swap) -> Report fails Proble
     unchecked_needs: staffing.unchecked,
     journeys: @new_journeys(ours) + @new_journeys(theirs),
     unchecked_journeys: @risked_journeys(ours) + @risked_journeys(theirs),
-    fixed_changes: @fixed_changes(ours) + @fixed_changes(theirs),
+    fixed_changes: @swap_fixed_changes(candidate),
   }
 }
 
