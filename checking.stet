@@ -173,6 +173,9 @@ pub fn Roster.check(self, rules: [Rule], since: Date? = none) -> Report fails Pr
     }
   }
 
+  // No short or unchecked day of a need goes unreported, and none is invented.
+  claim if succeeds { @lists_gaps(result.on_needs(), none, first) }
+
   // It lists exactly the journeys without a flight, and the first known days that have none.
   claim if succeeds {
     every each: Journey { result.journeys.has(each) == @is_unflown(each, first) }
@@ -206,7 +209,7 @@ pub fn Roster.check(self, rules: [Rule], since: Date? = none) -> Report fails Pr
     @add_violations(group, rules, found, proof_only(first), edit violations)
   }
 
-  staffing = @check_needs(wanted.from)
+  staffing = @check_needs(none, wanted.from)
   Report {
     violations,
     unchecked: @unchecked(rules, wanted),

@@ -121,36 +121,148 @@ pub fn Roster.add_need(
 // The part of a report that's about needs.
 data NeedReport { shortfalls: List<Shortfall> = [], unchecked: List<UncheckedNeed> = [] }
 
-fn Roster.check_needs(self, since: Int) -> NeedReport {
-  var report = NeedReport {}
-  for need in @platform.needs {
-    @add_gaps(need, need.gaps(@crew, @platform.skills.holders(need.skill)), since, edit report)
-  }
-
-  report
+// How a need stands on a day, or with a swap, how that leaves it if it lowers the count.
+spec fn Roster.cover(self, need: Need, swap: Candidate?, day: Int) -> Cover {
+  need.reported(@crew, @platform.skills.holders(need.skill), swap, day)
 }
 
-fn Roster.swap_needs(self, swap: Candidate) -> NeedReport {
-  proved require @crew.can_swap(swap.person, swap.partner, swap.days)
+// Whether it names the need, and a whole run of days that are short with its count.
+spec fn Roster.is_shortfall(self, found: Shortfall, need: Need, swap: Candidate?) -> Bool {
+  gap = Gap { days: @days_of(found.days), cover: :short(found.count) }
+  found.need == need.name and need.has_gap(gap, @crew, @platform.skills.holders(need.skill), swap)
+}
+
+// Whether it names the need, and all of a run of unchecked days that's on or after `since`.
+spec fn Roster.is_unchecked_need(
+  self,
+  found: UncheckedNeed,
+  need: Need,
+  swap: Candidate?,
+  since: Int,
+) -> Bool {
+  Stretch { from, to } = @days_of(found.days)
+  found.need == need.name
+    and since <= from < to <= @crew.days
+    and (every day in from..to { @cover(need, swap, day) is :unchecked })
+    and (from == since or @cover(need, swap, from - 1) is not :unchecked)
+    and @cover(need, swap, to) is not :unchecked
+}
+
+// Whether each of the need's short or unchecked days from `since` on is in the report.
+spec fn Roster.misses_no_gap(
+  self,
+  report: NeedReport,
+  need: Need,
+  swap: Candidate?,
+  since: Int,
+) -> Bool {
+  every day in since..@crew.days { @lists_day(report, need, swap, since, day) }
+}
+
+spec fn Roster.lists_day(
+  self,
+  report: NeedReport,
+  need: Need,
+  swap: Candidate?,
+  since: Int,
+  day: Int,
+) -> Bool {
+  match @cover(need, swap, day) {
+    :enough => true
+    :short(_) => any found in report.shortfalls {
+      @days_of(found.days).has(day) and @is_shortfall(found, need, swap)
+    }
+    :unchecked => any found in report.unchecked {
+      @days_of(found.days).has(day) and @is_unchecked_need(found, need, swap, since)
+    }
+  }
+}
+
+// Whether everything in the report is true of one of the needs, and goes on to `since`.
+spec fn Roster.invents_no_gap(self, report: NeedReport, swap: Candidate?, since: Int) -> Bool {
+  (every found in report.shortfalls {
+    @days_of(found.days).to > since
+      and any need in @platform.needs { @is_shortfall(found, need, swap) }
+  })
+    and every found in report.unchecked {
+      any need in @platform.needs { @is_unchecked_need(found, need, swap, since) }
+    }
+}
+
+spec fn Roster.lists_gaps(self, report: NeedReport, swap: Candidate?, since: Int) -> Bool {
+  opaque
+  @invents_no_gap(report, swap, since)
+    and every need in @platform.needs { @misses_no_gap(report, need, swap, since) }
+}
+
+spec fn Report.on_needs(self) -> NeedReport {
+  NeedReport { shortfalls: @shortfalls, unchecked: @unchecked_needs }
+}
+
+// Reports on the needs as they stand, or with a swap, on just the days whose count it lowers.
+fn Roster.check_needs(self, swap: Candidate?, since: Size) -> NeedReport {
+  proved require if swap is some(made) { @crew.can_swap(made.person, made.partner, made.days) }
+  claim @lists_gaps(result, swap, since)
 
   var report = NeedReport {}
-  for need in @platform.needs {
-    gaps = need.gaps_after(@crew, @platform.skills.holders(need.skill), swap)
-    @add_gaps(need, gaps, 0, edit report)
+  for done, need in @platform.needs {
+    invariant @invents_no_gap(report, swap, since)
+    invariant every each in @platform.needs[..done] { @misses_no_gap(report, each, swap, since) }
+
+    @add_gaps(need, swap, since, edit report)
   }
 
   report
 }
 
 // A shortfall that goes on to `since` is added whole, while unchecked days are cut off there.
-fn Roster.add_gaps(self, need: Need, gaps: [Gap], since: Int, edit report: NeedReport) {
-  for gap in gaps {
+fn Roster.add_gaps(self, need: Need, swap: Candidate?, since: Size, edit report: NeedReport) {
+  proved require if swap is some(made) { @crew.can_swap(made.person, made.partner, made.days) }
+  proved require need.fits(@crew)
+  claim (old report).shortfalls.is_prefix_of(report.shortfalls)
+    and (old report).unchecked.is_prefix_of(report.unchecked)
+  claim every found in report.shortfalls[old report.shortfalls.size..] {
+    @days_of(found.days).to > since and @is_shortfall(found, need, swap)
+  }
+
+  claim every found in report.unchecked[old report.unchecked.size..] {
+    @is_unchecked_need(found, need, swap, since)
+  }
+
+  claim @misses_no_gap(report, need, swap, since)
+
+  holders = @platform.skills.holders(need.skill)
+  gaps = if swap is some(made) {
+    need.gaps_after(@crew, holders, made)
+  } else {
+    need.gaps(@crew, holders)
+  }
+
+  for done, gap in gaps {
+    invariant (old report).shortfalls.is_prefix_of(report.shortfalls)
+      and (old report).unchecked.is_prefix_of(report.unchecked)
+    invariant every found in report.shortfalls[old report.shortfalls.size..] {
+      @days_of(found.days).to > since and @is_shortfall(found, need, swap)
+    }
+
+    invariant every found in report.unchecked[old report.unchecked.size..] {
+      @is_unchecked_need(found, need, swap, since)
+    }
+
+    invariant every each in gaps[..done] {
+      every day in max(each.days.from, since)..each.days.to {
+        @lists_day(report, need, swap, since, day)
+      }
+    }
+
     if gap.days.to <= since { continue }
     if gap.cover is :short(count) {
       report.shortfalls.push(Shortfall { need: need.name, days: @span_of(gap.days), count })
+      prove @is_shortfall(report.shortfalls[report.shortfalls.size - 1], need, swap)
     } else {
       days = @span_of(Stretch { ..gap.days, from: max(gap.days.from, since) })
       report.unchecked.push(UncheckedNeed { need: need.name, days })
+      prove @is_unchecked_need(report.unchecked[report.unchecked.size - 1], need, swap, since)
     }
   }
 }

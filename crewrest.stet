@@ -2,7 +2,7 @@
 
 pub module
 
-part checking, swaps, suggesting, covering, flying, fixing
+part checking, swaps, suggesting, covering, flying, fixing, proofs/objections
 
 import time { Date }
 import ./crew { Crew, Side, SwapDays, mask_of }
@@ -16,9 +16,9 @@ import ./judging {
 }
 import ./marks { Marks, has_mark, lanes }
 import ./names { Names }
-import ./needs { Gap, Need }
+import ./needs { Cover, Gap, Need }
 import ./pattern { Pattern, is_symbol }
-import ./platform { Platform, PlatformJudge }
+import ./platform { Platform, PlatformJudge, unused_platform_allows }
 import ./rule {
   Breach, Scan, breaks_are_known, has_breach, is_marked_run, judged_windows_are_enough,
   no_change_is_safe, safe_change_harms_nobody,

@@ -195,14 +195,83 @@ inline fn Need.judge(self, count: Int, unknown: Int) -> Cover {
 // A whole run of days that are unchecked, or that are short with the same count.
 internal data Gap { days: Stretch, cover: Cover }
 
+// What a report says of a day: how the need stands, or with a swap, how that leaves it.
+internal spec fn Need.reported(
+  self,
+  crew: Crew,
+  holders: CrewDays,
+  swap: Candidate?,
+  day: Int,
+) -> Cover {
+  opaque
+
+  claim result is :enough or @days.has(day)
+
+  if swap is some(made) {
+    @cover_after(crew, holders, made, day)
+  } else {
+    @cover(crew, holders, day)
+  }
+}
+
+// Whether each is a whole run of days that stand alike, and every day without enough is in one.
+internal spec fn Need.has_gaps(
+  self,
+  gaps: [Gap],
+  crew: Crew,
+  holders: CrewDays,
+  swap: Candidate?,
+) -> Bool {
+  (every gap in gaps { @has_gap(gap, crew, holders, swap) }) and every day in 0..crew.days {
+    @reported(crew, holders, swap, day) is :enough or any gap in gaps { gap.days.has(day) }
+  }
+}
+
+internal spec fn Need.has_gap(
+  self,
+  gap: Gap,
+  crew: Crew,
+  holders: CrewDays,
+  swap: Candidate?,
+) -> Bool {
+  Stretch { from, to } = gap.days
+  0 <= from < to <= crew.days
+    and gap.cover is not :enough
+    and (every day in from..to { @reported(crew, holders, swap, day) == gap.cover })
+    and @reported(crew, holders, swap, from - 1) != gap.cover
+    and @reported(crew, holders, swap, to) != gap.cover
+}
+
+// Whether they're what's reported of each day from `start` on.
+spec fn Need.has_covers(
+  self,
+  covers: [Cover],
+  start: Int,
+  crew: Crew,
+  holders: CrewDays,
+  swap: Candidate?,
+) -> Bool {
+  every day in start..start + covers.size {
+    covers[day - start] == @reported(crew, holders, swap, day)
+  }
+}
+
 // Returns the need's gaps, in order.
 internal fn Need.gaps(self, crew: Crew, holders: CrewDays) -> List<Gap> {
   proved require @fits(crew)
+  claim @has_gaps(result, crew, holders, none)
 
   first = @days.from / word_days
   var covers = List<Cover>()
   for at in first..@days.to.ceil_div(word_days) {
+    invariant covers.size == (at - first) * word_days
+    invariant @has_covers(covers, first * word_days, crew, holders, none)
+
     covers.append(@covers_in(crew, holders, at, mask_of(@days, at), lost: 0))
+  }
+
+  prove every day: Int {
+    cover_on(covers, first * word_days, day) == @reported(crew, holders, none, day)
   }
 
   gaps_in(covers, first * word_days)
@@ -211,12 +280,20 @@ internal fn Need.gaps(self, crew: Crew, holders: CrewDays) -> List<Gap> {
 // Returns the gaps that a swap leaves on the days whose count it lowers, in order.
 internal fn Need.gaps_after(self, crew: Crew, holders: CrewDays, swap: Candidate) -> List<Gap> {
   proved require @fits(crew) and crew.can_swap(swap.person, swap.partner, swap.days)
+  claim @has_gaps(result, crew, holders, swap)
 
   days = swap.days.hull()
   first = days.from / word_days
   var covers = List<Cover>()
   for at in first..days.to.ceil_div(word_days) {
+    invariant covers.size == (at - first) * word_days
+    invariant @has_covers(covers, first * word_days, crew, holders, swap)
+
     covers.append(@covers_in(crew, holders, at, @lowered_in(crew, holders, swap, at), lost: 1))
+  }
+
+  prove every day: Int {
+    cover_on(covers, first * word_days, day) == @reported(crew, holders, swap, day)
   }
 
   gaps_in(covers, first * word_days)
@@ -267,10 +344,38 @@ fn Need.covers_in(
   })
 }
 
+spec fn cover_on(covers: [Cover], start: Int, day: Int) -> Cover {
+  covers.get(day - start) else :enough
+}
+
+spec fn is_gap_in(covers: [Cover], start: Int, gap: Gap) -> Bool {
+  Stretch { from, to } = gap.days
+  from < to
+    and gap.cover is not :enough
+    and cover_on(covers, start, from) == gap.cover
+    and cover_on(covers, start, to - 1) == gap.cover
+    and (every day in from..to { cover_on(covers, start, day) == gap.cover })
+    and cover_on(covers, start, from - 1) != gap.cover
+    and cover_on(covers, start, to) != gap.cover
+}
+
 // Finds the gaps, given how each day from `start` on stands.
 fn gaps_in(covers: [Cover], start: Int) -> List<Gap> {
+  claim every gap in result { is_gap_in(covers, start, gap) }
+  claim every day: Int {
+    cover_on(covers, start, day) is :enough or any gap in result { gap.days.has(day) }
+  }
+
   var gaps = List<Gap>(), from = 0
   for at, cover in covers {
+    invariant 0 <= from <= at and (from == at or at < covers.size)
+    invariant every each in from..at { covers.get(each) == covers.get(at) }
+    invariant from == 0 or covers.get(from - 1) != covers.get(at)
+    invariant every gap in gaps { is_gap_in(covers, start, gap) }
+    invariant every day in start..start + from {
+      cover_on(covers, start, day) is :enough or any gap in gaps { gap.days.has(day) }
+    }
+
     if covers.get(at + 1) == cover { continue }
     if cover is not :enough {
       gaps.push(Gap { days: Stretch { from: start + from, to: start + at + 1 }, cover })

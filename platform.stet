@@ -20,10 +20,6 @@ internal spec fn Platform.fits(self, crew: Crew) -> Bool {
   every need in @needs { need.fits(crew) }
 }
 
-internal spec fn Platform.cover(self, crew: Crew, need: Need, day: Int) -> Cover {
-  need.cover(crew, @skills.holders(need.skill), day)
-}
-
 internal spec fn Platform.cover_after(
   self,
   crew: Crew,

@@ -190,39 +190,56 @@ pub fn Roster.check_swap(self, rules: [Rule], swap: Swap) -> Report fails Proble
     }
   }
 
-  // It lists exactly the journeys that it adds or risks, and the fixed days that it changes.
-  spec one = wanted.sides()[0]
-  spec other = wanted.sides()[1]
-  claim if succeeds {
-    every each: Journey {
-      result.journeys.has(each) == (@is_newly_unflown(each, one) or @is_newly_unflown(each, other))
-    }
-  }
-
-  claim if succeeds {
-    every each: UncheckedJourney {
-      result.unchecked_journeys.has(each)
-        == (@is_risked_journey(each, one) or @is_risked_journey(each, other))
-    }
-  }
-
-  claim if succeeds { @lists_both_fixed(result.fixed_changes, wanted) }
+  claim if succeeds { @lists_objections(result, wanted) }
 
   candidate = @candidate(swap)
-  violations = @swap_violations(rules, candidate)
-  unchecked = @swap_unchecked(rules, candidate)
-  if @platform.is_unused() { return Report { violations, unchecked } }
+  var report = @objections(candidate)
+  report.violations = @swap_violations(rules, candidate)
+  report.unchecked = @swap_unchecked(rules, candidate)
+  report
+}
 
-  [ours, theirs] = candidate.sides()
-  staffing = @swap_needs(candidate)
+// Whether it lists exactly the days that the swap leaves short or unchecked by lowering them, the
+// journeys that it adds or risks, and the fixed days that it changes.
+spec fn Roster.lists_objections(self, report: Report, swap: Candidate) -> Bool {
+  opaque
+  [ours, theirs] = swap.sides()
+  @lists_gaps(report.on_needs(), swap, 0)
+    and @lists_both_fixed(report.fixed_changes, swap)
+    and (every each: Journey {
+      report.journeys.has(each)
+        == (@is_newly_unflown(each, ours) or @is_newly_unflown(each, theirs))
+    })
+    and every each: UncheckedJourney {
+      report.unchecked_journeys.has(each)
+        == (@is_risked_journey(each, ours) or @is_risked_journey(each, theirs))
+    }
+}
+
+// Returns the report that a swap would get if there were no rest rules.
+fn Roster.objections(self, swap: Candidate) -> Report {
+  proved require @crew.can_swap(swap.person, swap.partner, swap.days)
+  claim @lists_objections(result, swap)
+    and result.violations.is_empty()
+    and result.unchecked.is_empty()
+  claim result.is_clean() == (@platform.own_verdict(@crew, swap) is :legal)
+
+  if @platform.is_unused() {
+    proof unused_platform_has_no_objections(self, swap)
+    return Report { violations: [], unchecked: [] }
+  }
+
+  [ours, theirs] = swap.sides()
+  staffing = @check_needs(swap, 0)
+  proof gaps_are_listed_if_any(self, staffing, swap)
   Report {
-    violations,
-    unchecked,
+    violations: [],
+    unchecked: [],
     shortfalls: staffing.shortfalls,
     unchecked_needs: staffing.unchecked,
     journeys: @new_journeys(ours) + @new_journeys(theirs),
     unchecked_journeys: @risked_journeys(ours) + @risked_journeys(theirs),
-    fixed_changes: @swap_fixed_changes(candidate),
+    fixed_changes: @swap_fixed_changes(swap),
   }
 }
 

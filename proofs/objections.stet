@@ -1,0 +1,43 @@
+// Lemmas that tie a swap's report on needs, flights and fixed days to its verdict.
+part of crewrest
+
+proof fn unused_platform_has_no_objections(roster: Roster, swap: Candidate) {
+  require roster.platform.is_unused(), roster.crew.can_swap(swap.person, swap.partner, swap.days)
+  claim roster.lists_objections(Report { violations: [], unchecked: [] }, swap)
+  claim roster.platform.own_verdict(roster.crew, swap) is :legal
+
+  unused_platform_allows(roster.platform, roster.crew, swap)
+  spec changes = List<FixedChange>()
+  prove roster.lists_fixed(changes[..0], swap.sides()[0])
+    and roster.lists_fixed(changes[0..], swap.sides()[1])
+  prove roster.lists_both_fixed(changes, swap)
+  prove roster.lists_gaps(NeedReport {}, swap, 0)
+}
+
+proof fn gaps_are_listed_if_any(roster: Roster, report: NeedReport, swap: Candidate) {
+  require roster.lists_gaps(report, swap, 0)
+  claim (report.shortfalls.is_empty() and report.unchecked.is_empty())
+    == every day in 0..roster.crew.days {
+      every need in roster.platform.needs {
+        roster.platform.cover_after(roster.crew, need, swap, day) is :enough
+      }
+    }
+
+  prove every day in 0..roster.crew.days {
+    every need in roster.platform.needs {
+      roster.platform.cover_after(roster.crew, need, swap, day) == roster.cover(need, swap, day)
+    }
+  }
+
+  prove every found in report.shortfalls {
+    day = roster.days_of(found.days).from
+    0 <= day < roster.crew.days
+      and any need in roster.platform.needs { roster.cover(need, swap, day) is not :enough }
+  }
+
+  prove every found in report.unchecked {
+    day = roster.days_of(found.days).from
+    0 <= day < roster.crew.days
+      and any need in roster.platform.needs { roster.cover(need, swap, day) is not :enough }
+  }
+}
