@@ -7,7 +7,7 @@ part checking, swaps, suggesting, covering, flying, fixing, proofs/objections
 import time { Date }
 import ./crew { Crew, Side, SwapDays, mask_of }
 import ./duty
-import ./flights { Flights, Journeys, travel_days }
+import ./flights { Flights, Journeys, journey_on, travel_days }
 import ./history { History, same_days_are_one_history }
 import ./judging {
   Candidate, Handover, Scratch, first_unseen_risk, harmless_swap_keeps, is_risk, is_risk_on,

@@ -86,6 +86,69 @@ pub proof fn legal_swap_harms_nobody(
   }
 }
 
+// Nor does it give anyone a journey without a flight, or change a fixed day of theirs.
+pub proof fn legal_swap_keeps_flights_and_fixed_days(
+  roster: Roster,
+  rules: [Rule],
+  swap: Swap,
+  person: Int,
+  past: [Duty],
+  day: Int,
+) {
+  require roster.can_make(swap), roster.verdict(rules, swap) is :legal, 0 <= day < roster.crew.days
+
+  spec before = roster.crew.history(person).with_past(past)
+  spec after = roster.history_after(swap, person).with_past(past)
+  claim if journey_on(after, day) is some(direction) {
+    roster.platform.flights.has(day) or journey_on(before, day) == direction
+  }
+
+  claim if roster.platform.fixed.has(person, day) { after.duty(day) == before.duty(day) }
+
+  legal_swap_has_no_objections(roster, rules, swap, day)
+}
+
+// Counts those of the first `people` who really meet a need, given what each of them worked before
+// their known history. With a swap, it's the count once that's made.
+spec fn Roster.true_count(
+  self,
+  need: Need,
+  swap: Swap?,
+  pasts: [List<Duty>],
+  people: Int,
+  day: Int,
+) -> Int {
+  if people <= 0 { return 0 }
+  person = people - 1
+  known = if swap is some(made) { @history_after(made, person) } else { @crew.history(person) }
+  history = if pasts.get(person) is some(past) { known.with_past(past) } else { known }
+  @true_count(need, swap, pasts, people - 1, day) + Int(
+    @platform.skills.holders(need.skill).has(person, day) and history.has(need.duties.set, day)
+  )
+}
+
+// A swap that's called legal never leaves a need short or shorter, whatever anyone worked before
+// their known history.
+pub proof fn legal_swap_keeps_needs(
+  roster: Roster,
+  rules: [Rule],
+  swap: Swap,
+  pasts: [List<Duty>],
+  day: Int,
+) {
+  require roster.can_make(swap), roster.verdict(rules, swap) is :legal
+
+  claim every need in roster.platform.needs {
+    if need.days.has(day) {
+      roster.true_count(need, swap, pasts, roster.crew.size, day)
+        >= min(need.minimum, roster.true_count(need, none, pasts, roster.crew.size, day))
+    }
+  } by {
+    legal_swap_has_no_objections(roster, rules, swap, day)
+    past_adds_the_same(roster, need, swap, pasts, roster.crew.size, day)
+  }
+}
+
 inline fn Roster.candidate(self, swap: Swap) -> Candidate fails Problem {
   claim succeeds == @can_make(swap)
   claim if succeeds {

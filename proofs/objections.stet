@@ -41,3 +41,34 @@ proof fn gaps_are_listed_if_any(roster: Roster, report: NeedReport, swap: Candid
       and any need in roster.platform.needs { roster.cover(need, swap, day) is not :enough }
   }
 }
+
+proof fn legal_swap_has_no_objections(roster: Roster, rules: [Rule], swap: Swap, day: Int) {
+  require roster.verdict(rules, swap) is :legal, 0 <= day < roster.crew.days
+  claim not roster.platform.refuses(roster.crew, roster.candidate_for(swap), day)
+  claim not roster.platform.doubts(roster.crew, roster.candidate_for(swap), day)
+
+  prove roster.platform.own_verdict(roster.crew, roster.candidate_for(swap)) is :legal
+}
+
+// The unknown days add as many to a count after a swap as they did before it.
+proof fn past_adds_the_same(
+  roster: Roster,
+  need: Need,
+  swap: Swap,
+  pasts: [List<Duty>],
+  people: Int,
+  day: Int,
+) {
+  require roster.can_make(swap)
+
+  spec holders = roster.platform.skills.holders(need.skill)
+  spec unseen = roster.true_count(need, none, pasts, people, day)
+    - need.count(roster.crew, holders, people, day)
+  claim unseen >= 0
+  claim roster.true_count(need, swap, pasts, people, day)
+    == need.count_after(roster.crew, holders, roster.candidate_for(swap), people, day) + unseen
+
+  if people > 0 {
+    past_adds_the_same(roster, need, swap, pasts, people - 1, day)
+  }
+}
