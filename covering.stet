@@ -239,16 +239,6 @@ fn Roster.add_gaps(self, need: Need, swap: Candidate?, since: Size, edit report:
   }
 
   for done, gap in gaps {
-    invariant (old report).shortfalls.is_prefix_of(report.shortfalls)
-      and (old report).unchecked.is_prefix_of(report.unchecked)
-    invariant every found in report.shortfalls[old report.shortfalls.size..] {
-      @days_of(found.days).to > since and @is_shortfall(found, need, swap)
-    }
-
-    invariant every found in report.unchecked[old report.unchecked.size..] {
-      @is_unchecked_need(found, need, swap, since)
-    }
-
     invariant every each in gaps[..done] {
       every day in max(each.days.from, since)..each.days.to {
         @lists_day(report, need, swap, since, day)

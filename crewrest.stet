@@ -5,7 +5,7 @@ pub module
 part checking, swaps, suggesting, covering, flying, fixing, proofs/objections
 
 import time { Date }
-import ./crew { Crew, Side, SwapDays, mask_of }
+import ./crew { Crew, Side, SwapDays, giver_to, mask_of }
 import ./duty
 import ./flights { Flights, Journeys, journey_on, travel_days }
 import ./history { History, same_days_are_one_history }
@@ -18,7 +18,7 @@ import ./marks { Marks, has_mark, lanes }
 import ./names { Names }
 import ./needs { Cover, Gap, Need }
 import ./pattern { Pattern, is_symbol }
-import ./platform { Platform, PlatformJudge, unused_platform_allows }
+import ./platform { Platform, PlatformJudge }
 import ./rule {
   Breach, Scan, breaks_are_known, has_breach, is_marked_run, judged_windows_are_enough,
   no_change_is_safe, safe_change_harms_nobody,

@@ -55,10 +55,6 @@ fn Roster.journeys(self, since: Size) -> List<Journey> {
   if @platform.flights.is_unused() { return found }
   days = Stretch { from: since, to: @crew.days }
   for person in 0..@crew.size {
-    invariant every each: Journey {
-      found.has(each) == (@is_unflown(each, since) and @position(each.person) < person)
-    }
-
     for at in days.from / word_days..days.to.ceil_div(word_days) {
       invariant every each: Journey {
         found.has(each)
@@ -149,14 +145,9 @@ fn Roster.add_journeys(
     first = left.trailing_zeros()
     date = @months.date(at * word_days + first)
     direction: Direction = if (journeys.out >> first) & 1 == 1 { :out } else { :back }
-    prove has_bit(all, first) and @span.day_of(date) == at * word_days + first
     prove every other: Direction { journeys.has(first, other) == (other == direction) }
     prove every name: Text {
       (@position(name) == person) == (@people.texts.get(person) == name)
-    }
-
-    prove every other: Date {
-      (@span.day_of(other) == @span.day_of(date)) == (other == date)
     }
 
     prove every bit in 0..64 {
@@ -208,9 +199,6 @@ fn Roster.risked_journeys(self, side: Side) -> List<UncheckedJourney> {
 
   first = @crew.known(side.taker).from
   risked = @platform.flights.risked_in(@crew, side, first / word_days)
-  prove risked == 0 or has_bit(risked, risked.trailing_zeros())
-  prove has_bit(risked, first % word_days) == @platform.flights.is_risked(@crew, side, first)
-  prove (risked != 0) == @platform.flights.is_risked(@crew, side, first)
   if risked == 0 { [] } else { [@unchecked_journey(side.taker)] }
 }
 

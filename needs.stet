@@ -270,10 +270,6 @@ internal fn Need.gaps(self, crew: Crew, holders: CrewDays) -> List<Gap> {
     covers.append(@covers_in(crew, holders, at, mask_of(@days, at), lost: 0))
   }
 
-  prove every day: Int {
-    cover_on(covers, first * word_days, day) == @reported(crew, holders, none, day)
-  }
-
   gaps_in(covers, first * word_days)
 }
 
@@ -368,10 +364,10 @@ fn gaps_in(covers: [Cover], start: Int) -> List<Gap> {
 
   var gaps = List<Gap>(), from = 0
   for at, cover in covers {
+    // The current run began at `from`, and every gap before it has been added.
     invariant 0 <= from <= at and (from == at or at < covers.size)
     invariant every each in from..at { covers.get(each) == covers.get(at) }
     invariant from == 0 or covers.get(from - 1) != covers.get(at)
-    invariant every gap in gaps { is_gap_in(covers, start, gap) }
     invariant every day in start..start + from {
       cover_on(covers, start, day) is :enough or any gap in gaps { gap.days.has(day) }
     }
@@ -440,10 +436,6 @@ fn Margin.of(covers: [Cover]) -> Margin {
 
   var short: u64 = 0, unchecked: u64 = 0
   for bit in 0..word_days {
-    invariant every each, cover in covers {
-      Margin { short, unchecked }.shows(each, if each < bit { cover } else { Cover.enough })
-    }
-
     if covers[bit] is :short(_) { short |= u64(1) << bit }
     if covers[bit] is :unchecked { unchecked |= u64(1) << bit }
   }

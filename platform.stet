@@ -74,7 +74,7 @@ internal fn Platform.is_unused(self) -> Bool {
 }
 
 // Only a swap's own days, and the day after them, can count against it.
-internal proof fn objections_are_near(platform: Platform, crew: Crew, swap: Candidate, day: Int) {
+proof fn objections_are_near(platform: Platform, crew: Crew, swap: Candidate, day: Int) {
   require swap.person < crew.size, swap.partner < crew.size
 
   claim if platform.refuses(crew, swap, day) or platform.doubts(crew, swap, day) {
@@ -82,18 +82,10 @@ internal proof fn objections_are_near(platform: Platform, crew: Crew, swap: Cand
   }
 }
 
-internal proof fn unused_platform_allows(platform: Platform, crew: Crew, swap: Candidate) {
+proof fn unused_platform_allows(platform: Platform, crew: Crew, swap: Candidate) {
   require swap.person < crew.size, swap.partner < crew.size
 
   claim if platform.is_unused() { platform.own_verdict(crew, swap) is :legal }
-
-  prove every day in 0..crew.days {
-    if platform.is_unused() {
-      not platform.refuses(crew, swap, day) and not platform.doubts(crew, swap, day)
-    }
-  } by {
-    objections_are_near(platform, crew, swap, day)
-  }
 }
 
 // Returns the days in one word of the roster on which the taker can't do as the swap asks.
@@ -203,7 +195,6 @@ fn PlatformJudge.verdict(self, swap: Candidate) -> Verdict {
     prove doubted == 0 or @platform.doubts(crew, swap, at * word_days + doubted.trailing_zeros())
     proof {
       objections_are_near(@platform, crew, swap, at * word_days + refused.trailing_zeros())
-      objections_are_near(@platform, crew, swap, at * word_days + doubted.trailing_zeros())
     }
 
     if refused != 0 { return :breaks_a_rule }

@@ -5,13 +5,6 @@ proof fn unused_platform_has_no_objections(roster: Roster, swap: Candidate) {
   require roster.platform.is_unused(), roster.crew.can_swap(swap.person, swap.partner, swap.days)
   claim roster.lists_objections(Report { violations: [], unchecked: [] }, swap)
   claim roster.platform.own_verdict(roster.crew, swap) is :legal
-
-  unused_platform_allows(roster.platform, roster.crew, swap)
-  spec changes = List<FixedChange>()
-  prove roster.lists_fixed(changes[..0], swap.sides()[0])
-    and roster.lists_fixed(changes[0..], swap.sides()[1])
-  prove roster.lists_both_fixed(changes, swap)
-  prove roster.lists_gaps(NeedReport {}, swap, 0)
 }
 
 proof fn gaps_are_listed_if_any(roster: Roster, report: NeedReport, swap: Candidate) {
@@ -50,6 +43,15 @@ proof fn legal_swap_has_no_objections(roster: Roster, rules: [Rule], swap: Swap,
   prove roster.platform.own_verdict(roster.crew, roster.candidate_for(swap)) is :legal
 }
 
+proof fn swap_moves_known_days(roster: Roster, swap: Swap, person: Int, day: Int) {
+  require roster.can_make(swap)
+
+  spec made = roster.candidate_for(swap)
+  spec giver = if made.days.has(day) { giver_to(person, made.person, made.partner) } else { person }
+  claim roster.history_after(swap, person).has_days_of(roster.crew.history(person))
+  claim roster.history_after(swap, person).duty(day) == roster.crew.known_duty(giver, day)
+}
+
 // The unknown days add as many to a count after a swap as they did before it.
 proof fn past_adds_the_same(
   roster: Roster,
@@ -70,5 +72,6 @@ proof fn past_adds_the_same(
 
   if people > 0 {
     past_adds_the_same(roster, need, swap, pasts, people - 1, day)
+    swap_moves_known_days(roster, swap, people - 1, day)
   }
 }
