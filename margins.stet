@@ -71,6 +71,10 @@ internal inline fn Margins.crossed_in(self, crew: Crew, swap: Candidate, at: Siz
   }
 
   margin = @words[at - @first]
+  if (margin.short | margin.unchecked) & swap.days.mask_from(at * word_days) == 0 {
+    return Margin { short: 0, unchecked: 0 }
+  }
+
   lowered = @need.lowered_in(crew, @holders, swap, at)
   Margin { short: margin.short & lowered, unchecked: margin.unchecked & lowered }
 }
