@@ -42,13 +42,8 @@
 - `max_time` is refused if a whole window of its longest duty would come to 2^63 microseconds or more.
 
 ### Skills, flights and fixed days
-- A need counts the holders of its skill who have one of its duties. Below its minimum a day is short, or unchecked if the holders whose day is unknown could make it up.
-- A swap that lowers a day's count is refused if it leaves the day short, and unchecked if it leaves it unchecked.
-- Going offshore or coming back on a date with no flight is a violation. A swap is refused if it gives someone such a journey that they didn't have, in that direction on that date.
-- A first known day with no flight is unchecked, and so is a swap that changes whether the person is offshore on it.
-- A swap is refused if it changes someone's duty on their fixed day. `write`, `assign` and `apply` go ahead regardless.
 - `since` leaves out the shortfalls that end before it, and reports the others whole. It leaves out earlier journeys and unchecked days.
-- Skills, needs, flights and fixed days ignore dates outside the roster. Duties, swaps and `since` refuse them.
+- Duties, swaps, searches and `since` refuse dates outside the roster.
 - Someone can hold a skill, or have a fixed day, before their known history.
 - Skills' names are compared exactly. A need may name a skill that nobody holds, and two needs can share a name.
 - A need's unchecked days are listed as whole runs, whatever their counts.

@@ -1,6 +1,6 @@
 # crewrest
 
-A Stet package that checks a crew's roster against rolling work and rest limits, and finds the shift swaps that keep them. You define the limits. It tests them on all days at once, and judges 10,000 swaps in about 1 ms.
+A Stet package that checks a crew's roster against rolling work and rest limits, and finds the shift swaps that keep them. You define the limits, and can add the skills that each shift needs, the helicopter's flights, and days that mustn't change. It tests all days at once, and judges 10,000 swaps in about 1 ms, or 4 ms with all of those.
 
 Add it to your program with `stet add PATH/TO/crewrest crew/crewrest`, and then:
 
@@ -22,8 +22,7 @@ fn main() {
   ]
 
   report = roster.check(rules, since: Date { ..first, day: 3 })
-  for violation in report.violations { Console.print("{violation}") }
-  for unchecked in report.unchecked { Console.print("{unchecked}") }
+  for line in report.lines() { Console.print(line) }
 
   found = roster.find_swaps(rules, "Ann", Span.day(Date { ..first, day: 10 }))
   for swap in found.legal { Console.print("{swap}") }
@@ -62,19 +61,46 @@ A rule is about a `DutySet`: `day_shifts`, `nights`, `offshore`, `onshore`, `wor
 
 For "at least 8 days off in 28", write `max_days(name, work, 20, 28)`.
 
+## Skills, flights and fixed days
+These are kept on the roster, so every check, verdict and search follows them. `write`, `assign` and `apply` go ahead regardless.
+
+| Call on a roster | What it does |
+|-|-|
+| `give_skill(name, skill, days)`, `withdraw_skill(name, skill, days)` | Changes what someone holds on a span. Nobody begins with any skill |
+| `has_skill(name, skill, date)` | Says whether they hold it on one of the roster's days |
+| `add_need(name, skill, duties, minimum, days)` | Asks for at least `minimum` holders on those duties each day. `days` is optional |
+| `set_flights(dates)` | Sets all the dates on which the helicopter flies. Until then, every date has a flight |
+| `fix(name, days)`, `release(name, days)` | Fixes or frees a span of someone's days, as for leave or a course |
+| `fix_before(date)` | Fixes everyone's days before a date, which you can move either way |
+
+Days outside the roster are ignored, though `has_skill` refuses one. An unknown person is refused with a `Problem`, and a minimum below 1 with `InvalidNeed`.
+
+- **Needs.** A day's count is the holders who have one of the duties, and one person may count for several needs. Below the minimum, the day is short. It's unchecked instead if the holders whose day is unknown could make up the minimum. A swap that lowers a day's count is refused if it leaves the day short, and unchecked if it leaves it unchecked.
+- **Flights.** Someone flies out on a date when they're offshore and weren't the day before, and back when it's the reverse. A swap is refused if it gives either person a journey without a flight that they didn't have, in that direction on that date. A first known day with no flight is unchecked, and so is a swap that changes whether they're offshore on it.
+- **Fixed days.** A swap is refused if it changes someone's duty on their fixed day.
+
 ## Checks and swaps
 In a `Swap`, two people exchange their duties on one span of days, or on two.
 
 | Call on a roster | What it returns |
 |-|-|
-| `check(rules, since)` | The violations, and the windows that are unchecked because they reach before someone's history. `since` is optional |
-| `check_swap(rules, swap)` | The same, for just the windows that the swap would break, make worse or might break. It's legal if the report `is_clean()` |
-| `judge_swaps(rules, swaps)` | `:legal`, `:unchecked` or `:breaks_a_rule` for each of many swaps |
+| `check(rules, since)` | A `Report` of what's wrong, and what's unchecked because it depends on days before someone's history. `since` is optional |
+| `check_swap(rules, swap)` | The same, for just what the swap would break, make worse or might break. It's legal if the report `is_clean()` |
+| `judge_swaps(rules, swaps)` | `:legal`, `:unchecked` or `:breaks_a_rule` for each of many swaps. The last stands for any refusal, and outranks `:unchecked` |
 | `find_swaps(rules, name, days)` | The legal swaps of those days, and apart from them, the unchecked ones |
 | `find_trades(rules, name, days, within)` | The same, with a second span in return, so that both work as many days as before |
 | `apply(swap)` | Nothing. It makes the swap, legal or not |
 
-The package knows nothing of skills, leave or today's date, so filter its suggestions by those yourself.
+| A report's lists | What's wrong | What's unchecked |
+|-|-|-|
+| Rest rules | `violations` | `unchecked` |
+| Needs | `shortfalls`, each a whole run of days with the same count | `unchecked_needs` |
+| Flights | `journeys` | `unchecked_journeys` |
+| Fixed days | `fixed_changes`, which only a swap has | |
+
+Needs and people are listed in the order that they were added, and then by date. `lines()` gives a sentence for each item, and `is_clean()` says that there are none.
+
+**Swaps aren't judged against the next roster.** A night on the last day can be legal, though the next roster begins with a day shift, and nobody who's offshore then is checked for a flight back. If you know what comes next, make the roster long enough to include it.
 
 ## How it works
 - **word.stet, crew.stet:** a person is three bit rows, with 64 days to a word. People are stored in groups of sixteen. A set of duties is a truth table over the rows.
@@ -83,9 +109,12 @@ The package knows nothing of skills, leave or today's date, so filter its sugges
 - **rule.stet and its parts:** each rule in terms of those. scanning.stet reads just the days that a rule's windows need. excerpts.stet tests all the windows of up to 31 days on the one word around a swap.
 - **judging.stet and its parts:** judges many swaps. short_windows.stet cuts out their excerpts. long_windows.stet scans a longer window only for someone who gains more than they have to spare.
 - **searching.stet:** finds the even trades on all days at once, and drops those that can't mend what their first span breaks.
+- **needs.stet, margins.stet:** count a need's people, 64 days at a time. A batch does that once, to mark the days with nobody to spare, and each swap then reads only its two people.
+- **day_set.stet, skills.stet, flights.stet, fixed_days.stet:** more bit rows. A journey is where the offshore row differs from itself shifted by a day.
+- **platform.stet:** applies those to the swaps that the rest rules don't refuse.
 - **names.stet, span.stet, pattern.stet:** turn names, dates and patterns into positions, days and words.
-- **crewrest.stet and its parts:** the roster, checks and swaps.
-- **history.stet, meaning.stet, proofs/:** what the rules mean a day at a time, and the lemmas that tie the words to that. None of it is built. To read a file without its proofs, run `stet doc FILE --code`.
+- **crewrest.stet and its parts:** the roster, checks and swaps. covering.stet, flying.stet and fixing.stet have the calls and reports for needs, flights and fixed days.
+- **history.stet, meaning.stet, need_meaning.stet, proofs/:** what the rules and needs mean a day at a time, and the lemmas that tie the words to that. None of it is built. To read a file without its proofs, run `stet doc FILE --code`.
 
 It runs on one core. These times are with AVX-512, and AVX2 takes about half as long again. There are nine rules, whose windows are up to a year. For your own times, run `stet build bench/main.stet -o tmp/bench && tmp/bench 300 1096`, with your numbers of people and days.
 
@@ -96,34 +125,39 @@ It runs on one core. These times are with AVX-512, and AVX2 takes about half as 
 
 bench/desk.stet is a planning desk's work on a crew of 600 over three years. Each of its 500 requests searches for swaps and trades, judges 2,000 proposals, reports on ten, makes a trade and checks the last quarter. It all takes about 0.45 s and 2.4 MB.
 
+bench/platform.stet adds 10 skills, 30 needs, flights and leave. With 600 people over three years, it checks everyone in 2 ms, and judges 10,000 swaps from all over the roster in 4 ms.
+
 ## What's proved, and what's tested
 These are proved for every call that returns, from the stored bits to the names and dates that you get back.
 
 **Changes**
 - `add`, `assign` and `write` set just the days that you give, for just that person. Every other day and person is left alone. `duty_on`, `pattern` and `head_count` read back what's stored.
 - `apply` gives each of the two the other's duties on exactly the swap's days, and changes nothing else. Every set of duties keeps its head count on every day.
-- A change is refused only for a reason that `Problem` lists, and then leaves the roster as it was.
+- A new roster has no skills, needs or fixed days, and a flight every day. The calls that change those set just what you give, on the roster's days, and leave the rest alone. `has_skill` reads back what's stored.
+- A change is refused only for a reason that `Problem` lists, or a minimum below 1, and then leaves the roster as it was.
 
 **Checks**
 - Each kind of rule means what the table above says, and is refused only if its numbers are out of range.
 - `check` reports every broken window from `since` on, and no window that's kept. Each violation has the right person and rule, a whole run of broken windows, and exactly the days at fault.
 - It marks as unchecked exactly the roster's windows that reach before someone's history.
+- From `since` on, it reports every short or unchecked day of a need, and no other. Each shortfall has the right need and count, and is a whole run, even if that began earlier.
+- From `since` on, it lists exactly the journeys without a flight, and the first known days that have none.
 
 **Swaps**
-- `judge_swaps` refuses a swap exactly when it breaks a window or makes one worse, for either person. Otherwise it calls the swap unchecked exactly when a change in it is a risk to an unchecked window. That covers the excerpts and headroom.
-- `check_swap` lists every window that the swap breaks or makes worse, and every rule that it puts at such a risk, for both people, and nothing else. Each violation is a whole run of those windows, with exactly the days at fault in them. Its report `is_clean()` exactly when the swap is legal.
+- `judge_swaps` refuses a swap exactly when it breaks a window or makes one worse, lowers a need's count and leaves it short, adds a journey without a flight, or changes a fixed day. Otherwise it calls the swap unchecked exactly when it's a risk to an unchecked window, lowers a count and leaves it unchecked, or changes who's offshore on a first known day with no flight. That covers the excerpts, headroom and margins.
+- `check_swap` lists every window that the swap breaks or makes worse, and every rule that it puts at such a risk, for both people, and no others. Each violation is a whole run of those windows, with exactly the days at fault in them. It likewise lists exactly those days of needs, journeys and fixed days. Its report `is_clean()` exactly when the swap is legal.
 - Whatever `find_swaps` and `find_trades` suggest can be made, and is legal or unchecked as they say. That covers the early drop of trades. A trade's second span is as long as its first, and is within the period. `find_swaps` misses no legal swap that would change something.
-- Once a legal swap is made, no window of anyone's is newly broken or worse, whatever they worked before their known history.
+- Once a legal swap is made, no window of anyone's is newly broken or worse, no need is newly short or shorter, nobody has a new journey without a flight, and no fixed day has changed, whatever anyone worked before their known history.
 
 Each of those calls on a roster is also proved to end.
 
 **Where the proofs stop**
-- They take meaning.stet as what it means to break a window or to make one worse, `Rows.word` and `Word.duty` as how a day is stored, and the table `Duty` and `DutySet.has` as what symbols and sets stand for. Read those, and the spec functions beside each call's claims, as part of what's claimed.
-- They don't rule out a panic. About 150 indexes and sums are checked at run time. The tests try the longest windows and the heaviest weights (tests/extremes.tests).
+- They take meaning.stet as what it means to break a window or to make one worse, need_meaning.stet and the spec functions of flights.stet, fixed_days.stet and platform.stet as what those limits mean, `Rows.word` and `Word.duty` as how a day is stored, and the table `Duty` and `DutySet.has` as what symbols and sets stand for. Read those, and the spec functions beside each call's claims, as part of what's claimed.
+- They don't rule out a panic. Many indexes and sums are checked at run time. The tests try the longest windows and the heaviest weights (tests/extremes.tests).
 
 **Only tested**
 - That `find_trades` misses no trade, and that in its trades the spans don't overlap, and both people work as many days as before. Also that `find_swaps` misses no unchecked swap, that neither suggests a swap that changes nothing, and their counts of `refused`. They're compared with trying every partner and every day (tests/suggesting.tests).
 - The order of the lists in a report or a search, and that none has an item twice.
 - Which `Problem` a refusal gives, and the text that's printed.
 
-Reports are also compared with a separate plain version, on random rosters and rules (tests/model.tests). tests/harm.tests tries suggested swaps under made-up histories, and tests/shortcuts.tests tries each shortcut at its edges.
+Reports are also compared with a separate plain version, on random rosters and rules (tests/model.tests), and on random needs, flights and fixed days (tests/site_model.tests). tests/harm.tests tries suggested swaps under made-up histories, and tests/shortcuts.tests tries each shortcut at its edges.

@@ -140,8 +140,8 @@ spec fn Roster.marks_unchecked(
     or any found in unchecked { @is_unchecked(found, person, limit, since) }
 }
 
-// Tests every rule on every day for everyone. With `since`, it leaves out windows that end before
-// that day, though a violation that goes on to that day is still reported whole.
+// Tests every rule, need and journey on every day. With `since`, it leaves out what ends before
+// that day, though a violation or a shortfall that goes on to that day is still reported whole.
 pub fn Roster.check(self, rules: [Rule], since: Date? = none) -> Report fails Problem {
   spec first = @span.day_of(since else @span.first)
   claim terminates

@@ -14,8 +14,8 @@ import ./span { Day, Stretch }
 import ./sums { WindowSums }
 import ./word { bits_between, word_days }
 
-// An unchecked swap breaks nothing that's known, but is a risk to a window that reaches before
-// someone's history.
+// An unchecked swap breaks nothing that's known, but might, given what came before someone's
+// history. Needs, flights and fixed days count as rules here.
 pub type Verdict = legal | unchecked | breaks_a_rule
 
 // A swap whose people are on the roster, and whose days are known for both.

@@ -2,7 +2,8 @@
 part of crewrest
 
 // Both lists are in order of partner, and then of the days given in return. Each swap is judged by
-// itself, so search again after making one. `refused` counts those that would break a rule.
+// itself, so search again after making one. `refused` counts those that a rest rule, a need, the
+// flights or a fixed day rules out.
 pub data Suggestions { legal: List<Swap>, unchecked: List<Swap>, refused: Int }
 
 // Trades are judged once there are this many, while they're still in the cache.

@@ -165,7 +165,7 @@ inline fn Roster.candidate(self, swap: Swap) -> Candidate fails Problem {
   Candidate { person, partner, days: SwapDays { first, second } }
 }
 
-// Makes the swap, whether or not it keeps the rules.
+// Makes the swap, whether or not it's legal.
 pub fn Roster.apply(edit self, swap: Swap) fails Problem {
   claim terminates
   claim if fails { identical(self, old self) }
@@ -211,8 +211,9 @@ pub fn Roster.apply(edit self, swap: Swap) fails Problem {
 }
 
 // Reports what a swap would do, without making it. The violations are the windows that it would
-// break or make worse, and the unchecked windows are those that it might. It's legal if the report
-// is clean.
+// break or make worse, and the unchecked windows are those that it might. The other lists
+// likewise have just the days that it worsens or risks. It's legal if the report is clean. No swap
+// is judged against the next roster.
 pub fn Roster.check_swap(self, rules: [Rule], swap: Swap) -> Report fails Problem {
   spec wanted = @candidate_for(swap)
   claim terminates

@@ -46,9 +46,7 @@ fn main() {
   var roster = crew_roster()
 
   Console.print("March's roster:")
-  report = roster.check(rules, since: march(1))
-  for violation in report.violations { Console.print("  {violation}") }
-  for unchecked in report.unchecked { Console.print("  {unchecked}") }
+  for line in roster.check(rules, since: march(1)).lines() { Console.print("  {line}") }
 
   Console.print("Can Callum and Ingrid swap shifts on the 9th?")
   asked = Swap { person: "Callum", partner: "Ingrid", days: Span.day(march(9)) }
@@ -66,4 +64,11 @@ fn main() {
 
   if trades.legal.first() is some(trade) { roster.apply(trade) }
   Console.print("Callum's week is now {roster.pattern("Callum", week)}")
+
+  Console.print("Can Morag still take the 11th, if that night needs a medic and she has leave?")
+  roster.give_skill("Callum", "medic", roster.span)
+  roster.add_need("night medic", "medic", nights, minimum: 1, days: Span.day(march(11)))
+  roster.fix("Morag", Span { first: march(11), last: march(14) })
+  cover = Swap { person: "Callum", partner: "Morag", days: Span.day(march(11)) }
+  for line in roster.check_swap(rules, cover).lines() { Console.print("  No: {line}") }
 }

@@ -23,6 +23,9 @@ test "the demo finds Astrid's long trip, and cover for Callum" {
       Callum and Morag swap 2027-03-15 and 2027-03-20
       Callum and Morag swap 2027-03-15 and 2027-03-21
     Callum's week is now .ddddd.
+    Can Morag still take the 11th, if that night needs a medic and she has leave?
+      No: "night medic" is short on 2027-03-11, with 0
+      No: Morag's duty is fixed on 2027-03-11
 
     """
 }
