@@ -98,7 +98,7 @@ In a `Swap`, two people exchange their duties on one span of days, or on two.
 | Flights | `journeys` | `unchecked_journeys` |
 | Fixed days | `fixed_changes`, which only a swap has | |
 
-Needs and people are listed in the order that they were added, and then by date. `lines()` gives a sentence for each item, and `is_clean()` says that there are none.
+Needs and people are listed in the order that they were added, and then by date, except that a swap's `person` comes before its `partner`. `lines()` gives a sentence for each item, and `is_clean()` says that there are none.
 
 **Swaps aren't judged against the next roster.** A night on the last day can be legal, though the next roster begins with a day shift, and nobody who's offshore then is checked for a flight back. If you know what comes next, make the roster long enough to include it.
 

@@ -138,3 +138,18 @@ test "a swap is judged on its own days and the next, wherever a word ends" {
   roster.set_flights([date(last)])
   expect_swap(roster, swap, :breaks_a_rule, ["Bo has no flight back on {date(last + 1)}"])
 }
+
+test "a need can span the whole calendar, and be judged with no crew or no swaps" {
+  always = Span {
+    first: Date { year: 0, month: 1, day: 1 },
+    last: Date { year: 9999, month: 12, day: 31 },
+  }
+
+  var roster = Roster.new(span(1, 4))
+  roster.add_need("sick bay", "medic", onshore, 1, always)
+  expect roster.check([]).shortfalls == [Shortfall { need: "sick bay", days: span(1, 4), count: 0 }]
+  expect roster.judge_swaps([], []).is_empty()
+  roster.add("Ann")
+  roster.give_skill("Ann", "medic", always)
+  expect roster.check([]).is_clean()
+}
