@@ -1,8 +1,7 @@
 # Notes
 
 ## Open questions
-- **What if the date before which days are fixed is outside the roster?** Dates outside it are "ignored". Taken to mean the days outside it, and not the call: a date after its end fixes every day, and one before its start fixes none.
-- **What if a planner asks about a skill on a date outside the roster?** Refused, as `duty_on` is. Those dates weren't kept, so "no" could be wrong.
+None.
 
 ## What must always hold
 1. No broken rest rule goes unreported, and nobody is reported for a rule that they keep.
@@ -14,6 +13,8 @@
 7. A swap that's called legal never leaves a need short or shorter, adds a journey without a flight, or changes a fixed day, whatever anyone worked before their known history.
 8. No shortfall or journey without a flight goes unreported, and none is invented.
 9. A search misses no legal swap.
+10. Approving a list of requests changes the roster by exactly the swaps that are answered as made.
+11. Nobody's day changes hands twice in one such call.
 
 ## Other rules
 - The package offers kinds of limit, and the planner gives the numbers. It holds no law, agreement or crew size of its own.
@@ -43,9 +44,16 @@
 
 ### Skills, flights and fixed days
 - `since` leaves out the shortfalls that end before it, and reports the others whole. It leaves out earlier journeys and unchecked days.
-- Duties, swaps, searches and `since` refuse dates outside the roster.
+- Duties, swaps, searches, `since` and `has_skill` refuse dates outside the roster.
+- `fix_before` with a date after the roster's end fixes every day, and with one before its start fixes none.
 - Someone can hold a skill, or have a fixed day, before their known history.
 - Skills' names are compared exactly. A need may name a skill that nobody holds, and two needs can share a name.
 - A need's unchecked days are listed as whole runs, whatever their counts.
 - Setting the flights replaces the earlier ones, and an empty list means that there are none.
 - Releasing someone's days doesn't free those before the date that fixes everyone's, and moving that date doesn't release anyone's own.
+
+### Approving requests
+- Each request is judged against the roster as the earlier ones left it, and its report is of that moment. It isn't tried again if a later one would make it legal.
+- A request is taken if one earlier request that was made has both a person and a day of its own, on either span, whether or not a duty changed. Taken outranks the other answers, and lasts only for the call.
+- The position in a taken answer counts from 0, as an index into the list. Its printed text counts from 1.
+- If any request has a `Problem`, even one that would be taken, the call is refused with the first such problem, and no swap is made.
