@@ -484,6 +484,12 @@ internal fn SwapDays.hull(self) -> Stretch {
   if @second.is_empty() { @first } else { @first.hull(@second) }
 }
 
+internal fn SwapDays.overlaps(self, other: SwapDays) -> Bool {
+  [@first, @second].any(days => {
+    not (days.overlap(other.first).is_empty() and days.overlap(other.second).is_empty())
+  })
+}
+
 // Returns which of the 64 days from `start` are exchanged.
 internal inline fn SwapDays.mask_from(self, start: Int) -> u64 {
   claim every bit in 0..64 { has_bit(result, bit) == @has(start + bit) }

@@ -2,7 +2,7 @@
 
 pub module
 
-part checking, swaps, suggesting, covering, flying, fixing, proofs/objections
+part checking, swaps, suggesting, approving, covering, flying, fixing, proofs/objections
 
 import time { Date }
 import ./crew { Crew, Side, SwapDays, giver_to, mask_of }

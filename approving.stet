@@ -1,0 +1,51 @@
+// Answers a list of swap requests in order, and makes the legal ones.
+part of crewrest
+
+// A report is of the roster as it stood at that request's turn. A taken request has the position,
+// from 0, of the earliest one that was made and shares a person and a day with it.
+pub type Outcome = made | unchecked(Report) | refused(Report) | taken(Int)
+
+pub data Answer { swap: Swap, outcome: Outcome }
+
+// Whether anything in it is wrong, and not just unchecked.
+fn Report.has_fault(self) -> Bool {
+  not (@violations.is_empty()
+    and @shortfalls.is_empty()
+    and @journeys.is_empty()
+    and @fixed_changes.is_empty())
+}
+
+// Answers each request, first come, first served, and makes the legal ones. Each is judged against
+// the roster as the earlier ones left it, since swaps that are legal alone may not be together.
+pub fn Roster.approve_swaps(edit self, rules: [Rule], swaps: [Swap]) -> List<Answer> fails Problem {
+  // Any problem is found here, before a swap is made.
+  candidates = swaps.map(swap => @candidate(swap))
+  var answers = List<Answer>(), made = List<Size>()
+  for at, swap in swaps {
+    rival = made.first_where(earlier => clash(candidates[earlier], candidates[at]))
+    outcome = if rival is some(earlier) {
+      Outcome.taken(earlier)
+    } else {
+      @make_if_legal(rules, swap)
+    }
+
+    if outcome is :made { made.push(at) }
+    answers.push(Answer { swap, outcome })
+  }
+
+  answers
+}
+
+fn Roster.make_if_legal(edit self, rules: [Rule], swap: Swap) -> Outcome fails Problem {
+  report = @check_swap(rules, swap)
+  if report.has_fault() { return :refused(report) }
+  if not report.is_clean() { return :unchecked(report) }
+  @apply(swap)
+  :made
+}
+
+// Whether two swaps share both a person and a day.
+fn clash(one: Candidate, other: Candidate) -> Bool {
+  [one.person, one.partner].any(each => each == other.person or each == other.partner)
+    and one.days.overlaps(other.days)
+}
