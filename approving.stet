@@ -7,6 +7,18 @@ pub type Outcome = made | unchecked(Report) | refused(Report) | taken(Int)
 
 pub data Answer { swap: Swap, outcome: Outcome }
 
+// People read this, so it counts requests from 1.
+pub Answer is Shown {
+  fn text(self) -> Text {
+    match @outcome {
+      :made => "{@swap}: made"
+      :unchecked(report) => "{@swap}: unchecked, as {report.lines().join("; ")}"
+      :refused(report) => "{@swap}: refused, as {report.lines().join("; ")}"
+      :taken(earlier) => "{@swap}: taken by request {earlier + 1}"
+    }
+  }
+}
+
 // Whether anything in it is wrong, and not just unchecked.
 fn Report.has_fault(self) -> Bool {
   not (@violations.is_empty()

@@ -1,4 +1,4 @@
-// Checks a small crew's roster, explains a swap that's refused, and finds ones that are legal.
+// Checks a small crew's roster, explains a refusal, finds legal swaps, and approves some requests.
 import crewrest { Roster, Rule, Span, Swap, day_shifts, nights, offshore, onshore, work }
 import time { Date }
 
@@ -71,4 +71,9 @@ fn main() {
   roster.fix("Morag", Span { first: march(11), last: march(14) })
   cover = Swap { person: "Callum", partner: "Morag", days: Span.day(march(11)) }
   for line in roster.check_swap(rules, cover).lines() { Console.print("  No: {line}") }
+
+  Console.print("This morning's requests:")
+  weekend = Swap { person: "Morag", partner: "Ingrid", days: Span.day(march(28)) }
+  requests = [cover, weekend, Swap { ..weekend, person: "Ingrid", partner: "Morag" }]
+  for answer in roster.approve_swaps(rules, requests) { Console.print("  {answer}") }
 }

@@ -26,6 +26,10 @@ test "the demo finds Astrid's long trip, and cover for Callum" {
     Can Morag still take the 11th, if that night needs a medic and she has leave?
       No: "night medic" is short on 2027-03-11, with 0
       No: Morag's duty is fixed on 2027-03-11
+    This morning's requests:
+      Callum and Morag swap 2027-03-11: refused, as "night medic" is short on 2027-03-11, with 0; Morag's duty is fixed on 2027-03-11
+      Morag and Ingrid swap 2027-03-28: made
+      Ingrid and Morag swap 2027-03-28: taken by request 2
 
     """
 }

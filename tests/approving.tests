@@ -133,3 +133,19 @@ test "a list with a problem is refused as judging refuses it, and none of it is 
   expect roster.approve_swaps([], swaps) fails problem
   expect ["Ann", "Bo"].map(name => roster.pattern(name, roster.span)) == ["dd..", "...."]
 }
+
+test "each answer prints its swap and every reason" {
+  var roster = march_roster([("Ann", "D..."), ("Bo", "...."), ("Cy", "....")])
+  roster.set_flights([march(2)])
+  roster.fix("Cy", span(1, 1))
+  trade = Swap { ..ask("Bo", "Ann", 1), in_return: span(3, 4) }
+  swaps = [ask("Ann", "Bo", 1), ask("Ann", "Cy", 1), ask("Ann", "Cy", 3), trade]
+  doubt = "is unchecked for a journey on 2027-03-01, which has no flight"
+  expect roster.approve_swaps([], swaps).map(answer => "{answer}") == [
+    "Ann and Bo swap 2027-03-01: unchecked, as Ann {doubt}; Bo {doubt}",
+    "Ann and Cy swap 2027-03-01: refused, as Cy's duty is fixed on 2027-03-01; "
+      + "Ann {doubt}; Cy {doubt}",
+    "Ann and Cy swap 2027-03-03: made",
+    "Bo and Ann swap 2027-03-01 and 2027-03-03 to 2027-03-04: taken by request 3",
+  ]
+}
