@@ -1,7 +1,7 @@
-import crewrest { Duty, Roster }
+import crewrest { Answer, Duty, Outcome, Roster }
 import random
 import ./calendar { date, days }
-import ./model { Member, plain_apply, plain_check, plain_check_swap, verdict_of }
+import ./model { Exchange, Member, plain_apply, plain_check, plain_check_swap, verdict_of }
 import ./worlds { World, pick, random_duty }
 
 test "a check agrees with the plain version" (seed: u64) {
@@ -131,4 +131,53 @@ test "so do swaps' reports and verdicts, with needs, flights and fixed days" (se
   (roster, rules, swaps) = (world.roster(), world.rules(), exchanges.map(each => world.swap(each)))
   expect swaps.map(swap => roster.check_swap(rules, swap)) == expected
   expect roster.judge_swaps(rules, swaps) == expected.map(report => verdict_of(report))
+}
+
+// Keeps the position of the request that took each person's day.
+fn plain_approve(edit world: World, requests: [Exchange]) -> List<Answer> {
+  var answers = List<Answer>(), taken_by = Map<(Int, Int), Int>()
+  for at, request in requests {
+    var wanted = List<(Int, Int)>()
+    for (first, last) in request.spans {
+      for day in first..=last {
+        wanted.extend([(request.person, day), (request.partner, day)])
+      }
+    }
+
+    swap = world.swap(request)
+    if wanted.filter_map(each => taken_by.get(each)).min() is some(earliest) {
+      answers.push(Answer { swap, outcome: :taken(earliest) })
+      continue
+    }
+
+    report = world.site.check_swap(
+      world.crew,
+      request,
+      plain_check_swap(world.crew, world.limits, request),
+    )
+    outcome: Outcome = match verdict_of(report) {
+      :legal => :made
+      :unchecked => :unchecked(report)
+      :breaks_a_rule => :refused(report)
+    }
+
+    if outcome is :made {
+      world.crew = plain_apply(world.crew, request)
+      for each in wanted { taken_by[each] = at }
+    }
+
+    answers.push(Answer { swap, outcome })
+  }
+
+  answers
+}
+
+test "a list of requests gets the plain version's answers and roster" (seed: u64) {
+  var rng = random.new(seed)
+  var world = World.random_with_site(edit rng, people: pick(edit rng, [2, 4, 4, 18]))
+  var roster = world.roster()
+  requests = List.filled_by(8, _ => world.random_exchange(edit rng))
+  answers = roster.approve_swaps(world.rules(), requests.map(each => world.swap(each)))
+  expect answers == plain_approve(edit world, requests)
+  expect_duties(roster, world.crew)
 }

@@ -41,6 +41,23 @@ fn expect_no_worse(limit: Limit, before: Member, after: Member) {
   }
 }
 
+fn expect_no_harm(edit rng: Rng, world: World, roster: Roster, swapped: Roster) {
+  for day in 0..world.day_count {
+    for shift in Duty.all.map(duty => DutySet.of([duty])) {
+      expect swapped.head_count(date(day), shift) == roster.head_count(date(day), shift)
+    }
+  }
+
+  for member in world.crew {
+    known = days(member.first_known(), world.day_count - 1)
+    history = made_up_history(edit rng, world)
+    before = with_history(history, roster.pattern(member.name, known))
+    after = with_history(history, swapped.pattern(member.name, known))
+    if after == before { continue }
+    for limit in world.limits { expect_no_worse(limit, before, after) }
+  }
+}
+
 test "a suggested swap keeps head counts and harms nobody, whatever came before" (seed: u64) {
   var rng = random.new(seed)
   world = World.random(edit rng, people: pick(edit rng, [4, 4, 18]), rules: rng.between(1, 2))
@@ -53,20 +70,7 @@ test "a suggested swap keeps head counts and harms nobody, whatever came before"
   for swap in rng.sample(suggested, min(3, suggested.size)) {
     var swapped = copy roster
     swapped.apply(swap)
-    for day in 0..world.day_count {
-      for shift in Duty.all.map(duty => DutySet.of([duty])) {
-        expect swapped.head_count(date(day), shift) == roster.head_count(date(day), shift)
-      }
-    }
-
-    for member in world.crew {
-      known = days(member.first_known(), world.day_count - 1)
-      history = made_up_history(edit rng, world)
-      before = with_history(history, roster.pattern(member.name, known))
-      after = with_history(history, swapped.pattern(member.name, known))
-      if after == before { continue }
-      for limit in world.limits { expect_no_worse(limit, before, after) }
-    }
+    expect_no_harm(edit rng, world, roster, swapped)
   }
 }
 
@@ -101,29 +105,50 @@ fn crew_with_past(roster: Roster, past: [Duty]) -> List<Member> {
   })
 }
 
+fn expect_workable(edit rng: Rng, world: World, roster: Roster, swapped: Roster) {
+  site = world.site
+  past = world.crew.map(_ => random_duty(edit rng))
+  (before, after) = (crew_with_past(roster, past), crew_with_past(swapped, past))
+  for day in 0..world.day_count {
+    for need in site.needs.filter(need => need.applies(day)) {
+      expect site.count(after, need, day) >= min(site.count(before, need, day), need.minimum)
+    }
+
+    for at, earlier in past {
+      (was, now) = (before[at].duty(day), after[at].duty(day))
+      expect now == was or not site.is_fixed(at, day)
+      journey = site.unflown(after[at].duty(day - 1) else earlier, now, day) else continue
+      expect site.unflown(before[at].duty(day - 1) else earlier, was, day) == journey
+    }
+  }
+}
+
 test "the platform can work a suggested swap, whatever came before" (seed: u64) {
   var rng = random.new(seed)
   world = World.random_with_site(edit rng, people: 5)
-  (roster, rules, site) = (world.roster(), world.rules(), world.site)
+  (roster, rules) = (world.roster(), world.rules())
   asked = world.swap(world.random_exchange(edit rng))
   suggested = roster.find_swaps(rules, asked.person, asked.days).legal
     + roster.find_trades(rules, asked.person, asked.days, roster.span).legal
   for swap in rng.sample(suggested, min(3, suggested.size)) {
     var swapped = copy roster
     swapped.apply(swap)
-    past = world.crew.map(_ => random_duty(edit rng))
-    (before, after) = (crew_with_past(roster, past), crew_with_past(swapped, past))
-    for day in 0..world.day_count {
-      for need in site.needs.filter(need => need.applies(day)) {
-        expect site.count(after, need, day) >= min(site.count(before, need, day), need.minimum)
-      }
-
-      for at, earlier in past {
-        (was, now) = (before[at].duty(day), after[at].duty(day))
-        expect now == was or not site.is_fixed(at, day)
-        journey = site.unflown(after[at].duty(day - 1) else earlier, now, day) else continue
-        expect site.unflown(before[at].duty(day - 1) else earlier, was, day) == journey
-      }
-    }
+    expect_workable(edit rng, world, roster, swapped)
   }
+}
+
+test "approved requests do no harm together, whatever came before" (seed: u64) {
+  var rng = random.new(seed)
+  world = if rng.chance(0.5) {
+    World.random(edit rng, people: 3, rules: 1)
+  } else {
+    World.random_with_site(edit rng, people: 5)
+  }
+
+  roster = world.roster()
+  requests = List.filled_by(60, _ => world.swap(world.random_exchange(edit rng)))
+  var swapped = copy roster
+  _ = swapped.approve_swaps(world.rules(), requests)
+  expect_no_harm(edit rng, world, roster, swapped)
+  expect_workable(edit rng, world, roster, swapped)
 }
