@@ -32,13 +32,14 @@ fn Report.has_fault(self) -> Bool {
 pub fn Roster.approve_swaps(edit self, rules: [Rule], swaps: [Swap]) -> List<Answer> fails Problem {
   // Any problem is found here, before a swap is made.
   candidates = swaps.map(swap => @candidate(swap))
+  var kept = @platform.tallies(@crew, changed_days(@crew, candidates))
   var answers = List<Answer>(), made = List<Size>()
   for at, swap in swaps {
     rival = made.first_where(earlier => clash(candidates[earlier], candidates[at]))
     outcome = if rival is some(earlier) {
       Outcome.taken(earlier)
     } else {
-      @make_if_legal(rules, swap)
+      @make_if_legal(rules, candidates[at], edit kept)
     }
 
     if outcome is :made { made.push(at) }
@@ -48,11 +49,17 @@ pub fn Roster.approve_swaps(edit self, rules: [Rule], swaps: [Swap]) -> List<Ans
   answers
 }
 
-fn Roster.make_if_legal(edit self, rules: [Rule], swap: Swap) -> Outcome fails Problem {
-  report = @check_swap(rules, swap)
+fn Roster.make_if_legal(
+  edit self,
+  rules: [Rule],
+  swap: Candidate,
+  edit kept: List<Tallies>,
+) -> Outcome {
+  report = @swap_report(rules, swap, kept)
   if report.has_fault() { return :refused(report) }
   if not report.is_clean() { return :unchecked(report) }
-  @apply(swap)
+  @crew.exchange(swap.person, swap.partner, swap.days)
+  @platform.follow(@crew, swap, edit kept)
   :made
 }
 

@@ -200,7 +200,7 @@ spec fn Report.on_needs(self) -> NeedReport {
 }
 
 // Reports on the needs as they stand, or with a swap, on just the days whose count it lowers.
-fn Roster.check_needs(self, swap: Candidate?, since: Size) -> NeedReport {
+fn Roster.check_needs(self, swap: Candidate?, since: Size, kept: [Tallies] = []) -> NeedReport {
   proved require if swap is some(made) { @crew.can_swap(made.person, made.partner, made.days) }
   claim @lists_gaps(result, swap, since)
 
@@ -209,14 +209,21 @@ fn Roster.check_needs(self, swap: Candidate?, since: Size) -> NeedReport {
     invariant @invents_no_gap(report, swap, since)
     invariant every each in @platform.needs[..done] { @misses_no_gap(report, each, swap, since) }
 
-    @add_gaps(need, swap, since, edit report)
+    @add_gaps(need, swap, since, kept.get(done) else no_tallies, edit report)
   }
 
   report
 }
 
 // A shortfall that goes on to `since` is added whole, while unchecked days are cut off there.
-fn Roster.add_gaps(self, need: Need, swap: Candidate?, since: Size, edit report: NeedReport) {
+fn Roster.add_gaps(
+  self,
+  need: Need,
+  swap: Candidate?,
+  since: Size,
+  kept: Tallies,
+  edit report: NeedReport,
+) {
   proved require if swap is some(made) { @crew.can_swap(made.person, made.partner, made.days) }
   proved require need.fits(@crew)
   claim (old report).shortfalls.is_prefix_of(report.shortfalls)
@@ -233,7 +240,7 @@ fn Roster.add_gaps(self, need: Need, swap: Candidate?, since: Size, edit report:
 
   holders = @platform.skills.holders(need.skill)
   gaps = if swap is some(made) {
-    need.gaps_after(@crew, holders, made)
+    need.gaps_after(@crew, holders, made, kept)
   } else {
     need.gaps(@crew, holders)
   }

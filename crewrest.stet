@@ -10,13 +10,13 @@ import ./duty
 import ./flights { Flights, Journeys, journey_on, travel_days }
 import ./history { History, same_days_are_one_history }
 import ./judging {
-  Candidate, Handover, Scratch, first_unseen_risk, harmless_swap_keeps, is_risk, is_risk_on,
-  is_unseen_risk, keeping_is_harmless, keeps, kept_unless_found, scan_handovers,
+  Candidate, Handover, Scratch, changed_days, first_unseen_risk, harmless_swap_keeps, is_risk,
+  is_risk_on, is_unseen_risk, keeping_is_harmless, keeps, kept_unless_found, scan_handovers,
   worse_windows_are_marked,
 }
 import ./marks { Marks, has_mark, lanes }
 import ./names { Names }
-import ./needs { Cover, Gap, Need }
+import ./needs { Cover, Gap, Need, Tallies, no_tallies }
 import ./pattern { Pattern, is_symbol }
 import ./platform { Platform, PlatformJudge }
 import ./rule {

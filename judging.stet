@@ -86,6 +86,18 @@ internal spec fn are_allowed(crew: Crew, candidates: [Candidate]) -> Bool {
   every each in candidates { crew.can_swap(each.person, each.partner, each.days) }
 }
 
+// Returns the shortest stretch that has all of the swaps' days.
+internal inline fn changed_days(crew: Crew, candidates: [Candidate]) -> Stretch {
+  var changed = Stretch { from: crew.days, to: 0 }
+  for done, each in candidates {
+    invariant every earlier in candidates[..done] { earlier.days.is_within(changed) }
+
+    changed = changed.hull(each.days.hull())
+  }
+
+  changed
+}
+
 // Which of each candidate's spans have short windows that still need testing.
 internal type Untested = both_spans | second_span
 

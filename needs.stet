@@ -1,6 +1,6 @@
 // Counts the people who meet a need, and finds the days that have too few.
 
-part need_meaning, margins, proofs/needs
+part need_meaning, margins, tallies, proofs/needs
 
 import ./crew { Crew, Side, giver_to, mask_of }
 import ./day_set { CrewDays }
@@ -49,18 +49,20 @@ simd fn Need.tally(self, crew: Crew, holders: CrewDays, at: Size) -> Tally {
 
     // These days are stored as rest, which may be one of the need's duties.
     before_history = bits_below(crew.known(person).from - at * word_days)
-    add_one(edit counted, held & ~before_history & crew.word(person, at).select(@duties))
-    add_one(edit unknown, held & before_history)
+    add_on(edit counted, held & ~before_history & crew.word(person, at).select(@duties), 1)
+    add_on(edit unknown, held & before_history, 1)
   }
 
   Tally { counted, unknown }
 }
 
-inline fn add_one(edit counts: DayCounts, days: u64) {
-  claim every bit in 0..64 { counts[bit] == (old counts)[bit] + Int(has_bit(days, bit)) }
+inline fn add_on(edit counts: DayCounts, days: u64, change: Int) {
+  claim every bit in 0..64 {
+    counts[bit] == (old counts)[bit] + if has_bit(days, bit) { change } else { 0 }
+  }
 
   if days == 0 { return }
-  for bit in 0..word_days { counts[bit] += Int((days >> bit) & 1) }
+  for bit in 0..word_days { counts[bit] += change * Int((days >> bit) & 1) }
 }
 
 inline fn Need.judge(self, count: Int, unknown: Int) -> Cover {
@@ -89,7 +91,13 @@ internal fn Need.gaps(self, crew: Crew, holders: CrewDays) -> List<Gap> {
 }
 
 // Returns the gaps that a swap leaves on the days whose count it lowers, in order.
-internal fn Need.gaps_after(self, crew: Crew, holders: CrewDays, swap: Candidate) -> List<Gap> {
+internal fn Need.gaps_after(
+  self,
+  crew: Crew,
+  holders: CrewDays,
+  swap: Candidate,
+  kept: Tallies,
+) -> List<Gap> {
   proved require @fits(crew) and crew.can_swap(swap.person, swap.partner, swap.days)
   claim @has_gaps(result, crew, holders, swap)
 
@@ -100,7 +108,8 @@ internal fn Need.gaps_after(self, crew: Crew, holders: CrewDays, swap: Candidate
     invariant covers.size == (at - first) * word_days
     invariant @has_covers(covers, first * word_days, crew, holders, swap)
 
-    covers.append(@covers_in(crew, holders, at, @lowered_in(crew, holders, swap, at), lost: 1))
+    lowered = @lowered_in(crew, holders, swap, at)
+    covers.append(@covers_in(crew, holders, at, lowered, lost: 1, kept))
   }
 
   prove every day: Int {
@@ -126,7 +135,7 @@ inline fn Need.lowered_in(self, crew: Crew, holders: CrewDays, swap: Candidate, 
 }
 
 // Returns how each day of a word would stand with `lost` fewer people. Any day that isn't `judged`
-// is taken to have enough.
+// is taken to have enough. It counts the crew unless that word's tally was kept.
 fn Need.covers_in(
   self,
   crew: Crew,
@@ -134,6 +143,7 @@ fn Need.covers_in(
   at: Size,
   judged: u64,
   lost: Int,
+  kept: Tallies = no_tallies,
 ) -> List<Cover> {
   proved require 0 <= lost <= 1
   proved require every bit in 0..64 { not has_bit(judged, bit) or at * word_days + bit < crew.days }
@@ -149,9 +159,13 @@ fn Need.covers_in(
   }
 
   if judged == 0 { return List.filled(word_days, Cover.enough) }
-  Tally { counted, unknown } = @tally(crew, holders, at)
+  tally = kept.words.get(at - kept.first) else @tally(crew, holders, at)
   List.filled_by(word_days, bit => {
-    if (judged >> bit) & 1 == 1 { @judge(counted[bit] - lost, unknown[bit]) } else { :enough }
+    if (judged >> bit) & 1 == 1 {
+      @judge(tally.counted[bit] - lost, tally.unknown[bit])
+    } else {
+      :enough
+    }
   })
 }
 

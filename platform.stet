@@ -3,7 +3,7 @@ import ./crew { Crew, Side }
 import ./fixed_days { FixedDays }
 import ./flights { Flights, travel_days }
 import ./judging { Candidate, Judge, Scratch, Untested, Verdict }
-import ./needs { Cover, Margin, Margins, Need }
+import ./needs { Cover, Margin, Margins, Need, Tallies }
 import ./rule { Rule }
 import ./skills { Skills }
 import ./span { Stretch }
@@ -96,6 +96,18 @@ inline fn Platform.refused_in(self, crew: Crew, side: Side, at: Size) -> u64 {
   }
 
   @flights.newly_unflown_in(crew, side, at).days() | @fixed.changed_in(crew, side, at)
+}
+
+// Counts the crew for each need, on at least those days.
+internal fn Platform.tallies(self, crew: Crew, days: Stretch) -> List<Tallies> {
+  @needs.map(need => Tallies.of(need, crew, @skills.holders(need.skill), days))
+}
+
+// Brings each need's tallies up to date with a swap that has just been made.
+internal fn Platform.follow(self, crew: Crew, swap: Candidate, edit kept: List<Tallies>) {
+  for at, need in @needs {
+    kept[at].follow(need, crew, @skills.holders(need.skill), swap)
+  }
 }
 
 internal type PlatformJudge {

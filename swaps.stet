@@ -256,10 +256,14 @@ pub fn Roster.check_swap(self, rules: [Rule], swap: Swap) -> Report fails Proble
 
   claim if succeeds { @lists_objections(result, wanted) }
 
-  candidate = @candidate(swap)
-  var report = @objections(candidate)
-  report.violations = @swap_violations(rules, candidate)
-  report.unchecked = @swap_unchecked(rules, candidate)
+  @swap_report(rules, @candidate(swap), kept: [])
+}
+
+// `kept` has each need's tallies, or is empty if the crew is to be counted afresh.
+fn Roster.swap_report(self, rules: [Rule], swap: Candidate, kept: [Tallies]) -> Report {
+  var report = @objections(swap, kept)
+  report.violations = @swap_violations(rules, swap)
+  report.unchecked = @swap_unchecked(rules, swap)
   report
 }
 
@@ -281,7 +285,7 @@ spec fn Roster.lists_objections(self, report: Report, swap: Candidate) -> Bool {
 }
 
 // Returns the report that a swap would get if there were no rest rules.
-fn Roster.objections(self, swap: Candidate) -> Report {
+fn Roster.objections(self, swap: Candidate, kept: [Tallies]) -> Report {
   proved require @crew.can_swap(swap.person, swap.partner, swap.days)
   claim @lists_objections(result, swap)
     and result.violations.is_empty()
@@ -294,7 +298,7 @@ fn Roster.objections(self, swap: Candidate) -> Report {
   }
 
   [ours, theirs] = swap.sides()
-  staffing = @check_needs(swap, 0)
+  staffing = @check_needs(swap, 0, kept)
   proof gaps_are_listed_if_any(self, staffing, swap)
   Report {
     violations: [],
@@ -534,13 +538,7 @@ pub fn Roster.judge_swaps(self, rules: [Rule], swaps: [Swap]) -> List<Verdict> f
   }
 
   candidates = swaps.map(swap => @candidate(swap))
-  var changed = Stretch { from: @crew.days, to: 0 }
-  for done, each in candidates {
-    invariant every earlier in candidates[..done] { earlier.days.is_within(changed) }
-
-    changed = changed.hull(each.days.hull())
-  }
-
+  changed = changed_days(@crew, candidates)
   var scratch = Scratch.new()
   judge = PlatformJudge.new(@platform, @crew, rules, changed, candidates.size)
   judge.verdicts(candidates, :both_spans, edit scratch)

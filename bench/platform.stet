@@ -1,7 +1,7 @@
-// Times a check, a search and batches of swaps on a crew with 10 skills, 30 needs, flights and
-// fixed days, and compares some of the verdicts with those that the swaps get alone. Its arguments
-// are the numbers of people and days.
-import crewrest { Roster, Span, Swap, Verdict, day_shifts, nights, offshore }
+// Times a check, a search, batches of swaps and lists of requests on a crew with 10 skills, 30
+// needs, flights and fixed days, and compares some of the verdicts and answers with those that the
+// swaps get alone. Its arguments are the numbers of people and days.
+import crewrest { Roster, Rule, Span, Swap, Verdict, day_shifts, nights, offshore }
 import random { Rng }
 import ./made_up { date, first_shift, made_up_roster, rest_rules, time_it }
 
@@ -51,6 +51,30 @@ fn summary(verdicts: [Verdict]) -> Text {
   "{verdicts.count(verdict => verdict is :legal)} legal of {verdicts.size}"
 }
 
+fn approve(take roster: Roster, rules: [Rule], requests: [Swap]) -> Text {
+  answers = roster.approve_swaps(rules, requests)
+  made = answers.count(answer => answer.outcome is :made)
+  taken = answers.count(answer => answer.outcome is :taken(_))
+  "{made} made and {taken} taken of {answers.size}"
+}
+
+// Whether checking and making the requests one at a time gives the same reports and duties.
+fn agrees_one_at_a_time(take roster: Roster, rules: [Rule], requests: [Swap]) -> Bool {
+  var approved = copy roster
+  for answer in approved.approve_swaps(rules, requests) {
+    alone = roster.check_swap(rules, answer.swap)
+    match answer.outcome {
+      :made if alone.is_clean() => roster.apply(answer.swap)
+      :unchecked(report) | :refused(report) if report == alone => {}
+      :taken(_) => {}
+      else => return false
+    }
+  }
+
+  roster.names()
+    .all(name => approved.pattern(name, roster.span) == roster.pattern(name, roster.span))
+}
+
 fn main() -> u8 {
   numbers = Env.args().map(arg => arg.to_int() else 0)
   [people, days] = numbers else return usage()
@@ -77,11 +101,22 @@ fn main() -> u8 {
   time_it("swaps", () => summary(roster.judge_swaps(rules, swaps)))
   time_it("swaps with no rest rules", () => summary(roster.judge_swaps([], swaps)))
 
+  requests = swaps[..1_000]
+  longest = requests.map(swap => Swap { ..swap, days: roster.span, in_return: none })
+  time_it("requests", () => approve(roster, rules, requests))
+  time_it("requests for every day", () => approve(roster, rules, longest))
+
   for at, verdict in roster.judge_swaps(rules, swaps)[..500] {
     if (verdict is :legal) != roster.check_swap(rules, swaps[at]).is_clean() {
       Log.line("the verdicts differ when {swaps[at]}")
       return 1
     }
+  }
+
+  if not agrees_one_at_a_time(roster, rules, requests + longest[..50])
+      or not agrees_one_at_a_time(roster, [], swaps[..3_000]) {
+    Log.line("a list of requests is answered differently one at a time")
+    return 1
   }
 
   0

@@ -2,6 +2,7 @@ import crewrest {
   FixedChange, Outcome, Problem, Report, Roster, Rule, Shortfall, Swap, UncheckedJourney, Violation,
   day_shifts, nights,
 }
+import ./calendar { days, roster_of }
 import ./march { march, march_roster, span, swap_of }
 
 const clean = Report { violations: [], unchecked: [] }
@@ -110,6 +111,27 @@ test "nor if together they leave a need short, though they share nobody" {
   expect roster.judge_swaps([], swaps) == [:legal, :legal]
   expect approve(edit roster, swaps)
     == [:made, :refused(Report { ..clean, shortfalls: [shortfall] })]
+}
+
+test "a need's count follows the swaps that are made, up and down, in any word" {
+  (shifts, rest) = ("d".repeat(200), ".".repeat(200))
+  var roster = roster_of([
+    ("Ann", shifts),
+    ("Bo", rest),
+    ("Cy", shifts),
+    ("Di", rest),
+    ("Ed", shifts),
+    ("Flo", rest),
+  ])
+  for name in ["Ann", "Cy", "Flo"] { roster.give_skill(name, "medic", roster.span) }
+  roster.add_need("day medics", "medic", day_shifts, minimum: 2)
+  first = each(0, 62, 63, 64, 127, 198)
+  wanted = days(first, first + 1)
+  swaps = [("Ann", "Bo"), ("Ed", "Flo"), ("Ann", "Bo"), ("Cy", "Di")].map(
+    ((person, partner)) => Swap { person, partner, days: wanted }
+  )
+  short = Report { ..clean, shortfalls: [Shortfall { need: "day medics", days: wanted, count: 1 }] }
+  expect approve(edit roster, swaps) == [:refused(short), :made, :made, :refused(short)]
 }
 
 test "a request can make room for a later one, but not for an earlier one" {
