@@ -27,6 +27,14 @@ fn Report.has_fault(self) -> Bool {
     and @fixed_changes.is_empty())
 }
 
+// Whether the two differ in nothing but who has which duty.
+spec fn Roster.has_all_but_duties_of(self, other: Roster) -> Bool {
+  @span == other.span
+    and identical(@people, other.people)
+    and identical(@platform, other.platform)
+    and @crew.has_people_of(other.crew)
+}
+
 // Answers each request, first come, first served, and makes the legal ones. Each is judged against
 // the roster as the earlier ones left it, since swaps that are legal alone may not be together.
 pub fn Roster.approve_swaps(edit self, rules: [Rule], swaps: [Swap]) -> List<Answer> fails Problem {
@@ -35,6 +43,8 @@ pub fn Roster.approve_swaps(edit self, rules: [Rule], swaps: [Swap]) -> List<Ans
   var kept = @platform.tallies(@crew, changed_days(@crew, candidates))
   var answers = List<Answer>(), made = List<Size>()
   for at, swap in swaps {
+    invariant @platform.has_tallies(@crew, kept) and @has_all_but_duties_of(old self)
+
     rival = made.first_where(earlier => clash(candidates[earlier], candidates[at]))
     outcome = if rival is some(earlier) {
       Outcome.taken(earlier)
@@ -55,11 +65,16 @@ fn Roster.make_if_legal(
   swap: Candidate,
   edit kept: List<Tallies>,
 ) -> Outcome {
+  proved require @crew.can_swap(swap.person, swap.partner, swap.days)
+  proved require @platform.has_tallies(@crew, kept)
+  claim @platform.has_tallies(@crew, kept) and @has_all_but_duties_of(old self)
+
   report = @swap_report(rules, swap, kept)
   if report.has_fault() { return :refused(report) }
   if not report.is_clean() { return :unchecked(report) }
+  spec before = @crew
   @crew.exchange(swap.person, swap.partner, swap.days)
-  @platform.follow(@crew, swap, edit kept)
+  @platform.follow(@crew, swap, proof_only(before), edit kept)
   :made
 }
 

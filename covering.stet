@@ -202,6 +202,7 @@ spec fn Report.on_needs(self) -> NeedReport {
 // Reports on the needs as they stand, or with a swap, on just the days whose count it lowers.
 fn Roster.check_needs(self, swap: Candidate?, since: Size, kept: [Tallies] = []) -> NeedReport {
   proved require if swap is some(made) { @crew.can_swap(made.person, made.partner, made.days) }
+  proved require kept.is_empty() or @platform.has_tallies(@crew, kept)
   claim @lists_gaps(result, swap, since)
 
   var report = NeedReport {}
@@ -226,6 +227,7 @@ fn Roster.add_gaps(
 ) {
   proved require if swap is some(made) { @crew.can_swap(made.person, made.partner, made.days) }
   proved require need.fits(@crew)
+    and kept.are_right(need, @crew, @platform.skills.holders(need.skill))
   claim (old report).shortfalls.is_prefix_of(report.shortfalls)
     and (old report).unchecked.is_prefix_of(report.unchecked)
   claim every found in report.shortfalls[old report.shortfalls.size..] {

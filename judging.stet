@@ -3,7 +3,7 @@
 
 part short_windows, long_windows, proofs/judging
 
-import ./crew { Crew, Gathered, LaneDays, Side, SwapDays, SwapLanes, mask_of }
+import ./crew { Crew, Gathered, LaneDays, Side, SwapDays, SwapLanes, giver_to, mask_of }
 import ./history { Switch }
 import ./marks { Counts, Duties, Lane, Marks, has_mark, lanes, marked_lanes }
 import ./rule {
@@ -26,6 +26,18 @@ internal inline fn Candidate.sides(self) -> [Side; 2] {
     Side { taker: @person, giver: @partner, swapped: @days },
     Side { taker: @partner, giver: @person, swapped: @days },
   ]
+}
+
+// Whether making the swap, and nothing else, turns one crew into the other.
+internal spec fn Candidate.turns(self, before: Crew, after: Crew) -> Bool {
+  before.can_swap(@person, @partner, @days) and after.has_people_of(before) and every taker: Int {
+    every day: Int {
+      after.stored_duty(taker, day) == before.stored_duty(
+        if @days.has(day) { giver_to(taker, @person, @partner) } else { taker },
+        day,
+      )
+    }
+  }
 }
 
 // Whether the swap breaks the window that ends on that day, or makes it worse, for either of them.
@@ -88,9 +100,13 @@ internal spec fn are_allowed(crew: Crew, candidates: [Candidate]) -> Bool {
 
 // Returns the shortest stretch that has all of the swaps' days.
 internal inline fn changed_days(crew: Crew, candidates: [Candidate]) -> Stretch {
+  claim every each in candidates { each.days.is_within(result) }
+  claim if are_allowed(crew, candidates) { result.to <= crew.days }
+
   var changed = Stretch { from: crew.days, to: 0 }
   for done, each in candidates {
     invariant every earlier in candidates[..done] { earlier.days.is_within(changed) }
+    invariant if are_allowed(crew, candidates) { changed.to <= crew.days }
 
     changed = changed.hull(each.days.hull())
   }

@@ -99,6 +99,7 @@ internal fn Need.gaps_after(
   kept: Tallies,
 ) -> List<Gap> {
   proved require @fits(crew) and crew.can_swap(swap.person, swap.partner, swap.days)
+  proved require kept.are_right(self, crew, holders)
   claim @has_gaps(result, crew, holders, swap)
 
   days = swap.days.hull()
@@ -145,7 +146,7 @@ fn Need.covers_in(
   lost: Int,
   kept: Tallies = no_tallies,
 ) -> List<Cover> {
-  proved require 0 <= lost <= 1
+  proved require 0 <= lost <= 1 and kept.are_right(self, crew, holders)
   proved require every bit in 0..64 { not has_bit(judged, bit) or at * word_days + bit < crew.days }
   claim result.size == word_days
   claim every bit, cover in result {

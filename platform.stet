@@ -98,15 +98,41 @@ inline fn Platform.refused_in(self, crew: Crew, side: Side, at: Size) -> u64 {
   @flights.newly_unflown_in(crew, side, at).days() | @fixed.changed_in(crew, side, at)
 }
 
+// Whether each need has its tallies, and they're up to date.
+internal spec fn Platform.has_tallies(self, crew: Crew, kept: [Tallies]) -> Bool {
+  kept.size == @needs.size
+    and every at, need in @needs { kept[at].are_right(need, crew, @skills.holders(need.skill)) }
+}
+
 // Counts the crew for each need, on at least those days.
 internal fn Platform.tallies(self, crew: Crew, days: Stretch) -> List<Tallies> {
+  proved require days.to <= crew.days
+  claim @has_tallies(crew, result)
+
   @needs.map(need => Tallies.of(need, crew, @skills.holders(need.skill), days))
 }
 
 // Brings each need's tallies up to date with a swap that has just been made.
-internal fn Platform.follow(self, crew: Crew, swap: Candidate, edit kept: List<Tallies>) {
+internal fn Platform.follow(
+  self,
+  crew: Crew,
+  swap: Candidate,
+  before: ProofOnly<Crew>,
+  edit kept: List<Tallies>,
+) {
+  proved require @has_tallies(before, kept) and swap.turns(before, crew)
+  claim @has_tallies(crew, kept)
+
   for at, need in @needs {
-    kept[at].follow(need, crew, @skills.holders(need.skill), swap)
+    invariant kept.size == @needs.size and every place, each in @needs {
+      kept[place].are_right(
+        each,
+        if place < at { crew } else { before },
+        @skills.holders(each.skill),
+      )
+    }
+
+    kept[at].follow(need, crew, @skills.holders(need.skill), swap, before)
   }
 }
 

@@ -215,52 +215,46 @@ pub fn Roster.apply(edit self, swap: Swap) fails Problem {
 // likewise have just the days that it worsens or risks. It's legal if the report is clean. No swap
 // is judged against the next roster.
 pub fn Roster.check_swap(self, rules: [Rule], swap: Swap) -> Report fails Problem {
-  spec wanted = @candidate_for(swap)
   claim terminates
   claim succeeds == @can_make(swap)
-  claim if succeeds {
-    result.violations.is_empty() == not wanted.is_harmful(@crew, rules)
-  }
-
-  claim if succeeds {
-    result.unchecked.is_empty() == not wanted.is_unchecked(@crew, rules)
-  }
-
   claim if succeeds { result.is_clean() == (@verdict(rules, swap) is :legal) }
-
-  // Nothing that it breaks or risks is left out, for either of them.
-  claim if succeeds {
-    every side in wanted.sides() {
-      every limit in rules {
-        @lists_worsened(result.violations, side, limit)
-          and @lists_risk(result.unchecked, side, limit)
-      }
-    }
-  }
-
-  claim if succeeds {
-    every each in result.violations {
-      any side in wanted.sides() {
-        any limit in rules { @is_made_by(each, side, limit) }
-      }
-    }
-  }
-
-  claim if succeeds {
-    every each in result.unchecked {
-      any side in wanted.sides() {
-        any limit in rules { @is_risked_by(each, side, limit) }
-      }
-    }
-  }
-
-  claim if succeeds { @lists_objections(result, wanted) }
+  claim if succeeds { @is_report_on(result, rules, @candidate_for(swap)) }
 
   @swap_report(rules, @candidate(swap), kept: [])
 }
 
+// Whether it lists all that the swap breaks or risks, for both of its people, and nothing else.
+spec fn Roster.is_report_on(self, report: Report, rules: [Rule], swap: Candidate) -> Bool {
+  opaque
+  report.violations.is_empty() != swap.is_harmful(@crew, rules)
+    and report.unchecked.is_empty() != swap.is_unchecked(@crew, rules)
+    and (every side in swap.sides() {
+      every limit in rules {
+        @lists_worsened(report.violations, side, limit)
+          and @lists_risk(report.unchecked, side, limit)
+      }
+    })
+    and (every each in report.violations {
+      any side in swap.sides() {
+        any limit in rules { @is_made_by(each, side, limit) }
+      }
+    })
+    and (every each in report.unchecked {
+      any side in swap.sides() {
+        any limit in rules { @is_risked_by(each, side, limit) }
+      }
+    })
+    and @lists_objections(report, swap)
+}
+
 // `kept` has each need's tallies, or is empty if the crew is to be counted afresh.
 fn Roster.swap_report(self, rules: [Rule], swap: Candidate, kept: [Tallies]) -> Report {
+  proved require @crew.can_swap(swap.person, swap.partner, swap.days)
+  proved require kept.is_empty() or @platform.has_tallies(@crew, kept)
+  claim @is_report_on(result, rules, swap)
+  claim result.is_clean() == (@platform.verdict(@crew, rules, swap) is :legal)
+  claim result.has_fault() == (@platform.verdict(@crew, rules, swap) is :breaks_a_rule)
+
   var report = @objections(swap, kept)
   report.violations = @swap_violations(rules, swap)
   report.unchecked = @swap_unchecked(rules, swap)
@@ -287,10 +281,12 @@ spec fn Roster.lists_objections(self, report: Report, swap: Candidate) -> Bool {
 // Returns the report that a swap would get if there were no rest rules.
 fn Roster.objections(self, swap: Candidate, kept: [Tallies]) -> Report {
   proved require @crew.can_swap(swap.person, swap.partner, swap.days)
+  proved require kept.is_empty() or @platform.has_tallies(@crew, kept)
   claim @lists_objections(result, swap)
     and result.violations.is_empty()
     and result.unchecked.is_empty()
   claim result.is_clean() == (@platform.own_verdict(@crew, swap) is :legal)
+  claim result.has_fault() == (@platform.own_verdict(@crew, swap) is :breaks_a_rule)
 
   if @platform.is_unused() {
     proof unused_platform_has_no_objections(self, swap)
@@ -300,6 +296,7 @@ fn Roster.objections(self, swap: Candidate, kept: [Tallies]) -> Report {
   [ours, theirs] = swap.sides()
   staffing = @check_needs(swap, 0, kept)
   proof gaps_are_listed_if_any(self, staffing, swap)
+  proof shortfalls_are_listed_if_any(self, staffing, swap)
   Report {
     violations: [],
     unchecked: [],

@@ -6,26 +6,86 @@ internal type Tallies { first: Size, words: List<Tally> }
 
 internal const no_tallies: Tallies = Tallies { first: 0, words: [] }
 
+internal spec fn Tallies.are_right(self, need: Need, crew: Crew, holders: CrewDays) -> Bool {
+  opaque
+
+  claim result or not @words.is_empty()
+
+  every at, tally in @words {
+    tally.is_of(need, crew, holders, crew.size, (@first + at) * word_days)
+  }
+}
+
 internal fn Tallies.of(need: Need, crew: Crew, holders: CrewDays, days: Stretch) -> Tallies {
+  proved require days.to <= crew.days
+  claim result.are_right(need, crew, holders)
+
   first = days.from / word_days
   var words = List<Tally>()
-  for at in first..days.to.ceil_div(word_days) { words.push(need.tally(crew, holders, at)) }
+  for at in first..days.to.ceil_div(word_days) {
+    invariant words.size == at - first and every done, tally in words {
+      tally.is_of(need, crew, holders, crew.size, (first + done) * word_days)
+    }
+
+    words.push(need.tally(crew, holders, at))
+  }
+
   Tallies { first, words }
 }
 
 // Brings the counts up to date with a swap that has just been made.
-internal fn Tallies.follow(edit self, need: Need, crew: Crew, holders: CrewDays, swap: Candidate) {
+internal fn Tallies.follow(
+  edit self,
+  need: Need,
+  crew: Crew,
+  holders: CrewDays,
+  swap: Candidate,
+  before: ProofOnly<Crew>,
+) {
+  proved require @are_right(need, before, holders) and swap.turns(before, crew)
+  claim @are_right(need, crew, holders)
+
+  prove every day: Int {
+    need.is_recounted(before, crew, holders, swap, crew.size, day)
+  } by {
+    swap_recounts(need, before, crew, holders, swap, crew.size, day)
+  }
+
   days = swap.days.hull()
   for at in days.from / word_days..days.to.ceil_div(word_days) {
+    invariant every place, tally in @words {
+      tally.is_of(
+        need,
+        if @first + place < at { crew } else { before },
+        holders,
+        crew.size,
+        (@first + place) * word_days,
+      )
+    }
+
     @words[at - @first].follow(need, crew, holders, swap, at)
   }
 }
 
 fn Tally.follow(edit self, need: Need, crew: Crew, holders: CrewDays, swap: Candidate, at: Size) {
-  for side in swap.sides() {
-    // The giver now has the duties that the taker had.
-    held = holders.word(side.taker, at) & swap.days.mask_from(at * word_days)
-    add_on(edit @counted, held & crew.word(side.taker, at).select(need.duties), 1)
-    add_on(edit @counted, held & crew.word(side.giver, at).select(need.duties), -1)
+  proved require crew.can_swap(swap.person, swap.partner, swap.days) and at * word_days < crew.days
+  claim @unknown == old @unknown
+  claim every bit in 0..64 {
+    [ours, theirs] = swap.sides()
+    day = at * word_days + bit
+    @counted[bit]
+      == (old @counted)[bit]
+        - need.gain(crew, holders, ours, day)
+        - need.gain(crew, holders, theirs, day)
   }
+
+  // Each of them now has the duties that the other had.
+  swapped = swap.days.mask_from(at * word_days)
+  ours = swapped & crew.word(swap.person, at).select(need.duties)
+  theirs = swapped & crew.word(swap.partner, at).select(need.duties)
+  (we_hold, they_hold) = (holders.word(swap.person, at), holders.word(swap.partner, at))
+  add_on(edit @counted, we_hold & ours, 1)
+  add_on(edit @counted, we_hold & theirs, -1)
+  add_on(edit @counted, they_hold & theirs, 1)
+  add_on(edit @counted, they_hold & ours, -1)
 }

@@ -37,6 +37,40 @@ proof fn only_two_counts_change(
   }
 }
 
+// Whether a count has lost just what it would gain if the swap were undone.
+spec fn Need.is_recounted(
+  self,
+  before: Crew,
+  after: Crew,
+  holders: CrewDays,
+  swap: Candidate,
+  people: Int,
+  day: Int,
+) -> Bool {
+  unknown_holders(after, holders, people, day) == unknown_holders(before, holders, people, day)
+    and @count(after, holders, people, day)
+      == @count(before, holders, people, day)
+        - (if swap.person < people { @gain(after, holders, swap.sides()[0], day) } else { 0 })
+        - (if swap.partner < people { @gain(after, holders, swap.sides()[1], day) } else { 0 })
+}
+
+proof fn swap_recounts(
+  need: Need,
+  before: Crew,
+  after: Crew,
+  holders: CrewDays,
+  swap: Candidate,
+  people: Int,
+  day: Int,
+) {
+  require swap.turns(before, after)
+  claim need.is_recounted(before, after, holders, swap, people, day)
+
+  if people > 0 {
+    swap_recounts(need, before, after, holders, swap, people - 1, day)
+  }
+}
+
 // A swap takes at most one person from a count, and only on its own days.
 internal proof fn swap_costs_one(
   need: Need,

@@ -35,6 +35,27 @@ proof fn gaps_are_listed_if_any(roster: Roster, report: NeedReport, swap: Candid
   }
 }
 
+proof fn shortfalls_are_listed_if_any(roster: Roster, report: NeedReport, swap: Candidate) {
+  require roster.lists_gaps(report, swap, 0)
+  claim report.shortfalls.is_empty() == every day in 0..roster.crew.days {
+    every need in roster.platform.needs {
+      roster.platform.cover_after(roster.crew, need, swap, day) is not :short(_)
+    }
+  }
+
+  prove every day in 0..roster.crew.days {
+    every need in roster.platform.needs {
+      roster.platform.cover_after(roster.crew, need, swap, day) == roster.cover(need, swap, day)
+    }
+  }
+
+  prove every found in report.shortfalls {
+    day = roster.days_of(found.days).from
+    0 <= day < roster.crew.days
+      and any need in roster.platform.needs { roster.cover(need, swap, day) is :short(_) }
+  }
+}
+
 proof fn legal_swap_has_no_objections(roster: Roster, rules: [Rule], swap: Swap, day: Int) {
   require roster.verdict(rules, swap) is :legal, 0 <= day < roster.crew.days
   claim not roster.platform.refuses(roster.crew, roster.candidate_for(swap), day)
