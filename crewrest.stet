@@ -2,7 +2,8 @@
 
 pub module
 
-part checking, swaps, suggesting, approving, covering, flying, fixing, proofs/objections
+part checking, swaps, suggesting, approving, covering, flying, fixing
+part proofs/objections, proofs/requests
 
 import time { Date }
 import ./crew { Crew, Side, SwapDays, giver_to, mask_of }
@@ -10,9 +11,9 @@ import ./duty
 import ./flights { Flights, Journeys, journey_on, travel_days }
 import ./history { History, same_days_are_one_history }
 import ./judging {
-  Candidate, Handover, Scratch, changed_days, first_unseen_risk, harmless_swap_keeps, is_risk,
-  is_risk_on, is_unseen_risk, keeping_is_harmless, keeps, kept_unless_found, scan_handovers,
-  worse_windows_are_marked,
+  Candidate, Handover, Scratch, are_allowed, changed_days, first_unseen_risk, harmless_swap_keeps,
+  is_risk, is_risk_on, is_unseen_risk, keeping_is_harmless, keeps, kept_unless_found,
+  scan_handovers, worse_windows_are_marked,
 }
 import ./marks { Marks, has_mark, lanes }
 import ./names { Names }

@@ -165,6 +165,18 @@ inline fn Roster.candidate(self, swap: Swap) -> Candidate fails Problem {
   Candidate { person, partner, days: SwapDays { first, second } }
 }
 
+// Fails with the problem of the first swap that has one.
+inline fn Roster.candidates(self, swaps: [Swap]) -> List<Candidate> fails Problem {
+  claim succeeds == every swap in swaps { @can_make(swap) }
+  claim if succeeds {
+    result.size == swaps.size
+      and are_allowed(@crew, result)
+      and every at, swap in swaps { result[at] == @candidate_for(swap) }
+  }
+
+  swaps.map(swap => @candidate(swap))
+}
+
 // Makes the swap, whether or not it's legal.
 pub fn Roster.apply(edit self, swap: Swap) fails Problem {
   claim terminates
@@ -534,7 +546,7 @@ pub fn Roster.judge_swaps(self, rules: [Rule], swaps: [Swap]) -> List<Verdict> f
     result.size == swaps.size and every at, swap in swaps { result[at] == @verdict(rules, swap) }
   }
 
-  candidates = swaps.map(swap => @candidate(swap))
+  candidates = @candidates(swaps)
   changed = changed_days(@crew, candidates)
   var scratch = Scratch.new()
   judge = PlatformJudge.new(@platform, @crew, rules, changed, candidates.size)
