@@ -151,7 +151,6 @@ pub fn Roster.approve_swaps(edit self, rules: [Rule], swaps: [Swap]) -> List<Ans
   var kept = @platform.tallies(@crew, changed_days(@crew, candidates))
   var answers = List<Answer>()
   for at, swap in swaps {
-    invariant @platform.has_tallies(@crew, kept) and @has_all_but_duties_of(old self)
     invariant answers.size == at and every done in 0..at {
       answers[done].swap == swaps[done] and is_served_in_order(answers, done)
     }

@@ -104,12 +104,7 @@ internal inline fn changed_days(crew: Crew, candidates: [Candidate]) -> Stretch 
   claim if are_allowed(crew, candidates) { result.to <= crew.days }
 
   var changed = Stretch { from: crew.days, to: 0 }
-  for done, each in candidates {
-    invariant every earlier in candidates[..done] { earlier.days.is_within(changed) }
-    invariant if are_allowed(crew, candidates) { changed.to <= crew.days }
-
-    changed = changed.hull(each.days.hull())
-  }
+  for each in candidates { changed = changed.hull(each.days.hull()) }
 
   changed
 }

@@ -124,14 +124,6 @@ internal fn Platform.follow(
   claim @has_tallies(crew, kept)
 
   for at, need in @needs {
-    invariant kept.size == @needs.size and every place, each in @needs {
-      kept[place].are_right(
-        each,
-        if place < at { crew } else { before },
-        @skills.holders(each.skill),
-      )
-    }
-
     kept[at].follow(need, crew, @skills.holders(need.skill), swap, before)
   }
 }

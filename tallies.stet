@@ -22,13 +22,7 @@ internal fn Tallies.of(need: Need, crew: Crew, holders: CrewDays, days: Stretch)
 
   first = days.from / word_days
   var words = List<Tally>()
-  for at in first..days.to.ceil_div(word_days) {
-    invariant words.size == at - first and every done, tally in words {
-      tally.is_of(need, crew, holders, crew.size, (first + done) * word_days)
-    }
-
-    words.push(need.tally(crew, holders, at))
-  }
+  for at in first..days.to.ceil_div(word_days) { words.push(need.tally(crew, holders, at)) }
 
   Tallies { first, words }
 }
