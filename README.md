@@ -90,6 +90,7 @@ In a `Swap`, two people exchange their duties on one span of days, or on two.
 | `find_swaps(rules, name, days)` | The legal swaps of those days, and apart from them, the unchecked ones |
 | `find_trades(rules, name, days, within)` | The same, with a second span in return, so that both work as many days as before |
 | `apply(swap)` | Nothing. It makes the swap, legal or not |
+| `approve_swaps(rules, swaps)` | An `Answer` for each request, as below. It makes the legal ones |
 
 | A report's lists | What's wrong | What's unchecked |
 |-|-|-|
@@ -102,6 +103,24 @@ Needs and people are listed in the order that they were added, and then by date,
 
 **Swaps aren't judged against the next roster.** A night on the last day can be legal, though the next roster begins with a day shift, and nobody who's offshore then is checked for a flight back. If you know what comes next, make the roster long enough to include it.
 
+## Approving requests
+`approve_swaps` serves a list first come, first served. It judges each request against the roster as the earlier ones left it, so it may refuse one that `judge_swaps` calls legal, or the reverse. Each `Answer` has its `swap` and one `outcome`:
+
+| Outcome | What it means |
+|-|-|
+| `:made` | It's legal, and is now on the roster, even if it changed nothing |
+| `:unchecked(report)`, `:refused(report)` | It isn't made. The report is what `check_swap` would have given at its turn |
+| `:taken(position)` | It isn't made, because it shares both a person and a day with an earlier request that was. `position` is the earliest one's index in the list, from 0 |
+
+Taken outranks the others, and counts every day of either span, whether or not a duty changed. No day stays taken after the call. If `judge_swaps` would refuse the list with a `Problem`, so does this, and no swap is made.
+
+An answer prints on one line, where requests are counted from 1:
+```text
+Ann and Bo swap 2027-03-01: refused, as Bo's duty is fixed on 2027-03-01
+Ann and Di swap 2027-03-01: made
+Ann and Bo swap 2027-03-01: taken by request 2
+```
+
 ## How it works
 - **word.stet, crew.stet:** a person is three bit rows, with 64 days to a word. People are stored in groups of sixteen. A set of duties is a truth table over the rows.
 - **marks.stet:** a word of sixteen rows side by side, so that a shift or a run detector is a few vector instructions. A run of n days takes at most log n shifts.
@@ -110,6 +129,7 @@ Needs and people are listed in the order that they were added, and then by date,
 - **judging.stet and its parts:** judges many swaps. short_windows.stet cuts out their excerpts. long_windows.stet scans a longer window only for someone who gains more than they have to spare.
 - **searching.stet:** finds the even trades on all days at once, and drops those that can't mend what their first span breaks.
 - **needs.stet, margins.stet:** count a need's people, 64 days at a time. A batch does that once, to mark the days with nobody to spare, and each swap then reads only its two people.
+- **approving.stet, tallies.stet:** check and make requests one at a time. Each need is counted once, and its counts then follow the swaps that are made.
 - **day_set.stet, skills.stet, flights.stet, fixed_days.stet:** more bit rows. A journey is where the offshore row differs from itself shifted by a day.
 - **platform.stet:** applies those to the swaps that the rest rules don't refuse.
 - **names.stet, span.stet, pattern.stet:** turn names, dates and patterns into positions, days and words.
@@ -125,7 +145,7 @@ It runs on one core. These times are with AVX-512, and AVX2 takes about half as 
 
 bench/desk.stet is a planning desk's work on a crew of 600 over three years. Each of its 500 requests searches for swaps and trades, judges 2,000 proposals, reports on ten, makes a trade and checks the last quarter. It all takes about 0.45 s and 2.4 MB.
 
-bench/platform.stet adds 10 skills, 30 needs, flights and leave. With 600 people over three years, it checks everyone in 2 ms, and judges 10,000 swaps from all over the roster in 4 ms.
+bench/platform.stet adds 10 skills, 30 needs, flights and leave. With 600 people over three years, it checks everyone in 2 ms, and judges 10,000 swaps from all over the roster in 4 ms. It approves 1,000 requests in 20 ms, or in 90 ms if each is for all three years. Each request is compared with those before it, so 10,000 take 0.2 s, and 100,000 take 6 s.
 
 ## What's proved, and what's tested
 These are proved for every call that returns, from the stored bits to the names and dates that you get back.
@@ -149,6 +169,11 @@ These are proved for every call that returns, from the stored bits to the names 
 - Whatever `find_swaps` and `find_trades` suggest can be made, and is legal or unchecked as they say. That covers the early drop of trades. A trade's second span is as long as its first, and is within the period. `find_swaps` misses no legal swap that would change something.
 - Once a legal swap is made, no window of anyone's is newly broken or worse, no need is newly short or shorter, nobody has a new journey without a flight, and no fixed day has changed, whatever anyone worked before their known history.
 
+**Requests**
+- `approve_swaps` answers every request, in order. It's refused exactly when `judge_swaps` would be, and then changes nothing.
+- A request is taken exactly when it shares a person and a day with an earlier one that was made, and it names the earliest. Any other is made, unchecked or refused by its verdict on the roster at its turn, and its report lists just what `check_swap` is proved to list. That covers the kept counts.
+- The two people of each swap that's answered as made end with each other's original duties on its days, and nothing else changes. No two of those swaps have the same day of the same person.
+
 Each of those calls on a roster is also proved to end.
 
 **Where the proofs stop**
@@ -158,6 +183,7 @@ Each of those calls on a roster is also proved to end.
 **Only tested**
 - That `find_trades` misses no trade, and that in its trades the spans don't overlap, and both people work as many days as before. Also that `find_swaps` misses no unchecked swap, that neither suggests a swap that changes nothing, and their counts of `refused`. They're compared with trying every partner and every day (tests/suggesting.tests).
 - The order of the lists in a report or a search, and that none has an item twice.
+- That a list of approved requests does no harm as a whole. It's proved of each swap in its turn.
 - Which `Problem` a refusal gives, and the text that's printed.
 
-Reports are also compared with a separate plain version, on random rosters and rules (tests/model.tests), and on random needs, flights and fixed days (tests/site_model.tests). tests/harm.tests tries suggested swaps under made-up histories, and tests/shortcuts.tests tries each shortcut at its edges.
+Reports and answers are also compared with a separate plain version, on random rosters and rules (tests/model.tests), and on random needs, flights and fixed days (tests/site_model.tests). tests/harm.tests tries suggested and approved swaps under made-up histories, and tests/shortcuts.tests tries each shortcut at its edges.
