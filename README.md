@@ -59,7 +59,7 @@ A rule is about a `DutySet`: `day_shifts`, `nights`, `offshore`, `onshore`, `wor
 | `rest_after(name, duties, run, free_of, days)` | When a run of `run` or more ends, `days` without a duty in `free_of` | Those that came too soon |
 | `min_gap(name, duties, free_of, days)` | After each such day, `days` without a duty in `free_of` | Those that came too soon |
 
-For "at least 8 days off in 28", write `max_days(name, work, 20, 28)`.
+For "at least 8 days off in 28", write `max_days(name, work, 20, 28)`. For "no day shift after a night", use `min_gap`. To `rest_after`, a `b` after nights only carries on their run, so its day shift passes.
 
 ## Skills, flights and fixed days
 These are kept on the roster, so every check, verdict and search follows them. `write`, `assign` and `apply` go ahead regardless.
@@ -158,30 +158,39 @@ These are proved for every call that returns, from the stored bits to the names 
 
 **Checks**
 - Each kind of rule means what the table above says, and is refused only if its numbers are out of range.
-- `check` reports every broken window from `since` on, and no window that's kept. Each violation has the right person and rule, a whole run of broken windows, and exactly the days at fault.
-- It marks as unchecked exactly the roster's windows that reach before someone's history.
+- From `since` on, `check` reports every window that the known days break, and no other. Each violation has the right person and rule, a whole run of broken windows, and exactly the days at fault.
+- From `since` on, it marks as unchecked exactly the roster's windows that reach before someone's history.
 - From `since` on, it reports every short or unchecked day of a need, and no other. Each shortfall has the right need and count, and is a whole run, even if that began earlier.
 - From `since` on, it lists exactly the journeys without a flight, and the first known days that have none.
 
 **Swaps**
-- `judge_swaps` refuses a swap exactly when it breaks a window or makes one worse, lowers a need's count and leaves it short, adds a journey without a flight, or changes a fixed day. Otherwise it calls the swap unchecked exactly when it's a risk to an unchecked window, lowers a count and leaves it unchecked, or changes who's offshore on a first known day with no flight. That covers the excerpts, headroom and margins.
-- `check_swap` lists every window that the swap breaks or makes worse, and every rule that it puts at such a risk, for both people, and no others. Each violation is a whole run of those windows, with exactly the days at fault in them. It likewise lists exactly those days of needs, journeys and fixed days. Its report `is_clean()` exactly when the swap is legal.
-- Whatever `find_swaps` and `find_trades` suggest can be made, and is legal or unchecked as they say. That covers the early drop of trades. A trade's second span is as long as its first, and is within the period. `find_swaps` misses no legal swap that would change something.
+- `judge_swaps` refuses a swap exactly when it breaks a window or makes one worse, lowers a need's count and leaves it short, adds a journey without a flight, or changes a fixed day.
+- Otherwise it calls the swap unchecked exactly when it puts an unchecked window at risk, lowers a need's count and leaves it unchecked, or changes whether someone is offshore on a first known day with no flight.
+- `check_swap` lists all of those reasons, for both people, and no others. Each violation is a whole run of the windows that are broken or made worse, with exactly the days at fault in them. The report `is_clean()` exactly when the swap is legal.
+- Whatever `find_swaps` and `find_trades` suggest can be made, and is legal or unchecked as they say. A trade's second span is as long as its first, and falls in `within`. `find_swaps` misses no legal swap that would change something.
 - Once a legal swap is made, no window of anyone's is newly broken or worse, no need is newly short or shorter, nobody has a new journey without a flight, and no fixed day has changed, whatever anyone worked before their known history.
 
 **Requests**
 - `approve_swaps` answers every request, in order. It's refused exactly when `judge_swaps` would be, and then changes nothing.
-- A request is taken exactly when it shares a person and a day with an earlier one that was made, and it names the earliest. Any other is made, unchecked or refused by its verdict on the roster at its turn, and its report lists just what `check_swap` is proved to list. That covers the kept counts.
+- A request is taken exactly when it shares a person and a day with an earlier one that was made, and it names the earliest. Any other is made, unchecked or refused by its verdict on the roster at its turn, and its report lists just what `check_swap` is proved to list.
 - The two people of each swap that's answered as made end with each other's original duties on its days, and nothing else changes. No two of those swaps have the same day of the same person.
 
 Each of those calls on a roster is also proved to end.
 
 **Where the proofs stop**
-- They take meaning.stet as what it means to break a window or to make one worse, need_meaning.stet and the spec functions of flights.stet, fixed_days.stet and platform.stet as what those limits mean, `Rows.word` and `Word.duty` as how a day is stored, and the table `Duty` and `DutySet.has` as what symbols and sets stand for. Read those, and the spec functions beside each call's claims, as part of what's claimed.
+- A verdict is about one swap, on the roster that it was judged against. Two legal swaps may break a rule together, and the next roster's duties aren't counted.
+- A broken window is "worse" if one of its days counts for more than it did. For `rest_after` and `min_gap`, it's worse if a duty falls in a rest that it wasn't in before. So a legal swap may make a run begin earlier, even if the rest after it is already too short.
+- An unchecked window is "at risk" if one of its days changes in a way that counts against the rule, however far the person is from the limit. So an unchecked swap may be safe whatever came before.
 - They don't rule out a panic. Many indexes and sums are checked at run time. The tests try the longest windows and the heaviest weights (tests/extremes.tests).
+- They take these definitions as given, along with the spec functions beside each call's claims:
+  - what breaks a rest rule: meaning.stet
+  - needs, flights and fixed days: need_meaning.stet, and the spec functions of flights.stet, fixed_days.stet and platform.stet
+  - how a day is stored: `Rows.word` and `Word.duty`
+  - what symbols and sets stand for: the table `Duty`, and `DutySet.has`
 
 **Only tested**
-- That `find_trades` misses no trade, and that in its trades the spans don't overlap, and both people work as many days as before. Also that `find_swaps` misses no unchecked swap, that neither suggests a swap that changes nothing, and their counts of `refused`. They're compared with trying every partner and every day (tests/suggesting.tests).
+- That `find_trades` misses no trade, that a trade's spans don't overlap, and that both people work as many days as before.
+- That `find_swaps` misses no unchecked swap, that neither search suggests a swap that changes nothing, and that their counts of `refused` are right. Both searches are compared with trying every partner and every day (tests/suggesting.tests).
 - The order of the lists in a report or a search, and that none has an item twice.
 - That a list of approved requests does no harm as a whole. It's proved of each swap in its turn.
 - Which `Problem` a refusal gives, and the text that's printed.
