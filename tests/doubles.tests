@@ -1,0 +1,58 @@
+// A double that carries on a run, when its day shift alone would have come too soon.
+import crewrest { Duty, DutySet, Rule, Span, day_shifts, nights, offshore, work }
+import ./calendar { days, roster_of }
+import ./march { expect_swap, march_roster, span, swap_of }
+
+fn no_days_after_nights(length: Int) -> Rule {
+  Rule.rest_after("rest", nights, run: 2, free_of: day_shifts, days: length)
+}
+
+// Returns the days of each violation, for a crew of one.
+fn faults(rule: Rule, pattern: Str) -> List<List<Span>> {
+  march_roster([("Ann", pattern)]).check([rule]).violations.map(violation => violation.days)
+}
+
+test "a double straight after a run is refused and reported, as its day shift would be" {
+  rules = [no_days_after_nights(1)]
+  var roster = march_roster([("Ann", "...nn..."), ("Bo", ".....{each("d", "b")}..")])
+  (swap, reason) = (swap_of("Ann", "Bo", 6, 6), `Ann breaks "rest" on 2027-03-06`)
+  expect_swap(roster, swap, :breaks_a_rule, [reason], rules)
+  expect roster.approve_swaps(rules, [swap])[0].outcome is :refused(_)
+
+  roster.apply(swap)
+  expect roster.check(rules).violations.map(each => "{each}") == [reason]
+}
+
+test "the run goes on through a double, and its rest is still due" {
+  expect faults(no_days_after_nights(2), "...NNB.d") == [[span(6, 6)], [span(8, 8)]]
+  expect faults(no_days_after_nights(1), "nnbbn.d") == [[span(3, 4)]]
+}
+
+test "a double is fine unless its day shift would end a long enough run, and both are forbidden" {
+  expect faults(no_days_after_nights(2), "...nb...").is_empty()
+  expect faults(Rule.rest_after("rest", offshore, 2, work, 2), "...DDB..").is_empty()
+  expect faults(Rule.rest_after("rest", nights, 2, DutySet.of([each(:day, :double)]), 1), "nnb")
+    .is_empty()
+}
+
+test "a double is unchecked if the run before it may have begun before the history" {
+  roster = march_roster([("Ann", "n..."), ("Bo", "b...")])
+  expect_swap(
+    roster,
+    swap_of("Ann", "Bo", 1, 1),
+    :unchecked,
+    [`Ann is unchecked for "rest" in windows that end on 2027-03-01 to 2027-03-02`],
+    [Rule.rest_after("rest", nights, run: 2, free_of: work, days: 1)],
+  )
+}
+
+test "a double in place of a night is refused wherever it falls, in excerpts and in scans" {
+  (run, day) = (each(2, 70), each(126..=129))
+  rules = [Rule.rest_after("rest", nights, run, free_of: work, days: 1)]
+  var roster = roster_of([("Ann", ".".repeat(day - run) + "n".repeat(run + 2)), ("Bo", "")])
+  roster.assign("Bo", days(day, day), Duty.double)
+  expect roster.find_swaps(rules, "Bo", days(day, day)).refused == 1
+
+  roster.assign("Ann", days(day, day), Duty.double)
+  expect roster.check(rules).violations.map(each => each.days) == [[days(day, day)]]
+}
