@@ -21,6 +21,13 @@ internal fn Duty.has_day_shift(self) -> Bool { Int(self) & 1 != 0 }
 internal fn Duty.has_night(self) -> Bool { Int(self) & 2 != 0 }
 internal fn Duty.is_offshore(self) -> Bool { Int(self) & 4 != 0 }
 
+// Returns what a double would be without its night. No other duty is a double.
+internal table day_shift_of(duty: Duty) -> Duty? {
+  :double          => Duty.day
+  :offshore_double => Duty.offshore_day
+  else             => none
+}
+
 // Any set of duties. Its bits are a truth table over a person's three rows.
 pub type DutySet { bits: u8 }
 

@@ -5,7 +5,7 @@
 
 part meaning, scanning, excerpts, proofs/meaning, proofs/scanning, proofs/excerpts, proofs/headroom
 
-import ./duty { Changes, Duty, DutySet }
+import ./duty { Changes, Duty, DutySet, day_shift_of }
 import ./history { History, Reading, Switch, readings_after }
 import ./marks {
   Bits, Counts, Duties, Lane, MarkDetector, Marks, RunDetector, Sides, counts_of, either_side,
@@ -258,6 +258,7 @@ pub fn Rule.min_break(name: Str, duties: DutySet, length: Int, window: Int) -> R
 }
 
 // Once a run of at least `run` of these duties has ended, the next `days` have none in `free_of`.
+// Nor may a double in `free_of` carry on such a run, if its day shift alone would break the rule.
 pub fn Rule.rest_after(name: Str, duties: DutySet, run: Int, free_of: DutySet, days: Int) -> Rule
     fails InvalidRule {
   claim succeeds == (run >= 1 and days >= 1 and run + days <= calendar_days)
@@ -269,9 +270,15 @@ pub fn Rule.rest_after(name: Str, duties: DutySet, run: Int, free_of: DutySet, d
     every last: Day {
       if succeeds {
         result.breaks(history, last)
-          == (history.has(free_of, last) and any end in last - days + 1..last + 1 {
-            history.has_all(duties, end - run, end) and not history.has(duties, end)
-          })
+          == (history.has(free_of, last)
+            and ((any end in last - days + 1..last + 1 {
+              history.has_all(duties, end - run, end) and not history.has(duties, end)
+            })
+              or (history.has_all(duties, last - run, last + 1)
+                and history.duty(last) is some(duty)
+                and day_shift_of(duty) is some(alone)
+                and not duties.has(alone)
+                and free_of.has(alone))))
       }
     }
   }

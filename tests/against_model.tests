@@ -85,6 +85,19 @@ test "swaps that are judged together get the plain version's verdicts" (seed: u6
     == exchanges.map(each => verdict_of(plain_check_swap(world.crew, world.limits, each)))
 }
 
+test "so do checks, reports and verdicts where rests after runs are often too short" (seed: u64) {
+  var rng = random.new(seed)
+  world = World.random_with_runs(edit rng, people: 3)
+  (roster, rules, since) = (world.roster(), world.rules(), rng.below(world.day_count))
+  expect roster.check(rules, date(since)) == plain_check(world.crew, world.limits, since)
+
+  exchanges = List.filled_by(8, _ => world.random_exchange(edit rng))
+  expected = exchanges.map(each => plain_check_swap(world.crew, world.limits, each))
+  swaps = exchanges.map(each => world.swap(each))
+  expect swaps.map(swap => roster.check_swap(rules, swap)) == expected
+  expect roster.judge_swaps(rules, swaps) == expected.map(report => verdict_of(report))
+}
+
 // The plain version is too slow for these, so they're compared with `check_swap`, which is compared
 // with it above, and which scans every rule, with no excerpts or headroom.
 test "swaps that fill many lanes get the verdicts that they get alone" {

@@ -53,6 +53,21 @@ pub fn Member.triggers(self, limit: Limit, day: Int) -> List<Int> {
   }
 }
 
+// Says whether a double carries on a run, where its day shift alone would have ended the run and
+// come too soon.
+fn Member.has_early_double(self, limit: Limit, day: Int) -> Bool {
+  :rest_after(duties, _, free_of, _) = limit else return false
+  alone: Duty = match @duty(day) {
+    some(:double) => :day
+    some(:offshore_double) => :offshore_day
+    else => return false
+  }
+
+  var instead = copy self
+  instead.duties[day] = alone
+  @has(day, duties) and free_of.has(alone) and instead.triggers(limit, day).has(day - 1)
+}
+
 // Returns the days at fault in the window that ends on `last`. It's empty if the window is fine.
 pub fn Member.faults(self, limit: Limit, last: Int) -> List<Int> {
   first = last - limit.window() + 1
@@ -76,7 +91,12 @@ pub fn Member.faults(self, limit: Limit, last: Int) -> List<Int> {
       @days_with(duties, first, last)
     }
     :rest_after(_, _, free_of, _) | :min_gap(_, free_of, _) => {
-      if @has(last, free_of) and not @triggers(limit, last).is_empty() { [last] } else { [] }
+      if not @has(last, free_of) { return [] }
+      if @triggers(limit, last).is_empty() and not @has_early_double(limit, last) {
+        []
+      } else {
+        [last]
+      }
     }
   }
 }
@@ -175,11 +195,22 @@ fn is_newly_broken(limit: Limit, before: Member, after: Member, last: Int) -> Bo
   old_triggers = before.triggers(limit, last)
   faults.any(day => counts_more(limit, before, after, day))
     or after.triggers(limit, last).any(day => not old_triggers.has(day))
+    or (after.has_early_double(limit, last)
+      and not (before.has_early_double(limit, last) or old_triggers.has(last - 1)))
+}
+
+// Says whether the day's duty would come too soon, if a long enough run came straight before it.
+fn Member.may_not_follow_run(self, limit: Limit, day: Int) -> Bool {
+  :rest_after(duties, _, free_of, _) = limit else return false
+  in_run = duties.first() else return false
+  trial = Member { name: @name, duties: [in_run, @duty(day)] }
+  not trial.faults(:rest_after(duties, 1, free_of, 1), 1).is_empty()
 }
 
 fn is_risk(limit: Limit, before: Member, after: Member, day: Int) -> Bool {
   counts_more(limit, before, after, day) or match limit {
     :rest_after(duties, _, _, _) => after.has(day, duties) != before.has(day, duties)
+      or (after.may_not_follow_run(limit, day) and not before.may_not_follow_run(limit, day))
     :min_gap(duties, _, _) => after.has(day, duties) and not before.has(day, duties)
     else => false
   }

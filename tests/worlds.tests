@@ -63,6 +63,32 @@ fn random_limit(edit rng: Rng) -> Limit {
   }
 }
 
+// Has one rest after a run, and a crew who often break it. Half of their runs are of the rule's own
+// duties, which are mixed so that doubles fall anywhere, and some go on for more than a word.
+pub fn World.random_with_runs(edit rng: Rng, people: Int) -> World {
+  duties =
+    Duty.all.filter(duty => rng.chance(if duty is :double | :offshore_double { 0.8 } else { 0.4 }))
+  run = pick(edit rng, [1, 2, 2, 3, 7, 33])
+  limit = Limit.rest_after(duties, run, random_duties(edit rng), pick(edit rng, [1, 2, 5, 5, 40]))
+  day_count = pick(edit rng, [12, 30, 64, 130, 200])
+  crew = List.filled_by(people, at => {
+    var row = List<Duty?>()
+    if rng.chance(0.2) { row.grow_by(rng.below(day_count), none) }
+    while row.size < day_count {
+      for _ in 0..rng.below(pick(edit rng, [4, 4, 2 * run, 100])) {
+        row.push(rng.choice(duties) else Duty.rest)
+      }
+
+      for _ in 0..rng.between(1, 3) { row.push(random_duty(edit rng)) }
+    }
+
+    row.truncate(day_count)
+    Member { name: "person {at}", duties: row }
+  })
+
+  World { crew, limits: [limit], day_count }
+}
+
 // Each of needs, flights and the two kinds of fixed day may be left out, so that it hides no other.
 pub fn World.random_with_site(edit rng: Rng, people: Int) -> World {
   rules = pick(edit rng, [0, 0, 1])
