@@ -1,7 +1,7 @@
 # Notes
 
 ## Open questions
-None.
+- Should a swap be able to turn a day shift that comes too soon after a run into a double that does, or the reverse? For now, `nnd` may become `nnb`, since the same day is at fault and no day is added before it. `nnb` may not become `nnd`, since that moves the end of the run and its rest is too short.
 
 ## What must always hold
 1. No broken rest rule goes unreported, and nobody is reported for a rule that they keep.
@@ -31,7 +31,7 @@ None.
 - Days after the roster's end are taken to be as restful as they could be, and their windows aren't marked unchecked. A break that can no longer come in time is a violation already.
 - `since` leaves out the violations that end before it. One that goes on to that day is reported whole.
 - The window of `rest_after` is its run and its rest together, and that of `min_gap` or `max_run` is one day more than its number. That decides how long each stays unchecked.
-- For `rest_after`, a run's rest doesn't begin while the run goes on, even if its duties are in `free_of`. They're at fault only in the rest after an earlier run.
+- For `rest_after`, a run's rest doesn't begin while the run goes on, even if its duties are in `free_of`. Apart from the doubles that README.md describes, they're at fault only in the rest after an earlier run.
 - A swap that moves the days of a violation is refused, even if there'd be fewer of them. So is one that moves the end of a run whose rest would still be too short.
 - A legal swap may split an old violation, so that `check` lists more of them than before, with fewer days.
 - A swap is unchecked only if it changes a day of an unchecked window in a way that could break that rule. If it also breaks a rule, it's refused.

@@ -59,7 +59,9 @@ A rule is about a `DutySet`: `day_shifts`, `nights`, `offshore`, `onshore`, `wor
 | `rest_after(name, duties, run, free_of, days)` | When a run of `run` or more ends, `days` without a duty in `free_of` | Those that came too soon |
 | `min_gap(name, duties, free_of, days)` | After each such day, `days` without a duty in `free_of` | Those that came too soon |
 
-For "at least 8 days off in 28", write `max_days(name, work, 20, 28)`. For "no day shift after a night", use `min_gap`. To `rest_after`, a `b` after nights only carries on their run, so its day shift passes.
+For "at least 8 days off in 28", write `max_days(name, work, 20, 28)`. For "no day shift after a night", use `min_gap`.
+
+To `rest_after`, a double that carries on a run comes too soon if it's in `free_of`, and its day shift alone (`d` for `b`, `D` for `B`) would have ended the run and come too soon. The run still goes on through it, so the rest is still due. With no day shift for 2 days after 2 nights, `NNB.d` breaks the rule on both the `B` and the `d`.
 
 ## Skills, flights and fixed days
 These are kept on the roster, so every check, verdict and search follows them. `write`, `assign` and `apply` go ahead regardless.

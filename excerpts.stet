@@ -227,9 +227,9 @@ inline fn Excerpts.newly_broken(
       either_side(worse)
     }
     :gap(gap) => {
-      starts = gap.starts_in_word(@after(gap.after))
+      (starts, early) = gap.starts_in_word(@after(gap.after), @after(gap.doubles))
       on_duty = @after(rule.counted)
-      broken = starts.any_in(gap.length).both(on_duty)
+      broken = starts.any_in(gap.length).either(early).both(on_duty)
       prove every lane, pair in pairs {
         every half in 0..2 {
           every bit in 0..64 {
@@ -238,15 +238,7 @@ inline fn Excerpts.newly_broken(
         }
       } by {
         excerpts_pick(self, rule.counted, lane, pair, half)
-        excerpts_pick(self, gap.after, lane, pair, half)
-        word_has_triggers(
-          gap,
-          @before(gap.after),
-          @after(gap.after),
-          lane + lanes * half,
-          pair.side(half),
-          bit,
-        )
+        word_has_triggers(self, gap, lane, pair, half, bit)
       }
 
       if marked_lanes(either_side(broken)) == 0 {
@@ -255,8 +247,10 @@ inline fn Excerpts.newly_broken(
       }
 
       by_new_duty = broken.without(@before(rule.counted))
-      new_starts = starts.without(gap.starts_in_word(@before(gap.after)))
-      worse = new_starts.any_in(gap.length).both(broken).either(by_new_duty)
+      (old_starts, old_early) = gap.starts_in_word(@before(gap.after), @before(gap.doubles))
+      by_new_trigger = starts.without(old_starts).any_in(gap.length)
+      by_new_double = early.without(old_starts.either(old_early))
+      worse = by_new_trigger.either(by_new_double).both(broken).either(by_new_duty)
       prove every lane, pair in pairs {
         every half in 0..2 {
           every bit in 0..64 {
@@ -265,15 +259,7 @@ inline fn Excerpts.newly_broken(
         }
       } by {
         excerpts_pick(self, rule.counted, lane, pair, half)
-        excerpts_pick(self, gap.after, lane, pair, half)
-        word_has_triggers(
-          gap,
-          @before(gap.after),
-          @after(gap.after),
-          lane + lanes * half,
-          pair.side(half),
-          bit,
-        )
+        word_has_triggers(self, gap, lane, pair, half, bit)
       }
 
       proof either_is_worse(rule, worse, pairs)
@@ -307,12 +293,17 @@ inline fn Excerpts.heavier(self, total: Total, pairs: ProofOnly<List<Pair>>) -> 
   heavier
 }
 
-inline fn Gap.starts_in_word(self, leading: Sides) -> Sides {
+inline fn Gap.starts_in_word(self, leading: Sides, doubles: Sides) -> (Sides, Sides) {
   claim every lane in 0..side_lanes {
-    every bit in 0..64 { result.has(lane, bit) == @starts_in(leading, lane, bit) }
+    every bit in 0..64 {
+      result.0.has(lane, bit) == @starts_in(leading, lane, bit)
+        and result.1.has(lane, bit)
+          == (doubles.has(lane, bit) and leading.has_all(lane, bit - (@run else 1), bit))
+    }
   }
 
-  if @run is some(run) { leading.all_in(run).later(1).without(leading) } else { leading.later(1) }
+  following = leading.all_in(@run else 1).later(1)
+  (if @run is none { following } else { following.without(leading) }, following.both(doubles))
 }
 
 inline fn Excerpts.before(self, set: Selector) -> Sides {

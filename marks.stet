@@ -343,35 +343,19 @@ internal inline fn RunDetector.all_in(edit self, marks: Marks, window: Int) -> M
   Marks.of(lane => ~(spoiled.words[lane] | too_soon.words[lane]))
 }
 
-// Marks the first clear day after each run of at least `days` marked ones.
-internal inline fn RunDetector.ends(edit self, marks: Marks, days: Int) -> Marks {
+// Marks each day that comes straight after `days` marked ones in a row.
+internal inline fn RunDetector.days_after(edit self, marks: Marks, days: Int) -> Marks {
   proved require days >= 1
   spec start = old @seen.size * word_days
   claim @seen == old @seen + [marks]
   claim every lane in 0..lanes {
     every bit in 0..64 {
-      result.has(lane, bit)
-        == (has_all_marks(@seen, lane, start + bit - days, start + bit)
-          and not has_mark(@seen, lane, start + bit))
+      result.has(lane, bit) == has_all_marks(@seen, lane, start + bit - days, start + bit)
     }
   }
 
   carried = Marks.of(lane => if @run[lane] >= days { 1 } else { 0 })
-  @all_in(marks, days).later(1).either(carried).without(marks)
-}
-
-// Marks the day after each marked one.
-internal inline fn RunDetector.days_after(edit self, marks: Marks) -> Marks {
-  spec start = old @seen.size * word_days
-  claim @seen == old @seen + [marks]
-  claim every lane in 0..lanes {
-    every bit in 0..64 {
-      result.has(lane, bit) == has_mark(@seen, lane, start + bit - 1)
-    }
-  }
-
-  carried = Marks.of(lane => if @run[lane] >= 1 { 1 } else { 0 })
-  @all_in(marks, 1).later(1).either(carried)
+  @all_in(marks, days).later(1).either(carried)
 }
 
 // Sixty-four days of sixteen people's duties. `known` leaves out the days before a person's history

@@ -4,7 +4,7 @@ test "the day after a mark is carried across words, and never across lanes" {
   rows = random_rows(1)
   var runs = RunDetector.new()
   expect_marks(
-    rows.map(word => runs.days_after(word)),
+    rows.map(word => runs.days_after(word, 1)),
     (lane, day) => is_marked(rows, lane, day - 1),
   )
 }
@@ -12,15 +12,14 @@ test "the day after a mark is carried across words, and never across lanes" {
 test "the detectors agree with counting each window" {
   window = each(1, 2, 3, 7, 14, 63, 64, 65, 100, 128, 129, 256, 257, 1000)
   rows = random_rows(window)
-  var runs = RunDetector.new(), ends = RunDetector.new(), marks = MarkDetector.new()
+  var runs = RunDetector.new(), after = RunDetector.new(), marks = MarkDetector.new()
   expect_marks(
     rows.map(word => runs.all_in(word, window)),
     (lane, day) => count_in(rows, lane, day, window) == window,
   )
   expect_marks(
-    rows.map(word => ends.ends(word, window)),
-    (lane, day) => count_in(rows, lane, day - 1, window) == window
-      and not is_marked(rows, lane, day),
+    rows.map(word => after.days_after(word, window)),
+    (lane, day) => count_in(rows, lane, day - 1, window) == window,
   )
   expect_marks(
     rows.map(word => marks.any_in(word, window)),

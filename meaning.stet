@@ -7,7 +7,8 @@ internal spec fn Rule.breaks(self, history: History, last: Int) -> Bool {
   match @test {
     :total(total) => total.of_days(history, last - @window + 1, last + 1) > total.limit
     :has_break(length) => lacks_break(history, @counted.set, length, last - @window + 1, last + 1)
-    :gap(gap) => history.has(@counted.set, last) and gap.has_trigger(history, last)
+    :gap(gap) => history.has(@counted.set, last)
+      and (gap.has_trigger(history, last) or gap.has_early_double(history, last))
   }
 }
 
@@ -15,7 +16,9 @@ internal spec fn Rule.breaks(self, history: History, last: Int) -> Bool {
 // fault that weren't both there before. Otherwise it's a day that counts for more than it did.
 internal spec fn Rule.worsens(self, before: History, after: History, last: Int) -> Bool {
   @breaks(after, last) and match @test {
-    :gap(gap) => not before.has(@counted.set, last) or gap.has_new_trigger(before, after, last)
+    :gap(gap) => not before.has(@counted.set, last)
+      or gap.has_new_trigger(before, after, last)
+      or (gap.has_early_double(after, last) and not gap.is_too_soon(before, last, last))
     else => any day in last - @window + 1..last + 1 { @is_risk_on(before, after, day) }
   }
 }
@@ -50,7 +53,8 @@ internal spec fn Rule.is_no_worse(self, before: History, after: History, last: I
         before.has(@counted.set, day) or not after.has(@counted.set, day)
       }
       :gap(gap) => every day in last - gap.length + 1..last + 1 {
-        gap.starts_on(before, day) or not gap.starts_on(after, day)
+        (gap.starts_on(before, day) or not gap.starts_on(after, day))
+          and (gap.is_too_soon(before, day, last) or not gap.is_too_soon(after, day, last))
       }
     })
 }
@@ -85,7 +89,11 @@ spec fn Rule.gain_by(self, from: Duty, to: Duty) -> Int {
   match @test {
     :total(total) => max(weight_in(total.digits, to) - weight_in(total.digits, from), 0)
     :has_break(_) => Int(is_added)
-    :gap(gap) => Int(is_added or gap.after.set.has(from) != gap.after.set.has(to))
+    :gap(gap) => Int(
+      is_added
+        or (gap.doubles.set.has(to) and not gap.doubles.set.has(from))
+        or gap.after.set.has(from) != gap.after.set.has(to)
+    )
   }
 }
 
@@ -149,6 +157,17 @@ spec fn Gap.starts_on(self, history: History, day: Int) -> Bool {
   }
 }
 
+// Whether the day has one of the doubles, straight after a long enough run.
+spec fn Gap.has_early_double(self, history: History, day: Int) -> Bool {
+  history.has_all(@after.set, day - (@run else 1), day) and history.has(@doubles.set, day)
+}
+
+// Whether a counted duty on `last`, within the gap's length of `start`, comes too soon after the
+// run that leads up to `start`.
+spec fn Gap.is_too_soon(self, history: History, start: Int, last: Int) -> Bool {
+  @starts_on(history, start) or (start == last and @has_early_double(history, last))
+}
+
 // Whether the day is in a rest.
 spec fn Gap.has_trigger(self, history: History, day: Int) -> Bool {
   any start in day - @length + 1..day + 1 { @starts_on(history, start) }
@@ -167,6 +186,7 @@ spec fn Test.is_risk(self, counted: DutySet, from: Duty, to: Duty) -> Bool {
     :total(total) => weight_in(total.digits, to) > weight_in(total.digits, from)
     :has_break(_) => is_added
     :gap(gap) => is_added
+      or (gap.doubles.set.has(to) and not gap.doubles.set.has(from))
       or (gap.after.set.has(to) and not gap.after.set.has(from))
       or (gap.run is not none and gap.after.set.has(from) and not gap.after.set.has(to))
   }

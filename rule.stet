@@ -45,8 +45,8 @@ type Total { digits: List<Selector>, heaviest: Int, limit: Int }
 
 // None of the rule's counted duties may come in the `length` days after a trigger. With a `run`,
 // the trigger is the end of that many of the `after` duties in a row, or more. Without, it's any
-// one.
-data Gap { after: Selector, run: Days?, length: Days }
+// one. Nor may one of the `doubles` come straight after that many, though it carries on the run.
+data Gap { after: Selector, run: Days?, length: Days, doubles: Selector }
 
 pub data InvalidRule { rule: Text, reason: Text }
 
@@ -283,17 +283,26 @@ pub fn Rule.rest_after(name: Str, duties: DutySet, run: Int, free_of: DutySet, d
     }
   }
 
+  doubles = DutySet.matching(duty => {
+    day_shift_of(duty) is some(alone)
+      and duties.has(duty)
+      and not duties.has(alone)
+      and free_of.has(duty)
+      and free_of.has(alone)
+  })
+
   gap = Gap {
     after: Selector.of(duties),
     run: days_in(name, "run", run),
     length: days_in(name, "rest", days),
+    doubles: Selector.of(doubles),
   }
 
   rule_of(name, days_in(name, "window", run + days), free_of, :gap(gap))
 }
 
 // After each one of these duties, the next `days` have none in `free_of`. Unlike `rest_after`, it
-// doesn't wait for a run to end, so it sees the day shift in a double that follows a night.
+// doesn't wait for a run to end.
 pub fn Rule.min_gap(name: Str, duties: DutySet, free_of: DutySet, days: Int) -> Rule
     fails InvalidRule {
   claim succeeds == (1 <= days < calendar_days)
@@ -310,7 +319,13 @@ pub fn Rule.min_gap(name: Str, duties: DutySet, free_of: DutySet, days: Int) -> 
     }
   }
 
-  gap = Gap { after: Selector.of(duties), run: none, length: days_in(name, "gap", days) }
+  gap = Gap {
+    after: Selector.of(duties),
+    run: none,
+    length: days_in(name, "gap", days),
+    doubles: Selector.of(DutySet.of([])),
+  }
+
   rule_of(name, days_in(name, "window", days + 1), free_of, :gap(gap))
 }
 
@@ -335,6 +350,7 @@ fn Test.risks(self, counted: DutySet) -> Changes {
 
       // Taking a day out of a run is a risk too, since it ends the run sooner.
       :gap(gap) => is_added
+        or (gap.doubles.set.has(to) and not gap.doubles.set.has(from))
         or (gap.after.set.has(to) != gap.after.set.has(from)
           and (gap.after.set.has(to) or gap.run is not none))
     }
@@ -404,7 +420,8 @@ internal inline fn Rule.gain(self, before: Word, after: Word, days: u64) -> i128
       risks.count_ones()
     }
     :gap(gap) => {
-      added = after.select(@counted) & ~before.select(@counted)
+      added = (after.select(@counted) & ~before.select(@counted))
+        | (after.select(gap.doubles) & ~before.select(gap.doubles))
       risks = (added | (after.select(gap.after) ^ before.select(gap.after))) & days
       proof risks_are_gain(self, before, after, days, risks, 64)
       risks.count_ones()

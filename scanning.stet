@@ -207,7 +207,7 @@ internal inline fn Scan.mark_broken(
           on_duty.picks(lane, each.history, rule.counted.set, each.origin + day)
         }
 
-        broken = gaps.broken(gap, leading, on_duty)
+        broken = gaps.broken(gap, leading, on_duty, duties.select(gap.doubles))
         prove every lane, each in readings {
           every bit in 0..64 {
             agrees(
@@ -431,7 +431,7 @@ internal inline fn Scan.mark_newly_broken(
             and on_duty.after.picks(lane, each.after, rule.counted.set, each.origin + day)
         }
 
-        broken = gaps.newly_broken(gap, leading, on_duty)
+        broken = gaps.newly_broken(gap, leading, on_duty, Change.of(duties, gap.doubles))
         prove every lane, each in switches {
           every bit in 0..64 { rule.is_judged(broken.has(lane, bit), each, day + bit) }
         } by {
@@ -899,13 +899,24 @@ spec fn Gap.rests_at(self, row: [Marks], lane: Int, last: Int) -> Bool {
   any at in last - @length + 1..last + 1 { @starts_at(row, lane, at) }
 }
 
-// Marks the day after each trigger.
-inline fn Gap.starts(self, edit runs: RunDetector, leading: Marks) -> Marks {
+spec fn Gap.follows_run_at(self, row: [Marks], lane: Int, at: Int) -> Bool {
+  has_all_marks(row, lane, at - (@run else 1), at)
+}
+
+// Marks the day after each trigger, and the doubles that come straight after a long enough run.
+inline fn Gap.starts(
+  self,
+  edit runs: RunDetector,
+  leading: Marks,
+  doubles: Marks,
+) -> (Marks, Marks) {
   spec start = old runs.seen.size * word_days
   claim runs.seen == old runs.seen + [leading]
   claim every lane in 0..lanes {
     every bit in 0..64 {
-      result.has(lane, bit) == @starts_at(runs.seen, lane, start + bit)
+      result.0.has(lane, bit) == @starts_at(runs.seen, lane, start + bit)
+        and result.1.has(lane, bit)
+          == (doubles.has(lane, bit) and @follows_run_at(runs.seen, lane, start + bit))
     }
   }
 
@@ -915,26 +926,42 @@ inline fn Gap.starts(self, edit runs: RunDetector, leading: Marks) -> Marks {
     }
   }
 
-  if @run is some(run) { runs.ends(leading, run) } else { runs.days_after(leading) }
+  following = runs.days_after(leading, @run else 1)
+  (if @run is none { following } else { following.without(leading) }, following.both(doubles))
 }
 
-// `leading` has the days with the gap's `after` duties, and `on_duty` those that it must be free
-// of.
-inline fn GapDetector.broken(edit self, gap: Gap, leading: Marks, on_duty: Marks) -> Marks {
+// `leading` has the days with the gap's `after` duties, `on_duty` those that it must be free of,
+// and `doubles` those with its doubles.
+inline fn GapDetector.broken(
+  edit self,
+  gap: Gap,
+  leading: Marks,
+  on_duty: Marks,
+  doubles: Marks,
+) -> Marks {
   proved require @is_for(gap)
   spec start = old @runs.seen.size * word_days
   claim @is_for(gap) and @runs.seen == old @runs.seen + [leading]
   claim every lane in 0..lanes {
     every bit in 0..64 {
       result.has(lane, bit)
-        == (on_duty.has(lane, bit) and gap.rests_at(@runs.seen, lane, start + bit))
+        == (on_duty.has(lane, bit)
+          and (gap.rests_at(@runs.seen, lane, start + bit)
+            or (doubles.has(lane, bit) and gap.follows_run_at(@runs.seen, lane, start + bit))))
     }
   }
 
-  @gaps.any_in(gap.starts(edit @runs, leading), gap.length).both(on_duty)
+  (starts, early) = gap.starts(edit @runs, leading, doubles)
+  @gaps.any_in(starts, gap.length).either(early).both(on_duty)
 }
 
-inline fn GapDetector.newly_broken(edit self, gap: Gap, leading: Change, on_duty: Change) -> Marks {
+inline fn GapDetector.newly_broken(
+  edit self,
+  gap: Gap,
+  leading: Change,
+  on_duty: Change,
+  doubles: Change,
+) -> Marks {
   proved require @is_for(gap) and @is_for_changes(gap)
   spec start = old @runs.seen.size * word_days
   claim @is_for(gap) and @is_for_changes(gap)
@@ -942,16 +969,23 @@ inline fn GapDetector.newly_broken(edit self, gap: Gap, leading: Change, on_duty
     and @old_runs.seen == old @old_runs.seen + [leading.before]
   claim every lane in 0..lanes {
     every bit in 0..64 {
+      at = start + bit
+      is_early = doubles.after.has(lane, bit) and gap.follows_run_at(@runs.seen, lane, at)
+      was_too_soon = gap.starts_at(@old_runs.seen, lane, at)
+        or (doubles.before.has(lane, bit) and gap.follows_run_at(@old_runs.seen, lane, at))
       result.has(lane, bit)
         == (on_duty.after.has(lane, bit)
-          and (gap.newly_rests_at(@old_runs.seen, @runs.seen, lane, start + bit)
-            or (not on_duty.before.has(lane, bit) and gap.rests_at(@runs.seen, lane, start + bit))))
+          and (gap.newly_rests_at(@old_runs.seen, @runs.seen, lane, at)
+            or (is_early and not was_too_soon)
+            or (not on_duty.before.has(lane, bit)
+              and (is_early or gap.rests_at(@runs.seen, lane, at)))))
     }
   }
 
-  starts = gap.starts(edit @runs, leading.after)
-  new_starts = starts.without(gap.starts(edit @old_runs, leading.before))
-  by_new_trigger = @new_gaps.any_in(new_starts, gap.length).both(on_duty.after)
-  by_new_duty = @gaps.any_in(starts, gap.length).both(on_duty.added())
-  by_new_trigger.either(by_new_duty)
+  (starts, early) = gap.starts(edit @runs, leading.after, doubles.after)
+  (old_starts, old_early) = gap.starts(edit @old_runs, leading.before, doubles.before)
+  by_new_trigger = @new_gaps.any_in(starts.without(old_starts), gap.length)
+  by_new_double = early.without(old_starts.either(old_early))
+  by_new_duty = @gaps.any_in(starts, gap.length).either(early).without(on_duty.before)
+  by_new_trigger.either(by_new_double).either(by_new_duty).both(on_duty.after)
 }

@@ -242,42 +242,54 @@ proof fn word_starts_rest(
 }
 
 proof fn word_has_triggers(
+  excerpts: Excerpts,
   gap: Gap,
-  before: Sides,
-  after: Sides,
   lane: Int,
-  side: Switch,
+  pair: Pair,
+  half: Int,
   bit: Int,
 ) {
+  require excerpts.shows(lane, pair), 0 <= half < 2, 0 <= bit < 64, (gap.run else 1) < 64
+
+  spec side = pair.side(half)
   spec start = side.origin
-
-  require before.picks(lane, side.before, gap.after.set, start),
-    after.picks(lane, side.after, gap.after.set, start)
-  require 0 <= bit < 64, 0 <= lane < side_lanes, (gap.run else 1) < 64
-
+  spec row = lane + lanes * half
+  spec before = excerpts.before(gap.after)
+  spec after = excerpts.after(gap.after)
   spec is_whole = bit >= (gap.run else 1) + gap.length - 1 or start <= side.after.first
-  spec starts = gap.starts_in_word(after)
-  spec new_starts = starts.without(gap.starts_in_word(before))
+  spec was = gap.starts_in_word(before, excerpts.before(gap.doubles))
+  spec now = gap.starts_in_word(after, excerpts.after(gap.doubles))
+  spec new_starts = now.0.without(was.0)
   claim agrees(
-    starts.has_any(lane, bit - gap.length + 1, bit + 1),
+    now.0.has_any(row, bit - gap.length + 1, bit + 1),
     gap.has_trigger(side.after, start + bit),
     is_whole,
   )
   claim agrees(
-    new_starts.has_any(lane, bit - gap.length + 1, bit + 1),
+    new_starts.has_any(row, bit - gap.length + 1, bit + 1),
     gap.has_new_trigger(side.before, side.after, start + bit),
     is_whole,
   )
+  claim agrees(now.1.has(row, bit), gap.has_early_double(side.after, start + bit), is_whole)
+  claim if now.1.has(row, bit) {
+    (was.0.has(row, bit) or was.1.has(row, bit))
+      == gap.is_too_soon(side.before, start + bit, start + bit)
+  }
 
+  excerpts_pick(excerpts, gap.after, lane, pair, half)
+  excerpts_pick(excerpts, gap.doubles, lane, pair, half)
+  word_has_days(before, row, side.before, gap.after.set, start, bit - (gap.run else 1), bit)
+  word_has_days(after, row, side.after, gap.after.set, start, bit - (gap.run else 1), bit)
+  word_starts_rest(gap, before, row, side.before, start, bit)
   prove every at in bit - gap.length + 1..bit + 1 {
-    agrees(starts.has(lane, at), gap.starts_on(side.after, start + at), is_whole)
+    agrees(now.0.has(row, at), gap.starts_on(side.after, start + at), is_whole)
       and agrees(
-        new_starts.has(lane, at),
+        new_starts.has(row, at),
         gap.starts_on(side.after, start + at) and not gap.starts_on(side.before, start + at),
         is_whole,
       )
   } by {
-    word_starts_rest(gap, before, lane, side.before, start, at)
-    word_starts_rest(gap, after, lane, side.after, start, at)
+    word_starts_rest(gap, before, row, side.before, start, at)
+    word_starts_rest(gap, after, row, side.after, start, at)
   }
 }

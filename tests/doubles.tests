@@ -35,6 +35,19 @@ test "a double is fine unless its day shift would end a long enough run, and bot
     .is_empty()
 }
 
+test "a day shift that's too soon may become a double, but ending the run sooner is refused" {
+  rules = [no_days_after_nights(1)]
+  swap = swap_of("Ann", "Bo", 6, 6)
+  expect_swap(march_roster([("Ann", "...nnd.."), ("Bo", ".....b..")]), swap, :legal, [], rules)
+  expect_swap(
+    march_roster([("Ann", "...nnb.."), ("Bo", ".....d..")]),
+    swap,
+    :breaks_a_rule,
+    [`Ann breaks "rest" on 2027-03-06`],
+    rules,
+  )
+}
+
 test "a double is unchecked if the run before it may have begun before the history" {
   roster = march_roster([("Ann", "n..."), ("Bo", "b...")])
   expect_swap(
