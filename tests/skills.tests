@@ -1,4 +1,7 @@
+import crewrest { Roster, Span, nights }
+import time { Date }
 import ./calendar { date, days, roster_of }
+import ./march { expect_swap, march, march_roster, span, swap_of }
 
 test "a skill is held on just the days that it was given for and not withdrawn" {
   var roster = roster_of([("Ann", ".".repeat(200)), ("Bo", "??."), ("Cy", ".")])
@@ -21,4 +24,38 @@ test "skills are only for people on the roster, and can only be asked about on i
   expect roster.withdraw_skill("Zed", "medic", days(7, 9)) fails :unknown_person("Zed")
   expect roster.has_skill("Zed", "medic", date(0)) fails :unknown_person("Zed")
   expect roster.has_skill("Ann", "medic", date(each(-1, 3))) fails :outside_roster(_)
+}
+
+fn two_medics() -> Roster {
+  var roster = march_roster([("Ann", "NN"), ("Bo", "..")])
+  for name in roster.names() { roster.give_skill(name, "medic", roster.span) }
+  roster.add_need("night medic", "medic", nights, minimum: 1)
+  roster
+}
+
+test "withdrawing a skill that nobody was ever given is refused, and changes nothing" {
+  var roster = two_medics()
+  for _ in 0..2 {
+    expect roster.withdraw_skill("Bo", "Medic", roster.span) fails _
+  }
+
+  expect roster.has_skill("Bo", "medic", march(each(1, 2)))
+  expect roster.withdraw_skill("Zed", "Medic", roster.span) fails :unknown_person("Zed")
+}
+
+test "a skill can be withdrawn again, or if it was only given outside the roster" {
+  var roster = two_medics()
+  for _ in 0..2 { roster.withdraw_skill("Bo", "medic", roster.span) }
+  expect_swap(roster, swap_of("Ann", "Bo", 1, 2), :breaks_a_rule, [
+    `"night medic" is short on 2027-03-01 to 2027-03-02, with 0`,
+  ])
+
+  for _ in 0..2 { roster.withdraw_skill("Ann", "medic", roster.span) }
+  last_march = Span {
+    first: Date { ..march(1), year: 2026 },
+    last: Date { ..march(31), year: 2026 },
+  }
+
+  roster.give_skill("Ann", "crane", last_march)
+  roster.withdraw_skill("Bo", "crane", roster.span)
 }
