@@ -25,7 +25,7 @@ pub InvalidNeed is Shown {
 }
 
 // Whether all that has changed is that someone holds a skill, or doesn't, on the roster's part of
-// the days.
+// the days. If they do, it has now been given.
 spec fn Roster.has_set_skill(
   self,
   before: Roster,
@@ -36,6 +36,10 @@ spec fn Roster.has_set_skill(
 ) -> Bool {
   @has_duties_of(before)
     and identical(@platform, Platform { ..before.platform, skills: @platform.skills })
+    and (every each: Text {
+      @platform.skills.was_given(each)
+        == (before.platform.skills.was_given(each) or (is_held and each == skill))
+    })
     and every each: Text {
       every person: Int {
         every day in 0..@crew.days {
@@ -63,7 +67,7 @@ pub fn Roster.give_skill(edit self, name: Str, skill: Str, days: Span) fails Pro
 // Takes a skill from someone on those days, if they hold it. Dates outside the roster are ignored.
 pub fn Roster.withdraw_skill(edit self, name: Str, skill: Str, days: Span) fails Problem {
   claim terminates
-  claim succeeds == (@position(name) >= 0)
+  claim succeeds == (@position(name) >= 0 and (old self).platform.skills.was_given(skill))
   claim if fails { identical(self, old self) }
   claim if succeeds { @has_set_skill(old self, name, skill, days, false) }
 

@@ -113,6 +113,7 @@ pub fn Roster.new(days: Span) -> Roster {
   claim terminates
   claim result.span == days and result.people.texts.is_empty()
   claim result.platform.needs.is_empty()
+  claim every skill: Text { not result.platform.skills.was_given(skill) }
   claim every day in 0..days.size() {
     result.platform.flights.has(day) and every person: Int {
       not result.platform.fixed.has(person, day)

@@ -9,7 +9,7 @@ test "a skill is held on just the days that it was given for and not withdrawn" 
   roster.give_skill("Bo", "medic", days(-400, 130))
   roster.give_skill("Bo", "medic", days(199, 900))
   roster.withdraw_skill("Bo", "medic", days(63, 128))
-  roster.withdraw_skill("Bo", "rigger", roster.span)
+  expect roster.withdraw_skill("Bo", "rigger", roster.span) fails _
   roster.give_skill("Ann", "medic", each(days(-9, -1), days(200, 209)))
   for day in 0..200 {
     expect roster.has_skill("Bo", "medic", date(day)) == (day is 0..=62 | 129 | 130 | 199)

@@ -166,12 +166,14 @@ pub fn World.roster(self) -> Roster {
 fn set_up(site: Site, edit roster: Roster) {
   names = roster.names()
   for skill, edits in site.skills {
-    for each in edits {
+    for at, each in edits {
       (name, span) = (names[each.person], days(each.first, each.last))
       if each.is_on {
         roster.give_skill(name, "skill {skill}", span)
-      } else {
+      } else if edits[..at].any(earlier => earlier.is_on) {
         roster.withdraw_skill(name, "skill {skill}", span)
+      } else {
+        expect roster.withdraw_skill(name, "skill {skill}", span) fails _
       }
     }
   }
