@@ -47,7 +47,7 @@
 - Duties, swaps, searches, `since` and `has_skill` refuse dates outside the roster.
 - `fix_before` with a date after the roster's end fixes every day, and with one before its start fixes none.
 - Someone can hold a skill, or have a fixed day, before their known history.
-- Skills' names are compared exactly. A need may name a skill that nobody holds, and two needs can share a name.
+- Skills' names are compared exactly. Two needs can share a name.
 - A need's unchecked days are listed as whole runs, whatever their counts.
 - Setting the flights replaces the earlier ones, and an empty list means that there are none.
 - Releasing someone's days doesn't free those before the date that fixes everyone's, and moving that date doesn't release anyone's own.

@@ -75,7 +75,9 @@ These are kept on the roster, so every check, verdict and search follows them. `
 | `fix(name, days)`, `release(name, days)` | Fixes or frees a span of someone's days, as for leave or a course |
 | `fix_before(date)` | Fixes everyone's days before a date, which you can move either way |
 
-Days outside the roster are ignored, though `has_skill` refuses one. An unknown person is refused with a `Problem`, and a minimum below 1 with `InvalidNeed`.
+Days outside the roster are ignored, though `has_skill` refuses one. An unknown person is refused with a `Problem`, and a minimum below 1 with `InvalidNeed`. If the person is known, withdrawing a skill that nobody on the roster was ever given is refused with `UnknownSkill`. A skill counts as given even if it has since been withdrawn, or all its dates were outside the roster.
+
+**Check how a need's skill is spelled.** A need may name any skill, and names are compared exactly. A need with a misspelled skill stops no swap, and shows only as a shortfall in `check`.
 
 - **Needs.** A day's count is the holders who have one of the duties, and one person may count for several needs. Below the minimum, the day is short. It's unchecked instead if the holders whose day is unknown could make up the minimum. A swap that lowers a day's count is refused if it leaves the day short, and unchecked if it leaves it unchecked.
 - **Flights.** Someone flies out on a date when they're offshore and weren't the day before, and back when it's the reverse. A swap is refused if it gives either person a journey without a flight that they didn't have, in that direction on that date. A first known day with no flight is unchecked, and so is a swap that changes whether they're offshore on it.
@@ -155,8 +157,8 @@ These are proved for every call that returns, from the stored bits to the names 
 **Changes**
 - `add`, `assign` and `write` set just the days that you give, for just that person. Every other day and person is left alone. `duty_on`, `pattern` and `head_count` read back what's stored.
 - `apply` gives each of the two the other's duties on exactly the swap's days, and changes nothing else. Every set of duties keeps its head count on every day.
-- A new roster has no skills, needs or fixed days, and a flight every day. The calls that change those set just what you give, on the roster's days, and leave the rest alone. `has_skill` reads back what's stored.
-- A change is refused only for a reason that `Problem` lists, or a minimum below 1, and then leaves the roster as it was.
+- A new roster has no skills, needs or fixed days, and a flight every day. The calls that change those set just what you give, on the roster's days, and leave the rest alone. `has_skill` reads back what's stored. Withdrawing a skill that nobody was ever given is always refused.
+- A change is refused only for a reason that `Problem` lists, a minimum below 1, or the withdrawal of a skill that nobody was ever given, and then leaves the roster as it was.
 
 **Checks**
 - Each kind of rule means what the table above says, and is refused only if its numbers are out of range.

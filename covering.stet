@@ -24,6 +24,13 @@ pub InvalidNeed is Shown {
   }
 }
 
+// Nobody on the roster was ever given the skill. Like InvalidNeed, it's kept out of Problem.
+pub data UnknownSkill { skill: Text }
+
+pub UnknownSkill is Shown {
+  fn text(self) -> Text { "nobody on the roster was ever given the skill \"{@skill}\"" }
+}
+
 // Whether all that has changed is that someone holds a skill, or doesn't, on the roster's part of
 // the days. If they do, it has now been given.
 spec fn Roster.has_set_skill(
@@ -65,13 +72,17 @@ pub fn Roster.give_skill(edit self, name: Str, skill: Str, days: Span) fails Pro
 }
 
 // Takes a skill from someone on those days, if they hold it. Dates outside the roster are ignored.
-pub fn Roster.withdraw_skill(edit self, name: Str, skill: Str, days: Span) fails Problem {
+// A skill that nobody was ever given is refused, since it's likely to be misspelled.
+pub fn Roster.withdraw_skill(edit self, name: Str, skill: Str, days: Span)
+    fails Problem | UnknownSkill {
   claim terminates
   claim succeeds == (@position(name) >= 0 and (old self).platform.skills.was_given(skill))
   claim if fails { identical(self, old self) }
   claim if succeeds { @has_set_skill(old self, name, skill, days, false) }
 
-  @platform.skills.set(@position_of(name), skill, @part_in_roster(days), false)
+  person = @position_of(name)
+  if not @platform.skills.was_given(skill) { fail UnknownSkill { skill } }
+  @platform.skills.set(person, skill, @part_in_roster(days), false)
 }
 
 // Whether someone holds a skill on one of the roster's days. Any other date is refused.

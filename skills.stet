@@ -15,7 +15,7 @@ internal fn Skills.was_given(self, skill: Str) -> Bool { @by_name.has(skill) }
 internal fn Skills.holders(self, skill: Str) -> read CrewDays { @by_name.get(skill) else nobody }
 
 internal fn Skills.set(edit self, person: Size, skill: Str, days: Stretch, is_held: Bool) {
-  proved require days.from >= 0
+  proved require days.from >= 0 and (is_held or @was_given(skill))
   claim every each: Text {
     @was_given(each) == ((old self).was_given(each) or (is_held and each == skill))
   }

@@ -1,4 +1,4 @@
-import crewrest { Roster, Span, nights }
+import crewrest { Roster, Span, UnknownSkill, nights }
 import time { Date }
 import ./calendar { date, days, roster_of }
 import ./march { expect_swap, march, march_roster, span, swap_of }
@@ -9,7 +9,7 @@ test "a skill is held on just the days that it was given for and not withdrawn" 
   roster.give_skill("Bo", "medic", days(-400, 130))
   roster.give_skill("Bo", "medic", days(199, 900))
   roster.withdraw_skill("Bo", "medic", days(63, 128))
-  expect roster.withdraw_skill("Bo", "rigger", roster.span) fails _
+  expect roster.withdraw_skill("Bo", "rigger", roster.span) fails UnknownSkill { .. }
   roster.give_skill("Ann", "medic", each(days(-9, -1), days(200, 209)))
   for day in 0..200 {
     expect roster.has_skill("Bo", "medic", date(day)) == (day is 0..=62 | 129 | 130 | 199)
@@ -36,12 +36,15 @@ fn two_medics() -> Roster {
 test "withdrawing a skill that nobody was ever given is refused, and changes nothing" {
   var roster = two_medics()
   for _ in 0..2 {
-    expect roster.withdraw_skill("Bo", "Medic", roster.span) fails _
+    expect roster.withdraw_skill("Bo", "Medic", roster.span) fails UnknownSkill { skill: "Medic" }
   }
 
   expect roster.has_skill("Bo", "medic", march(each(1, 2)))
   expect roster.withdraw_skill("Zed", "Medic", roster.span) fails :unknown_person("Zed")
 }
+
+expect "{UnknownSkill { skill: "Medic" }}"
+  == `nobody on the roster was ever given the skill "Medic"`
 
 test "a skill can be withdrawn again, or if it was only given outside the roster" {
   var roster = two_medics()

@@ -1,5 +1,5 @@
 // Makes random crews and limits for the plain version, and the same ones for the package.
-import crewrest { Duty, DutySet, Roster, Rule, Swap }
+import crewrest { Duty, DutySet, Roster, Rule, Swap, UnknownSkill }
 import random { Rng }
 import ./calendar { date, days }
 import ./model { Exchange, Limit, Member }
@@ -173,7 +173,7 @@ fn set_up(site: Site, edit roster: Roster) {
       } else if edits[..at].any(earlier => earlier.is_on) {
         roster.withdraw_skill(name, "skill {skill}", span)
       } else {
-        expect roster.withdraw_skill(name, "skill {skill}", span) fails _
+        expect roster.withdraw_skill(name, "skill {skill}", span) fails UnknownSkill { .. }
       }
     }
   }
