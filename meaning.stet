@@ -54,7 +54,11 @@ internal spec fn Rule.is_no_worse(self, before: History, after: History, last: I
       }
       :gap(gap) => every day in last - gap.length + 1..last + 1 {
         (gap.starts_on(before, day) or not gap.starts_on(after, day))
-          and (gap.is_too_soon(before, day, last) or not gap.is_too_soon(after, day, last))
+          and if gap.is_too_soon(after, day, last) {
+            gap.is_too_soon(before, day, last) and gap.is_no_longer(before, after, day)
+          } else {
+            true
+          }
       }
     })
 }
@@ -166,6 +170,13 @@ spec fn Gap.has_early_double(self, history: History, day: Int) -> Bool {
 // run that leads up to `start`.
 spec fn Gap.is_too_soon(self, history: History, start: Int, last: Int) -> Bool {
   @starts_on(history, start) or (start == last and @has_early_double(history, last))
+}
+
+// Whether a run that leads up to `end` after a change was all there before it, however long it is.
+spec fn Gap.is_no_longer(self, before: History, after: History, end: Int) -> Bool {
+  @run is none or every from in after.first..end {
+    before.has_all(@after.set, from, end) or not after.has_all(@after.set, from, end)
+  }
 }
 
 // Whether the day is in a rest.

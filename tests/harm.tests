@@ -35,6 +35,11 @@ fn expect_no_worse(limit: Limit, before: Member, after: Member) {
     expect faults.all(day => old_faults.has(day))
     expect (after.triggers(limit, last).max() else -1)
       <= (before.triggers(limit, last).max() else -1)
+    old_runs = before.runs_before(limit, last)
+    expect after.runs_before(limit, last).all(run => {
+      old_runs.any(was => was.last() == run.last() and was.size >= run.size)
+    })
+
     if limit is :max_time(minutes, _, _) {
       expect minutes_in(after, minutes, faults) <= minutes_in(before, minutes, old_faults)
     }
@@ -70,6 +75,19 @@ test "a suggested swap keeps head counts and harms nobody, whatever came before"
   for swap in rng.sample(suggested, min(3, suggested.size)) {
     var swapped = copy roster
     swapped.apply(swap)
+    expect_no_harm(edit rng, world, roster, swapped)
+  }
+}
+
+test "no legal swap lengthens a run whose rest is too short, whatever came before" (seed: u64) {
+  var rng = random.new(seed)
+  world = World.random_with_runs(edit rng, people: 3)
+  roster = world.roster()
+  swaps = List.filled_by(30, _ => world.swap(world.random_exchange(edit rng)))
+  for at, verdict in roster.judge_swaps(world.rules(), swaps) {
+    if verdict is not :legal { continue }
+    var swapped = copy roster
+    swapped.apply(swaps[at])
     expect_no_harm(edit rng, world, roster, swapped)
   }
 }

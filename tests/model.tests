@@ -68,6 +68,18 @@ fn Member.has_early_double(self, limit: Limit, day: Int) -> Bool {
   @has(day, duties) and free_of.has(alone) and instead.triggers(limit, day).has(day - 1)
 }
 
+// Returns the days of each run that the day's duty comes too soon after, up to that day.
+pub fn Member.runs_before(self, limit: Limit, day: Int) -> List<List<Int>> {
+  :rest_after(duties, _, _, _) = limit else return []
+  var ends = @triggers(limit, day)
+  if @has_early_double(limit, day) { ends.push(day - 1) }
+  ends.map(end => {
+    var first = end
+    while @has(first - 1, duties) { first -= 1 }
+    @days_with(duties, first, end)
+  })
+}
+
 // Returns the days at fault in the window that ends on `last`. It's empty if the window is fine.
 pub fn Member.faults(self, limit: Limit, last: Int) -> List<Int> {
   first = last - limit.window() + 1
@@ -197,6 +209,8 @@ fn is_newly_broken(limit: Limit, before: Member, after: Member, last: Int) -> Bo
     or after.triggers(limit, last).any(day => not old_triggers.has(day))
     or (after.has_early_double(limit, last)
       and not (before.has_early_double(limit, last) or old_triggers.has(last - 1)))
+    or (limit is :rest_after(duties, _, _, _)
+      and after.runs_before(limit, last).any(run => run.any(day => not before.has(day, duties))))
 }
 
 // Says whether the day's duty would come too soon, if a long enough run came straight before it.

@@ -121,6 +121,12 @@ test "so does a search of several groups, within part of the roster" {
   expect_complete_search(edit rng, world, earliest, rng.between(earliest, world.day_count - 1))
 }
 
+test "so does a search where rests after runs are often too short" (seed: u64) {
+  var rng = random.new(seed)
+  world = World.random_with_runs(edit rng, people: 3)
+  expect_complete_search(edit rng, world, 0, world.day_count - 1)
+}
+
 test "so does a search with needs, flights and fixed days" (seed: u64) {
   var rng = random.new(seed)
   world = World.random_with_site(edit rng, people: pick(edit rng, [4, 4, 4, 18]))
