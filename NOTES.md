@@ -15,6 +15,7 @@
 9. A search misses no legal swap.
 10. Approving a list of requests changes the roster by exactly the swaps that are answered as made.
 11. Nobody's day changes hands twice in one such call.
+12. A swap that's called legal never lengthens a run whose rest is too short, whatever anyone worked before their known history. Only the part of the run before the duty that's too soon counts.
 
 ## Other rules
 - The package offers kinds of limit, and the planner gives the numbers. It holds no law, agreement or crew size of its own.

@@ -105,6 +105,8 @@ In a `Swap`, two people exchange their duties on one span of days, or on two.
 
 Needs and people are listed in the order that they were added, and then by date, except that a swap's `person` comes before its `partner`. `lines()` gives a sentence for each item, and `is_clean()` says that there are none.
 
+An old violation stops only the swaps that make it worse. Under `rest_after`, that includes adding a day to a run, however long, before a duty that comes too soon after it. The report names that duty. Shortening the run from its start isn't worse.
+
 **Swaps aren't judged against the next roster.** A night on the last day can be legal, though the next roster begins with a day shift, and nobody who's offshore then is checked for a flight back. If you know what comes next, make the roster long enough to include it.
 
 ## Approving requests
@@ -130,7 +132,7 @@ Ann and Bo swap 2027-03-01: taken by request 2
 - **marks.stet:** a word of sixteen rows side by side, so that a shift or a run detector is a few vector instructions. A run of n days takes at most log n shifts.
 - **sums.stet:** rolling sums, with each binary digit in its own word. A word of days takes six additions, however long the window.
 - **rule.stet and its parts:** each rule in terms of those. scanning.stet reads just the days that a rule's windows need. excerpts.stet tests all the windows of up to 31 days on the one word around a swap.
-- **judging.stet and its parts:** judges many swaps. short_windows.stet cuts out their excerpts. long_windows.stet scans a longer window only for someone who gains more than they have to spare.
+- **judging.stet and its parts:** judges many swaps. short_windows.stet cuts out their excerpts. long_windows.stet scans a longer window only for someone who gains more than they have to spare. A run can be longer than any window, so it also scans to the end of one whose start a swap adds to.
 - **searching.stet:** finds the even trades on all days at once, and drops those that can't mend what their first span breaks.
 - **needs.stet, margins.stet:** count a need's people, 64 days at a time. A batch does that once, to mark the days with nobody to spare, and each swap then reads only its two people.
 - **approving.stet, tallies.stet:** check and make requests one at a time. Each need is counted once, and its counts then follow the swaps that are made.
@@ -172,7 +174,7 @@ These are proved for every call that returns, from the stored bits to the names 
 - Otherwise it calls the swap unchecked exactly when it puts an unchecked window at risk, lowers a need's count and leaves it unchecked, or changes whether someone is offshore on a first known day with no flight.
 - `check_swap` lists all of those reasons, for both people, and no others. Each violation is a whole run of the windows that are broken or made worse, with exactly the days at fault in them. The report `is_clean()` exactly when the swap is legal.
 - Whatever `find_swaps` and `find_trades` suggest can be made, and is legal or unchecked as they say. A trade's second span is as long as its first, and falls in `within`. `find_swaps` misses no legal swap that would change something.
-- Once a legal swap is made, no window of anyone's is newly broken or worse, no need is newly short or shorter, nobody has a new journey without a flight, and no fixed day has changed, whatever anyone worked before their known history.
+- Once a legal swap is made, no window of anyone's is newly broken or worse, no run is longer before a duty that comes too soon after it, no need is newly short or shorter, nobody has a new journey without a flight, and no fixed day has changed, whatever anyone worked before their known history.
 
 **Requests**
 - `approve_swaps` answers every request, in order. It's refused exactly when `judge_swaps` would be, and then changes nothing.
@@ -183,7 +185,7 @@ Each of those calls on a roster is also proved to end.
 
 **Where the proofs stop**
 - A verdict is about one swap, on the roster that it was judged against. Two legal swaps may break a rule together, and the next roster's duties aren't counted.
-- A broken window is "worse" if one of its days counts for more than it did. For `rest_after` and `min_gap`, it's worse if a duty falls in a rest that it wasn't in before. So a legal swap may make a run begin earlier, even if the rest after it is already too short.
+- A broken window is "worse" if one of its days counts for more than it did. For `rest_after` and `min_gap`, it's worse if a duty falls in a rest that it wasn't in before, or is a double that newly comes too soon. For `rest_after`, it's also worse if the run before such a duty has gained a day. So a legal swap may lengthen a run after its double, or by filling in the rest that was too short.
 - An unchecked window is "at risk" if one of its days changes in a way that counts against the rule, however far the person is from the limit. So an unchecked swap may be safe whatever came before.
 - They don't rule out a panic. Many indexes and sums are checked at run time. The tests try the longest windows and the heaviest weights (tests/extremes.tests).
 - They take these definitions as given, along with the spec functions beside each call's claims:

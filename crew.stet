@@ -466,6 +466,20 @@ internal fn Crew.runs(self, side: Side, set: Selector, days: Stretch) -> List<St
   runs
 }
 
+// Returns the first day from `from` on that the taker wouldn't have one of the duties.
+internal fn Crew.run_end(self, side: Side, set: Selector, from: Day) -> Day {
+  claim result >= from and not @history_after(side).has(set.set, result)
+
+  for day in from..@days by word_days {
+    swapped = side.swapped.mask_from(day)
+    word = @word_from(side.taker, day).taking(@word_from(side.giver, day), swapped)
+    others = ~word.select(set)
+    if others != 0 { return day + others.trailing_zeros() }
+  }
+
+  max(from, @days)
+}
+
 // The days on which two people exchange duties. The stretches may overlap, and the second may be
 // empty.
 internal data SwapDays { first: Stretch, second: Stretch }

@@ -18,9 +18,9 @@ spec fn Pair.side(self, half: Int) -> Switch {
 }
 
 // Whether it worsens the window that ends on that day, for either of them.
-internal spec fn Pair.worsens(self, rule: Rule, last: Int) -> Bool {
-  rule.worsens(@person.before, @person.after, last)
-    or rule.worsens(@partner.before, @partner.after, last)
+internal spec fn Pair.worsens_window(self, rule: Rule, last: Int) -> Bool {
+  rule.worsens_window(@person.before, @person.after, last)
+    or rule.worsens_window(@partner.before, @partner.after, last)
 }
 
 // Whether a lane has the pair's 64 days from their origin.
@@ -54,7 +54,7 @@ internal data Breaches { last_days: Marks, first_days: Marks }
 internal spec fn Breaches.are_real(self, lane: Int, pair: Pair, rules: [Rule]) -> Bool {
   every bit in 0..64 {
     if @last_days.has(lane, bit) {
-      any rule in rules { pair.worsens(rule, pair.person.origin + bit) }
+      any rule in rules { pair.worsens_window(rule, pair.person.origin + bit) }
     }
   }
 }
@@ -63,7 +63,9 @@ internal spec fn Breaches.are_real(self, lane: Int, pair: Pair, rules: [Rule]) -
 internal spec fn Breaches.are_complete(self, lane: Int, pair: Pair, rule: Rule) -> Bool {
   start = pair.person.origin
   every bit in 0..64 {
-    if rule.is_short() and rule.fits_in_word(start, bit) and pair.worsens(rule, start + bit) {
+    if rule.is_short()
+        and rule.fits_in_word(start, bit)
+        and pair.worsens_window(rule, start + bit) {
       @last_days.has(lane, bit)
         and (bit < rule.window - 1 or @first_days.has(lane, bit - rule.window + 1))
     }
@@ -109,7 +111,7 @@ spec fn marks_worse(marks: Marks, rule: Rule, pairs: [Pair]) -> Bool {
     every bit in 0..64 {
       agrees(
         marks.has(lane, bit),
-        pair.worsens(rule, pair.person.origin + bit),
+        pair.worsens_window(rule, pair.person.origin + bit),
         rule.fits_in_word(pair.person.origin, bit),
       )
     }

@@ -4,6 +4,7 @@
 part short_windows, long_windows, proofs/judging
 
 import ./crew { Crew, Gathered, LaneDays, Side, SwapDays, SwapLanes, giver_to, mask_of }
+import ./duty { DutySet }
 import ./history { Switch }
 import ./marks { Counts, Duties, Lane, Marks, has_mark, lanes, marked_lanes }
 import ./rule {
@@ -12,7 +13,7 @@ import ./rule {
 }
 import ./span { Day, Stretch }
 import ./sums { WindowSums }
-import ./word { bits_between, word_days }
+import ./word { Selector, bits_between, word_days }
 
 // An unchecked swap breaks nothing that's known, but might, given what came before someone's
 // history. Needs, flights and fixed days count as rules here.
@@ -45,6 +46,17 @@ internal spec fn Candidate.worsens(self, crew: Crew, rule: Rule, last: Int) -> B
   any side in @sides() {
     rule.worsens(crew.history(side.taker), crew.history_after(side), last)
   }
+}
+
+// The same, going by the window's own days, which is all that an excerpt shows.
+internal spec fn Candidate.worsens_window(self, crew: Crew, rule: Rule, last: Int) -> Bool {
+  any side in @sides() {
+    rule.worsens_window(crew.history(side.taker), crew.history_after(side), last)
+  }
+}
+
+spec fn Candidate.keeps_windows(self, crew: Crew, rule: Rule) -> Bool {
+  every last in 0..crew.days + rule.overhang() { not @worsens_window(crew, rule, last) }
 }
 
 internal spec fn Candidate.is_harmful(self, crew: Crew, rules: [Rule]) -> Bool {
@@ -87,7 +99,7 @@ internal spec fn Candidate.verdict(self, crew: Crew, rules: [Rule]) -> Verdict {
 internal spec fn Candidate.needs_only_second(self, crew: Crew, rules: [Rule]) -> Bool {
   not @days.second.is_empty() and every rule in rules {
     every last in 0..crew.days + rule.overhang() {
-      if rule.is_short() and @worsens(crew, rule, last) {
+      if rule.is_short() and @worsens_window(crew, rule, last) {
         @days.second.from <= last < @days.second.to + rule.window - 1
       }
     }
@@ -169,7 +181,9 @@ internal fn Judge.verdicts(
   var verdicts = broken.map(each => if each.is_any() { Verdict.breaks_a_rule } else { :legal })
   prove every at, each in candidates {
     every rule in @rules {
-      if is_ready and rule.is_short() and not broken[at].is_any() { each.keeps(@crew, rule) }
+      if is_ready and rule.is_short() and not broken[at].is_any() {
+        each.keeps_windows(@crew, rule)
+      }
     }
   } by {
     keeps_short_rule(@crew, @rules, rule, each, broken[at])
@@ -219,8 +233,18 @@ internal fn Judge.verdicts(
     }
   }
 
-  if not longest.is_short() {
-    @refuse_long_breaches(candidates, heavy, edit scratch.scan, edit verdicts)
+  for number, rule in @rules {
+    if not rule.is_short() {
+      @refuse_by_scan(number, candidates, heavy, edit scratch.scan, edit verdicts)
+    } else if rule.run_duties() is some(duties) {
+      joining = left.filter(at => {
+        swap = candidates[at]
+        may_join_run(@crew, duties, swap, swap.days.first)
+          or may_join_run(@crew, duties, swap, swap.days.second)
+      })
+
+      @refuse_by_scan(number, candidates, joining, edit scratch.scan, edit verdicts)
+    }
   }
 
   prove every at, each in candidates {

@@ -1,4 +1,5 @@
-// Scans the rules with long windows, for just the people who gain more than they have to spare.
+// Scans the rules with long windows, for just the people who gain more than they have to spare. A
+// run can be longer than any window, so it also scans for those who add to the start of one.
 part of judging
 
 // What people can take without a closer look at the long windows. For each rule in order, `weights`
@@ -20,8 +21,8 @@ spec fn is_room(room: [Int], crew: Crew, rule: Rule, changed: Stretch) -> Bool {
 
 spec fn Headroom.is_safe(self, crew: Crew, rules: [Rule], changed: Stretch) -> Bool {
   @weights.size == rules.size and every at, rule in rules {
-    rule.is_short()
-      or (is_room(@weights[at], crew, rule, changed) and every person in 0..crew.size {
+    is_room(@weights[at], crew, rule, changed)
+      and (rule.is_short() or every person in 0..crew.size {
         (@days.get(person) else 0) * rule.heaviest() <= (@weights[at].get(person) else 0)
       })
   }
@@ -87,68 +88,99 @@ spec fn Judge.only_refuses(
   }
 }
 
-// Tests the long windows of the candidates at some positions. It scans just the sides that gain
-// more than the taker's headroom.
-simd fn Judge.refuse_long_breaches(
+// Tests a rule on the candidates at some positions. It scans just the sides that gain more than the
+// taker's headroom.
+simd fn Judge.refuse_by_scan(
   self,
+  number: Size,
   candidates: [Candidate],
   positions: [Size],
   edit scan: Scan,
   edit verdicts: [Verdict],
 ) {
+  proved require number < @rules.size
   spec is_ready = @is_ready_for(candidates) and verdicts.size == candidates.size
   claim if is_ready { @only_refuses(old verdicts, verdicts, candidates) }
   claim if is_ready {
-    every at in positions {
-      every rule in @rules {
-        rule.is_short() or is_settled(verdicts, @crew, rule, candidates, at)
+    every at in positions { is_settled(verdicts, @crew, @rules[number], candidates, at) }
+  }
+
+  rule = @rules[number]
+  var at_risk = List<Handover>(), owners = List<Size>()
+  for done, at in positions {
+    invariant are_sides_of(at_risk, owners, candidates)
+    invariant if is_ready {
+      every each in positions[..done] {
+        is_settled(verdicts, @crew, rule, candidates, each)
+          or will_be_found(at_risk, owners, @crew, rule, each)
       }
+    }
+
+    if verdicts[at] is :breaks_a_rule { continue }
+    for side in candidates[at].sides() {
+      @add_handovers(number, side, at, proof_only(candidates), edit at_risk, edit owners)
     }
   }
 
-  var at_risk = List<Handover>(), owners = List<Size>()
-  for number, rule in @rules {
-    if rule.is_short() { continue }
-    at_risk.clear()
-    owners.clear()
-    for done, at in positions {
-      invariant are_sides_of(at_risk, owners, candidates)
-      invariant if is_ready {
-        every each in positions[..done] {
-          is_settled(verdicts, @crew, rule, candidates, each)
-            or will_be_found(at_risk, owners, @crew, rule, each)
-        }
-      }
-
-      if verdicts[at] is :breaks_a_rule { continue }
-      for side in candidates[at].sides() {
-        @add_handovers(number, side, at, proof_only(candidates), edit at_risk, edit owners)
+  spec before = verdicts
+  for from in 0..at_risk.size by lanes {
+    invariant if is_ready { @only_refuses(before, verdicts, candidates) }
+    invariant if is_ready {
+      every each in 0..min(from, at_risk.size) {
+        if at_risk[each].finds(@crew, rule) { verdicts.get(owners[each]) == :breaks_a_rule }
       }
     }
 
-    spec before = verdicts
-    for from in 0..at_risk.size by lanes {
+    handovers = at_risk[from..].first_items(lanes)
+    worsened = worsened_lanes(@crew, rule, handovers, edit scan)
+    for lane in 0..handovers.size {
       invariant if is_ready { @only_refuses(before, verdicts, candidates) }
       invariant if is_ready {
-        every each in 0..min(from, at_risk.size) {
+        every each in 0..from + lane {
           if at_risk[each].finds(@crew, rule) { verdicts.get(owners[each]) == :breaks_a_rule }
         }
       }
 
-      handovers = at_risk[from..].first_items(lanes)
-      worsened = worsened_lanes(@crew, rule, handovers, edit scan)
-      for lane in 0..handovers.size {
-        invariant if is_ready { @only_refuses(before, verdicts, candidates) }
-        invariant if is_ready {
-          every each in 0..from + lane {
-            if at_risk[each].finds(@crew, rule) { verdicts.get(owners[each]) == :breaks_a_rule }
-          }
-        }
-
-        if (worsened >> lane) & 1 == 1 { verdicts[owners[from + lane]] = :breaks_a_rule }
-      }
+      if (worsened >> lane) & 1 == 1 { verdicts[owners[from + lane]] = :breaks_a_rule }
     }
   }
+}
+
+// Whether the taker gains one of the duties on that day, and already has one on the next.
+spec fn joins_run(crew: Crew, duties: DutySet, side: Side, day: Int) -> Bool {
+  before = crew.history(side.taker)
+  crew.history_after(side).has(duties, day)
+    and not before.has(duties, day)
+    and before.has(duties, day + 1)
+}
+
+// Says whether one of a swap's spans might add to the start of either person's run. A word's last
+// day is taken to have a run after it.
+inline fn may_join_run(crew: Crew, duties: Selector, swap: Candidate, days: Stretch) -> Bool {
+  claim if crew.can_swap(swap.person, swap.partner, swap.days) and not result {
+    every side in swap.sides() {
+      every day in days.from..days.to { not joins_run(crew, duties.set, side, day) }
+    }
+  }
+
+  for at in days.from / word_days..days.to.ceil_div(word_days) {
+    (ours, theirs) =
+      (crew.word(swap.person, at).select(duties), crew.word(swap.partner, at).select(duties))
+    if ((theirs & before_runs(ours)) | (ours & before_runs(theirs))) & mask_of(days, at) != 0 {
+      return true
+    }
+  }
+
+  false
+}
+
+// Returns the clear bits that have a set one next, or the word's end.
+inline fn before_runs(word: u64) -> u64 {
+  claim every bit in 0..64 {
+    has_bit(result, bit) == (not has_bit(word, bit) and (bit == 63 or has_bit(word, bit + 1)))
+  }
+
+  ~(word | (~word >> 1))
 }
 
 // Whether a candidate is refused already, or keeps the rule.
@@ -192,7 +224,7 @@ inline fn Judge.add_handovers(
   proved require are_sides_of(at_risk, owners, candidates)
     and candidates.get(owner) is some(each)
     and each.sides().has(side)
-  proved require number < @rules.size and not @rules[number].is_short()
+  proved require number < @rules.size
   claim are_sides_of(at_risk, owners, candidates)
     and (old at_risk).is_prefix_of(at_risk)
     and (old owners).is_prefix_of(owners)
@@ -324,23 +356,41 @@ spec fn gained(crew: Crew, rule: Rule, side: Side, from: Int, to: Int) -> Int {
   rule.gained(crew.history(side.taker), crew.history_after(side), from, to)
 }
 
-// One person's side of a swap. The windows to be tested are those that have any of `days`, which
+// One person's side of a swap. The windows to be tested are those that `days` could worsen, which
 // may be just one of the swap's spans.
 internal data Handover { side: Side, days: Stretch }
 
 // Returns the first day that has to be read to test a rule.
 internal inline fn Handover.start(self, rule: Rule) -> Int { max(@days.from - rule.lead(), 0) }
 
-// Whether the swap worsens the window that ends on `last`, and one of these days is a risk to it.
+// Returns the day after the last that ends such a window. A run that goes on past these days is
+// followed to its end.
+inline fn Handover.end(self, crew: Crew, rule: Rule) -> Int {
+  claim @is_over_by(result, crew, rule)
+
+  to = if rule.run_duties() is some(duties) {
+    crew.run_end(@side, duties, @days.to)
+  } else {
+    @days.to
+  }
+
+  rule.ends_around(Stretch { ..@days, to }, crew.days).to
+}
+
+// Whether the swap worsens the window that ends on `last`, and one of these days has a part in
+// that.
 internal spec fn Handover.finds_at(self, crew: Crew, rule: Rule, last: Int) -> Bool {
-  (before, after) = (crew.history(@side.taker), crew.history_after(@side))
-  rule.worsens(before, after, last) and any day in last - rule.window + 1..last + 1 {
-    @days.has(day) and rule.is_risk_on(before, after, day)
+  any day in @days.from..@days.to {
+    rule.is_worsened_by(crew.history(@side.taker), crew.history_after(@side), day, last)
   }
 }
 
 internal spec fn Handover.finds(self, crew: Crew, rule: Rule) -> Bool {
   any last in @days.from..crew.days + rule.overhang() { @finds_at(crew, rule, last) }
+}
+
+spec fn Handover.is_over_by(self, end: Int, crew: Crew, rule: Rule) -> Bool {
+  every last in end..crew.days + rule.overhang() { not @finds_at(crew, rule, last) }
 }
 
 // A side of a swap, for a scan that begins on that day.
@@ -379,13 +429,13 @@ internal simd fn scan_handovers(crew: Crew, rule: Rule, handovers: [Handover], e
     invariant every done in 0..lane {
       swapped.days(done) == handovers[done].side.swapped
         and starts[done] == handovers[done].start(rule)
-        and starts[done] + longest >= rule.end_around(handovers[done].days, crew.days)
+        and handovers[done].is_over_by(starts[done] + longest, crew, rule)
     }
 
     // The mask has both spans, since the other one may be in the same windows.
     swapped.set(lane, each.side.swapped)
     starts[lane] = each.start(rule)
-    longest = max(longest, rule.ends_around(each.days, crew.days).to - starts[lane])
+    longest = max(longest, each.end(crew, rule) - starts[lane])
   }
 
   scan.mark_newly_broken(
@@ -483,7 +533,7 @@ proof fn scan_finds(crew: Crew, rule: Rule, handover: Handover, marks: [Marks], 
   spec start = handover.start(rule)
 
   require rule.is_worse_in(marks, lane, switch_of(crew, handover.side, start))
-  require start + marks.size * word_days >= rule.end_around(handover.days, crew.days)
+  require handover.is_over_by(start + marks.size * word_days, crew, rule)
 
   claim handover.is_marked_in(marks, lane, crew, rule)
 }

@@ -358,6 +358,38 @@ internal inline fn RunDetector.days_after(edit self, marks: Marks, days: Int) ->
   @all_in(marks, days).later(1).either(carried)
 }
 
+// Whether the run of marks that leads up to a day has one that the other row lacks.
+internal spec fn is_longer_run(row: [Marks], other: [Marks], lane: Int, end: Int) -> Bool {
+  any day in 0..end {
+    has_all_marks(row, lane, day, end) and not has_mark(other, lane, day)
+  }
+}
+
+// Given the next word of two rows, marks each day that a longer run leads up to in this one than in
+// the other. Neither detector moves on.
+internal inline fn RunDetector.outruns(
+  self,
+  marks: Marks,
+  other: RunDetector,
+  others: Marks,
+) -> Marks {
+  proved require other.seen.size == @seen.size
+  claim every lane in 0..lanes {
+    every bit in 0..64 {
+      result.has(lane, bit)
+        == is_longer_run(@seen + [marks], other.seen + [others], lane, @seen.size * word_days + bit)
+    }
+  }
+
+  Marks.of(k => carries(marks.words[k], marks.words[k] & ~others.words[k], @run[k] > other.run[k]))
+}
+
+// Returns the carries into each bit of a sum. One begins at each added bit, and goes on to the end
+// of its run.
+inline fn carries(runs: u64, added: u64, is_carried_in: Bool) -> u64 {
+  (runs +% added +% u64(is_carried_in)) ^ runs ^ added
+}
+
 // Sixty-four days of sixteen people's duties. `known` leaves out the days before a person's history
 // and after the roster's end, which are clear in the other rows.
 internal data Duties {

@@ -27,6 +27,23 @@ test "the detectors agree with counting each window" {
   )
 }
 
+test "a run that's longer than another row's is followed across words" {
+  (rows, others) = (random_rows(1), random_rows(2))
+  var runs = RunDetector.new(), other_runs = RunDetector.new()
+  longer = List.filled_by(rows.size, at => {
+    marks = runs.outruns(rows[at], other_runs, others[at])
+    _ = runs.all_in(rows[at], 1)
+    _ = other_runs.all_in(others[at], 1)
+    marks
+  })
+
+  expect_marks(longer, (lane, day) => {
+    var earlier = day - 1
+    while is_marked(rows, lane, earlier) and is_marked(others, lane, earlier) { earlier -= 1 }
+    is_marked(rows, lane, earlier)
+  })
+}
+
 test "just the known days of a set's duties are selected, even for rest" {
   bits = each(0..256)
   set = DutySet.matching(duty => (bits >> Int(duty)) & 1 == 1)

@@ -12,15 +12,53 @@ internal spec fn Rule.breaks(self, history: History, last: Int) -> Bool {
   }
 }
 
-// Whether a change breaks the window, or makes it worse. For a gap, that's a trigger and a day at
-// fault that weren't both there before. Otherwise it's a day that counts for more than it did.
+// Whether a change breaks the window, or makes it worse.
 internal spec fn Rule.worsens(self, before: History, after: History, last: Int) -> Bool {
+  claim not result or @breaks(after, last)
+
+  @worsens_window(before, after, last)
+    or any day in after.first..last { @lengthens(before, after, day, last) }
+}
+
+// Whether the window's own days show that. For a gap, it takes a trigger and a day at fault that
+// weren't both there before. Otherwise it's a day that counts for more than it did.
+internal spec fn Rule.worsens_window(self, before: History, after: History, last: Int) -> Bool {
   @breaks(after, last) and match @test {
     :gap(gap) => not before.has(@counted.set, last)
       or gap.has_new_trigger(before, after, last)
       or (gap.has_early_double(after, last) and not gap.is_too_soon(before, last, last))
     else => any day in last - @window + 1..last + 1 { @is_risk_on(before, after, day) }
   }
+}
+
+// Whether a change adds `day` to a run, and the duty on `last` comes too soon after that run. The
+// day may be long before the window.
+internal spec fn Rule.lengthens(
+  self,
+  before: History,
+  after: History,
+  day: Int,
+  last: Int,
+) -> Bool {
+  @test is :gap(gap)
+    and after.has(@counted.set, last)
+    and any start in last - gap.length + 1..last + 1 {
+      gap.is_too_soon(after, start, last) and gap.adds_to_run(before, after, day, start)
+    }
+}
+
+// Whether a window is worsened, and the change on that day has a part in it.
+internal spec fn Rule.is_worsened_by(
+  self,
+  before: History,
+  after: History,
+  day: Int,
+  last: Int,
+) -> Bool {
+  @lengthens(before, after, day, last)
+    or (@worsens_window(before, after, last)
+      and last - @window < day <= last
+      and @is_risk_on(before, after, day))
 }
 
 // Whether a day's change of duty could break a window.
@@ -170,6 +208,14 @@ spec fn Gap.has_early_double(self, history: History, day: Int) -> Bool {
 // run that leads up to `start`.
 spec fn Gap.is_too_soon(self, history: History, start: Int, last: Int) -> Bool {
   @starts_on(history, start) or (start == last and @has_early_double(history, last))
+}
+
+// Whether a change adds the day to a run that leads up to `end`.
+spec fn Gap.adds_to_run(self, before: History, after: History, day: Int, end: Int) -> Bool {
+  @run is not none
+    and day < end
+    and after.has_all(@after.set, day, end)
+    and not before.has(@after.set, day)
 }
 
 // Whether a run that leads up to `end` after a change was all there before it, however long it is.

@@ -9,7 +9,7 @@ import ./duty { Changes, Duty, DutySet, day_shift_of }
 import ./history { History, Reading, Switch, readings_after }
 import ./marks {
   Bits, Counts, Duties, Lane, MarkDetector, Marks, RunDetector, Sides, counts_of, either_side,
-  has_all_marks, has_any_mark, has_mark, lanes, marked_lanes, side_lanes, sides_of,
+  has_all_marks, has_any_mark, has_mark, is_longer_run, lanes, marked_lanes, side_lanes, sides_of,
 }
 import ./span { Day, Stretch, are_runs, covers, push_runs }
 import ./sums {
@@ -427,6 +427,11 @@ internal inline fn Rule.gain(self, before: Word, after: Word, days: u64) -> i128
       risks.count_ones()
     }
   }
+}
+
+// Returns the duties that make up the runs of a rest after a run. No other rule has any.
+internal inline fn Rule.run_duties(self) -> read Selector? {
+  if @test is :gap(gap) and gap.run is not none { gap.after } else { none }
 }
 
 // Returns how many days after a roster's end have windows that need judging. A break that starts

@@ -234,17 +234,15 @@ internal inline fn Scan.mark_broken(
 }
 
 // Whether a mark is right, that many days into a scan. It's only there if the window is worsened,
-// and it is there if a day of the scan is a risk to such a window and the scan has all that it
-// needs.
+// and it is there if a day of the scan has a part in that, and the scan has all that it needs.
 spec fn Rule.is_judged(self, is_marked: Bool, switch: Switch, at: Int) -> Bool {
   last = switch.origin + at
   agrees(
     is_marked,
     @worsens(switch.before, switch.after, last),
-    @is_whole(switch.after, switch.origin, last)
-      and any day in max(switch.origin, last - @window + 1)..last + 1 {
-        @is_risk_on(switch.before, switch.after, day)
-      },
+    @is_whole(switch.after, switch.origin, last) and any day in switch.origin..last + 1 {
+      @is_worsened_by(switch.before, switch.after, day, last)
+    },
   )
 }
 
@@ -268,8 +266,8 @@ spec fn Rule.has_risks_in(self, marks: [Marks], lane: Int, switch: Switch) -> Bo
 
 // Marks the last day of each window that a change breaks, or makes worse. That's a broken window
 // with a day that counts for more than it did, or for a gap, a trigger and a day at fault that
-// weren't both there before. `read` gives the duties before and after the change, for the 64 days
-// that begin any number of days from the scan's start.
+// weren't both there before, or whose run has grown. `read` gives the duties before and after the
+// change, for the 64 days that begin any number of days from the scan's start.
 internal inline fn Scan.mark_newly_broken(
   edit self,
   rule: Rule,
@@ -866,7 +864,8 @@ spec fn GapDetector.is_for(self, gap: Gap) -> Bool {
   }
 }
 
-// Whether `new_gaps` has seen the starts that don't also follow what `old_runs` has seen.
+// Whether `new_gaps` has seen the starts that don't also follow what `old_runs` has seen, or that
+// follow a shorter run there.
 spec fn GapDetector.is_for_changes(self, gap: Gap) -> Bool {
   @new_gaps.is_for(gap.length)
     and @new_gaps.seen.size == @runs.seen.size
@@ -880,7 +879,12 @@ spec fn GapDetector.is_for_changes(self, gap: Gap) -> Bool {
 }
 
 spec fn Gap.newly_starts_at(self, before: [Marks], after: [Marks], lane: Int, at: Int) -> Bool {
-  @starts_at(after, lane, at) and not @starts_at(before, lane, at)
+  @starts_at(after, lane, at)
+    and (not @starts_at(before, lane, at) or @has_grown_at(before, after, lane, at))
+}
+
+spec fn Gap.has_grown_at(self, before: [Marks], after: [Marks], lane: Int, at: Int) -> Bool {
+  @run is not none and is_longer_run(after, before, lane, at)
 }
 
 spec fn Gap.newly_rests_at(self, before: [Marks], after: [Marks], lane: Int, last: Int) -> Bool {
@@ -976,16 +980,23 @@ inline fn GapDetector.newly_broken(
       result.has(lane, bit)
         == (on_duty.after.has(lane, bit)
           and (gap.newly_rests_at(@old_runs.seen, @runs.seen, lane, at)
-            or (is_early and not was_too_soon)
+            or (is_early
+              and (not was_too_soon or gap.has_grown_at(@old_runs.seen, @runs.seen, lane, at)))
             or (not on_duty.before.has(lane, bit)
               and (is_early or gap.rests_at(@runs.seen, lane, at)))))
     }
   }
 
+  grown = if gap.run is none {
+    Marks {}
+  } else {
+    @runs.outruns(leading.after, @old_runs, leading.before)
+  }
+
   (starts, early) = gap.starts(edit @runs, leading.after, doubles.after)
   (old_starts, old_early) = gap.starts(edit @old_runs, leading.before, doubles.before)
-  by_new_trigger = @new_gaps.any_in(starts.without(old_starts), gap.length)
-  by_new_double = early.without(old_starts.either(old_early))
+  by_new_trigger = @new_gaps.any_in(starts.without(old_starts.without(grown)), gap.length)
+  by_new_double = early.without(old_starts.either(old_early).without(grown))
   by_new_duty = @gaps.any_in(starts, gap.length).either(early).without(on_duty.before)
   by_new_trigger.either(by_new_double).either(by_new_duty).both(on_duty.after)
 }

@@ -273,19 +273,19 @@ proof fn early_drop_is_enough(
   prove every rule in rules {
     every last in 0..crew.days + rule.overhang() {
       if rule.is_short()
-          and trade.worsens(crew, rule, last)
+          and trade.worsens_window(crew, rule, last)
           and not second.from <= last < second.to + rule.window - 1 {
         broken.has(rule, last)
       }
     }
   } by {
     prove every side in 0..2 {
-      rule.worsens(
+      rule.worsens_window(
         crew.history(trade.sides()[side].taker),
         crew.history_after(trade.sides()[side]),
         last,
       )
-        == rule.worsens(
+        == rule.worsens_window(
           crew.history(half.sides()[side].taker),
           crew.history_after(half.sides()[side]),
           last,

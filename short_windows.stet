@@ -24,7 +24,7 @@ internal spec fn Broken.has_all(
 ) -> Bool {
   every rule in rules {
     every last in days.from..rule.end_around(days, crew.days) {
-      if rule.is_short() and not days.is_empty() and candidate.worsens(crew, rule, last) {
+      if rule.is_short() and not days.is_empty() and candidate.worsens_window(crew, rule, last) {
         @has(rule, last)
       }
     }
@@ -74,7 +74,7 @@ internal simd fn Judge.short_breaches(
           every last: Day {
             if rule.is_short()
                 and cutter.has_cut(at, each.days, last)
-                and each.worsens(@crew, rule, last) {
+                and each.worsens_window(@crew, rule, last) {
               broken[at].has(rule, last)
             }
           }
@@ -307,7 +307,7 @@ inline fn Judge.test_batch(
         every last: Day {
           if rule.is_short()
               and batch.has_window(at, last, lead)
-              and each.worsens(@crew, rule, last) {
+              and each.worsens_window(@crew, rule, last) {
             broken[at].has(rule, last)
           }
         }
@@ -329,7 +329,8 @@ inline fn Judge.test_batch(
   prove every lane, pair in pairs {
     every rule in @rules {
       every last: Int {
-        pair.worsens(rule, last) == candidates[batch.owners[lane]].worsens(@crew, rule, last)
+        pair.worsens_window(rule, last)
+          == candidates[batch.owners[lane]].worsens_window(@crew, rule, last)
       }
     }
   }
@@ -365,7 +366,7 @@ inline fn Judge.test_batch(
       every last: Day {
         if rule.is_short()
             and is_in_excerpt(batch.starts[lane], last, lead)
-            and pair.worsens(rule, last) {
+            and pair.worsens_window(rule, last) {
           broken[batch.owners[lane]].has(rule, last)
         }
       }
@@ -433,7 +434,7 @@ proof fn cuts_have_all(
     every last: Day {
       if rule.is_short()
           and cutter.has_cut(at, candidate.days, last)
-          and candidate.worsens(crew, rule, last) {
+          and candidate.worsens_window(crew, rule, last) {
         broken.has(rule, last)
       }
     }

@@ -13,7 +13,7 @@ spec fn is_broken_in_word(rule: Rule, broken: Sides, lane: Int, side: Switch, bi
 spec fn is_worse_in_word(rule: Rule, worse: Sides, lane: Int, side: Switch, bit: Int) -> Bool {
   agrees(
     worse.has(lane, bit),
-    rule.worsens(side.before, side.after, side.origin + bit),
+    rule.worsens_window(side.before, side.after, side.origin + bit),
     rule.fits_in_word(side.origin, bit),
   )
 }
