@@ -1,4 +1,6 @@
+import crewrest { Roster, Swap }
 import time { Date }
+import ./calendar { days, roster_of }
 import ./march { expect_swap, march, march_roster, span, swap_of }
 
 test "a swap may not change a fixed day, but can be made anyway" {
@@ -57,4 +59,49 @@ test "fixing ignores dates outside the roster, and refuses an unknown person" {
   expect_swap(roster, swap_of("Ann", "Bo", 1, 4), :breaks_a_rule, [
     "Ann's duty is fixed on 2027-03-04",
   ])
+}
+
+// Ann has a course from the 5th to the 7th.
+fn before_a_course(ann: Str, bo: Str) -> Roster {
+  var roster = march_roster([("Ann", ann), ("Bo", bo)])
+  roster.fix("Ann", span(5, 7))
+  roster
+}
+
+test "a swap may not put a journey on a fixed day, whether or not flights are set" {
+  var roster = before_a_course(".......", ".NNN...")
+  if each(true, false) { roster.set_flights([march(1), march(2), march(5)]) }
+  swap = swap_of("Ann", "Bo", 2, 4)
+  expect_swap(roster, swap, :breaks_a_rule, ["Ann's duty is fixed on 2027-03-05"])
+  expect roster.find_swaps([], "Bo", swap.days).refused == 1
+  expect roster.approve_swaps([], [swap])[0].outcome is :refused(_)
+
+  roster.release("Ann", span(5, 5))
+  expect_swap(roster, swap, :legal, [])
+}
+
+test "a journey on a fixed day may be kept or removed, but not added in either direction" {
+  swap = swap_of("Ann", "Bo", 2, 4)
+  for (ann, bo) in [(".......", ".nnn..."), (".DDD...", ".NNN..."), (".DDD...", ".......")] {
+    expect_swap(before_a_course(ann, bo), swap, :legal, [])
+  }
+
+  expect_swap(before_a_course(".DDDDDD", "......."), swap, :breaks_a_rule, [
+    "Ann's duty is fixed on 2027-03-05",
+  ])
+}
+
+test "a fixed day with a new journey is reported once, with the others that change" {
+  expect_swap(before_a_course(".......", "....NN."), swap_of("Ann", "Bo", 5, 6), :breaks_a_rule, [
+    "Ann's duty is fixed on 2027-03-05 to 2027-03-07",
+  ])
+}
+
+test "a journey on a fixed day is seen in the next word, and after either span" {
+  last = each(62..=64)
+  var roster = roster_of([("Ann", ".".repeat(130)), ("Bo", ".".repeat(last) + "N")])
+  roster.fix("Ann", days(last + 1, 129))
+  (away, other) = each((days(last, last), days(9, 9)), (days(9, 9), days(last, last)))
+  swap = Swap { person: "Bo", partner: "Ann", days: away, in_return: other }
+  expect_swap(roster, swap, :breaks_a_rule, ["Ann's duty is fixed on {days(last + 1, last + 1)}"])
 }
