@@ -86,7 +86,8 @@ pub proof fn legal_swap_harms_nobody(
   }
 }
 
-// Nor does it give anyone a journey without a flight, or change a fixed day of theirs.
+// Nor does it give anyone a journey without a flight, or change their duty or add a journey on a
+// fixed day.
 pub proof fn legal_swap_keeps_flights_and_fixed_days(
   roster: Roster,
   rules: [Rule],
@@ -103,7 +104,10 @@ pub proof fn legal_swap_keeps_flights_and_fixed_days(
     roster.platform.flights.has(day) or journey_on(before, day) == direction
   }
 
-  claim if roster.platform.fixed.has(person, day) { after.duty(day) == before.duty(day) }
+  claim if roster.platform.fixed.has(person, day) {
+    after.duty(day) == before.duty(day)
+      and (journey_on(after, day) is none or journey_on(after, day) == journey_on(before, day))
+  }
 
   legal_swap_has_no_objections(roster, rules, swap, day)
 }

@@ -4,6 +4,7 @@ import crewrest { Duty, DutySet, Roster }
 import random { Rng }
 import ./calendar { date, days }
 import ./model { Limit, Member }
+import ./site_model { Edit, journey_between }
 import ./worlds { World, pick, random_duty }
 
 // Returns a history that's longer than any of the world's windows.
@@ -135,8 +136,11 @@ fn expect_workable(edit rng: Rng, world: World, roster: Roster, swapped: Roster)
     for at, earlier in past {
       (was, now) = (before[at].duty(day), after[at].duty(day))
       expect now == was or not site.is_fixed(at, day)
-      journey = site.unflown(after[at].duty(day - 1) else earlier, now, day) else continue
-      expect site.unflown(before[at].duty(day - 1) else earlier, was, day) == journey
+      yesterday = after[at].duty(day - 1) else earlier
+      journey = journey_between(yesterday, now) else continue
+      if site.is_fixed(at, day) or site.unflown(yesterday, now, day) is not none {
+        expect journey_between(before[at].duty(day - 1) else earlier, was) == journey
+      }
     }
   }
 }
@@ -153,6 +157,19 @@ test "the platform can work a suggested swap, whatever came before" (seed: u64) 
     swapped.apply(swap)
     expect_workable(edit rng, world, roster, swapped)
   }
+}
+
+test "no legal swap adds a journey on a fixed day, whatever came before" (seed: u64) {
+  var rng = random.new(seed), world = World.random(edit rng, people: 2, rules: 0)
+  exchange = world.random_exchange(edit rng)
+  world.site.fixed = exchange.spans.map(((_, last)) => {
+    Edit { person: rng.below(2), first: last + 1, last: last + rng.between(1, 3), is_on: true }
+  })
+
+  roster = world.roster()
+  var swapped = copy roster
+  _ = swapped.approve_swaps([], [world.swap(exchange)])
+  expect_workable(edit rng, world, roster, swapped)
 }
 
 test "approved requests do no harm together, whatever came before" (seed: u64) {

@@ -56,13 +56,17 @@ pub fn Site.count(self, crew: [Member], need: PlainNeed, day: Int) -> Int {
 
 fn is_offshore(duty: Duty?) -> Bool? { (try duty).symbol is 'O' | 'D' | 'N' | 'B' }
 
-// Returns the journey without a flight that two duties in a row call for.
-pub fn Site.unflown(self, yesterday: Duty?, today: Duty?, day: Int) -> Direction? {
-  match (@flies(day), try is_offshore(yesterday), try is_offshore(today)) {
-    (false, false, true) => Direction.out
-    (false, true, false) => Direction.back
+// Returns the journey that two duties in a row call for.
+pub fn journey_between(yesterday: Duty?, today: Duty?) -> Direction? {
+  match (try is_offshore(yesterday), try is_offshore(today)) {
+    (false, true) => Direction.out
+    (true, false) => Direction.back
     else => none
   }
+}
+
+pub fn Site.unflown(self, yesterday: Duty?, today: Duty?, day: Int) -> Direction? {
+  if @flies(day) { none } else { journey_between(yesterday, today) }
 }
 
 fn all_days(crew: [Member]) -> List<Int> { List.filled_by(crew[0].duties.size, day => day) }
@@ -134,7 +138,13 @@ pub fn Site.check_swap(self, crew: [Member], exchange: Exchange, take report: Re
       report.unchecked_journeys.push(UncheckedJourney { person, date: date(first) })
     }
 
-    changed = all_days(crew).filter(day => before.duty(day) != after.duty(day))
+    changed = all_days(crew).filter(day => {
+      journey = journey_between(after.duty(day - 1), after.duty(day))
+      before.duty(day) != after.duty(day)
+        or (journey is not none
+          and journey != journey_between(before.duty(day - 1), before.duty(day)))
+    })
+
     for days in spans_of(changed.filter(day => @is_fixed(position, day))) {
       report.fixed_changes.push(FixedChange { person, days })
     }
