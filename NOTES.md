@@ -10,7 +10,7 @@
 4. A swap that's called legal gives nobody a new violation, and makes none worse, whatever they worked before their known history.
 5. A window that reaches before someone's known history is marked unchecked, and never passes as clean.
 6. A change that's refused leaves the roster as it was.
-7. A swap that's called legal never leaves a need short or shorter, adds a journey without a flight, or changes a fixed day, whatever anyone worked before their known history.
+7. A swap that's called legal never leaves a need short or shorter, adds a journey without a flight, or changes a duty or adds a journey on a fixed day, whatever anyone worked before their known history.
 8. No shortfall or journey without a flight goes unreported, and none is invented.
 9. A search misses no legal swap.
 10. Approving a list of requests changes the roster by exactly the swaps that are answered as made.

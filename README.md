@@ -81,7 +81,7 @@ Days outside the roster are ignored, though `has_skill` refuses one. An unknown 
 
 - **Needs.** A day's count is the holders who have one of the duties, and one person may count for several needs. Below the minimum, the day is short. It's unchecked instead if the holders whose day is unknown could make up the minimum. A swap that lowers a day's count is refused if it leaves the day short, and unchecked if it leaves it unchecked.
 - **Flights.** Someone flies out on a date when they're offshore and weren't the day before, and back when it's the reverse. A swap is refused if it gives either person a journey without a flight that they didn't have, in that direction on that date. A first known day with no flight is unchecked, and so is a swap that changes whether they're offshore on it.
-- **Fixed days.** A swap is refused if it changes someone's duty on their fixed day.
+- **Fixed days.** A swap is refused if it changes someone's fixed day. That means changing their duty on it, or giving them a journey on it, out or back, that they didn't have, whether or not flights are set. Keeping or removing a journey is fine.
 
 ## Checks and swaps
 In a `Swap`, two people exchange their duties on one span of days, or on two.
@@ -174,7 +174,7 @@ These are proved for every call that returns, from the stored bits to the names 
 - Otherwise it calls the swap unchecked exactly when it puts an unchecked window at risk, lowers a need's count and leaves it unchecked, or changes whether someone is offshore on a first known day with no flight.
 - `check_swap` lists all of those reasons, for both people, and no others. Each violation is a whole run of the windows that are broken or made worse, with exactly the days at fault in them. The report `is_clean()` exactly when the swap is legal.
 - Whatever `find_swaps` and `find_trades` suggest can be made, and is legal or unchecked as they say. A trade's second span is as long as its first, and falls in `within`. `find_swaps` misses no legal swap that would change something.
-- Once a legal swap is made, no window of anyone's is newly broken or worse, no run is longer before a duty that comes too soon after it, no need is newly short or shorter, nobody has a new journey without a flight, and no fixed day has changed, whatever anyone worked before their known history.
+- Once a legal swap is made, no window of anyone's is newly broken or worse, no run is longer before a duty that comes too soon after it, no need is newly short or shorter, nobody has a new journey without a flight, and no fixed day has a different duty or a new journey, whatever anyone worked before their known history.
 
 **Requests**
 - `approve_swaps` answers every request, in order. It's refused exactly when `judge_swaps` would be, and then changes nothing.

@@ -1,6 +1,7 @@
 // The days that no swap may change.
 import ./crew { Crew, Side }
 import ./day_set { CrewDays }
+import ./flights { new_journey_on, new_journeys_in, travel_days }
 import ./span { Day, Stretch, are_runs, covers, push_runs }
 import ./word { bits_below, word_days }
 
@@ -11,9 +12,11 @@ internal spec fn FixedDays.has(self, person: Int, day: Int) -> Bool {
   day < @all_before or @own.has(person, day)
 }
 
-// Whether the day is fixed for the taker, and the swap changes their duty on it.
+// Whether the day is fixed for the taker, and the swap changes their duty or adds a journey on it.
 internal spec fn FixedDays.is_changed(self, crew: Crew, side: Side, day: Int) -> Bool {
-  @has(side.taker, day) and crew.history_after(side).duty(day) != crew.history(side.taker).duty(day)
+  @has(side.taker, day)
+    and (crew.history_after(side).duty(day) != crew.history(side.taker).duty(day)
+      or new_journey_on(crew, side, day) is not none)
 }
 
 internal fn FixedDays.is_unused(self) -> Bool {
@@ -34,8 +37,10 @@ internal inline fn FixedDays.changed_in(self, crew: Crew, side: Side, at: Size) 
   }
 
   fixed = bits_below(@all_before - at * word_days) | @own.word(side.taker, at)
+  if fixed == 0 { return 0 }
   differing = crew.word(side.taker, at).differences(crew.word(side.giver, at))
-  fixed & differing & side.swapped.mask_from(at * word_days)
+  new_duties = differing & side.swapped.mask_from(at * word_days)
+  fixed & (new_duties | new_journeys_in(crew, side, at).days())
 }
 
 internal fn FixedDays.changed_runs(self, crew: Crew, side: Side) -> List<Stretch> {
@@ -43,7 +48,7 @@ internal fn FixedDays.changed_runs(self, crew: Crew, side: Side) -> List<Stretch
   claim are_runs(result, crew.days) and every run in result { run.from >= 0 }
   claim every day: Int { covers(result, day) == @is_changed(crew, side, day) }
 
-  days = side.swapped.hull()
+  days = travel_days(crew, side.swapped)
   var runs = List<Stretch>()
   for at in days.from / word_days..days.to.ceil_div(word_days) {
     invariant are_runs(runs, at * word_days)

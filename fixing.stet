@@ -1,7 +1,8 @@
 // Fixes days against swaps, and reports the ones that a swap would change.
 part of crewrest
 
-// A whole run of someone's fixed days, on each of which a swap changes their duty.
+// A whole run of someone's fixed days, on each of which a swap changes their duty or adds a
+// journey.
 pub data FixedChange { person: Text, days: Span }
 
 pub FixedChange is Shown {

@@ -16,6 +16,12 @@ internal spec fn journey_on(history: History, day: Int) -> Direction? {
   if offshore.has(now) { Direction.out } else { Direction.back }
 }
 
+// The same after a swap, unless the taker already had it, in that direction on that day.
+internal spec fn new_journey_on(crew: Crew, side: Side, day: Int) -> Direction? {
+  after = journey_on(crew.history_after(side), day)
+  if after == journey_on(crew.history(side.taker), day) { none } else { after }
+}
+
 internal type Flights { grounded: DaySet }
 
 internal spec fn Flights.has(self, day: Int) -> Bool { not @grounded.has(day) }
@@ -25,10 +31,9 @@ internal spec fn Flights.unflown(self, history: History, day: Int) -> Direction?
   if @has(day) { none } else { journey_on(history, day) }
 }
 
-// The same after a swap, unless the taker already had it, in that direction on that day.
+// The journey that a swap adds on such a day.
 internal spec fn Flights.newly_unflown(self, crew: Crew, side: Side, day: Int) -> Direction? {
-  after = @unflown(crew.history_after(side), day)
-  if after == @unflown(crew.history(side.taker), day) { none } else { after }
+  if @has(day) { none } else { new_journey_on(crew, side, day) }
 }
 
 // Whether it's the taker's first known day, has no flight, and the swap changes whether they're
@@ -74,6 +79,38 @@ internal spec fn Journeys.has(self, bit: Int, direction: Direction) -> Bool {
 
 internal inline fn Journeys.days(self) -> u64 { @out | @back }
 
+inline fn Journeys.on(self, days: u64) -> Journeys {
+  Journeys { out: @out & days, back: @back & days }
+}
+
+// Returns the journeys that the taker would have.
+inline fn journeys_in(crew: Crew, side: Side, at: Size) -> Journeys {
+  proved require crew.allows(side)
+  claim every bit in 0..64 {
+    result.shows(bit, journey_on(crew.history_after(side), at * word_days + bit))
+  }
+
+  claim result.out & result.back == 0
+
+  now = offshore_from(crew, side, at * word_days)
+  was = offshore_from(crew, side, at * word_days - 1)
+  known = crew.known(side.taker)
+  judged = mask_of(Stretch { ..known, from: known.from + 1 }, at)
+  Journeys { out: now & ~was & judged, back: was & ~now & judged }
+}
+
+internal inline fn new_journeys_in(crew: Crew, side: Side, at: Size) -> Journeys {
+  proved require crew.allows(side)
+  claim every bit in 0..64 {
+    result.shows(bit, new_journey_on(crew, side, at * word_days + bit))
+  }
+
+  claim result.out & result.back == 0
+
+  (before, after) = (journeys_in(crew, Side.alone(side.taker), at), journeys_in(crew, side, at))
+  Journeys { out: after.out & ~before.out, back: after.back & ~before.back }
+}
+
 // Returns the journeys without a flight that the taker would have.
 internal inline fn Flights.unflown_in(self, crew: Crew, side: Side, at: Size) -> Journeys {
   proved require crew.allows(side)
@@ -83,11 +120,7 @@ internal inline fn Flights.unflown_in(self, crew: Crew, side: Side, at: Size) ->
 
   claim result.out & result.back == 0
 
-  now = offshore_from(crew, side, at * word_days)
-  was = offshore_from(crew, side, at * word_days - 1)
-  known = crew.known(side.taker)
-  judged = @grounded.word(at) & mask_of(Stretch { ..known, from: known.from + 1 }, at)
-  Journeys { out: now & ~was & judged, back: was & ~now & judged }
+  journeys_in(crew, side, at).on(@grounded.word(at))
 }
 
 // Returns which of the 64 days from `start` the taker would be offshore on.
@@ -111,9 +144,7 @@ internal inline fn Flights.newly_unflown_in(self, crew: Crew, side: Side, at: Si
 
   claim result.out & result.back == 0
 
-  before = @unflown_in(crew, Side.alone(side.taker), at)
-  after = @unflown_in(crew, side, at)
-  Journeys { out: after.out & ~before.out, back: after.back & ~before.back }
+  new_journeys_in(crew, side, at).on(@grounded.word(at))
 }
 
 // Marks the taker's first known day, if it's in this word and the swap is a risk to it.
