@@ -1,7 +1,7 @@
 // Judges thousands of swaps at once. Rules with short windows are tested together, on a word of
 // days around each swap. The others are scanned, for just the people who might break them.
 
-part short_windows, long_windows, proofs/judging
+part short_windows, long_windows, long_runs, proofs/judging
 
 import ./crew { Crew, Gathered, LaneDays, Side, SwapDays, SwapLanes, giver_to, mask_of }
 import ./duty { DutySet }
@@ -129,8 +129,10 @@ internal type Judge {
   internal readonly rules: [Rule],
   internal readonly changed: ProofOnly<Stretch>,
   headroom: Headroom,
+  rested: List<Bool>,
 }
   claim @headroom.is_safe(@crew, @rules, @changed)
+  claim are_rested(@rested, @crew, @rules, @changed.from)
 
 // Whether the swaps can be made, and have only the days that the judge was made for.
 internal spec fn Judge.is_ready_for(self, candidates: [Candidate]) -> Bool {
@@ -160,7 +162,13 @@ internal fn Judge.new(crew: Crew, rules: [Rule], changed: Stretch, candidates: I
     headroom = Headroom.of(crew, rules, changed)
   }
 
-  Judge { crew, rules, changed: proof_only(changed), headroom }
+  // So does finding who's rested. Looking at one candidate costs about as much as four words of it.
+  var rested = List<Bool>()
+  if i128(crew.size) * (crew.days - changed.from + word_days) < i128(candidates) * 4 * word_days {
+    rested = find_rested(crew, rules, changed.from)
+  }
+
+  Judge { crew, rules, changed: proof_only(changed), headroom, rested }
 }
 
 internal fn Judge.verdicts(
@@ -190,8 +198,8 @@ internal fn Judge.verdicts(
   }
 
   longest = @rules.max_by(rule => rule.window) else return verdicts
-  var heavy = List<Size>()
-  safe_days = @headroom.days[..]
+  var heavy = List<Size>(), tired = List<Size>()
+  (safe_days, rested) = (@headroom.days[..], @rested[..])
   left = legal_positions(verdicts)
   spec first = verdicts
   for done, at in left {
@@ -227,6 +235,7 @@ internal fn Judge.verdicts(
       light_side_keeps(self, number, candidates[at].sides()[1])
     }
 
+    if not ((rested.get(person) else false) and (rested.get(partner) else false)) { tired.push(at) }
     newer = max(@crew.known(person).from, @crew.known(partner).from)
     if days.hull().from < newer + longest.window - 1 and @is_unchecked(candidates[at]) {
       verdicts[at] = :unchecked
@@ -237,7 +246,7 @@ internal fn Judge.verdicts(
     if not rule.is_short() {
       @refuse_by_scan(number, candidates, heavy, edit scratch.scan, edit verdicts)
     } else if rule.run_duties() is some(duties) {
-      joining = left.filter(at => {
+      joining = tired.filter(at => {
         swap = candidates[at]
         may_join_run(@crew, duties, swap, swap.days.first)
           or may_join_run(@crew, duties, swap, swap.days.second)

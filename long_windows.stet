@@ -1,5 +1,4 @@
-// Scans the rules with long windows, for just the people who gain more than they have to spare. A
-// run can be longer than any window, so it also scans for those who add to the start of one.
+// Scans the rules with long windows, for just the people who gain more than they have to spare.
 part of judging
 
 // What people can take without a closer look at the long windows. For each rule in order, `weights`
@@ -144,43 +143,6 @@ simd fn Judge.refuse_by_scan(
       if (worsened >> lane) & 1 == 1 { verdicts[owners[from + lane]] = :breaks_a_rule }
     }
   }
-}
-
-// Whether the taker gains one of the duties on that day, and already has one on the next.
-spec fn joins_run(crew: Crew, duties: DutySet, side: Side, day: Int) -> Bool {
-  before = crew.history(side.taker)
-  crew.history_after(side).has(duties, day)
-    and not before.has(duties, day)
-    and before.has(duties, day + 1)
-}
-
-// Says whether one of a swap's spans might add to the start of either person's run. A word's last
-// day is taken to have a run after it.
-inline fn may_join_run(crew: Crew, duties: Selector, swap: Candidate, days: Stretch) -> Bool {
-  claim if crew.can_swap(swap.person, swap.partner, swap.days) and not result {
-    every side in swap.sides() {
-      every day in days.from..days.to { not joins_run(crew, duties.set, side, day) }
-    }
-  }
-
-  for at in days.from / word_days..days.to.ceil_div(word_days) {
-    (ours, theirs) =
-      (crew.word(swap.person, at).select(duties), crew.word(swap.partner, at).select(duties))
-    if ((theirs & before_runs(ours)) | (ours & before_runs(theirs))) & mask_of(days, at) != 0 {
-      return true
-    }
-  }
-
-  false
-}
-
-// Returns the clear bits that have a set one next, or the word's end.
-inline fn before_runs(word: u64) -> u64 {
-  claim every bit in 0..64 {
-    has_bit(result, bit) == (not has_bit(word, bit) and (bit == 63 or has_bit(word, bit + 1)))
-  }
-
-  ~(word | (~word >> 1))
 }
 
 // Whether a candidate is refused already, or keeps the rule.

@@ -1,6 +1,7 @@
-// Three shortcuts can call a swap legal without testing all of its windows: headroom, excerpts and
-// the early drop of trades. Each test here has just one window that matters, and moves it across
-// the edge of a shortcut. The right answers are worked out by hand, with no call of the package.
+// Four shortcuts can call a swap legal without testing all of its windows: headroom, excerpts, the
+// early drop of trades, and passing over rested people. Each test here has just one window that
+// matters, and moves it across the edge of a shortcut. The right answers are worked out by hand,
+// with no call of the package.
 import crewrest { Duty, Roster, Rule, Swap, Verdict, day_shifts, nights, offshore, work }
 import ./calendar { date, days }
 
@@ -187,4 +188,21 @@ test "a swap is unchecked up to the last day of a window that reaches before the
     Swap { ..swap_of(299, 299), in_return: days(last, last) },
     :unchecked,
   )
+}
+
+// Ann's run begins the day after the swap, and her day shift is the roster's last day.
+test "nobody is taken as rested whose duty comes too soon, however far off it is" {
+  (day, size, free) = (each(30, 63, 64), each(2, 58, 59, 60, 61, 62, 200), each(1, 2))
+  last = day + size + free + 1
+  var roster = ann_and_bo(last + 1, :rest, :rest)
+  roster.assign("Bo", days(day, day), :night)
+  roster.assign("Ann", days(day + 1, day + size), :night)
+  roster.assign("Ann", days(last, last), :day)
+
+  rules = [
+    Rule.rest_after("leave", offshore, run: 7, free_of: work, days: 5),
+    Rule.rest_after("rest", nights, run: 2, free_of: day_shifts, days: 2),
+  ]
+
+  expect_verdict(roster, rules, swap_of(day, day), refused_if(free < 2))
 }
