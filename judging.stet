@@ -9,7 +9,8 @@ import ./history { Switch }
 import ./marks { Counts, Duties, Lane, Marks, has_mark, lanes, marked_lanes }
 import ./rule {
   Breaches, Excerpts, Pair, Rule, Scan, differ_only_on, gain_goes_on, judged_windows_are_enough,
-  risk_is_a_gain, shows_switches, worse_window_has_risk, worse_window_lacks_room,
+  breaks_are_known, joins_run, longer_run_is_joined, risk_is_a_gain, shows_switches,
+  worse_window_has_risk, worse_window_lacks_room, worsening_has_cause,
 }
 import ./span { Day, Stretch }
 import ./sums { WindowSums }
@@ -199,7 +200,7 @@ internal fn Judge.verdicts(
 
   longest = @rules.max_by(rule => rule.window) else return verdicts
   var heavy = List<Size>(), tired = List<Size>()
-  (safe_days, rested) = (@headroom.days[..], @rested[..])
+  safe_days = @headroom.days[..]
   left = legal_positions(verdicts)
   spec first = verdicts
   for done, at in left {
@@ -223,6 +224,9 @@ internal fn Judge.verdicts(
       }
     }
 
+    invariant every each in left[..done] { tired.has(each) or @are_both_rested(candidates[each]) }
+    invariant every each in tired { each < candidates.size }
+
     Candidate { person, partner, days } = candidates[at]
     safe = min(safe_days.get(person) else 0, safe_days.get(partner) else 0)
     if days.first.size() + days.second.size() > safe { heavy.push(at) }
@@ -235,14 +239,32 @@ internal fn Judge.verdicts(
       light_side_keeps(self, number, candidates[at].sides()[1])
     }
 
-    if not ((rested.get(person) else false) and (rested.get(partner) else false)) { tired.push(at) }
+    if not @are_both_rested(candidates[at]) { tired.push(at) }
     newer = max(@crew.known(person).from, @crew.known(partner).from)
     if days.hull().from < newer + longest.window - 1 and @is_unchecked(candidates[at]) {
       verdicts[at] = :unchecked
     }
   }
 
+  spec unscanned = verdicts
   for number, rule in @rules {
+    invariant verdicts.size == candidates.size
+    invariant if is_ready { @only_refuses(unscanned, verdicts, candidates) }
+    invariant if is_ready {
+      every at in left {
+        every each in @rules[..number] { is_settled(verdicts, @crew, each, candidates, at) }
+      }
+    }
+
+    prove every at in left {
+      if is_ready and rule.is_short() {
+        candidates[at].keeps(@crew, rule)
+          or (tired.has(at) and candidates[at].joins_run(@crew, rule))
+      }
+    } by {
+      short_rule_is_kept(self, rule, candidates[at])
+    }
+
     if not rule.is_short() {
       @refuse_by_scan(number, candidates, heavy, edit scratch.scan, edit verdicts)
     } else if rule.run_duties() is some(duties) {

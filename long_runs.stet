@@ -24,8 +24,14 @@ simd fn find_rested(crew: Crew, rules: [Rule], from: Day) -> List<Bool> {
 
   var rested = List<Bool>(), scan = Scan.new()
   for group in 0..crew.group_count() {
+    invariant rested.size == group * lanes and are_rested(rested, crew, rules, from)
+
     var broken: u64 = 0
-    for rule in rules {
+    for done, rule in rules {
+      invariant every lane in 0..lanes {
+        has_bit(broken, lane) or is_rested(crew, rules[..done], group * lanes + lane, from)
+      }
+
       if not rule.is_short() or rule.run_duties() is none { continue }
       start = max(from - rule.lead(), 0)
       scan.mark_broken(
@@ -35,37 +41,78 @@ simd fn find_rested(crew: Crew, rules: [Rule], from: Day) -> List<Bool> {
         day => crew.duties_from(group, day),
         proof_only(crew.readings(group)),
       )
+      prove every lane in 0..lanes {
+        every last in from..crew.days {
+          if rule.breaks(crew.history(group * lanes + lane), last) {
+            last >= start and has_mark(scan.marks, lane, last - start)
+          }
+        }
+      } by {
+        breaks_are_known(rule, crew.history(group * lanes + lane), last)
+        prove rule.is_marked_in(scan.marks, lane, crew.readings(group)[lane].history, start)
+      }
+
       broken |= scan.marked_lanes()
     }
 
-    for lane in 0..lanes { rested.push((broken >> lane) & 1 == 0) }
+    for lane in 0..lanes {
+      invariant rested.size == group * lanes + lane and are_rested(rested, crew, rules, from)
+
+      rested.push((broken >> lane) & 1 == 0)
+    }
   }
 
   rested
 }
 
-// Whether the taker gains one of the duties on that day, and already has one on the next.
-spec fn joins_run(crew: Crew, duties: DutySet, side: Side, day: Int) -> Bool {
-  before = crew.history(side.taker)
-  crew.history_after(side).has(duties, day)
-    and not before.has(duties, day)
-    and before.has(duties, day + 1)
+inline fn Judge.are_both_rested(self, swap: Candidate) -> Bool {
+  (@rested.get(swap.person) else false) and (@rested.get(swap.partner) else false)
+}
+
+// Whether either of them gains one of the duties on one of the days, and already has one on the
+// next.
+spec fn Candidate.joins_run_in(self, crew: Crew, duties: DutySet, days: Stretch) -> Bool {
+  any side in @sides() {
+    any day in days.from..days.to {
+      joins_run(crew.history(side.taker), crew.history_after(side), duties, day)
+    }
+  }
+}
+
+spec fn Candidate.joins_run(self, crew: Crew, rule: Rule) -> Bool {
+  rule.run_duties() is some(duties)
+    and (@joins_run_in(crew, duties.set, @days.first)
+      or @joins_run_in(crew, duties.set, @days.second))
 }
 
 // Says whether one of a swap's spans might add to the start of either person's run. A word's last
 // day is taken to have a run after it.
 inline fn may_join_run(crew: Crew, duties: Selector, swap: Candidate, days: Stretch) -> Bool {
-  claim if crew.can_swap(swap.person, swap.partner, swap.days) and not result {
-    every side in swap.sides() {
-      every day in days.from..days.to { not joins_run(crew, duties.set, side, day) }
-    }
-  }
+  spec is_swapped = crew.can_swap(swap.person, swap.partner, swap.days)
+    and (days == swap.days.first or days == swap.days.second)
+  claim if is_swapped and not result { not swap.joins_run_in(crew, duties.set, days) }
 
   for at in days.from / word_days..days.to.ceil_div(word_days) {
+    invariant if is_swapped {
+      every side in swap.sides() {
+        every day in days.from..min(days.to, at * word_days) {
+          not joins_run(crew.history(side.taker), crew.history_after(side), duties.set, day)
+        }
+      }
+    }
+
     (ours, theirs) =
       (crew.word(swap.person, at).select(duties), crew.word(swap.partner, at).select(duties))
-    if ((theirs & before_runs(ours)) | (ours & before_runs(theirs))) & mask_of(days, at) != 0 {
-      return true
+    joined = ((theirs & before_runs(ours)) | (ours & before_runs(theirs))) & mask_of(days, at)
+    if joined != 0 { return true }
+    prove every side in swap.sides() {
+      every day in max(days.from, at * word_days)..min(days.to, at * word_days + 64) {
+        if is_swapped {
+          not joins_run(crew.history(side.taker), crew.history_after(side), duties.set, day)
+        }
+      }
+    } by {
+      prove not has_bit(joined, day - at * word_days)
     }
   }
 

@@ -240,10 +240,13 @@ proof fn kept_unless_scanned(crew: Crew, rule: Rule, side: Side, changed: Stretc
   prove every last in before.first..crew.days + rule.overhang() {
     if rule.worsens(before, after, last) { is_scanned }
   } by {
-    worse_window_has_risk(rule, before, after, last)
-    prove every day in last - rule.window + 1..last + 1 {
-      if rule.is_risk_on(before, after, day) { is_scanned }
+    worsening_has_cause(rule, before, after, last)
+    prove every day in before.first..last + 1 {
+      if rule.is_worsened_by(before, after, day, last) and rule.is_risk_on(before, after, day) {
+        is_scanned
+      }
     } by {
+      prove rule.can_take(before, room, last, last + 1)
       risk_is_a_gain(rule, before, after, if first.has(day) { first } else { second }, day)
       worse_window_lacks_room(rule, before, after, first, second, room, last)
     }

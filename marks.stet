@@ -381,13 +381,100 @@ internal inline fn RunDetector.outruns(
     }
   }
 
-  Marks.of(k => carries(marks.words[k], marks.words[k] & ~others.words[k], @run[k] > other.run[k]))
+  carried = Marks.of(k => carries(marks.words[k], others.words[k], @run[k] > other.run[k]))
+  prove every lane in 0..lanes {
+    every bit in 0..64 {
+      carried.has(lane, bit)
+        == is_longer_run(@seen + [marks], other.seen + [others], lane, @seen.size * word_days + bit)
+    }
+  } by {
+    longer_run_is_carried_in(self, other, lane)
+    longer_run_stays(@seen, marks, other.seen, others, lane, @seen.size * word_days)
+    carries_are_longer_runs(@seen, marks, other.seen, others, carried.words[lane], lane, bit)
+  }
+
+  carried
 }
 
-// Returns the carries into each bit of a sum. One begins at each added bit, and goes on to the end
-// of its run.
-inline fn carries(runs: u64, added: u64, is_carried_in: Bool) -> u64 {
+// Returns the carries into each bit of a sum. One begins at each bit of a run that the others lack,
+// and goes on to the end of that run.
+inline fn carries(runs: u64, others: u64, is_carried_in: Bool) -> u64 {
+  claim has_bit(result, 0) == is_carried_in and are_carries(result, runs, others) by bits
+
+  added = runs & ~others
   (runs +% added +% u64(is_carried_in)) ^ runs ^ added
+}
+
+spec fn are_carries(carried: u64, runs: u64, others: u64) -> Bool {
+  every bit in 0..63 {
+    has_bit(carried, bit + 1)
+      == (has_bit(runs, bit) and (has_bit(carried, bit) or not has_bit(others, bit)))
+  }
+}
+
+proof fn longer_run_is_carried_in(one: RunDetector, other: RunDetector, lane: Int) {
+  require other.seen.size == one.seen.size, 0 <= lane < lanes
+
+  spec end = one.seen.size * word_days
+  claim is_longer_run(one.seen, other.seen, lane, end) == (one.run[lane] > other.run[lane])
+
+  if one.run[lane] > other.run[lane] {
+    prove has_mark(one.seen, lane, end - other.run[lane] - 1)
+    prove has_all_marks(one.seen, lane, end - other.run[lane] - 1, end)
+  }
+}
+
+// Later words don't change the runs that lead up to a day.
+internal proof fn longer_run_stays(
+  row: [Marks],
+  marks: Marks,
+  other: [Marks],
+  others: Marks,
+  lane: Int,
+  end: Int,
+) {
+  require other.size == row.size, end <= row.size * word_days
+  claim is_longer_run(row + [marks], other + [others], lane, end)
+    == is_longer_run(row, other, lane, end)
+
+  prove every day in 0..end {
+    has_all_marks(row + [marks], lane, day, end) == has_all_marks(row, lane, day, end)
+      and has_mark(other + [others], lane, day) == has_mark(other, lane, day)
+  }
+}
+
+proof fn longer_run_goes_on(row: [Marks], other: [Marks], lane: Int, day: Int) {
+  claim is_longer_run(row, other, lane, day + 1)
+    == (has_mark(row, lane, day)
+      and (is_longer_run(row, other, lane, day) or not has_mark(other, lane, day)))
+
+  prove every from in 0..day + 1 {
+    has_all_marks(row, lane, from, day + 1)
+      == (has_all_marks(row, lane, from, day) and has_mark(row, lane, day))
+  }
+}
+
+proof fn carries_are_longer_runs(
+  row: [Marks],
+  marks: Marks,
+  other: [Marks],
+  others: Marks,
+  carried: u64,
+  lane: Int,
+  bit: Int,
+) {
+  spec start = row.size * word_days
+
+  require other.size == row.size, 0 <= lane < lanes, 0 <= bit < 64
+  require are_carries(carried, marks.words[lane], others.words[lane]),
+    has_bit(carried, 0) == is_longer_run(row + [marks], other + [others], lane, start)
+
+  claim has_bit(carried, bit) == is_longer_run(row + [marks], other + [others], lane, start + bit)
+
+  if bit > 0 {
+    carries_are_longer_runs(row, marks, other, others, carried, lane, bit - 1)
+    longer_run_goes_on(row + [marks], other + [others], lane, start + bit - 1)
+  }
 }
 
 // Sixty-four days of sixteen people's duties. `known` leaves out the days before a person's history

@@ -9,7 +9,8 @@ import ./duty { Changes, Duty, DutySet, day_shift_of }
 import ./history { History, Reading, Switch, readings_after }
 import ./marks {
   Bits, Counts, Duties, Lane, MarkDetector, Marks, RunDetector, Sides, counts_of, either_side,
-  has_all_marks, has_any_mark, has_mark, is_longer_run, lanes, marked_lanes, side_lanes, sides_of,
+  has_all_marks, has_any_mark, has_mark, is_longer_run, lanes, longer_run_stays, marked_lanes,
+  side_lanes, sides_of,
 }
 import ./span { Day, Stretch, are_runs, covers, push_runs }
 import ./sums {

@@ -184,6 +184,7 @@ internal inline fn Scan.mark_broken(
 
         duties = read(day)
         (leading, on_duty) = (duties.select(gap.after), duties.select(rule.counted))
+        doubles = duties.select(gap.doubles)
         prove every lane, each in readings {
           is_row_of(
             gaps.runs.seen + [leading],
@@ -205,9 +206,10 @@ internal inline fn Scan.mark_broken(
 
         prove every lane, each in readings {
           on_duty.picks(lane, each.history, rule.counted.set, each.origin + day)
+            and doubles.picks(lane, each.history, gap.doubles.set, each.origin + day)
         }
 
-        broken = gaps.broken(gap, leading, on_duty, duties.select(gap.doubles))
+        broken = gaps.broken(gap, leading, on_duty, doubles)
         prove every lane, each in readings {
           every bit in 0..64 {
             agrees(
@@ -404,6 +406,7 @@ internal inline fn Scan.mark_newly_broken(
 
         duties = read(day)
         (leading, on_duty) = (Change.of(duties, gap.after), Change.of(duties, rule.counted))
+        doubles = Change.of(duties, gap.doubles)
         prove every lane, each in switches {
           is_row_of(gaps.runs.seen + [leading.after], lane, each.after, gap.after.set, each.origin)
         } by {
@@ -429,12 +432,26 @@ internal inline fn Scan.mark_newly_broken(
             and on_duty.after.picks(lane, each.after, rule.counted.set, each.origin + day)
         }
 
-        broken = gaps.newly_broken(gap, leading, on_duty, Change.of(duties, gap.doubles))
+        prove every lane, each in switches {
+          doubles.before.picks(lane, each.before, gap.doubles.set, each.origin + day)
+            and doubles.after.picks(lane, each.after, gap.doubles.set, each.origin + day)
+        }
+
+        broken = gaps.newly_broken(gap, leading, on_duty, doubles)
         prove every lane, each in switches {
           every bit in 0..64 { rule.is_judged(broken.has(lane, bit), each, day + bit) }
         } by {
-          marks_have_trigger(gap, gaps.runs.seen, lane, each.after, each.origin, day + bit)
-          marks_have_new_trigger(gap, gaps.old_runs.seen, gaps.runs.seen, lane, each, day + bit)
+          marks_are_worse(
+            rule,
+            gap,
+            gaps.old_runs.seen,
+            gaps.runs.seen,
+            lane,
+            each,
+            day + bit,
+            on_duty.at(lane, bit),
+            doubles.at(lane, bit),
+          )
         }
 
         prove every lane, each in switches { rule.is_worse_in(@marks + [broken], lane, each) }
@@ -623,6 +640,10 @@ data Change { before: Marks, after: Marks }
 
 inline fn Change.of(duties: (Duties, Duties), set: Selector) -> Change {
   Change { before: duties.0.select(set), after: duties.1.select(set) }
+}
+
+spec fn Change.at(self, lane: Int, bit: Int) -> (Bool, Bool) {
+  (@before.has(lane, bit), @after.has(lane, bit))
 }
 
 inline fn Change.added(self) -> Marks { @after.without(@before) }
@@ -891,6 +912,24 @@ spec fn Gap.newly_rests_at(self, before: [Marks], after: [Marks], lane: Int, las
   any at in last - @length + 1..last + 1 { @newly_starts_at(before, after, lane, at) }
 }
 
+// `on_duty` and `double` say whether the day has such a duty, before the change and after it.
+spec fn Gap.is_worse_at(
+  self,
+  before: [Marks],
+  after: [Marks],
+  lane: Int,
+  at: Int,
+  on_duty: (Bool, Bool),
+  double: (Bool, Bool),
+) -> Bool {
+  is_early = double.1 and @follows_run_at(after, lane, at)
+  was_too_soon = @starts_at(before, lane, at) or (double.0 and @follows_run_at(before, lane, at))
+  on_duty.1
+    and (@newly_rests_at(before, after, lane, at)
+      or (is_early and (not was_too_soon or @has_grown_at(before, after, lane, at)))
+      or (not on_duty.0 and (is_early or @rests_at(after, lane, at))))
+}
+
 spec fn Gap.starts_at(self, row: [Marks], lane: Int, at: Int) -> Bool {
   if @run is some(run) {
     has_all_marks(row, lane, at - run, at) and not has_mark(row, lane, at)
@@ -973,17 +1012,14 @@ inline fn GapDetector.newly_broken(
     and @old_runs.seen == old @old_runs.seen + [leading.before]
   claim every lane in 0..lanes {
     every bit in 0..64 {
-      at = start + bit
-      is_early = doubles.after.has(lane, bit) and gap.follows_run_at(@runs.seen, lane, at)
-      was_too_soon = gap.starts_at(@old_runs.seen, lane, at)
-        or (doubles.before.has(lane, bit) and gap.follows_run_at(@old_runs.seen, lane, at))
-      result.has(lane, bit)
-        == (on_duty.after.has(lane, bit)
-          and (gap.newly_rests_at(@old_runs.seen, @runs.seen, lane, at)
-            or (is_early
-              and (not was_too_soon or gap.has_grown_at(@old_runs.seen, @runs.seen, lane, at)))
-            or (not on_duty.before.has(lane, bit)
-              and (is_early or gap.rests_at(@runs.seen, lane, at)))))
+      result.has(lane, bit) == gap.is_worse_at(
+        @old_runs.seen,
+        @runs.seen,
+        lane,
+        start + bit,
+        on_duty.at(lane, bit),
+        doubles.at(lane, bit),
+      )
     }
   }
 
@@ -995,8 +1031,43 @@ inline fn GapDetector.newly_broken(
 
   (starts, early) = gap.starts(edit @runs, leading.after, doubles.after)
   (old_starts, old_early) = gap.starts(edit @old_runs, leading.before, doubles.before)
-  by_new_trigger = @new_gaps.any_in(starts.without(old_starts.without(grown)), gap.length)
+  new_starts = starts.without(old_starts.without(grown))
+  prove every lane in 0..lanes {
+    every bit in 0..64 {
+      grown.has(lane, bit) == gap.has_grown_at(@old_runs.seen, @runs.seen, lane, start + bit)
+    }
+  }
+
+  prove every lane in 0..lanes {
+    every at in 0..start + word_days {
+      has_mark(@new_gaps.seen + [new_starts], lane, at)
+        == gap.newly_starts_at(@old_runs.seen, @runs.seen, lane, at)
+    }
+  } by {
+    if at < start {
+      longer_run_stays(old @runs.seen, leading.after, old @old_runs.seen, leading.before, lane, at)
+    } else {
+      prove new_starts.has(lane, at - start)
+        == gap.newly_starts_at(@old_runs.seen, @runs.seen, lane, at)
+    }
+  }
+
+  by_new_trigger = @new_gaps.any_in(new_starts, gap.length)
   by_new_double = early.without(old_starts.either(old_early).without(grown))
-  by_new_duty = @gaps.any_in(starts, gap.length).either(early).without(on_duty.before)
+  resting = @gaps.any_in(starts, gap.length)
+  by_new_duty = resting.either(early).without(on_duty.before)
+  prove every lane in 0..lanes {
+    every bit in 0..64 {
+      by_new_trigger.has(lane, bit)
+        == gap.newly_rests_at(@old_runs.seen, @runs.seen, lane, start + bit)
+    }
+  }
+
+  prove every lane in 0..lanes {
+    every bit in 0..64 {
+      resting.has(lane, bit) == gap.rests_at(@runs.seen, lane, start + bit)
+    }
+  }
+
   by_new_trigger.either(by_new_double).either(by_new_duty).both(on_duty.after)
 }

@@ -200,8 +200,8 @@ internal proof fn worse_window_lacks_room(
   claim (first.size() + second.size()) * rule.heaviest() > room
     and rule.window * rule.heaviest() > room
 
-  worse_window_has_risk(rule, before, after, last)
-  prove every day in last - rule.window + 1..last + 1 {
+  worsening_has_cause(rule, before, after, last)
+  prove every day in before.first..last + 1 {
     if rule.is_risk_on(before, after, day) {
       rule.gained(before, after, first.from, first.to)
           + rule.gained(before, after, second.from, second.to)

@@ -3,11 +3,11 @@ part of judging
 
 // A window that a swap worsens has one of the swapped days.
 internal proof fn worse_window_is_near(crew: Crew, rule: Rule, candidate: Candidate, last: Int) {
-  require candidate.worsens(crew, rule, last)
+  require candidate.worsens_window(crew, rule, last)
   claim any day in last - rule.window + 1..last + 1 { candidate.days.has(day) }
 
   prove every side in candidate.sides() {
-    if rule.worsens(crew.history(side.taker), crew.history_after(side), last) {
+    if rule.worsens_window(crew.history(side.taker), crew.history_after(side), last) {
       any day in last - rule.window + 1..last + 1 { candidate.days.has(day) }
     }
   } by {
@@ -28,15 +28,56 @@ proof fn keeps_short_rule(
     broken.has_all(crew, rules, candidate, candidate.days.second)
   require broken.has_all(crew, rules, candidate, candidate.days.first)
     or candidate.needs_only_second(crew, rules)
-  claim candidate.keeps(crew, rule)
+  claim candidate.keeps_windows(crew, rule)
 
   prove every last in 0..crew.days + rule.overhang() {
-    if candidate.worsens(crew, rule, last) { broken.has(rule, last) }
+    if candidate.worsens_window(crew, rule, last) { broken.has(rule, last) }
   } by {
     worse_window_is_near(crew, rule, candidate, last)
   }
+}
 
-  prove every last in 0..crew.days + rule.overhang() { not candidate.worsens(crew, rule, last) }
+// With no worse window, a side keeps a short rule unless it joins a run, and the taker isn't
+// rested.
+proof fn kept_unless_joined(crew: Crew, rule: Rule, side: Side, from: Int) {
+  spec before = crew.history(side.taker)
+  spec after = crew.history_after(side)
+
+  require crew.allows(side), every day in 0..from { not side.swapped.has(day) }
+  require every last in 0..crew.days + rule.overhang() {
+    not rule.worsens_window(before, after, last)
+  }
+
+  claim keeps(crew, rule, side)
+    or (rule.run_duties() is some(duties)
+      and (any last in from..crew.days { rule.breaks(before, last) })
+      and any day in 0..crew.days {
+        side.swapped.has(day) and joins_run(before, after, duties.set, day)
+      })
+
+  prove every last in before.first..crew.days + rule.overhang() {
+    if rule.worsens(before, after, last) {
+      from <= last < crew.days
+        and rule.breaks(before, last)
+        and rule.run_duties() is some(duties)
+        and any day in 0..crew.days {
+          side.swapped.has(day) and joins_run(before, after, duties.set, day)
+        }
+    }
+  } by {
+    longer_run_is_joined(rule, before, after, last)
+  }
+}
+
+proof fn short_rule_is_kept(judge: Judge, rule: Rule, swap: Candidate) {
+  require judge.rules.has(rule), rule.is_short(), swap.keeps_windows(judge.crew, rule)
+  require judge.crew.can_swap(swap.person, swap.partner, swap.days),
+    swap.days.is_within(judge.changed)
+  claim swap.keeps(judge.crew, rule)
+    or (not judge.are_both_rested(swap) and swap.joins_run(judge.crew, rule))
+
+  kept_unless_joined(judge.crew, rule, swap.sides()[0], judge.changed.from)
+  kept_unless_joined(judge.crew, rule, swap.sides()[1], judge.changed.from)
 }
 
 proof fn light_side_keeps(judge: Judge, number: Int, side: Side) {
@@ -107,6 +148,6 @@ internal proof fn worse_windows_are_marked(
       last >= 0 and has_mark(marks, lane, last - handover.start(rule))
     }
   } by {
-    worse_window_has_risk(rule, before, after, last)
+    worsening_has_cause(rule, before, after, last)
   }
 }

@@ -109,7 +109,7 @@ proof fn new_start_has_risk(rule: Rule, gap: Gap, before: History, after: Histor
 
 // Only a change that's a risk can worsen a window.
 internal proof fn worse_window_has_risk(rule: Rule, before: History, after: History, last: Int) {
-  require before.has_days_of(after), rule.worsens(before, after, last)
+  require before.has_days_of(after), rule.worsens_window(before, after, last)
   claim any day in last - rule.window + 1..last + 1 { rule.is_risk_on(before, after, day) }
 
   if rule.test is :gap(gap) {
@@ -120,6 +120,59 @@ internal proof fn worse_window_has_risk(rule: Rule, before: History, after: Hist
     } by {
       new_start_has_risk(rule, gap, before, after, start)
     }
+
+    prove every day in last - (gap.run else 1)..last + 1 {
+      if gap.has_early_double(after, last) and not rule.is_risk_on(before, after, day) {
+        if day < last { before.has(gap.after.set, day) } else { before.has(gap.doubles.set, day) }
+      }
+    }
+  }
+}
+
+// Whatever is worsened, some day has a part in it, and that day's change is a risk.
+internal proof fn worsening_has_cause(rule: Rule, before: History, after: History, last: Int) {
+  require before.has_days_of(after), rule.worsens(before, after, last)
+  claim any day in before.first..last + 1 {
+    rule.is_worsened_by(before, after, day, last) and rule.is_risk_on(before, after, day)
+  }
+
+  if rule.worsens_window(before, after, last) { worse_window_has_risk(rule, before, after, last) }
+}
+
+// Whether a change adds one of the duties on that day, and the next day had one already.
+internal spec fn joins_run(before: History, after: History, duties: DutySet, day: Int) -> Bool {
+  after.has(duties, day) and not before.has(duties, day) and before.has(duties, day + 1)
+}
+
+proof fn run_is_joined(before: History, after: History, duties: DutySet, from: Int, to: Int) {
+  require from <= to, not before.has(duties, from), before.has(duties, to)
+  require after.has_all(duties, from, to)
+  decreases to - from
+  claim any day in from..to { joins_run(before, after, duties, day) }
+
+  if not joins_run(before, after, duties, from) {
+    run_is_joined(before, after, duties, from + 1, to)
+  }
+}
+
+// If a window's own days don't show that it's worse, it was broken already, and its run was joined.
+internal proof fn longer_run_is_joined(rule: Rule, before: History, after: History, last: Int) {
+  require rule.worsens(before, after, last), not rule.worsens_window(before, after, last)
+  claim rule.breaks(before, last)
+  claim rule.run_duties() is some(duties)
+    and any day in after.first..last { joins_run(before, after, duties.set, day) }
+
+  if rule.test is :gap(gap) {
+    prove every day in after.first..last {
+      every start in last - gap.length + 1..last + 1 {
+        if gap.is_too_soon(after, start, last) and gap.adds_to_run(before, after, day, start) {
+          any each in after.first..last { joins_run(before, after, gap.after.set, each) }
+        }
+      }
+    } by {
+      prove gap.is_too_soon(before, start, last)
+      run_is_joined(before, after, gap.after.set, day, start - 1)
+    }
   }
 }
 
@@ -129,11 +182,11 @@ proof fn breaks_is_local(rule: Rule, one: History, other: History, last: Int) {
   claim if rule.test is :gap(gap) {
     every day in last - gap.length + 1..last + 1 {
       gap.starts_on(one, day) == gap.starts_on(other, day)
-    }
+    } and gap.has_early_double(one, last) == gap.has_early_double(other, last)
   }
 }
 
-// A window depends on nothing but its own days.
+// What a window shows depends on nothing but its own days.
 internal proof fn worsens_is_local(
   rule: Rule,
   before: History,
@@ -147,7 +200,8 @@ internal proof fn worsens_is_local(
   require before.agrees_with(other_before, from, last + 1),
     after.agrees_with(other_after, from, last + 1)
 
-  claim rule.worsens(before, after, last) == rule.worsens(other_before, other_after, last)
+  claim rule.worsens_window(before, after, last)
+    == rule.worsens_window(other_before, other_after, last)
 
   breaks_is_local(rule, before, other_before, last)
   breaks_is_local(rule, after, other_after, last)
@@ -166,6 +220,32 @@ internal proof fn judged_windows_are_enough(
   claim not rule.worsens(before, after, last)
 
   breaks_are_known(rule, after, last)
+}
+
+// A day that's added to a run is a known one, however far into the past the run goes.
+proof fn added_day_is_known(
+  rule: Rule,
+  before: History,
+  after: History,
+  past: [Duty],
+  day: Int,
+  last: Int,
+) {
+  spec was = before.with_past(past)
+  spec now = after.with_past(past)
+
+  require before.has_days_of(after), last - rule.window + 1 >= after.first
+  require rule.lengthens(was, now, day, last)
+
+  claim day >= after.first and rule.lengthens(before, after, day, last)
+
+  prove day >= after.first
+  breaks_is_local(rule, after, now, last)
+  if rule.test is :gap(gap) {
+    prove every start in last - gap.length + 1..last + 1 {
+      if gap.adds_to_run(was, now, day, start) { gap.adds_to_run(before, after, day, start) }
+    }
+  }
 }
 
 // A change that keeps a rule, and is no unseen risk to it, makes no window worse, whatever was
@@ -188,8 +268,15 @@ internal proof fn safe_change_harms_nobody(
   if from >= before.first {
     judged_windows_are_enough(rule, before, after, last)
     worsens_is_local(rule, before, after, was, now, last)
+    prove every day in now.first..last {
+      if rule.lengthens(was, now, day, last) {
+        day >= after.first and rule.lengthens(before, after, day, last)
+      }
+    } by {
+      added_day_is_known(rule, before, after, past, day, last)
+    }
   } else if rule.worsens(was, now, last) {
-    worse_window_has_risk(rule, was, now, last)
+    worsening_has_cause(rule, was, now, last)
   }
 
   no_worse_unless_worsened(rule, was, now, last)

@@ -235,6 +235,24 @@ proof fn marks_lack_break(
   }
 }
 
+proof fn marks_have_all(
+  row: [Marks],
+  lane: Int,
+  history: History,
+  duties: DutySet,
+  start: Int,
+  from: Int,
+  to: Int,
+) {
+  require is_row_of(row, lane, history, duties, start), from < to <= row.size * word_days
+  claim has_all_marks(row, lane, from, to)
+    == (from >= 0 and history.has_all(duties, start + from, start + to))
+
+  prove every day in start + from..start + to {
+    has_mark(row, lane, day - start) == (day >= start and history.has(duties, day))
+  }
+}
+
 proof fn marks_start_rest(
   gap: Gap,
   row: [Marks],
@@ -264,7 +282,13 @@ proof fn marks_have_trigger(
 
   spec is_whole = last >= (gap.run else 1) + gap.length - 1 or start <= history.first
   claim agrees(gap.rests_at(row, lane, last), gap.has_trigger(history, start + last), is_whole)
+  claim agrees(
+    gap.follows_run_at(row, lane, last),
+    history.has_all(gap.after.set, start + last - (gap.run else 1), start + last),
+    is_whole,
+  )
 
+  marks_have_all(row, lane, history, gap.after.set, start, last - (gap.run else 1), last)
   prove every at in last - gap.length + 1..last + 1 {
     agrees(gap.starts_at(row, lane, at), gap.starts_on(history, start + at), is_whole)
   } by {
@@ -282,6 +306,61 @@ proof fn marks_are_risks(rule: Rule, row: [Marks], lane: Int, switch: Switch, la
     }
 }
 
+spec fn are_rows_of(before: [Marks], after: [Marks], lane: Int, switch: Switch, gap: Gap) -> Bool {
+  before.size == after.size
+    and is_row_of(before, lane, switch.before, gap.after.set, switch.origin)
+    and is_row_of(after, lane, switch.after, gap.after.set, switch.origin)
+}
+
+proof fn marks_have_grown(
+  gap: Gap,
+  before: [Marks],
+  after: [Marks],
+  lane: Int,
+  switch: Switch,
+  at: Int,
+) {
+  spec start = switch.origin
+
+  require are_rows_of(before, after, lane, switch, gap), at < after.size * word_days
+
+  claim gap.has_grown_at(before, after, lane, at) == any day in start..start + at {
+    gap.adds_to_run(switch.before, switch.after, day, start + at)
+  }
+
+  prove every day in 0..at {
+    if gap.run is not none
+        and has_all_marks(after, lane, day, at)
+        and not has_mark(before, lane, day) {
+      gap.adds_to_run(switch.before, switch.after, start + day, start + at)
+    }
+  } by {
+    marks_have_all(after, lane, switch.after, gap.after.set, start, day, at)
+  }
+
+  prove every day in start..start + at {
+    if gap.adds_to_run(switch.before, switch.after, day, start + at) {
+      has_all_marks(after, lane, day - start, at) and not has_mark(before, lane, day - start)
+    }
+  } by {
+    marks_have_all(after, lane, switch.after, gap.after.set, start, day - start, at)
+  }
+}
+
+// Whether a duty on `last` comes too soon after a run that a day of the scan was added to.
+spec fn Gap.follows_longer_run(self, switch: Switch, last: Int) -> Bool {
+  any end in last - @length + 1..last + 1 {
+    @is_too_soon(switch.after, end, last)
+      and any day in switch.origin..end { @adds_to_run(switch.before, switch.after, day, end) }
+  }
+}
+
+spec fn Gap.newly_starts_on(self, switch: Switch, end: Int) -> Bool {
+  @starts_on(switch.after, end)
+    and (not @starts_on(switch.before, end)
+      or any day in switch.origin..end { @adds_to_run(switch.before, switch.after, day, end) })
+}
+
 proof fn marks_have_new_trigger(
   gap: Gap,
   before: [Marks],
@@ -292,24 +371,83 @@ proof fn marks_have_new_trigger(
 ) {
   spec start = switch.origin
 
-  require is_row_of(before, lane, switch.before, gap.after.set, start),
-    is_row_of(after, lane, switch.after, gap.after.set, start)
-  require before.size == after.size, last < after.size * word_days
+  require are_rows_of(before, after, lane, switch, gap), last < after.size * word_days
 
   spec is_whole = last >= (gap.run else 1) + gap.length - 1 or start <= switch.after.first
   claim agrees(
     gap.newly_rests_at(before, after, lane, last),
-    gap.has_new_trigger(switch.before, switch.after, start + last),
+    any end in start + last - gap.length + 1..start + last + 1 { gap.newly_starts_on(switch, end) },
     is_whole,
   )
 
   prove every at in last - gap.length + 1..last + 1 {
     agrees(
       gap.newly_starts_at(before, after, lane, at),
-      gap.starts_on(switch.after, start + at) and not gap.starts_on(switch.before, start + at),
+      gap.newly_starts_on(switch, start + at),
       is_whole,
     )
   } by {
     marks_start_rest(gap, after, lane, switch.after, start, at)
+    marks_start_rest(gap, before, lane, switch.before, start, at)
+    marks_have_grown(gap, before, after, lane, switch, at)
+  }
+}
+
+proof fn marks_are_worse(
+  rule: Rule,
+  gap: Gap,
+  before: [Marks],
+  after: [Marks],
+  lane: Int,
+  switch: Switch,
+  at: Int,
+  on_duty: (Bool, Bool),
+  double: (Bool, Bool),
+) {
+  spec start = switch.origin
+  spec last = start + at
+
+  require rule.test == :gap(gap),
+    are_rows_of(before, after, lane, switch, gap),
+    0 <= at < after.size * word_days
+  require on_duty
+      == (switch.before.has(rule.counted.set, last), switch.after.has(rule.counted.set, last)),
+    double == (switch.before.has(gap.doubles.set, last), switch.after.has(gap.doubles.set, last))
+
+  claim rule.is_judged(gap.is_worse_at(before, after, lane, at, on_duty, double), switch, at)
+
+  marks_have_trigger(gap, after, lane, switch.after, start, at)
+  marks_have_new_trigger(gap, before, after, lane, switch, at)
+  marks_have_grown(gap, before, after, lane, switch, at)
+  marks_start_rest(gap, before, lane, switch.before, start, at)
+  marks_have_all(after, lane, switch.after, gap.after.set, start, at - (gap.run else 1), at)
+  marks_have_all(before, lane, switch.before, gap.after.set, start, at - (gap.run else 1), at)
+  prove agrees(
+    gap.is_worse_at(before, after, lane, at, on_duty, double),
+    rule.worsens_window(switch.before, switch.after, last)
+      or (on_duty.1 and gap.follows_longer_run(switch, last)),
+    rule.is_whole(switch.after, start, last),
+  )
+
+  longer_run_lengthens(rule, gap, switch, last)
+}
+
+proof fn longer_run_lengthens(rule: Rule, gap: Gap, switch: Switch, last: Int) {
+  require rule.test == :gap(gap)
+
+  spec is_longer = switch.after.has(rule.counted.set, last) and gap.follows_longer_run(switch, last)
+  claim if is_longer { rule.worsens(switch.before, switch.after, last) }
+  claim every day in switch.origin..last + 1 {
+    if rule.lengthens(switch.before, switch.after, day, last) { is_longer }
+  }
+
+  prove every end in last - gap.length + 1..last + 1 {
+    every day in switch.origin..end {
+      if switch.after.has(rule.counted.set, last)
+          and gap.is_too_soon(switch.after, end, last)
+          and gap.adds_to_run(switch.before, switch.after, day, end) {
+        day >= switch.after.first and rule.lengthens(switch.before, switch.after, day, last)
+      }
+    }
   }
 }
