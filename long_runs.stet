@@ -47,19 +47,12 @@ simd fn find_rested(crew: Crew, rules: [Rule], from: Day) -> List<Bool> {
             last >= start and has_mark(scan.marks, lane, last - start)
           }
         }
-      } by {
-        breaks_are_known(rule, crew.history(group * lanes + lane), last)
-        prove rule.is_marked_in(scan.marks, lane, crew.readings(group)[lane].history, start)
       }
 
       broken |= scan.marked_lanes()
     }
 
-    for lane in 0..lanes {
-      invariant rested.size == group * lanes + lane and are_rested(rested, crew, rules, from)
-
-      rested.push((broken >> lane) & 1 == 0)
-    }
+    for lane in 0..lanes { rested.push((broken >> lane) & 1 == 0) }
   }
 
   rested

@@ -213,7 +213,7 @@ inline fn Judge.add_handovers(
   }
 }
 
-// A side that worsens a window gains more than its room, and a span that gains has a day of it.
+// A side that worsens a window gains more than its room, and a span that gains has a part in it.
 proof fn kept_unless_scanned(crew: Crew, rule: Rule, side: Side, changed: Stretch, room: Int) {
   spec first = side.swapped.first
   spec second = side.swapped.second
@@ -246,7 +246,6 @@ proof fn kept_unless_scanned(crew: Crew, rule: Rule, side: Side, changed: Stretc
         is_scanned
       }
     } by {
-      prove rule.can_take(before, room, last, last + 1)
       risk_is_a_gain(rule, before, after, if first.has(day) { first } else { second }, day)
       worse_window_lacks_room(rule, before, after, first, second, room, last)
     }

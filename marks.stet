@@ -417,11 +417,6 @@ proof fn longer_run_is_carried_in(one: RunDetector, other: RunDetector, lane: In
 
   spec end = one.seen.size * word_days
   claim is_longer_run(one.seen, other.seen, lane, end) == (one.run[lane] > other.run[lane])
-
-  if one.run[lane] > other.run[lane] {
-    prove has_mark(one.seen, lane, end - other.run[lane] - 1)
-    prove has_all_marks(one.seen, lane, end - other.run[lane] - 1, end)
-  }
 }
 
 // Later words don't change the runs that lead up to a day.
@@ -436,22 +431,12 @@ internal proof fn longer_run_stays(
   require other.size == row.size, end <= row.size * word_days
   claim is_longer_run(row + [marks], other + [others], lane, end)
     == is_longer_run(row, other, lane, end)
-
-  prove every day in 0..end {
-    has_all_marks(row + [marks], lane, day, end) == has_all_marks(row, lane, day, end)
-      and has_mark(other + [others], lane, day) == has_mark(other, lane, day)
-  }
 }
 
 proof fn longer_run_goes_on(row: [Marks], other: [Marks], lane: Int, day: Int) {
   claim is_longer_run(row, other, lane, day + 1)
     == (has_mark(row, lane, day)
       and (is_longer_run(row, other, lane, day) or not has_mark(other, lane, day)))
-
-  prove every from in 0..day + 1 {
-    has_all_marks(row, lane, from, day + 1)
-      == (has_all_marks(row, lane, from, day) and has_mark(row, lane, day))
-  }
 }
 
 proof fn carries_are_longer_runs(

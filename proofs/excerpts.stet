@@ -280,7 +280,6 @@ proof fn word_has_triggers(
   excerpts_pick(excerpts, gap.doubles, lane, pair, half)
   word_has_days(before, row, side.before, gap.after.set, start, bit - (gap.run else 1), bit)
   word_has_days(after, row, side.after, gap.after.set, start, bit - (gap.run else 1), bit)
-  word_starts_rest(gap, before, row, side.before, start, bit)
   prove every at in bit - gap.length + 1..bit + 1 {
     agrees(now.0.has(row, at), gap.starts_on(side.after, start + at), is_whole)
       and agrees(

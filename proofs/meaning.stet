@@ -170,6 +170,7 @@ internal proof fn longer_run_is_joined(rule: Rule, before: History, after: Histo
         }
       }
     } by {
+      // The duty came too soon before as well, so the run's last day was already there.
       prove gap.is_too_soon(before, start, last)
       run_is_joined(before, after, gap.after.set, day, start - 1)
     }
@@ -239,7 +240,6 @@ proof fn added_day_is_known(
 
   claim day >= after.first and rule.lengthens(before, after, day, last)
 
-  prove day >= after.first
   breaks_is_local(rule, after, now, last)
   if rule.test is :gap(gap) {
     prove every start in last - gap.length + 1..last + 1 {

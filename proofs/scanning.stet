@@ -247,10 +247,6 @@ proof fn marks_have_all(
   require is_row_of(row, lane, history, duties, start), from < to <= row.size * word_days
   claim has_all_marks(row, lane, from, to)
     == (from >= 0 and history.has_all(duties, start + from, start + to))
-
-  prove every day in start + from..start + to {
-    has_mark(row, lane, day - start) == (day >= start and history.has(duties, day))
-  }
 }
 
 proof fn marks_start_rest(
@@ -327,24 +323,6 @@ proof fn marks_have_grown(
   claim gap.has_grown_at(before, after, lane, at) == any day in start..start + at {
     gap.adds_to_run(switch.before, switch.after, day, start + at)
   }
-
-  prove every day in 0..at {
-    if gap.run is not none
-        and has_all_marks(after, lane, day, at)
-        and not has_mark(before, lane, day) {
-      gap.adds_to_run(switch.before, switch.after, start + day, start + at)
-    }
-  } by {
-    marks_have_all(after, lane, switch.after, gap.after.set, start, day, at)
-  }
-
-  prove every day in start..start + at {
-    if gap.adds_to_run(switch.before, switch.after, day, start + at) {
-      has_all_marks(after, lane, day - start, at) and not has_mark(before, lane, day - start)
-    }
-  } by {
-    marks_have_all(after, lane, switch.after, gap.after.set, start, day - start, at)
-  }
 }
 
 // Whether a duty on `last` comes too soon after a run that a day of the scan was added to.
@@ -388,7 +366,6 @@ proof fn marks_have_new_trigger(
     )
   } by {
     marks_start_rest(gap, after, lane, switch.after, start, at)
-    marks_start_rest(gap, before, lane, switch.before, start, at)
     marks_have_grown(gap, before, after, lane, switch, at)
   }
 }
@@ -420,14 +397,7 @@ proof fn marks_are_worse(
   marks_have_new_trigger(gap, before, after, lane, switch, at)
   marks_have_grown(gap, before, after, lane, switch, at)
   marks_start_rest(gap, before, lane, switch.before, start, at)
-  marks_have_all(after, lane, switch.after, gap.after.set, start, at - (gap.run else 1), at)
   marks_have_all(before, lane, switch.before, gap.after.set, start, at - (gap.run else 1), at)
-  prove agrees(
-    gap.is_worse_at(before, after, lane, at, on_duty, double),
-    rule.worsens_window(switch.before, switch.after, last)
-      or (on_duty.1 and gap.follows_longer_run(switch, last)),
-    rule.is_whole(switch.after, start, last),
-  )
 
   longer_run_lengthens(rule, gap, switch, last)
 }
