@@ -132,7 +132,7 @@ Ann and Bo swap 2027-03-01: taken by request 2
 - **marks.stet:** a word of sixteen rows side by side, so that a shift or a run detector is a few vector instructions. A run of n days takes at most log n shifts.
 - **sums.stet:** rolling sums, with each binary digit in its own word. A word of days takes six additions, however long the window.
 - **rule.stet and its parts:** each rule in terms of those. scanning.stet reads just the days that a rule's windows need. excerpts.stet tests all the windows of up to 31 days on the one word around a swap.
-- **judging.stet and its parts:** judges many swaps. short_windows.stet cuts out their excerpts. long_windows.stet scans a longer window only for someone who gains more than they have to spare. A run can be longer than any window, so it also scans to the end of one whose start a swap adds to.
+- **judging.stet and its parts:** judges many swaps. short_windows.stet cuts out their excerpts. long_windows.stet scans a longer window only for someone who gains more than they have to spare. A run can be longer than any window, so long_runs.stet picks out the swaps that add to the start of one, for someone whose rest is already too short. Those are scanned to the run's end.
 - **searching.stet:** finds the even trades on all days at once, and drops those that can't mend what their first span breaks.
 - **needs.stet, margins.stet:** count a need's people, 64 days at a time. A batch does that once, to mark the days with nobody to spare, and each swap then reads only its two people.
 - **approving.stet, tallies.stet:** check and make requests one at a time. Each need is counted once, and its counts then follow the swaps that are made.
@@ -163,7 +163,7 @@ These are proved for every call that returns, from the stored bits to the names 
 - A change is refused only for a reason that `Problem` lists, a minimum below 1, or the withdrawal of a skill that nobody was ever given, and then leaves the roster as it was.
 
 **Checks**
-- Each kind of rule means what the table above says, and is refused only if its numbers are out of range.
+- Each kind of rule means what the table above and its note on doubles say, and is refused only if its numbers are out of range.
 - From `since` on, `check` reports every window that the known days break, and no other. Each violation has the right person and rule, a whole run of broken windows, and exactly the days at fault.
 - From `since` on, it marks as unchecked exactly the roster's windows that reach before someone's history.
 - From `since` on, it reports every short or unchecked day of a need, and no other. Each shortfall has the right need and count, and is a whole run, even if that began earlier.
@@ -192,13 +192,13 @@ Each of those calls on a roster is also proved to end.
   - what breaks a rest rule: meaning.stet
   - needs, flights and fixed days: need_meaning.stet, and the spec functions of flights.stet, fixed_days.stet and platform.stet
   - how a day is stored: `Rows.word` and `Word.duty`
-  - what symbols and sets stand for: the table `Duty`, and `DutySet.has`
+  - what symbols and sets stand for: the tables `Duty` and `day_shift_of`, and `DutySet.has`
 
 **Only tested**
 - That `find_trades` misses no trade, that a trade's spans don't overlap, and that both people work as many days as before.
 - That `find_swaps` misses no unchecked swap, that neither search suggests a swap that changes nothing, and that their counts of `refused` are right. Both searches are compared with trying every partner and every day (tests/suggesting.tests).
 - The order of the lists in a report or a search, and that none has an item twice.
 - That a list of approved requests does no harm as a whole. It's proved of each swap in its turn.
-- Which `Problem` a refusal gives, and the text that's printed.
+- Which reason a refusal gives, the name or skill in it, and the text that's printed.
 
 Reports and answers are also compared with a separate plain version, on random rosters and rules (tests/model.tests), and on random needs, flights and fixed days (tests/site_model.tests). tests/harm.tests tries suggested and approved swaps under made-up histories, and tests/shortcuts.tests tries each shortcut at its edges.

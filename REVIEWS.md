@@ -1,4 +1,5 @@
 # Reviews
+The owner has since decided points 1, 2, 7 and 9 below. README.md has the rules as they are now.
 
 ## 2027-01-07, of a9d9882
 No bug was found.
