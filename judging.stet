@@ -60,6 +60,10 @@ spec fn Candidate.keeps_windows(self, crew: Crew, rule: Rule) -> Bool {
   every last in 0..crew.days + rule.overhang() { not @worsens_window(crew, rule, last) }
 }
 
+spec fn Candidate.keeps_short_windows(self, crew: Crew, rules: [Rule]) -> Bool {
+  every rule in rules { not rule.is_short() or @keeps_windows(crew, rule) }
+}
+
 internal spec fn Candidate.is_harmful(self, crew: Crew, rules: [Rule]) -> Bool {
   any rule in rules {
     any last: Int { @worsens(crew, rule, last) }
@@ -172,6 +176,8 @@ internal fn Judge.new(crew: Crew, rules: [Rule], changed: Stretch, candidates: I
   Judge { crew, rules, changed: proof_only(changed), headroom, rested }
 }
 
+// The short windows are the cheapest to test, so the other steps get only the swaps that those
+// leave.
 internal fn Judge.verdicts(
   self,
   candidates: [Candidate],
@@ -186,98 +192,12 @@ internal fn Judge.verdicts(
     every at, each in candidates { result[at] == each.verdict(@crew, @rules) }
   }
 
-  broken = @short_breaches(candidates, untested, edit scratch)
-  var verdicts = broken.map(each => if each.is_any() { Verdict.breaks_a_rule } else { :legal })
-  prove every at, each in candidates {
-    every rule in @rules {
-      if is_ready and rule.is_short() and not broken[at].is_any() {
-        each.keeps_windows(@crew, rule)
-      }
-    }
-  } by {
-    keeps_short_rule(@crew, @rules, rule, each, broken[at])
-  }
+  var verdicts = @short_window_verdicts(candidates, untested, edit scratch)
+  if @rules.is_empty() { return verdicts }
 
-  longest = @rules.max_by(rule => rule.window) else return verdicts
-  var heavy = List<Size>(), tired = List<Size>()
-  safe_days = @headroom.days[..]
   left = legal_positions(verdicts)
-  spec first = verdicts
-  for done, at in left {
-    invariant verdicts.size == first.size and every other, verdict in verdicts {
-      verdict == first[other]
-        or (first[other] is :legal
-          and verdict is :unchecked
-          and (not is_ready or candidates[other].is_unchecked(@crew, @rules)))
-    }
-
-    invariant if is_ready {
-      every each in left[..done] {
-        verdicts[each] is :unchecked or not candidates[each].is_unchecked(@crew, @rules)
-      }
-    }
-
-    invariant if is_ready {
-      every each in left[..done] {
-        heavy.has(each)
-          or every rule in @rules { rule.is_short() or candidates[each].keeps(@crew, rule) }
-      }
-    }
-
-    invariant every each in left[..done] { tired.has(each) or @are_both_rested(candidates[each]) }
-    invariant every each in tired { each < candidates.size }
-
-    Candidate { person, partner, days } = candidates[at]
-    safe = min(safe_days.get(person) else 0, safe_days.get(partner) else 0)
-    if days.first.size() + days.second.size() > safe { heavy.push(at) }
-    prove every number, rule in @rules {
-      if is_ready and not rule.is_short() and days.first.size() + days.second.size() <= safe {
-        candidates[at].keeps(@crew, rule)
-      }
-    } by {
-      light_side_keeps(self, number, candidates[at].sides()[0])
-      light_side_keeps(self, number, candidates[at].sides()[1])
-    }
-
-    if not @are_both_rested(candidates[at]) { tired.push(at) }
-    newer = max(@crew.known(person).from, @crew.known(partner).from)
-    if days.hull().from < newer + longest.window - 1 and @is_unchecked(candidates[at]) {
-      verdicts[at] = :unchecked
-    }
-  }
-
-  spec unscanned = verdicts
-  for number, rule in @rules {
-    invariant verdicts.size == candidates.size
-    invariant if is_ready { @only_refuses(unscanned, verdicts, candidates) }
-    invariant if is_ready {
-      every at in left {
-        every each in @rules[..number] { is_settled(verdicts, @crew, each, candidates, at) }
-      }
-    }
-
-    prove every at in left {
-      if is_ready and rule.is_short() {
-        candidates[at].keeps(@crew, rule)
-          or (tired.has(at) and candidates[at].joins_run(@crew, rule))
-      }
-    } by {
-      short_rule_is_kept(self, rule, candidates[at])
-    }
-
-    if not rule.is_short() {
-      @refuse_by_scan(number, candidates, heavy, edit scratch.scan, edit verdicts)
-    } else if rule.run_duties() is some(duties) {
-      joining = tired.filter(at => {
-        swap = candidates[at]
-        may_join_run(@crew, duties, swap, swap.days.first)
-          or may_join_run(@crew, duties, swap, swap.days.second)
-      })
-
-      @refuse_by_scan(number, candidates, joining, edit scratch.scan, edit verdicts)
-    }
-  }
-
+  @refuse_by_long_windows(candidates, left, edit scratch.scan, edit verdicts)
+  @refuse_longer_runs(candidates, left, edit scratch.scan, edit verdicts)
   prove every at, each in candidates {
     if is_ready and verdicts[at] is not :breaks_a_rule {
       left.has(at) and every rule in @rules { each.keeps(@crew, rule) }
@@ -290,6 +210,7 @@ internal fn Judge.verdicts(
     keeping_is_harmless(@crew, @rules, each)
   }
 
+  @mark_unchecked(candidates, left, edit verdicts)
   verdicts
 }
 
@@ -309,6 +230,48 @@ inline fn legal_positions(verdicts: [Verdict]) -> List<Size> {
 
   left.truncate(count)
   left
+}
+
+// Marks the candidates at some positions that are legal so far, but are a risk to an unchecked
+// window.
+fn Judge.mark_unchecked(
+  self,
+  candidates: [Candidate],
+  positions: [Size],
+  edit verdicts: [Verdict],
+) {
+  spec is_ready = are_allowed(@crew, candidates) and verdicts.size == candidates.size
+  claim if is_ready {
+    @has_marked_unchecked(old verdicts, verdicts, candidates, positions)
+  }
+
+  longest = @rules.max_by(rule => rule.window) else return
+  for done, at in positions {
+    invariant if is_ready {
+      @has_marked_unchecked(old verdicts, verdicts, candidates, positions[..done])
+    }
+
+    swap = candidates[at]
+    newer = max(@crew.known(swap.person).from, @crew.known(swap.partner).from)
+    if swap.days.hull().from >= newer + longest.window - 1 { continue }
+    if verdicts[at] is :legal and @is_unchecked(swap) { verdicts[at] = :unchecked }
+  }
+}
+
+spec fn Judge.has_marked_unchecked(
+  self,
+  before: [Verdict],
+  after: [Verdict],
+  candidates: [Candidate],
+  positions: [Size],
+) -> Bool {
+  after.size == before.size and before.size == candidates.size and every at, verdict in after {
+    if before[at] is :legal and positions.has(at) and candidates[at].is_unchecked(@crew, @rules) {
+      verdict is :unchecked
+    } else {
+      verdict == before[at]
+    }
+  }
 }
 
 fn Judge.is_unchecked(self, candidate: Candidate) -> Bool {

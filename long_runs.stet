@@ -2,6 +2,62 @@
 // far off. That takes a rest that was too short already. This picks out the swaps that might.
 part of judging
 
+// Refuses those of the candidates at some positions that lengthen a run whose rest is too short,
+// under a rule with a short window. Those candidates worsen no short window by its own days.
+fn Judge.refuse_longer_runs(
+  self,
+  candidates: [Candidate],
+  positions: [Size],
+  edit scan: Scan,
+  edit verdicts: [Verdict],
+) {
+  spec is_ready = @is_ready_for(candidates)
+    and verdicts.size == candidates.size
+    and every at in positions {
+      candidates.get(at) is some(each) and each.keeps_short_windows(@crew, @rules)
+    }
+
+  claim if is_ready { @only_refuses(old verdicts, verdicts, candidates) }
+  claim if is_ready {
+    every at in positions {
+      every rule in @rules {
+        not rule.is_short() or is_settled(verdicts, @crew, rule, candidates, at)
+      }
+    }
+  }
+
+  suspects = positions.filter(at => not @are_both_rested(candidates[at]))
+  for number, rule in @rules {
+    invariant if is_ready { @only_refuses(old verdicts, verdicts, candidates) }
+    invariant if is_ready {
+      every at in positions {
+        every each in @rules[..number] {
+          not each.is_short() or is_settled(verdicts, @crew, each, candidates, at)
+        }
+      }
+    }
+
+    if not rule.is_short() { continue }
+    prove every at in positions {
+      if is_ready {
+        candidates[at].keeps(@crew, rule)
+          or (suspects.has(at) and candidates[at].joins_run(@crew, rule))
+      }
+    } by {
+      short_rule_is_kept(self, rule, candidates[at])
+    }
+
+    duties = rule.run_duties() else continue
+    to_scan = suspects.filter(at => {
+      swap = candidates[at]
+      may_join_run(@crew, duties, swap, swap.days.first)
+        or may_join_run(@crew, duties, swap, swap.days.second)
+    })
+
+    @refuse_by_scan(number, candidates, to_scan, edit scan, edit verdicts)
+  }
+}
+
 // Whether none of the person's duties, from that day on, comes too soon after a run. Only the rules
 // with short windows count.
 spec fn is_rested(crew: Crew, rules: [Rule], person: Int, from: Int) -> Bool {

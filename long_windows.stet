@@ -74,6 +74,56 @@ simd fn Headroom.of(crew: Crew, rules: [Rule], changed: Stretch) -> Headroom {
   Headroom { weights, days }
 }
 
+// Refuses those of the candidates at some positions that break or worsen a long window.
+fn Judge.refuse_by_long_windows(
+  self,
+  candidates: [Candidate],
+  positions: [Size],
+  edit scan: Scan,
+  edit verdicts: [Verdict],
+) {
+  spec is_ready = @is_ready_for(candidates) and verdicts.size == candidates.size
+  claim if is_ready { @only_refuses(old verdicts, verdicts, candidates) }
+  claim if is_ready {
+    every at in positions {
+      every rule in @rules {
+        rule.is_short() or is_settled(verdicts, @crew, rule, candidates, at)
+      }
+    }
+  }
+
+  if @rules.all(rule => rule.is_short()) { return }
+  to_scan = positions.filter(at => not @fits_headroom(candidates[at]))
+  for number, rule in @rules {
+    invariant if is_ready { @only_refuses(old verdicts, verdicts, candidates) }
+    invariant if is_ready {
+      every at in to_scan {
+        every each in @rules[..number] {
+          each.is_short() or is_settled(verdicts, @crew, each, candidates, at)
+        }
+      }
+    }
+
+    if rule.is_short() { continue }
+    @refuse_by_scan(number, candidates, to_scan, edit scan, edit verdicts)
+  }
+}
+
+// Whether the swap has too few days to break a long window of either person's.
+inline fn Judge.fits_headroom(self, swap: Candidate) -> Bool {
+  spec is_ready =
+    @crew.can_swap(swap.person, swap.partner, swap.days) and swap.days.is_within(@changed)
+  claim every number, rule in @rules {
+    if is_ready and result and not rule.is_short() { swap.keeps(@crew, rule) }
+  } by {
+    light_side_keeps(self, number, swap.sides()[0])
+    light_side_keeps(self, number, swap.sides()[1])
+  }
+
+  safe = min(@headroom.days.get(swap.person) else 0, @headroom.days.get(swap.partner) else 0)
+  swap.days.first.size() + swap.days.second.size() <= safe
+}
+
 // Whether the verdicts are as they were, but for some that rightly refuse a swap.
 spec fn Judge.only_refuses(
   self,

@@ -37,6 +37,38 @@ spec fn are_real(broken: [Broken], crew: Crew, rules: [Rule], candidates: [Candi
   }
 }
 
+// Refuses the candidates that break or worsen a short window, and calls the others legal for now.
+inline fn Judge.short_window_verdicts(
+  self,
+  candidates: [Candidate],
+  untested: Untested,
+  edit scratch: Scratch,
+) -> List<Verdict> {
+  spec is_ready = are_allowed(@crew, candidates)
+    and (untested is :both_spans
+      or every each in candidates { each.needs_only_second(@crew, @rules) })
+  claim result.size == candidates.size
+  claim if is_ready {
+    every at, each in candidates {
+      (result[at] is :breaks_a_rule and each.is_harmful(@crew, @rules))
+        or (result[at] is :legal and each.keeps_short_windows(@crew, @rules))
+    }
+  }
+
+  broken = @short_breaches(candidates, untested, edit scratch)
+  prove every at, each in candidates {
+    every rule in @rules {
+      if is_ready and rule.is_short() and not broken[at].is_any() {
+        each.keeps_windows(@crew, rule)
+      }
+    }
+  } by {
+    keeps_short_rule(@crew, @rules, rule, each, broken[at])
+  }
+
+  broken.map(each => if each.is_any() { Verdict.breaks_a_rule } else { :legal })
+}
+
 // Returns the short windows that each candidate breaks or makes worse.
 internal simd fn Judge.short_breaches(
   self,
