@@ -129,15 +129,19 @@ internal inline fn changed_days(crew: Crew, candidates: [Candidate]) -> Stretch 
 // Which of each candidate's spans have short windows that still need testing.
 internal type Untested = both_spans | second_span
 
+// `headroom` and `short_rests` each let some swaps skip a scan. They take a pass over the whole
+// crew, so they're none if there are too few candidates for that to pay.
 internal type Judge {
   internal readonly crew: read Crew,
   internal readonly rules: [Rule],
   internal readonly changed: ProofOnly<Stretch>,
-  headroom: Headroom,
-  rested: List<Bool>,
+  headroom: Headroom?,
+  short_rests: List<Bool>?,
 }
-  claim @headroom.is_safe(@crew, @rules, @changed)
-  claim are_rested(@rested, @crew, @rules, @changed.from)
+  claim if @headroom is some(headroom) { headroom.is_safe(@crew, @rules, @changed) }
+  claim if @short_rests is some(flags) {
+    flags.size >= @crew.size and flags_short_rests(flags, @crew, @rules, @changed.from)
+  }
 
 // Whether the swaps can be made, and have only the days that the judge was made for.
 internal spec fn Judge.is_ready_for(self, candidates: [Candidate]) -> Bool {
@@ -153,27 +157,19 @@ internal fn Scratch.new() -> Scratch { Scratch { scan: Scan.new(), sums: WindowS
 internal fn Judge.new(crew: Crew, rules: [Rule], changed: Stretch, candidates: Int) -> Judge {
   claim identical(result.crew, crew) and result.rules == rules and result.changed == changed
 
-  var headroom = Headroom { weights: List.filled(rules.size, List<Int>()), days: [] }
-
-  // Headroom takes a scan of the whole crew, which only pays if it saves scanning many candidates.
-  var for_crew = 0, for_each = 0
-  for rule in rules {
-    if rule.is_short() { continue }
-    for_crew += rule.ends_around(changed, crew.days).size() + rule.window
-    for_each += 8 * rule.window
+  headroom = if is_headroom_worthwhile(crew, rules, changed, candidates) {
+    some(Headroom.of(crew, rules, changed))
+  } else {
+    none
   }
 
-  if i128(crew.size) * for_crew < i128(candidates) * for_each {
-    headroom = Headroom.of(crew, rules, changed)
+  short_rests = if are_short_rests_worthwhile(crew, changed.from, candidates) {
+    some(find_short_rests(crew, rules, changed.from))
+  } else {
+    none
   }
 
-  // So does finding who's rested. Looking at one candidate costs about as much as four words of it.
-  var rested = List<Bool>()
-  if i128(crew.size) * (crew.days - changed.from + word_days) < i128(candidates) * 4 * word_days {
-    rested = find_rested(crew, rules, changed.from)
-  }
-
-  Judge { crew, rules, changed: proof_only(changed), headroom, rested }
+  Judge { crew, rules, changed: proof_only(changed), headroom, short_rests }
 }
 
 // The short windows are the cheapest to test, so the other steps get only the swaps that those

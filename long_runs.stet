@@ -26,12 +26,12 @@ fn Judge.refuse_longer_runs(
     }
   }
 
-  suspects = positions.filter(at => not @are_both_rested(candidates[at]))
-  for number, rule in @rules {
+  suspects = positions.filter(at => @may_have_short_rest(candidates[at]))
+  for done, rule in @rules {
     invariant if is_ready { @only_refuses(old verdicts, verdicts, candidates) }
     invariant if is_ready {
       every at in positions {
-        every each in @rules[..number] {
+        every each in @rules[..done] {
           not each.is_short() or is_settled(verdicts, @crew, each, candidates, at)
         }
       }
@@ -54,13 +54,13 @@ fn Judge.refuse_longer_runs(
         or may_join_run(@crew, duties, swap, swap.days.second)
     })
 
-    @refuse_by_scan(number, candidates, to_scan, edit scan, edit verdicts)
+    @refuse_by_scan(rule, room: none, candidates, to_scan, edit scan, edit verdicts)
   }
 }
 
 // Whether none of the person's duties, from that day on, comes too soon after a run. Only the rules
 // with short windows count.
-spec fn is_rested(crew: Crew, rules: [Rule], person: Int, from: Int) -> Bool {
+spec fn keeps_rests(crew: Crew, rules: [Rule], person: Int, from: Int) -> Bool {
   every rule in rules {
     every last in from..crew.days {
       if rule.is_short() and rule.run_duties() is not none {
@@ -70,22 +70,32 @@ spec fn is_rested(crew: Crew, rules: [Rule], person: Int, from: Int) -> Bool {
   }
 }
 
-// Whether it's right about those that it calls rested. It may leave anyone out.
-spec fn are_rested(rested: [Bool], crew: Crew, rules: [Rule], from: Int) -> Bool {
-  every person, each in rested { not each or is_rested(crew, rules, person, from) }
+// Whether each person who has a duty that comes too soon is flagged.
+spec fn flags_short_rests(flags: [Bool], crew: Crew, rules: [Rule], from: Int) -> Bool {
+  every person, is_flagged in flags { is_flagged or keeps_rests(crew, rules, person, from) }
 }
 
-simd fn find_rested(crew: Crew, rules: [Rule], from: Day) -> List<Bool> {
-  claim are_rested(result, crew, rules, from)
+// Roughly what looking for a joined run in one candidate costs, in words of one person's days.
+const words_per_candidate = 4
 
-  var rested = List<Bool>(), scan = Scan.new()
+// Whether scanning the whole crew once costs less than looking at that many candidates.
+fn are_short_rests_worthwhile(crew: Crew, from: Day, candidates: Int) -> Bool {
+  i128(crew.size) * (crew.days - from + word_days)
+    < i128(candidates) * words_per_candidate * word_days
+}
+
+// Says for each person whether a duty of theirs, from that day on, comes too soon after a run.
+simd fn find_short_rests(crew: Crew, rules: [Rule], from: Day) -> List<Bool> {
+  claim result.size >= crew.size and flags_short_rests(result, crew, rules, from)
+
+  var flags = List<Bool>(), scan = Scan.new()
   for group in 0..crew.group_count() {
-    invariant rested.size == group * lanes and are_rested(rested, crew, rules, from)
+    invariant flags.size == group * lanes and flags_short_rests(flags, crew, rules, from)
 
     var broken: u64 = 0
     for done, rule in rules {
       invariant every lane in 0..lanes {
-        has_bit(broken, lane) or is_rested(crew, rules[..done], group * lanes + lane, from)
+        has_bit(broken, lane) or keeps_rests(crew, rules[..done], group * lanes + lane, from)
       }
 
       if not rule.is_short() or rule.run_duties() is none { continue }
@@ -108,14 +118,16 @@ simd fn find_rested(crew: Crew, rules: [Rule], from: Day) -> List<Bool> {
       broken |= scan.marked_lanes()
     }
 
-    for lane in 0..lanes { rested.push((broken >> lane) & 1 == 0) }
+    for lane in 0..lanes { flags.push((broken >> lane) & 1 == 1) }
   }
 
-  rested
+  flags
 }
 
-inline fn Judge.are_both_rested(self, swap: Candidate) -> Bool {
-  (@rested.get(swap.person) else false) and (@rested.get(swap.partner) else false)
+// Anyone may have one, if the crew wasn't scanned for them.
+inline fn Judge.may_have_short_rest(self, swap: Candidate) -> Bool {
+  flags = @short_rests else return true
+  flags[swap.person] or flags[swap.partner]
 }
 
 // Whether either of them gains one of the duties on one of the days, and already has one on the

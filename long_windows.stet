@@ -2,9 +2,26 @@
 part of judging
 
 // What people can take without a closer look at the long windows. For each rule in order, `weights`
-// has what each person could gain on the days that may change, and be sure to keep it. No swap of
-// up to `days` days can gain more than that. Each list has everyone, or else nobody.
-data Headroom { weights: List<List<Int>>, days: List<Int> }
+// has what each person could gain on the days that may change, and be sure to keep it, or none if
+// the rule is short. No swap of up to a person's `days` can gain more than that.
+data Headroom { weights: List<List<Int>?>, days: List<Int> }
+
+// Roughly what scanning one candidate costs, in windows of one person's days. It has two sides, and
+// each reads about three windows, which are slower to gather than a group's. Only speed depends on
+// this.
+const windows_per_candidate = 8
+
+// Whether scanning the whole crew once costs less than scanning that many candidates.
+fn is_headroom_worthwhile(crew: Crew, rules: [Rule], changed: Stretch, candidates: Int) -> Bool {
+  var per_person = 0, per_candidate = 0
+  for rule in rules {
+    if rule.is_short() { continue }
+    per_person += rule.ends_around(changed, crew.days).size() + rule.window
+    per_candidate += windows_per_candidate * rule.window
+  }
+
+  i128(crew.size) * per_person < i128(candidates) * per_candidate
+}
 
 // Whether each person could gain that much in every window that has a changed day.
 spec fn is_room(room: [Int], crew: Crew, rule: Rule, changed: Stretch) -> Bool {
@@ -20,23 +37,27 @@ spec fn is_room(room: [Int], crew: Crew, rule: Rule, changed: Stretch) -> Bool {
 
 spec fn Headroom.is_safe(self, crew: Crew, rules: [Rule], changed: Stretch) -> Bool {
   @weights.size == rules.size and every at, rule in rules {
-    is_room(@weights[at], crew, rule, changed)
-      and (rule.is_short() or every person in 0..crew.size {
-        (@days.get(person) else 0) * rule.heaviest() <= (@weights[at].get(person) else 0)
-      })
+    if @weights[at] is some(room) {
+      is_room(room, crew, rule, changed) and every person in 0..crew.size {
+        (@days.get(person) else 0) * rule.heaviest() <= (room.get(person) else 0)
+      }
+    } else {
+      rule.is_short()
+    }
   }
 }
 
 simd fn Headroom.of(crew: Crew, rules: [Rule], changed: Stretch) -> Headroom {
   claim result.is_safe(crew, rules, changed)
 
-  var weights = List<List<Int>>(), days = List.filled(crew.size, Int.max_value()), scan = Scan.new()
+  var weights = List<List<Int>?>(), days = List.filled(crew.size, Int.max_value())
+  var scan = Scan.new()
   for done, rule in rules {
     invariant days.size == crew.size
       and Headroom { weights, days }.is_safe(crew, rules[..done], changed)
 
     if rule.is_short() {
-      weights.push([])
+      weights.push(none)
       continue
     }
 
@@ -105,7 +126,7 @@ fn Judge.refuse_by_long_windows(
     }
 
     if rule.is_short() { continue }
-    @refuse_by_scan(number, candidates, to_scan, edit scan, edit verdicts)
+    @refuse_by_scan(rule, @room_under(number), candidates, to_scan, edit scan, edit verdicts)
   }
 }
 
@@ -116,12 +137,29 @@ inline fn Judge.fits_headroom(self, swap: Candidate) -> Bool {
   claim every number, rule in @rules {
     if is_ready and result and not rule.is_short() { swap.keeps(@crew, rule) }
   } by {
-    light_side_keeps(self, number, swap.sides()[0])
-    light_side_keeps(self, number, swap.sides()[1])
+    side_within_headroom_keeps(self, number, swap.sides()[0])
+    side_within_headroom_keeps(self, number, swap.sides()[1])
   }
 
-  safe = min(@headroom.days.get(swap.person) else 0, @headroom.days.get(swap.partner) else 0)
+  headroom = @headroom else return false
+  safe = min(headroom.days[swap.person], headroom.days[swap.partner])
   swap.days.first.size() + swap.days.second.size() <= safe
+}
+
+// Returns what each person could gain under the rule with that number, if that was worked out.
+inline fn Judge.room_under(self, number: Size) -> [Int]? {
+  proved require number < @rules.size
+  claim if result is some(room) { is_room(room, @crew, @rules[number], @changed) }
+
+  headroom = try @headroom
+  room = try headroom.weights[number]
+  room[..]
+}
+
+// Whether it's one of the judge's rules, and any room that's given for it is really there.
+spec fn Judge.has_room(self, rule: Rule, room: [Int]?) -> Bool {
+  @rules.has(rule)
+    and if room is some(spare) { is_room(spare, @crew, rule, @changed) } else { true }
 }
 
 // Whether the verdicts are as they were, but for some that rightly refuse a swap.
@@ -137,24 +175,24 @@ spec fn Judge.only_refuses(
   }
 }
 
-// Tests a rule on the candidates at some positions. It scans just the sides that gain more than the
-// taker's headroom.
+// Tests a rule on the candidates at some positions. It scans the sides that gain anything, or if
+// it's given each person's `room`, just those that gain more than that.
 simd fn Judge.refuse_by_scan(
   self,
-  number: Size,
+  rule: Rule,
+  room: [Int]?,
   candidates: [Candidate],
   positions: [Size],
   edit scan: Scan,
   edit verdicts: [Verdict],
 ) {
-  proved require number < @rules.size
+  proved require @has_room(rule, room)
   spec is_ready = @is_ready_for(candidates) and verdicts.size == candidates.size
   claim if is_ready { @only_refuses(old verdicts, verdicts, candidates) }
   claim if is_ready {
-    every at in positions { is_settled(verdicts, @crew, @rules[number], candidates, at) }
+    every at in positions { is_settled(verdicts, @crew, rule, candidates, at) }
   }
 
-  rule = @rules[number]
   var at_risk = List<Handover>(), owners = List<Size>()
   for done, at in positions {
     invariant are_sides_of(at_risk, owners, candidates)
@@ -167,7 +205,7 @@ simd fn Judge.refuse_by_scan(
 
     if verdicts[at] is :breaks_a_rule { continue }
     for side in candidates[at].sides() {
-      @add_handovers(number, side, at, proof_only(candidates), edit at_risk, edit owners)
+      @add_handovers(rule, room, side, at, proof_only(candidates), edit at_risk, edit owners)
     }
   }
 
@@ -223,10 +261,11 @@ spec fn will_be_found(
   any at, each in handovers { owners.get(at) == owner and each.finds(crew, rule) }
 }
 
-// Adds the spans that need a scan, for the rule with that number, on one side of a candidate.
+// Adds the spans that need a scan, for one rule, on one side of a candidate.
 inline fn Judge.add_handovers(
   self,
-  number: Size,
+  rule: Rule,
+  room: [Int]?,
   side: Side,
   owner: Size,
   candidates: ProofOnly<List<Candidate>>,
@@ -236,22 +275,20 @@ inline fn Judge.add_handovers(
   proved require are_sides_of(at_risk, owners, candidates)
     and candidates.get(owner) is some(each)
     and each.sides().has(side)
-  proved require number < @rules.size
+  proved require @has_room(rule, room)
   claim are_sides_of(at_risk, owners, candidates)
     and (old at_risk).is_prefix_of(at_risk)
     and (old owners).is_prefix_of(owners)
   claim if @is_ready_for(candidates) {
-    keeps(@crew, @rules[number], side)
-      or will_be_found(at_risk, owners, @crew, @rules[number], owner)
+    keeps(@crew, rule, side) or will_be_found(at_risk, owners, @crew, rule, owner)
   }
 
-  rule = @rules[number]
   SwapDays { first, second } = side.swapped
-  room = @headroom.weights[number].get(side.taker) else 0
-  proof if @is_ready_for(candidates) { kept_unless_scanned(@crew, rule, side, @changed, room) }
-  if min(first.size() + second.size(), rule.window) * rule.heaviest() <= room { return }
+  spare = if room is some(weights) { weights[side.taker] } else { 0 }
+  proof if @is_ready_for(candidates) { kept_unless_scanned(@crew, rule, side, @changed, spare) }
+  if min(first.size() + second.size(), rule.window) * rule.heaviest() <= spare { return }
   (by_first, by_second) = (gain(@crew, rule, side, first), gain(@crew, rule, side, second))
-  if by_first + by_second <= room { return }
+  if by_first + by_second <= spare { return }
   if by_first > 0 {
     at_risk.push(Handover { side, days: first })
     owners.push(owner)

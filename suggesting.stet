@@ -9,6 +9,11 @@ pub data Suggestions { legal: List<Swap>, unchecked: List<Swap>, refused: Int }
 // Trades are judged once there are this many, while they're still in the cache.
 const batch_size = 256
 
+// A judge is made before the trades are found, so it's given a guess at how many there will be.
+// Most pairs of a partner and a span change nothing or aren't even, and about one in this many is
+// left. Only speed depends on this.
+const pairs_per_trade = 8
+
 // Whether the swaps are of someone's days, can be made, and have that verdict. With a period, each
 // gives as many days from it in return. Without, it gives none.
 spec fn Roster.are_all(
@@ -93,8 +98,8 @@ pub fn Roster.find_trades(self, rules: [Rule], name: Str, days: Span, within: Sp
     @span_of(Stretch { from: period.from + at, to: period.from + at + first.size() })
   })
 
-  judge =
-    PlatformJudge.new(@platform, @crew, rules, first.hull(period), @crew.size * spans.size / 8)
+  expected = @crew.size * spans.size / pairs_per_trade
+  judge = PlatformJudge.new(@platform, @crew, rules, first.hull(period), expected)
   var search = TradeSearch.new(@crew, person, first, period)
   var candidates = List<Candidate>(), scratch = Scratch.new(), offers = Offers {}
   for group in 0..@crew.group_count() {

@@ -37,8 +37,8 @@ proof fn keeps_short_rule(
   }
 }
 
-// With no worse window, a side keeps a short rule unless it joins a run, and the taker isn't
-// rested.
+// With no worse window, a side keeps a short rule unless it joins a run, and the taker already
+// has a rest that's too short.
 proof fn kept_unless_joined(crew: Crew, rule: Rule, side: Side, from: Int) {
   spec before = crew.history(side.taker)
   spec after = crew.history_after(side)
@@ -74,28 +74,31 @@ proof fn short_rule_is_kept(judge: Judge, rule: Rule, swap: Candidate) {
   require judge.crew.can_swap(swap.person, swap.partner, swap.days),
     swap.days.is_within(judge.changed)
   claim swap.keeps(judge.crew, rule)
-    or (not judge.are_both_rested(swap) and swap.joins_run(judge.crew, rule))
+    or (judge.may_have_short_rest(swap) and swap.joins_run(judge.crew, rule))
 
   kept_unless_joined(judge.crew, rule, swap.sides()[0], judge.changed.from)
   kept_unless_joined(judge.crew, rule, swap.sides()[1], judge.changed.from)
 }
 
-proof fn light_side_keeps(judge: Judge, number: Int, side: Side) {
+proof fn side_within_headroom_keeps(judge: Judge, number: Int, side: Side) {
   require 0 <= number < judge.rules.size,
     not judge.rules[number].is_short(),
     judge.crew.allows(side),
     side.swapped.is_within(judge.changed)
-  require side.swapped.first.size() + side.swapped.second.size()
-    <= (judge.headroom.days.get(side.taker) else 0)
+  require judge.headroom is some(headroom)
+    and side.swapped.first.size() + side.swapped.second.size()
+      <= (headroom.days.get(side.taker) else 0)
   claim keeps(judge.crew, judge.rules[number], side)
 
-  kept_unless_scanned(
-    judge.crew,
-    judge.rules[number],
-    side,
-    judge.changed,
-    judge.headroom.weights[number].get(side.taker) else 0,
-  )
+  if judge.headroom is some(headroom) and headroom.weights[number] is some(room) {
+    kept_unless_scanned(
+      judge.crew,
+      judge.rules[number],
+      side,
+      judge.changed,
+      room.get(side.taker) else 0,
+    )
+  }
 }
 
 internal proof fn keeping_is_harmless(crew: Crew, rules: [Rule], candidate: Candidate) {

@@ -1,7 +1,7 @@
 // Four shortcuts can call a swap legal without testing all of its windows: headroom, excerpts, the
-// early drop of trades, and passing over rested people. Each test here has just one window that
-// matters, and moves it across the edge of a shortcut. The right answers are worked out by hand,
-// with no call of the package.
+// early drop of trades, and passing over people with no short rest. Each test here has just one
+// window that matters, and moves it across the edge of a shortcut. The right answers are worked out
+// by hand, with no call of the package.
 import crewrest { Duty, Roster, Rule, Swap, Verdict, day_shifts, nights, offshore, work }
 import ./calendar { date, days }
 
@@ -191,7 +191,7 @@ test "a swap is unchecked up to the last day of a window that reaches before the
 }
 
 // Ann's run begins the day after the swap, and her day shift is the roster's last day.
-test "nobody is taken as rested whose duty comes too soon, however far off it is" {
+test "nobody is passed over whose duty comes too soon, however far off it is" {
   (day, size, free) = (each(30, 63, 64), each(2, 58, 59, 60, 61, 62, 200), each(1, 2))
   last = day + size + free + 1
   var roster = ann_and_bo(last + 1, :rest, :rest)
