@@ -17,7 +17,7 @@ spec fn Pair.side(self, half: Int) -> Switch {
   if half == 0 { @person } else { @partner }
 }
 
-// Whether it worsens the window that ends on that day, for either of them.
+// Whether it worsens the window that ends on that day by its own days, for either of them.
 internal spec fn Pair.worsens_window(self, rule: Rule, last: Int) -> Bool {
   rule.worsens_window(@person.before, @person.after, last)
     or rule.worsens_window(@partner.before, @partner.after, last)
@@ -118,8 +118,10 @@ spec fn marks_worse(marks: Marks, rule: Rule, pairs: [Pair]) -> Bool {
   }
 }
 
-// These are `Scan.mark_newly_broken`'s tests, with nothing before the word. Most rules are seldom
-// broken, so it returns none if no window is, and only otherwise asks what has changed.
+// Marks the windows that the swaps break or make worse by their own days. Unlike
+// `Scan.mark_newly_broken`, it sees nothing before the word, and doesn't look for longer runs. Most
+// rules are seldom broken, so it returns none if no window is, and only otherwise asks what has
+// changed.
 inline fn Excerpts.newly_broken(
   self,
   rule: Rule,

@@ -1,7 +1,8 @@
 // Judges thousands of swaps at once. Rules with short windows are tested together, on a word of
-// days around each swap. The others are scanned, for just the people who might break them.
+// days around each swap. That can't show a long window, or a run that grows from further back, so
+// the swaps that might worsen either are then scanned.
 
-part short_windows, long_windows, long_runs, proofs/judging
+part short_windows, long_windows, long_runs, handovers, proofs/judging
 
 import ./crew { Crew, Gathered, LaneDays, Side, SwapDays, SwapLanes, giver_to, mask_of }
 import ./duty { DutySet }
@@ -100,7 +101,7 @@ internal spec fn Candidate.verdict(self, crew: Crew, rules: [Rule]) -> Verdict {
   }
 }
 
-// Whether every short window that the swap worsens has a day of its second span.
+// Whether every short window that the swap worsens by its own days has a day of its second span.
 internal spec fn Candidate.needs_only_second(self, crew: Crew, rules: [Rule]) -> Bool {
   not @days.second.is_empty() and every rule in rules {
     every last in 0..crew.days + rule.overhang() {

@@ -252,8 +252,8 @@ spec fn TradeSearch.fits(self, partner: Int, last: Int) -> Bool {
   from >= @period.from and last < @period.to and @crew.is_known(partner, from)
 }
 
-// A short window that a trade worsens has a day of its second span. If it had none, the first span
-// would worsen it alone, and the trade would have been dropped.
+// A short window that a trade worsens by its own days has a day of its second span. If it had none,
+// the first span would worsen it alone, and the trade would have been dropped.
 proof fn early_drop_is_enough(
   crew: Crew,
   rules: [Rule],

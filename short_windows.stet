@@ -14,7 +14,8 @@ internal spec fn Broken.has(self, rule: Rule, last: Int) -> Bool {
   @earliest_end <= last and @latest_start >= last - rule.window + 1
 }
 
-// Whether it has each short window that the swap worsens, of those that have any of the days.
+// Whether it has each short window that the swap worsens by its own days, of those that have any of
+// these days.
 internal spec fn Broken.has_all(
   self,
   crew: Crew,
@@ -69,7 +70,8 @@ inline fn Judge.short_window_verdicts(
   broken.map(each => if each.is_any() { Verdict.breaks_a_rule } else { :legal })
 }
 
-// Returns the short windows that each candidate breaks or makes worse.
+// Returns the short windows that each candidate breaks or makes worse, going by each window's own
+// days. A window that's worse only because a run grew before it is left to `refuse_longer_runs`.
 internal simd fn Judge.short_breaches(
   self,
   candidates: [Candidate],

@@ -1,7 +1,8 @@
-// Lemmas that put the tests of short and long windows together.
+// Lemmas that put the tests of short windows, long windows and longer runs together.
 part of judging
 
-// A window that a swap worsens has one of the swapped days.
+// A window that a swap worsens by its own days has one of the swapped days. One that's worse only
+// because its run grew may be any distance away.
 internal proof fn worse_window_is_near(crew: Crew, rule: Rule, candidate: Candidate, last: Int) {
   require candidate.worsens_window(crew, rule, last)
   claim any day in last - rule.window + 1..last + 1 { candidate.days.has(day) }
