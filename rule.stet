@@ -1,9 +1,11 @@
-// Work and rest limits. scanning.stet turns each into shifts, run detectors and rolling sums.
+// Work and rest limits. scanning.stet and excerpts.stet test them, by shifts, run detectors and
+// rolling sums.
 //
 // A rule judges windows of a fixed length, and a window's verdict is the bit of its last day. A day
 // that isn't known is in no set of duties, so a window is only broken if its known days break it.
 
-part meaning, scanning, excerpts, proofs/meaning, proofs/scanning, proofs/excerpts, proofs/headroom
+part meaning, scanning, totals, breaks, gaps, breaches, excerpts
+part proofs/meaning, proofs/scanning, proofs/excerpts, proofs/headroom
 
 import ./duty { Changes, Duty, DutySet, day_shift_of }
 import ./history { History, Reading, Switch, readings_after }

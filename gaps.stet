@@ -1,0 +1,205 @@
+// Finds the duties in a scan that come too soon, for `rest_after` and `min_gap`.
+part of rule
+
+type GapDetector {
+  runs: RunDetector = RunDetector.new(),
+  old_runs: RunDetector = RunDetector.new(),
+  gaps: MarkDetector = MarkDetector.new(),
+  new_gaps: MarkDetector = MarkDetector.new(),
+}
+
+// Whether `gaps` has seen the starts of the rests that follow what `runs` has seen.
+spec fn GapDetector.is_for(self, gap: Gap) -> Bool {
+  @gaps.is_for(gap.length) and @gaps.seen.size == @runs.seen.size and every lane in 0..lanes {
+    every at in 0..@runs.seen.size * word_days {
+      has_mark(@gaps.seen, lane, at) == gap.starts_at(@runs.seen, lane, at)
+    }
+  }
+}
+
+// Whether `new_gaps` has seen the starts that don't also follow what `old_runs` has seen, or that
+// follow a shorter run there.
+spec fn GapDetector.is_for_changes(self, gap: Gap) -> Bool {
+  @new_gaps.is_for(gap.length)
+    and @new_gaps.seen.size == @runs.seen.size
+    and @old_runs.seen.size == @runs.seen.size
+    and every lane in 0..lanes {
+      every at in 0..@runs.seen.size * word_days {
+        has_mark(@new_gaps.seen, lane, at)
+          == gap.newly_starts_at(@old_runs.seen, @runs.seen, lane, at)
+      }
+    }
+}
+
+spec fn Gap.newly_starts_at(self, before: [Marks], after: [Marks], lane: Int, at: Int) -> Bool {
+  @starts_at(after, lane, at)
+    and (not @starts_at(before, lane, at) or @has_grown_at(before, after, lane, at))
+}
+
+spec fn Gap.has_grown_at(self, before: [Marks], after: [Marks], lane: Int, at: Int) -> Bool {
+  @run is not none and is_longer_run(after, before, lane, at)
+}
+
+spec fn Gap.newly_rests_at(self, before: [Marks], after: [Marks], lane: Int, last: Int) -> Bool {
+  any at in last - @length + 1..last + 1 { @newly_starts_at(before, after, lane, at) }
+}
+
+// `on_duty` and `double` say whether the day has such a duty, before the change and after it.
+spec fn Gap.is_worse_at(
+  self,
+  before: [Marks],
+  after: [Marks],
+  lane: Int,
+  at: Int,
+  on_duty: (Bool, Bool),
+  double: (Bool, Bool),
+) -> Bool {
+  is_early = double.1 and @follows_run_at(after, lane, at)
+  was_too_soon = @starts_at(before, lane, at) or (double.0 and @follows_run_at(before, lane, at))
+  on_duty.1
+    and (@newly_rests_at(before, after, lane, at)
+      or (is_early and (not was_too_soon or @has_grown_at(before, after, lane, at)))
+      or (not on_duty.0 and (is_early or @rests_at(after, lane, at))))
+}
+
+spec fn Gap.starts_at(self, row: [Marks], lane: Int, at: Int) -> Bool {
+  if @run is some(run) {
+    has_all_marks(row, lane, at - run, at) and not has_mark(row, lane, at)
+  } else {
+    has_mark(row, lane, at - 1)
+  }
+}
+
+spec fn Gap.rests_at(self, row: [Marks], lane: Int, last: Int) -> Bool {
+  any at in last - @length + 1..last + 1 { @starts_at(row, lane, at) }
+}
+
+spec fn Gap.follows_run_at(self, row: [Marks], lane: Int, at: Int) -> Bool {
+  has_all_marks(row, lane, at - (@run else 1), at)
+}
+
+// Marks the day after each trigger, and the doubles that come straight after a long enough run.
+inline fn Gap.starts(
+  self,
+  edit runs: RunDetector,
+  leading: Marks,
+  doubles: Marks,
+) -> (Marks, Marks) {
+  spec start = old runs.seen.size * word_days
+  claim runs.seen == old runs.seen + [leading]
+  claim every lane in 0..lanes {
+    every bit in 0..64 {
+      result.0.has(lane, bit) == @starts_at(runs.seen, lane, start + bit)
+        and result.1.has(lane, bit)
+          == (doubles.has(lane, bit) and @follows_run_at(runs.seen, lane, start + bit))
+    }
+  }
+
+  claim every lane in 0..lanes {
+    every at in 0..start {
+      @starts_at(runs.seen, lane, at) == @starts_at(old runs.seen, lane, at)
+    }
+  }
+
+  following = runs.days_after(leading, @run else 1)
+  (if @run is none { following } else { following.without(leading) }, following.both(doubles))
+}
+
+// `leading` has the days with the gap's `after` duties, `on_duty` those that it must be free of,
+// and `doubles` those with its doubles.
+inline fn GapDetector.broken(
+  edit self,
+  gap: Gap,
+  leading: Marks,
+  on_duty: Marks,
+  doubles: Marks,
+) -> Marks {
+  proved require @is_for(gap)
+  spec start = old @runs.seen.size * word_days
+  claim @is_for(gap) and @runs.seen == old @runs.seen + [leading]
+  claim every lane in 0..lanes {
+    every bit in 0..64 {
+      result.has(lane, bit)
+        == (on_duty.has(lane, bit)
+          and (gap.rests_at(@runs.seen, lane, start + bit)
+            or (doubles.has(lane, bit) and gap.follows_run_at(@runs.seen, lane, start + bit))))
+    }
+  }
+
+  (starts, early) = gap.starts(edit @runs, leading, doubles)
+  @gaps.any_in(starts, gap.length).either(early).both(on_duty)
+}
+
+inline fn GapDetector.newly_broken(
+  edit self,
+  gap: Gap,
+  leading: Change,
+  on_duty: Change,
+  doubles: Change,
+) -> Marks {
+  proved require @is_for(gap) and @is_for_changes(gap)
+  spec start = old @runs.seen.size * word_days
+  claim @is_for(gap) and @is_for_changes(gap)
+  claim @runs.seen == old @runs.seen + [leading.after]
+    and @old_runs.seen == old @old_runs.seen + [leading.before]
+  claim every lane in 0..lanes {
+    every bit in 0..64 {
+      result.has(lane, bit) == gap.is_worse_at(
+        @old_runs.seen,
+        @runs.seen,
+        lane,
+        start + bit,
+        on_duty.at(lane, bit),
+        doubles.at(lane, bit),
+      )
+    }
+  }
+
+  grown = if gap.run is none {
+    Marks {}
+  } else {
+    @runs.outruns(leading.after, @old_runs, leading.before)
+  }
+
+  (starts, early) = gap.starts(edit @runs, leading.after, doubles.after)
+  (old_starts, old_early) = gap.starts(edit @old_runs, leading.before, doubles.before)
+  new_starts = starts.without(old_starts.without(grown))
+  prove every lane in 0..lanes {
+    every bit in 0..64 {
+      grown.has(lane, bit) == gap.has_grown_at(@old_runs.seen, @runs.seen, lane, start + bit)
+    }
+  }
+
+  prove every lane in 0..lanes {
+    every at in 0..start + word_days {
+      has_mark(@new_gaps.seen + [new_starts], lane, at)
+        == gap.newly_starts_at(@old_runs.seen, @runs.seen, lane, at)
+    }
+  } by {
+    if at < start {
+      longer_run_stays(old @runs.seen, leading.after, old @old_runs.seen, leading.before, lane, at)
+    } else {
+      prove new_starts.has(lane, at - start)
+        == gap.newly_starts_at(@old_runs.seen, @runs.seen, lane, at)
+    }
+  }
+
+  by_new_trigger = @new_gaps.any_in(new_starts, gap.length)
+  by_new_double = early.without(old_starts.either(old_early).without(grown))
+  resting = @gaps.any_in(starts, gap.length)
+  by_new_duty = resting.either(early).without(on_duty.before)
+  prove every lane in 0..lanes {
+    every bit in 0..64 {
+      by_new_trigger.has(lane, bit)
+        == gap.newly_rests_at(@old_runs.seen, @runs.seen, lane, start + bit)
+    }
+  }
+
+  prove every lane in 0..lanes {
+    every bit in 0..64 {
+      resting.has(lane, bit) == gap.rests_at(@runs.seen, lane, start + bit)
+    }
+  }
+
+  by_new_trigger.either(by_new_double).either(by_new_duty).both(on_duty.after)
+}
