@@ -36,7 +36,7 @@ inline fn BreakDetector.broken(edit self, on_duty: Marks, length: Days, window: 
 
 inline fn BreakDetector.newly_broken(
   edit self,
-  on_duty: Change,
+  on_duty: BeforeAfter<Marks>,
   length: Days,
   window: Days,
 ) -> Marks {
@@ -47,7 +47,7 @@ inline fn BreakDetector.newly_broken(
   spec start = old @busy.seen.size * word_days
   claim @is_for(length) and @added.is_for(window)
   claim @busy.seen == old @busy.seen + [on_duty.after]
-    and @added.seen == old @added.seen + [on_duty.added()]
+    and @added.seen == old @added.seen + [added_days(on_duty)]
   claim every lane in 0..lanes {
     every bit in 0..64 {
       result.has(lane, bit)
@@ -56,5 +56,5 @@ inline fn BreakDetector.newly_broken(
     }
   }
 
-  @broken(on_duty.after, length, window).both(@added.any_in(on_duty.added(), window))
+  @broken(on_duty.after, length, window).both(@added.any_in(added_days(on_duty), window))
 }

@@ -44,22 +44,23 @@ spec fn Gap.newly_rests_at(self, before: [Marks], after: [Marks], lane: Int, las
   any at in last - @length + 1..last + 1 { @newly_starts_at(before, after, lane, at) }
 }
 
-// `on_duty` and `double` say whether the day has such a duty, before the change and after it.
+// `on_duty` and `double` say whether the day has such a duty.
 spec fn Gap.is_worse_at(
   self,
   before: [Marks],
   after: [Marks],
   lane: Int,
   at: Int,
-  on_duty: (Bool, Bool),
-  double: (Bool, Bool),
+  on_duty: BeforeAfter<Bool>,
+  double: BeforeAfter<Bool>,
 ) -> Bool {
-  is_early = double.1 and @follows_run_at(after, lane, at)
-  was_too_soon = @starts_at(before, lane, at) or (double.0 and @follows_run_at(before, lane, at))
-  on_duty.1
+  is_early = double.after and @follows_run_at(after, lane, at)
+  was_too_soon =
+    @starts_at(before, lane, at) or (double.before and @follows_run_at(before, lane, at))
+  on_duty.after
     and (@newly_rests_at(before, after, lane, at)
       or (is_early and (not was_too_soon or @has_grown_at(before, after, lane, at)))
-      or (not on_duty.0 and (is_early or @rests_at(after, lane, at))))
+      or (not on_duty.before and (is_early or @rests_at(after, lane, at))))
 }
 
 spec fn Gap.starts_at(self, row: [Marks], lane: Int, at: Int) -> Bool {
@@ -133,9 +134,9 @@ inline fn GapDetector.broken(
 inline fn GapDetector.newly_broken(
   edit self,
   gap: Gap,
-  leading: Change,
-  on_duty: Change,
-  doubles: Change,
+  leading: BeforeAfter<Marks>,
+  on_duty: BeforeAfter<Marks>,
+  doubles: BeforeAfter<Marks>,
 ) -> Marks {
   proved require @is_for(gap) and @is_for_changes(gap)
   spec start = old @runs.seen.size * word_days
@@ -149,8 +150,8 @@ inline fn GapDetector.newly_broken(
         @runs.seen,
         lane,
         start + bit,
-        on_duty.at(lane, bit),
-        doubles.at(lane, bit),
+        marked_at(on_duty, lane, bit),
+        marked_at(doubles, lane, bit),
       )
     }
   }

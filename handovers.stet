@@ -368,7 +368,7 @@ inline fn read_handovers(
   swapped: SwapLanes,
   starts: LaneDays,
   offset: Int,
-) -> (Duties, Duties) {
+) -> BeforeAfter<Duties> {
   claim if handovers.size <= lanes
       and (every lane, each in handovers {
         crew.allows(each.side) and swapped.days(lane) == each.side.swapped
@@ -389,7 +389,7 @@ inline fn read_handovers(
 
   before = takers.duties(crew, days)
   mask = swapped.masks_from(days)
-  if marked_lanes(mask) == 0 { return (before, before) }
+  if marked_lanes(mask) == 0 { return BeforeAfter { before, after: before } }
   for lane, each in handovers {
     invariant lane <= lanes and every done in 0..lane {
       givers.holds(done, crew, handovers[done].side.giver, days[done])
@@ -407,7 +407,7 @@ inline fn read_handovers(
     taking_shows_swap(crew, each.side, before, given, mask, lane, days[lane])
   }
 
-  (before, before.taking(given, mask))
+  BeforeAfter { before, after: before.taking(given, mask) }
 }
 
 proof fn taking_shows_swap(

@@ -253,10 +253,24 @@ internal spec fn Rule.is_worse_in(self, marks: [Marks], lane: Int, switch: Switc
   every at in 0..marks.size * word_days { @is_judged(has_mark(marks, lane, at), switch, at) }
 }
 
-internal spec fn shows_switches(duties: (Duties, Duties), switches: [Switch], day: Int) -> Bool {
+// Duties, marks or one day's answer, on both sides of a change.
+internal data BeforeAfter<T> { before: T, after: T }
+
+// Marks the days that have one of a set of duties.
+inline fn select_both(duties: BeforeAfter<Duties>, set: Selector) -> BeforeAfter<Marks> {
+  BeforeAfter { before: duties.before.select(set), after: duties.after.select(set) }
+}
+
+inline fn added_days(marks: BeforeAfter<Marks>) -> Marks { marks.after.without(marks.before) }
+
+spec fn marked_at(marks: BeforeAfter<Marks>, lane: Int, bit: Int) -> BeforeAfter<Bool> {
+  BeforeAfter { before: marks.before.has(lane, bit), after: marks.after.has(lane, bit) }
+}
+
+internal spec fn shows_switches(duties: BeforeAfter<Duties>, switches: [Switch], day: Int) -> Bool {
   every lane, each in switches {
-    duties.0.shows(lane, each.before, each.origin + day)
-      and duties.1.shows(lane, each.after, each.origin + day)
+    duties.before.shows(lane, each.before, each.origin + day)
+      and duties.after.shows(lane, each.after, each.origin + day)
   }
 }
 
@@ -275,7 +289,7 @@ internal inline fn Scan.mark_newly_broken(
   edit self,
   rule: Rule,
   words: Int,
-  read: fn(Int) -> (Duties, Duties),
+  read: fn(Int) -> BeforeAfter<Duties>,
   switches: ProofOnly<List<Switch>>,
 ) {
   proved require switches.size <= lanes
@@ -292,7 +306,7 @@ internal inline fn Scan.mark_newly_broken(
     :total(total) => {
       var heavier = MarkDetector.new()
       readings: ProofOnly<List<Reading>> = proof_only(readings_after(switches))
-      @sums.restart(total.before(0, rule.window, day => read(day).1, readings))
+      @sums.restart(total.before(0, rule.window, day => read(day).after, readings))
       for day in 0..words * word_days by word_days {
         invariant day == @marks.size * word_days and @marks.size <= max(words, 0)
         invariant every lane, each in switches { rule.is_worse_in(@marks, lane, each) }
@@ -307,8 +321,8 @@ internal inline fn Scan.mark_newly_broken(
         total.roll(
           edit @sums,
           rule.window,
-          duties.1,
-          read(day - rule.window).1,
+          duties.after,
+          read(day - rule.window).after,
           readings,
           proof_only(day),
         )
@@ -345,7 +359,7 @@ internal inline fn Scan.mark_newly_broken(
             and rule.has_risks_in(breaks.added.seen, lane, each)
         }
 
-        on_duty = Change.of(read(day), rule.counted)
+        on_duty = select_both(read(day), rule.counted)
         prove every lane, each in switches {
           is_row_of(
             breaks.busy.seen + [on_duty.after],
@@ -362,13 +376,13 @@ internal inline fn Scan.mark_newly_broken(
 
         prove every lane, each in switches {
           every bit in 0..64 {
-            on_duty.added().has(lane, bit)
+            added_days(on_duty).has(lane, bit)
               == rule.is_risk_on(each.before, each.after, each.origin + day + bit)
           }
         }
 
         prove every lane, each in switches {
-          rule.has_risks_in(breaks.added.seen + [on_duty.added()], lane, each)
+          rule.has_risks_in(breaks.added.seen + [added_days(on_duty)], lane, each)
         }
 
         broken = breaks.newly_broken(on_duty, length, rule.window)
@@ -406,8 +420,8 @@ internal inline fn Scan.mark_newly_broken(
         }
 
         duties = read(day)
-        (leading, on_duty) = (Change.of(duties, gap.after), Change.of(duties, rule.counted))
-        doubles = Change.of(duties, gap.doubles)
+        (leading, on_duty) = (select_both(duties, gap.after), select_both(duties, rule.counted))
+        doubles = select_both(duties, gap.doubles)
         prove every lane, each in switches {
           is_row_of(gaps.runs.seen + [leading.after], lane, each.after, gap.after.set, each.origin)
         } by {
@@ -450,8 +464,8 @@ internal inline fn Scan.mark_newly_broken(
             lane,
             each,
             day + bit,
-            on_duty.at(lane, bit),
-            doubles.at(lane, bit),
+            marked_at(on_duty, lane, bit),
+            marked_at(doubles, lane, bit),
           )
         }
 
@@ -489,16 +503,3 @@ internal inline fn Scan.marked_lanes(self) -> u64 {
 
   marked_lanes(all)
 }
-
-// The days that have one of a set of duties, before and after a change.
-data Change { before: Marks, after: Marks }
-
-inline fn Change.of(duties: (Duties, Duties), set: Selector) -> Change {
-  Change { before: duties.0.select(set), after: duties.1.select(set) }
-}
-
-spec fn Change.at(self, lane: Int, bit: Int) -> (Bool, Bool) {
-  (@before.has(lane, bit), @after.has(lane, bit))
-}
-
-inline fn Change.added(self) -> Marks { @after.without(@before) }

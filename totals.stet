@@ -181,12 +181,13 @@ inline fn heavier_by<n>(before: Bits<n>, after: Bits<n>, by_lower_digits: Bits<n
 }
 
 // Marks the days that weigh more than they did.
-inline fn Total.heavier(self, duties: (Duties, Duties)) -> Marks {
+inline fn Total.heavier(self, duties: BeforeAfter<Duties>) -> Marks {
   claim every lane in 0..lanes {
     every bit in 0..64 {
-      if duties.0.is_clear(lane, bit) and duties.1.is_clear(lane, bit) {
+      if duties.before.is_clear(lane, bit) and duties.after.is_clear(lane, bit) {
         result.has(lane, bit)
-          == (weight_at(@digits, duties.1, lane, bit) > weight_at(@digits, duties.0, lane, bit))
+          == (weight_at(@digits, duties.after, lane, bit)
+            > weight_at(@digits, duties.before, lane, bit))
       }
     }
   }
@@ -195,15 +196,15 @@ inline fn Total.heavier(self, duties: (Duties, Duties)) -> Marks {
   for place, digit in @digits {
     invariant every lane in 0..lanes {
       every bit in 0..64 {
-        if duties.0.is_clear(lane, bit) and duties.1.is_clear(lane, bit) {
+        if duties.before.is_clear(lane, bit) and duties.after.is_clear(lane, bit) {
           heavier.has(lane, bit)
-            == (weight_at(@digits[..place], duties.1, lane, bit)
-              > weight_at(@digits[..place], duties.0, lane, bit))
+            == (weight_at(@digits[..place], duties.after, lane, bit)
+              > weight_at(@digits[..place], duties.before, lane, bit))
         }
       }
     }
 
-    heavier = heavier_by(duties.0.select(digit), duties.1.select(digit), heavier)
+    heavier = heavier_by(duties.before.select(digit), duties.after.select(digit), heavier)
   }
 
   heavier

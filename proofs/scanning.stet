@@ -378,8 +378,8 @@ proof fn marks_are_worse(
   lane: Int,
   switch: Switch,
   at: Int,
-  on_duty: (Bool, Bool),
-  double: (Bool, Bool),
+  on_duty: BeforeAfter<Bool>,
+  double: BeforeAfter<Bool>,
 ) {
   spec start = switch.origin
   spec last = start + at
@@ -387,9 +387,10 @@ proof fn marks_are_worse(
   require rule.test == :gap(gap),
     are_rows_of(before, after, lane, switch, gap),
     0 <= at < after.size * word_days
-  require on_duty
-      == (switch.before.has(rule.counted.set, last), switch.after.has(rule.counted.set, last)),
-    double == (switch.before.has(gap.doubles.set, last), switch.after.has(gap.doubles.set, last))
+  require on_duty.before == switch.before.has(rule.counted.set, last),
+    on_duty.after == switch.after.has(rule.counted.set, last)
+  require double.before == switch.before.has(gap.doubles.set, last),
+    double.after == switch.after.has(gap.doubles.set, last)
 
   claim rule.is_judged(gap.is_worse_at(before, after, lane, at, on_duty, double), switch, at)
 
