@@ -302,12 +302,15 @@ inline fn Gap.starts_in_word(self, leading: Sides, doubles: Sides) -> (Sides, Si
     every bit in 0..64 {
       result.0.has(lane, bit) == @starts_in(leading, lane, bit)
         and result.1.has(lane, bit)
-          == (doubles.has(lane, bit) and leading.has_all(lane, bit - (@run else 1), bit))
+          == (doubles.has(lane, bit) and leading.has_all(lane, bit - @shortest_run(), bit))
     }
   }
 
-  following = leading.all_in(@run else 1).later(1)
-  (if @run is none { following } else { following.without(leading) }, following.both(doubles))
+  following = leading.all_in(@trigger.days()).later(1)
+  (
+    if @trigger is :each_day { following } else { following.without(leading) },
+    following.both(doubles),
+  )
 }
 
 inline fn Excerpts.before(self, set: Selector) -> Sides {

@@ -37,7 +37,7 @@ spec fn Gap.newly_starts_at(self, before: [Marks], after: [Marks], lane: Int, at
 }
 
 spec fn Gap.has_grown_at(self, before: [Marks], after: [Marks], lane: Int, at: Int) -> Bool {
-  @run is not none and is_longer_run(after, before, lane, at)
+  @trigger is :end_of_run(_) and is_longer_run(after, before, lane, at)
 }
 
 spec fn Gap.newly_rests_at(self, before: [Marks], after: [Marks], lane: Int, last: Int) -> Bool {
@@ -64,7 +64,7 @@ spec fn Gap.is_worse_at(
 }
 
 spec fn Gap.starts_at(self, row: [Marks], lane: Int, at: Int) -> Bool {
-  if @run is some(run) {
+  if @trigger is :end_of_run(run) {
     has_all_marks(row, lane, at - run, at) and not has_mark(row, lane, at)
   } else {
     has_mark(row, lane, at - 1)
@@ -76,7 +76,7 @@ spec fn Gap.rests_at(self, row: [Marks], lane: Int, last: Int) -> Bool {
 }
 
 spec fn Gap.follows_run_at(self, row: [Marks], lane: Int, at: Int) -> Bool {
-  has_all_marks(row, lane, at - (@run else 1), at)
+  has_all_marks(row, lane, at - @shortest_run(), at)
 }
 
 // Marks the day after each trigger, and the doubles that come straight after a long enough run.
@@ -102,8 +102,11 @@ inline fn Gap.starts(
     }
   }
 
-  following = runs.days_after(leading, @run else 1)
-  (if @run is none { following } else { following.without(leading) }, following.both(doubles))
+  following = runs.days_after(leading, @trigger.days())
+  (
+    if @trigger is :each_day { following } else { following.without(leading) },
+    following.both(doubles),
+  )
 }
 
 // `leading` has the days with the gap's `after` duties, `on_duty` those that it must be free of,
@@ -156,7 +159,7 @@ inline fn GapDetector.newly_broken(
     }
   }
 
-  grown = if gap.run is none {
+  grown = if gap.trigger is :each_day {
     Marks {}
   } else {
     @runs.outruns(leading.after, @old_runs, leading.before)

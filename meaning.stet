@@ -190,9 +190,14 @@ spec fn lacks_break(history: History, duties: DutySet, length: Int, from: Int, t
   every end in from + length..to + 1 { history.has_any(duties, end - length, end) }
 }
 
+// The fewest days in a row, of the `after` duties, that call for a rest.
+spec fn Gap.shortest_run(self) -> Int {
+  if @trigger is :end_of_run(run) { run } else { 1 }
+}
+
 // Whether a rest has to begin on that day.
 spec fn Gap.starts_on(self, history: History, day: Int) -> Bool {
-  if @run is some(run) {
+  if @trigger is :end_of_run(run) {
     history.has_all(@after.set, day - run, day) and not history.has(@after.set, day)
   } else {
     history.has(@after.set, day - 1)
@@ -201,7 +206,7 @@ spec fn Gap.starts_on(self, history: History, day: Int) -> Bool {
 
 // Whether the day has one of the doubles, straight after a long enough run.
 spec fn Gap.has_early_double(self, history: History, day: Int) -> Bool {
-  history.has_all(@after.set, day - (@run else 1), day) and history.has(@doubles.set, day)
+  history.has_all(@after.set, day - @shortest_run(), day) and history.has(@doubles.set, day)
 }
 
 // Whether a counted duty on `last`, within the gap's length of `start`, comes too soon after the
@@ -212,7 +217,7 @@ spec fn Gap.is_too_soon(self, history: History, start: Int, last: Int) -> Bool {
 
 // Whether a change adds the day to a run that leads up to `end`.
 spec fn Gap.adds_to_run(self, before: History, after: History, day: Int, end: Int) -> Bool {
-  @run is not none
+  @trigger is :end_of_run(_)
     and day < end
     and after.has_all(@after.set, day, end)
     and not before.has(@after.set, day)
@@ -220,7 +225,7 @@ spec fn Gap.adds_to_run(self, before: History, after: History, day: Int, end: In
 
 // Whether a run that leads up to `end` after a change was all there before it, however long it is.
 spec fn Gap.is_no_longer(self, before: History, after: History, end: Int) -> Bool {
-  @run is none or every from in after.first..end {
+  @trigger is :each_day or every from in after.first..end {
     before.has_all(@after.set, from, end) or not after.has_all(@after.set, from, end)
   }
 }
@@ -245,7 +250,7 @@ spec fn Test.is_risk(self, counted: DutySet, from: Duty, to: Duty) -> Bool {
     :gap(gap) => is_added
       or (gap.doubles.set.has(to) and not gap.doubles.set.has(from))
       or (gap.after.set.has(to) and not gap.after.set.has(from))
-      or (gap.run is not none and gap.after.set.has(from) and not gap.after.set.has(to))
+      or (gap.trigger is :end_of_run(_) and gap.after.set.has(from) and not gap.after.set.has(to))
   }
 }
 
@@ -254,7 +259,7 @@ spec fn Test.fits(self, window: Int, counted: DutySet) -> Bool {
   match self {
     :total(total) => every duty: Duty { counted.has(duty) == (weight_in(total.digits, duty) > 0) }
     :has_break(length) => length <= window
-    :gap(gap) => window == (gap.run else 1) + gap.length
+    :gap(gap) => window == gap.shortest_run() + gap.length
   }
 }
 

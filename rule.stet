@@ -46,10 +46,21 @@ type Total { digits: List<Selector>, heaviest: Int, limit: Int }
   claim @heaviest >= 1 and @digits.size == @heaviest.bit_width() and @limit >= 0
   claim every duty: Duty { weight_in(@digits, duty) <= @heaviest }
 
-// None of the rule's counted duties may come in the `length` days after a trigger. With a `run`,
-// the trigger is the end of that many of the `after` duties in a row, or more. Without, it's any
-// one. Nor may one of the `doubles` come straight after that many, though it carries on the run.
-data Gap { after: Selector, run: Days?, length: Days, doubles: Selector }
+// None of the rule's counted duties may come in the `length` days after a trigger. Nor may one of
+// the `doubles` come straight after a run that's long enough to be one, though it carries that on.
+data Gap { after: Selector, trigger: Trigger, length: Days, doubles: Selector }
+
+// For `min_gap`, each day with one of the `after` duties calls for a rest. For `rest_after`, the
+// end of a run of them does, if it has at least that many days.
+type Trigger = each_day | end_of_run(Days)
+
+// Returns how many of the duties in a row it takes.
+inline fn Trigger.days(self) -> Days {
+  match self {
+    :each_day => 1
+    :end_of_run(run) => run
+  }
+}
 
 pub data InvalidRule { rule: Text, reason: Text }
 
@@ -296,7 +307,7 @@ pub fn Rule.rest_after(name: Str, duties: DutySet, run: Int, free_of: DutySet, d
 
   gap = Gap {
     after: Selector.of(duties),
-    run: days_in(name, "run", run),
+    trigger: :end_of_run(days_in(name, "run", run)),
     length: days_in(name, "rest", days),
     doubles: Selector.of(doubles),
   }
@@ -324,7 +335,7 @@ pub fn Rule.min_gap(name: Str, duties: DutySet, free_of: DutySet, days: Int) -> 
 
   gap = Gap {
     after: Selector.of(duties),
-    run: none,
+    trigger: :each_day,
     length: days_in(name, "gap", days),
     doubles: Selector.of(DutySet.of([])),
   }
@@ -355,7 +366,7 @@ fn Test.risks(self, counted: DutySet) -> Changes {
       :gap(gap) => is_added
         or (gap.doubles.set.has(to) and not gap.doubles.set.has(from))
         or (gap.after.set.has(to) != gap.after.set.has(from)
-          and (gap.after.set.has(to) or gap.run is not none))
+          and (gap.after.set.has(to) or gap.trigger is :end_of_run(_)))
     }
   })
 }
@@ -434,7 +445,7 @@ internal inline fn Rule.gain(self, before: Word, after: Word, days: u64) -> i128
 
 // Returns the duties that make up the runs of a rest after a run. No other rule has any.
 internal inline fn Rule.run_duties(self) -> read Selector? {
-  if @test is :gap(gap) and gap.run is not none { gap.after } else { none }
+  if @test is :gap(gap) and gap.trigger is :end_of_run(_) { gap.after } else { none }
 }
 
 // Returns how many days after a roster's end have windows that need judging. A break that starts

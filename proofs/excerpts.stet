@@ -31,7 +31,7 @@ spec fn weight_on(digits: [Selector], history: History, day: Int) -> Int {
 }
 
 spec fn Gap.starts_in(self, leading: Sides, lane: Int, bit: Int) -> Bool {
-  if @run is some(run) {
+  if @trigger is :end_of_run(run) {
     leading.has_all(lane, bit - run, bit) and not leading.has(lane, bit)
   } else {
     leading.has(lane, bit - 1)
@@ -234,11 +234,11 @@ proof fn word_starts_rest(
   claim agrees(
     gap.starts_in(leading, lane, at),
     gap.starts_on(history, start + at),
-    at >= (gap.run else 1) or start <= history.first,
+    at >= gap.shortest_run() or start <= history.first,
   )
-  claim if gap.starts_in(leading, lane, at) { at >= (gap.run else 1) }
+  claim if gap.starts_in(leading, lane, at) { at >= gap.shortest_run() }
 
-  word_has_days(leading, lane, history, gap.after.set, start, at - (gap.run else 1), at)
+  word_has_days(leading, lane, history, gap.after.set, start, at - gap.shortest_run(), at)
 }
 
 proof fn word_has_triggers(
@@ -249,14 +249,14 @@ proof fn word_has_triggers(
   half: Int,
   bit: Int,
 ) {
-  require excerpts.shows(lane, pair), 0 <= half < 2, 0 <= bit < 64, (gap.run else 1) < 64
+  require excerpts.shows(lane, pair), 0 <= half < 2, 0 <= bit < 64, gap.shortest_run() < 64
 
   spec side = pair.side(half)
   spec start = side.origin
   spec row = lane + lanes * half
   spec before = excerpts.before(gap.after)
   spec after = excerpts.after(gap.after)
-  spec is_whole = bit >= (gap.run else 1) + gap.length - 1 or start <= side.after.first
+  spec is_whole = bit >= gap.shortest_run() + gap.length - 1 or start <= side.after.first
   spec was = gap.starts_in_word(before, excerpts.before(gap.doubles))
   spec now = gap.starts_in_word(after, excerpts.after(gap.doubles))
   spec new_starts = now.0.without(was.0)
@@ -278,8 +278,8 @@ proof fn word_has_triggers(
 
   excerpts_pick(excerpts, gap.after, lane, pair, half)
   excerpts_pick(excerpts, gap.doubles, lane, pair, half)
-  word_has_days(before, row, side.before, gap.after.set, start, bit - (gap.run else 1), bit)
-  word_has_days(after, row, side.after, gap.after.set, start, bit - (gap.run else 1), bit)
+  word_has_days(before, row, side.before, gap.after.set, start, bit - gap.shortest_run(), bit)
+  word_has_days(after, row, side.after, gap.after.set, start, bit - gap.shortest_run(), bit)
   prove every at in bit - gap.length + 1..bit + 1 {
     agrees(now.0.has(row, at), gap.starts_on(side.after, start + at), is_whole)
       and agrees(

@@ -100,9 +100,9 @@ proof fn new_start_has_risk(rule: Rule, gap: Gap, before: History, after: Histor
     before.has_days_of(after),
     after.duty(start) is not none or after.duty(start - 1) is not none
   require gap.starts_on(after, start) and not gap.starts_on(before, start)
-  claim any day in start - (gap.run else 1)..start + 1 { rule.is_risk_on(before, after, day) }
+  claim any day in start - gap.shortest_run()..start + 1 { rule.is_risk_on(before, after, day) }
 
-  prove every day in start - (gap.run else 1)..start {
+  prove every day in start - gap.shortest_run()..start {
     before.has(gap.after.set, day) or rule.is_risk_on(before, after, day)
   }
 }
@@ -115,13 +115,13 @@ internal proof fn worse_window_has_risk(rule: Rule, before: History, after: Hist
   if rule.test is :gap(gap) {
     prove every start in last - gap.length + 1..last + 1 {
       if gap.starts_on(after, start) and not gap.starts_on(before, start) {
-        any day in start - (gap.run else 1)..start + 1 { rule.is_risk_on(before, after, day) }
+        any day in start - gap.shortest_run()..start + 1 { rule.is_risk_on(before, after, day) }
       }
     } by {
       new_start_has_risk(rule, gap, before, after, start)
     }
 
-    prove every day in last - (gap.run else 1)..last + 1 {
+    prove every day in last - gap.shortest_run()..last + 1 {
       if gap.has_early_double(after, last) and not rule.is_risk_on(before, after, day) {
         if day < last { before.has(gap.after.set, day) } else { before.has(gap.doubles.set, day) }
       }

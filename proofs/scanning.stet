@@ -261,9 +261,9 @@ proof fn marks_start_rest(
   claim agrees(
     gap.starts_at(row, lane, at),
     gap.starts_on(history, start + at),
-    at >= (gap.run else 1) or start <= history.first,
+    at >= gap.shortest_run() or start <= history.first,
   )
-  claim if gap.starts_at(row, lane, at) { at >= (gap.run else 1) }
+  claim if gap.starts_at(row, lane, at) { at >= gap.shortest_run() }
 }
 
 proof fn marks_have_trigger(
@@ -276,15 +276,15 @@ proof fn marks_have_trigger(
 ) {
   require is_row_of(row, lane, history, gap.after.set, start), last < row.size * word_days
 
-  spec is_whole = last >= (gap.run else 1) + gap.length - 1 or start <= history.first
+  spec is_whole = last >= gap.shortest_run() + gap.length - 1 or start <= history.first
   claim agrees(gap.rests_at(row, lane, last), gap.has_trigger(history, start + last), is_whole)
   claim agrees(
     gap.follows_run_at(row, lane, last),
-    history.has_all(gap.after.set, start + last - (gap.run else 1), start + last),
+    history.has_all(gap.after.set, start + last - gap.shortest_run(), start + last),
     is_whole,
   )
 
-  marks_have_all(row, lane, history, gap.after.set, start, last - (gap.run else 1), last)
+  marks_have_all(row, lane, history, gap.after.set, start, last - gap.shortest_run(), last)
   prove every at in last - gap.length + 1..last + 1 {
     agrees(gap.starts_at(row, lane, at), gap.starts_on(history, start + at), is_whole)
   } by {
@@ -351,7 +351,7 @@ proof fn marks_have_new_trigger(
 
   require are_rows_of(before, after, lane, switch, gap), last < after.size * word_days
 
-  spec is_whole = last >= (gap.run else 1) + gap.length - 1 or start <= switch.after.first
+  spec is_whole = last >= gap.shortest_run() + gap.length - 1 or start <= switch.after.first
   claim agrees(
     gap.newly_rests_at(before, after, lane, last),
     any end in start + last - gap.length + 1..start + last + 1 { gap.newly_starts_on(switch, end) },
@@ -398,7 +398,7 @@ proof fn marks_are_worse(
   marks_have_new_trigger(gap, before, after, lane, switch, at)
   marks_have_grown(gap, before, after, lane, switch, at)
   marks_start_rest(gap, before, lane, switch.before, start, at)
-  marks_have_all(before, lane, switch.before, gap.after.set, start, at - (gap.run else 1), at)
+  marks_have_all(before, lane, switch.before, gap.after.set, start, at - gap.shortest_run(), at)
 
   longer_run_lengthens(rule, gap, switch, last)
 }
