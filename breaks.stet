@@ -1,6 +1,9 @@
 // Finds the windows of a scan that lack a break, for `min_break` and `max_run`.
 part of rule
 
+// `busy` rules out the places for a break that have a day of duty, and `lacking` finds the windows
+// in which all of them are ruled out. With a change, `added` finds the windows that gain a day of
+// duty.
 type BreakDetector {
   busy: MarkDetector = MarkDetector.new(),
   lacking: RunDetector = RunDetector.new(),

@@ -231,9 +231,9 @@ inline fn Excerpts.newly_broken(
       either_side(worse)
     }
     :gap(gap) => {
-      (starts, early) = gap.starts_in_word(@after(gap.after), @after(gap.doubles))
+      starts = gap.starts_in_word(@after(gap.after), @after(gap.doubles))
       on_duty = @after(rule.counted)
-      broken = starts.any_in(gap.length).either(early).both(on_duty)
+      broken = starts.rests.any_in(gap.length).either(starts.early_doubles).both(on_duty)
       prove every lane, pair in pairs {
         every half in 0..2 {
           every bit in 0..64 {
@@ -251,9 +251,9 @@ inline fn Excerpts.newly_broken(
       }
 
       by_new_duty = broken.without(@before(rule.counted))
-      (old_starts, old_early) = gap.starts_in_word(@before(gap.after), @before(gap.doubles))
-      by_new_trigger = starts.without(old_starts).any_in(gap.length)
-      by_new_double = early.without(old_starts.either(old_early))
+      old_starts = gap.starts_in_word(@before(gap.after), @before(gap.doubles))
+      by_new_trigger = starts.rests.without(old_starts.rests).any_in(gap.length)
+      by_new_double = starts.early_doubles.without(old_starts.too_soon())
       worse = by_new_trigger.either(by_new_double).both(broken).either(by_new_duty)
       prove every lane, pair in pairs {
         every half in 0..2 {
@@ -297,20 +297,17 @@ inline fn Excerpts.heavier(self, total: Total, pairs: ProofOnly<List<Pair>>) -> 
   heavier
 }
 
-inline fn Gap.starts_in_word(self, leading: Sides, doubles: Sides) -> (Sides, Sides) {
+// The same as `Gap.starts`, with nothing before the word.
+inline fn Gap.starts_in_word(self, leading: Sides, doubles: Sides) -> Starts<side_lanes> {
   claim every lane in 0..side_lanes {
     every bit in 0..64 {
-      result.0.has(lane, bit) == @starts_in(leading, lane, bit)
-        and result.1.has(lane, bit)
+      result.rests.has(lane, bit) == @starts_in(leading, lane, bit)
+        and result.early_doubles.has(lane, bit)
           == (doubles.has(lane, bit) and leading.has_all(lane, bit - @shortest_run(), bit))
     }
   }
 
-  following = leading.all_in(@trigger.days()).later(1)
-  (
-    if @trigger is :each_day { following } else { following.without(leading) },
-    following.both(doubles),
-  )
+  Starts.of(@trigger, leading.all_in(@trigger.days()).later(1), leading, doubles)
 }
 
 inline fn Excerpts.before(self, set: Selector) -> Sides {

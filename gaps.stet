@@ -1,6 +1,9 @@
 // Finds the duties in a scan that come too soon, for `rest_after` and `min_gap`.
 part of rule
 
+// `runs` follows the runs of the gap's `after` duties, and `gaps` the rests that they call for.
+// With a change, `old_runs` follows the runs as they were, and `new_gaps` the rests that it adds or
+// worsens.
 type GapDetector {
   runs: RunDetector = RunDetector.new(),
   old_runs: RunDetector = RunDetector.new(),
@@ -79,19 +82,40 @@ spec fn Gap.follows_run_at(self, row: [Marks], lane: Int, at: Int) -> Bool {
   has_all_marks(row, lane, at - @shortest_run(), at)
 }
 
-// Marks the day after each trigger, and the doubles that come straight after a long enough run.
+// The first day of each rest that a trigger calls for, and the doubles that come too soon by
+// carrying on a long enough run.
+data Starts<n> { rests: Bits<n>, early_doubles: Bits<n> }
+
+// `following` has the days that come straight after enough of the `leading` ones in a row.
+inline fn Starts.of<n>(
+  trigger: Trigger,
+  following: Bits<n>,
+  leading: Bits<n>,
+  doubles: Bits<n>,
+) -> Starts<n> {
+  rests = match trigger {
+    :each_day => following
+    :end_of_run(_) => following.without(leading)
+  }
+
+  Starts { rests, early_doubles: following.both(doubles) }
+}
+
+// Marks the days on which a duty would come too soon after the run that leads right up to it.
+inline fn Starts.too_soon<n>(self) -> Bits<n> { @rests.either(@early_doubles) }
+
 inline fn Gap.starts(
   self,
   edit runs: RunDetector,
   leading: Marks,
   doubles: Marks,
-) -> (Marks, Marks) {
+) -> Starts<lanes> {
   spec start = old runs.seen.size * word_days
   claim runs.seen == old runs.seen + [leading]
   claim every lane in 0..lanes {
     every bit in 0..64 {
-      result.0.has(lane, bit) == @starts_at(runs.seen, lane, start + bit)
-        and result.1.has(lane, bit)
+      result.rests.has(lane, bit) == @starts_at(runs.seen, lane, start + bit)
+        and result.early_doubles.has(lane, bit)
           == (doubles.has(lane, bit) and @follows_run_at(runs.seen, lane, start + bit))
     }
   }
@@ -102,11 +126,7 @@ inline fn Gap.starts(
     }
   }
 
-  following = runs.days_after(leading, @trigger.days())
-  (
-    if @trigger is :each_day { following } else { following.without(leading) },
-    following.both(doubles),
-  )
+  Starts.of(@trigger, runs.days_after(leading, @trigger.days()), leading, doubles)
 }
 
 // `leading` has the days with the gap's `after` duties, `on_duty` those that it must be free of,
@@ -130,10 +150,16 @@ inline fn GapDetector.broken(
     }
   }
 
-  (starts, early) = gap.starts(edit @runs, leading, doubles)
-  @gaps.any_in(starts, gap.length).either(early).both(on_duty)
+  starts = gap.starts(edit @runs, leading, doubles)
+  @gaps.any_in(starts.rests, gap.length).either(starts.early_doubles).both(on_duty)
 }
 
+// Marks the duties that come too soon after a change, and are worse for it in one of three ways:
+// - By a new trigger: the duty is in a rest that didn't begin on that day before, or whose run has
+//   grown.
+// - By a new double: it's an early double, and the day wasn't too soon after that run before, or
+//   the run has grown.
+// - By a new duty: the day had none of the duties that the rest must be free of.
 inline fn GapDetector.newly_broken(
   edit self,
   gap: Gap,
@@ -165,9 +191,9 @@ inline fn GapDetector.newly_broken(
     @runs.outruns(leading.after, @old_runs, leading.before)
   }
 
-  (starts, early) = gap.starts(edit @runs, leading.after, doubles.after)
-  (old_starts, old_early) = gap.starts(edit @old_runs, leading.before, doubles.before)
-  new_starts = starts.without(old_starts.without(grown))
+  starts = gap.starts(edit @runs, leading.after, doubles.after)
+  old_starts = gap.starts(edit @old_runs, leading.before, doubles.before)
+  new_rests = starts.rests.without(old_starts.rests.without(grown))
   prove every lane in 0..lanes {
     every bit in 0..64 {
       grown.has(lane, bit) == gap.has_grown_at(@old_runs.seen, @runs.seen, lane, start + bit)
@@ -176,22 +202,22 @@ inline fn GapDetector.newly_broken(
 
   prove every lane in 0..lanes {
     every at in 0..start + word_days {
-      has_mark(@new_gaps.seen + [new_starts], lane, at)
+      has_mark(@new_gaps.seen + [new_rests], lane, at)
         == gap.newly_starts_at(@old_runs.seen, @runs.seen, lane, at)
     }
   } by {
     if at < start {
       longer_run_stays(old @runs.seen, leading.after, old @old_runs.seen, leading.before, lane, at)
     } else {
-      prove new_starts.has(lane, at - start)
+      prove new_rests.has(lane, at - start)
         == gap.newly_starts_at(@old_runs.seen, @runs.seen, lane, at)
     }
   }
 
-  by_new_trigger = @new_gaps.any_in(new_starts, gap.length)
-  by_new_double = early.without(old_starts.either(old_early).without(grown))
-  resting = @gaps.any_in(starts, gap.length)
-  by_new_duty = resting.either(early).without(on_duty.before)
+  by_new_trigger = @new_gaps.any_in(new_rests, gap.length)
+  by_new_double = starts.early_doubles.without(old_starts.too_soon().without(grown))
+  resting = @gaps.any_in(starts.rests, gap.length)
+  by_new_duty = resting.either(starts.early_doubles).without(on_duty.before)
   prove every lane in 0..lanes {
     every bit in 0..64 {
       by_new_trigger.has(lane, bit)

@@ -259,9 +259,9 @@ proof fn word_has_triggers(
   spec is_whole = bit >= gap.shortest_run() + gap.length - 1 or start <= side.after.first
   spec was = gap.starts_in_word(before, excerpts.before(gap.doubles))
   spec now = gap.starts_in_word(after, excerpts.after(gap.doubles))
-  spec new_starts = now.0.without(was.0)
+  spec new_starts = now.rests.without(was.rests)
   claim agrees(
-    now.0.has_any(row, bit - gap.length + 1, bit + 1),
+    now.rests.has_any(row, bit - gap.length + 1, bit + 1),
     gap.has_trigger(side.after, start + bit),
     is_whole,
   )
@@ -270,9 +270,13 @@ proof fn word_has_triggers(
     gap.has_new_trigger(side.before, side.after, start + bit),
     is_whole,
   )
-  claim agrees(now.1.has(row, bit), gap.has_early_double(side.after, start + bit), is_whole)
-  claim if now.1.has(row, bit) {
-    (was.0.has(row, bit) or was.1.has(row, bit))
+  claim agrees(
+    now.early_doubles.has(row, bit),
+    gap.has_early_double(side.after, start + bit),
+    is_whole,
+  )
+  claim if now.early_doubles.has(row, bit) {
+    (was.rests.has(row, bit) or was.early_doubles.has(row, bit))
       == gap.is_too_soon(side.before, start + bit, start + bit)
   }
 
@@ -281,7 +285,7 @@ proof fn word_has_triggers(
   word_has_days(before, row, side.before, gap.after.set, start, bit - gap.shortest_run(), bit)
   word_has_days(after, row, side.after, gap.after.set, start, bit - gap.shortest_run(), bit)
   prove every at in bit - gap.length + 1..bit + 1 {
-    agrees(now.0.has(row, at), gap.starts_on(side.after, start + at), is_whole)
+    agrees(now.rests.has(row, at), gap.starts_on(side.after, start + at), is_whole)
       and agrees(
         new_starts.has(row, at),
         gap.starts_on(side.after, start + at) and not gap.starts_on(side.before, start + at),
