@@ -174,7 +174,7 @@ pub fn Roster.check(self, rules: [Rule], since: Date? = none) -> Report fails Pr
   }
 
   // No short or unchecked day of a need goes unreported, and none is invented.
-  claim if succeeds { @lists_gaps(result.on_needs(), none, first) }
+  claim if succeeds { @lists_unmet_days(result.on_needs(), none, first) }
 
   // It lists exactly the journeys without a flight, and the first known days that have none.
   claim if succeeds {

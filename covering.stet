@@ -143,8 +143,9 @@ spec fn Roster.cover(self, need: Need, swap: Candidate?, day: Int) -> Cover {
 
 // Whether it names the need, and a whole run of days that are short with its count.
 spec fn Roster.is_shortfall(self, found: Shortfall, need: Need, swap: Candidate?) -> Bool {
-  gap = Gap { days: @days_of(found.days), cover: :short(found.count) }
-  found.need == need.name and need.has_gap(gap, @crew, @platform.skills.holders(need.skill), swap)
+  run = UnmetRun { days: @days_of(found.days), cover: :short(found.count) }
+  found.need == need.name
+    and need.has_unmet_run(run, @crew, @platform.skills.holders(need.skill), swap)
 }
 
 // Whether it names the need, and all of a run of unchecked days that's on or after `since`.
@@ -164,7 +165,7 @@ spec fn Roster.is_unchecked_need(
 }
 
 // Whether each of the need's short or unchecked days from `since` on is in the report.
-spec fn Roster.misses_no_gap(
+spec fn Roster.misses_no_unmet_day(
   self,
   report: NeedReport,
   need: Need,
@@ -194,7 +195,12 @@ spec fn Roster.lists_day(
 }
 
 // Whether everything in the report is true of one of the needs, and goes on to `since`.
-spec fn Roster.invents_no_gap(self, report: NeedReport, swap: Candidate?, since: Int) -> Bool {
+spec fn Roster.invents_no_unmet_day(
+  self,
+  report: NeedReport,
+  swap: Candidate?,
+  since: Int,
+) -> Bool {
   (every found in report.shortfalls {
     @days_of(found.days).to > since
       and any need in @platform.needs { @is_shortfall(found, need, swap) }
@@ -204,10 +210,10 @@ spec fn Roster.invents_no_gap(self, report: NeedReport, swap: Candidate?, since:
     }
 }
 
-spec fn Roster.lists_gaps(self, report: NeedReport, swap: Candidate?, since: Int) -> Bool {
+spec fn Roster.lists_unmet_days(self, report: NeedReport, swap: Candidate?, since: Int) -> Bool {
   opaque
-  @invents_no_gap(report, swap, since)
-    and every need in @platform.needs { @misses_no_gap(report, need, swap, since) }
+  @invents_no_unmet_day(report, swap, since)
+    and every need in @platform.needs { @misses_no_unmet_day(report, need, swap, since) }
 }
 
 spec fn Report.on_needs(self) -> NeedReport {
@@ -218,21 +224,23 @@ spec fn Report.on_needs(self) -> NeedReport {
 fn Roster.check_needs(self, swap: Candidate?, since: Size, kept: [Tallies] = []) -> NeedReport {
   proved require if swap is some(made) { @crew.can_swap(made.person, made.partner, made.days) }
   proved require kept.is_empty() or @platform.has_tallies(@crew, kept)
-  claim @lists_gaps(result, swap, since)
+  claim @lists_unmet_days(result, swap, since)
 
   var report = NeedReport {}
   for done, need in @platform.needs {
-    invariant @invents_no_gap(report, swap, since)
-    invariant every each in @platform.needs[..done] { @misses_no_gap(report, each, swap, since) }
+    invariant @invents_no_unmet_day(report, swap, since)
+    invariant every each in @platform.needs[..done] {
+      @misses_no_unmet_day(report, each, swap, since)
+    }
 
-    @add_gaps(need, swap, since, kept.get(done) else no_tallies, edit report)
+    @add_unmet_runs(need, swap, since, kept.get(done) else no_tallies, edit report)
   }
 
   report
 }
 
 // A shortfall that goes on to `since` is added whole, while unchecked days are cut off there.
-fn Roster.add_gaps(
+fn Roster.add_unmet_runs(
   self,
   need: Need,
   swap: Candidate?,
@@ -253,28 +261,28 @@ fn Roster.add_gaps(
     @is_unchecked_need(found, need, swap, since)
   }
 
-  claim @misses_no_gap(report, need, swap, since)
+  claim @misses_no_unmet_day(report, need, swap, since)
 
   holders = @platform.skills.holders(need.skill)
-  gaps = if swap is some(made) {
-    need.gaps_after(@crew, holders, made, kept)
+  runs = if swap is some(made) {
+    need.unmet_runs_after(@crew, holders, made, kept)
   } else {
-    need.gaps(@crew, holders)
+    need.unmet_runs(@crew, holders)
   }
 
-  for done, gap in gaps {
-    invariant every each in gaps[..done] {
+  for done, run in runs {
+    invariant every each in runs[..done] {
       every day in max(each.days.from, since)..each.days.to {
         @lists_day(report, need, swap, since, day)
       }
     }
 
-    if gap.days.to <= since { continue }
-    if gap.cover is :short(count) {
-      report.shortfalls.push(Shortfall { need: need.name, days: @span_of(gap.days), count })
+    if run.days.to <= since { continue }
+    if run.cover is :short(count) {
+      report.shortfalls.push(Shortfall { need: need.name, days: @span_of(run.days), count })
       prove @is_shortfall(report.shortfalls[report.shortfalls.size - 1], need, swap)
     } else {
-      days = @span_of(Stretch { ..gap.days, from: max(gap.days.from, since) })
+      days = @span_of(Stretch { ..run.days, from: max(run.days.from, since) })
       report.unchecked.push(UncheckedNeed { need: need.name, days })
       prove @is_unchecked_need(report.unchecked[report.unchecked.size - 1], need, swap, since)
     }

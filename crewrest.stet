@@ -17,7 +17,7 @@ import ./judging {
 }
 import ./marks { Marks, has_mark, lanes }
 import ./names { Names }
-import ./needs { Cover, Gap, Need, Tallies, no_tallies }
+import ./needs { Cover, UnmetRun, Need, Tallies, no_tallies }
 import ./pattern { Pattern, is_symbol }
 import ./platform { Platform, PlatformJudge }
 import ./rule {

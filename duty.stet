@@ -76,11 +76,11 @@ internal const offshore: DutySet = DutySet.matching(each => each.is_offshore())
 internal const work: DutySet = DutySet.of([:rest]).complement()
 
 // A set of changes from one duty to another, with a bit for each of the 64.
-internal type Changes { bits: u64 }
+internal type DutyChangeSet { bits: u64 }
 
-const no_changes: Changes = Changes { bits: 0 }
+const no_changes: DutyChangeSet = DutyChangeSet { bits: 0 }
 
-internal fn Changes.matching(is_member: fn(Duty, Duty) -> Bool) -> Changes {
+internal fn DutyChangeSet.matching(is_member: fn(Duty, Duty) -> Bool) -> DutyChangeSet {
   claim every from: Duty {
     every to: Duty { result.has(from, to) == is_member(from, to) }
   }
@@ -102,7 +102,7 @@ internal fn Changes.matching(is_member: fn(Duty, Duty) -> Bool) -> Changes {
   changes
 }
 
-fn Changes.add(edit self, from: Duty, to: Duty) {
+fn DutyChangeSet.add(edit self, from: Duty, to: Duty) {
   claim every was: Duty {
     every now: Duty {
       @has(was, now) == ((old self).has(was, now) or (was == from and now == to))
@@ -112,6 +112,8 @@ fn Changes.add(edit self, from: Duty, to: Duty) {
   @bits |= change_bit(from, to)
 }
 
-internal fn Changes.has(self, from: Duty, to: Duty) -> Bool { @bits & change_bit(from, to) != 0 }
+internal fn DutyChangeSet.has(self, from: Duty, to: Duty) -> Bool {
+  @bits & change_bit(from, to) != 0
+}
 
 fn change_bit(from: Duty, to: Duty) -> u64 { u64(1) << (8 * Int(from) + Int(to)) }

@@ -48,10 +48,10 @@ internal spec fn Rule.fits_in_word(self, start: Int, bit: Int) -> Bool {
 }
 
 // The windows that the swaps break or make worse, marked on their last days and on their first.
-internal data Breaches { last_days: Marks, first_days: Marks }
+internal data WorsenedMarks { last_days: Marks, first_days: Marks }
 
 // Whether a lane marks only windows that the pair's swap worsens.
-internal spec fn Breaches.are_real(self, lane: Int, pair: Pair, rules: [Rule]) -> Bool {
+internal spec fn WorsenedMarks.are_real(self, lane: Int, pair: Pair, rules: [Rule]) -> Bool {
   every bit in 0..64 {
     if @last_days.has(lane, bit) {
       any rule in rules { pair.worsens_window(rule, pair.person.origin + bit) }
@@ -60,7 +60,7 @@ internal spec fn Breaches.are_real(self, lane: Int, pair: Pair, rules: [Rule]) -
 }
 
 // Whether a lane marks each of a rule's windows that the swap worsens, and that fits in the word.
-internal spec fn Breaches.are_complete(self, lane: Int, pair: Pair, rule: Rule) -> Bool {
+internal spec fn WorsenedMarks.are_complete(self, lane: Int, pair: Pair, rule: Rule) -> Bool {
   start = pair.person.origin
   every bit in 0..64 {
     if rule.is_short()
@@ -72,12 +72,12 @@ internal spec fn Breaches.are_complete(self, lane: Int, pair: Pair, rule: Rule) 
   }
 }
 
-internal inline fn Excerpts.breaches(
+internal inline fn Excerpts.worsened(
   self,
   rules: [Rule],
   edit sums: WindowSums,
   pairs: ProofOnly<List<Pair>>,
-) -> Breaches {
+) -> WorsenedMarks {
   proved require every lane, pair in pairs { @shows(lane, pair) }
   claim every lane, pair in pairs {
     result.are_real(lane, pair, rules)
@@ -87,12 +87,12 @@ internal inline fn Excerpts.breaches(
   var last_days = Marks {}, first_days = Marks {}
   for done, rule in rules {
     invariant every lane, pair in pairs {
-      Breaches { last_days, first_days }.are_real(lane, pair, rules)
+      WorsenedMarks { last_days, first_days }.are_real(lane, pair, rules)
     }
 
     invariant every lane, pair in pairs {
       every each in rules[..done] {
-        Breaches { last_days, first_days }.are_complete(lane, pair, each)
+        WorsenedMarks { last_days, first_days }.are_complete(lane, pair, each)
       }
     }
 
@@ -102,7 +102,7 @@ internal inline fn Excerpts.breaches(
     first_days = first_days.either(broken.earlier(rule.window - 1))
   }
 
-  Breaches { last_days, first_days }
+  WorsenedMarks { last_days, first_days }
 }
 
 // Whether each lane marks only the windows that its swap worsens, and all of those that fit.

@@ -9,7 +9,7 @@ import ./duty { DutySet }
 import ./history { Switch }
 import ./marks { Counts, Duties, Lane, Marks, has_mark, lanes, marked_lanes }
 import ./rule {
-  BeforeAfter, Breaches, Excerpts, Pair, Rule, Scan, differ_only_on, gain_goes_on,
+  BeforeAfter, WorsenedMarks, Excerpts, Pair, Rule, Scan, differ_only_on, gain_goes_on,
   judged_windows_are_enough, joins_run, longer_run_is_joined, risk_is_a_gain, shows_switches,
   worse_window_has_risk, worse_window_lacks_room, worsening_has_cause,
 }

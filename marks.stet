@@ -151,10 +151,11 @@ internal spec fn Bits.has_all<n>(self, lane: Int, from: Int, to: Int) -> Bool {
   every bit in from..to { @has(lane, bit) }
 }
 
-type Needs = any_day | every_day
+// Which of a window's days have to be marked.
+type Quantifier = any_day | every_day
 
-spec fn Bits.meets<n>(self, needs: Needs, lane: Int, last: Int, window: Int) -> Bool {
-  match needs {
+spec fn Bits.meets<n>(self, quantifier: Quantifier, lane: Int, last: Int, window: Int) -> Bool {
+  match quantifier {
     :any_day => @has_any(lane, last - window + 1, last + 1)
     :every_day => @has_all(lane, last - window + 1, last + 1)
   }
@@ -162,11 +163,11 @@ spec fn Bits.meets<n>(self, needs: Needs, lane: Int, last: Int, window: Int) -> 
 
 // Doubles the days that each bit stands for until they fill the window, or the word. The last step
 // overlaps.
-inline fn Bits.widen<n>(self, window: Int, needs: Needs) -> Bits<n> {
+inline fn Bits.widen<n>(self, window: Int, quantifier: Quantifier) -> Bits<n> {
   claim if window >= 1 {
     every lane in 0..n {
       every bit in 0..64 {
-        result.has(lane, bit) == @meets(needs, lane, bit, min(window, word_days))
+        result.has(lane, bit) == @meets(quantifier, lane, bit, min(window, word_days))
       }
     }
   }
@@ -176,13 +177,15 @@ inline fn Bits.widen<n>(self, window: Int, needs: Needs) -> Bits<n> {
   while covered < days {
     invariant 1 <= covered <= max(days, 1)
     invariant every lane in 0..n {
-      every bit in 0..64 { rows.has(lane, bit) == @meets(needs, lane, bit, covered) }
+      every bit in 0..64 {
+        rows.has(lane, bit) == @meets(quantifier, lane, bit, covered)
+      }
     }
 
     decreases days - covered
 
     step = min(covered, days - covered)
-    rows = if needs is :any_day {
+    rows = if quantifier is :any_day {
       rows.either(rows.later(step))
     } else {
       rows.both(rows.later(step))

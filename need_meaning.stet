@@ -89,30 +89,30 @@ internal spec fn Need.reported(
   }
 }
 
-internal spec fn Need.has_gap(
+internal spec fn Need.has_unmet_run(
   self,
-  gap: Gap,
+  run: UnmetRun,
   crew: Crew,
   holders: CrewDays,
   swap: Candidate?,
 ) -> Bool {
-  Stretch { from, to } = gap.days
+  Stretch { from, to } = run.days
   0 <= from < to <= crew.days
-    and gap.cover is not :enough
-    and (every day in from..to { @reported(crew, holders, swap, day) == gap.cover })
-    and @reported(crew, holders, swap, from - 1) != gap.cover
-    and @reported(crew, holders, swap, to) != gap.cover
+    and run.cover is not :enough
+    and (every day in from..to { @reported(crew, holders, swap, day) == run.cover })
+    and @reported(crew, holders, swap, from - 1) != run.cover
+    and @reported(crew, holders, swap, to) != run.cover
 }
 
 // Whether each is a whole run of days that stand alike, and every day without enough is in one.
-internal spec fn Need.has_gaps(
+internal spec fn Need.has_unmet_runs(
   self,
-  gaps: [Gap],
+  runs: [UnmetRun],
   crew: Crew,
   holders: CrewDays,
   swap: Candidate?,
 ) -> Bool {
-  (every gap in gaps { @has_gap(gap, crew, holders, swap) }) and every day in 0..crew.days {
-    @reported(crew, holders, swap, day) is :enough or any gap in gaps { gap.days.has(day) }
+  (every run in runs { @has_unmet_run(run, crew, holders, swap) }) and every day in 0..crew.days {
+    @reported(crew, holders, swap, day) is :enough or any run in runs { run.days.has(day) }
   }
 }

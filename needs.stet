@@ -70,13 +70,14 @@ inline fn Need.judge(self, count: Int, unknown: Int) -> Cover {
   if count < @minimum { :unchecked } else { :enough }
 }
 
-// A whole run of days that are unchecked, or that are short with the same count.
-internal data Gap { days: Stretch, cover: Cover }
+// A whole run of days on which a need isn't known to be met. They're all unchecked, or else all
+// short with the same count.
+internal data UnmetRun { days: Stretch, cover: Cover }
 
-// Returns the need's gaps, in order.
-internal fn Need.gaps(self, crew: Crew, holders: CrewDays) -> List<Gap> {
+// Returns the need's unmet runs, in order.
+internal fn Need.unmet_runs(self, crew: Crew, holders: CrewDays) -> List<UnmetRun> {
   proved require @fits(crew)
-  claim @has_gaps(result, crew, holders, none)
+  claim @has_unmet_runs(result, crew, holders, none)
 
   first = @days.from / word_days
   var covers = List<Cover>()
@@ -87,20 +88,20 @@ internal fn Need.gaps(self, crew: Crew, holders: CrewDays) -> List<Gap> {
     covers.append(@covers_in(crew, holders, at, mask_of(@days, at), lost: 0))
   }
 
-  gaps_in(covers, first * word_days)
+  unmet_runs_in(covers, first * word_days)
 }
 
-// Returns the gaps that a swap leaves on the days whose count it lowers, in order.
-internal fn Need.gaps_after(
+// Returns the unmet runs that a swap leaves on the days whose count it lowers, in order.
+internal fn Need.unmet_runs_after(
   self,
   crew: Crew,
   holders: CrewDays,
   swap: Candidate,
   kept: Tallies,
-) -> List<Gap> {
+) -> List<UnmetRun> {
   proved require @fits(crew) and crew.can_swap(swap.person, swap.partner, swap.days)
   proved require kept.are_right(self, crew, holders)
-  claim @has_gaps(result, crew, holders, swap)
+  claim @has_unmet_runs(result, crew, holders, swap)
 
   days = swap.days.hull()
   first = days.from / word_days
@@ -117,7 +118,7 @@ internal fn Need.gaps_after(
     cover_on(covers, first * word_days, day) == @reported(crew, holders, swap, day)
   }
 
-  gaps_in(covers, first * word_days)
+  unmet_runs_in(covers, first * word_days)
 }
 
 // Returns the need's days in one word whose count a swap lowers. That's by one, and only where a
@@ -170,30 +171,30 @@ fn Need.covers_in(
   })
 }
 
-// Finds the gaps, given how each day from `start` on stands.
-fn gaps_in(covers: [Cover], start: Int) -> List<Gap> {
-  claim every gap in result { is_gap_in(covers, start, gap) }
+// Finds the unmet runs, given how each day from `start` on stands.
+fn unmet_runs_in(covers: [Cover], start: Int) -> List<UnmetRun> {
+  claim every run in result { is_unmet_run_in(covers, start, run) }
   claim every day: Int {
-    cover_on(covers, start, day) is :enough or any gap in result { gap.days.has(day) }
+    cover_on(covers, start, day) is :enough or any run in result { run.days.has(day) }
   }
 
-  var gaps = List<Gap>(), from = 0
+  var runs = List<UnmetRun>(), from = 0
   for at, cover in covers {
-    // The current run began at `from`, and every gap before it has been added.
+    // The current run began at `from`, and every unmet run before it has been added.
     invariant 0 <= from <= at and (from == at or at < covers.size)
     invariant every each in from..at { covers.get(each) == covers.get(at) }
     invariant from == 0 or covers.get(from - 1) != covers.get(at)
     invariant every day in start..start + from {
-      cover_on(covers, start, day) is :enough or any gap in gaps { gap.days.has(day) }
+      cover_on(covers, start, day) is :enough or any run in runs { run.days.has(day) }
     }
 
     if covers.get(at + 1) == cover { continue }
     if cover is not :enough {
-      gaps.push(Gap { days: Stretch { from: start + from, to: start + at + 1 }, cover })
+      runs.push(UnmetRun { days: Stretch { from: start + from, to: start + at + 1 }, cover })
     }
 
     from = at + 1
   }
 
-  gaps
+  runs
 }

@@ -130,13 +130,13 @@ internal fn Platform.follow(
 
 internal type PlatformJudge {
   internal readonly platform: read Platform,
-  internal readonly rest: Judge,
+  internal readonly rule_judge: Judge,
   margins: List<Margins>,
 }
   claim @margins.size == @platform.needs.size and every at, each in @margins {
     identical(each.need, @platform.needs[at])
       and identical(each.holders, @platform.skills.holders(each.need.skill))
-      and each.are_right(@rest.crew)
+      and each.are_right(@rule_judge.crew)
   }
 
 // Gets ready for about that many candidates, whose days are all within `changed`.
@@ -148,12 +148,12 @@ internal fn PlatformJudge.new(
   candidates: Int,
 ) -> PlatformJudge {
   proved require platform.fits(crew)
-  claim identical(result.platform, platform) and identical(result.rest.crew, crew)
-  claim result.rest.rules == rules and result.rest.changed == changed
+  claim identical(result.platform, platform) and identical(result.rule_judge.crew, crew)
+  claim result.rule_judge.rules == rules and result.rule_judge.changed == changed
 
   margins =
     platform.needs.map(need => Margins.of(need, crew, platform.skills.holders(need.skill), changed))
-  PlatformJudge { platform, rest: Judge.new(crew, rules, changed, candidates), margins }
+  PlatformJudge { platform, rule_judge: Judge.new(crew, rules, changed, candidates), margins }
 }
 
 // Tests the rest rules first, and then the platform's limits on the swaps that those don't refuse.
@@ -163,19 +163,19 @@ internal fn PlatformJudge.verdicts(
   untested: Untested,
   edit scratch: Scratch,
 ) -> List<Verdict> {
-  proved require @rest.is_ready_for(candidates)
+  proved require @rule_judge.is_ready_for(candidates)
   proved require untested is :both_spans
-    or every each in candidates { each.needs_only_second(@rest.crew, @rest.rules) }
+    or every each in candidates { each.needs_only_second(@rule_judge.crew, @rule_judge.rules) }
   claim result.size == candidates.size
   claim every at, each in candidates {
-    result[at] == @platform.verdict(@rest.crew, @rest.rules, each)
+    result[at] == @platform.verdict(@rule_judge.crew, @rule_judge.rules, each)
   }
 
-  var verdicts = @rest.verdicts(candidates, untested, edit scratch)
+  var verdicts = @rule_judge.verdicts(candidates, untested, edit scratch)
   prove every each in candidates {
-    if @platform.is_unused() { @platform.own_verdict(@rest.crew, each) is :legal }
+    if @platform.is_unused() { @platform.own_verdict(@rule_judge.crew, each) is :legal }
   } by {
-    unused_platform_allows(@platform, @rest.crew, each)
+    unused_platform_allows(@platform, @rule_judge.crew, each)
   }
 
   if @platform.is_unused() { return verdicts }
@@ -183,9 +183,9 @@ internal fn PlatformJudge.verdicts(
     invariant verdicts.size == candidates.size and every other, swap in candidates {
       verdicts[other]
         == if other < at {
-          @platform.verdict(@rest.crew, @rest.rules, swap)
+          @platform.verdict(@rule_judge.crew, @rule_judge.rules, swap)
         } else {
-          swap.verdict(@rest.crew, @rest.rules)
+          swap.verdict(@rule_judge.crew, @rule_judge.rules)
         }
     }
 
@@ -199,10 +199,10 @@ internal fn PlatformJudge.verdicts(
 
 // Returns the verdict that a swap would get if there were no rest rules.
 fn PlatformJudge.verdict(self, swap: Candidate) -> Verdict {
-  proved require @rest.crew.can_swap(swap.person, swap.partner, swap.days)
-  claim result == @platform.own_verdict(@rest.crew, swap)
+  proved require @rule_judge.crew.can_swap(swap.person, swap.partner, swap.days)
+  claim result == @platform.own_verdict(@rule_judge.crew, swap)
 
-  crew = @rest.crew
+  crew = @rule_judge.crew
   days = travel_days(crew, swap.days)
   prove every day in 0..crew.days {
     days.has(day) or not (@platform.refuses(crew, swap, day) or @platform.doubts(crew, swap, day))
@@ -236,17 +236,17 @@ fn PlatformJudge.verdict(self, swap: Candidate) -> Verdict {
 
 // Returns the days in one word that refuse a swap, and those that put it in doubt.
 inline fn PlatformJudge.objections_in(self, swap: Candidate, at: Size) -> (u64, u64) {
-  proved require @rest.crew.can_swap(swap.person, swap.partner, swap.days)
-    and at * word_days < @rest.crew.days
+  proved require @rule_judge.crew.can_swap(swap.person, swap.partner, swap.days)
+    and at * word_days < @rule_judge.crew.days
   claim every bit in 0..64 {
-    has_bit(result.0, bit) == @platform.refuses(@rest.crew, swap, at * word_days + bit)
+    has_bit(result.0, bit) == @platform.refuses(@rule_judge.crew, swap, at * word_days + bit)
   }
 
   claim every bit in 0..64 {
-    has_bit(result.1, bit) == @platform.doubts(@rest.crew, swap, at * word_days + bit)
+    has_bit(result.1, bit) == @platform.doubts(@rule_judge.crew, swap, at * word_days + bit)
   }
 
-  crew = @rest.crew
+  crew = @rule_judge.crew
   [ours, theirs] = swap.sides()
   refused = @platform.refused_in(crew, ours, at) | @platform.refused_in(crew, theirs, at)
   doubted =
@@ -257,8 +257,8 @@ inline fn PlatformJudge.objections_in(self, swap: Candidate, at: Size) -> (u64, 
 
 // Returns the days in one word on which a swap takes any need past its margin.
 inline fn PlatformJudge.crossed_in(self, swap: Candidate, at: Size) -> Margin {
-  proved require @rest.crew.can_swap(swap.person, swap.partner, swap.days)
-    and at * word_days < @rest.crew.days
+  proved require @rule_judge.crew.can_swap(swap.person, swap.partner, swap.days)
+    and at * word_days < @rule_judge.crew.days
   claim @marks_crossings(result, swap, at, @margins.size)
 
   // A word that has only the day after the swap may have no margins.
@@ -268,7 +268,7 @@ inline fn PlatformJudge.crossed_in(self, swap: Candidate, at: Size) -> Margin {
   for done, margins in @margins {
     invariant @marks_crossings(Margin { short, unchecked }, swap, at, done)
 
-    crossed = margins.crossed_in(@rest.crew, swap, at)
+    crossed = margins.crossed_in(@rule_judge.crew, swap, at)
     short |= crossed.short
     unchecked |= crossed.unchecked
   }
@@ -287,10 +287,10 @@ spec fn PlatformJudge.marks_crossings(
   every bit in 0..64 {
     day = at * word_days + bit
     has_bit(crossed.short, bit) == (any number, need in @platform.needs {
-      number < needs and @platform.cover_after(@rest.crew, need, swap, day) is :short(_)
+      number < needs and @platform.cover_after(@rule_judge.crew, need, swap, day) is :short(_)
     })
       and has_bit(crossed.unchecked, bit) == (any number, need in @platform.needs {
-        number < needs and @platform.cover_after(@rest.crew, need, swap, day) is :unchecked
+        number < needs and @platform.cover_after(@rule_judge.crew, need, swap, day) is :unchecked
       })
   }
 }

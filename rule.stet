@@ -7,7 +7,7 @@
 part meaning, scanning, totals, breaks, gaps, breaches, excerpts
 part proofs/meaning, proofs/scanning, proofs/excerpts, proofs/headroom
 
-import ./duty { Changes, Duty, DutySet, day_shift_of }
+import ./duty { DutyChangeSet, Duty, DutySet, day_shift_of }
 import ./history { History, Reading, Switch, readings_after }
 import ./marks {
   Bits, Counts, Duties, Lane, MarkDetector, Marks, RunDetector, Sides, counts_of, either_side,
@@ -29,7 +29,7 @@ pub type Rule {
   pub readonly name: Text,
   pub readonly window: Days,
   internal readonly counted: Selector,  // A violation names the days that have these duties.
-  internal readonly risks: Changes,
+  internal readonly risks: DutyChangeSet,
   test: Test,
 }
   claim @test.fits(@window, @counted.set)
@@ -351,12 +351,12 @@ fn days_in(name: Str, what: Str, days: Int) -> Days fails InvalidRule {
 }
 
 // Returns the changes of duty that could break a window. Any other is safe, whatever is around it.
-fn Test.risks(self, counted: DutySet) -> Changes {
+fn Test.risks(self, counted: DutySet) -> DutyChangeSet {
   claim every from: Duty {
     every to: Duty { result.has(from, to) == @is_risk(counted, from, to) }
   }
 
-  Changes.matching((from, to) => {
+  DutyChangeSet.matching((from, to) => {
     is_added = counted.has(to) and not counted.has(from)
     match self {
       :total(total) => total.weight(to) > total.weight(from)

@@ -1,6 +1,6 @@
 // Finds the candidates for a person's days, a group of partners at a time.
 import ./crew { Crew, SwapDays, known_person_is_in_crew }
-import ./judging { Broken, Candidate, Judge, Scratch, worse_window_is_near }
+import ./judging { WorsenedBounds, Candidate, Judge, Scratch, worse_window_is_near }
 import ./marks { Counts, MarkDetector, Marks, counts_of, lanes, marked_lanes }
 import ./rule { Rule, worsens_is_local }
 import ./span { Stretch, no_days }
@@ -211,11 +211,11 @@ internal simd fn TradeSearch.add_trades(
   @mark_even_trades(group, owed)
 
   // A window that the first span breaks stays broken, unless the second span has one of its days.
-  broken = judge.short_breaches(@halves, :both_spans, edit scratch)
+  worsened = judge.worsened_short_windows(@halves, :both_spans, edit scratch)
   var ruled_out = 0
   for number, half in @halves {
     lane = half.partner % lanes
-    (from, end) = (broken[number].latest_start, broken[number].earliest_end + size)
+    (from, end) = (worsened[number].latest_start, worsened[number].earliest_end + size)
     for at, marks in @last_days {
       start = @period.from + at * word_days
       var left = marks.words[lane] & bits_between(from - start, end - start)
@@ -232,7 +232,7 @@ internal simd fn TradeSearch.add_trades(
 
         to = start + left.trailing_zeros() + 1
         second = Stretch { from: to - size, to }
-        proof early_drop_is_enough(@crew, judge.rules, half, broken[number], second)
+        proof early_drop_is_enough(@crew, judge.rules, half, worsened[number], second)
         candidates.push(Candidate { ..half, days: SwapDays { first: @first, second } })
         left &= left - 1
       }
@@ -258,15 +258,15 @@ proof fn early_drop_is_enough(
   crew: Crew,
   rules: [Rule],
   half: Candidate,
-  broken: Broken,
+  worsened: WorsenedBounds,
   second: Stretch,
 ) {
   spec trade = Candidate { ..half, days: SwapDays { first: half.days.first, second } }
 
   require half.days.second == no_days,
     not second.is_empty(),
-    broken.has_all(crew, rules, half, half.days.first)
-  require broken.latest_start < second.to, second.from <= broken.earliest_end
+    worsened.has_all(crew, rules, half, half.days.first)
+  require worsened.latest_start < second.to, second.from <= worsened.earliest_end
 
   claim trade.needs_only_second(crew, rules)
 
@@ -275,7 +275,7 @@ proof fn early_drop_is_enough(
       if rule.is_short()
           and trade.worsens_window(crew, rule, last)
           and not second.from <= last < second.to + rule.window - 1 {
-        broken.has(rule, last)
+        worsened.has(rule, last)
       }
     }
   } by {

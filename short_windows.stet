@@ -1,22 +1,25 @@
 // Cuts out the days around many swaps, and tests the rules with short windows on them.
 part of judging
 
-// Of some broken windows, the last day of the earliest and the first day of the latest. Another
-// span has a day in all of them if it begins by the one and ends no sooner than the other.
-internal data Broken { earliest_end: Day, latest_start: Day }
+// Of the windows that a swap breaks or makes worse, the last day of the earliest and the first day
+// of the latest. Another span has a day in all of them if it begins by the one and ends no sooner
+// than the other.
+internal data WorsenedBounds { earliest_end: Day, latest_start: Day }
 
-const nothing_broken: Broken = Broken { earliest_end: 1 << 30, latest_start: 0 }
+const none_worsened: WorsenedBounds = WorsenedBounds { earliest_end: 1 << 30, latest_start: 0 }
 
-internal inline fn Broken.is_any(self) -> Bool { @earliest_end < nothing_broken.earliest_end }
+internal inline fn WorsenedBounds.is_any(self) -> Bool {
+  @earliest_end < none_worsened.earliest_end
+}
 
 // Whether the window that ends on that day could be one of them.
-internal spec fn Broken.has(self, rule: Rule, last: Int) -> Bool {
+internal spec fn WorsenedBounds.has(self, rule: Rule, last: Int) -> Bool {
   @earliest_end <= last and @latest_start >= last - rule.window + 1
 }
 
 // Whether it has each short window that the swap worsens by its own days, of those that have any of
 // these days.
-internal spec fn Broken.has_all(
+internal spec fn WorsenedBounds.has_all(
   self,
   crew: Crew,
   rules: [Rule],
@@ -32,8 +35,13 @@ internal spec fn Broken.has_all(
   }
 }
 
-spec fn are_real(broken: [Broken], crew: Crew, rules: [Rule], candidates: [Candidate]) -> Bool {
-  broken.size == candidates.size and every at, each in broken {
+spec fn are_real(
+  worsened: [WorsenedBounds],
+  crew: Crew,
+  rules: [Rule],
+  candidates: [Candidate],
+) -> Bool {
+  worsened.size == candidates.size and every at, each in worsened {
     each.latest_start >= 0 and (not each.is_any() or candidates[at].is_harmful(crew, rules))
   }
 }
@@ -56,28 +64,28 @@ inline fn Judge.short_window_verdicts(
     }
   }
 
-  broken = @short_breaches(candidates, untested, edit scratch)
+  worsened = @worsened_short_windows(candidates, untested, edit scratch)
   prove every at, each in candidates {
     every rule in @rules {
-      if is_ready and rule.is_short() and not broken[at].is_any() {
+      if is_ready and rule.is_short() and not worsened[at].is_any() {
         each.keeps_windows(@crew, rule)
       }
     }
   } by {
-    keeps_short_rule(@crew, @rules, rule, each, broken[at])
+    keeps_short_rule(@crew, @rules, rule, each, worsened[at])
   }
 
-  broken.map(each => if each.is_any() { Verdict.breaks_a_rule } else { :legal })
+  worsened.map(each => if each.is_any() { Verdict.breaks_a_rule } else { :legal })
 }
 
 // Returns the short windows that each candidate breaks or makes worse, going by each window's own
 // days. A window that's worse only because a run grew before it is left to `refuse_longer_runs`.
-internal simd fn Judge.short_breaches(
+internal simd fn Judge.worsened_short_windows(
   self,
   candidates: [Candidate],
   untested: Untested,
   edit scratch: Scratch,
-) -> List<Broken> {
+) -> List<WorsenedBounds> {
   spec is_allowed = are_allowed(@crew, candidates)
   claim terminates
   claim result.size == candidates.size
@@ -89,7 +97,7 @@ internal simd fn Judge.short_breaches(
     }
   }
 
-  var broken = List.filled(candidates.size, nothing_broken), lead = -1, end = 0
+  var worsened = List.filled(candidates.size, none_worsened), lead = -1, end = 0
   for rule in @rules {
     invariant -1 <= lead < 31 and 0 <= end <= @crew.days + 31
 
@@ -98,7 +106,7 @@ internal simd fn Judge.short_breaches(
     end = max(end, @crew.days + rule.overhang())
   }
 
-  if lead < 0 { return broken }
+  if lead < 0 { return worsened }
 
   var batch = Batch.new(), cutter = Cutter.new(untested, lead, end)
   while cutter.next < candidates.size {
@@ -109,7 +117,7 @@ internal simd fn Judge.short_breaches(
             if rule.is_short()
                 and cutter.has_cut(at, each.days, last)
                 and each.worsens_window(@crew, rule, last) {
-              broken[at].has(rule, last)
+              worsened[at].has(rule, last)
             }
           }
         }
@@ -145,19 +153,19 @@ internal simd fn Judge.short_breaches(
       batch.add(lane, @crew, candidates, owner, cutter.cut(candidates[owner].days))
     }
 
-    @test_batch(batch, candidates, proof_only(lead), edit scratch, edit broken)
+    @test_batch(batch, candidates, proof_only(lead), edit scratch, edit worsened)
   }
 
   prove every at, each in candidates {
     if is_allowed {
-      broken[at].has_all(@crew, @rules, each, each.days.second)
-        and (untested is :second_span or broken[at].has_all(@crew, @rules, each, each.days.first))
+      worsened[at].has_all(@crew, @rules, each, each.days.second)
+        and (untested is :second_span or worsened[at].has_all(@crew, @rules, each, each.days.first))
     }
   } by {
-    cuts_have_all(@crew, @rules, cutter, at, each, broken[at])
+    cuts_have_all(@crew, @rules, cutter, at, each, worsened[at])
   }
 
-  broken
+  worsened
 }
 
 // Where the next excerpt is. An excerpt begins `lead` days before its span, so that the windows
@@ -316,23 +324,23 @@ spec fn Batch.pairs(self, crew: Crew, candidates: [Candidate]) -> List<Pair> {
   range_list(0, @count).map(lane => pair_of(crew, candidates[@owners[lane]], @starts[lane]))
 }
 
-// Adds the windows that are broken in each excerpt to those of its candidate.
+// Adds the windows that are worsened in each excerpt to those of its candidate.
 inline fn Judge.test_batch(
   self,
   batch: Batch,
   candidates: [Candidate],
   lead: ProofOnly<Int>,
   edit scratch: Scratch,
-  edit broken: [Broken],
+  edit worsened: [WorsenedBounds],
 ) {
   spec is_allowed = are_allowed(@crew, candidates)
   proved require batch.is_ready(@crew, candidates)
     and every rule in @rules { not rule.is_short() or rule.window - 1 <= lead }
-  proved require not is_allowed or are_real(broken, @crew, @rules, candidates)
-  claim if is_allowed { are_real(broken, @crew, @rules, candidates) }
-  claim every at, each in broken {
-    each.earliest_end <= (old broken)[at].earliest_end
-      and each.latest_start >= (old broken)[at].latest_start
+  proved require not is_allowed or are_real(worsened, @crew, @rules, candidates)
+  claim if is_allowed { are_real(worsened, @crew, @rules, candidates) }
+  claim every at, each in worsened {
+    each.earliest_end <= (old worsened)[at].earliest_end
+      and each.latest_start >= (old worsened)[at].latest_start
   }
 
   claim if is_allowed {
@@ -342,7 +350,7 @@ inline fn Judge.test_batch(
           if rule.is_short()
               and batch.has_window(at, last, lead)
               and each.worsens_window(@crew, rule, last) {
-            broken[at].has(rule, last)
+            worsened[at].has(rule, last)
           }
         }
       }
@@ -369,29 +377,29 @@ inline fn Judge.test_batch(
     }
   }
 
-  breaches = excerpts.breaches(@rules, edit scratch.sums, proof_only(pairs))
-  var left = marked_lanes(breaches.last_days) & bits_between(0, batch.count)
+  marks = excerpts.worsened(@rules, edit scratch.sums, proof_only(pairs))
+  var left = marked_lanes(marks.last_days) & bits_between(0, batch.count)
   while left != 0 {
     invariant every lane in 0..64 {
-      if has_bit(left, lane) { lane < batch.count and breaches.last_days.words[lane] != 0 }
+      if has_bit(left, lane) { lane < batch.count and marks.last_days.words[lane] != 0 }
     }
 
-    invariant if is_allowed { are_real(broken, @crew, @rules, candidates) }
+    invariant if is_allowed { are_real(worsened, @crew, @rules, candidates) }
 
     invariant if is_allowed {
       every lane in 0..batch.count {
         has_bit(left, lane)
-          or breaches.last_days.words[lane] == 0
-          or broken[batch.owners[lane]].has_marks(breaches, lane, batch.starts[lane])
+          or marks.last_days.words[lane] == 0
+          or worsened[batch.owners[lane]].has_marks(marks, lane, batch.starts[lane])
       }
     }
 
     decreases left
 
     lane = Lane(left.trailing_zeros())
-    prove breaches.last_days.has(lane, breaches.last_days.words[lane].trailing_zeros())
+    prove marks.last_days.has(lane, marks.last_days.words[lane].trailing_zeros())
 
-    broken[batch.owners[lane]].add(breaches, lane, batch.starts[lane])
+    worsened[batch.owners[lane]].add(marks, lane, batch.starts[lane])
     left &= left - 1
   }
 
@@ -401,32 +409,32 @@ inline fn Judge.test_batch(
         if rule.is_short()
             and is_in_excerpt(batch.starts[lane], last, lead)
             and pair.worsens_window(rule, last) {
-          broken[batch.owners[lane]].has(rule, last)
+          worsened[batch.owners[lane]].has(rule, last)
         }
       }
     }
   } by {
-    prove breaches.are_complete(lane, pair, rule)
-    prove breaches.last_days.has(lane, last - batch.starts[lane])
+    prove marks.are_complete(lane, pair, rule)
+    prove marks.last_days.has(lane, last - batch.starts[lane])
   }
 }
 
-spec fn Broken.has_marks(self, breaches: Breaches, lane: Int, start: Int) -> Bool {
+spec fn WorsenedBounds.has_marks(self, marks: WorsenedMarks, lane: Int, start: Int) -> Bool {
   every bit in 0..64 {
-    (not breaches.last_days.has(lane, bit) or @earliest_end <= start + bit)
-      and (not breaches.first_days.has(lane, bit) or @latest_start >= start + bit)
+    (not marks.last_days.has(lane, bit) or @earliest_end <= start + bit)
+      and (not marks.first_days.has(lane, bit) or @latest_start >= start + bit)
   }
 }
 
 // Adds the windows that are marked in a lane.
-inline fn Broken.add(edit self, breaches: Breaches, lane: Lane, start: Day) {
-  claim @has_marks(breaches, lane, start)
+inline fn WorsenedBounds.add(edit self, marks: WorsenedMarks, lane: Lane, start: Day) {
+  claim @has_marks(marks, lane, start)
     and @earliest_end <= old @earliest_end
     and @latest_start >= old @latest_start
 
   // A window that begins before its excerpt has no first day marked.
-  firsts = breaches.first_days.words[lane]
-  @earliest_end = min(@earliest_end, start + breaches.last_days.words[lane].trailing_zeros())
+  firsts = marks.first_days.words[lane]
+  @earliest_end = min(@earliest_end, start + marks.last_days.words[lane].trailing_zeros())
   @latest_start = max(@latest_start, if firsts == 0 { 0 } else { start + firsts.bit_width() - 1 })
 }
 
@@ -454,7 +462,7 @@ proof fn cuts_have_all(
   cutter: Cutter,
   at: Int,
   candidate: Candidate,
-  broken: Broken,
+  worsened: WorsenedBounds,
 ) {
   require at < cutter.next,
     crew.can_swap(candidate.person, candidate.partner, candidate.days),
@@ -469,12 +477,12 @@ proof fn cuts_have_all(
       if rule.is_short()
           and cutter.has_cut(at, candidate.days, last)
           and candidate.worsens_window(crew, rule, last) {
-        broken.has(rule, last)
+        worsened.has(rule, last)
       }
     }
   }
 
-  claim broken.has_all(crew, rules, candidate, candidate.days.second)
+  claim worsened.has_all(crew, rules, candidate, candidate.days.second)
   claim cutter.untested is :second_span
-    or broken.has_all(crew, rules, candidate, candidate.days.first)
+    or worsened.has_all(crew, rules, candidate, candidate.days.first)
 }

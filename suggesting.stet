@@ -110,7 +110,7 @@ pub fn Roster.find_trades(self, rules: [Rule], name: Str, days: Span, within: Sp
     invariant every each in candidates { search.is_hopeful(each, rules) }
     invariant offers.are_right(@platform, @crew, rules, person, first, period)
 
-    offers.refused += search.add_trades(group, judge.rest, edit scratch, edit candidates)
+    offers.refused += search.add_trades(group, judge.rule_judge, edit scratch, edit candidates)
     if candidates.size < batch_size and group + 1 < @crew.group_count() { continue }
     offers.add(candidates, judge.verdicts(candidates, :second_span, edit scratch))
     candidates.clear()

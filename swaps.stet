@@ -282,7 +282,7 @@ fn Roster.swap_report(self, rules: [Rule], swap: Candidate, kept: [Tallies]) -> 
 spec fn Roster.lists_objections(self, report: Report, swap: Candidate) -> Bool {
   opaque
   [ours, theirs] = swap.sides()
-  @lists_gaps(report.on_needs(), swap, 0)
+  @lists_unmet_days(report.on_needs(), swap, 0)
     and @lists_both_fixed(report.fixed_changes, swap)
     and (every each: Journey {
       report.journeys.has(each)
@@ -311,7 +311,7 @@ fn Roster.objections(self, swap: Candidate, kept: [Tallies]) -> Report {
 
   [ours, theirs] = swap.sides()
   staffing = @check_needs(swap, 0, kept)
-  proof gaps_are_listed_if_any(self, staffing, swap)
+  proof unmet_days_are_listed_if_any(self, staffing, swap)
   proof shortfalls_are_listed_if_any(self, staffing, swap)
   Report {
     violations: [],

@@ -21,18 +21,18 @@ proof fn keeps_short_rule(
   rules: [Rule],
   rule: Rule,
   candidate: Candidate,
-  broken: Broken,
+  worsened: WorsenedBounds,
 ) {
   require rules.has(rule),
     rule.is_short(),
-    not broken.is_any(),
-    broken.has_all(crew, rules, candidate, candidate.days.second)
-  require broken.has_all(crew, rules, candidate, candidate.days.first)
+    not worsened.is_any(),
+    worsened.has_all(crew, rules, candidate, candidate.days.second)
+  require worsened.has_all(crew, rules, candidate, candidate.days.first)
     or candidate.needs_only_second(crew, rules)
   claim candidate.keeps_windows(crew, rule)
 
   prove every last in 0..crew.days + rule.overhang() {
-    if candidate.worsens_window(crew, rule, last) { broken.has(rule, last) }
+    if candidate.worsens_window(crew, rule, last) { worsened.has(rule, last) }
   } by {
     worse_window_is_near(crew, rule, candidate, last)
   }

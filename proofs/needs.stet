@@ -1,4 +1,4 @@
-// Terms and lemmas that tie a need's words and gaps to what it means.
+// Terms and lemmas that tie a need's words and unmet runs to what it means.
 part of needs
 
 // How the need would stand with one person fewer.
@@ -111,13 +111,13 @@ spec fn cover_on(covers: [Cover], start: Int, day: Int) -> Cover {
   covers.get(day - start) else :enough
 }
 
-spec fn is_gap_in(covers: [Cover], start: Int, gap: Gap) -> Bool {
-  Stretch { from, to } = gap.days
+spec fn is_unmet_run_in(covers: [Cover], start: Int, run: UnmetRun) -> Bool {
+  Stretch { from, to } = run.days
   from < to
-    and gap.cover is not :enough
-    and cover_on(covers, start, from) == gap.cover
-    and cover_on(covers, start, to - 1) == gap.cover
-    and (every day in from..to { cover_on(covers, start, day) == gap.cover })
-    and cover_on(covers, start, from - 1) != gap.cover
-    and cover_on(covers, start, to) != gap.cover
+    and run.cover is not :enough
+    and cover_on(covers, start, from) == run.cover
+    and cover_on(covers, start, to - 1) == run.cover
+    and (every day in from..to { cover_on(covers, start, day) == run.cover })
+    and cover_on(covers, start, from - 1) != run.cover
+    and cover_on(covers, start, to) != run.cover
 }

@@ -7,8 +7,8 @@ proof fn unused_platform_has_no_objections(roster: Roster, swap: Candidate) {
   claim roster.platform.own_verdict(roster.crew, swap) is :legal
 }
 
-proof fn gaps_are_listed_if_any(roster: Roster, report: NeedReport, swap: Candidate) {
-  require roster.lists_gaps(report, swap, 0)
+proof fn unmet_days_are_listed_if_any(roster: Roster, report: NeedReport, swap: Candidate) {
+  require roster.lists_unmet_days(report, swap, 0)
   claim (report.shortfalls.is_empty() and report.unchecked.is_empty())
     == every day in 0..roster.crew.days {
       every need in roster.platform.needs {
@@ -36,7 +36,7 @@ proof fn gaps_are_listed_if_any(roster: Roster, report: NeedReport, swap: Candid
 }
 
 proof fn shortfalls_are_listed_if_any(roster: Roster, report: NeedReport, swap: Candidate) {
-  require roster.lists_gaps(report, swap, 0)
+  require roster.lists_unmet_days(report, swap, 0)
   claim report.shortfalls.is_empty() == every day in 0..roster.crew.days {
     every need in roster.platform.needs {
       roster.platform.cover_after(roster.crew, need, swap, day) is not :short(_)
