@@ -8,7 +8,7 @@ part proofs/objections, proofs/requests
 import time { Date }
 import ./crew { Crew, Side, SwapDays, giver_to, mask_of }
 import ./duty
-import ./flights { Flights, Journeys, journey_on, travel_days }
+import ./flights { Flights }
 import ./history { History, same_days_are_one_history }
 import ./judging {
   Candidate, Handover, Scratch, are_allowed, changed_days, first_unseen_risk, harmless_swap_keeps,
@@ -26,9 +26,10 @@ import ./rule {
 }
 import ./searching { TradeSearch, add_swaps, has_partner, is_swap_of, is_trade_of, is_useful }
 import ./span { Day, Months, Stretch, are_runs, covers, no_days }
+import ./travel { Journeys, journey_on, travel_days }
 import ./word { Selector, Word, word_days }
 
-pub type Direction = flights.Direction
+pub type Direction = travel.Direction
 pub type Duty = duty.Duty
 pub type DutySet = duty.DutySet
 pub type InvalidRule = rule.InvalidRule

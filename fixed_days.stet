@@ -1,8 +1,8 @@
 // The days that no swap may change.
 import ./crew { Crew, Side }
 import ./day_set { CrewDays }
-import ./flights { new_journey_on, new_journeys_in, travel_days }
 import ./span { Day, Stretch, are_runs, covers, push_runs }
+import ./travel { new_journey_on, new_journeys_in, travel_days }
 import ./word { bits_below, word_days }
 
 // The two are kept apart, so that moving the date leaves each person's own days as they were.

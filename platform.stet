@@ -1,12 +1,13 @@
 // What the platform asks of a swap besides the rest rules, and the judge that applies both.
 import ./crew { Crew, Side }
 import ./fixed_days { FixedDays }
-import ./flights { Flights, travel_days }
+import ./flights { Flights }
 import ./judging { Candidate, Judge, Scratch, Untested, Verdict }
 import ./needs { Cover, Margin, Margins, Need, Tallies }
 import ./rule { Rule }
 import ./skills { Skills }
 import ./span { Stretch }
+import ./travel { travel_days }
 import ./word { word_days }
 
 internal data Platform {
