@@ -19,14 +19,6 @@ pub Answer is Shown {
   }
 }
 
-// Whether anything in it is wrong, and not just unchecked.
-fn Report.has_fault(self) -> Bool {
-  not (@violations.is_empty()
-    and @shortfalls.is_empty()
-    and @journeys.is_empty()
-    and @fixed_changes.is_empty())
-}
-
 // Whether the two differ in nothing but who has which duty.
 spec fn Roster.has_all_but_duties_of(self, other: Roster) -> Bool {
   @span == other.span
@@ -193,7 +185,7 @@ fn Roster.make_if_legal(
 
   report = @swap_report(rules, swap, kept)
   if report.has_fault() { return :refused(report) }
-  if not report.is_clean() { return :unchecked(report) }
+  if report.has_doubt() { return :unchecked(report) }
   spec before = @crew
   @crew.exchange(swap.person, swap.partner, swap.days)
   @platform.follow(@crew, swap, proof_only(before), edit kept)

@@ -32,14 +32,18 @@ pub data Report {
   fixed_changes: List<FixedChange> = [],
 }
 
-pub fn Report.is_clean(self) -> Bool {
-  @violations.is_empty()
-    and @unchecked.is_empty()
+pub fn Report.is_clean(self) -> Bool { not @has_fault() and not @has_doubt() }
+
+// Whether anything in it is wrong, and not just unchecked.
+fn Report.has_fault(self) -> Bool {
+  not (@violations.is_empty()
     and @shortfalls.is_empty()
-    and @unchecked_needs.is_empty()
     and @journeys.is_empty()
-    and @unchecked_journeys.is_empty()
-    and @fixed_changes.is_empty()
+    and @fixed_changes.is_empty())
+}
+
+fn Report.has_doubt(self) -> Bool {
+  not (@unchecked.is_empty() and @unchecked_needs.is_empty() and @unchecked_journeys.is_empty())
 }
 
 // Returns a sentence for everything in the report: first what's wrong, and then what's unchecked.
