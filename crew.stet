@@ -326,7 +326,7 @@ internal inline fn Crew.write(edit self, person: Size, days: Stretch, word: fn(S
     }
   }
 
-  for at in days.from / word_days..days.to.ceil_div(word_days) {
+  for at in days.first_word()..days.end_word() {
     invariant every other: Int {
       every day: Int {
         @stored_duty(other, day)
@@ -366,7 +366,7 @@ internal fn Crew.exchange(edit self, person: Size, partner: Size, days: SwapDays
   }
 
   changed = days.hull()
-  for at in changed.from / word_days..changed.to.ceil_div(word_days) {
+  for at in changed.first_word()..changed.end_word() {
     invariant every other: Int {
       every day: Int {
         @stored_duty(other, day) == (old self).stored_duty(
@@ -449,7 +449,7 @@ internal fn Crew.runs(self, side: Side, set: Selector, days: Stretch) -> List<St
   }
 
   var runs = List<Stretch>()
-  for at in days.from / word_days..days.to.ceil_div(word_days) {
+  for at in days.first_word()..days.end_word() {
     invariant are_runs(runs, at * word_days)
     invariant if @knows(side.taker, days) {
       every day: Int {

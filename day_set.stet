@@ -34,8 +34,8 @@ internal fn DaySet.set(edit self, days: Stretch, is_member: Bool) {
   }
 
   if days.is_empty() { return }
-  @words.grow_to(days.to.ceil_div(word_days), 0)
-  for at in days.from / word_days..days.to.ceil_div(word_days) {
+  @words.grow_to(days.end_word(), 0)
+  for at in days.first_word()..days.end_word() {
     invariant every day: Int {
       @has(day)
         == if days.has(day) and day < at * word_days { is_member } else { (old self).has(day) }

@@ -50,7 +50,7 @@ internal fn FixedDays.changed_runs(self, crew: Crew, side: Side) -> List<Stretch
 
   days = travel_days(crew, side.swapped)
   var runs = List<Stretch>()
-  for at in days.from / word_days..days.to.ceil_div(word_days) {
+  for at in days.first_word()..days.end_word() {
     invariant are_runs(runs, at * word_days)
     invariant every day: Int {
       covers(runs, day) == (day < at * word_days and @is_changed(crew, side, day))

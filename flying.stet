@@ -55,7 +55,7 @@ fn Roster.journeys(self, since: Size) -> List<Journey> {
   if @platform.flights.is_unused() { return found }
   days = Stretch { from: since, to: @crew.days }
   for person in 0..@crew.size {
-    for at in days.from / word_days..days.to.ceil_div(word_days) {
+    for at in days.first_word()..days.end_word() {
       invariant every each: Journey {
         found.has(each)
           == (@is_unflown(each, since)
@@ -86,7 +86,7 @@ fn Roster.new_journeys(self, side: Side) -> List<Journey> {
 
   var found = List<Journey>()
   days = travel_days(@crew, side.swapped)
-  for at in days.from / word_days..days.to.ceil_div(word_days) {
+  for at in days.first_word()..days.end_word() {
     invariant every each: Journey {
       found.has(each)
         == (@is_newly_unflown(each, side) and @span.day_of(each.date) < at * word_days)

@@ -223,7 +223,7 @@ inline fn gain(crew: Crew, rule: Rule, side: Side, days: Stretch) -> i128 {
   claim if is_swapped { result == gained(crew, rule, side, days.from, days.to) }
 
   var total: i128 = 0
-  for at in days.from / word_days..days.to.ceil_div(word_days) {
+  for at in days.first_word()..days.end_word() {
     invariant if is_swapped {
       total == gained(crew, rule, side, days.from, min(days.to, at * word_days))
     }

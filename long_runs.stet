@@ -153,7 +153,7 @@ inline fn may_join_run(crew: Crew, duties: Selector, swap: Candidate, days: Stre
     and (days == swap.days.first or days == swap.days.second)
   claim if is_swapped and not result { not swap.joins_run_in(crew, duties.set, days) }
 
-  for at in days.from / word_days..days.to.ceil_div(word_days) {
+  for at in days.first_word()..days.end_word() {
     invariant if is_swapped {
       every side in swap.sides() {
         every day in days.from..min(days.to, at * word_days) {

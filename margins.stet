@@ -32,9 +32,9 @@ internal fn Margins.of(need: Need, crew: Crew, holders: CrewDays, days: Stretch)
     and identical(result.holders, holders)
     and result.are_right(crew)
 
-  first = days.from / word_days
+  first = days.first_word()
   var words = List<Margin>()
-  for at in first..days.to.ceil_div(word_days) {
+  for at in first..days.end_word() {
     invariant words.size == at - first
     invariant every done, margin in words {
       every bit in 0..64 {

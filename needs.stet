@@ -79,9 +79,9 @@ internal fn Need.unmet_runs(self, crew: Crew, holders: CrewDays) -> List<UnmetRu
   proved require @fits(crew)
   claim @has_unmet_runs(result, crew, holders, none)
 
-  first = @days.from / word_days
+  first = @days.first_word()
   var covers = List<Cover>()
-  for at in first..@days.to.ceil_div(word_days) {
+  for at in first..@days.end_word() {
     invariant covers.size == (at - first) * word_days
     invariant @has_covers(covers, first * word_days, crew, holders, none)
 
@@ -104,9 +104,9 @@ internal fn Need.unmet_runs_after(
   claim @has_unmet_runs(result, crew, holders, swap)
 
   days = swap.days.hull()
-  first = days.from / word_days
+  first = days.first_word()
   var covers = List<Cover>()
-  for at in first..days.to.ceil_div(word_days) {
+  for at in first..days.end_word() {
     invariant covers.size == (at - first) * word_days
     invariant @has_covers(covers, first * word_days, crew, holders, swap)
 

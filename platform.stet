@@ -212,7 +212,7 @@ fn PlatformJudge.verdict(self, swap: Candidate) -> Verdict {
   }
 
   var verdict = Verdict.legal
-  for at in days.from / word_days..days.to.ceil_div(word_days) {
+  for at in days.first_word()..days.end_word() {
     invariant every day in 0..min(at * word_days, crew.days) {
       not @platform.refuses(crew, swap, day)
         and (verdict is :unchecked or not @platform.doubts(crew, swap, day))

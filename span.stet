@@ -1,5 +1,6 @@
 // Stretches of days: as dates for callers, and as positions in a roster for the code inside.
 import time { Date }
+import ./word { word_days }
 
 // The days from `first` to `last`, including both.
 pub data Span { first: Date, last: Date } where first <= last
@@ -43,6 +44,11 @@ internal fn Stretch.overlap(self, other: Stretch) -> Stretch {
 internal fn Stretch.hull(self, other: Stretch) -> Stretch {
   Stretch { from: min(@from, other.from), to: max(@to, other.to) }
 }
+
+// The words of a row that have the stretch's days are those in first_word()..end_word().
+internal inline fn Stretch.first_word(self) -> Int { @from / word_days }
+
+internal inline fn Stretch.end_word(self) -> Int { @to.ceil_div(word_days) }
 
 // Turns dates into a roster's days and back, by looking up the day on which each month starts.
 // That's quicker than working out a day number.

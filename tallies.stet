@@ -20,9 +20,9 @@ internal fn Tallies.of(need: Need, crew: Crew, holders: CrewDays, days: Stretch)
   proved require days.to <= crew.days
   claim result.are_right(need, crew, holders)
 
-  first = days.from / word_days
+  first = days.first_word()
   var words = List<Tally>()
-  for at in first..days.to.ceil_div(word_days) { words.push(need.tally(crew, holders, at)) }
+  for at in first..days.end_word() { words.push(need.tally(crew, holders, at)) }
 
   Tallies { first, words }
 }
@@ -46,7 +46,7 @@ internal fn Tallies.follow(
   }
 
   days = swap.days.hull()
-  for at in days.from / word_days..days.to.ceil_div(word_days) {
+  for at in days.first_word()..days.end_word() {
     invariant every place, tally in @words {
       tally.is_of(
         need,
