@@ -213,7 +213,7 @@ pub fn Roster.check(self, rules: [Rule], since: Date? = none) -> Report fails Pr
     @add_violations(group, rules, found, proof_only(first), edit violations)
   }
 
-  staffing = @check_needs(none, wanted.from)
+  staffing = @check_needs(wanted.from)
   Report {
     violations,
     unchecked: @unchecked(rules, wanted),

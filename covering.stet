@@ -220,71 +220,65 @@ spec fn Report.on_needs(self) -> NeedReport {
   NeedReport { shortfalls: @shortfalls, unchecked: @unchecked_needs }
 }
 
-// Reports on the needs as they stand, or with a swap, on just the days whose count it lowers.
-fn Roster.check_needs(self, swap: Candidate?, since: Size, kept: [Tallies] = []) -> NeedReport {
-  proved require if swap is some(made) { @crew.can_swap(made.person, made.partner, made.days) }
-  proved require kept.is_empty() or @platform.has_tallies(@crew, kept)
-  claim @lists_unmet_days(result, swap, since)
+// Reports on the needs as they stand, from that day on.
+fn Roster.check_needs(self, since: Day) -> NeedReport {
+  proved require since >= 0
+  claim @lists_unmet_days(result, none, since)
 
   var report = NeedReport {}
   for done, need in @platform.needs {
-    invariant @invents_no_unmet_day(report, swap, since)
+    invariant @invents_no_unmet_day(report, none, since)
     invariant every each in @platform.needs[..done] {
-      @misses_no_unmet_day(report, each, swap, since)
+      @misses_no_unmet_day(report, each, none, since)
     }
 
-    @add_unmet_runs(need, swap, since, kept.get(done) else no_tallies, edit report)
+    runs = need.unmet_runs(@crew, @platform.skills.holders(need.skill))
+    wanted = runs.filter_map(run => run.since(since))
+    spec before = report
+    @add_unmet_runs(need, wanted, edit report)
+    proof runs_are_listed(self, need, none, since, runs, wanted, before, report)
   }
 
   report
 }
 
-// A shortfall that goes on to `since` is added whole, while unchecked days are cut off there.
-fn Roster.add_unmet_runs(
-  self,
-  need: Need,
-  swap: Candidate?,
-  since: Size,
-  kept: Tallies,
-  edit report: NeedReport,
-) {
-  proved require if swap is some(made) { @crew.can_swap(made.person, made.partner, made.days) }
-  proved require need.fits(@crew)
-    and kept.are_right(need, @crew, @platform.skills.holders(need.skill))
-  claim (old report).shortfalls.is_prefix_of(report.shortfalls)
-    and (old report).unchecked.is_prefix_of(report.unchecked)
-  claim every found in report.shortfalls[old report.shortfalls.size..] {
-    @days_of(found.days).to > since and @is_shortfall(found, need, swap)
+// Reports on the needs as a swap would leave them, on just the days whose count it lowers.
+fn Roster.check_needs_after(self, swap: Candidate, kept: [Tallies]?) -> NeedReport {
+  proved require @crew.can_swap(swap.person, swap.partner, swap.days)
+  proved require if kept is some(tallies) { @platform.has_tallies(@crew, tallies) }
+  claim @lists_unmet_days(result, swap, 0)
+
+  var report = NeedReport {}
+  for done, need in @platform.needs {
+    invariant @invents_no_unmet_day(report, swap, 0)
+    invariant every each in @platform.needs[..done] { @misses_no_unmet_day(report, each, swap, 0) }
+
+    holders = @platform.skills.holders(need.skill)
+    runs =
+      need.unmet_runs_after(@crew, holders, swap, if kept is some(all) { all[done] } else { none })
+    spec before = report
+    @add_unmet_runs(need, runs, edit report)
+    proof runs_are_listed(self, need, swap, 0, runs, runs, before, report)
   }
 
-  claim every found in report.unchecked[old report.unchecked.size..] {
-    @is_unchecked_need(found, need, swap, since)
+  report
+}
+
+fn Roster.add_unmet_runs(self, need: Need, runs: [UnmetRun], edit report: NeedReport) {
+  proved require every run in runs {
+    0 <= run.days.from < run.days.to <= @crew.days and run.cover is not :enough
   }
 
-  claim @misses_no_unmet_day(report, need, swap, since)
-
-  holders = @platform.skills.holders(need.skill)
-  runs = if swap is some(made) {
-    need.unmet_runs_after(@crew, holders, made, kept)
-  } else {
-    need.unmet_runs(@crew, holders)
-  }
+  claim @adds_runs(old report, report, need, runs)
 
   for done, run in runs {
-    invariant every each in runs[..done] {
-      every day in max(each.days.from, since)..each.days.to {
-        @lists_day(report, need, swap, since, day)
-      }
-    }
+    invariant @adds_runs(old report, report, need, runs[..done])
 
-    if run.days.to <= since { continue }
+    days = @span_of(run.days)
     if run.cover is :short(count) {
-      report.shortfalls.push(Shortfall { need: need.name, days: @span_of(run.days), count })
-      prove @is_shortfall(report.shortfalls[report.shortfalls.size - 1], need, swap)
+      report.shortfalls.push(Shortfall { need: need.name, days, count })
     } else {
-      days = @span_of(Stretch { ..run.days, from: max(run.days.from, since) })
       report.unchecked.push(UncheckedNeed { need: need.name, days })
-      prove @is_unchecked_need(report.unchecked[report.unchecked.size - 1], need, swap, since)
     }
   }
 }

@@ -3,7 +3,7 @@
 pub module
 
 part checking, swaps, suggesting, approving, covering, flying, fixing
-part proofs/objections, proofs/requests
+part proofs/covering, proofs/objections, proofs/requests
 
 import time { Date }
 import ./crew { Crew, Side, SwapDays, giver_to, mask_of }
@@ -17,7 +17,7 @@ import ./judging {
 }
 import ./marks { Marks, has_mark, lanes }
 import ./names { Names }
-import ./needs { Cover, UnmetRun, Need, Tallies, no_tallies }
+import ./needs { Cover, UnmetRun, Need, Tallies }
 import ./pattern { Pattern, is_symbol }
 import ./platform { Platform, PlatformJudge }
 import ./rule {

@@ -42,7 +42,7 @@ internal fn Margins.of(need: Need, crew: Crew, holders: CrewDays, days: Stretch)
       }
     }
 
-    words.push(Margin.of(need.covers_in(crew, holders, at, mask_of(need.days, at), lost: 1)))
+    words.push(Margin.of(need.covers_in(crew, holders, at, lost: 1)))
   }
 
   Margins { need, holders, first, words }

@@ -5,7 +5,7 @@ part need_meaning, margins, tallies, proofs/needs
 import ./crew { Crew, Side, giver_to, mask_of }
 import ./day_set { CrewDays }
 import ./judging { Candidate }
-import ./span { Stretch }
+import ./span { Day, Stretch }
 import ./word { Selector, bits_below, word_days }
 
 internal data Need { name: Text, skill: Text, duties: Selector, minimum: Int, days: Stretch }
@@ -74,6 +74,14 @@ inline fn Need.judge(self, count: Int, unknown: Int) -> Cover {
 // short with the same count.
 internal data UnmetRun { days: Stretch, cover: Cover }
 
+// Returns what a check from that day on reports of the run. A shortfall that goes on to that day is
+// kept whole, while unchecked days are cut off there.
+internal fn UnmetRun.since(self, day: Day) -> UnmetRun? {
+  if @days.to <= day { return none }
+  if @cover is :short(_) { return self }
+  UnmetRun { ..self, days: Stretch { ..@days, from: max(@days.from, day) } }
+}
+
 // Returns the need's unmet runs, in order.
 internal fn Need.unmet_runs(self, crew: Crew, holders: CrewDays) -> List<UnmetRun> {
   proved require @fits(crew)
@@ -85,22 +93,23 @@ internal fn Need.unmet_runs(self, crew: Crew, holders: CrewDays) -> List<UnmetRu
     invariant covers.size == (at - first) * word_days
     invariant @has_covers(covers, first * word_days, crew, holders, none)
 
-    covers.append(@covers_in(crew, holders, at, mask_of(@days, at), lost: 0))
+    covers.append(@covers_in(crew, holders, at, lost: 0))
   }
 
   unmet_runs_in(covers, first * word_days)
 }
 
-// Returns the unmet runs that a swap leaves on the days whose count it lowers, in order.
+// Returns the unmet runs that a swap leaves on the days whose count it lowers, in order. Unless the
+// need's tallies were kept, it counts the crew for each word that has such a day.
 internal fn Need.unmet_runs_after(
   self,
   crew: Crew,
   holders: CrewDays,
   swap: Candidate,
-  kept: Tallies,
+  kept: read Tallies?,
 ) -> List<UnmetRun> {
   proved require @fits(crew) and crew.can_swap(swap.person, swap.partner, swap.days)
-  proved require kept.are_right(self, crew, holders)
+  proved require if kept is some(tallies) { tallies.are_right(self, crew, holders) }
   claim @has_unmet_runs(result, crew, holders, swap)
 
   days = swap.days.hull()
@@ -111,7 +120,13 @@ internal fn Need.unmet_runs_after(
     invariant @has_covers(covers, first * word_days, crew, holders, swap)
 
     lowered = @lowered_in(crew, holders, swap, at)
-    covers.append(@covers_in(crew, holders, at, lowered, lost: 1, kept))
+    if lowered == 0 {
+      covers.grow_by(word_days, Cover.enough)
+      continue
+    }
+
+    tally = if kept is some(tallies) { tallies.word(at) } else { @tally(crew, holders, at) }
+    covers.append(@covers_by(tally, lowered, lost: 1))
   }
 
   prove every day: Int {
@@ -136,32 +151,28 @@ inline fn Need.lowered_in(self, crew: Crew, holders: CrewDays, swap: Candidate, 
   lost & swap.days.mask_from(at * word_days) & mask_of(@days, at)
 }
 
-// Returns how each day of a word would stand with `lost` fewer people. Any day that isn't `judged`
-// is taken to have enough. It counts the crew unless that word's tally was kept.
-fn Need.covers_in(
-  self,
-  crew: Crew,
-  holders: CrewDays,
-  at: Size,
-  judged: u64,
-  lost: Int,
-  kept: Tallies = no_tallies,
-) -> List<Cover> {
-  proved require 0 <= lost <= 1 and kept.are_right(self, crew, holders)
-  proved require every bit in 0..64 { not has_bit(judged, bit) or at * word_days + bit < crew.days }
+// Counts the crew, and returns how each day of a word would stand with `lost` fewer people.
+fn Need.covers_in(self, crew: Crew, holders: CrewDays, at: Size, lost: Int) -> List<Cover> {
+  proved require 0 <= lost <= 1 and @fits(crew)
   claim result.size == word_days
   claim every bit, cover in result {
+    day = at * word_days + bit
     cover
-      == if has_bit(judged, bit) {
-        day = at * word_days + bit
+      == if @days.has(day) {
         @cover_with(@count(crew, holders, crew.size, day) - lost, crew, holders, day)
       } else {
         Cover.enough
       }
   }
 
+  judged = mask_of(@days, at)
   if judged == 0 { return List.filled(word_days, Cover.enough) }
-  tally = kept.words.get(at - kept.first) else @tally(crew, holders, at)
+  @covers_by(@tally(crew, holders, at), judged, lost)
+}
+
+// Returns how each day of a tally would stand with `lost` fewer people. Any day that isn't `judged`
+// is taken to have enough.
+inline fn Need.covers_by(self, tally: Tally, judged: u64, lost: Int) -> List<Cover> {
   List.filled_by(word_days, bit => {
     if (judged >> bit) & 1 == 1 {
       @judge(tally.counted[bit] - lost, tally.unknown[bit])

@@ -236,7 +236,7 @@ pub fn Roster.check_swap(self, rules: [Rule], swap: Swap) -> Report fails Proble
   claim if succeeds { result.is_clean() == (@verdict(rules, swap) is :legal) }
   claim if succeeds { @is_report_on(result, rules, @candidate_for(swap)) }
 
-  @swap_report(rules, @candidate(swap), kept: [])
+  @swap_report(rules, @candidate(swap), kept: none)
 }
 
 // Whether it lists all that the swap breaks or risks, for both of its people, and nothing else.
@@ -263,10 +263,10 @@ spec fn Roster.is_report_on(self, report: Report, rules: [Rule], swap: Candidate
     and @lists_objections(report, swap)
 }
 
-// `kept` has each need's tallies, or is empty if the crew is to be counted afresh.
-fn Roster.swap_report(self, rules: [Rule], swap: Candidate, kept: [Tallies]) -> Report {
+// A caller that reports on many swaps can pass each need's tallies, to save counting the crew.
+fn Roster.swap_report(self, rules: [Rule], swap: Candidate, kept: [Tallies]?) -> Report {
   proved require @crew.can_swap(swap.person, swap.partner, swap.days)
-  proved require kept.is_empty() or @platform.has_tallies(@crew, kept)
+  proved require if kept is some(tallies) { @platform.has_tallies(@crew, tallies) }
   claim @is_report_on(result, rules, swap)
   claim result.is_clean() == (@platform.verdict(@crew, rules, swap) is :legal)
   claim result.has_fault() == (@platform.verdict(@crew, rules, swap) is :breaks_a_rule)
@@ -295,9 +295,9 @@ spec fn Roster.lists_objections(self, report: Report, swap: Candidate) -> Bool {
 }
 
 // Returns the report that a swap would get if there were no rest rules.
-fn Roster.objections(self, swap: Candidate, kept: [Tallies]) -> Report {
+fn Roster.objections(self, swap: Candidate, kept: [Tallies]?) -> Report {
   proved require @crew.can_swap(swap.person, swap.partner, swap.days)
-  proved require kept.is_empty() or @platform.has_tallies(@crew, kept)
+  proved require if kept is some(tallies) { @platform.has_tallies(@crew, tallies) }
   claim @lists_objections(result, swap)
     and result.violations.is_empty()
     and result.unchecked.is_empty()
@@ -310,7 +310,7 @@ fn Roster.objections(self, swap: Candidate, kept: [Tallies]) -> Report {
   }
 
   [ours, theirs] = swap.sides()
-  staffing = @check_needs(swap, 0, kept)
+  staffing = @check_needs_after(swap, kept)
   proof unmet_days_are_listed_if_any(self, staffing, swap)
   proof shortfalls_are_listed_if_any(self, staffing, swap)
   Report {

@@ -4,13 +4,8 @@ part of needs
 // A need's tallies in the words from `first` on.
 internal type Tallies { first: Size, words: List<Tally> }
 
-internal const no_tallies: Tallies = Tallies { first: 0, words: [] }
-
 internal spec fn Tallies.are_right(self, need: Need, crew: Crew, holders: CrewDays) -> Bool {
   opaque
-
-  claim result or not @words.is_empty()
-
   every at, tally in @words {
     tally.is_of(need, crew, holders, crew.size, (@first + at) * word_days)
   }
@@ -26,6 +21,8 @@ internal fn Tallies.of(need: Need, crew: Crew, holders: CrewDays, days: Stretch)
 
   Tallies { first, words }
 }
+
+inline fn Tallies.word(self, at: Size) -> read Tally { @words[at - @first] }
 
 // Brings the counts up to date with a swap that has just been made.
 internal fn Tallies.follow(
