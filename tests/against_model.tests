@@ -1,6 +1,6 @@
 import crewrest { Answer, Duty, Outcome, Roster }
 import random
-import ./calendar { date, days }
+import ./helpers { date, days }
 import ./model { Exchange, Member, plain_apply, plain_check, plain_check_swap, verdict_of }
 import ./worlds { World, pick, random_duty }
 

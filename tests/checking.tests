@@ -1,7 +1,7 @@
 import crewrest {
   InvalidRule, Rule, Span, Unchecked, Violation, day_shifts, nights, offshore, work,
 }
-import ./calendar { date, days, roster_of }
+import ./helpers { date, days, roster_of }
 
 // Returns the days of each violation, for a crew of one.
 fn faults(rule: Rule, pattern: Str) -> List<List<Span>> {
@@ -25,7 +25,7 @@ test "a rolling count names the person, the rule and just the days that it count
   expect violations
     == [Violation { person: "Bo", rule: "nights", period: days(61, 68), days: at_fault }]
   expect "{violations[0]}"
-    == `Bo breaks "nights" on 2027-03-03 to 2027-03-04, 2027-03-07, 2027-03-10`
+    == `Bo breaks "nights" on 2027-05-01 to 2027-05-02, 2027-05-05, 2027-05-08`
 }
 
 test "working time adds up each day's shifts, to the minute" {

@@ -1,7 +1,6 @@
 // A double that carries on a run, when its day shift alone would have come too soon.
 import crewrest { Duty, DutySet, Rule, Span, day_shifts, nights, offshore, work }
-import ./calendar { days, roster_of }
-import ./march { expect_swap, march_roster, span, swap_of }
+import ./helpers { days, expect_swap, roster_of, swap_of }
 
 fn no_days_after_nights(length: Int) -> Rule {
   Rule.rest_after("rest", nights, run: 2, free_of: day_shifts, days: length)
@@ -9,13 +8,13 @@ fn no_days_after_nights(length: Int) -> Rule {
 
 // Returns the days of each violation, for a crew of one.
 fn faults(rule: Rule, pattern: Str) -> List<List<Span>> {
-  march_roster([("Ann", pattern)]).check([rule]).violations.map(violation => violation.days)
+  roster_of([("Ann", pattern)]).check([rule]).violations.map(violation => violation.days)
 }
 
 test "a double straight after a run is refused and reported, as its day shift would be" {
   rules = [no_days_after_nights(1)]
-  var roster = march_roster([("Ann", "...nn..."), ("Bo", ".....{each("d", "b")}..")])
-  (swap, reason) = (swap_of("Ann", "Bo", 6, 6), `Ann breaks "rest" on 2027-03-06`)
+  var roster = roster_of([("Ann", "...nn..."), ("Bo", ".....{each("d", "b")}..")])
+  (swap, reason) = (swap_of("Ann", "Bo", 5, 5), `Ann breaks "rest" on 2027-03-06`)
   expect_swap(roster, swap, :breaks_a_rule, [reason], rules)
   expect roster.approve_swaps(rules, [swap])[0].outcome is :refused(_)
 
@@ -24,8 +23,8 @@ test "a double straight after a run is refused and reported, as its day shift wo
 }
 
 test "the run goes on through a double, and its rest is still due" {
-  expect faults(no_days_after_nights(2), "...NNB.d") == [[span(6, 6)], [span(8, 8)]]
-  expect faults(no_days_after_nights(1), "nnbbn.d") == [[span(3, 4)]]
+  expect faults(no_days_after_nights(2), "...NNB.d") == [[days(5, 5)], [days(7, 7)]]
+  expect faults(no_days_after_nights(1), "nnbbn.d") == [[days(2, 3)]]
 }
 
 test "a double is fine unless its day shift would end a long enough run, and both are forbidden" {
@@ -37,10 +36,10 @@ test "a double is fine unless its day shift would end a long enough run, and bot
 
 test "a day shift that's too soon may become a double, but ending the run sooner is refused" {
   rules = [no_days_after_nights(1)]
-  swap = swap_of("Ann", "Bo", 6, 6)
-  expect_swap(march_roster([("Ann", "...nnd.."), ("Bo", ".....b..")]), swap, :legal, [], rules)
+  swap = swap_of("Ann", "Bo", 5, 5)
+  expect_swap(roster_of([("Ann", "...nnd.."), ("Bo", ".....b..")]), swap, :legal, [], rules)
   expect_swap(
-    march_roster([("Ann", "...nnb.."), ("Bo", ".....d..")]),
+    roster_of([("Ann", "...nnb.."), ("Bo", ".....d..")]),
     swap,
     :breaks_a_rule,
     [`Ann breaks "rest" on 2027-03-06`],
@@ -49,10 +48,10 @@ test "a day shift that's too soon may become a double, but ending the run sooner
 }
 
 test "a double is unchecked if the run before it may have begun before the history" {
-  roster = march_roster([("Ann", "n..."), ("Bo", "b...")])
+  roster = roster_of([("Ann", "n..."), ("Bo", "b...")])
   expect_swap(
     roster,
-    swap_of("Ann", "Bo", 1, 1),
+    swap_of("Ann", "Bo", 0, 0),
     :unchecked,
     [`Ann is unchecked for "rest" in windows that end on 2027-03-01 to 2027-03-02`],
     [Rule.rest_after("rest", nights, run: 2, free_of: work, days: 1)],

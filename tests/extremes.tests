@@ -1,6 +1,6 @@
 import crewrest { Roster, Rule, Span, Swap, nights, work }
 import time { Date }
-import ./calendar { days, roster_of }
+import ./helpers { days, roster_of }
 
 test "a roster with no crew, or no rules, is clean" {
   expect Roster.new(days(0, 9)).check([Rule.max_run("run", work, 0)]).is_clean()

@@ -2,7 +2,7 @@
 // know, and don't use its idea of a new violation.
 import crewrest { Duty, DutySet, Roster }
 import random { Rng }
-import ./calendar { date, days }
+import ./helpers { date, days }
 import ./model { Limit, Member }
 import ./site_model { Edit, journey_between }
 import ./worlds { World, pick, random_duty }

@@ -1,50 +1,49 @@
 // A swap that adds a day to a run whose rest is already too short.
 import crewrest { Roster, Rule, Span, Suggestions, Swap, day_shifts, nights, offshore, work }
 import time { Date }
-import ./calendar { days, roster_of }
-import ./march { expect_swap, march, march_roster, span, swap_of }
+import ./helpers { date, days, expect_swap, roster_of, swap_of }
 
 fn two_days_after_nights() -> List<Rule> {
   [Rule.rest_after("rest", nights, run: 2, free_of: day_shifts, days: 2)]
 }
 
 test "a run before a short rest may not grow, unless the duty that's too soon goes too" {
-  var roster = march_roster([("Ann", ".......nn.d."), ("Bo", "....nnn.....")])
-  (rules, joining) = (two_days_after_nights(), swap_of("Ann", "Bo", 5, 7))
+  var roster = roster_of([("Ann", ".......nn.d."), ("Bo", "....nnn.....")])
+  (rules, joining) = (two_days_after_nights(), swap_of("Ann", "Bo", 4, 6))
   expect_swap(roster, joining, :breaks_a_rule, [`Ann breaks "rest" on 2027-03-11`], rules)
-  expect_swap(roster, swap_of("Ann", "Bo", 5, 6), :legal, [], rules)
-  expect_swap(roster, Swap { ..joining, in_return: span(11, 11) }, :legal, [], rules)
+  expect_swap(roster, swap_of("Ann", "Bo", 4, 5), :legal, [], rules)
+  expect_swap(roster, Swap { ..joining, in_return: days(10, 10) }, :legal, [], rules)
   expect roster.approve_swaps(rules, [joining])[0].outcome is :refused(_)
 }
 
 test "a run before a short rest may be shortened from its start" {
-  roster = march_roster([("Ann", "....nnnnn.d."), ("Bo", "............")])
-  expect_swap(roster, swap_of("Ann", "Bo", 5, each(5, 7)), :legal, [], two_days_after_nights())
+  roster = roster_of([("Ann", "....nnnnn.d."), ("Bo", "............")])
+  expect_swap(roster, swap_of("Ann", "Bo", 4, each(4, 6)), :legal, [], two_days_after_nights())
 }
 
 test "a run may not grow before a double that's too soon, but may after it" {
-  roster = march_roster([("Ann", ".....nnb....."), ("Bo", "....n...n....")])
+  roster = roster_of([("Ann", ".....nnb....."), ("Bo", "....n...n....")])
   rules = two_days_after_nights()
   expect_swap(
     roster,
-    swap_of("Ann", "Bo", 5, 5),
+    swap_of("Ann", "Bo", 4, 4),
     :breaks_a_rule,
     [`Ann breaks "rest" on 2027-03-08`],
     rules,
   )
-  expect_swap(roster, swap_of("Ann", "Bo", 9, 9), :legal, [], rules)
+  expect_swap(roster, swap_of("Ann", "Bo", 8, 8), :legal, [], rules)
 }
 
 test "a run whose known days are too few is unchecked if it grows" {
-  roster = march_roster([("Ann", ".n.d."), ("Bo", "n....")])
+  roster = roster_of([("Ann", ".n.d."), ("Bo", "n....")])
   rules = [Rule.rest_after("rest", nights, run: 3, free_of: day_shifts, days: 2)]
-  expect roster.judge_swaps(rules, [swap_of("Ann", "Bo", 1, 1)]) == [:unchecked]
+  expect roster.judge_swaps(rules, [swap_of("Ann", "Bo", 0, 0)]) == [:unchecked]
 }
 
 fn on(month: Int, day: Int) -> Span { Span.day(Date { year: 2027, month, day }) }
 
 fn long_trip() -> (Roster, List<Rule>) {
-  var roster = Roster.new(Span { first: march(1), last: on(12, 31).last })
+  var roster = Roster.new(Span { first: date(0), last: on(12, 31).last })
   roster.add("Ann")
   roster.add("Bo")
   roster.assign("Ann", Span { first: on(4, 1).first, last: on(6, 30).last }, :offshore_day)
@@ -57,7 +56,7 @@ test "a trip of three months may not grow" {
   (roster, rules) = long_trip()
   expect_swap(
     roster,
-    swap_of("Ann", "Bo", 31, 31),
+    swap_of("Ann", "Bo", 30, 30),
     :breaks_a_rule,
     [`Ann breaks "leave" on 2027-07-02`],
     rules,

@@ -1,7 +1,7 @@
 // The plain version. It looks at one window at a time, a day at a time, and shares no code with the
 // package's bit rows.
 import crewrest { Duty, Report, Span, Unchecked, Verdict, Violation }
-import ./calendar { days }
+import ./helpers { days }
 
 pub type Limit =
   | max_days(duties: List<Duty>, limit: Int, window: Int)

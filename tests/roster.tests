@@ -1,6 +1,6 @@
 import crewrest { Duty, Problem, Roster, Span, day_shifts, nights, offshore, work }
 import time { Date }
-import ./calendar { date, days, roster_of }
+import ./helpers { date, days, roster_of }
 
 test "a pattern reads back as it was written, wherever it falls in the words" {
   first = each(0, 57, 63, 64, 125)
@@ -55,13 +55,13 @@ test "a span includes both of its ends" {
   expect Span.between(date(3), date(2)) is none
   expect Span.between(date(2), date(3)) == days(2, 3)
   expect days(2, 3).size() == 2 and days(2, 3).has(date(3)) and not days(2, 3).has(date(4))
-  expect "{days(2, 3)}, {days(2, 2)}" == "2027-01-03 to 2027-01-04, 2027-01-03"
+  expect "{days(2, 3)}, {days(2, 2)}" == "2027-03-03 to 2027-03-04, 2027-03-03"
 }
 
 test "a problem reads as a sentence" {
   expect "{Problem.unknown_person("Cy")}" == "Cy isn't on the roster"
   expect "{Problem.before_history("Bo", days(0, 0))}"
-    == "the known history of Bo doesn't cover 2027-01-01"
+    == "the known history of Bo doesn't cover 2027-03-01"
 }
 
 test "every date is its own day, through leap years and centuries" {

@@ -3,7 +3,7 @@
 // window that matters, and moves it across the edge of a shortcut. The right answers are worked out
 // by hand, with no call of the package.
 import crewrest { Duty, Roster, Rule, Swap, Verdict, day_shifts, nights, offshore, work }
-import ./calendar { date, days }
+import ./helpers { date, days }
 
 // Ann and Bo have one duty each throughout. They're in the second and third groups of sixteen, and
 // the others have no history until the last day.

@@ -3,7 +3,7 @@
 import crewrest {
   Direction, Duty, FixedChange, Journey, Report, Shortfall, UncheckedJourney, UncheckedNeed,
 }
-import ./calendar { date }
+import ./helpers { date }
 import ./model { Exchange, Member, plain_apply, spans_of }
 
 // Turns a skill, or being fixed, on or off for someone's days. Those may be outside the roster.

@@ -1,7 +1,6 @@
 import crewrest { Roster, Span, UnknownSkill, nights }
 import time { Date }
-import ./calendar { date, days, roster_of }
-import ./march { expect_swap, march, march_roster, span, swap_of }
+import ./helpers { date, days, expect_swap, roster_of, swap_of }
 
 test "a skill is held on just the days that it was given for and not withdrawn" {
   var roster = roster_of([("Ann", ".".repeat(200)), ("Bo", "??."), ("Cy", ".")])
@@ -27,7 +26,7 @@ test "skills are only for people on the roster, and can only be asked about on i
 }
 
 fn two_medics() -> Roster {
-  var roster = march_roster([("Ann", "NN"), ("Bo", "..")])
+  var roster = roster_of([("Ann", "NN"), ("Bo", "..")])
   for name in roster.names() { roster.give_skill(name, "medic", roster.span) }
   roster.add_need("night medic", "medic", nights, minimum: 1)
   roster
@@ -39,7 +38,7 @@ test "withdrawing a skill that nobody was ever given is refused, and changes not
     expect roster.withdraw_skill("Bo", "Medic", roster.span) fails UnknownSkill { skill: "Medic" }
   }
 
-  expect roster.has_skill("Bo", "medic", march(each(1, 2)))
+  expect roster.has_skill("Bo", "medic", date(each(0, 1)))
   expect roster.withdraw_skill("Zed", "Medic", roster.span) fails :unknown_person("Zed")
 }
 
@@ -49,15 +48,12 @@ expect "{UnknownSkill { skill: "Medic" }}"
 test "a skill can be withdrawn again, or if it was only given outside the roster" {
   var roster = two_medics()
   for _ in 0..2 { roster.withdraw_skill("Bo", "medic", roster.span) }
-  expect_swap(roster, swap_of("Ann", "Bo", 1, 2), :breaks_a_rule, [
+  expect_swap(roster, swap_of("Ann", "Bo", 0, 1), :breaks_a_rule, [
     `"night medic" is short on 2027-03-01 to 2027-03-02, with 0`,
   ])
 
   for _ in 0..2 { roster.withdraw_skill("Ann", "medic", roster.span) }
-  last_march = Span {
-    first: Date { ..march(1), year: 2026 },
-    last: Date { ..march(31), year: 2026 },
-  }
+  last_march = Span { first: Date { ..date(0), year: 2026 }, last: Date { ..date(30), year: 2026 } }
 
   roster.give_skill("Ann", "crane", last_march)
   roster.withdraw_skill("Bo", "crane", roster.span)

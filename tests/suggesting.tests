@@ -1,6 +1,6 @@
 import crewrest { Duty, Rule, Suggestions, Swap, nights }
 import random { Rng }
-import ./calendar { days, roster_of }
+import ./helpers { days, roster_of }
 import ./model { Exchange, Member, plain_apply, verdict_of }
 import ./worlds { World, pick }
 

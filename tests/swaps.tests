@@ -1,5 +1,5 @@
 import crewrest { Rule, Swap, Unchecked, Verdict, day_shifts, nights, work }
-import ./calendar { days, roster_of }
+import ./helpers { days, roster_of }
 
 fn ann_and_bo(first: Int, last: Int) -> Swap {
   Swap { person: "Ann", partner: "Bo", days: days(first, last) }
@@ -10,7 +10,7 @@ test "a trade exchanges both of its spans" {
   trade = Swap { ..ann_and_bo(0, 1), in_return: days(3, 3) }
   roster.apply(trade)
   expect ["Ann", "Bo"].map(name => roster.pattern(name, roster.span)) == ["...nd", "NNd.d"]
-  expect "{trade}" == "Ann and Bo swap 2027-01-01 to 2027-01-02 and 2027-01-04"
+  expect "{trade}" == "Ann and Bo swap 2027-03-01 to 2027-03-02 and 2027-03-04"
 }
 
 test "a swap needs two people whose days are known" {
@@ -34,7 +34,7 @@ fn objections(rule: Rule, ann: Str, bo: Str, swap: Swap) -> List<Text> {
 test "a swap that joins two runs names the whole run" {
   rule = Rule.max_run("run", nights, 4)
   expect objections(rule, ".......n..", ".....nn.nn", ann_and_bo(7, 7))
-    == [`Bo breaks "run" on 2027-01-06 to 2027-01-10`]
+    == [`Bo breaks "run" on 2027-03-06 to 2027-03-10`]
 }
 
 test "an old violation doesn't stop a swap, unless the swap adds to it" {
@@ -44,13 +44,13 @@ test "an old violation doesn't stop a swap, unless the swap adds to it" {
   expect objections(rule, ann, bo, ann_and_bo(13, 13)).is_empty()
   expect objections(rule, ann, bo, ann_and_bo(4, 4)).is_empty()
   expect objections(rule, ann, bo, ann_and_bo(8, 8))
-    == [`Ann breaks "two" on 2027-01-05 to 2027-01-09`]
+    == [`Ann breaks "two" on 2027-03-05 to 2027-03-09`]
 }
 
 test "a swap that adds to a run that's already too long names just the window that it worsens" {
   rule = Rule.max_run("run", nights, 2)
   expect objections(rule, "...nnnnn..", "........n.", ann_and_bo(8, 8))
-    == [`Ann breaks "run" on 2027-01-07 to 2027-01-09`]
+    == [`Ann breaks "run" on 2027-03-07 to 2027-03-09`]
 }
 
 test "a legal swap may split an old violation in two" {
@@ -73,13 +73,13 @@ test "a trade can be legal where half of it isn't" {
 test "giving a night away can break a rule, by ending a run" {
   rule = Rule.rest_after("recovery", nights, run: 2, free_of: work, days: 2)
   expect objections(rule, "....nnnn..", "", ann_and_bo(6, 6))
-    == [`Ann breaks "recovery" on 2027-01-08`]
+    == [`Ann breaks "recovery" on 2027-03-08`]
 }
 
 test "a swap that shortens a rest that was already too short is refused" {
   rule = Rule.min_gap("gap", nights, free_of: day_shifts, days: 2)
   expect objections(rule, "...n.d", "....n.", ann_and_bo(4, 4))
-    == [`Ann breaks "gap" on 2027-01-06`]
+    == [`Ann breaks "gap" on 2027-03-06`]
 }
 
 test "a swap is refused by the far end of a window, on either side and in any word" {

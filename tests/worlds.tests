@@ -1,7 +1,7 @@
 // Makes random crews and limits for the plain version, and the same ones for the package.
 import crewrest { Duty, DutySet, Roster, Rule, Swap, UnknownSkill }
 import random { Rng }
-import ./calendar { date, days }
+import ./helpers { date, days }
 import ./model { Exchange, Limit, Member }
 import ./site_model { Edit, PlainNeed, Site }
 
