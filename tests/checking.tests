@@ -1,12 +1,5 @@
-import crewrest {
-  InvalidRule, Rule, Span, Unchecked, Violation, day_shifts, nights, offshore, work,
-}
-import ./helpers { date, days, roster_of }
-
-// Returns the days of each violation, for a crew of one.
-fn faults(rule: Rule, pattern: Str) -> List<List<Span>> {
-  roster_of([("Ann", pattern)]).check([rule]).violations.map(violation => violation.days)
-}
+import crewrest { InvalidRule, Rule, Unchecked, Violation, day_shifts, nights, offshore, work }
+import ./helpers { date, days, faults, roster_of }
 
 test "a run is named exactly, wherever it falls in the words" {
   start = each(0..130)

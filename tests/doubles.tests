@@ -1,14 +1,9 @@
 // A double that carries on a run, when its day shift alone would have come too soon.
-import crewrest { Duty, DutySet, Rule, Span, day_shifts, nights, offshore, work }
-import ./helpers { days, expect_swap, roster_of, swap_of }
+import crewrest { Duty, DutySet, Rule, day_shifts, nights, offshore, work }
+import ./helpers { days, expect_swap, faults, roster_of, swap_of }
 
 fn no_days_after_nights(length: Int) -> Rule {
   Rule.rest_after("rest", nights, run: 2, free_of: day_shifts, days: length)
-}
-
-// Returns the days of each violation, for a crew of one.
-fn faults(rule: Rule, pattern: Str) -> List<List<Span>> {
-  roster_of([("Ann", pattern)]).check([rule]).violations.map(violation => violation.days)
 }
 
 test "a double straight after a run is refused and reported, as its day shift would be" {

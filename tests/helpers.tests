@@ -22,6 +22,11 @@ pub fn roster_of(crew: [(Str, Str)]) -> Roster {
   roster
 }
 
+// Returns the days of each violation, for a crew of one.
+pub fn faults(rule: Rule, pattern: Str) -> List<List<Span>> {
+  roster_of([("Ann", pattern)]).check([rule]).violations.map(violation => violation.days)
+}
+
 pub fn swap_of(person: Str, partner: Str, first: Int, last: Int) -> Swap {
   Swap { person, partner, days: days(first, last) }
 }

@@ -3,11 +3,11 @@
 // window that matters, and moves it across the edge of a shortcut. The right answers are worked out
 // by hand, with no call of the package.
 import crewrest { Duty, Roster, Rule, Swap, Verdict, day_shifts, nights, offshore, work }
-import ./helpers { date, days }
+import ./helpers { date, days, swap_of }
 
 // Ann and Bo have one duty each throughout. They're in the second and third groups of sixteen, and
 // the others have no history until the last day.
-fn ann_and_bo(day_count: Int, ann: Duty, bo: Duty) -> Roster {
+fn large_roster(day_count: Int, ann: Duty, bo: Duty) -> Roster {
   var roster = Roster.new(days(0, day_count - 1))
   for at in 0..32 {
     if at == 21 { roster.add("Ann") }
@@ -18,10 +18,6 @@ fn ann_and_bo(day_count: Int, ann: Duty, bo: Duty) -> Roster {
   roster.assign("Ann", roster.span, ann)
   roster.assign("Bo", roster.span, bo)
   roster
-}
-
-fn swap_of(first: Int, last: Int) -> Swap {
-  Swap { person: "Ann", partner: "Bo", days: days(first, last) }
 }
 
 fn turned_round(swap: Swap) -> Swap { Swap { ..swap, person: swap.partner, partner: swap.person } }
@@ -44,7 +40,7 @@ test "a trade is dropped unless its second span has a day of the broken window" 
   hers = 100
   his = each(hers - window + 1, hers + window - 1)
   first = days(his - size / 2, his - size / 2 + size - 1)
-  var roster = ann_and_bo(200, :day, :offshore_day)
+  var roster = large_roster(200, :day, :offshore_day)
   roster.assign("Ann", days(hers, hers), :night)
   roster.assign("Bo", days(his, his), :night)
 
@@ -61,26 +57,33 @@ test "headroom counts the first and the last window that a swap has a day of" {
   (window, day) = (each(32, 64, 65, 66, 129), each(191, 192))
   rules = [Rule.max_days("one", nights, 1, window)]
   for distance in [-window, 1 - window, window - 1, window] {
-    var roster = ann_and_bo(400, :rest, :rest)
+    var roster = large_roster(400, :rest, :rest)
     roster.assign("Ann", days(day + distance, day + distance), :night)
     roster.assign("Bo", days(day, day), :night)
-    expect_verdict(roster, rules, swap_of(day, day), refused_if(distance.abs() < window))
+    expect_verdict(
+      roster,
+      rules,
+      swap_of("Ann", "Bo", day, day),
+      refused_if(distance.abs() < window),
+    )
   }
 }
 
 test "headroom counts the windows of a trade's second span, and of every swap in a batch" {
   (near, far) = each((100, 330), (330, 100))
-  var roster = ann_and_bo(400, :rest, :rest)
+  var roster = large_roster(400, :rest, :rest)
   roster.assign("Ann", days(far + 1, far + 1), :night)
   roster.assign("Ann", days(far + 2, far + 2), :day)
   roster.assign("Bo", days(near, near), :day)
   roster.assign("Bo", days(far, far), :night)
   rules = [Rule.max_days("one", nights, 1, 40)]
-  trade = Swap { ..swap_of(near, near), in_return: days(far, far) }
+  trade = Swap { ..swap_of("Ann", "Bo", near, near), in_return: days(far, far) }
   expect_verdict(roster, rules, trade, :breaks_a_rule)
 
-  fine = List.filled(40, swap_of(near, near))
-  expect roster.judge_swaps(rules, fine + [swap_of(far, far)] + fine).find(:breaks_a_rule) == 40
+  fine = List.filled(40, swap_of("Ann", "Bo", near, near))
+  expect roster.judge_swaps(rules, fine + [swap_of("Ann", "Bo", far, far)] + fine)
+      .find(:breaks_a_rule)
+    == 40
 
   // Ann gives her day shift away, and takes either of Bo's shifts for it.
   found = roster.find_trades(rules, "Ann", days(far + 2, far + 2), roster.span)
@@ -94,7 +97,7 @@ test "headroom counts the windows of a trade's second span, and of every swap in
 
 test "headroom for a search counts all of the days that could be given in return" {
   (given, taken) = each((100, 330), (330, 100))
-  var roster = ann_and_bo(400, :rest, :rest)
+  var roster = large_roster(400, :rest, :rest)
   roster.assign("Ann", days(given, given), :day)
   roster.assign("Ann", days(taken + 1, taken + 1), :night)
   roster.assign("Bo", days(taken, taken), :night)
@@ -110,7 +113,7 @@ test "headroom for a search counts all of the days that could be given in return
 // Ann has room for `spare` more hours, and takes nights of three hours from Bo.
 test "headroom lets a swap fill a limit exactly, and not pass it" {
   (spare, first, second) = (each(2, 3, 5, 6, 8, 9), each(1, 2), each(0, 1))
-  var roster = ann_and_bo(200, :rest, :rest)
+  var roster = large_roster(200, :rest, :rest)
   roster.assign("Ann", days(100, 119), :day)
   roster.assign("Bo", days(127, 128), :night)
   roster.assign("Bo", days(135, 135), :night)
@@ -124,7 +127,7 @@ test "headroom lets a swap fill a limit exactly, and not pass it" {
   ]
 
   swap = Swap {
-    ..swap_of(127, 126 + first),
+    ..swap_of("Ann", "Bo", 127, 126 + first),
     in_return: if second == 1 { days(135, 135) } else { none },
   }
 
@@ -150,14 +153,14 @@ test "every kind of rule sees both ends of its window, in excerpts and in scans"
   }
 
   for (taken, other_end) in [(100, 99 + broken.size), (99 + broken.size, 100)] {
-    var roster = ann_and_bo(300, :rest, :rest)
+    var roster = large_roster(300, :rest, :rest)
     roster.write("Ann", date(100), broken)
     roster.assign("Ann", days(taken, taken), :rest)
     roster.assign("Bo", days(taken, taken), :night)
-    expect_verdict(roster, [rule], swap_of(taken, taken), :breaks_a_rule)
+    expect_verdict(roster, [rule], swap_of("Ann", "Bo", taken, taken), :breaks_a_rule)
 
     roster.assign("Ann", days(other_end, other_end), :rest)
-    expect_verdict(roster, [rule], swap_of(taken, taken), :legal)
+    expect_verdict(roster, [rule], swap_of("Ann", "Bo", taken, taken), :legal)
   }
 }
 
@@ -165,10 +168,10 @@ test "every kind of rule sees both ends of its window, in excerpts and in scans"
 test "a swap is refused by a window that ends after the roster, wherever its excerpts end" {
   window = each(10, 31, 40)
   rules = [Rule.min_break("break", work, 5, window)]
-  var roster = ann_and_bo(200, :rest, :rest)
+  var roster = large_roster(200, :rest, :rest)
   roster.assign("Bo", days(200 - (window - 8), 199), :day)
   for first in 60..=200 - (window - 8) {
-    expect roster.judge_swaps(rules, [swap_of(first, 199)]) == [:breaks_a_rule]
+    expect roster.judge_swaps(rules, [swap_of("Ann", "Bo", first, 199)]) == [:breaks_a_rule]
   }
 }
 
@@ -180,12 +183,12 @@ test "a swap is unchecked up to the last day of a window that reaches before the
   roster.assign("Bo", roster.span, :night)
   rules = [Rule.max_run("shorter", offshore, 0), Rule.max_days("one", nights, 1, window)]
   last = known_from + window - 2
-  expect_verdict(roster, rules, swap_of(last, last), :unchecked)
-  expect_verdict(roster, rules, swap_of(last + 1, last + 1), :legal)
+  expect_verdict(roster, rules, swap_of("Ann", "Bo", last, last), :unchecked)
+  expect_verdict(roster, rules, swap_of("Ann", "Bo", last + 1, last + 1), :legal)
   expect_verdict(
     roster,
     rules,
-    Swap { ..swap_of(299, 299), in_return: days(last, last) },
+    Swap { ..swap_of("Ann", "Bo", 299, 299), in_return: days(last, last) },
     :unchecked,
   )
 }
@@ -194,7 +197,7 @@ test "a swap is unchecked up to the last day of a window that reaches before the
 test "nobody is passed over whose duty comes too soon, however far off it is" {
   (day, size, free) = (each(30, 63, 64), each(2, 58, 59, 60, 61, 62, 200), each(1, 2))
   last = day + size + free + 1
-  var roster = ann_and_bo(last + 1, :rest, :rest)
+  var roster = large_roster(last + 1, :rest, :rest)
   roster.assign("Bo", days(day, day), :night)
   roster.assign("Ann", days(day + 1, day + size), :night)
   roster.assign("Ann", days(last, last), :day)
@@ -204,5 +207,5 @@ test "nobody is passed over whose duty comes too soon, however far off it is" {
     Rule.rest_after("rest", nights, run: 2, free_of: day_shifts, days: 2),
   ]
 
-  expect_verdict(roster, rules, swap_of(day, day), refused_if(free < 2))
+  expect_verdict(roster, rules, swap_of("Ann", "Bo", day, day), refused_if(free < 2))
 }

@@ -1,6 +1,6 @@
 // Answers that could look like faults, or be changed by accident.
 import crewrest { Rule, Shortfall, day_shifts, nights, offshore, work }
-import ./helpers { date, days, expect_swap, roster_of, swap_of }
+import ./helpers { date, days, expect_swap, faults, roster_of, swap_of }
 
 test "a report lists what's wrong and then what's unchecked, a kind at a time" {
   var roster = roster_of([("Ann", "NNN."), ("Bo", "...."), ("Eve", "?...")])
@@ -62,15 +62,13 @@ test "a need with a misspelled skill stops no swap, and shows only as a shortfal
 }
 
 test "violations that share a day aren't merged" {
-  rules = [Rule.max_days("one", day_shifts, limit: 1, window: 3)]
-  expect roster_of([("Ann", "d.d.d...")]).check(rules).violations.map(each => each.days)
+  expect faults(Rule.max_days("one", day_shifts, limit: 1, window: 3), "d.d.d...")
     == [[days(0, 0), days(2, 2)], [days(2, 2), days(4, 4)]]
 }
 
 test "a union of shifts counts a double once, and a day offshore with no shift not at all" {
-  rules = [Rule.max_days("shifts", day_shifts.union(nights), limit: 2, window: 4)]
-  expect roster_of([("Ann", "dnOb")]).check(rules).violations.map(each => each.days)
-    == [[days(0, 1), days(3, 3)]]
+  rule = Rule.max_days("shifts", day_shifts.union(nights), limit: 2, window: 4)
+  expect faults(rule, "dnOb") == [[days(0, 1), days(3, 3)]]
 }
 
 fn refusal<T, E: Shown>(call: fn() -> T fails E) -> Text {
