@@ -1,9 +1,19 @@
-// The crew, rules and timer that main.stet and platform.stet share.
-import crewrest { Roster, Rule, Span, day_shifts, nights, offshore, onshore, work }
+// The arguments, crew, rules, timings and comparison that main.stet and platform.stet share.
+import crewrest { Roster, Rule, Span, Swap, day_shifts, nights, offshore, onshore, work }
 import random { Rng }
 import time { Date }
 
 const rotations = ["DDDDDDDNNNNNNN.....................", "ddnn....", "ddddd..dddd...nnn...."]
+
+pub data CrewSize { people: Int, days: Int }
+
+// Reads the numbers of people and days from the arguments, or says how to give them.
+pub fn size_from_args(program: Str) -> CrewSize? {
+  numbers = Env.args().map(arg => arg.to_int() else 0)
+  if numbers is [people, days] and people >= 2 and days >= 120 { return CrewSize { people, days } }
+  Log.line("usage: {program} PEOPLE DAYS, with at least 2 people and 120 days")
+  none
+}
 
 pub fn date(day: Int) -> Date {
   Date { year: 2020, month: 1, day: 1 }.plus_days(day) else panic("too many days")
@@ -43,7 +53,7 @@ pub fn made_up_roster(edit rng: Rng, people: Int, days: Int) -> Roster {
   roster
 }
 
-pub fn first_shift(roster: Roster, name: Str, from: Int) -> Span {
+fn first_shift(roster: Roster, name: Str, from: Int) -> Span {
   for day in from..roster.span.size() {
     if roster.duty_on(name, date(day)) is not :rest { return Span.day(date(day)) }
   }
@@ -61,4 +71,34 @@ pub fn time_it<E>(what: Str, run: fn() -> Text fails E) fails E {
   }
 
   Console.print("{what}: {found}, in {best}")
+}
+
+// Times a search of the last quarter, for trades of one person's shift.
+pub fn time_trades(roster: Roster, rules: [Rule]) {
+  days = roster.span.size()
+  quarter = Span { first: date(days - 90), last: date(days - 1) }
+  time_it("trades", () => {
+    found =
+      roster.find_trades(rules, "person 1", first_shift(roster, "person 1", days - 60), quarter)
+    "{found.legal.size} legal of {found.legal.size + found.unchecked.size + found.refused}"
+  })
+}
+
+pub fn time_swaps(what: Str, roster: Roster, rules: [Rule], swaps: [Swap]) {
+  time_it(what, () => {
+    "{roster.judge_swaps(rules, swaps).count(verdict => verdict is :legal)} legal of {swaps.size}"
+  })
+}
+
+// Whether the first swaps of a batch are legal in it just if they are alone. It logs one that
+// isn't.
+pub fn verdicts_agree(roster: Roster, rules: [Rule], swaps: [Swap]) -> Bool {
+  for at, verdict in roster.judge_swaps(rules, swaps)[..500] {
+    if (verdict is :legal) != roster.check_swap(rules, swaps[at]).is_clean() {
+      Log.line("the verdicts differ when {swaps[at]}")
+      return false
+    }
+  }
+
+  true
 }

@@ -2,7 +2,10 @@
 // that the swaps get alone. Its arguments are the numbers of people and days.
 import crewrest { Span, Swap }
 import random { Rng }
-import ./made_up { date, first_shift, made_up_roster, rest_rules, time_it }
+import ./made_up {
+  CrewSize, date, made_up_roster, rest_rules, size_from_args, time_it, time_swaps, time_trades,
+  verdicts_agree,
+}
 
 // Returns a swap of one to three days in the roster's last quarter.
 fn random_swap(edit rng: Rng, people: Int, days: Int) -> Swap {
@@ -16,38 +19,14 @@ fn random_swap(edit rng: Rng, people: Int, days: Int) -> Swap {
 }
 
 fn main() -> u8 {
-  numbers = Env.args().map(arg => arg.to_int() else 0)
-  [people, days] = numbers else return usage()
-  if people < 2 or days < 120 { return usage() }
-
+  CrewSize { people, days } = size_from_args("bench") else return 2
   var rng = random.new(1)
   roster = made_up_roster(edit rng, people, days)
   rules = rest_rules()
   time_it("check", () => "{roster.check(rules).violations.size} violations")
-
-  quarter = Span { first: date(days - 90), last: date(days - 1) }
-  time_it("trades", () => {
-    found =
-      roster.find_trades(rules, "person 1", first_shift(roster, "person 1", days - 60), quarter)
-    "{found.legal.size} legal of {found.legal.size + found.unchecked.size + found.refused}"
-  })
+  time_trades(roster, rules)
 
   swaps = List.filled_by(10_000, _ => random_swap(edit rng, people, days))
-  time_it("swaps", () => {
-    "{roster.judge_swaps(rules, swaps).count(verdict => verdict is :legal)} legal of {swaps.size}"
-  })
-
-  for at, verdict in roster.judge_swaps(rules, swaps)[..500] {
-    if (verdict is :legal) != roster.check_swap(rules, swaps[at]).is_clean() {
-      Log.line("the verdicts differ when {swaps[at]}")
-      return 1
-    }
-  }
-
-  0
-}
-
-fn usage() -> u8 {
-  Log.line("usage: bench PEOPLE DAYS, with at least 2 people and 120 days")
-  2
+  time_swaps("swaps", roster, rules, swaps)
+  if verdicts_agree(roster, rules, swaps) { 0 } else { 1 }
 }

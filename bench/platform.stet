@@ -1,9 +1,12 @@
 // Times a check, a search, batches of swaps and lists of requests on a crew with 10 skills, 30
 // needs, flights and fixed days, and compares some of the verdicts and answers with those that the
 // swaps get alone. Its arguments are the numbers of people and days.
-import crewrest { Roster, Rule, Span, Swap, Verdict, day_shifts, nights, offshore }
+import crewrest { Roster, Rule, Span, Swap, day_shifts, nights, offshore }
 import random { Rng }
-import ./made_up { date, first_shift, made_up_roster, rest_rules, time_it }
+import ./made_up {
+  CrewSize, date, made_up_roster, rest_rules, size_from_args, time_it, time_swaps, time_trades,
+  verdicts_agree,
+}
 
 // Half of the crew hold each skill, until it lapses. The minimums are near the usual counts.
 fn add_needs(edit rng: Rng, edit roster: Roster) {
@@ -47,10 +50,6 @@ fn random_swap(edit rng: Rng, people: Int, days: Int) -> Swap {
   }
 }
 
-fn summary(verdicts: [Verdict]) -> Text {
-  "{verdicts.count(verdict => verdict is :legal)} legal of {verdicts.size}"
-}
-
 fn approve(take roster: Roster, rules: [Rule], requests: [Swap]) -> Text {
   answers = roster.approve_swaps(rules, requests)
   made = answers.count(answer => answer.outcome is :made)
@@ -76,10 +75,7 @@ fn agrees_one_at_a_time(take roster: Roster, rules: [Rule], requests: [Swap]) ->
 }
 
 fn main() -> u8 {
-  numbers = Env.args().map(arg => arg.to_int() else 0)
-  [people, days] = numbers else return usage()
-  if people < 2 or days < 120 { return usage() }
-
+  CrewSize { people, days } = size_from_args("platform") else return 2
   var rng = random.new(1), roster = made_up_roster(edit rng, people, days)
   add_needs(edit rng, edit roster)
   add_flights_and_leave(edit rng, edit roster)
@@ -89,30 +85,19 @@ fn main() -> u8 {
     "{report.shortfalls.size} shortfalls and {report.journeys.size} journeys"
   })
 
-  quarter = Span { first: date(days - 90), last: date(days - 1) }
-  time_it("trades", () => {
-    found =
-      roster.find_trades(rules, "person 1", first_shift(roster, "person 1", days - 60), quarter)
-    "{found.legal.size} legal of {found.legal.size + found.unchecked.size + found.refused}"
-  })
+  time_trades(roster, rules)
 
   // With no rest rules, no swap is refused before it gets to the needs.
   swaps = List.filled_by(10_000, _ => random_swap(edit rng, people, days))
-  time_it("swaps", () => summary(roster.judge_swaps(rules, swaps)))
-  time_it("swaps with no rest rules", () => summary(roster.judge_swaps([], swaps)))
+  time_swaps("swaps", roster, rules, swaps)
+  time_swaps("swaps with no rest rules", roster, [], swaps)
 
   requests = swaps[..1_000]
   longest = requests.map(swap => Swap { ..swap, days: roster.span, in_return: none })
   time_it("requests", () => approve(roster, rules, requests))
   time_it("requests for every day", () => approve(roster, rules, longest))
 
-  for at, verdict in roster.judge_swaps(rules, swaps)[..500] {
-    if (verdict is :legal) != roster.check_swap(rules, swaps[at]).is_clean() {
-      Log.line("the verdicts differ when {swaps[at]}")
-      return 1
-    }
-  }
-
+  if not verdicts_agree(roster, rules, swaps) { return 1 }
   if not agrees_one_at_a_time(roster, rules, requests + longest[..50])
       or not agrees_one_at_a_time(roster, [], swaps[..3_000]) {
     Log.line("a list of requests is answered differently one at a time")
@@ -120,9 +105,4 @@ fn main() -> u8 {
   }
 
   0
-}
-
-fn usage() -> u8 {
-  Log.line("usage: platform PEOPLE DAYS, with at least 2 people and 120 days")
-  2
 }
