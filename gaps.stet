@@ -231,5 +231,16 @@ inline fn GapDetector.newly_broken(
     }
   }
 
+  prove every lane in 0..lanes {
+    every bit in 0..64 {
+      (at, double) = (start + bit, marked_at(doubles, lane, bit))
+      starts.early_doubles.has(lane, bit)
+          == (double.after and gap.follows_run_at(@runs.seen, lane, at))
+        and old_starts.too_soon().has(lane, bit)
+          == (gap.starts_at(@old_runs.seen, lane, at)
+            or (double.before and gap.follows_run_at(@old_runs.seen, lane, at)))
+    }
+  }
+
   by_new_trigger.either(by_new_double).either(by_new_duty).both(on_duty.after)
 }
