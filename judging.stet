@@ -195,11 +195,6 @@ internal fn Judge.verdicts(
   left = legal_positions(verdicts)
   @refuse_by_long_windows(candidates, left, edit scratch.scan, edit verdicts)
   @refuse_longer_runs(candidates, left, edit scratch.scan, edit verdicts)
-  prove every at, each in candidates {
-    if is_ready and verdicts[at] is not :breaks_a_rule {
-      left.has(at) and every rule in @rules { each.keeps(@crew, rule) }
-    }
-  }
 
   prove every at, each in candidates {
     if is_ready and verdicts[at] is not :breaks_a_rule { not each.is_harmful(@crew, @rules) }

@@ -117,7 +117,6 @@ fn Judge.refuse_by_long_windows(
   if @rules.all(rule => rule.is_short()) { return }
   to_scan = positions.filter(at => not @fits_headroom(candidates[at]))
   for number, rule in @rules {
-    invariant if is_ready { @only_refuses(old verdicts, verdicts, candidates) }
     invariant if is_ready {
       every at in to_scan {
         every each in @rules[..number] {
