@@ -224,6 +224,24 @@ inline fn legal_positions(verdicts: [Verdict]) -> List<Size> {
   left
 }
 
+// Filters positions in the same way, with no branch.
+inline fn pick(positions: [Size], is_wanted: fn(Size) -> Bool) -> List<Size> {
+  claim every at in result { positions.has(at) }
+  claim every at in positions { result.has(at) or not is_wanted(at) }
+
+  var picked = List.filled(positions.size, Size(0)), count = 0
+  for done, at in positions {
+    invariant count <= done and every each in picked[..count] { positions.has(each) }
+    invariant every each in positions[..done] { picked[..count].has(each) or not is_wanted(each) }
+
+    picked[count] = at
+    count += Int(is_wanted(at))
+  }
+
+  picked.truncate(count)
+  picked
+}
+
 // Marks the candidates at some positions that are legal so far, but are a risk to an unchecked
 // window.
 fn Judge.mark_unchecked(

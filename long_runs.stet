@@ -26,7 +26,7 @@ fn Judge.refuse_longer_runs(
     }
   }
 
-  suspects = positions.filter(at => @may_have_short_rest(candidates[at]))
+  suspects = pick(positions, at => @may_have_short_rest(candidates[at]))
   for done, rule in @rules {
     invariant if is_ready { @only_refuses(old verdicts, verdicts, candidates) }
     invariant if is_ready {
@@ -127,7 +127,8 @@ simd fn find_short_rests(crew: Crew, rules: [Rule], from: Day) -> List<Bool> {
 // Anyone may have one, if the crew wasn't scanned for them.
 inline fn Judge.may_have_short_rest(self, swap: Candidate) -> Bool {
   flags = @short_rests else return true
-  flags[swap.person] or flags[swap.partner]
+  (ours, theirs) = (flags[swap.person], flags[swap.partner])
+  ours or theirs
 }
 
 // Whether either of them gains one of the duties on one of the days, and already has one on the
