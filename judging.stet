@@ -231,7 +231,6 @@ inline fn pick(positions: [Size], is_wanted: fn(Size) -> Bool) -> List<Size> {
 
   var picked = List.filled(positions.size, Size(0)), count = 0
   for done, at in positions {
-    invariant count <= done and every each in picked[..count] { positions.has(each) }
     invariant every each in positions[..done] { picked[..count].has(each) or not is_wanted(each) }
 
     picked[count] = at

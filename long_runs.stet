@@ -28,7 +28,6 @@ fn Judge.refuse_longer_runs(
 
   suspects = pick(positions, at => @may_have_short_rest(candidates[at]))
   for done, rule in @rules {
-    invariant if is_ready { @only_refuses(old verdicts, verdicts, candidates) }
     invariant if is_ready {
       every at in positions {
         every each in @rules[..done] {

@@ -117,13 +117,11 @@ fn Judge.refuse_by_long_windows(
   if @rules.all(rule => rule.is_short()) { return }
   to_scan = pick(positions, at => not @fits_headroom(candidates[at]))
   prove every at in positions {
-    every number, rule in @rules {
+    every rule in @rules {
       if is_ready and not to_scan.has(at) and not rule.is_short() {
         candidates.get(at) is some(each) and each.keeps(@crew, rule)
       }
     }
-  } by {
-    prove @fits_headroom(candidates[at])
   }
 
   for number, rule in @rules {
